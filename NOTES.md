@@ -1,0 +1,32 @@
+# Notes
+
+## Open questions for the owner
+
+- **May a school that dropped out come back?** We say that only the agency can bring it back, by taking back the place's steps one at a time, latest first, each with a reason. If recruiters could, they could log a refusal, look at the substitute and change their minds.
+- **What about a school that has closed, or has no students of the right age?** The brief is silent. We let the agency mark its place ineligible. That takes the place out of both rates and reveals no substitute.
+- **What counts as enough?** We start with a target of 85%, which substitutes may help to reach only if original schools alone reach 50%. The agency can change both numbers.
+- **Is there one survey, or several?** We keep one on each server.
+- **Nothing here can tell a true refusal from an invented one.** A recruiter has to log an invitation first and give a reason, and the agency can read who logged what, and when.
+
+## Rules that must always hold
+
+A *place* is one slot in a country's sample. It has an original school, a first substitute and a second. A school has *dropped out* once it has refused or withdrawn.
+
+| Who | Sees | Does |
+|-|-|-|
+| A visitor | The sign-in form | Nothing. Everyone joins by invitation |
+| A recruiter | Their own country, once its sample is released, and there only the schools whose turn has come | Logs invitations, agreements, refusals, withdrawals and notes. Takes back an invitation or an agreement |
+| A methodologist | Every country and every school | Sets up the survey, its countries and their samples. Invites recruiters and gives each a country. Adds notes, takes back any step and marks a place ineligible |
+| An admin | The same | The same, and gives out roles |
+
+1. A recruiter sees nothing of another country, and can change nothing there.
+2. A recruiter can't see a substitute until every school ahead of it has dropped out.
+3. Schools are approached one at a time, in order. Nobody skips a school.
+4. A school is invited before it agrees or refuses, and agrees before it withdraws.
+5. A recruiter can't take back a refusal or a withdrawal.
+6. Each place counts at most once.
+7. A substitute's agreement never raises the rate for original schools.
+8. Once a sample is released, nobody can add, remove, swap or reweight its schools.
+9. Every step is in the place's history, under the name of whoever logged it, and nobody can change or erase that history.
+10. Only a country's recruiters log its invitations and answers, and only until its last day of recruiting has ended.
+11. Only the agency sets up the survey, its countries, their samples and who recruits where.

@@ -1,0 +1,35 @@
+// The countries that take part in the survey.
+import calls
+import time
+import server/backend { Staff, User }
+import ./access
+import ./records { Country, CountryName }
+import ./state { State }
+
+pub data Details { name: CountryName, last_day: time.Date? = none }
+pub data ListedCountry { key code: Text, name: Text }
+
+export query list(user: User, db: State) -> List<ListedCountry> {
+  access.country_codes(db, user)
+    .filter_map(code => db.countries.get(code).map(it => ListedCountry { code, name: it.name }))
+    .sorted_by(country => country.name)
+}
+
+// Returns the code as it's saved, which is in capitals.
+export mutation add(_: Staff, edit db: State, code: Text, details: Details) -> Text {
+  saved_code = code.trim().upper_ascii()
+  if not is_code(saved_code) {
+    fail calls.invalid("Enter 2 to 8 letters or digits, such as NOR.", field: "code")
+  }
+
+  if db.countries.get(saved_code) is some(other) {
+    fail calls.invalid("{other.name} already has that code.", field: "code")
+  }
+
+  db.countries.insert(saved_code, Country { name: details.name, last_day: details.last_day })
+  saved_code
+}
+
+fn is_code(text: Str) -> Bool {
+  2 <= text.size <= 8 and text.bytes.all(byte => byte is 'A'..='Z' | '0'..='9')
+}

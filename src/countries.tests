@@ -1,0 +1,37 @@
+import test_tabs { css }
+import server/scenarios { TestClient, anonymous }
+import ./account { signed_in }
+import ./main { play }
+import ./people { invited }
+
+with scenarios
+
+pub fn add_country(agency: TestClient, code: Str, name: CountryName) {
+  _ = agency.send(Server.countries.add(code, Details { name }))
+}
+
+test "a methodologist adds a country, and is told what's wrong with a code" with test_tabs {
+  play(() => {
+    add_country(signed_in("admin"), "NOR", "Norway")
+    tab = invited("mia", :methodologist).0.open_tab("/")
+    tab.click("Add a country")
+    tab.type("Name", "Chile")
+    tab.type("Code", "C L")
+    tab.click("Add")
+    expect tab.is_visible("Enter 2 to 8 letters or digits, such as NOR.")
+    tab.type("Code", "nor")
+    tab.click("Add")
+    expect tab.is_visible("Norway already has that code.")
+    tab.type("Code", " chl")
+    tab.click("Add")
+    expect tab.texts(css("main li")) == ["Chile", "Norway"]
+  })
+}
+
+test "only the agency can add a country" {
+  play(() => {
+    adding = Server.countries.add("NOR", Details { name: "Norway" })
+    expect invited("ann").0.send(adding) fails e and e.kind is :forbidden
+    expect anonymous().send(adding) fails e and e.kind is :signed_out
+  })
+}

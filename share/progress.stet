@@ -1,0 +1,145 @@
+// How far one sampled place has come, and the steps that move it on. These are the rules of strict
+// order, on plain values. Nothing here knows a school's name.
+
+// A place's three schools, in the order that they're approached.
+pub table Turn | title: Str {
+  original     | "Original school"
+  first        | "First substitute"
+  second       | "Second substitute"
+}
+
+pub type Status = not_invited | invited | agreed | refused | withdrawn
+
+pub fn Status.has_dropped_out(self) -> Bool { self is :refused | :withdrawn }
+
+// A substitute can't even be invited while a school ahead of it is still in, so no value of this
+// type has two schools that are taking part.
+pub data Progress {
+  original: Status = :not_invited,
+  first: Status = :not_invited,
+  second: Status = :not_invited,
+  is_ineligible: Bool = false,
+}
+  where (first is :not_invited or original is :refused | :withdrawn)
+    and (second is :not_invited or first is :refused | :withdrawn)
+
+pub type Step = invite | agree | refuse | withdraw | note | take_back | exclude | restore
+
+pub fn Progress.status(self, turn: Turn) -> Status {
+  match turn {
+    :original => @original
+    :first => @first
+    :second => @second
+  }
+}
+
+// The school whose turn it is. Once all three have dropped out, that's still the last.
+pub fn Progress.turn(self) -> Turn {
+  if not @original.has_dropped_out() { return :original }
+  if not @first.has_dropped_out() { :first } else { :second }
+}
+
+// Whether recruiters may know which school this is.
+pub fn Progress.reveals(self, turn: Turn) -> Bool {
+  claim result == match turn {
+    :original => true
+    :first => @original is :refused | :withdrawn
+    :second => @original is :refused | :withdrawn and @first is :refused | :withdrawn
+  }
+
+  Int(turn) <= Int(@turn())
+}
+
+// The school that has the latest step which still stands, or none if nobody has been invited.
+pub fn Progress.latest_turn(self) -> Turn? {
+  if @second != :not_invited { return :second }
+  if @first != :not_invited { return :first }
+  if @original != :not_invited { :original } else { none }
+}
+
+// Returns none if the step can't be taken from here.
+pub fn Progress.after(self, step: Step) -> Progress? {
+  // Only taking a step back can seal a substitute again.
+  claim if result is some(next) and step != :take_back {
+    every turn: Turn {
+      if @reveals(turn) { next.reveals(turn) }
+    }
+  }
+
+  // A school is revealed only by the refusal or the withdrawal of the one just ahead of it.
+  claim if result is some(next) {
+    every turn: Turn {
+      if next.reveals(turn) and not @reveals(turn) {
+        step is :refuse | :withdraw and Int(turn) == Int(@turn()) + 1
+      }
+    }
+  }
+
+  match step {
+    :note => self
+    :exclude | :restore => {
+      is_ineligible = step is :exclude
+      if @is_ineligible == is_ineligible { none } else { Progress { ..self, is_ineligible } }
+    }
+    _ if @is_ineligible => none
+    :take_back => {
+      turn = try @latest_turn()
+      @with_status(turn, status_before(@status(turn)))
+    }
+    else => @with_status(@turn(), try status_after(@status(@turn()), step))
+  }
+}
+
+table status_after(status: Status, step: Step) -> Status? {
+  :not_invited | :invite   => :invited
+  :invited     | :agree    => :agreed
+  :invited     | :refuse   => :refused
+  :agreed      | :withdraw => :withdrawn
+  _            | _         => none
+}
+
+table status_before(status: Status) -> Status {
+  :not_invited or :invited => :not_invited
+  :agreed or :refused      => :invited
+  :withdrawn               => :agreed
+}
+
+// Returns none if that would put the schools out of order.
+fn Progress.with_status(self, turn: Turn, status: Status) -> Progress? {
+  original = if turn is :original { status } else { @original }
+  first = if turn is :first { status } else { @first }
+  second = if turn is :second { status } else { @second }
+  if first != :not_invited and not original.has_dropped_out() { return none }
+  if second != :not_invited and not first.has_dropped_out() { return none }
+  Progress { original, first, second, is_ineligible: @is_ineligible }
+}
+
+pub proof fn at_most_one_school_takes_part(progress: Progress) {
+  claim not (progress.original is :agreed and progress.first is :agreed)
+  claim not (progress.original is :agreed and progress.second is :agreed)
+  claim not (progress.first is :agreed and progress.second is :agreed)
+}
+
+// The school whose turn it is can always be invited, answer and withdraw, in that order and in no
+// other. The other two schools stay as they were.
+pub proof fn schools_answer_in_order(progress: Progress, step: Step) {
+  require step is :invite | :agree | :refuse | :withdraw
+
+  spec status = progress.status(progress.turn())
+  claim (progress.after(step) is not none)
+    == (not progress.is_ineligible
+      and (status, step) is (:not_invited, :invite)
+        | (:invited, :agree)
+        | (:invited, :refuse)
+        | (:agreed, :withdraw))
+  claim if progress.after(step) is some(next) {
+    every turn: Turn {
+      (next.status(turn) != progress.status(turn)) == (turn == progress.turn())
+    }
+  }
+}
+
+pub proof fn taking_back_undoes_one_step(progress: Progress, step: Step) {
+  require step is :invite | :agree | :refuse | :withdraw
+  claim if progress.after(step) is some(next) { next.after(:take_back) == some(progress) }
+}

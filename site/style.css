@@ -9,6 +9,7 @@
 .account-link { display: flex; align-items: center; gap: .5rem; color: inherit; text-decoration: none }
 .field { display: grid; gap: .25rem; align-content: start }
 .short-form { max-width: 28rem }
+.two-lines { display: grid; line-height: 1.35 }
 
 /* Signing in */
 .welcome {

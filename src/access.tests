@@ -2,6 +2,7 @@ import server/access_test { Customer }
 import server/scenarios { anonymous }
 import server/two_worlds
 import ./account { joined, signed_in }
+import ./countries { add_country }
 import ./main { play }
 import ./people { invited }
 
@@ -24,8 +25,8 @@ test "only the agency can tell what someone's email address is" with scenarios {
     _ = worlds.secretly_either(
       owner: admin,
       outsiders: [bo, anonymous()],
-      () => admin.post_call(Server.people.invite("Ann", "ann@example.com", :recruiter)),
-      () => admin.post_call(Server.people.invite("Ann", "amy@example.com", :recruiter)),
+      () => admin.post_call(Server.people.invite("Ann", "ann@example.com", :recruiter, none)),
+      () => admin.post_call(Server.people.invite("Ann", "amy@example.com", :recruiter, none)),
     )
   })
 }
@@ -33,16 +34,18 @@ test "only the agency can tell what someone's email address is" with scenarios {
 // List what a lower role may use after `except`, so that a route that's added later is refused too.
 const only_for_admins = """
   /_calls/people/* except /_calls/people/list /_calls/people/invite /_calls/people/withdraw
-  /_calls/people/set_disabled
+  /_calls/people/set_disabled /_calls/people/set_country
   """
 
 // This is called for each of two users, on one server. If the test can't make an export work, it
 // prints a line to add here, and a release waits for that.
 fn set_up_users(name: Str) -> Customer {
-  (user, signed_out, admin) = (joined(name), joined("old-{name}"), signed_in("admin"))
+  (admin, code) = (signed_in("admin"), name.upper_ascii())
+  add_country(admin, code, "Land of {name}")
+  ((user, _), signed_out) = (invited(name, :recruiter, code), joined("old-{name}"))
   expect signed_out.post("/_calls/sign_out", "").status() == 204
   ((clerk, _), (leaver, leaver_id)) =
-    (invited("clerk-{name}", :methodologist), invited("left-{name}", :methodologist))
+    (invited("clerk-{name}", :methodologist), invited("left-{name}", :recruiter, code))
   Customer {
     people: [user],
     staff: [copy admin, copy clerk],  // They may see every user's data.

@@ -6,8 +6,8 @@ import ./people { invited }
 
 with scenarios
 
-pub fn add_country(agency: TestClient, code: Str, name: CountryName) {
-  _ = agency.send(Server.countries.add(code, Details { name }))
+pub fn add_country(agency: TestClient, code: Str, name: Str) {
+  _ = agency.send(Server.countries.add(code, Details { name: Text(name) }))
 }
 
 test "a methodologist adds a country, and is told what's wrong with a code" with test_tabs {

@@ -1,9 +1,10 @@
-// What staff and admins do to other people's accounts. Each can change those of a lower rank, and
+// What the agency does to other people's accounts. Each can change those of a lower rank, and
 // admins can also demote or disable each other. Nobody can change their own, so an admin is always
 // left.
 //
 // Nothing here sets a password or an address, since whoever can do that can sign in as anyone, and
 // read what's private to them. People choose their own passwords, by a link that's mailed to them.
+import calls { Edit }
 import server/backend { After, Staff, Tx }
 import server/members
 import server/password_reset
@@ -31,6 +32,7 @@ pub data Person {
   name: Text,
   email: Text,
   role: Role,
+  country_code: Text?,
   is_invited: Bool,
   is_disabled: Bool,
   may_change: Bool,
@@ -42,6 +44,7 @@ export query list(staff: Staff) -> List<Person> {
     name: account.name_of(database.state(), member.id),
     email: member.name,
     role: roles.with_rank(member.role),
+    country_code: database.state().postings.get(member.id),
     is_invited: member.invited,
     is_disabled: member.disabled,
     may_change: member.role < staff.role
@@ -52,12 +55,18 @@ export query list(staff: Staff) -> List<Person> {
 // Adds a member, and mails them a link. Until they've used it, inviting them again sends a new one.
 // Checking the mail settings needs a port, which a transaction can't use. So this returns `After`,
 // and Invitation's `save` is the transaction.
-export mutation invite(_: Staff, name: UserName, email: Text, role: Role) -> After<Invitation, ()> {
+export mutation invite(
+  _: Staff,
+  name: UserName,
+  email: Text,
+  role: Role,
+  country_code: Text?,
+) -> After<Invitation, ()> {
   account_mail.check_can_send()
-  After(Invitation { name, email, role })
+  After(Invitation { name, email, role, country_code })
 }
 
-data Invitation { name: UserName, email: Text, role: Role }
+data Invitation { name: UserName, email: Text, role: Role, country_code: Text? }
 
 Invitation is backend.Change {
   fn save(self, staff: Staff, edit db: State, edit tx: Tx) {
@@ -65,18 +74,43 @@ Invitation is backend.Change {
     member = password_reset.invite(edit tx, @email, members.as_staff(staff), database)
     members.set_role(edit tx, member.id, @role.rank(), members.as_staff(staff), database)
     db.names.put(member.id, @name)
+    post(edit db, member.id, if @role is :recruiter { @country_code } else { none })
   }
+}
+
+// Moves a recruiter to another country, or to none.
+export mutation set_country(
+  _: Staff,
+  edit db: State,
+  edit tx: Tx,
+  id: Text,
+  country_code: Edit<Text?>,
+) -> Text? {
+  member = tx.members.get(id) else fail calls.not_found("That person's account has been removed.")
+  if roles.is_agency(member.role) { fail calls.invalid("Only a recruiter has a country.") }
+  new_code = country_code.over(db.postings.get(id))
+  post(edit db, id, new_code)
+  new_code
+}
+
+fn post(edit db: State, id: Str, country_code: Text?) {
+  code = country_code else return db.postings.remove(id)
+  if not db.countries.has(code) { fail calls.invalid("That country has been removed.") }
+  db.postings.put(id, code)
 }
 
 // Removes someone who hasn't accepted, which ends their link and frees their address.
 export mutation withdraw(staff: Staff, edit db: State, edit tx: Tx, id: Text) {
   members.withdraw_invitation(edit tx, id, members.as_staff(staff), database)
   db.names.remove(id)
+  db.postings.remove(id)
 }
 
-export mutation set_role(staff: Staff, edit _db: State, edit tx: Tx, id: Text, role: Role) {
+// The agency sees the substitutes, so someone who joins it doesn't keep a country to go back to.
+export mutation set_role(staff: Staff, edit db: State, edit tx: Tx, id: Text, role: Role) {
   roles.check_at_least(staff.role, :admin)
   members.set_role(edit tx, id, role.rank(), members.as_staff(staff), database)
+  if role is not :recruiter { db.postings.remove(id) }
 }
 
 // For someone who has left. They're signed out and can't sign in, and their rows stay.

@@ -1,15 +1,16 @@
-import test_tabs { open_tab }
+import test_tabs { css }
 import server/scenarios { TestClient, anonymous, checkpoint }
 import ./account { mailed_code, signed_in }
+import ./countries { add_country }
 import ./main { play }
 import ./people
 import ./reset
 import ./roles { Role }
 
 // Returns someone whom the admin has invited, and their account's id.
-pub fn invited(name: Str, role: Role = :recruiter) -> (TestClient, Text) {
+pub fn invited(name: Str, role: Role = :recruiter, country: Text? = none) -> (TestClient, Text) {
   (admin, since) = (signed_in("admin"), checkpoint())
-  admin.send(Server.people.invite(name, "{name}@example.com", role))
+  admin.send(Server.people.invite(name, "{name}@example.com", role, country))
   anonymous().send(Server.reset.set_password(mailed_code(name, since), "a-password"))
   (signed_in(name), id_of(admin, name))
 }
@@ -24,6 +25,7 @@ test "an admin invites someone as a methodologist, demotes them, and disables th
   play(() => {
     (office, since) = (signed_in("admin").open_tab("/account"), checkpoint())
     office.click("People")
+    office.click("Invite someone")
     office.type("Their name", "ann")
     office.type("Their email", "ann@example.com")
     office.type("Their role", "methodologist")
@@ -32,9 +34,12 @@ test "an admin invites someone as a methodologist, demotes them, and disables th
 
     ann = signed_in("ann")
     expect ann.send(Server.people.list()).size == 2
-    office.click("Make ann@example.com recruiter")
+    office.click("Change ann@example.com")
+    office.click("Make recruiter")
+    office.click("Change the role")
     expect ann.send(Server.people.list()) fails e and e.kind is :forbidden
-    office.click("Disable ann@example.com")
+    office.click("Change ann@example.com")
+    office.click("Disable")
     expect ann.send(Server.people.list()) fails e and e.kind is :signed_out
   })
 }
@@ -42,7 +47,7 @@ test "an admin invites someone as a methodologist, demotes them, and disables th
 test "a methodologist can't give a role, or change their equals or an admin" with scenarios {
   play(() => {
     ((ann, _), _) = (invited("ann", :methodologist), invited("bo", :methodologist))
-    inviting = Server.people.invite("cy", "cy@example.com", :methodologist)
+    inviting = Server.people.invite("cy", "cy@example.com", :methodologist, none)
     expect ann.send(inviting) fails e and e.kind is :forbidden
     for person in ann.send(Server.people.list()) {
       expect ann.send(Server.people.set_disabled(person.id, true)) fails e and e.kind is :forbidden
@@ -56,5 +61,53 @@ test "an admin can disable another, even the first, but not themselves" with sce
     ann.send(Server.people.set_disabled(id_of(ann, "admin"), true))
     expect first.send(Server.people.list()) fails e and e.kind is :signed_out
     expect ann.send(Server.people.set_disabled(ann_id, true)) fails e and e.kind is :forbidden
+  })
+}
+
+fn countries_of(client: TestClient) -> List<Text> {
+  client.send(Server.countries.list()).map(country => country.name)
+}
+
+test "a methodologist invites a recruiter to one country, and moves them to another"
+    with scenarios, test_tabs {
+  play(() => {
+    (mia, _) = invited("mia", :methodologist)
+    add_country(mia, "NOR", "Norway")
+    add_country(mia, "CHL", "Chile")
+    (office, since) = (mia.open_tab("/people"), checkpoint())
+    office.click("Invite someone")
+    office.type("Their name", "ann")
+    office.type("Their email", "ann@example.com")
+    office.type("Their country", "Norway")
+    office.click("Invite")
+    anonymous().send(Server.reset.set_password(mailed_code("ann", since), "a-password"))
+    ann = signed_in("ann")
+    expect countries_of(ann) == ["Norway"]
+
+    office.click("Change ann@example.com")
+    office.click("Choose a country")
+    office.type("Their country", "Chile")
+    office.click("Save")
+    expect countries_of(ann) == ["Chile"]
+    expect office.texts(css("td.country")) == ["All countries", "Chile", "All countries"]
+  })
+}
+
+test "a recruiter can't choose their own country, and loses it on joining the agency"
+    with scenarios {
+  play(() => {
+    admin = signed_in("admin")
+    add_country(admin, "NOR", "Norway")
+    (ann, id) = invited("ann")
+    to_norway = Server.people.set_country(id, Edit.of(none, some("NOR")))
+    expect ann.send(to_norway) fails e and e.kind is :forbidden
+    expect admin.send(Server.people.set_country(id, Edit.of(none, some("PER")))) fails e
+      and e.message == "That country has been removed."
+    _ = admin.send(to_norway)
+
+    admin.send(Server.people.set_role(id, :methodologist))
+    expect admin.send(to_norway) fails e and e.message == "Only a recruiter has a country."
+    admin.send(Server.people.set_role(id, :recruiter))
+    expect countries_of(ann).is_empty()
   })
 }

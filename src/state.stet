@@ -11,9 +11,22 @@ pub type State {
   // By user id. Show these to others, and not email addresses.
   pub names: store.Table<Text, UserName> = store.Table(),
   pub countries: store.Table<Text, Country> = store.Table(),  // by code
+  pub postings: store.Table<Text, Text> = store.Table(),  // each recruiter's country, by user id
 }
 
 pub State is store.Tables
+
+// What someone is to one country.
+pub type Actor = agency | recruiter | outsider
+
+pub fn State.actor(self, user_id: Str, rank: Int, code: Str) -> Actor {
+  // The rules and access.stet both call this, so only these claims would notice a mistake in it.
+  claim (result is :agency) == (rank >= 1)
+  claim (result is :recruiter) == (rank < 1 and @postings.row(user_id) == code)
+
+  if roles.is_agency(rank) { return :agency }
+  if @postings.get(user_id) == code { :recruiter } else { :outsider }
+}
 
 pub const database = saved_state.Database<State>.new()
 
@@ -34,13 +47,14 @@ pub State is saved_state.Stored {
   // This runs after every change, whichever mutation, job or sign-up made it. If a rule is broken,
   // nothing is saved.
   fn rules(before: State, after: State, edit tx: saved_state.Tx) {
-    State { names, countries } = after
+    State { names, countries, postings } = after
     is_agency = roles.is_agency(tx.role)
 
     only_own_name = names.all_changes(before.names, (member_id, _, _) => member_id == tx.user_id)
     tx.guard_rule("only the agency can set someone else's name", only_own_name or is_agency)
 
     same_set_up = countries.all_changes(before.countries, (_, _, _) => false)
+      and postings.all_changes(before.postings, (_, _, _) => false)
     kept_set_up = tx.keeps_rule("only the agency sets up the survey", same_set_up or is_agency)
     proved require kept_set_up
   }

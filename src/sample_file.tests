@@ -1,0 +1,78 @@
+const header = "place,order,school_id,name,stratum,weight\n"
+const substitutes = "1,first,B,Birch,,\n1,second,C,Cedar,,\n"
+const one_place = "{header}1,original,A,Ash,Urban,2.5\n{substitutes}"
+
+fn problems_in(text: Str) -> List<Text> {
+  _ = read(text) catch e { return e.problems }
+  []
+}
+
+test "rows may come in any order, and the places are sorted by number" {
+  tenth = "10,2,F,Fir,,\n10,0,D,Dogwood,Rural,7\n10,1,E,Elm,Rural,9\n"
+  places = read("{header}{tenth}{substitutes}1,Original,A,Ash,Urban,2.5\n,,,,,\n")
+  expect places.map(it => "{it.number} {it.stratum} {it.weight}")
+    == ["1 Urban 2.5000", "10 Rural 7.0000"]
+  Lineup { original, first, second } = places[1].lineup
+  expect [original.name, first.name, second.name] == ["Dogwood", "Elm", "Fir"]
+}
+
+test "a European spreadsheet is read, with its mark, semicolons and decimal commas" {
+  text = """
+    \u{feff}Place;Order;School ID;Name;Town;Contact;Weight
+    1;0;A; Åsen skole ;Tromsø;post@example.com;12,5
+    1;1;B;Birch;;;
+    1;2;C;Cedar;;;
+    """
+  place = copy read(text)[0]
+  expect place.weight == 12.5
+  expect place.lineup.original
+    == School { id: "A", name: "Åsen skole", town: "Tromsø", contact: "post@example.com" }
+}
+
+test "with no weights, each place has a weight of 1" {
+  expect read("{header}1,0,A,Ash,,\n{substitutes}")[0].weight == 1
+}
+
+test "a file that isn't a sample is explained" {
+  expect problems_in(header) == ["The file has no schools."]
+  expect problems_in("place,order,name\n") == ["The file needs a column called “school_id”."]
+  expect problems_in("{header}1,0\n")[0].starts_with("The file isn't valid CSV")
+  expect read([0xc5, 's']) fails e and e.problems[0].contains("CSV UTF-8")
+}
+
+test "each bad row is named by its line" {
+  rows = "x,0,A,Ash,,\n1,3,B,Birch,,\n1,2,C, ,,\n2,0,D,Elm,,0\n2,1,E,{"e".repeat(201)},,\n"
+  expect problems_in("{header}{rows}") == [
+    "Line 2: the place has to be a number from 1 to 999999.",
+    "Line 3: the order has to be original, first or second, or else 0, 1 or 2.",
+    "Line 4: a school needs an id and a name.",
+    "Line 5: the weight has to be over 0 and at most 100000000, with up to four decimals.",
+    "Line 6: the name is over 200 characters long.",
+  ]
+}
+
+test "a place has exactly one school for each turn" {
+  expect problems_in("{one_place}2,0,D,Elm,,1\n2,2,E,Fir,,\n")
+    == ["Place 2 has no first substitute."]
+  expect problems_in("{one_place}1,2,D,Elm,,\n") == ["Place 1 has more than one second substitute."]
+}
+
+test "no school is in the sample twice, however its id is spelled" {
+  expect problems_in("{one_place}2,0,b,Birch,,1\n2,1,D,Elm,,\n2,2,E,Fir,,\n")
+    == ["Line 5: school b is already on line 3."]
+}
+
+test "a substitute is from its original's stratum, and weights are given for all or none" {
+  expect problems_in("{one_place}2,0,D,Elm,Rural,\n2,1,E,Fir,Urban,\n2,2,F,Gum,,\n") == [
+    "Line 5: the weight is missing, though other original schools have one.",
+    "Line 6: a substitute has to be in its original school's stratum.",
+  ]
+}
+
+test "a damaged file is read or refused, and never panics" (at: u8, junk: List<u8>) {
+  cut = min(Int(at), one_place.size)
+  _ = read(concat([one_place.bytes[..cut], junk, one_place.bytes[cut..]])) catch e {
+    expect not e.problems.is_empty()
+    return
+  }
+}

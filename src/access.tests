@@ -2,9 +2,9 @@ import server/access_test { Customer }
 import server/scenarios { anonymous }
 import server/two_worlds
 import ./account { joined, signed_in }
-import ./countries { add_country }
 import ./main { play }
 import ./people { invited }
+import ./samples { open_country, sample_text }
 
 // This fails if a user can see or change what's another's, or use what's only for staff. It finds
 // each export by itself.
@@ -41,7 +41,7 @@ const only_for_admins = """
 // prints a line to add here, and a release waits for that.
 fn set_up_users(name: Str) -> Customer {
   (admin, code) = (signed_in("admin"), name.upper_ascii())
-  add_country(admin, code, "Land of {name}")
+  open_country(admin, code, "Land of {name}", sample_text(2).replace("Ash", name))
   ((user, _), signed_out) = (invited(name, :recruiter, code), joined("old-{name}"))
   expect signed_out.post("/_calls/sign_out", "").status() == 204
   ((clerk, _), (leaver, leaver_id)) =
@@ -49,7 +49,9 @@ fn set_up_users(name: Str) -> Customer {
   Customer {
     people: [user],
     staff: [copy admin, copy clerk],  // They may see every user's data.
-    staff_only: ["/_calls/people/*", "/_calls/countries/add"],
+    staff_only: [
+      "/_calls/people/*", "/_calls/samples/*", "/_calls/countries/add", "/_calls/countries/update",
+    ],
     refused: [(signed_out, "/_calls/account/me"), (clerk, only_for_admins)],
     leavers: [(leaver, admin.new_call(Server.people.set_disabled(leaver_id, true)))],
   }

@@ -1,5 +1,6 @@
 // The rows that the server saves. A form shows the message that follows each `where`.
 import time
+import ../share/progress { Progress, Turn }
 
 pub type UserName = Text
   where not it.is_blank() and it.char_count() <= 100, "Enter a name of up to 100 characters."
@@ -7,8 +8,11 @@ pub type UserName = Text
 pub type CountryName = Text
   where not it.is_blank() and it.char_count() <= 60, "Enter a name of up to 60 characters."
 
+// Recruiters see nothing of a draft, which the agency may still replace. Each upload has a new id.
+pub type Sample = missing | draft(upload_id: Text) | released
+
 // With no `last_day`, recruiting goes on until the agency sets one.
-pub data Country { name: CountryName, last_day: time.Date? = none }
+pub data Country { name: CountryName, last_day: time.Date? = none, sample: Sample = :missing }
 
 // `id` is the school's own, from the sampling frame.
 pub data School { id: Text, name: Text, town: Text, contact: Text }
@@ -16,9 +20,20 @@ pub data School { id: Text, name: Text, town: Text, contact: Text }
 // A place's three schools. This is the secret that the app keeps.
 pub data Lineup { original: School, first: School, second: School }
 
+pub fn Lineup.school(self, turn: Turn) -> School {
+  match turn {
+    :original => @original
+    :first => @first
+    :second => @second
+  }
+}
+
 pub type PlaceNumber = Int where 1 <= it <= 999_999
 
 pub type FourDecimals = Decimal(4)
 
 // How much a place counts for in the weighted rates, such as the students that it stands for.
 pub type Weight = FourDecimals where 0 < it <= 100_000_000
+
+// One slot in a country's sample. Its schools are in a table of their own.
+pub data Place { stratum: Text, weight: Weight, progress: Progress = Progress {} }

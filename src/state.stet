@@ -1,9 +1,10 @@
 // What the server saves, and the rules that it follows. Rows are held in memory, and each change is
 // synced to a log on disk before the reply is sent.
 import server/members
+import server/private_rows { Private }
 import server/saved_state
 import server/store
-import ./records { Country, UserName }
+import ./records { Country, Lineup, Place, UserName }
 import ./roles
 import ./roles { Role }
 
@@ -12,6 +13,10 @@ pub type State {
   pub names: store.Table<Text, UserName> = store.Table(),
   pub countries: store.Table<Text, Country> = store.Table(),  // by code
   pub postings: store.Table<Text, Text> = store.Table(),  // each recruiter's country, by user id
+
+  // By the country's code and the place's number. A private row's owner is that code.
+  pub places: store.Table<(Text, Int), Place> = store.Table(),
+  pub lineups: store.Table<(Text, Int), Private<Lineup>> = store.Table(),
 }
 
 pub State is store.Tables
@@ -26,6 +31,10 @@ pub fn State.actor(self, user_id: Str, rank: Int, code: Str) -> Actor {
 
   if roles.is_agency(rank) { return :agency }
   if @postings.get(user_id) == code { :recruiter } else { :outsider }
+}
+
+pub fn State.is_released(self, code: Str) -> Bool {
+  @countries.get(code)?.sample == some(:released)
 }
 
 pub const database = saved_state.Database<State>.new()
@@ -47,7 +56,7 @@ pub State is saved_state.Stored {
   // This runs after every change, whichever mutation, job or sign-up made it. If a rule is broken,
   // nothing is saved.
   fn rules(before: State, after: State, edit tx: saved_state.Tx) {
-    State { names, countries, postings } = after
+    State { names, countries, postings, places, lineups } = after
     is_agency = roles.is_agency(tx.role)
 
     only_own_name = names.all_changes(before.names, (member_id, _, _) => member_id == tx.user_id)
@@ -55,7 +64,21 @@ pub State is saved_state.Stored {
 
     same_set_up = countries.all_changes(before.countries, (_, _, _) => false)
       and postings.all_changes(before.postings, (_, _, _) => false)
+      and lineups.all_changes(before.lineups, (_, _, _) => false)
+      and places.all_changes(before.places, (key, _, _) => before.is_released(key.0))
     kept_set_up = tx.keeps_rule("only the agency sets up the survey", same_set_up or is_agency)
     proved require kept_set_up
+
+    is_fixed = countries.all_changes(before.countries, (code, _, _) => {
+      not before.is_released(code) or after.is_released(code)
+    })
+      and lineups.all_changes(before.lineups, (key, _, _) => not before.is_released(key.0))
+      and places.all_changes(before.places, (key, old_place, new_place) => {
+        not before.is_released(key.0)
+          or (old_place?.stratum == new_place?.stratum and old_place?.weight == new_place?.weight)
+      })
+
+    kept_samples = tx.keeps_rule("a released sample is never changed", is_fixed)
+    proved require kept_samples
   }
 }

@@ -1,0 +1,108 @@
+import calls { ExportCall }
+import server/scenarios { TestClient }
+import ./account { signed_in }
+import ./countries { add_country }
+import ./main { play }
+import ./people { invited }
+
+with scenarios
+
+// Place 2's schools are called "Ash 2", "Birch 2" and "Cedar 2". Each place weighs as much as its
+// number, and the odd ones are urban.
+pub fn sample_text(place_count: Int) -> Text {
+  var text = "place,order,school_id,name,town,contact,stratum,weight\n"
+  for number in 1..=place_count {
+    stratum = if number % 2 == 1 { "Urban" } else { "Rural" }
+    for order, tree in ["Ash", "Birch", "Cedar"] {
+      text.add("{number},{order},{tree}-{number},{tree} {number},{tree}ton,,{stratum},{number}\n")
+    }
+  }
+
+  text
+}
+
+pub fn uploading(code: Str, text: Str) -> ExportCall<()> {
+  Server.samples.upload(code, calls.Upload {
+    client_file_name: "sample.csv",
+    client_content_type: "text/csv",
+    bytes: text.bytes,
+  })
+}
+
+pub fn version(agency: TestClient, code: Str) -> Seen<Version> {
+  Seen.of(Version { code, sample: agency.send(Server.countries.heading(code)).sample })
+}
+
+// Adds a country and releases its sample.
+pub fn open_country(agency: TestClient, code: Str, name: Str, sample: Str) {
+  add_country(agency, code, name)
+  agency.send(uploading(code, sample))
+  agency.send(Server.samples.release(version(agency, code)))
+}
+
+fn place_numbers(agency: TestClient, code: Str) -> List<Int> {
+  agency.send(Server.samples.list(code)).map(row => row.number)
+}
+
+test "an upload replaces the whole draft, and a bad one leaves it alone" {
+  play(() => {
+    admin = signed_in("admin")
+    open_country(admin, "NO", "Nowhere", sample_text(1))
+    add_country(admin, "NOR", "Norway")
+    admin.send(uploading("NOR", sample_text(3)))
+    admin.send(uploading("NOR", sample_text(2)))
+    expect admin.send(uploading("NOR", sample_text(4).replace("Ash ", ","))) fails _
+    expect admin.send(uploading("NOR", sample_text(10).replace(",0,", ",9,"))) fails e
+      and e.message.lines().size == 10
+      and e.message.ends_with("…and 2 more.")
+    expect place_numbers(admin, "NOR") == [1, 2] and place_numbers(admin, "NO") == [1]
+  })
+}
+
+test "only the draft that was checked is released, and then it can't be replaced or removed" {
+  play(() => {
+    admin = signed_in("admin")
+    add_country(admin, "NOR", "Norway")
+    expect admin.send(Server.samples.release(version(admin, "NOR"))) fails e
+      and e.message == "Upload a sample first."
+    admin.send(uploading("NOR", sample_text(3)))
+    checked = version(admin, "NOR")
+    admin.send(uploading("NOR", sample_text(2)))
+    expect admin.send(Server.samples.release(checked)) fails e and e.message == replaced
+    admin.send(Server.samples.release(version(admin, "NOR")))
+
+    for call in [
+      uploading("NOR", sample_text(3)),
+      Server.samples.remove_country(version(admin, "NOR")),
+    ] {
+      expect admin.send(call) fails e
+        and e.message == "Norway's sample has been released, so it can't be changed."
+    }
+  })
+}
+
+test "a recruiter can't list, upload, release or remove even their own country's sample" {
+  play(() => {
+    admin = signed_in("admin")
+    add_country(admin, "NOR", "Norway")
+    admin.send(uploading("NOR", sample_text(1)))
+    ((ann, _), seen) = (invited("ann", :recruiter, "NOR"), version(admin, "NOR"))
+    expect ann.send(Server.samples.list("NOR")) fails e and e.kind is :forbidden
+    expect ann.send(uploading("NOR", sample_text(2))) fails e and e.kind is :forbidden
+    expect ann.send(Server.samples.release(seen)) fails e and e.kind is :forbidden
+    expect ann.send(Server.samples.remove_country(seen)) fails e and e.kind is :forbidden
+  })
+}
+
+test "a removed country leaves no places or recruiters to the next one with its code" {
+  play(() => {
+    admin = signed_in("admin")
+    add_country(admin, "NOR", "Norway")
+    admin.send(uploading("NOR", sample_text(1)))
+    (ann, _) = invited("ann", :recruiter, "NOR")
+    admin.send(Server.samples.remove_country(version(admin, "NOR")))
+    add_country(admin, "NOR", "Normandy")
+    expect place_numbers(admin, "NOR").is_empty()
+    expect ann.send(Server.countries.list()).is_empty()
+  })
+}

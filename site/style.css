@@ -10,6 +10,10 @@
 .field { display: grid; gap: .25rem; align-content: start }
 .short-form { max-width: 28rem }
 .two-lines { display: grid; line-height: 1.35 }
+.keeps-lines { white-space: pre-line; overflow-wrap: anywhere }
+.country-panel { --gap: 1.25rem }
+.country-panel > * { min-width: 0 }
+.sample-drop p { max-width: 36rem }
 
 /* Signing in */
 .welcome {

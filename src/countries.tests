@@ -10,7 +10,8 @@ pub fn add_country(agency: TestClient, code: Str, name: Str) {
   _ = agency.send(Server.countries.add(code, Details { name: Text(name) }))
 }
 
-test "a methodologist adds a country, and is told what's wrong with a code" with test_tabs {
+test "a methodologist adds and renames a country, and is told what's wrong with a code"
+    with test_tabs {
   play(() => {
     add_country(signed_in("admin"), "NOR", "Norway")
     tab = invited("mia", :methodologist).0.open_tab("/")
@@ -24,7 +25,12 @@ test "a methodologist adds a country, and is told what's wrong with a code" with
     expect tab.is_visible("Norway already has that code.")
     tab.type("Code", " chl")
     tab.click("Add")
-    expect tab.texts(css("main li")) == ["Chile", "Norway"]
+    expect tab.address() == "/countries/CHL/sample" and tab.texts(css("h1")) == ["Chile"]
+
+    tab.click("Edit name and last day")
+    tab.type("Name", "Chile (north)")
+    tab.click("Save")
+    expect tab.texts(css("h1")) == ["Chile (north)"]
   })
 }
 

@@ -1,8 +1,8 @@
 // The agency uploads a country's sample, checks it, and then releases it to the recruiters.
 import calls { Seen }
+import fields
 import server/backend { Staff, Tx, User }
 import server/private_rows { Private }
-import ../share/progress { Turn }
 import ./access
 import ./countries
 import ./records { Country, Place, Sample, School, Weight }
@@ -10,7 +10,16 @@ import ./roles
 import ./sample_file { BadSample }
 import ./state { State }
 
-pub data SampleRow { key number: Int, stratum: Text, weight: Weight, schools: List<School> }
+pub data SampleRow {
+  key number: Int,
+  stratum: Text,
+  weight: Weight,
+  original: School,
+  first: School,
+  second: School,
+}
+
+pub SampleRow is fields.Fields
 
 // The sample that someone was looking at when they chose to release or remove it.
 pub data Version { code: Text, sample: Sample }
@@ -19,12 +28,14 @@ const max_problems_shown = 8
 
 export query list(user: User, db: State, code: Text) -> List<SampleRow> {
   roles.check_at_least(user.role, :methodologist)
-  access.places(db, user, code).map(((number, place)) => SampleRow {
+  access.places(db, user, code).filter_map(((number, place)) => some(SampleRow {
     number,
     stratum: place.stratum,
     weight: place.weight,
-    schools: Turn.all.filter_map(turn => access.school(db, user, code, number, turn)),
-  })
+    original: try access.school(db, user, code, number, :original),
+    first: try access.school(db, user, code, number, :first),
+    second: try access.school(db, user, code, number, :second),
+  }))
 }
 
 // Replaces the country's draft, if it has one.

@@ -1,4 +1,5 @@
 import calls { ExportCall }
+import test_tabs { css }
 import server/scenarios { TestClient }
 import ./account { signed_in }
 import ./countries { add_country }
@@ -104,5 +105,44 @@ test "a removed country leaves no places or recruiters to the next one with its 
     add_country(admin, "NOR", "Normandy")
     expect place_numbers(admin, "NOR").is_empty()
     expect ann.send(Server.countries.list()).is_empty()
+  })
+}
+
+test "a methodologist mends a file, checks its schools and releases it" with test_tabs {
+  play(() => {
+    admin = signed_in("admin")
+    add_country(admin, "NOR", "Norway")
+    tab = admin.open_tab("/countries/NOR/sample")
+    tab.add_file("bad.csv", "text/csv", sample_text(2).replace("Cedar-2", "Ash-1"))
+    tab.drop_files(css(".sample-drop"), ["bad.csv"])
+    expect tab.has_text(css(".alert"), "Line 7: school Ash-1 is already on line 2.")
+    expect not tab.is_visible("Release to recruiters")
+
+    tab.add_file("good.csv", "text/csv", sample_text(2))
+    tab.drop_files(css(".sample-drop"), ["good.csv"])
+    expect tab.texts(css("tbody .two-lines span"))
+      == ["Ash 1", "Birch 1", "Cedar 1", "Ash 2", "Birch 2", "Cedar 2"]
+    tab.click("Release to recruiters")
+    expect tab.is_visible("Release 2 places in Norway?")
+    tab.click("Release")
+    expect tab.is_visible("Recruiting") and not tab.is_visible("Replace the draft")
+  })
+}
+
+test "a country that was added by mistake is removed" with test_tabs {
+  play(() => {
+    admin = signed_in("admin")
+    add_country(admin, "NOR", "Norway")
+    tab = admin.open_tab("/countries/NOR/sample")
+    tab.click("Remove this country")
+    tab.click("Remove")
+    expect tab.address() == "/" and admin.send(Server.countries.list()).is_empty()
+  })
+}
+
+test "the example that the page offers is a valid sample" {
+  play(() => {
+    example = signed_in("admin").get("/example-sample.csv")
+    expect sample_file.read(example.body).size == 12
   })
 }

@@ -20,7 +20,9 @@ view HomeScreen() at "/" in Shell {
     }
   </header>
   <ul class="list">
-    for country in @listed { <li>{country.name}</li> }
+    for country in @listed {
+      <li><a href="/countries/{country.code}/sample">{country.name}</a></li>
+    }
   </ul>
   if @is_adding { <NewCountryDialog on.close={@is_adding = false}/> }
 }

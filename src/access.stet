@@ -3,8 +3,9 @@
 import calls
 import server/backend { User }
 import server/private_rows
-import ../share/progress { Turn }
-import ./records { Country, Place, School }
+import ../share/progress { Progress, Step, Turn }
+import ./records { Country, Entry, Place, School }
+import ./roles
 import ./state { Actor, State }
 
 // The codes of the countries that `user` may see.
@@ -43,18 +44,97 @@ pub fn places(db: State, user: User, code: Str) -> List<(Int, Place)> {
   db.places.all().under(code).map(row => (row.key().1, row.value()))
 }
 
-// Returns none while the school is sealed. There's no other way to a school's name.
+pub fn place(db: State, user: User, code: Str, number: Int) -> Place {
+  claim if succeeds { db.actor(user.id, user.role, code) != :outsider }
+
+  if sees_places(db, user, code) and db.places.get((code, number)) is some(found) { return found }
+  fail calls.not_found("That place isn't in your book.")
+}
+
+// ## Sealed substitutes
+
+// What NOTES.md says that a recruiter may see, in terms of the saved rows alone.
+spec fn is_shown_to_recruiter(db: State, user_id: Str, code: Str, number: Int, turn: Turn) -> Bool {
+  db.postings.row(user_id) == code
+    and db.countries.row(code)?.sample == some(:released)
+    and db.places.row((code, number)) is some(its_place)
+    and its_place.progress.reveals(turn)
+}
+
+fn sees_turn(db: State, user: User, code: Str, number: Int, turn: Turn) -> Bool {
+  progress = db.places.get((code, number))?.progress else return false
+  sees_places(db, user, code) and (roles.is_agency(user.role) or progress.reveals(turn))
+}
+
+// Returns none while the school is sealed. There's no other way to a school's details.
 pub fn school(db: State, user: User, code: Str, number: Int, turn: Turn) -> School? {
-  claim if result is not none and user.role < 1 {
-    db.postings.row(user.id) == code
-      and db.countries.row(code)?.sample == some(:released)
-      and db.places.row((code, number)) is some(its_place)
-      and its_place.progress.reveals(turn)
+  claim if result is not none {
+    user.role >= 1 or is_shown_to_recruiter(db, user.id, code, number, turn)
   }
 
-  if not sees_places(db, user, code) { return none }
-  progress = (try db.places.get((code, number))).progress
-  if db.actor(user.id, user.role, code) != :agency and not progress.reveals(turn) { return none }
+  if not sees_turn(db, user, code, number, turn) { return none }
   stored = try db.lineups.get((code, number))
   (try stored.read(private_rows.read_as(code))).school(turn)
 }
+
+// A note may name its school. So if a substitute is sealed again, its entries are too.
+pub fn entry(db: State, user: User, code: Str, number: Int, index: Int) -> Entry? {
+  claim if result is some(shown) {
+    user.role >= 1 or is_shown_to_recruiter(db, user.id, code, number, shown.turn())
+  }
+
+  stored = try db.entries.get((code, number, index))
+  found = try stored.read(private_rows.read_as(code))
+  if sees_turn(db, user, code, number, found.turn()) { found } else { none }
+}
+
+// ## Steps
+
+// Returns why `user` may not take this step, or none if they may. A place's page asks this too, so
+// it offers only what the server would allow.
+pub fn refusal_in(
+  db: State,
+  user: User,
+  code: Str,
+  progress: Progress,
+  step: Step,
+  now: Moment,
+) -> Str? {
+  if not db.is_released(code) { return "This sample hasn't been released." }
+  step_refusal(db.actor(user.id, user.role, code), progress, step, db.is_closed(code, now))
+}
+
+pub fn step_refusal(actor: Actor, progress: Progress, step: Step, is_closed: Bool) -> Str? {
+  claim if actor is :outsider { result is not none }
+  claim if step is :invite | :agree | :refuse | :withdraw {
+    (result is none) == (actor is :recruiter and not is_closed)
+  }
+
+  claim if actor is :recruiter and result is none and progress.after(step) is some(next) {
+    // A recruiter can never look at a substitute and then go back to the school before it.
+    Int(next.turn()) >= Int(progress.turn())
+      // Nor can they lift a rate by removing a hard place, or move one after the last day.
+      and next.is_ineligible == progress.is_ineligible
+      and (not is_closed or next == progress)
+  }
+
+  undoes_drop_out = progress.latest_turn() is some(turn) and progress.status(turn).has_dropped_out()
+  step_rules(actor, step, is_closed, undoes_drop_out)
+}
+
+// The first row that matches wins.
+table step_rules(actor: Actor, step: Step, is_closed: Bool, undoes_drop_out: Bool) -> Str? {
+  :outsider  | _                                  | _    | _    => "That place isn't in your book."
+  _          | :note                              | _    | _    => none
+  :agency    | :take_back or :exclude or :restore | _    | _    => none
+  :agency    | _                                  | _    | _    => only_recruiters
+  :recruiter | :exclude or :restore               | _    | _    => only_agency_excludes
+  :recruiter | _                                  | true | _    => has_ended
+  :recruiter | :take_back                         | _    | true => only_agency_reopens
+  :recruiter | _                                  | _    | _    => none
+}
+
+const only_recruiters = "Only the country's recruiters log invitations and answers."
+const only_agency_excludes = "Only the agency decides whether a place is eligible."
+const only_agency_reopens = "Only the agency can take back a refusal or a withdrawal."
+const has_ended = "Recruiting has ended in this country. Ask the agency if you need more time."

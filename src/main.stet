@@ -17,8 +17,8 @@ import ./people
 import ./routes
 import ./state { database }
 
-// Only this function can look inside a private row.
-claim never uses private_rows.read_as except [access.school]
+// Only these functions can look inside a private row.
+claim never uses private_rows.read_as except [access.school, access.entry, state.State.rules]
 
 fn main() {
   system.private_file_modes()  // so that this machine's other users can't read what it saves

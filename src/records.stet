@@ -1,6 +1,7 @@
 // The rows that the server saves. A form shows the message that follows each `where`.
 import time
-import ../share/progress { Progress, Turn }
+import ../share/progress { Progress, Step, Turn }
+import ../share/reasons { Reason }
 
 pub type UserName = Text
   where not it.is_blank() and it.char_count() <= 100, "Enter a name of up to 100 characters."
@@ -13,6 +14,11 @@ pub type Sample = missing | draft(upload_id: Text) | released
 
 // With no `last_day`, recruiting goes on until the agency sets one.
 pub data Country { name: CountryName, last_day: time.Date? = none, sample: Sample = :missing }
+
+// A day has ended everywhere 12 hours after it has in UTC, so no country loses part of its last.
+pub fn Country.is_closed(self, now: Moment) -> Bool {
+  @last_day is some(day) and time.date(now - 12h) > day
+}
 
 // `id` is the school's own, from the sampling frame.
 pub data School { id: Text, name: Text, town: Text, contact: Text }
@@ -36,4 +42,29 @@ pub type FourDecimals = Decimal(4)
 pub type Weight = FourDecimals where 0 < it <= 100_000_000
 
 // One slot in a country's sample. Its schools are in a table of their own.
-pub data Place { stratum: Text, weight: Weight, progress: Progress = Progress {} }
+pub data Place {
+  stratum: Text,
+  weight: Weight,
+  progress: Progress = Progress {},
+  entry_count: Size = 0,
+  last_entry_at: Moment? = none,
+}
+
+pub type Note = Text where it.char_count() <= 2_000, "Keep the note to 2,000 characters."
+
+// One step in a place's history.
+pub data Entry {
+  step: Step,
+  from: Progress,
+  to: Progress,
+  reason: Reason?,
+  note: Note,
+  author_id: Text,
+  at: Moment,
+}
+
+// The school that the entry is about. A drop-out passes the turn on, and taking one back returns
+// it, so either is about the earlier of two schools.
+pub fn Entry.turn(self) -> Turn {
+  if @step is :take_back { @to.turn() } else { @from.turn() }
+}

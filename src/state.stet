@@ -4,9 +4,10 @@ import server/members
 import server/private_rows { Private }
 import server/saved_state
 import server/store
-import ./records { Country, Lineup, Place, UserName }
+import ./records { Country, Entry, Lineup, Place, UserName }
 import ./roles
 import ./roles { Role }
+import ./rules
 
 pub type State {
   // By user id. Show these to others, and not email addresses.
@@ -17,6 +18,7 @@ pub type State {
   // By the country's code and the place's number. A private row's owner is that code.
   pub places: store.Table<(Text, Int), Place> = store.Table(),
   pub lineups: store.Table<(Text, Int), Private<Lineup>> = store.Table(),
+  pub entries: store.Table<(Text, Int, Int), Private<Entry>> = store.Table(),  // and then from 0
 }
 
 pub State is store.Tables
@@ -35,6 +37,10 @@ pub fn State.actor(self, user_id: Str, rank: Int, code: Str) -> Actor {
 
 pub fn State.is_released(self, code: Str) -> Bool {
   @countries.get(code)?.sample == some(:released)
+}
+
+pub fn State.is_closed(self, code: Str, now: Moment) -> Bool {
+  @countries.get(code) is some(country) and country.is_closed(now)
 }
 
 pub const database = saved_state.Database<State>.new()
@@ -56,29 +62,31 @@ pub State is saved_state.Stored {
   // This runs after every change, whichever mutation, job or sign-up made it. If a rule is broken,
   // nothing is saved.
   fn rules(before: State, after: State, edit tx: saved_state.Tx) {
-    State { names, countries, postings, places, lineups } = after
+    // A new table won't compile until it's listed here, and given a rule.
+    State { names, countries: _, postings: _, places: _, lineups: _, entries: _ } = after
     is_agency = roles.is_agency(tx.role)
 
     only_own_name = names.all_changes(before.names, (member_id, _, _) => member_id == tx.user_id)
     tx.guard_rule("only the agency can set someone else's name", only_own_name or is_agency)
 
-    same_set_up = countries.all_changes(before.countries, (_, _, _) => false)
-      and postings.all_changes(before.postings, (_, _, _) => false)
-      and lineups.all_changes(before.lineups, (_, _, _) => false)
-      and places.all_changes(before.places, (key, _, _) => before.is_released(key.0))
-    kept_set_up = tx.keeps_rule("only the agency sets up the survey", same_set_up or is_agency)
+    may_set_up = is_agency or rules.leaves_set_up_alone(before, after)
+    kept_set_up = tx.keeps_rule("only the agency sets up the survey", may_set_up)
     proved require kept_set_up
 
-    is_fixed = countries.all_changes(before.countries, (code, _, _) => {
-      not before.is_released(code) or after.is_released(code)
-    })
-      and lineups.all_changes(before.lineups, (key, _, _) => not before.is_released(key.0))
-      and places.all_changes(before.places, (key, old_place, new_place) => {
-        not before.is_released(key.0)
-          or (old_place?.stratum == new_place?.stratum and old_place?.weight == new_place?.weight)
-      })
-
+    is_fixed = rules.keeps_released_samples(before, after)
     kept_samples = tx.keeps_rule("a released sample is never changed", is_fixed)
     proved require kept_samples
+
+    is_in_order = rules.takes_allowed_steps(before, after, tx)
+    kept_order = tx.keeps_rule("steps are taken in order, by those who may", is_in_order)
+    proved require kept_order
+
+    is_logged = rules.logs_each_step(before, after, tx)
+    kept_logged = tx.keeps_rule("each step is in the history, under its author's name", is_logged)
+    proved require kept_logged
+
+    only_grows = rules.only_adds_to_history(before, after)
+    kept_history = tx.keeps_rule("the history is never rewritten", only_grows)
+    proved require kept_history
   }
 }

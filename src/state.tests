@@ -1,6 +1,9 @@
 // These tests break each rule in `State.rules` on purpose. The mutations never do, so nothing else
 // would notice if a rule were weakened or removed.
 
+import time
+import ../share/progress { Progress, Step }
+
 // Norway's sample is released and Chile's is a draft. Each has one place, and Ann recruits in
 // Norway.
 fn sample_state() -> State {
@@ -25,8 +28,11 @@ fn lineup_of(code: Str, name: Str) -> Private<Lineup> {
 
 // Mia is a methodologist, and everyone else is a recruiter.
 fn broken_rule(user_id: Str, make_edit: fn(edit State)) -> Text? {
+  broken_rule_from(sample_state(), user_id, make_edit)
+}
+
+fn broken_rule_from(before: State, user_id: Str, make_edit: fn(edit State)) -> Text? {
   role = if user_id == "mia" { Role.methodologist } else { Role.recruiter }
-  before = sample_state()
   var after = copy before, tx = saved_state.fake_tx(user_id, Moment.epoch(), role.rank())
   make_edit(edit after)
   saved_state.run_rules(before, after, edit tx)
@@ -66,4 +72,70 @@ fn change_sample(edit db: State, code: Str, way: Int) {
     4 => db.places.put((code, 1), Place { ..urban_place, stratum: "Rural" })
     else => db.countries.put(code, Country { name: "Anywhere", sample: :draft("2") })
   }
+}
+
+// Moves Norway's place and adds an entry, with none of the mutation's checks.
+fn force_step(edit db: State, author_id: Str, step: Step, to: Progress) {
+  place = db.places.get(("NOR", 1)) else panic("the sample has it")
+  entry = Entry {
+    step,
+    from: place.progress,
+    to,
+    reason: none,
+    note: "",
+    author_id,
+    at: Moment.epoch(),
+  }
+
+  db.entries.put(("NOR", 1, place.entry_count), Private("NOR", entry))
+  db.places.put(("NOR", 1), Place { ..place, progress: to, entry_count: place.entry_count + 1 })
+}
+
+const invited = Progress { original: :invited }
+const refused = Progress { original: :refused }
+const out_of_order = "steps are taken in order, by those who may"
+
+test "steps are taken in order, by those who may" {
+  expect broken_rule("ann", db => force_step(edit db, "ann", :invite, invited)) is none
+  expect broken_rule("ann", db => force_step(edit db, "ann", :refuse, refused)) == out_of_order
+  other = each("mia", "bo")
+  expect broken_rule(other, db => force_step(edit db, other, :invite, invited)) == out_of_order
+  expect broken_rule("mia", db => db.places.put(("CHL", 2), Place {
+    ..urban_place,
+    progress: invited,
+  })) == out_of_order
+}
+
+test "only the agency takes back a refusal" {
+  var before = sample_state()
+  force_step(edit before, "ann", :refuse, refused)
+  expect broken_rule_from(before, "mia", db => force_step(edit db, "mia", :take_back, invited))
+    is none
+  expect broken_rule_from(before, "ann", db => force_step(edit db, "ann", :take_back, invited))
+    == out_of_order
+}
+
+test "a recruiter takes no step after the last day" {
+  var before = sample_state()
+  last_day = time.Date.parse("1969-12-30")
+  before.countries.put("NOR", Country { name: "Norway", last_day, sample: :released })
+  expect broken_rule_from(before, "ann", db => force_step(edit db, "ann", :invite, invited))
+    == out_of_order
+}
+
+test "each step is in the history, under its author's name" {
+  unlogged = "each step is in the history, under its author's name"
+  moved = Place { ..urban_place, progress: invited, entry_count: 1 }
+  expect broken_rule("ann", db => db.places.put(("NOR", 1), moved)) == unlogged
+  expect broken_rule("ann", db => force_step(edit db, "bo", :invite, invited)) == unlogged
+  expect broken_rule("ann", db => force_step(edit db, "ann", :note, invited)) == unlogged
+}
+
+test "the history is never rewritten" {
+  var before = sample_state()
+  force_step(edit before, "ann", :invite, invited)
+  first = before.entries.get(("NOR", 1, 0)) else panic("it was just added")
+  rewritten = "the history is never rewritten"
+  expect broken_rule_from(before, "mia", db => db.entries.remove(("NOR", 1, 0))) == rewritten
+  expect broken_rule_from(before, "mia", db => db.entries.put(("NOR", 1, 1), first)) == rewritten
 }

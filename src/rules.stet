@@ -1,0 +1,67 @@
+// What `State.rules` asks of every change. Each function compares the State before and after it.
+import server/private_rows
+import server/saved_state { Tx }
+import ../share/progress { Progress, Step }
+import ./access
+import ./state { State }
+
+pub fn leaves_set_up_alone(before: State, after: State) -> Bool {
+  after.countries.all_changes(before.countries, (_, _, _) => false)
+    and after.postings.all_changes(before.postings, (_, _, _) => false)
+    and after.lineups.all_changes(before.lineups, (_, _, _) => false)
+    and after.places.all_changes(before.places, (key, _, _) => before.is_released(key.0))
+}
+
+pub fn keeps_released_samples(before: State, after: State) -> Bool {
+  stays_released = after.countries.all_changes(before.countries, (code, _, _) => {
+    not before.is_released(code) or after.is_released(code)
+  })
+
+  same_schools =
+    after.lineups.all_changes(before.lineups, (key, _, _) => not before.is_released(key.0))
+  same_places = after.places.all_changes(before.places, (key, old_place, new_place) => {
+    not before.is_released(key.0)
+      or (old_place?.stratum == new_place?.stratum and old_place?.weight == new_place?.weight)
+  })
+
+  stays_released and same_schools and same_places
+}
+
+// A place starts with nobody invited, and then moves only by a step that this user may take.
+pub fn takes_allowed_steps(before: State, after: State, tx: Tx) -> Bool {
+  after.places.all_changes(before.places, (key, old_place, new_place) => {
+    to = new_place?.progress else return true
+    if not before.is_released(key.0) { return to == Progress {} }
+    from = old_place?.progress else return false
+    actor = before.actor(tx.user_id, tx.role, key.0)
+    is_closed = before.is_closed(key.0, tx.now)
+    Step.all.any(step => {
+      from.after(step) == some(to) and access.step_refusal(actor, from, step, is_closed) is none
+    })
+  })
+}
+
+// Each change to a released place adds the next entry of its history, which tells the truth.
+pub fn logs_each_step(before: State, after: State, tx: Tx) -> Bool {
+  after.places.all_changes(before.places, (key, old_place, new_place) => {
+    if not before.is_released(key.0) { return true }
+    (some(was), some(place)) = (old_place, new_place) else return false
+    stored = after.entries.get((key.0, key.1, was.entry_count)) else return false
+    entry = stored.read(private_rows.read_as(key.0)) else return false
+    place.entry_count == was.entry_count + 1
+      and (entry.from, entry.to) == (was.progress, place.progress)
+      and entry.from.after(entry.step) == some(entry.to)
+      and (entry.author_id, entry.at) == (tx.user_id, tx.now)
+  })
+}
+
+// An entry is only ever added, and only as the next one of a place that has just moved.
+pub fn only_adds_to_history(before: State, after: State) -> Bool {
+  after.entries.all_changes(before.entries, (key, old_entry, _) => {
+    (code, number, index) = key
+    old_entry is none
+      and before.is_released(code)
+      and before.places.get((code, number))?.entry_count == some(index)
+      and after.places.get((code, number))?.entry_count != some(index)
+  })
+}

@@ -1,0 +1,164 @@
+import calls { Edit, ExportCall }
+import tasks
+import time
+import server/scenarios { TestClient, anonymous, kill, start, wait }
+import ./account { signed_in }
+import ./countries { Details }
+import ./main { play }
+import ./people { invited }
+import ./places { PlacePage }
+import ./samples { open_country, sample_text }
+
+with scenarios
+
+// Returns the admin, and Ann, who recruits in Norway.
+pub fn open_norway(place_count: Int = 2) -> (TestClient, TestClient) {
+  admin = signed_in("admin")
+  open_country(admin, "NOR", "Norway", sample_text(place_count))
+  (admin, invited("ann", :recruiter, "NOR").0)
+}
+
+pub fn place_of(client: TestClient, number: Int, code: Str = "NOR") -> PlacePage {
+  client.send(Server.places.one(code, number))
+}
+
+// The call that takes a step from the place as `client` sees it now.
+pub fn logging(client: TestClient, number: Int, step: Step, code: Str = "NOR") -> ExportCall<()> {
+  reason = if step is :refuse | :withdraw { some(Reason.timing) } else { none }
+  Server.steps.log(Seen.of(place_of(client, number, code).bookmark), step, reason, "By phone.")
+}
+
+pub fn log_steps(client: TestClient, number: Int, steps: [Step], code: Str = "NOR") {
+  for step in steps { client.send(logging(client, number, step, code)) }
+}
+
+pub fn set_last_day(agency: TestClient, day: Str) {
+  was = agency.send(Server.countries.heading("NOR")).details
+  details = Details { ..was, last_day: time.Date.parse(day) }
+  _ = agency.send(Server.countries.update("NOR", Edit.of(was, details)))
+}
+
+fn schools_seen(client: TestClient, number: Int) -> List<Text> {
+  place_of(client, number).slots.filter_map(slot => slot.school?.name)
+}
+
+test "a recruiter sees each substitute only once the school ahead of it has dropped out" {
+  play(() => {
+    (admin, ann) = open_norway()
+    expect schools_seen(admin, 1) == ["Ash 1", "Birch 1", "Cedar 1"]
+    log_steps(ann, 1, [:invite])
+    expect schools_seen(ann, 1) == ["Ash 1"]
+    log_steps(ann, 1, [:refuse, :invite, :agree])
+    expect schools_seen(ann, 1) == ["Ash 1", "Birch 1"]
+    log_steps(ann, 1, [:withdraw])
+    expect schools_seen(ann, 1) == ["Ash 1", "Birch 1", "Cedar 1"]
+    expect schools_seen(ann, 2) == ["Ash 2"]
+  })
+}
+
+test "only the agency takes back a refusal, which seals the substitute and its entries again" {
+  play(() => {
+    (admin, ann) = open_norway()
+    log_steps(ann, 1, [:invite, :refuse, :invite, :take_back])
+    expect ann.send(logging(ann, 1, :take_back)) fails e
+      and e.message == "Only the agency can take back a refusal or a withdrawal."
+    log_steps(admin, 1, [:take_back])
+    expect schools_seen(ann, 1) == ["Ash 1"]
+    expect place_of(ann, 1).history.map(it => it.step) == [:take_back, :refuse, :invite]
+    expect place_of(admin, 1).history.map(it => it.school_name)
+      == ["Ash 1", "Birch 1", "Birch 1", "Ash 1", "Ash 1"]
+  })
+}
+
+test "a place offers each person just the steps that the server allows them" {
+  play(() => {
+    (admin, ann) = open_norway(Step.all.size)
+    client = if each(true, false) { copy admin } else { copy ann }
+    earlier = [Step.invite, :refuse, :invite, :agree][..each(0..=4)]
+    for index, step in Step.all {
+      log_steps(ann, index + 1, earlier)
+      is_offered = place_of(client, index + 1).offered.has(step)
+      status = client.post_call(logging(client, index + 1, step)).status()
+      expect if is_offered { status == 200 } else { status is 400 | 403 }
+    }
+  })
+}
+
+test "a drop-out needs a reason, and a correction needs an explanation" {
+  play(() => {
+    (_, ann) = open_norway()
+    log_steps(ann, 1, [:invite])
+    seen = Seen.of(place_of(ann, 1).bookmark)
+    expect ann.send(Server.steps.log(seen, :refuse)) fails e and e.message == "Choose a reason."
+    expect ann.send(Server.steps.log(seen, :refuse, :other)) fails e and e.field == "note"
+    expect ann.send(Server.steps.log(seen, :take_back, none, " ")) fails e and e.field == "note"
+    expect ann.send(Server.steps.log(seen, :agree, :timing)) fails e and e.kind is :invalid
+  })
+}
+
+test "another country's recruiter, one with no country and a visitor get nowhere" {
+  play(() => {
+    (admin, ann) = open_norway()
+    open_country(admin, "CHL", "Chile", sample_text(1))
+    for stranger in [invited("bo", :recruiter, "CHL").0, invited("cy").0] {
+      expect place_of(stranger, 1) fails e and e.kind is :not_found
+      expect stranger.send(logging(ann, 1, :invite)) fails e and e.kind is :not_found
+    }
+
+    expect anonymous().send(logging(ann, 1, :invite)) fails e and e.kind is :signed_out
+  })
+}
+
+test "steps stop once the last day has ended everywhere, until the agency gives more time" {
+  play(() => {
+    (admin, ann) = open_norway()
+    set_last_day(admin, "2027-03-01")
+    wait(26h + 50m)  // That's 11:50 UTC on March 2.
+    log_steps(ann, 1, [:invite])
+    wait(20m)
+    expect place_of(ann, 1).offered == [:note]
+    expect ann.send(logging(ann, 1, :agree)) fails e
+      and e.message.starts_with("Recruiting has ended")
+    set_last_day(admin, "2027-03-02")
+    log_steps(ann, 1, [:agree])
+  })
+}
+
+test "a refusal from a screen that's behind isn't logged for the next school" {
+  play(() => {
+    (_, ann) = open_norway()
+    log_steps(ann, 1, [:invite])
+    late_refusal = logging(ann, 1, :refuse)
+    log_steps(invited("bo", :recruiter, "NOR").0, 1, [:refuse, :invite])
+    expect ann.send(late_refusal) fails e and e.message == moved_on
+    expect schools_seen(ann, 1) == ["Ash 1", "Birch 1"]
+  })
+}
+
+test "of three recruiters who log an answer at once, exactly one is heard" {
+  play(() => {
+    (_, ann) = open_norway()
+    log_steps(ann, 1, [:invite])
+    team = [invited("bo", :recruiter, "NOR").0, invited("cy", :recruiter, "NOR").0, copy ann]
+    answers = [Step.agree, :refuse, :refuse].map(step => logging(ann, 1, step))
+    simulate(only: [], () => {
+      replies = tasks.map_index(team.size, i => team[i].post_call(answers[i]))
+      expect replies.count(reply => reply.status() == 200) == 1
+      expect place_of(ann, 1).history.size == 2
+    })
+  })
+}
+
+test "a refusal is saved once, even if the server crashes or its disk fails" {
+  play(() => {
+    (_, ann) = open_norway()
+    log_steps(ann, 1, [:invite])
+    (same_call, refusal) = (ann.with_header("idempotency-key", "k1"), logging(ann, 1, :refuse))
+    _ = simulate(() => same_call.post_call(refusal))
+    same_call.send(refusal)
+    kill()
+    start([])
+    expect place_of(ann, 1).history.map(it => it.step) == [:refuse, :invite]
+    expect schools_seen(ann, 1) == ["Ash 1", "Birch 1"]
+  })
+}

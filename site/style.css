@@ -4,6 +4,9 @@
 
 :root {
   --font-heading: "Iowan Old Style", Charter, "Palatino Linotype", Georgia, serif;
+  --agreed: light-dark(#1b7a4b, #5fc891);
+  --substitute: light-dark(#c98a12, #e9b54d);
+  --dropped: light-dark(#b23b32, #f08c82);
 }
 
 .account-link { display: flex; align-items: center; gap: .5rem; color: inherit; text-decoration: none }

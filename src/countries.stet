@@ -1,7 +1,7 @@
 // The countries that take part in the survey.
 import calls { Edit }
 import time
-import server/backend { Staff, User }
+import server/backend { Now, Staff, User }
 import ./access
 import ./records { Country, CountryName, Sample }
 import ./state { State }
@@ -10,16 +10,22 @@ pub data Details { name: CountryName, last_day: time.Date? = none }
 pub data ListedCountry { key code: Text, name: Text }
 
 // What's at the top of each of a country's screens.
-pub data Heading { code: Text, details: Details, sample: Sample, is_agency: Bool }
+pub data Heading { code: Text, details: Details, sample: Sample, is_closed: Bool, is_agency: Bool }
 
 fn Details.new(country: Country) -> Details {
   Details { name: country.name, last_day: country.last_day }
 }
 
-export query heading(user: User, db: State, code: Text) -> Heading {
+export query heading(user: User, db: State, now: Now, code: Text) -> Heading {
   country = access.country(db, user, code)
   is_agency = db.actor(user.id, user.role, code) is :agency
-  Heading { code, details: Details(country), sample: country.sample, is_agency }
+  Heading {
+    code,
+    details: Details(country),
+    sample: country.sample,
+    is_closed: country.is_closed(now),
+    is_agency,
+  }
 }
 
 export query list(user: User, db: State) -> List<ListedCountry> {

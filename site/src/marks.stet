@@ -1,0 +1,33 @@
+// The small marks that show where a place stands.
+import ../../share/progress { Progress, Turn }
+import ../../share/stages { Stage }
+import ./wording { status_at }
+
+pub view StageBadge(stage: Stage) { <span class="badge {tone_of(stage)}">{stage.title}</span> }
+
+table tone_of(stage: Stage) -> Literal {
+  :to_invite               => "primary"
+  :to_chase                => "warning"
+  :taking_part             => "success"
+  :exhausted               => "danger"
+  :awaiting or :ineligible => "neutral"
+}
+
+// A place's three schools as beads on a string.
+pub view Chain(progress: Progress) {
+  live summary = Turn.all.map(turn => "{turn.title}: {status_at(progress, turn)}").join(". ")
+
+  <span class="chain" role="img" aria-label={@summary} data-tip={@summary}>
+    for turn in Turn.all key turn { <Bead progress={progress} turn={turn}/> }
+  </span>
+}
+
+pub view Bead(progress: Progress, turn: Turn) {
+  <span
+    class="bead {progress.status(turn).name}"
+    class.sealed={not progress.reveals(turn)}
+    aria-hidden="true"
+  >
+    if turn is :original { "O" } else { "{Int(turn)}" }
+  </span>
+}

@@ -1,0 +1,36 @@
+// A country's recruiting book, which has a row for each place and the school whose turn it is.
+import fields
+import server/backend { Now, User }
+import ../share/progress { Progress, Turn }
+import ../share/stages { Stage, stage_of }
+import ./access
+import ./records { School }
+import ./state { State }
+
+pub data BookRow {
+  key number: Int,
+  school: School,
+  turn: Turn,
+  stratum: Text,
+  progress: Progress,
+  stage: Stage,
+  last_entry_at: Moment?,
+}
+
+pub BookRow is fields.Fields
+
+export query rows(user: User, db: State, now: Now, code: Text) -> List<BookRow> {
+  _ = access.country(db, user, code)
+  access.places(db, user, code).map(((number, place)) => {
+    turn = place.progress.turn()
+    BookRow {
+      number,
+      school: access.school(db, user, code, number, turn) else panic("its turn has come"),
+      turn,
+      stratum: place.stratum,
+      progress: place.progress,
+      stage: stage_of(place.progress, place.last_entry_at, now),
+      last_entry_at: place.last_entry_at,
+    }
+  })
+}

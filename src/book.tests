@@ -1,0 +1,82 @@
+import test_tabs { BrowserTab, css }
+import server/scenarios { TestClient, wait }
+import ./account { signed_in }
+import ./countries { add_country }
+import ./main { play }
+import ./people { invited }
+import ./samples { sample_text, uploading }
+import ./steps { log_steps, open_norway }
+
+with scenarios
+
+// Returns the admin and Ann. Norway's eight places have these histories, so that each figure on
+// its screens comes out differently.
+pub fn busy_norway() -> (TestClient, TestClient) {
+  (admin, ann) = open_norway(8)
+  log_steps(ann, 1, [:invite, :agree])
+  log_steps(ann, 2, [:invite, :agree])
+  log_steps(ann, 3, [:invite, :refuse, :invite, :agree])
+  log_steps(ann, 4, [:invite, :agree, :withdraw, :invite, :refuse, :invite, :agree])
+  log_steps(ann, 5, [:invite, :refuse, :invite, :refuse, :invite, :refuse])
+  log_steps(ann, 6, [:invite, :refuse])
+  log_steps(ann, 7, [:invite])
+  log_steps(ann, 8, [:invite, :agree])
+  log_steps(admin, 8, [:exclude])
+  (admin, ann)
+}
+
+fn schools_listed(tab: BrowserTab) -> List<Text> { tab.texts(css("tbody .row-link")) }
+
+test "a recruiter lands in their book, which lists the school whose turn it is" with test_tabs {
+  play(() => {
+    tab = busy_norway().1.open_tab("/")
+    expect tab.address() == "/countries/NOR"
+    expect schools_listed(tab)
+      == ["Ash 1", "Ash 2", "Birch 3", "Cedar 4", "Cedar 5", "Birch 6", "Ash 7", "Ash 8"]
+    expect tab.texts(css("tbody .badge"))[3..]
+      == ["Taking part", "No school left", "To invite", "Awaiting answer", "Ineligible"]
+    expect tab.attribute(css("tbody tr:has(a[href$='/6']) .chain"), "aria-label")
+      == "Original school: Refused. First substitute: Not invited yet. Second substitute: Sealed"
+    expect not tab.received_text().contains("Cedar 6") and not tab.is_visible("Sample")
+  })
+}
+
+test "the tiles count the places at each stage, and narrow the list" with test_tabs {
+  play(() => {
+    tab = busy_norway().1.open_tab("/countries/NOR")
+    expect tab.texts(css(".tile b")) == ["1", "0", "1", "4", "1", "1"]
+    tab.click("Taking part 4")
+    expect schools_listed(tab) == ["Ash 1", "Ash 2", "Birch 3", "Cedar 4"]
+    tab.click("Taking part 4")
+    expect schools_listed(tab).size == 8
+  })
+}
+
+test "an invitation needs chasing after ten quiet days, until a note is added" {
+  play(() => {
+    (_, ann) = open_norway(1)
+    log_steps(ann, 1, [:invite])
+    wait(239h)
+    expect ann.send(Server.book.rows("NOR"))[0].stage is :awaiting
+    wait(1h)
+    expect ann.send(Server.book.rows("NOR"))[0].stage is :to_chase
+    log_steps(ann, 1, [:note])
+    expect ann.send(Server.book.rows("NOR"))[0].stage is :awaiting
+  })
+}
+
+test "a recruiter is told why their book is empty" with test_tabs {
+  play(() => {
+    admin = signed_in("admin")
+    add_country(admin, "NOR", "Norway")
+    admin.send(uploading("NOR", sample_text(1)))
+    (ann, _) = invited("ann", :recruiter, "NOR")
+    expect ann.send(Server.book.rows("NOR")).is_empty()
+    expect ann.open_tab("/").has_text(css(".empty"), "once the agency has released the sample")
+
+    tab = invited("bo").0.open_tab("/")
+    expect tab.has_text(css(".empty"), "hasn't given you a country")
+    tab.visit("/countries/NOR")
+    expect tab.is_visible("That country isn't in your book.")
+  })
+}

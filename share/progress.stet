@@ -25,6 +25,9 @@ pub data Progress {
 
 pub type Step = invite | agree | refuse | withdraw | note | take_back | exclude | restore
 
+// Whether it's something that passed between a recruiter and a school.
+pub fn Step.is_contact(self) -> Bool { self is :invite | :agree | :refuse | :withdraw }
+
 pub fn Progress.status(self, turn: Turn) -> Status {
   match turn {
     :original => @original
@@ -123,7 +126,7 @@ pub proof fn at_most_one_school_takes_part(progress: Progress) {
 // The school whose turn it is can always be invited, answer and withdraw, in that order and in no
 // other. The other two schools stay as they were.
 pub proof fn schools_answer_in_order(progress: Progress, step: Step) {
-  require step is :invite | :agree | :refuse | :withdraw
+  require step.is_contact()
 
   spec status = progress.status(progress.turn())
   claim (progress.after(step) is not none)
@@ -140,6 +143,6 @@ pub proof fn schools_answer_in_order(progress: Progress, step: Step) {
 }
 
 pub proof fn taking_back_undoes_one_step(progress: Progress, step: Step) {
-  require step is :invite | :agree | :refuse | :withdraw
+  require step.is_contact()
   claim if progress.after(step) is some(next) { next.after(:take_back) == some(progress) }
 }

@@ -21,6 +21,7 @@ pub data PlacePage {
 pub data Slot { key turn: Turn, school: School? }
 
 pub data ShownEntry {
+  index: Int,
   step: Step,
   turn: Turn,
   from: Progress,
@@ -54,6 +55,7 @@ fn history(db: State, user: User, code: Str, number: Int, entry_count: Int) -> L
     Entry { step, from, reason, note, at, .. } = entry
     author = account.name_of(db, entry.author_id)
     shown.push(ShownEntry {
+      index,
       step,
       turn: entry.turn(),
       from,

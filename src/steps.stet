@@ -12,7 +12,8 @@ import ./state { State }
 // that was meant for one school must never be logged for the next.
 pub data Bookmark { code: Text, number: Int, entry_count: Int }
 
-const moved_on = "Someone has just logged something for this place. Look at it again first."
+const moved_on =
+  "Someone has just logged something for this place, so yours wasn't saved. Look at it again first."
 
 export mutation log(
   user: User,

@@ -7,6 +7,7 @@ import ./account_screen
 import ./book_screen
 import ./home_screen
 import ./people_screen
+import ./place_screen
 import ./reset_screens
 import ./sample_screen
 import ./sign_in { Welcome }

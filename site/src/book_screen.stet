@@ -73,7 +73,7 @@ fn book_columns() -> List<data_table.Column> {
 
 view SchoolLink(code: Str, row: BookRow) {
   <div class="two-lines">
-    <a class="row-link" href="/countries/{code}/places/{row.number}">{row.school.name}</a>
+    <a class="row-link" href="/places/{code}/{row.number}">{row.school.name}</a>
     <small class="muted">{id_and_town(row.school)}</small>
   </div>
 }

@@ -38,7 +38,7 @@ pub view Shell(children: view()) in Layout {
       <a class="brand" href="/"><Icon name={icons.school}/>"Recruiting book"</a>
       if @me.is_agency {
         <nav aria-label="Main">
-          <a href="/" aria-current={if @section is "" | "countries" { "page" }}>
+          <a href="/" aria-current={if @section is "" | "countries" | "places" { "page" }}>
             <Icon name={icons.globe}/>
             "Countries"
           </a>

@@ -13,6 +13,14 @@ table tone_of(stage: Stage) -> Literal {
   :awaiting or :ineligible => "neutral"
 }
 
+pub view StatusBadge(progress: Progress, turn: Turn) {
+  live status = progress.status(turn)
+
+  <span class="badge" class.success={@status is :agreed} class.danger={@status.has_dropped_out()}>
+    {status_at(progress, turn)}
+  </span>
+}
+
 // A place's three schools as beads on a string.
 pub view Chain(progress: Progress) {
   live summary = Turn.all.map(turn => "{turn.title}: {status_at(progress, turn)}").join(". ")

@@ -1,5 +1,6 @@
 // The words that several screens use.
-import ../../share/progress { Progress, Status, Turn }
+import ../../share/progress { Progress, Status, Step, Turn }
+import ../../src/places { ShownEntry }
 import ../../src/records { School }
 
 pub fn id_and_town(school: School) -> Text {
@@ -16,4 +17,40 @@ table status_title(status: Status) -> Str {
   :agreed      => "Agreed"
   :refused     => "Refused"
   :withdrawn   => "Withdrew"
+}
+
+pub table step_button(step: Step) -> Str {
+  :invite    => "Log invitation"
+  :agree     => "Log agreement"
+  :refuse    => "Log refusal"
+  :withdraw  => "Log withdrawal"
+  :note      => "Add a note"
+  :take_back => "Take back last step"
+  :exclude   => "Mark ineligible"
+  :restore   => "Make eligible again"
+}
+
+// What taking back a step from here would undo.
+pub fn latest_step_noun(progress: Progress) -> Str {
+  match progress.status(progress.latest_turn() else :original) {
+    :not_invited | :invited => "invitation"
+    :agreed => "agreement"
+    :refused => "refusal"
+    :withdrawn => "withdrawal"
+  }
+}
+
+pub fn describe(entry: ShownEntry) -> Text {
+  name = entry.school_name
+  because = if entry.reason is some(reason) { ": {reason.title.lower_ascii()}" } else { "" }
+  match entry.step {
+    :invite => "{name} was invited"
+    :agree => "{name} agreed"
+    :refuse => "{name} refused{because}"
+    :withdraw => "{name} withdrew{because}"
+    :note => "A note about {name}"
+    :take_back => "The {latest_step_noun(entry.from)} for {name} was taken back"
+    :exclude => "The place was marked ineligible"
+    :restore => "The place was made eligible again"
+  }
 }

@@ -1,0 +1,103 @@
+// One place: its three schools in order, the steps that can be taken, and its history.
+import icons { Icon }
+import locale
+import router
+import ../../share/progress { Step, Turn }
+import ../../src/countries
+import ../../src/places { PlacePage, Slot }
+import ./layout { Shell }
+import ./marks { Bead, StatusBadge }
+import ./step_dialog { StepDialog }
+import ./wording { describe, id_and_town, step_button }
+
+view PlaceScreen(code: Text, number: Int) at "/places/{code}/{number}" in Shell {
+  live heading = await Server.countries.heading(code)
+  live place = await Server.places.one(code, number)
+  var chosen: Step? = none
+
+  <title>"Place {number} in {@heading.details.name}"</title>
+  <header>
+    <hgroup>
+      <h1>"Place {number}"</h1>
+      <p>
+        <a href="/countries/{code}" on.click.prevent={router.return_to("/countries/{code}")}>
+          {@heading.details.name}
+        </a>
+        if not @place.stratum.is_empty() { " · {@place.stratum}" }
+      </p>
+    </hgroup>
+    <div class="row">
+      for step in @place.offered.filter(it => not it.is_contact()) key step {
+        <button class="ghost" on.click={@chosen = step}>{step_button(step)}</button>
+      }
+    </div>
+  </header>
+  if @place.progress.is_ineligible {
+    <p class="alert">"This place is ineligible, so it counts in neither rate."</p>
+  } else if @heading.is_closed {
+    <p class="alert">"Recruiting has ended in {@heading.details.name}."</p>
+  } else if @place.progress.second.has_dropped_out() {
+    <p class="alert">"All three schools have dropped out, so this place stays unfilled."</p>
+  }
+  <ol class="slots">
+    for slot in @place.slots {
+      <SlotCard place={@place} slot={slot} on.choose={@chosen = value}/>
+    }
+  </ol>
+  <History place={@place}/>
+  if @chosen is some(step) {
+    <StepDialog place={@place} step={step} on.close={@chosen = none}/>
+  }
+}
+
+view SlotCard(place: PlacePage, slot: Slot, on.choose: Step) {
+  live progress = place.progress
+  live is_current = slot.turn == @progress.turn() and not @progress.second.has_dropped_out()
+
+  <li class="slot" class.current={@is_current} class.sealed={not @progress.reveals(slot.turn)}>
+    <div class="row">
+      <Bead progress={@progress} turn={slot.turn}/>
+      <span class="turn">{slot.turn.title}</span>
+      <span class="end"><StatusBadge progress={@progress} turn={slot.turn}/></span>
+    </div>
+    if slot.school is some(school) {
+      <div class="school">
+        <h2>{school.name}</h2>
+        <p class="muted">{id_and_town(school)}</p>
+        <p>{school.contact}</p>
+      </div>
+    }
+    if not @progress.reveals(slot.turn) {
+      ahead = if slot.turn is :first { Turn.original } else { Turn.first }
+      <p class="seal">
+        <Icon name={icons.lock}/>
+        "Recruiters see this school only if the {ahead.title.lower_ascii()} drops out."
+      </p>
+    }
+    if @is_current {
+      <div class="row steps">
+        for step in place.offered.filter(it => it.is_contact()) key step {
+          <button class.primary={step is :invite | :agree} on.click={on.choose(step)}>
+            {step_button(step)}
+          </button>
+        }
+      </div>
+    }
+  </li>
+}
+
+view History(place: PlacePage) {
+  <section>
+    <h2>"History"</h2>
+    if place.history.is_empty() { <p class="empty">"Nothing has been logged here yet."</p> }
+    <ol class="history">
+      for entry in place.history key entry.index {
+        <li class={entry.step.name}>
+          <b>{describe(entry)}</b>
+          if not entry.note.is_blank() { <p class="keeps-lines">{entry.note}</p> }
+          <small class="muted">"{entry.author} · {locale.date_time(entry.at)}"</small>
+        </li>
+      }
+    </ol>
+  </section>
+}

@@ -1,0 +1,84 @@
+// The form for one step, which says what the step will do before it's logged.
+import calls { Seen }
+import widgets/dialog
+import ../../share/progress { Progress, Step }
+import ../../share/reasons { Reason }
+import ../../src/places { PlacePage }
+import ../../src/steps
+import ./wording { latest_step_noun }
+
+// It keeps to the place as it was when it opened. If a colleague logs something meanwhile, the
+// server refuses the step, so that it can't land on another school than the one that's named here.
+pub view StepDialog(place: PlacePage, step: Step, on.close) {
+  var opened = copy place
+  live is_drop_out = step is :refuse | :withdraw
+  live needs_why = step is :take_back | :exclude | :restore
+
+  <dialog.Dialog aria-label={title_for(@opened, step)} on.close={on.close()}>
+    <form
+      on.submit={
+        await Server.steps.log(Seen.of(@opened.bookmark), step, form)
+        await on.close()
+      }
+    >
+      <h2>{title_for(@opened, step)}</h2>
+      <p class="muted">{effect_of(@opened.progress, step)}</p>
+      if @is_drop_out {
+        <label>
+          "Reason"
+          <select name="reason" required>
+            <option value="">"Choose one"</option>
+            for reason in Reason.all key reason { <option value={reason}>{reason.title}</option> }
+          </select>
+        </label>
+      }
+      <label>
+        if @needs_why { "Why?" } else if step is :note { "Note" } else { "Note (optional)" }
+        <textarea name="note" rows="3" required={@needs_why or step is :note}></textarea>
+      </label>
+      <footer>
+        <button type="button" on.click={on.close()}>"Cancel"</button>
+        <button class={if @is_drop_out { "danger" } else { "primary" }}>
+          "Log it"
+        </button>
+      </footer>
+    </form>
+  </dialog.Dialog>
+}
+
+fn title_for(place: PlacePage, step: Step) -> Text {
+  progress = place.progress
+  turn = if step is :take_back { progress.latest_turn() else :original } else { progress.turn() }
+  name = place.slots[Int(turn)].school?.name else turn.title
+  match step {
+    :invite => "{name} has been invited"
+    :agree => "{name} has agreed"
+    :refuse => "{name} has refused"
+    :withdraw => "{name} has withdrawn"
+    :note => "A note about {name}"
+    :take_back => "Take back the {latest_step_noun(progress)} for {name}"
+    :exclude => "Mark place {place.bookmark.number} ineligible"
+    :restore => "Make place {place.bookmark.number} eligible again"
+  }
+}
+
+fn effect_of(progress: Progress, step: Step) -> Text {
+  turn = progress.turn()
+  next_turn = progress.after(step)?.turn() else turn
+  match step {
+    :invite => "Log this once the invitation has gone out."
+    :agree if turn is :original => "The place will count in both rates."
+    :agree => "The place will count only in the rate with substitutes."
+    :refuse | :withdraw if next_turn == turn => "No school is left after this one. {is_final}"
+    :refuse | :withdraw => "This reveals the {next_turn.title.lower_ascii()}. {is_final}"
+    :note => "The agency and the country's recruiters can read it. It can't be edited later."
+    :take_back if next_turn != turn => {
+      "This seals the {turn.title.lower_ascii()} again, though recruiters may remember it."
+    }
+    :take_back => "The history will keep both the step and this correction."
+    :exclude => "The place will leave both rates, and no substitute will be revealed."
+    :restore => "The place will count in both rates again, from where it left off."
+  }
+}
+
+const is_final = "Only the agency can take it back."

@@ -1,0 +1,117 @@
+import test_tabs { BrowserTab, css }
+import server/scenarios { wait }
+import ./main { play }
+import ./people { invited }
+import ./steps { log_steps, open_norway, place_of, set_last_day }
+
+with scenarios, test_tabs
+
+fn schools_shown(tab: BrowserTab) -> List<Text> { tab.texts(css(".slot h2")) }
+fn statuses(tab: BrowserTab) -> List<Text> { tab.texts(css(".slot .badge")) }
+fn history_shown(tab: BrowserTab) -> List<Text> { tab.texts(css(".history b")) }
+
+test "a recruiter logs a refusal, meets the first substitute and logs its agreement" {
+  play(() => {
+    tab = open_norway().1.open_tab("/")
+    tab.click("Ash 2")
+    expect statuses(tab) == ["Not invited yet", "Sealed", "Sealed"]
+    tab.click("Log invitation")
+    tab.click("Log it")
+    tab.click("Log refusal")
+    expect tab.has_text(css("dialog"), "This reveals the first substitute.")
+    tab.click("Log it")
+    expect schools_shown(tab) == ["Ash 2"] and not tab.received_text().contains("Birch")
+
+    tab.type("Reason", "Not enough staff")
+    tab.type("Note (optional)", "Two teachers are on leave.")
+    tab.click("Log it")
+    expect schools_shown(tab) == ["Ash 2", "Birch 2"] and not tab.is_visible("Take back last step")
+    for button in ["Log invitation", "Log it", "Log agreement", "Log it"] { tab.click(button) }
+    expect statuses(tab) == ["Refused", "Agreed", "Sealed"]
+    expect history_shown(tab) == [
+      "Birch 2 agreed",
+      "Birch 2 was invited",
+      "Ash 2 refused: not enough staff",
+      "Ash 2 was invited",
+    ]
+    expect tab.texts(css(".history p")) == ["Two teachers are on leave."]
+    expect tab.texts(css(".history small")).all(line => line.starts_with("ann · Mar 1, 2027"))
+    expect not tab.received_text().contains("Cedar")
+  })
+}
+
+test "the agency takes back a refusal, and the substitute leaves the recruiter's open page" {
+  play(() => {
+    (admin, ann) = open_norway()
+    log_steps(ann, 1, [:invite, :refuse])
+    (office, field) = (admin.open_tab("/places/NOR/1"), ann.open_tab("/places/NOR/1"))
+    expect schools_shown(office) == ["Ash 1", "Birch 1", "Cedar 1"]
+    expect not office.is_visible("Log invitation")
+    office.click("Take back last step")
+    expect office.has_text(css("dialog"), "This seals the first substitute again")
+    office.type("Why?", "The head has changed her mind.")
+    office.click("Log it")
+    wait(15s)
+    expect schools_shown(field) == ["Ash 1"] and field.is_visible("Log agreement")
+    expect history_shown(field)[0] == "The refusal for Ash 1 was taken back"
+  })
+}
+
+test "the agency marks a place ineligible, and only notes can be added until it's restored" {
+  play(() => {
+    (admin, ann) = open_norway()
+    office = admin.open_tab("/places/NOR/1")
+    office.click("Mark ineligible")
+    office.type("Why?", "The school closed in June.")
+    office.click("Log it")
+    expect office.is_visible("This place is ineligible, so it counts in neither rate.")
+    expect place_of(ann, 1).offered == [:note]
+    office.click("Make eligible again")
+    office.type("Why?", "That was another school.")
+    office.click("Log it")
+    expect place_of(ann, 1).offered == [:invite, :note]
+  })
+}
+
+test "a refusal that's being typed isn't logged for the school that a colleague moved on to" {
+  play(() => {
+    (_, ann) = open_norway()
+    log_steps(ann, 1, [:invite])
+    tab = ann.open_tab("/places/NOR/1")
+    tab.click("Log refusal")
+    tab.type("Reason", "Never answered")
+    log_steps(invited("bo", :recruiter, "NOR").0, 1, [:refuse, :invite])
+    wait(15s)
+    for _ in 0..2 {
+      tab.click("Log it")
+      expect tab.has_text(css("dialog"), "Someone has just logged something for this place")
+    }
+
+    expect place_of(ann, 1).progress.first is :invited
+  })
+}
+
+test "a note is added once, whatever the network does" {
+  play(() => {
+    (_, ann) = open_norway()
+    tab = ann.open_tab("/places/NOR/1")
+    tab.click("Add a note")
+    tab.type("Note", "Call on Friday.")
+    tab.set_network(each(:lost_request(1), :lost_reply(1), :repeat(5s)))
+    tab.click("Log it")
+    wait(45s)
+    expect history_shown(tab) == ["A note about Ash 1"] and tab.count(css("dialog")) == 0
+  })
+}
+
+test "after the last day, a place says so and offers no step" {
+  play(() => {
+    (admin, ann) = open_norway()
+    set_last_day(admin, "2027-02-01")
+    tab = ann.open_tab("/places/NOR/1")
+    expect tab.is_visible("Recruiting has ended in Norway.")
+      and not tab.is_visible("Log invitation")
+    tab.click("Norway")
+    expect tab.is_visible("Recruiting ended on Feb 1, 2027")
+  })
+}

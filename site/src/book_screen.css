@@ -2,7 +2,7 @@
 
 .tile {
   display: grid;
-  align-content: space-between;
+  place-content: space-between start;
   gap: .125rem;
   padding: .625rem .875rem;
   border: 1px solid var(--border);
@@ -17,6 +17,6 @@
 .tile[aria-pressed=true] { border-color: var(--tone, var(--muted-foreground)) }
 
 .to_invite { --tone: var(--primary) }
-.to_chase { --tone: var(--substitute) }
+.to_chase { --tone: var(--chase) }
 .taking_part { --tone: var(--agreed) }
 .exhausted { --tone: var(--dropped) }

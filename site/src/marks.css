@@ -23,6 +23,7 @@
 .bead.refused, .bead.withdrawn {
   border-color: var(--dropped);
   color: var(--dropped);
-  background: linear-gradient(135deg, transparent 45%, currentColor 0 55%, transparent 0) var(--background);
+  font-size: 1rem;
+  line-height: 1;
 }
 .bead.sealed { border: 1px dashed var(--muted-foreground); color: var(--muted-foreground); font-weight: 400 }

@@ -36,6 +36,12 @@ pub view Bead(progress: Progress, turn: Turn) {
     class.sealed={not progress.reveals(turn)}
     aria-hidden="true"
   >
-    if turn is :original { "O" } else { "{Int(turn)}" }
+    if progress.status(turn).has_dropped_out() {
+      "×"
+    } else if turn is :original {
+      "O"
+    } else {
+      "{Int(turn)}"
+    }
   </span>
 }

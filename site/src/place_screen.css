@@ -26,13 +26,14 @@
 
 .turn { font-weight: 600 }
 .school { display: grid; gap: .125rem }
-.school h2 { font-size: 1.35rem }
+.school > *, .history p { margin: 0 }
+.school h2 { font: 600 1.4rem/1.25 var(--font-heading) }
 .seal { display: flex; align-items: center; gap: .75rem; margin-block: auto; color: var(--muted-foreground) }
 .seal :global(svg) { flex: none; width: 1.5rem; height: 1.5rem }
 .steps { margin-top: auto }
 .steps:empty { display: none }
 
-.history { max-width: 46rem; padding: 0; list-style: none }
+.history { max-width: 46rem; margin-top: 1.25rem; padding: 0; list-style: none }
 .history li {
   position: relative;
   display: grid;

@@ -28,7 +28,7 @@ view PlaceScreen(code: Text, number: Int) at "/places/{code}/{number}" in Shell 
     </hgroup>
     <div class="row">
       for step in @place.offered.filter(it => not it.is_contact()) key step {
-        <button class="ghost" on.click={@chosen = step}>{step_button(step)}</button>
+        <button on.click={@chosen = step}>{step_button(step)}</button>
       }
     </div>
   </header>

@@ -58,9 +58,9 @@ view SampleUpload(code: Text, is_replacing: Bool) {
     <p>
       "Or drop a CSV file here, with a row for each school. It needs the columns "
       <b>"place, order, school_id"</b> " and " <b>"name"</b>
-      ", and may have town, contact, stratum and weight. "
-      <a href="/example-sample.csv" download="example-sample.csv">"Download an example"</a>
+      ", and may have town, contact, stratum and weight."
     </p>
+    <a href="/example-sample.csv" download="example-sample.csv">"Download an example"</a>
   </uploads.DropZone>
   if not @problems.is_empty() {
     <p class="alert danger keeps-lines" role="alert">{@problems}</p>

@@ -21,8 +21,10 @@ pub view StepDialog(place: PlacePage, step: Step, on.close) {
         await on.close()
       }
     >
-      <h2>{title_for(@opened, step)}</h2>
-      <p class="muted">{effect_of(@opened.progress, step)}</p>
+      <hgroup>
+        <h2>{title_for(@opened, step)}</h2>
+        <p>{effect_of(@opened.progress, step)}</p>
+      </hgroup>
       if @is_drop_out {
         <label>
           "Reason"

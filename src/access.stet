@@ -90,8 +90,19 @@ pub fn entry(db: State, user: User, code: Str, number: Int, index: Int) -> Entry
 
 // ## Steps
 
-// Returns why `user` may not take this step, or none if they may. A place's page asks this too, so
-// it offers only what the server would allow.
+// Whether a screen should have a button for this step.
+pub fn offers(
+  db: State,
+  user: User,
+  code: Str,
+  progress: Progress,
+  step: Step,
+  now: Moment,
+) -> Bool {
+  progress.after(step) is not none and refusal_in(db, user, code, progress, step, now) is none
+}
+
+// Returns why `user` may not take this step, or none if they may.
 pub fn refusal_in(
   db: State,
   user: User,

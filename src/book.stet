@@ -6,6 +6,7 @@ import ../share/stages { Stage, stage_of }
 import ./access
 import ./records { School }
 import ./state { State }
+import ./steps { Bookmark }
 
 pub data BookRow {
   key number: Int,
@@ -15,6 +16,8 @@ pub data BookRow {
   progress: Progress,
   stage: Stage,
   last_entry_at: Moment?,
+  bookmark: Bookmark,
+  may_invite: Bool,
 }
 
 pub BookRow is fields.Fields
@@ -31,6 +34,8 @@ export query rows(user: User, db: State, now: Now, code: Text) -> List<BookRow> 
       progress: place.progress,
       stage: stage_of(place.progress, place.last_entry_at, now),
       last_entry_at: place.last_entry_at,
+      bookmark: Bookmark { code, number, entry_count: place.entry_count },
+      may_invite: access.offers(db, user, code, place.progress, :invite, now),
     }
   })
 }

@@ -1,3 +1,4 @@
+import calls { Seen }
 import test_tabs { BrowserTab, css }
 import server/scenarios { TestClient, wait }
 import ./account { signed_in }
@@ -78,5 +79,52 @@ test "a recruiter is told why their book is empty" with test_tabs {
     expect tab.has_text(css(".empty"), "hasn't given you a country")
     tab.visit("/countries/NOR")
     expect tab.is_visible("That country isn't in your book.")
+  })
+}
+
+fn stages(client: TestClient) -> List<Stage> {
+  client.send(Server.book.rows("NOR")).map(row => row.stage)
+}
+
+test "a recruiter ticks every row, and logs invitations for those that need one" with test_tabs {
+  play(() => {
+    (admin, ann) = open_norway(4)
+    log_steps(ann, 1, [:invite, :agree])
+    log_steps(ann, 2, [:invite, :refuse])
+    expect admin.open_tab("/countries/NOR").count(css("table input")) == 0
+    tab = ann.open_tab("/countries/NOR")
+    tab.click(css("thead input"))
+    tab.click("Log 3 invitations")
+    tab.click("Log them")
+    expect tab.is_visible("Logged 3 invitations.")
+    expect stages(ann) == [:taking_part, :awaiting, :awaiting, :awaiting]
+  })
+}
+
+test "no invitation in a batch is logged if a colleague has moved one place on" with test_tabs {
+  play(() => {
+    (_, ann) = open_norway(2)
+    tab = ann.open_tab("/countries/NOR")
+    tab.click(css("thead input"))
+    log_steps(invited("bo", :recruiter, "NOR").0, 2, [:invite, :refuse])
+    wait(15s)
+    tab.click("Log 2 invitations")
+    tab.click("Log them")
+    expect tab.has_text(css("body"), "so none was saved")
+      and not tab.is_visible("Log 2 invitations")
+    expect stages(ann) == [:to_invite, :to_invite]
+  })
+}
+
+test "a batch is refused whole if it repeats a place, or comes from anyone but its recruiters" {
+  play(() => {
+    (admin, ann) = open_norway(2)
+    bookmarks = ann.send(Server.book.rows("NOR")).map(row => row.bookmark)
+    expect ann.send(Server.steps.invite_all(Seen.of(bookmarks + bookmarks))) fails e
+      and e.message == "Place 1 is in that batch twice."
+    batch = Server.steps.invite_all(Seen.of(bookmarks))
+    expect admin.send(batch) fails e and e.kind is :forbidden
+    expect invited("bo").0.send(batch) fails e and e.kind is :not_found
+    expect stages(ann) == [:to_invite, :to_invite]
   })
 }

@@ -40,10 +40,7 @@ export query one(user: User, db: State, now: Now, code: Text, number: Int) -> Pl
     progress: place.progress,
     slots: Turn.all.map(turn => Slot { turn, school: access.school(db, user, code, number, turn) }),
     history: history(db, user, code, number, place.entry_count).reversed(),
-    offered: Step.all.filter(step => {
-      place.progress.after(step) is not none
-        and access.refusal_in(db, user, code, place.progress, step, now) is none
-    }),
+    offered: Step.all.filter(step => access.offers(db, user, code, place.progress, step, now)),
   }
 }
 

@@ -1,8 +1,9 @@
 // What `State.rules` asks of every change. Each function compares the State before and after it.
-import server/private_rows
+import server/private_rows { Private }
 import server/saved_state { Tx }
 import ../share/progress { Progress, Step }
 import ./access
+import ./records { Entry, Place }
 import ./state { State }
 
 pub fn leaves_set_up_alone(before: State, after: State) -> Bool {
@@ -46,13 +47,18 @@ pub fn logs_each_step(before: State, after: State, tx: Tx) -> Bool {
   after.places.all_changes(before.places, (key, old_place, new_place) => {
     if not before.is_released(key.0) { return true }
     (some(was), some(place)) = (old_place, new_place) else return false
-    stored = after.entries.get((key.0, key.1, was.entry_count)) else return false
-    entry = stored.read(private_rows.read_as(key.0)) else return false
-    place.entry_count == was.entry_count + 1
-      and (entry.from, entry.to) == (was.progress, place.progress)
-      and entry.from.after(entry.step) == some(entry.to)
-      and (entry.author_id, entry.at) == (tx.user_id, tx.now)
+    tells_of(after.entries.get((key.0, key.1, was.entry_count)), key.0, was, place, tx)
   })
+}
+
+// Whether the entry says how a place moved from `was` to `place`, who moved it and when.
+pub fn tells_of(stored: Private<Entry>?, code: Str, was: Place, place: Place, tx: Tx) -> Bool {
+  row = stored else return false
+  entry = row.read(private_rows.read_as(code)) else return false
+  place.entry_count == was.entry_count + 1
+    and (entry.from, entry.to) == (was.progress, place.progress)
+    and entry.from.after(entry.step) == some(entry.to)
+    and (entry.author_id, entry.at) == (tx.user_id, tx.now)
 }
 
 // An entry is only ever added, and only as the next one of a place that has just moved.

@@ -49,7 +49,12 @@ export mutation upload(
   country = unreleased(db, code)
   sampled = sample_file.read(file.bytes) catch bad { fail calls.invalid(summary(bad)) }
   remove_places(edit db, code)
+  spec places_before = db.places
   for place in sampled {
+    invariant every other: (Text, Int) {
+      other.0 == code or db.places.row(other) == places_before.row(other)
+    }
+
     db.places.put((code, place.number), Place { stratum: place.stratum, weight: place.weight })
     db.lineups.put((code, place.number), Private(code, place.lineup))
   }
@@ -89,7 +94,12 @@ fn unreleased(db: State, code: Str) -> Country {
 }
 
 fn remove_places(edit db: State, code: Str) {
+  spec places_before = db.places
   for key in db.places.all().under(code).keys() {
+    invariant every other: (Text, Int) {
+      other.0 == code or db.places.row(other) == places_before.row(other)
+    }
+
     db.places.remove(key)
     db.lineups.remove(key)
   }

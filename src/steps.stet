@@ -6,6 +6,7 @@ import ../share/progress { Step }
 import ../share/reasons { Reason }
 import ./access
 import ./records { Entry, Note, Place }
+import ./rules
 import ./state { State }
 
 // A place as someone saw it when they chose a step. Their screen may be out of date, and a refusal
@@ -14,6 +15,9 @@ pub data Bookmark { code: Text, number: Int, entry_count: Int }
 
 const moved_on =
   "Someone has just logged something for this place, so yours wasn't saved. Look at it again first."
+
+const some_moved_on =
+  "Someone has just logged something for one of those places, so none was saved. Choose them again."
 
 export mutation log(
   user: User,
@@ -24,10 +28,33 @@ export mutation log(
   reason: Reason? = none,
   note: Note = "",
 ) {
-  Bookmark { code, number, .. } = seen.value
-  place = access.place(db, user, code, number)
-  seen.check_unchanged(Bookmark { code, number, entry_count: place.entry_count }, message: moved_on)
-  take_step(edit db, tx, user, (code, number), step, reason, note)
+  seen.check_unchanged(current(db, user, seen.value), message: moved_on)
+  take_step(edit db, tx, user, (seen.value.code, seen.value.number), step, reason, note)
+}
+
+// For a batch of letters. Either every invitation is logged, or none is.
+export mutation invite_all(user: User, edit db: State, edit tx: Tx, seen: Seen<List<Bookmark>>) {
+  seen.check_unchanged(seen.value.map(it => current(db, user, it)), message: some_moved_on)
+  places_before = copy db.places
+  for bookmark in seen.value {
+    invariant every key: (Text, Int) {
+      if places_before.row(key) is some(was) and db.places.row(key) is some(place) {
+        place == was
+          or rules.tells_of(db.entries.row((key.0, key.1, was.entry_count)), key.0, was, place, tx)
+      }
+    }
+
+    key = (bookmark.code, bookmark.number)
+    if db.places.get(key) != places_before.get(key) {
+      fail calls.invalid("Place {bookmark.number} is in that batch twice.")
+    }
+
+    take_step(edit db, tx, user, key, :invite, none, "")
+  }
+}
+
+fn current(db: State, user: User, seen: Bookmark) -> Bookmark {
+  Bookmark { ..seen, entry_count: access.place(db, user, seen.code, seen.number).entry_count }
 }
 
 fn take_step(

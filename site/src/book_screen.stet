@@ -1,10 +1,14 @@
 // A country's recruiting book, where its recruiters see what to do next.
+import calls { Seen }
 import extra/data_table { FilterOption, Query }
+import widgets/dialog
 import widgets/relative_time { RelativeTime }
+import widgets/toasts
 import ../../share/progress { Turn }
 import ../../share/stages { Stage, patience_days }
 import ../../src/book { BookRow }
 import ../../src/countries
+import ../../src/steps
 import ./country_layout { CountryLayout }
 import ./marks { Chain, StageBadge }
 import ./wording { id_and_town }
@@ -34,6 +38,7 @@ view BookScreen(
     row => "{row.number}",
     @columns,
     @query,
+    selectable: @rows.any(row => row.may_invite),
     on.query: (@search, @filter, @sort, @page, @page_size) = value.parts(),
   )
 
@@ -44,6 +49,9 @@ view BookScreen(
   }
   <StageTiles rows={@rows} query={@query} on.query={@table.show(value)}/>
   <data_table.DataTable table={@table} label="Places">
+    view buttons() {
+      <InviteButton picked={@table.rows_when_selected()} on.done={@table.clear_selection()}/>
+    }
     view cell(row, field) {
       match field {
         "school.name" => <SchoolLink code={code} row={row}/>
@@ -69,6 +77,36 @@ fn book_columns() -> List<data_table.Column> {
     data_table.column("stage", "Stage", options: stages),
     data_table.column("last_entry_at", "Last entry", searchable: false),
   ]
+}
+
+// Rows that aren't waiting for an invitation are left out, so it's safe to tick a whole page.
+view InviteButton(picked: List<BookRow>, on.done) {
+  live waiting = picked.filter(row => row.may_invite)
+
+  action invite() {
+    skip if running
+
+    bookmarks = @waiting.map(row => row.bookmark)
+    invitations = bookmarks.size.with_noun("invitation", "invitations")
+    detail = "Log these once they've gone out."
+    if not await dialog.confirm("Log {invitations}?", detail: detail, accept: "Log them") { return }
+
+    // allow(unchecked-edit): these are the rows as they were when ticked, which no refresh changes.
+    await Server.steps.invite_all(Seen.of(bookmarks)) catch refusal {
+      // Those ticks are for rows that are out of date, and would be refused again.
+      if refusal.code == "changed_elsewhere" { await on.done() }
+      fail refusal
+    }
+
+    toasts.show("Logged {invitations}.", kind: :success)
+    await on.done()
+  }
+
+  if not picked.is_empty() {
+    <button class="primary" disabled={@waiting.is_empty()} on.click={invite()}>
+      "Log {@waiting.size.with_noun("invitation", "invitations")}"
+    </button>
+  }
 }
 
 view SchoolLink(code: Str, row: BookRow) {

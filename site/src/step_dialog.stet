@@ -17,6 +17,7 @@ pub view StepDialog(place: PlacePage, step: Step, on.close) {
   <dialog.Dialog aria-label={title_for(@opened, step)} on.close={on.close()}>
     <form
       on.submit={
+        // allow(unchecked-edit): no refresh changes `opened`.
         await Server.steps.log(Seen.of(@opened.bookmark), step, form)
         await on.close()
       }

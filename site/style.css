@@ -5,6 +5,7 @@
 :root {
   --font-heading: "Iowan Old Style", Charter, "Palatino Linotype", Georgia, serif;
   --agreed: light-dark(#1b7a4b, #5fc891);
+  --substitute: light-dark(#7fcbb0, #2f7f68);
   --chase: light-dark(#c98a12, #e9b54d);
   --dropped: light-dark(#b23b32, #f08c82);
 }
@@ -16,6 +17,7 @@
 .keeps-lines { white-space: pre-line; overflow-wrap: anywhere }
 .country-panel { --gap: 1.25rem }
 .country-panel > * { min-width: 0 }
+.bar-cell { width: 28% }
 .sample-drop { min-height: 0; padding-block: 1.5rem; gap: .75rem }
 .sample-drop p { max-width: 36rem }
 

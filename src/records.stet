@@ -2,9 +2,15 @@
 import time
 import ../share/progress { Progress, Step, Turn }
 import ../share/reasons { Reason }
+import ../share/standard { Standard }
 
 pub type UserName = Text
   where not it.is_blank() and it.char_count() <= 100, "Enter a name of up to 100 characters."
+
+pub type Title = Text
+  where not it.is_blank() and it.char_count() <= 100, "Enter a title of up to 100 characters."
+
+pub data Survey { title: Title = "School survey", standard: Standard = Standard {} }
 
 pub type CountryName = Text
   where not it.is_blank() and it.char_count() <= 60, "Enter a name of up to 60 characters."

@@ -5,12 +5,14 @@ import ./account
 import ./account_mail
 import ./book
 import ./countries
+import ./participation
 import ./people
 import ./places
 import ./reset
 import ./samples
 import ./state { database }
 import ./steps
+import ./survey
 
 // To keep one user from filling the server, add `calls_per_tenant` (`stet doc OVERLOAD`).
 pub fn config() -> http.Config {
@@ -24,11 +26,13 @@ pub fn add(edit router: backend.Router) {
   account.add_routes(edit router)
   book.add_routes(edit router)
   countries.add_routes(edit router)
+  participation.add_routes(edit router)
   people.add_routes(edit router)
   places.add_routes(edit router)
   reset.add_routes(edit router)
   samples.add_routes(edit router)
   steps.add_routes(edit router)
+  survey.add_routes(edit router)
   backend.add_sign_out(edit router, database)
   router.background(() => account_mail.send_codes(database))
   router.background(() => account_mail.send_links(database))

@@ -7,7 +7,8 @@ import ./records { Entry, Place }
 import ./state { State }
 
 pub fn leaves_set_up_alone(before: State, after: State) -> Bool {
-  after.countries.all_changes(before.countries, (_, _, _) => false)
+  after.survey == before.survey
+    and after.countries.all_changes(before.countries, (_, _, _) => false)
     and after.postings.all_changes(before.postings, (_, _, _) => false)
     and after.lineups.all_changes(before.lineups, (_, _, _) => false)
     and after.places.all_changes(before.places, (key, _, _) => before.is_released(key.0))

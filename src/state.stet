@@ -4,12 +4,14 @@ import server/members
 import server/private_rows { Private }
 import server/saved_state
 import server/store
-import ./records { Country, Entry, Lineup, Place, UserName }
+import ./records { Country, Entry, Lineup, Place, Survey, UserName }
 import ./roles
 import ./roles { Role }
 import ./rules
 
 pub type State {
+  pub survey: Survey = Survey {},
+
   // By user id. Show these to others, and not email addresses.
   pub names: store.Table<Text, UserName> = store.Table(),
   pub countries: store.Table<Text, Country> = store.Table(),  // by code
@@ -63,7 +65,7 @@ pub State is saved_state.Stored {
   // nothing is saved.
   fn rules(before: State, after: State, edit tx: saved_state.Tx) {
     // A new table won't compile until it's listed here, and given a rule.
-    State { names, countries: _, postings: _, places: _, lineups: _, entries: _ } = after
+    State { survey: _, names, countries: _, postings: _, places: _, lineups: _, entries: _ } = after
     is_agency = roles.is_agency(tx.role)
 
     only_own_name = names.all_changes(before.names, (member_id, _, _) => member_id == tx.user_id)

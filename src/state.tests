@@ -50,6 +50,8 @@ test "only the agency sets up the survey" {
   expect broken_rule("mia", db => db.countries.put("PER", peru)) is none
   expect broken_rule("ann", db => db.countries.put("PER", peru))
     == "only the agency sets up the survey"
+  expect broken_rule("ann", db => { db.survey.standard.target = 60 })
+    == "only the agency sets up the survey"
   expect broken_rule("ann", db => db.postings.put("ann", "PER"))
     == "only the agency sets up the survey"
 }

@@ -1,18 +1,25 @@
 // The first screen. The agency gets every country, and a recruiter is taken to their own.
-import icons { Icon }
 import router
+import ../../share/tally { Basis }
 import ../../src/account
-import ../../src/countries { ListedCountry }
-import ./country_forms { NewCountryDialog }
+import ../../src/participation
+import ../../src/survey
 import ./layout { Shell }
+import ./overview { Overview }
 
-view HomeScreen() at "/" in Shell {
+view HomeScreen(basis: Basis = :unweighted) at "/" in Shell {
   live me = await Server.account.me()
-  live listed = await Server.countries.list()
+  live settings = await Server.survey.settings()
+  live standings = await Server.participation.overview(basis)
 
   if @me.is_agency {
-    <Countries listed={@listed}/>
-  } else if @listed.first() is some(own) {
+    <Overview
+      settings={@settings}
+      standings={@standings}
+      basis={basis}
+      on.basis={router.replace("/?basis={value.name}")}
+    />
+  } else if @standings.first() is some(own) {
     <GoToCountry code={own.code}/>
   } else {
     <h1>"Welcome, {@me.name}"</h1>
@@ -24,22 +31,4 @@ view HomeScreen() at "/" in Shell {
 
 view GoToCountry(code: Text) {
   task go { router.replace("/countries/{code}") }
-}
-
-view Countries(listed: List<ListedCountry>) {
-  var is_adding = false
-
-  <header>
-    <h1>"Countries"</h1>
-    <button class="primary" on.click={@is_adding = true}>
-      <Icon name={icons.plus}/>
-      "Add a country"
-    </button>
-  </header>
-  <ul class="list">
-    for country in listed {
-      <li><a href="/countries/{country.code}">{country.name}</a></li>
-    }
-  </ul>
-  if @is_adding { <NewCountryDialog on.close={@is_adding = false}/> }
 }

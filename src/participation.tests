@@ -1,0 +1,99 @@
+import calls { Edit }
+import test_tabs { BrowserTab, css }
+import server/scenarios { wait }
+import ../share/standard { Standard }
+import ./account { signed_in }
+import ./book { busy_norway }
+import ./countries { add_country }
+import ./main { play }
+import ./people { invited }
+import ./samples { open_country, sample_text }
+import ./steps { log_steps, open_norway, set_last_day }
+import ./survey { Settings }
+
+with scenarios
+
+fn rates(tab: BrowserTab) -> List<Text> { tab.texts(css(".rate")) }
+fn verdicts(tab: BrowserTab) -> List<Text> { tab.texts(css("tbody .badge")) }
+
+// Of Norway's seven eligible places, originals fill 1 and 2, substitutes fill 3 and 4, and 6 and 7
+// are open. Each weighs as much as its number, so that's 3, 7 and 13 out of 28.
+test "the overview has each country's two rates, unweighted and weighted" with test_tabs {
+  play(() => {
+    (admin, _) = busy_norway()
+    open_country(admin, "CHL", "Chile", sample_text(1))
+    log_steps(invited("bo", :recruiter, "CHL").0, 1, [:invite, :agree], "CHL")
+    add_country(admin, "PER", "Peru")
+
+    tab = admin.open_tab("/")
+    expect tab.texts(css("tbody .row-link")) == ["Chile", "Norway", "Peru"]
+    expect rates(tab) == ["100.0%", "100.0%", "28.5%", "57.1%"]
+    expect verdicts(tab) == ["Met by originals", "Not met", "Not released"]
+    expect tab.texts(css(".stats dd")) == ["1 country", "0 countries", "0 countries", "1 country"]
+    expect bar_widths(tab) == ["28.5%", "28.5%", "28.5%", "14.2%"]
+
+    tab.click("Weighted")
+    expect rates(tab) == ["100.0%", "100.0%", "10.7%", "35.7%"]
+    expect bar_widths(tab) == ["10.7%", "25%", "46.4%", "17.8%"]
+  })
+}
+
+fn bar_widths(tab: BrowserTab) -> List<Text> {
+  ["originals", "substitutes", "open", "unfilled"].map(part => {
+    style = tab.attribute(css("tr:has(a[href*=NOR]) .{part}"), "style") else ""
+    style.replace("width:", "").replace(";", "").trim().replace(".0%", "%")
+  })
+}
+
+test "a substitute's agreement raises only the rate with substitutes, as the agency watches"
+    with test_tabs {
+  play(() => {
+    (admin, ann) = open_norway(2)
+    log_steps(ann, 1, [:invite, :agree])
+    log_steps(ann, 2, [:invite, :agree])
+    tab = admin.open_tab("/")
+    expect rates(tab) == ["100.0%", "100.0%"]
+    log_steps(ann, 2, [:withdraw, :invite])
+    wait(15s)
+    expect rates(tab) == ["50.0%", "50.0%"] and verdicts(tab) == ["Still possible"]
+    log_steps(ann, 2, [:agree])
+    wait(15s)
+    expect rates(tab) == ["50.0%", "100.0%"] and verdicts(tab) == ["Met with substitutes"]
+  })
+}
+
+test "the verdict follows the agency's standard, and the last day" with test_tabs {
+  play(() => {
+    (admin, _) = busy_norway()
+    tab = admin.open_tab("/")
+    tab.click("Survey settings")
+    tab.type("Title", "Reading 2027")
+    tab.type("Target (%)", "30")
+    tab.click("Save")
+    expect tab.has_text(css("dialog"), "The floor can't be above the target.")
+    tab.type("Target (%)", "80")
+    tab.type("Floor (%)", "40")
+    tab.click("Save")
+    expect tab.texts(css("h1")) == ["Reading 2027"] and verdicts(tab) == ["Still possible"]
+    set_last_day(admin, "2027-02-01")
+    wait(15s)
+    expect verdicts(tab) == ["Not met"]
+  })
+}
+
+test "a recruiter gets only their own country's rates, and can't lower the standard" {
+  play(() => {
+    (admin, ann) = open_norway()
+    open_country(admin, "CHL", "Chile", sample_text(1))
+    expect ann.send(Server.participation.overview(:weighted)).map(it => it.code) == ["NOR"]
+    was = ann.send(Server.survey.settings())
+    easier = Settings { ..was, standard: Standard { target: 50 } }
+    expect ann.send(Server.survey.update(Edit.of(was, easier))) fails e and e.kind is :forbidden
+  })
+}
+
+test "a new server says how to begin" with test_tabs {
+  play(() => {
+    expect signed_in("admin").open_tab("/").has_text(css(".empty"), "Add a country")
+  })
+}

@@ -17,6 +17,7 @@
 .keeps-lines { white-space: pre-line; overflow-wrap: anywhere }
 .country-panel { --gap: 1.25rem }
 .country-panel > * { min-width: 0 }
+.country-table { margin-top: 2rem }
 .bar-cell { width: 28% }
 .sample-drop { min-height: 0; padding-block: 1.5rem; gap: .75rem }
 .sample-drop p { max-width: 36rem }

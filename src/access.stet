@@ -88,6 +88,14 @@ pub fn entry(db: State, user: User, code: Str, number: Int, index: Int) -> Entry
   if sees_turn(db, user, code, number, found.turn()) { found } else { none }
 }
 
+// The entries of a place that `user` may see, oldest first.
+pub fn history(db: State, user: User, code: Str, number: Int) -> List<Entry> {
+  db.entries.all()
+    .under((code, number))
+    .keys()
+    .filter_map(key => entry(db, user, code, number, key.2))
+}
+
 // ## Steps
 
 // Whether a screen should have a button for this step.

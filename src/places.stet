@@ -39,15 +39,14 @@ export query one(user: User, db: State, now: Now, code: Text, number: Int) -> Pl
     stratum: place.stratum,
     progress: place.progress,
     slots: Turn.all.map(turn => Slot { turn, school: access.school(db, user, code, number, turn) }),
-    history: history(db, user, code, number, place.entry_count).reversed(),
+    history: history(db, user, code, number).reversed(),
     offered: Step.all.filter(step => access.offers(db, user, code, place.progress, step, now)),
   }
 }
 
-fn history(db: State, user: User, code: Str, number: Int, entry_count: Int) -> List<ShownEntry> {
+fn history(db: State, user: User, code: Str, number: Int) -> List<ShownEntry> {
   var shown = List<ShownEntry>()
-  for index in 0..entry_count {
-    entry = access.entry(db, user, code, number, index) else continue
+  for index, entry in access.history(db, user, code, number) {
     school = access.school(db, user, code, number, entry.turn()) else continue
     Entry { step, from, reason, note, at, .. } = entry
     author = account.name_of(db, entry.author_id)

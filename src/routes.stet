@@ -8,6 +8,7 @@ import ./countries
 import ./participation
 import ./people
 import ./places
+import ./report
 import ./reset
 import ./samples
 import ./state { database }
@@ -29,6 +30,7 @@ pub fn add(edit router: backend.Router) {
   participation.add_routes(edit router)
   people.add_routes(edit router)
   places.add_routes(edit router)
+  report.add_routes(edit router)
   reset.add_routes(edit router)
   samples.add_routes(edit router)
   steps.add_routes(edit router)

@@ -8,6 +8,7 @@ import ./book_screen
 import ./home_screen
 import ./people_screen
 import ./place_screen
+import ./report_screen
 import ./reset_screens
 import ./sample_screen
 import ./sign_in { Welcome }

@@ -5,9 +5,10 @@ import widgets/tabs
 import ../../src/countries { Heading }
 import ./layout { Shell }
 
-table Section | title: Str {
-  book        | "Schools"
-  sample      | "Sample"
+table Section   | title: Str {
+  book          | "Schools"
+  participation | "Participation"
+  sample        | "Sample"
 }
 
 pub view CountryLayout(code: Text, children: view()) at "/countries/{code}" in Shell {

@@ -97,7 +97,7 @@ view CountryTable(standings: List<Standing>, standard: Standard, children: view(
     on.query: @query = value,
   )
 
-  <div class="stack">
+  <div class="stack country-table">
     <div class="row">
       <data_table.Search table={@table}/>
       <div class="row end">children()</div>
@@ -116,7 +116,7 @@ view CountryCell(row: CountryRow, field: Str, standard: Standard) {
 
   match field {
     "name" if verdict is none => <a class="row-link" href="/countries/{code}/sample">{row.name}</a>
-    "name" => <a class="row-link" href="/countries/{code}">{row.name}</a>
+    "name" => <a class="row-link" href="/countries/{code}/participation">{row.name}</a>
     "verdict" => <VerdictBadge verdict={verdict}/>
     _ if verdict is none => ""
     "eligible" => "{places.eligible()}"

@@ -1,0 +1,93 @@
+// One country's participation in detail: by stratum, over time, and why schools dropped out.
+import time
+import server/backend { Now, User }
+import ../share/progress { Progress, Turn }
+import ../share/reasons { Reason }
+import ../share/standard { Standard }
+import ../share/tally { Basis, Tally }
+import ./access
+import ./participation { Standing, standing, tally_of }
+import ./records { Entry, Place }
+import ./state { State }
+
+pub data Report {
+  standing: Standing,
+  standard: Standard,
+  ineligible: Int,
+  strata: List<Stratum>,
+  trend: List<DayTally>,
+  reasons: List<ReasonCount>,  // commonest first
+}
+
+pub data Stratum { key name: Text, eligible: Int, tally: Tally }
+
+// The tally at the end of a day, in UTC, on which something was logged.
+pub data DayTally { key day: time.Date, tally: Tally }
+
+pub data ReasonCount { key reason: Reason, count: Int }
+
+export query of_country(user: User, db: State, now: Now, code: Text, basis: Basis) -> Report {
+  numbered = access.places(db, user, code)
+  places = numbered.map(((_, place)) => place)
+  histories = numbered.map(((number, _)) => access.history(db, user, code, number))
+  Report {
+    standing: standing(db, user, now, code, basis),
+    standard: db.survey.standard,
+    ineligible: places.count(place => place.progress.is_ineligible),
+    strata: strata(places, basis),
+    trend: trend(places, histories, basis),
+    reasons: reason_counts(histories.flat_map(history => standing_reasons(history))),
+  }
+}
+
+fn strata(places: [Place], basis: Basis) -> List<Stratum> {
+  var groups = Map<Text, List<Place>>()
+  for place in places { groups.get_or_insert(place.stratum, []).push(place) }
+  groups.map((name, group) => Stratum {
+    name,
+    eligible: tally_of(group, :unweighted).eligible(),
+    tally: tally_of(group, basis),
+  })
+}
+
+data Move { at: Moment, position: Int, to: Progress }
+
+// Plays the places' histories again from the start. `histories` is in the order of `places`.
+fn trend(places: [Place], histories: [List<Entry>], basis: Basis) -> List<DayTally> {
+  var moves = List<Move>()
+  for position, history in histories {
+    moves.extend(history.map(entry => Move { at: entry.at, position, to: entry.to }))
+  }
+
+  moves.sort_by(move => move.at)
+  var replayed = places.map(place => Place { ..place, progress: Progress {} })
+  var days = List<DayTally>()
+  for i, move in moves {
+    replayed[move.position].progress = move.to
+    day = time.date(move.at)
+    is_last_of_day = moves.get(i + 1).map(next => time.date(next.at)) != day
+    if is_last_of_day {
+      days.push(DayTally { day, tally: tally_of(replayed, basis) })
+    }
+  }
+
+  days
+}
+
+// Why an eligible place's schools dropped out. A drop-out that was taken back doesn't count.
+fn standing_reasons(history: [Entry]) -> List<Reason> {
+  progress = history.last()?.to else return []
+  if progress.is_ineligible { return [] }
+  Turn.all
+    .filter(turn => progress.status(turn).has_dropped_out())
+    .filter_map(
+      turn => history.last_where(it => it.turn() == turn and it.reason is not none)?.reason
+    )
+}
+
+fn reason_counts(given: [Reason]) -> List<ReasonCount> {
+  Reason.all
+    .map(reason => ReasonCount { reason, count: given.count(it => it == reason) })
+    .filter(it => it.count > 0)
+    .sorted_by(it => -it.count)
+}

@@ -4,6 +4,7 @@ import calls { CallError }
 import site
 import ./layout { Layout }
 import ./account_screen
+import ./activity_screen
 import ./book_screen
 import ./home_screen
 import ./people_screen

@@ -8,6 +8,7 @@ import ./layout { Shell }
 table Section   | title: Str {
   book          | "Schools"
   participation | "Participation"
+  activity      | "Activity"
   sample        | "Sample"
 }
 

@@ -21,6 +21,10 @@ pub view StatusBadge(progress: Progress, turn: Turn) {
   </span>
 }
 
+pub view QuickBadge() {
+  <span class="badge warning">"Within an hour of invitation"</span>
+}
+
 // A place's three schools as beads on a string.
 pub view Chain(progress: Progress) {
   live summary = Turn.all.map(turn => "{turn.title}: {status_at(progress, turn)}").join(". ")

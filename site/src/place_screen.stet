@@ -6,7 +6,7 @@ import ../../share/progress { Step, Turn }
 import ../../src/countries
 import ../../src/places { PlacePage, Slot }
 import ./layout { Shell }
-import ./marks { Bead, StatusBadge }
+import ./marks { Bead, QuickBadge, StatusBadge }
 import ./step_dialog { StepDialog }
 import ./wording { describe, id_and_town, step_button }
 
@@ -96,6 +96,7 @@ view History(place: PlacePage) {
           <b>{describe(entry)}</b>
           if not entry.note.is_blank() { <p class="keeps-lines">{entry.note}</p> }
           <small class="muted">"{entry.author} · {locale.date_time(entry.at)}"</small>
+          if entry.is_quick { <div><QuickBadge/></div> }
         </li>
       }
     </ol>

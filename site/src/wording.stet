@@ -1,6 +1,6 @@
 // The words that several screens use.
 import ../../share/progress { Progress, Status, Step, Turn }
-import ../../src/places { ShownEntry }
+import ../../src/activity { ShownEntry }
 import ../../src/records { School }
 
 pub fn id_and_town(school: School) -> Text {

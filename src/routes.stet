@@ -12,6 +12,7 @@ import ./places
 import ./report
 import ./reset
 import ./samples
+import ./sheets
 import ./state { database }
 import ./steps
 import ./survey
@@ -35,6 +36,7 @@ pub fn add(edit router: backend.Router) {
   report.add_routes(edit router)
   reset.add_routes(edit router)
   samples.add_routes(edit router)
+  sheets.add_routes(edit router)
   steps.add_routes(edit router)
   survey.add_routes(edit router)
   backend.add_sign_out(edit router, database)

@@ -1,5 +1,7 @@
 // A country's recruiting book, where its recruiters see what to do next.
+import browser
 import calls { Seen }
+import icons { Icon }
 import extra/data_table { FilterOption, Query }
 import widgets/dialog
 import widgets/relative_time { RelativeTime }
@@ -8,6 +10,7 @@ import ../../share/progress { Turn }
 import ../../share/stages { Stage, patience_days }
 import ../../src/book { BookRow }
 import ../../src/countries
+import ../../src/sheets
 import ../../src/steps
 import ./country_layout { CountryLayout }
 import ./marks { Chain, StageBadge }
@@ -51,6 +54,12 @@ view BookScreen(
   <data_table.DataTable table={@table} label="Places">
     view buttons() {
       <InviteButton picked={@table.rows_when_selected()} on.done={@table.clear_selection()}/>
+      <button
+        on.click={Files.download(File([await Server.sheets.schools(code)], "schools-{code}.csv"))}
+      >
+        <Icon name={icons.download}/>
+        "Download"
+      </button>
     }
     view cell(row, field) {
       match field {

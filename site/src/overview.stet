@@ -1,10 +1,12 @@
 // The agency's view of every country.
+import browser
 import fields
 import icons { Icon }
 import extra/data_table
 import ../../share/standard { Standard, Verdict }
 import ../../share/tally { Basis }
 import ../../src/participation { Standing }
+import ../../src/sheets
 import ../../src/survey { Settings }
 import ./country_forms { NewCountryDialog }
 import ./rate_parts { BasisSwitch, Legend, RateBar, VerdictBadge, in_words }
@@ -31,6 +33,10 @@ pub view Overview(settings: Settings, standings: List<Standing>, basis: Basis, o
     <Totals standings={standings}/>
     <CountryTable standings={standings} standard={settings.standard}>
       <BasisSwitch basis={basis} on.change={on.basis(value)}/>
+      <button on.click={Files.download(File([await Server.sheets.rates()], "participation.csv"))}>
+        <Icon name={icons.download}/>
+        "Download"
+      </button>
     </CountryTable>
     <Legend standard={settings.standard}/>
   }

@@ -1,10 +1,14 @@
+import calls { Edit, Seen }
 import server/access_test { Customer }
 import server/scenarios { anonymous }
 import server/two_worlds
+import ../share/progress { Step }
 import ./account { joined, signed_in }
+import ./countries { add_country }
 import ./main { play }
 import ./people { invited }
-import ./samples { open_country, sample_text }
+import ./samples { open_country, sample_text, uploading, version }
+import ./steps { log_steps, logging, open_norway, place_of }
 
 // This fails if a user can see or change what's another's, or use what's only for staff. It finds
 // each export by itself.
@@ -31,28 +35,123 @@ test "only the agency can tell what someone's email address is" with scenarios {
   })
 }
 
+// Place 1's original school has refused, and place 2's has agreed. Logging a drop-out is meant to
+// reveal a substitute, so the scene itself tries every other step.
+test "a recruiter can't tell which schools their sealed substitutes are" with scenarios {
+  set_time_limit(5m)
+  sealed = each("Cedar", "Birch 2")
+  two_worlds.run(
+    play,
+    worlds => {
+      admin = signed_in("admin")
+      add_country(admin, "NOR", "Norway")
+      (ann, _) = invited("ann", :recruiter, "NOR")
+      _ = worlds.secretly_either(
+        owner: admin,
+        outsiders: [copy ann, anonymous()],
+        () => admin.post_call(uploading("NOR", sample_text(2))),
+        () => admin.post_call(uploading("NOR", sample_text(2).replace(sealed, "Willow"))),
+      )
+
+      admin.send(Server.samples.release(version(admin, "NOR")))
+      log_steps(ann, 1, [:invite, :refuse, :invite])
+      ann.send(Server.steps.invite_all(Seen.of([place_of(ann, 2).bookmark])))
+      log_steps(ann, 2, [:agree])
+      for step in Step.all.filter(it => it != :withdraw) {
+        _ = ann.post_call(logging(ann, 2, step))
+      }
+
+      log_steps(ann, 2, [:agree])
+      expect ann.send(uploading("NOR", sample_text(2))) fails e and e.kind is :forbidden
+    },
+    except: ["POST /_calls/steps/log"],
+  )
+}
+
+test "a recruiter can't tell what's in their country's draft" with scenarios {
+  set_time_limit(5m)
+  two_worlds.run(play, worlds => {
+    admin = signed_in("admin")
+    add_country(admin, "NOR", "Norway")
+    (ann, _) = invited("ann", :recruiter, "NOR")
+    _ = worlds.secretly_either(
+      owner: admin,
+      outsiders: [copy ann],
+      () => admin.post_call(uploading("NOR", sample_text(1))),
+      () => admin.post_call(uploading("NOR", sample_text(2).replace("Ash", "Willow"))),
+    )
+
+    expect place_of(ann, 1) fails e and e.kind is :not_found
+    releasing = Server.samples.release(version(admin, "NOR"))
+    expect ann.send(releasing) fails e and e.kind is :forbidden
+  })
+}
+
+test "a recruiter can't tell how another country's schools have answered" with scenarios {
+  set_time_limit(5m)
+  two_worlds.run(play, worlds => {
+    (admin, ann) = open_norway()
+    open_country(admin, "CHL", "Chile", sample_text(1))
+    (bo, _) = invited("bo", :recruiter, "CHL")
+    log_steps(ann, 1, [:invite])
+    (agreement, refusal) = (logging(ann, 1, :agree), logging(ann, 1, :refuse))
+    _ = worlds.secretly_either(
+      owner: ann,
+      outsiders: [copy bo],
+      () => ann.post_call(agreement),
+      () => ann.post_call(refusal),
+    )
+
+    expect bo.send(agreement) fails e and e.kind is :not_found
+  })
+}
+
 // List what a lower role may use after `except`, so that a route that's added later is refused too.
 const only_for_admins = """
   /_calls/people/* except /_calls/people/list /_calls/people/invite /_calls/people/withdraw
   /_calls/people/set_disabled /_calls/people/set_country
   """
 
-// This is called for each of two users, on one server. If the test can't make an export work, it
-// prints a line to add here, and a release waits for that.
+const only_for_the_agency: List<Text> = [
+  "/_calls/people/*",
+  "/_calls/samples/*",
+  "/_calls/countries/add",
+  "/_calls/countries/update",
+  "/_calls/survey/update",
+]
+
+// This is called for each of two countries, on one server. If the test can't make an export work,
+// it prints a line to add here, and a release waits for that.
 fn set_up_users(name: Str) -> Customer {
   (admin, code) = (signed_in("admin"), name.upper_ascii())
-  open_country(admin, code, "Land of {name}", sample_text(2).replace("Ash", name))
+  (clerk, _) = invited("clerk-{name}", :methodologist)
+  add_country(admin, code, "Land of {name}")
   ((user, _), signed_out) = (invited(name, :recruiter, code), joined("old-{name}"))
   expect signed_out.post("/_calls/sign_out", "").status() == 204
-  ((clerk, _), (leaver, leaver_id)) =
-    (invited("clerk-{name}", :methodologist), invited("left-{name}", :recruiter, code))
+  (leaver, leaver_id) = invited("left-{name}", :recruiter, code)
+  (mover, mover_id) = invited("moved-{name}", :recruiter, code)
+  unposting = Server.people.set_country(mover_id, Edit.of(some(code), none))
+
+  add_country(admin, "X{code}", "Mistake of {name}")
+  admin.send(Server.samples.remove_country(version(admin, "X{code}")))
+  admin.send(uploading(code, sample_text(3).replace("Ash", name)))
+  admin.send(Server.samples.release(version(admin, code)))
+  log_steps(
+    user,
+    1,
+    [:invite, :note, :agree, :take_back, :agree, :withdraw, :invite, :refuse],
+    code,
+  )
+  log_steps(admin, 1, [:exclude, :restore], code)
+  user.send(Server.steps.invite_all(Seen.of([place_of(user, 2, code).bookmark])))
   Customer {
     people: [user],
-    staff: [copy admin, copy clerk],  // They may see every user's data.
-    staff_only: [
-      "/_calls/people/*", "/_calls/samples/*", "/_calls/countries/add", "/_calls/countries/update",
-    ],
+    staff: [copy admin, copy clerk],  // They may see every country.
+    staff_only: only_for_the_agency,
     refused: [(signed_out, "/_calls/account/me"), (clerk, only_for_admins)],
-    leavers: [(leaver, admin.new_call(Server.people.set_disabled(leaver_id, true)))],
+    leavers: [
+      (leaver, admin.new_call(Server.people.set_disabled(leaver_id, true))),
+      (mover, admin.new_call(unposting)),
+    ],
   }
 }

@@ -1,10 +1,12 @@
 import calls { Edit, ExportCall }
+import random
 import tasks
 import time
 import server/scenarios { TestClient, anonymous, kill, start, wait }
 import ./account { signed_in }
 import ./countries { Details }
 import ./main { play }
+import ./participation
 import ./people { invited }
 import ./places { PlacePage }
 import ./samples { open_country, sample_text }
@@ -109,6 +111,21 @@ test "another country's recruiter, one with no country and a visitor get nowhere
   })
 }
 
+test "a recruiter who is moved or disabled loses their country at once" {
+  play(() => {
+    (admin, ann) = open_norway()
+    ((bo, bo_id), (cy, cy_id)) =
+      (invited("bo", :recruiter, "NOR"), invited("cy", :recruiter, "NOR"))
+    log_steps(bo, 1, [:invite])
+    _ = admin.send(Server.people.set_country(bo_id, Edit.of(some("NOR"), none)))
+    admin.send(Server.people.set_disabled(cy_id, true))
+    expect place_of(bo, 1) fails e and e.kind is :not_found
+    expect bo.send(logging(ann, 1, :agree)) fails e and e.kind is :not_found
+    expect cy.send(logging(ann, 1, :agree)) fails e and e.kind is :signed_out
+    expect place_of(ann, 1).history[0].author == "bo"
+  })
+}
+
 test "steps stop once the last day has ended everywhere, until the agency gives more time" {
   play(() => {
     (admin, ann) = open_norway()
@@ -160,5 +177,57 @@ test "a refusal is saved once, even if the server crashes or its disk fails" {
     start([])
     expect place_of(ann, 1).history.map(it => it.step) == [:refuse, :invite]
     expect schools_seen(ann, 1) == ["Ash 1", "Birch 1"]
+  })
+}
+
+// A plain model of one place, which shares nothing with share/progress.stet.
+type Model { standing: List<Step> = [], is_ineligible: Bool = false }
+
+fn Model.drop_outs(self) -> Int { @standing.count(step => step is :refuse | :withdraw) }
+
+// Returns whether the step is allowed.
+fn Model.try_step(edit self, step: Step, is_agency: Bool) -> Bool {
+  last = @standing.last()
+  is_recruiting = not is_agency and not @is_ineligible
+  is_allowed = match step {
+    :invite => is_recruiting and last is none | some(:refuse | :withdraw) and @drop_outs() < 3
+    :agree | :refuse => is_recruiting and last is some(:invite)
+    :withdraw => is_recruiting and last is some(:agree)
+    :take_back if is_agency => not @is_ineligible and last is not none
+    :take_back => is_recruiting and last is some(:invite | :agree)
+    :exclude => is_agency and not @is_ineligible
+    :restore => is_agency and @is_ineligible
+    :note => true
+  }
+
+  if not is_allowed { return false }
+  match step {
+    :note => {}
+    :take_back => _ = @standing.pop()
+    :exclude | :restore => @is_ineligible = step is :exclude
+    else => @standing.push(step)
+  }
+
+  true
+}
+
+test "any run of steps is allowed, revealed and counted as in a plain model" (seed: u32) {
+  play(() => {
+    (admin, ann) = open_norway(1)
+    var model = Model {}, dice = random.new(Int(seed))
+    choices = Step.all[..] + [Step.invite, :invite, :refuse, :agree, :restore]
+    for _ in 0..60 {
+      (step, is_agency) = (choices[dice.below(choices.size)], dice.below(4) == 0)
+      client = if is_agency { copy admin } else { copy ann }
+      was_saved = client.post_call(logging(client, 1, step)).status() == 200
+      expect was_saved == model.try_step(step, is_agency)
+      expect schools_seen(ann, 1).size == min(3, 1 + model.drop_outs())
+
+      tally = admin.send(Server.participation.overview(:unweighted))[0].tally
+      is_filled = not model.is_ineligible and model.standing.last() is some(:agree)
+      expect tally.eligible() == if model.is_ineligible { 0 } else { 1 }
+      expect tally.taking_part() == if is_filled { 1 } else { 0 }
+      expect tally.originals == if is_filled and model.drop_outs() == 0 { 1 } else { 0 }
+    }
   })
 }

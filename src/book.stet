@@ -11,6 +11,7 @@ import ./steps { Bookmark }
 pub data BookRow {
   key number: Int,
   school: School,
+  replaces: Text,  // the names of the schools that dropped out ahead of it
   turn: Turn,
   stratum: Text,
   progress: Progress,
@@ -26,9 +27,11 @@ export query rows(user: User, db: State, now: Now, code: Text) -> List<BookRow> 
   _ = access.country(db, user, code)
   access.places(db, user, code).map(((number, place)) => {
     turn = place.progress.turn()
+    ahead = Turn.all[..Int(turn)].filter_map(it => access.school(db, user, code, number, it))
     BookRow {
       number,
       school: access.school(db, user, code, number, turn) else panic("its turn has come"),
+      replaces: ahead.map(school => school.name).join(" and "),
       turn,
       stratum: place.stratum,
       progress: place.progress,

@@ -53,6 +53,19 @@ test "the tiles count the places at each stage, and narrow the list" with test_t
   })
 }
 
+test "a search finds a place by a school that dropped out, and lasts through a visit there"
+    with test_tabs {
+  play(() => {
+    tab = busy_norway().1.open_tab("/countries/NOR")
+    tab.type("Search", "Birch 4")
+    wait(2s)
+    expect tab.texts(css("tbody small")) == ["Cedar-4 · Cedarton · in place of Ash 4 and Birch 4"]
+    tab.click("Cedar 4")
+    tab.click("Norway")
+    expect schools_listed(tab) == ["Cedar 4"]
+  })
+}
+
 test "an invitation needs chasing after ten quiet days, until a note is added" {
   play(() => {
     (_, ann) = open_norway(1)

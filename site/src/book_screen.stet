@@ -79,12 +79,14 @@ fn book_columns() -> List<data_table.Column> {
   turns = Turn.all.map(turn => FilterOption { value: turn.name, label: turn.title })
   stages = Stage.all.map(stage => FilterOption { value: stage.name, label: stage.title })
   [
-    data_table.column("school.name", "School", also_shows: ["school.id", "school.town"]),
+    data_table.column("school.name", "School", cell_class: "wrap", also_shows: [
+      "school.id", "school.town", "replaces",
+    ]),
     data_table.column("number", "Place"),
-    data_table.column("stratum", "Stratum", filter: true),
+    data_table.column("stratum", "Stratum", filter: true, cell_class: "wide-only"),
     data_table.column("turn", "Turn", options: turns),
-    data_table.column("stage", "Stage", options: stages),
-    data_table.column("last_entry_at", "Last entry", searchable: false),
+    data_table.column("stage", "Stage", options: stages, cell_class: "card-top"),
+    data_table.column("last_entry_at", "Last entry", cell_class: "wide-only", searchable: false),
   ]
 }
 
@@ -121,7 +123,10 @@ view InviteButton(picked: List<BookRow>, on.done) {
 view SchoolLink(code: Str, row: BookRow) {
   <div class="two-lines">
     <a class="row-link" href="/places/{code}/{row.number}">{row.school.name}</a>
-    <small class="muted">{id_and_town(row.school)}</small>
+    <small class="muted">
+      {id_and_town(row.school)}
+      if not row.replaces.is_empty() { " · in place of {row.replaces}" }
+    </small>
   </div>
 }
 

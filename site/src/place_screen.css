@@ -10,7 +10,6 @@
   display: flex;
   flex-direction: column;
   gap: 1rem;
-  min-height: 11rem;
   margin: 0;
   padding: 1.125rem;
   border: 1px solid var(--border);
@@ -21,7 +20,8 @@
 .slot.current { border-color: var(--primary); box-shadow: 0 0 0 1px var(--primary), 0 6px 18px #0000000f }
 .slot.sealed {
   border-style: dashed;
-  background: repeating-linear-gradient(135deg, var(--muted) 0 8px, var(--background) 0 16px);
+  --stripe: color-mix(in srgb, var(--muted) 55%, var(--background));
+  background: repeating-linear-gradient(135deg, var(--stripe) 0 8px, var(--background) 0 16px);
 }
 
 .turn { font-weight: 600 }

@@ -46,7 +46,12 @@ view PlaceScreen(code: Text, number: Int) at "/places/{code}/{number}" in Shell 
   </ol>
   <History place={@place}/>
   if @chosen is some(step) {
-    <StepDialog place={@place} step={step} on.close={@chosen = none}/>
+    <StepDialog
+      place={@place}
+      step={step}
+      is_agency={@heading.is_agency}
+      on.close={@chosen = none}
+    />
   }
 }
 

@@ -3,4 +3,4 @@
 .reason-bar { grid-column: 1 / -1; height: .375rem; background: var(--dropped); print-color-adjust: exact }
 
 .columns { gap: 2rem 3rem; margin-top: .75rem }
-.columns > section { padding-top: .875rem; border-top: 2px solid var(--foreground) }
+section { padding-top: .875rem; border-top: 1px solid var(--border) }

@@ -9,7 +9,7 @@ import ./wording { latest_step_noun }
 
 // It keeps to the place as it was when it opened. If a colleague logs something meanwhile, the
 // server refuses the step, so that it can't land on another school than the one that's named here.
-pub view StepDialog(place: PlacePage, step: Step, on.close) {
+pub view StepDialog(place: PlacePage, step: Step, is_agency: Bool, on.close) {
   var opened = copy place
   live is_drop_out = step is :refuse | :withdraw
   live needs_why = step is :take_back | :exclude | :restore
@@ -39,6 +39,9 @@ pub view StepDialog(place: PlacePage, step: Step, on.close) {
         if @needs_why { "Why?" } else if step is :note { "Note" } else { "Note (optional)" }
         <textarea name="note" rows="3" required={@needs_why or step is :note}></textarea>
       </label>
+      if is_agency {
+        <small class="muted">"Recruiters will read this, so don't name a sealed school."</small>
+      }
       <footer>
         <button type="button" on.click={on.close()}>"Cancel"</button>
         <button class={if @is_drop_out { "danger" } else { "primary" }}>

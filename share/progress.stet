@@ -136,6 +136,13 @@ pub proof fn schools_answer_in_order(progress: Progress, step: Step) {
         | (:invited, :refuse)
         | (:agreed, :withdraw))
   claim if progress.after(step) is some(next) {
+    (step, next.status(progress.turn())) is (:invite, :invited)
+      | (:agree, :agreed)
+      | (:refuse, :refused)
+      | (:withdraw, :withdrawn)
+  }
+
+  claim if progress.after(step) is some(next) {
     every turn: Turn {
       (next.status(turn) != progress.status(turn)) == (turn == progress.turn())
     }

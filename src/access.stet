@@ -61,6 +61,16 @@ spec fn is_shown_to_recruiter(db: State, user_id: Str, code: Str, number: Int, t
     and its_place.progress.reveals(turn)
 }
 
+spec fn saved_school(db: State, code: Str, number: Int, turn: Turn) -> School? {
+  stored = try db.lineups.row((code, number))
+  lineup = try stored.read(private_rows.read_as(code))
+  match turn {
+    :original => lineup.original
+    :first => lineup.first
+    :second => lineup.second
+  }
+}
+
 fn sees_turn(db: State, user: User, code: Str, number: Int, turn: Turn) -> Bool {
   progress = db.places.get((code, number))?.progress else return false
   sees_places(db, user, code) and (roles.is_agency(user.role) or progress.reveals(turn))
@@ -68,9 +78,13 @@ fn sees_turn(db: State, user: User, code: Str, number: Int, turn: Turn) -> Bool 
 
 // Returns none while the school is sealed. There's no other way to a school's details.
 pub fn school(db: State, user: User, code: Str, number: Int, turn: Turn) -> School? {
-  claim if result is not none {
-    user.role >= 1 or is_shown_to_recruiter(db, user.id, code, number, turn)
+  spec may_see = if user.role >= 1 {
+    db.places.row((code, number)) is not none
+  } else {
+    is_shown_to_recruiter(db, user.id, code, number, turn)
   }
+
+  claim result == if may_see { saved_school(db, code, number, turn) } else { none }
 
   if not sees_turn(db, user, code, number, turn) { return none }
   stored = try db.lineups.get((code, number))

@@ -38,6 +38,8 @@ pub fn State.actor(self, user_id: Str, rank: Int, code: Str) -> Actor {
 }
 
 pub fn State.is_released(self, code: Str) -> Bool {
+  claim result == (@countries.row(code) is some(country) and country.sample is :released)
+
   @countries.get(code)?.sample == some(:released)
 }
 

@@ -37,6 +37,7 @@ export mutation invite_all(user: User, edit db: State, edit tx: Tx, seen: Seen<L
   seen.check_unchanged(seen.value.map(it => current(db, user, it)), message: some_moved_on)
   places_before = copy db.places
   for bookmark in seen.value {
+    // Each place that has moved so far has its entry.
     invariant every key: (Text, Int) {
       if places_before.row(key) is some(was) and db.places.row(key) is some(place) {
         place == was

@@ -35,6 +35,22 @@ test "the overview has each country's two rates, unweighted and weighted" with t
     tab.click("Weighted")
     expect rates(tab) == ["100.0%", "100.0%", "10.7%", "35.7%"]
     expect bar_widths(tab) == ["10.7%", "25%", "46.4%", "17.8%"]
+    expect tab.texts(css("tr:has(a[href*=NOR]) td"))[..4] == ["Norway", "7", "10.7%", "35.7%"]
+    expect tab.attribute(css("tr:has(a[href*=NOR]) .mark"), "style")?.contains("85%") == true
+  })
+}
+
+test "the overview sorts by either rate" with test_tabs {
+  play(() => {
+    (admin, ann) = open_norway(2)
+    log_steps(ann, 1, [:invite, :agree])
+    open_country(admin, "CHL", "Chile", sample_text(1))
+    log_steps(invited("bo", :recruiter, "CHL").0, 1, [:invite, :refuse, :invite, :agree], "CHL")
+    tab = admin.open_tab("/")
+    tab.click(css("th button", showing: "With substitutes"))
+    by_second_rate = tab.texts(css("tbody .row-link"))
+    tab.click(css("th button", showing: "Original schools"))
+    expect tab.texts(css("tbody .row-link")) == by_second_rate.reversed()
   })
 }
 

@@ -28,6 +28,14 @@ test "a recruiter sees their country's figures, in all and by stratum" {
   })
 }
 
+test "first and second substitutes are counted apart" {
+  play(() => {
+    (_, ann) = busy_norway()
+    log_steps(ann, 6, [:invite, :agree])
+    expect ann.open_tab(address).texts(css(".stats dd"))[4..6] == ["3", "2 first, 1 second"]
+  })
+}
+
 test "the chart has both rates as they stood at the end of each day" {
   play(() => {
     (_, ann) = open_norway(4)

@@ -118,10 +118,11 @@ test "a methodologist mends a file, checks its schools and releases it" with tes
     expect tab.has_text(css(".alert"), "Line 7: school Ash-1 is already on line 2.")
     expect not tab.is_visible("Release to recruiters")
 
-    tab.add_file("good.csv", "text/csv", sample_text(2))
+    tab.add_file("good.csv", "text/csv", sample_text(2).replace("Rural,2", "Rural,12.5"))
     tab.drop_files(css(".sample-drop"), ["good.csv"])
     expect tab.texts(css("tbody .two-lines span"))
       == ["Ash 1", "Birch 1", "Cedar 1", "Ash 2", "Birch 2", "Cedar 2"]
+    expect tab.texts(css("tbody td:last-child")) == ["1", "12.5"]
     tab.click("Release to recruiters")
     expect tab.is_visible("Release 2 places in Norway?")
     tab.click("Release")

@@ -17,10 +17,12 @@ fn rows_downloaded(tab: BrowserTab) -> List<Text> {
 
 test "the agency downloads each released country's rates" with test_tabs {
   play(() => {
-    (admin, _) = busy_norway()
+    (admin, ann) = busy_norway()
+    log_steps(ann, 6, [:invite, :agree])
+    log_steps(ann, 7, [:agree])
     add_country(admin, "PER", "Peru")
     expect rows_downloaded(admin.open_tab("/"))
-      == ["NOR,Norway,7,2,1,1,28.5,57.1,Not met,10.7,35.7,Not met"]
+      == ["NOR,Norway,7,3,2,1,42.8,85.7,Not met,35.7,82.1,Not met"]
   })
 }
 

@@ -30,3 +30,22 @@ A *place* is one slot in a country's sample. It has an original school, a first 
 9. Every step is in the place's history, under the name of whoever logged it, and nobody can change or erase that history.
 10. Only a country's recruiters log its invitations and answers, and only until its last day of recruiting has ended.
 11. Only the agency sets up the survey, its countries, their samples and who recruits where.
+
+## Other rules that a user would notice
+
+- A last day ends once it has ended everywhere, at 12:00 UTC on the next. After that recruiters can still add notes, and the agency can still correct a place or move the day.
+- A step is dated when it's logged. The chart's days are in UTC.
+- A refusal or a withdrawal needs a reason. "Another reason", taking a step back and a change of eligibility each need a note.
+- A step is refused if anyone has logged anything at that place since its form was opened. A batch of invitations is logged whole or not at all.
+- An ineligible place takes only notes until it's made eligible again.
+- When a substitute is sealed again, recruiters no longer see its entries.
+- An open invitation is "To chase" once nothing has been logged at its place for ten days.
+- A drop-out that's logged within an hour of that school's invitation is flagged, for the agency and the recruiters alike.
+- Both rates are out of all eligible places, whether or not they've been invited. A substitute counts for its place's weight, and a sample with no weights gives each place 1.
+- Rates are shown to one decimal, rounded down. The verdict follows whichever of the unweighted and weighted rates is shown.
+- A country is "Not met" before its last day only if it would fall short even if every open place agreed.
+- The count of reasons leaves out drop-outs that were taken back, and ineligible places.
+- Recruiters see their own country's rates.
+- A country's spreadsheet of schools has no sealed substitute, even for the agency.
+- A sample with any problem is refused whole. A country can be removed only until its sample is released, which leaves its recruiters with no country.
+- A recruiter has one country at a time, and loses it on joining the agency.

@@ -144,8 +144,11 @@ pub fn step_refusal(actor: Actor, progress: Progress, step: Step, is_closed: Boo
   }
 
   claim if actor is :recruiter and result is none and progress.after(step) is some(next) {
-    // A recruiter can never look at a substitute and then go back to the school before it.
-    Int(next.turn()) >= Int(progress.turn())
+    // A recruiter can never undo a drop-out, so can't look at a substitute and then go back.
+    Turn.all.all(
+      turn => not progress.status(turn).has_dropped_out()
+        or next.status(turn) == progress.status(turn)
+    )
       // Nor can they lift a rate by removing a hard place, or move one after the last day.
       and next.is_ineligible == progress.is_ineligible
       and (not is_closed or next == progress)

@@ -60,6 +60,15 @@ pub fn Progress.latest_turn(self) -> Turn? {
   if @original != :not_invited { :original } else { none }
 }
 
+// All that a recruiter's steps have to leave alone: eligibility, and each school that has dropped
+// out.
+pub spec fn Progress.could_lead_to(self, later: Progress) -> Bool {
+  later.is_ineligible == @is_ineligible
+    and (@original is not :refused | :withdrawn or later.original == @original)
+    and (@first is not :refused | :withdrawn or later.first == @first)
+    and (@second is not :refused | :withdrawn or later.second == @second)
+}
+
 // Returns none if the step can't be taken from here.
 pub fn Progress.after(self, step: Step) -> Progress? {
   // Only taking a step back can seal a substitute again.

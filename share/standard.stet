@@ -1,5 +1,6 @@
 // The participation that the agency asks of each country, and whether a country meets it.
-import ./tally { Rate, Tally }
+import ./tally
+import ./tally { Counted, Rate, Tally }
 
 pub type Percent = Int where 0 <= it <= 100, "Enter a whole number from 0 to 100."
 
@@ -16,7 +17,16 @@ pub table Verdict      | title: Str {
 
 // While recruiting is open, a country has failed only if no run of agreements could save it.
 pub fn Standard.verdict(self, tally: Tally, is_closed: Bool) -> Verdict {
+  spec taking_part = tally.originals + tally.first + tally.second
+  spec open = tally.open_originals + tally.open_substitutes
+  spec eligible = taking_part + open + tally.unfilled
+  spec is_met = @is_met_with(tally.originals, taking_part, eligible)
+  spec could_be_met =
+    @is_met_with(tally.originals + tally.open_originals, taking_part + open, eligible)
+
   claim (result is :met_by_originals) == tally.original_rate().reaches(@target)
+  claim (result is :met_by_originals | :met_with_substitutes) == is_met
+  claim (result is :within_reach) == (not is_met and not is_closed and could_be_met)
 
   // No number of substitutes makes up for too few original schools.
   claim if result is :met_by_originals | :met_with_substitutes {
@@ -27,6 +37,12 @@ pub fn Standard.verdict(self, tally: Tally, is_closed: Bool) -> Verdict {
   if tally.original_rate().reaches(@target) { return :met_by_originals }
   if @is_met_by(tally) { return :met_with_substitutes }
   if not is_closed and @is_met_by(at_best(tally)) { :within_reach } else { :not_met }
+}
+
+// The standard as NOTES.md gives it, with no rounding. A country with no eligible place meets
+// nothing.
+spec fn Standard.is_met_with(self, originals: Int, taking_part: Int, eligible: Int) -> Bool {
+  eligible > 0 and 100 * originals >= @floor * eligible and 100 * taking_part >= @target * eligible
 }
 
 fn Standard.is_met_by(self, tally: Tally) -> Bool {
@@ -41,4 +57,26 @@ fn at_best(tally: Tally) -> Tally {
     second: tally.second,
     unfilled: tally.unfilled,
   }
+}
+
+// A country is never told to give up too soon. Once it's "Not met" with recruiting still open,
+// nothing that its recruiters go on to log can bring it up to the standard.
+pub proof fn not_met_is_beyond_saving(
+  standard: Standard,
+  places: [Counted],
+  total: Tally,
+  later: [Counted],
+  later_total: Tally,
+  is_closed_later: Bool,
+) {
+  require total.counts(places) and later_total.counts(later)
+  require tally.could_lead_to(places, later)
+
+  claim if standard.verdict(total, is_closed: false) returns :not_met {
+    if standard.verdict(later_total, is_closed_later) returns verdict { verdict is :not_met }
+  }
+
+  tally.drop_outs_only_add_up(places, later)
+  prove later_total.eligible() == total.eligible()
+  prove standard.floor * later_total.eligible() == standard.floor * total.eligible()
 }

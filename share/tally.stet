@@ -36,6 +36,7 @@ pub fn tally(places: [Counted]) -> Tally {
   claim result.original_rate().part == places.sum(if_original_agreed)
   claim result.rate_with_substitutes().whole == places.sum(if_eligible)
   claim result.rate_with_substitutes().part == places.sum(if_any_school_agreed)
+  claim result.counts(places)
 
   var total = Tally {}
   for Counted { progress, amount } in places {
@@ -53,6 +54,18 @@ pub fn tally(places: [Counted]) -> Tally {
   total
 }
 
+// Whether each part has just the places that belong in it, once each.
+pub spec fn Tally.counts(self, places: [Counted]) -> Bool {
+  @originals == places.sum(if_original_agreed)
+    and @first == places.sum(if_first_agreed)
+    and @second == places.sum(if_second_agreed)
+    and @unfilled == places.sum(if_all_dropped_out)
+    and @originals + @open_originals == places.sum(if_original_is_still_in)
+    and @originals + @first + @second == places.sum(if_any_school_agreed)
+    and @originals + @first + @second + @open_originals + @open_substitutes + @unfilled
+      == places.sum(if_eligible)
+}
+
 // These three define the rates. None gives a place more than its own amount.
 spec fn if_eligible(place: Counted) -> Int {
   if place.progress.is_ineligible { 0 } else { place.amount }
@@ -67,6 +80,22 @@ spec fn if_any_school_agreed(place: Counted) -> Int {
   if original is :agreed or first is :agreed or second is :agreed { if_eligible(place) } else { 0 }
 }
 
+spec fn if_first_agreed(place: Counted) -> Int {
+  if place.progress.first is :agreed { if_eligible(place) } else { 0 }
+}
+
+spec fn if_second_agreed(place: Counted) -> Int {
+  if place.progress.second is :agreed { if_eligible(place) } else { 0 }
+}
+
+spec fn if_original_is_still_in(place: Counted) -> Int {
+  if place.progress.original is :refused | :withdrawn { 0 } else { if_eligible(place) }
+}
+
+spec fn if_all_dropped_out(place: Counted) -> Int {
+  if place.progress.second is :refused | :withdrawn { if_eligible(place) } else { 0 }
+}
+
 // Whatever the substitutes have said, at however many places, the two sums that make up the
 // original rate are the same.
 pub proof fn substitutes_never_move_the_original_rate(places: [Counted], others: [Counted]) {
@@ -79,6 +108,21 @@ pub proof fn substitutes_never_move_the_original_rate(places: [Counted], others:
 
   claim places.sum(if_original_agreed) == others.sum(if_original_agreed)
   claim places.sum(if_eligible) == others.sum(if_eligible)
+}
+
+// Whether recruiters alone could take `places` to `later`.
+pub spec fn could_lead_to(places: [Counted], later: [Counted]) -> Bool {
+  places.size == later.size and every i in 0..places.size {
+    places[i].amount == later[i].amount and places[i].progress.could_lead_to(later[i].progress)
+  }
+}
+
+pub proof fn drop_outs_only_add_up(places: [Counted], later: [Counted]) {
+  require could_lead_to(places, later)
+
+  claim later.sum(if_eligible) == places.sum(if_eligible)
+  claim later.sum(if_original_is_still_in) <= places.sum(if_original_is_still_in)
+  claim later.sum(if_all_dropped_out) >= places.sum(if_all_dropped_out)
 }
 
 pub data Rate { part: Int, whole: Int } where 0 <= part <= whole

@@ -154,6 +154,11 @@ pub fn step_refusal(actor: Actor, progress: Progress, step: Step, is_closed: Boo
       and (not is_closed or next == progress)
   }
 
+  // The same in the terms that `not_met_is_beyond_saving` takes as given.
+  claim if actor is :recruiter and result is none and progress.after(step) is some(next) {
+    progress.could_lead_to(next)
+  }
+
   undoes_drop_out = progress.latest_turn() is some(turn) and progress.status(turn).has_dropped_out()
   step_rules(actor, step, is_closed, undoes_drop_out)
 }

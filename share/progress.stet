@@ -38,6 +38,9 @@ pub fn Progress.status(self, turn: Turn) -> Status {
 
 // The school whose turn it is. Once all three have dropped out, that's still the last.
 pub fn Progress.turn(self) -> Turn {
+  claim (result is :original) == (@original is not :refused | :withdrawn)
+  claim (result is :second) == (@first is :refused | :withdrawn)
+
   if not @original.has_dropped_out() { return :original }
   if not @first.has_dropped_out() { :first } else { :second }
 }
@@ -151,6 +154,7 @@ pub proof fn schools_answer_in_order(progress: Progress, step: Step) {
       | (:withdraw, :withdrawn)
   }
 
+  claim if progress.after(step) is some(next) { next.is_ineligible == progress.is_ineligible }
   claim if progress.after(step) is some(next) {
     every turn: Turn {
       (next.status(turn) != progress.status(turn)) == (turn == progress.turn())
@@ -161,4 +165,32 @@ pub proof fn schools_answer_in_order(progress: Progress, step: Step) {
 pub proof fn taking_back_undoes_one_step(progress: Progress, step: Step) {
   require step.is_contact()
   claim if progress.after(step) is some(next) { next.after(:take_back) == some(progress) }
+}
+
+// A note and a change of eligibility leave all three schools as they were. An ineligible place
+// takes no step but a note, until it's restored.
+pub proof fn other_steps_move_no_school(progress: Progress, step: Step) {
+  claim progress.after(:note) == some(progress)
+  claim progress.after(:exclude)
+    == if progress.is_ineligible {
+      none
+    } else {
+      some(Progress { ..progress, is_ineligible: true })
+    }
+
+  claim progress.after(:restore)
+    == if progress.is_ineligible {
+      some(Progress { ..progress, is_ineligible: false })
+    } else {
+      none
+    }
+
+  claim if progress.is_ineligible and step is not :note | :restore { progress.after(step) is none }
+}
+
+// Taking back can't be used to reach anything new, since it only returns to where a step came from.
+pub proof fn taking_back_does_nothing_else(progress: Progress) {
+  claim if progress.after(:take_back) is some(earlier) {
+    [Step.invite, :agree, :refuse, :withdraw].any(step => earlier.after(step) == some(progress))
+  }
 }

@@ -61,6 +61,14 @@ spec fn is_shown_to_recruiter(db: State, user_id: Str, code: Str, number: Int, t
     and its_place.progress.reveals(turn)
 }
 
+pub spec fn may_see_school(db: State, user: User, code: Str, number: Int, turn: Turn) -> Bool {
+  if user.role >= 1 {
+    db.places.row((code, number)) is not none
+  } else {
+    is_shown_to_recruiter(db, user.id, code, number, turn)
+  }
+}
+
 spec fn saved_school(db: State, code: Str, number: Int, turn: Turn) -> School? {
   stored = try db.lineups.row((code, number))
   lineup = try stored.read(private_rows.read_as(code))
@@ -78,17 +86,21 @@ fn sees_turn(db: State, user: User, code: Str, number: Int, turn: Turn) -> Bool 
 
 // Returns none while the school is sealed. There's no other way to a school's details.
 pub fn school(db: State, user: User, code: Str, number: Int, turn: Turn) -> School? {
-  spec may_see = if user.role >= 1 {
-    db.places.row((code, number)) is not none
-  } else {
-    is_shown_to_recruiter(db, user.id, code, number, turn)
-  }
-
-  claim result == if may_see { saved_school(db, code, number, turn) } else { none }
+  claim result
+    == if may_see_school(db, user, code, number, turn) {
+      saved_school(db, code, number, turn)
+    } else {
+      none
+    }
 
   if not sees_turn(db, user, code, number, turn) { return none }
   stored = try db.lineups.get((code, number))
   (try stored.read(private_rows.read_as(code))).school(turn)
+}
+
+spec fn saved_entry(db: State, code: Str, number: Int, index: Int) -> Entry? {
+  stored = try db.entries.row((code, number, index))
+  try stored.read(private_rows.read_as(code))
 }
 
 // A note may name its school. So if a substitute is sealed again, its entries are too.
@@ -97,17 +109,43 @@ pub fn entry(db: State, user: User, code: Str, number: Int, index: Int) -> Entry
     user.role >= 1 or is_shown_to_recruiter(db, user.id, code, number, shown.turn())
   }
 
+  // Nothing else is hidden, and what's shown is what was saved.
+  spec saved = saved_entry(db, code, number, index)
+  claim result
+    == if saved is some(it) and may_see_school(db, user, code, number, it.turn()) {
+      saved
+    } else {
+      none
+    }
+
+  // The harm, without `Entry.turn`: a recruiter reads what was logged for a substitute that's
+  // sealed.
+  claim if user.role < 1
+      and result is some(shown)
+      and shown.from.after(shown.step) == some(shown.to) {
+    every turn: Turn {
+      if shown.is_about(turn) { is_shown_to_recruiter(db, user.id, code, number, turn) }
+    }
+  }
+
   stored = try db.entries.get((code, number, index))
   found = try stored.read(private_rows.read_as(code))
   if sees_turn(db, user, code, number, found.turn()) { found } else { none }
 }
 
+// The keys of one place's entries, in order.
+spec fn entry_keys(db: State, code: Str, number: Int) -> [(Text, Int, Int)] {
+  db.entries.entries().map(row => row.0).filter(key => key.0 == code and key.1 == number)
+}
+
 // The entries of a place that `user` may see, oldest first.
 pub fn history(db: State, user: User, code: Str, number: Int) -> List<Entry> {
-  db.entries.all()
-    .under((code, number))
-    .keys()
-    .filter_map(key => entry(db, user, code, number, key.2))
+  claim result
+    == entry_keys(db, code, number).filter_map(key => entry(db, user, code, number, key.2))
+
+  keys = db.entries.all().under((code, number)).keys()
+  proof same_members_sorted(keys, entry_keys(db, code, number), (a, b) => a < b)
+  keys.filter_map(key => entry(db, user, code, number, key.2))
 }
 
 // ## Steps

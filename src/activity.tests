@@ -1,5 +1,5 @@
 import test_tabs { css }
-import server/scenarios { wait }
+import server/scenarios { TestClient, wait }
 import ./main { play }
 import ./steps { log_steps, open_norway }
 
@@ -41,4 +41,25 @@ test "a drop-out is flagged only within an hour of that school's own invitation"
     flagged = admin.send(Server.activity.of_country("NOR")).filter(entry => entry.is_quick)
     expect flagged.map(entry => "{entry.school_name} {entry.step.name}") == ["Birch 1 withdraw"]
   })
+}
+
+test "every kind of entry about a substitute is sealed again with it, and returns with its turn" {
+  play(() => {
+    (admin, ann) = open_norway(1)
+    log_steps(ann, 1, [:invite, :refuse, :note, :invite, :agree, :withdraw, :note])
+    log_steps(admin, 1, [:exclude, :restore, :take_back])
+    expect turns_listed(ann) == "0 0 1 1 1 1 1"
+    log_steps(admin, 1, [:take_back, :take_back])
+    expect turns_listed(ann) == "0 0 1 1 1 1 1 1 1"
+    log_steps(admin, 1, [:take_back])
+    expect turns_listed(ann) == "0 0 0"
+    expect turns_listed(admin) == "0 0 1 1 1 1 2 2 2 1 1 1 0"
+    log_steps(ann, 1, [:refuse])
+    expect turns_listed(ann) == "0 0 1 1 1 1 1 1 1 0 0"
+  })
+}
+
+// Which school each entry is about, oldest first.
+fn turns_listed(client: TestClient) -> Text {
+  client.send(Server.activity.of_country("NOR")).reversed().map(it => "{Int(it.turn)}").join(" ")
 }

@@ -72,5 +72,17 @@ pub data Entry {
 // The school that the entry is about. A drop-out passes the turn on, and taking one back returns
 // it, so either is about the earlier of two schools.
 pub fn Entry.turn(self) -> Turn {
+  // `State.rules` only saves an entry whose step leads from `from` to `to`.
+  claim if @from.after(@step) == some(@to) { @is_about(result) }
+
   if @step is :take_back { @to.turn() } else { @from.turn() }
+}
+
+// An entry is about the school whose status it changed. If it changed none, as with a note, it's
+// about the school whose turn it was.
+pub spec fn Entry.is_about(self, turn: Turn) -> Bool {
+  if @from.original != @to.original { return turn is :original }
+  if @from.first != @to.first { return turn is :first }
+  if @from.second != @to.second { return turn is :second }
+  turn == @from.turn()
 }

@@ -8,14 +8,49 @@ import ./records { Country, Entry, Place, School }
 import ./roles
 import ./state { Actor, State }
 
+// ## Countries and places
+
+// What NOTES.md says that each person may see, in terms of the saved rows alone.
+pub spec fn may_see_country(db: State, user: User, code: Str) -> Bool {
+  db.countries.row(code) is not none and (user.role >= 1 or db.postings.row(user.id) == code)
+}
+
+pub spec fn may_see_sample(db: State, user: User, code: Str) -> Bool {
+  user.role >= 1
+    or (db.postings.row(user.id) == code and db.countries.row(code)?.sample == some(:released))
+}
+
+// A table lists each of its rows once, in the order of their keys.
+pub spec fn visible_codes(db: State, user: User) -> [Text] {
+  db.countries.entries().map(row => row.0).filter(code => may_see_country(db, user, code))
+}
+
+spec fn place_rows(db: State, code: Str) -> [((Text, Int), Place)] {
+  db.places.entries().filter(row => row.0.0 == code)
+}
+
+pub spec fn visible_places(db: State, user: User, code: Str) -> [(Int, Place)] {
+  if may_see_sample(db, user, code) {
+    place_rows(db, code).map(row => (row.0.1, row.1))
+  } else {
+    []
+  }
+}
+
 // The codes of the countries that `user` may see.
 pub fn country_codes(db: State, user: User) -> List<Text> {
+  claim result == visible_codes(db, user)
+
+  // A recruiter is never told of another country.
+  claim user.role >= 1 or every code in result { db.postings.row(user.id) == code }
+
   db.countries.all().keys().filter(code => db.actor(user.id, user.role, code) != :outsider)
 }
 
 // Another country's recruiter gets the same refusal as for a country that doesn't exist.
 pub fn country(db: State, user: User, code: Str) -> Country {
-  claim if succeeds { db.actor(user.id, user.role, code) != :outsider }
+  claim succeeds == may_see_country(db, user, code)
+  claim if succeeds { db.countries.row(code) == result }
 
   if db.actor(user.id, user.role, code) != :outsider and db.countries.get(code) is some(found) {
     return found
@@ -38,14 +73,25 @@ fn sees_places(db: State, user: User, code: Str) -> Bool {
 
 // A country's places, each with its number, in order.
 pub fn places(db: State, user: User, code: Str) -> List<(Int, Place)> {
-  claim if db.actor(user.id, user.role, code) is :outsider { result.is_empty() }
+  claim result == visible_places(db, user, code)
+
+  // No place is left out, made up or given twice.
+  claim every (number, found) in result { db.places.row((code, number)) == found }
+  claim every i in 1..result.size { result[i - 1].0 < result[i].0 }
+  claim every number: Int {
+    result.any(it => it.0 == number)
+      == (may_see_sample(db, user, code) and db.places.row((code, number)) is not none)
+  }
 
   if not sees_places(db, user, code) { return [] }
-  db.places.all().under(code).map(row => (row.key().1, row.value()))
+  rows = db.places.all().under(code).to_list()
+  proof same_members_sorted(rows, place_rows(db, code), (a, b) => a.0 < b.0)
+  rows.map(row => (row.0.1, row.1))
 }
 
 pub fn place(db: State, user: User, code: Str, number: Int) -> Place {
-  claim if succeeds { db.actor(user.id, user.role, code) != :outsider }
+  claim succeeds == (may_see_sample(db, user, code) and db.places.row((code, number)) is not none)
+  claim if succeeds { db.places.row((code, number)) == result }
 
   if sees_places(db, user, code) and db.places.get((code, number)) is some(found) { return found }
   fail calls.not_found("That place isn't in your book.")

@@ -67,7 +67,7 @@ pub spec fn Tally.counts(self, places: [Counted]) -> Bool {
 }
 
 // These three define the rates. None gives a place more than its own amount.
-spec fn if_eligible(place: Counted) -> Int {
+pub spec fn if_eligible(place: Counted) -> Int {
   if place.progress.is_ineligible { 0 } else { place.amount }
 }
 

@@ -37,6 +37,12 @@ pub spec fn visible_places(db: State, user: User, code: Str) -> [(Int, Place)] {
   }
 }
 
+pub proof fn each_place_is_listed(db: State, user: User, code: Str, number: Int) {
+  require may_see_sample(db, user, code) and db.places.row((code, number)) is not none
+
+  claim visible_places(db, user, code).any(it => it.0 == number)
+}
+
 // The codes of the countries that `user` may see.
 pub fn country_codes(db: State, user: User) -> List<Text> {
   claim result == visible_codes(db, user)

@@ -4,9 +4,10 @@ import server/backend { Now, User }
 import ../share/progress { Progress, Turn }
 import ../share/reasons { Reason }
 import ../share/standard { Standard }
+import ../share/tally
 import ../share/tally { Basis, Tally }
 import ./access
-import ./participation { Standing, standing, tally_of }
+import ./participation { Standing, counted, places_seen, standing, tally_of }
 import ./records { Entry, Place }
 import ./state { State }
 
@@ -27,6 +28,15 @@ pub data DayTally { key day: time.Date, tally: Tally }
 pub data ReasonCount { key reason: Reason, count: Int }
 
 export query of_country(user: User, db: State, now: Now, code: Text, basis: Basis) -> Report {
+  spec saved = places_seen(db, user, code)
+  claim succeeds == access.may_see_country(db, user, code)
+  claim if succeeds {
+    result.standing.is_right(db, user, now, code, basis)
+      and result.standard == db.survey.standard
+      and result.ineligible == saved.count(place => place.progress.is_ineligible)
+      and are_strata_of(result.strata, saved, basis)
+  }
+
   numbered = access.places(db, user, code)
   places = numbered.map(((_, place)) => place)
   histories = numbered.map(((number, _)) => access.history(db, user, code, number))
@@ -40,9 +50,21 @@ export query of_country(user: User, db: State, now: Now, code: Text, basis: Basi
   }
 }
 
+// Each place is in exactly one of the strata, whose figures count it as the country's do.
+spec fn are_strata_of(listed: [Stratum], places: [Place], basis: Basis) -> Bool {
+  listed.all_distinct(stratum => stratum.name)
+    and places.all(place => listed.any(stratum => stratum.name == place.stratum))
+    and listed.all(stratum => {
+      its_places = places.filter(place => place.stratum == stratum.name)
+      stratum.tally.counts(counted(its_places, basis))
+        and stratum.eligible == counted(its_places, :unweighted).sum(tally.if_eligible)
+    })
+}
+
 fn strata(places: [Place], basis: Basis) -> List<Stratum> {
-  var groups = Map<Text, List<Place>>()
-  for place in places { groups.get_or_insert(place.stratum, []).push(place) }
+  claim are_strata_of(result, places, basis)
+
+  groups = places.group_by(place => place.stratum)
   groups.map((name, group) => Stratum {
     name,
     eligible: tally_of(group, :unweighted).eligible(),

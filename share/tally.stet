@@ -71,20 +71,20 @@ pub spec fn if_eligible(place: Counted) -> Int {
   if place.progress.is_ineligible { 0 } else { place.amount }
 }
 
-spec fn if_original_agreed(place: Counted) -> Int {
+pub spec fn if_original_agreed(place: Counted) -> Int {
   if place.progress.original is :agreed { if_eligible(place) } else { 0 }
 }
 
-spec fn if_any_school_agreed(place: Counted) -> Int {
+pub spec fn if_any_school_agreed(place: Counted) -> Int {
   Progress { original, first, second, .. } = place.progress
   if original is :agreed or first is :agreed or second is :agreed { if_eligible(place) } else { 0 }
 }
 
-spec fn if_first_agreed(place: Counted) -> Int {
+pub spec fn if_first_agreed(place: Counted) -> Int {
   if place.progress.first is :agreed { if_eligible(place) } else { 0 }
 }
 
-spec fn if_second_agreed(place: Counted) -> Int {
+pub spec fn if_second_agreed(place: Counted) -> Int {
   if place.progress.second is :agreed { if_eligible(place) } else { 0 }
 }
 

@@ -4,9 +4,10 @@ import csv
 import server/backend { Now, User }
 import ../share/progress { Turn }
 import ../share/stages { stage_of }
+import ../share/tally
 import ../share/tally { Rate }
 import ./access
-import ./participation { standing }
+import ./participation { Standing, counted, places_seen, standing }
 import ./state { State }
 
 // Excel needs this at the start, to read the text as UTF-8.
@@ -19,33 +20,86 @@ const rate_columns: List<Text> = [
   "weighted_original_rate", "weighted_rate_with_substitutes", "weighted_standard",
 ]
 
-// A row for each country whose sample is released.
 export query rates(user: User, db: State, now: Now) -> Text {
   var sheet = csv.Writer.for_people(',', [:words, :words])
   sheet.write_row(rate_columns)
-  for code in access.country_codes(db, user).filter(it => db.is_released(it)) {
-    plain = standing(db, user, now, code, :unweighted)
-    counts = [
-      plain.places.eligible(),
-      plain.places.originals,
-      plain.places.first,
-      plain.places.second,
-    ]
-    var cells: List<Text> = [copy code, copy plain.name]
-    cells.extend(counts.map(count => "{count}"))
-    for it in [plain, standing(db, user, now, code, :weighted)] {
-      cells.push(percent(it.tally.original_rate()))
-      cells.push(percent(it.tally.rate_with_substitutes()))
-      cells.push(it.verdict?.title else "")
-    }
-
-    sheet.write_row(cells)
-  }
-
+  for row in rate_rows(db, user, now) { sheet.write_row(row) }
   "{byte_order_mark}{sheet.take_text()}"
 }
 
-fn percent(rate: Rate) -> Text { rate.text().strip_suffix("%") else "" }
+// A row for each country whose sample is released.
+fn rate_rows(db: State, user: User, now: Moment) -> List<List<Text>> {
+  spec codes =
+    access.visible_codes(db, user).filter(code => db.countries.row(code)?.sample == some(:released))
+  claim succeeds and result.size == codes.size
+  claim succeeds and every i in 0..codes.size { is_rate_row(result[i], db, user, now, codes[i]) }
+
+  access.country_codes(db, user)
+    .filter(code => db.is_released(code))
+    .map(code => rate_row(db, user, now, code))
+}
+
+fn rate_row(db: State, user: User, now: Moment, code: Str) -> List<Text> {
+  claim succeeds == access.may_see_country(db, user, code)
+  claim if succeeds { is_rate_row(result, db, user, now, code) }
+
+  plain = standing(db, user, now, code, :unweighted)
+  counts = [
+    plain.places.eligible(),
+    plain.places.originals,
+    plain.places.first,
+    plain.places.second,
+  ]
+  [copy plain.code, copy plain.name]
+    + counts.map(count => "{count}")
+    + rate_cells(plain)
+    + rate_cells(standing(db, user, now, code, :weighted))
+}
+
+fn rate_cells(shown: Standing) -> List<Text> {
+  [
+    percent(shown.tally.original_rate()),
+    percent(shown.tally.rate_with_substitutes()),
+    shown.verdict?.title else "",
+  ]
+}
+
+fn percent(rate: Rate) -> Text {
+  claim result == percent_of(rate.part, rate.whole)
+
+  rate.text().strip_suffix("%") else ""
+}
+
+// What belongs under each of `rate_columns`, worked out from the saved places.
+spec fn is_rate_row(cells: [Text], db: State, user: User, now: Moment, code: Str) -> Bool {
+  country = db.countries.row(code) else return false
+  plain = counted(places_seen(db, user, code), :unweighted)
+  weighted = counted(places_seen(db, user, code), :weighted)
+  cells.size == 12
+    and cells[0] == code
+    and cells[1] == country.name
+    and cells[2] == "{plain.sum(tally.if_eligible)}"
+    and cells[3] == "{plain.sum(tally.if_original_agreed)}"
+    and cells[4] == "{plain.sum(tally.if_first_agreed)}"
+    and cells[5] == "{plain.sum(tally.if_second_agreed)}"
+    and cells[6] == percent_of(plain.sum(tally.if_original_agreed), plain.sum(tally.if_eligible))
+    and cells[7] == percent_of(plain.sum(tally.if_any_school_agreed), plain.sum(tally.if_eligible))
+    and standing(db, user, now, code, :unweighted) returns by_places
+    and cells[8] == (by_places.verdict?.title else "")
+    and cells[9]
+      == percent_of(weighted.sum(tally.if_original_agreed), weighted.sum(tally.if_eligible))
+    and cells[10]
+      == percent_of(weighted.sum(tally.if_any_school_agreed), weighted.sum(tally.if_eligible))
+    and standing(db, user, now, code, :weighted) returns by_weight
+    and cells[11] == (by_weight.verdict?.title else "")
+}
+
+// To one decimal, rounded down, and blank if there's nothing to count.
+spec fn percent_of(part: Int, whole: Int) -> Text {
+  if whole == 0 { return "" }
+  tenths = 1000 * part / whole
+  "{tenths / 10}.{tenths % 10}"
+}
 
 const school_columns: List<Text> = [
   "place", "order", "school_id", "name", "town", "contact", "stratum", "status", "stage",

@@ -26,6 +26,33 @@ test "the agency downloads each released country's rates" with test_tabs {
   })
 }
 
+// Each figure is different, so none can be under the wrong heading unnoticed.
+test "each of a country's figures is under its own heading" {
+  play(() => {
+    (admin, ann) = open_norway(8)
+    for number in [1, 2, 3, 4] { log_steps(ann, number, [:invite, :agree]) }
+    for number in [5, 6] { log_steps(ann, number, [:invite, :refuse, :invite, :agree]) }
+    log_steps(ann, 7, [:invite, :refuse, :invite, :refuse, :invite, :agree])
+    text = admin.send(Server.sheets.rates())
+    [headings, cells] =
+      csv.rows(text.strip_prefix("\u{feff}") else "", ',') else panic("one country")
+    expect List.filled_by(headings.size, i => "{headings[i]}: {cells[i]}") == [
+      "code: NOR",
+      "country: Norway",
+      "eligible_places: 8",
+      "original_schools: 4",
+      "first_substitutes: 2",
+      "second_substitutes: 1",
+      "original_rate: 50.0",
+      "rate_with_substitutes: 87.5",
+      "standard: Met with substitutes",
+      "weighted_original_rate: 27.7",
+      "weighted_rate_with_substitutes: 77.7",
+      "weighted_standard: Still possible",
+    ]
+  })
+}
+
 test "a country's sheet has no sealed substitute, whoever downloads it" with test_tabs {
   play(() => {
     (admin, ann) = open_norway()

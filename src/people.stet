@@ -73,6 +73,7 @@ Invitation is backend.Change {
     if @role is not :recruiter { roles.check_at_least(staff.role, :admin) }
     member = password_reset.invite(edit tx, @email, members.as_staff(staff), database)
     members.set_role(edit tx, member.id, @role.rank(), members.as_staff(staff), database)
+    check_has_not_logged(db, member.id)
     db.names.put(member.id, @name)
     post(edit db, member.id, if @role is :recruiter { @country_code } else { none })
   }
@@ -102,8 +103,17 @@ fn post(edit db: State, id: Str, country_code: Text?) {
 // Removes someone who hasn't accepted, which ends their link and frees their address.
 export mutation withdraw(staff: Staff, edit db: State, edit tx: Tx, id: Text) {
   members.withdraw_invitation(edit tx, id, members.as_staff(staff), database)
+  check_has_not_logged(db, id)
   db.names.remove(id)
   db.postings.remove(id)
+}
+
+// Someone who hasn't accepted can't have logged anything, but only the accounts' library knows
+// that.
+fn check_has_not_logged(db: State, id: Str) {
+  if db.has_logged(id) {
+    fail calls.invalid("Their name is in a place's history, so it has to stay.")
+  }
 }
 
 // The agency sees the substitutes, so someone who joins it doesn't keep a country to go back to.

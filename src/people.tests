@@ -6,6 +6,7 @@ import ./main { play }
 import ./people
 import ./reset
 import ./roles { Role }
+import ./steps { log_steps, open_norway, place_of }
 
 // Returns someone whom the admin has invited, and their account's id.
 pub fn invited(name: Str, role: Role = :recruiter, country: Text? = none) -> (TestClient, Text) {
@@ -110,4 +111,31 @@ test "a recruiter can't choose their own country, and loses it on joining the ag
     admin.send(Server.people.set_role(id, :recruiter))
     expect countries_of(ann).is_empty()
   })
+}
+
+test "a name can be mended or withdrawn until its owner accepts, and then stays in the history"
+    with scenarios {
+  play(() => {
+    (admin, ann) = open_norway(1)
+    log_steps(ann, 1, [:invite])
+    ann_id = id_of(admin, "ann")
+    renaming = Server.people.invite("Amy", "ann@example.com", :recruiter, "NOR")
+    expect admin.send(renaming) fails _
+    admin.send(Server.people.set_disabled(ann_id, true))
+    expect admin.send(renaming) fails _
+    expect admin.send(Server.people.withdraw(ann_id)) fails _
+    expect place_of(admin, 1).history.map(entry => entry.author) == ["ann"]
+
+    for name in ["Boo", "Bo"] {
+      admin.send(Server.people.invite(name, "bo@example.com", :recruiter, none))
+    }
+
+    expect names_listed(admin) == ["Admin", "Bo", "ann"]
+    admin.send(Server.people.withdraw(id_of(admin, "bo")))
+    expect names_listed(admin) == ["Admin", "ann"]
+  })
+}
+
+fn names_listed(staff: TestClient) -> List<Text> {
+  staff.send(Server.people.list()).map(person => person.name).sorted()
 }

@@ -72,3 +72,12 @@ pub fn only_adds_to_history(before: State, after: State) -> Bool {
       and after.places.get((code, number))?.entry_count != some(index)
   })
 }
+
+// An entry has its author's id, and is shown under the name that's saved for that id. So changing
+// or removing that name would rewrite the history as surely as changing the entry.
+pub fn keeps_authors_names(before: State, after: State, tx: Tx) -> Bool {
+  is_named = after.entries.all_changes(before.entries, (_, _, _) => after.names.has(tx.user_id))
+  is_named and after.names.all_changes(before.names, (user_id, old_name, _) => {
+    old_name is none or not after.has_logged(user_id)
+  })
+}

@@ -1,6 +1,7 @@
 // What the server saves, and the rules that it follows. Rows are held in memory, and each change is
 // synced to a log on disk before the reply is sent.
 import server/members
+import server/private_rows
 import server/private_rows { Private }
 import server/saved_state
 import server/store
@@ -20,10 +21,30 @@ pub type State {
   // By the country's code and the place's number. A private row's owner is that code.
   pub places: store.Table<(Text, Int), Place> = store.Table(),
   pub lineups: store.Table<(Text, Int), Private<Lineup>> = store.Table(),
-  pub entries: store.Table<(Text, Int, Int), Private<Entry>> = store.Table(),  // and then from 0
+  pub entries: store.Table<EntryKey, Private<Entry>, store.InMemory, EntryIndexes> = store.Table(),
 }
 
 pub State is store.Tables
+
+// A place's key, and then the entry's position in its history, from 0.
+pub type EntryKey = (Text, Int, Int)
+
+data EntryIndexes { author_id: store.Index<Text> }
+
+EntryIndexes is store.Indexes<EntryKey, Private<Entry>> {
+  fn add_keys(edit self, _key: EntryKey, stored: Private<Entry>) {
+    @author_id.add(stored.read_for_index(@author_id).author_id)
+  }
+}
+
+pub fn State.has_logged(self, user_id: Str) -> Bool {
+  claim result == any key: EntryKey {
+    @entries.row(key) is some(stored)
+      and stored.read(private_rows.read_as(stored.owner))?.author_id == user_id
+  }
+
+  @entries.count_by(it => it.author_id, user_id) > 0
+}
 
 // What someone is to one country.
 pub type Actor = agency | recruiter | outsider
@@ -71,7 +92,9 @@ pub State is saved_state.Stored {
     is_agency = roles.is_agency(tx.role)
 
     only_own_name = names.all_changes(before.names, (member_id, _, _) => member_id == tx.user_id)
-    tx.guard_rule("only the agency can set someone else's name", only_own_name or is_agency)
+    kept_own_name =
+      tx.keeps_rule("only the agency can set someone else's name", only_own_name or is_agency)
+    proved require kept_own_name
 
     may_set_up = is_agency or rules.leaves_set_up_alone(before, after)
     kept_set_up = tx.keeps_rule("only the agency sets up the survey", may_set_up)
@@ -92,5 +115,9 @@ pub State is saved_state.Stored {
     only_grows = rules.only_adds_to_history(before, after)
     kept_history = tx.keeps_rule("the history is never rewritten", only_grows)
     proved require kept_history
+
+    has_names = rules.keeps_authors_names(before, after, tx)
+    kept_names = tx.keeps_rule("whoever logs a step has a name, and keeps it", has_names)
+    proved require kept_names
   }
 }

@@ -11,6 +11,7 @@ fn sample_state() -> State {
   db.countries.put("NOR", Country { name: "Norway", sample: :released })
   db.countries.put("CHL", Country { name: "Chile", sample: :draft("1") })
   db.postings.put("ann", "NOR")
+  for user_id in ["ann", "bo", "mia"] { db.names.put(user_id, "Someone") }
   for code in ["NOR", "CHL"] {
     db.places.put((code, 1), urban_place)
     db.lineups.put((code, 1), lineup_of(code, "Ash"))
@@ -140,4 +141,25 @@ test "the history is never rewritten" {
   rewritten = "the history is never rewritten"
   expect broken_rule_from(before, "mia", db => db.entries.remove(("NOR", 1, 0))) == rewritten
   expect broken_rule_from(before, "mia", db => db.entries.put(("NOR", 1, 1), first)) == rewritten
+}
+
+test "whoever logs a step has a name, and keeps it" {
+  unnamed = "whoever logs a step has a name, and keeps it"
+  var before = sample_state()
+  force_step(edit before, "ann", :invite, invited)
+  changer = each("ann", "mia")
+  expect broken_rule_from(before, changer, db => db.names.put("ann", "Amy")) == unnamed
+  expect broken_rule_from(before, changer, db => db.names.remove("ann")) == unnamed
+  expect broken_rule_from(before, "mia", db => db.names.put("bo", "Bob")) is none
+  expect broken_rule_from(before, "mia", db => db.names.remove("bo")) is none
+
+  // Nor can someone sign a first step with a name that they take in the same change.
+  expect broken_rule("ann", db => {
+    db.names.put("ann", "Amy")
+    force_step(edit db, "ann", :invite, invited)
+  }) == unnamed
+
+  before.names.remove("mia")
+  expect broken_rule_from(before, "mia", db => force_step(edit db, "mia", :note, invited))
+    == unnamed
 }

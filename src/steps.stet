@@ -76,6 +76,7 @@ fn take_step(
   from = place.progress
   to = from.after(step) else fail calls.invalid(out_of_order(step, from.is_ineligible))
   check_explained(step, reason, note)
+  if not db.names.has(tx.user_id) { panic("every account is added with a name") }
   entry = Entry { step, from, to, reason, note, author_id: tx.user_id, at: tx.now }
   db.entries.insert((code, number, place.entry_count), Private(code, entry))
   db.places.put(key, Place {

@@ -28,6 +28,15 @@ pub ShownEntry is fields.Fields
 
 // Newest first.
 export query of_country(user: User, db: State, code: Text) -> List<ShownEntry> {
+  claim succeeds == access.may_see_country(db, user, code)
+  claim if succeeds {
+    is_permutation(
+      result,
+      access.visible_places(db, user, code)
+        .flat_map(((number, _)) => of_place(db, user, code, number)),
+    )
+  }
+
   _ = access.country(db, user, code)
   access.places(db, user, code)
     .flat_map(((number, _)) => of_place(db, user, code, number))
@@ -37,11 +46,15 @@ export query of_country(user: User, db: State, code: Text) -> List<ShownEntry> {
 
 // Oldest first.
 pub fn of_place(db: State, user: User, code: Str, number: Int) -> List<ShownEntry> {
+  spec saved = access.history(db, user, code, number)
+  claim result.size == saved.size
+  claim every i in 0..saved.size { result[i].tells_of(saved[i], db, user, code, number) }
+
   history = access.history(db, user, code, number)
-  var shown = List<ShownEntry>()
-  for index, entry in history {
+  List.filled_by(history.size, index => {
+    entry = history[index]
     school = access.school(db, user, code, number, entry.turn()) else panic("its entry is shown")
-    shown.push(ShownEntry {
+    ShownEntry {
       number,
       index,
       step: entry.step,
@@ -53,10 +66,23 @@ pub fn of_place(db: State, user: User, code: Str, number: Int) -> List<ShownEntr
       author: account.name_of(db, entry.author_id),
       at: entry.at,
       is_quick: is_quick(entry, history[..index]),
-    })
-  }
+    }
+  })
+}
 
-  shown
+// Rule 9. An entry is shown as it was saved, under its own author's name and its own school's.
+spec fn ShownEntry.tells_of(
+  self,
+  entry: Entry,
+  db: State,
+  user: User,
+  code: Str,
+  number: Int,
+) -> Bool {
+  (@number, @step, @turn, @from) == (number, entry.step, entry.turn(), entry.from)
+    and (@reason, @note, @at) == (entry.reason, entry.note, entry.at)
+    and @author == (db.names.row(entry.author_id) else "")
+    and access.school(db, user, code, number, entry.turn())?.name == @school_name
 }
 
 fn is_quick(entry: Entry, earlier: [Entry]) -> Bool {

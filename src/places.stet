@@ -20,6 +20,10 @@ pub data PlacePage {
 pub data Slot { key turn: Turn, school: School? }
 
 export query one(user: User, db: State, now: Now, code: Text, number: Int) -> PlacePage {
+  claim if succeeds {
+    result.history == activity.of_place(db, user, code, number).reversed()
+  }
+
   place = access.place(db, user, code, number)
   PlacePage {
     bookmark: Bookmark { code, number, entry_count: place.entry_count },

@@ -25,6 +25,7 @@ pub fn Standard.verdict(self, tally: Tally, is_closed: Bool) -> Verdict {
     @is_met_with(tally.originals + tally.open_originals, taking_part + open, eligible)
 
   claim (result is :met_by_originals) == tally.original_rate().reaches(@target)
+  claim (result is :met_by_originals) == @is_met_with(tally.originals, tally.originals, eligible)
   claim (result is :met_by_originals | :met_with_substitutes) == is_met
   claim (result is :within_reach) == (not is_met and not is_closed and could_be_met)
 
@@ -43,6 +44,23 @@ pub fn Standard.verdict(self, tally: Tally, is_closed: Bool) -> Verdict {
 // nothing.
 spec fn Standard.is_met_with(self, originals: Int, taking_part: Int, eligible: Int) -> Bool {
   eligible > 0 and 100 * originals >= @floor * eligible and 100 * taking_part >= @target * eligible
+}
+
+// The verdict again, from the places themselves.
+pub spec fn Standard.verdict_on(self, places: [Counted], is_closed: Bool) -> Verdict {
+  eligible = places.sum(tally.if_eligible)
+  originals = places.sum(tally.if_original_agreed)
+  if @is_met_with(originals, originals, eligible) { return :met_by_originals }
+  if @is_met_with(originals, places.sum(tally.if_any_school_agreed), eligible) {
+    return :met_with_substitutes
+  }
+
+  could_be_met = @is_met_with(
+    places.sum(tally.if_original_is_still_in),
+    eligible - places.sum(tally.if_all_dropped_out),
+    eligible,
+  )
+  if could_be_met and not is_closed { :within_reach } else { :not_met }
 }
 
 fn Standard.is_met_by(self, tally: Tally) -> Bool {

@@ -88,11 +88,11 @@ pub spec fn if_second_agreed(place: Counted) -> Int {
   if place.progress.second is :agreed { if_eligible(place) } else { 0 }
 }
 
-spec fn if_original_is_still_in(place: Counted) -> Int {
+pub spec fn if_original_is_still_in(place: Counted) -> Int {
   if place.progress.original is :refused | :withdrawn { 0 } else { if_eligible(place) }
 }
 
-spec fn if_all_dropped_out(place: Counted) -> Int {
+pub spec fn if_all_dropped_out(place: Counted) -> Int {
   if place.progress.second is :refused | :withdrawn { if_eligible(place) } else { 0 }
 }
 

@@ -25,7 +25,7 @@ pub spec fn visible_codes(db: State, user: User) -> [Text] {
   db.countries.entries().map(row => row.0).filter(code => may_see_country(db, user, code))
 }
 
-spec fn place_rows(db: State, code: Str) -> [((Text, Int), Place)] {
+pub spec fn place_rows(db: State, code: Str) -> [((Text, Int), Place)] {
   db.places.entries().filter(row => row.0.0 == code)
 }
 
@@ -113,7 +113,7 @@ spec fn is_shown_to_recruiter(db: State, user_id: Str, code: Str, number: Int, t
     and its_place.progress.reveals(turn)
 }
 
-pub spec fn may_see_school(db: State, user: User, code: Str, number: Int, turn: Turn) -> Bool {
+spec fn may_see_school(db: State, user: User, code: Str, number: Int, turn: Turn) -> Bool {
   if user.role >= 1 {
     db.places.row((code, number)) is not none
   } else {
@@ -121,7 +121,8 @@ pub spec fn may_see_school(db: State, user: User, code: Str, number: Int, turn: 
   }
 }
 
-spec fn saved_school(db: State, code: Str, number: Int, turn: Turn) -> School? {
+pub spec fn visible_school(db: State, user: User, code: Str, number: Int, turn: Turn) -> School? {
+  if not may_see_school(db, user, code, number, turn) { return none }
   stored = try db.lineups.row((code, number))
   lineup = try stored.read(private_rows.read_as(code))
   match turn {
@@ -138,21 +139,17 @@ fn sees_turn(db: State, user: User, code: Str, number: Int, turn: Turn) -> Bool 
 
 // Returns none while the school is sealed. There's no other way to a school's details.
 pub fn school(db: State, user: User, code: Str, number: Int, turn: Turn) -> School? {
-  claim result
-    == if may_see_school(db, user, code, number, turn) {
-      saved_school(db, code, number, turn)
-    } else {
-      none
-    }
+  claim result == visible_school(db, user, code, number, turn)
 
   if not sees_turn(db, user, code, number, turn) { return none }
   stored = try db.lineups.get((code, number))
   (try stored.read(private_rows.read_as(code))).school(turn)
 }
 
-spec fn saved_entry(db: State, code: Str, number: Int, index: Int) -> Entry? {
+pub spec fn visible_entry(db: State, user: User, code: Str, number: Int, index: Int) -> Entry? {
   stored = try db.entries.row((code, number, index))
-  try stored.read(private_rows.read_as(code))
+  saved = try stored.read(private_rows.read_as(code))
+  if may_see_school(db, user, code, number, saved.turn()) { saved } else { none }
 }
 
 // A note may name its school. So if a substitute is sealed again, its entries are too.
@@ -162,13 +159,7 @@ pub fn entry(db: State, user: User, code: Str, number: Int, index: Int) -> Entry
   }
 
   // Nothing else is hidden, and what's shown is what was saved.
-  spec saved = saved_entry(db, code, number, index)
-  claim result
-    == if saved is some(it) and may_see_school(db, user, code, number, it.turn()) {
-      saved
-    } else {
-      none
-    }
+  claim result == visible_entry(db, user, code, number, index)
 
   // The harm, without `Entry.turn`: a recruiter reads what was logged for a substitute that's
   // sealed.
@@ -186,18 +177,32 @@ pub fn entry(db: State, user: User, code: Str, number: Int, index: Int) -> Entry
 }
 
 // The keys of one place's entries, in order.
-spec fn entry_keys(db: State, code: Str, number: Int) -> [(Text, Int, Int)] {
+pub spec fn entry_keys(db: State, code: Str, number: Int) -> [(Text, Int, Int)] {
   db.entries.entries().map(row => row.0).filter(key => key.0 == code and key.1 == number)
+}
+
+pub spec fn visible_history(db: State, user: User, code: Str, number: Int) -> [Entry] {
+  entry_keys(db, code, number).filter_map(key => visible_entry(db, user, code, number, key.2))
 }
 
 // The entries of a place that `user` may see, oldest first.
 pub fn history(db: State, user: User, code: Str, number: Int) -> List<Entry> {
-  claim result
-    == entry_keys(db, code, number).filter_map(key => entry(db, user, code, number, key.2))
+  claim result == visible_history(db, user, code, number)
 
   keys = db.entries.all().under((code, number)).keys()
   proof same_members_sorted(keys, entry_keys(db, code, number), (a, b) => a < b)
   keys.filter_map(key => entry(db, user, code, number, key.2))
+}
+
+pub spec fn visible_histories(db: State, user: User, code: Str) -> [[Entry]] {
+  visible_places(db, user, code).map(((number, _)) => visible_history(db, user, code, number))
+}
+
+// Each place's history, in the order of `places`.
+pub fn histories(db: State, user: User, code: Str) -> List<List<Entry>> {
+  claim result == visible_histories(db, user, code)
+
+  places(db, user, code).map(((number, _)) => history(db, user, code, number))
 }
 
 // ## Steps

@@ -29,26 +29,21 @@ pub ShownEntry is fields.Fields
 // Newest first.
 export query of_country(user: User, db: State, code: Text) -> List<ShownEntry> {
   claim succeeds == access.may_see_country(db, user, code)
-  claim if succeeds {
-    is_permutation(
-      result,
-      access.visible_places(db, user, code)
-        .flat_map(((number, _)) => of_place(db, user, code, number)),
-    )
-  }
+  claim if succeeds { is_permutation(result, shown_histories(db, user, code)) }
 
   _ = access.country(db, user, code)
-  access.places(db, user, code)
-    .flat_map(((number, _)) => of_place(db, user, code, number))
-    .sorted_by(entry => entry.at)
-    .reversed()
+  by_place(db, user, code).sorted_by(entry => entry.at).reversed()
+}
+
+fn by_place(db: State, user: User, code: Str) -> List<ShownEntry> {
+  claim result == shown_histories(db, user, code)
+
+  access.places(db, user, code).flat_map(((number, _)) => of_place(db, user, code, number))
 }
 
 // Oldest first.
 pub fn of_place(db: State, user: User, code: Str, number: Int) -> List<ShownEntry> {
-  spec saved = access.history(db, user, code, number)
-  claim result.size == saved.size
-  claim every i in 0..saved.size { result[i].tells_of(saved[i], db, user, code, number) }
+  claim result == shown_history(db, user, code, number)
 
   history = access.history(db, user, code, number)
   List.filled_by(history.size, index => {
@@ -71,18 +66,27 @@ pub fn of_place(db: State, user: User, code: Str, number: Int) -> List<ShownEntr
 }
 
 // Rule 9. An entry is shown as it was saved, under its own author's name and its own school's.
-spec fn ShownEntry.tells_of(
-  self,
-  entry: Entry,
-  db: State,
-  user: User,
-  code: Str,
-  number: Int,
-) -> Bool {
-  (@number, @step, @turn, @from) == (number, entry.step, entry.turn(), entry.from)
-    and (@reason, @note, @at) == (entry.reason, entry.note, entry.at)
-    and @author == (db.names.row(entry.author_id) else "")
-    and access.school(db, user, code, number, entry.turn())?.name == @school_name
+pub spec fn shown_history(db: State, user: User, code: Str, number: Int) -> [ShownEntry] {
+  saved = access.visible_history(db, user, code, number)
+  if saved.size > Size.max_items() { return [] }  // No real history is that long.
+  range_list(0, saved.size).map(index => ShownEntry {
+    number,
+    index,
+    step: saved[index].step,
+    turn: saved[index].turn(),
+    from: saved[index].from,
+    school_name: access.visible_school(db, user, code, number, saved[index].turn())?.name else "",
+    reason: saved[index].reason,
+    note: saved[index].note,
+    author: db.names.row(saved[index].author_id) else "",
+    at: saved[index].at,
+    is_quick: is_quick(saved[index], saved[..index]),
+  })
+}
+
+pub spec fn shown_histories(db: State, user: User, code: Str) -> [ShownEntry] {
+  access.visible_places(db, user, code)
+    .flat_map(((number, _)) => shown_history(db, user, code, number))
 }
 
 fn is_quick(entry: Entry, earlier: [Entry]) -> Bool {

@@ -79,8 +79,13 @@ pub spec fn Standing.is_right(
     and @name == country.name
     and @places.counts(counted(places, :unweighted))
     and @tally.counts(counted(places, basis))
-    and (@verdict is not none) == (country.sample is :released)
-    and (@verdict is none or @verdict == db.survey.standard.verdict(@tally, country.is_closed(now)))
+    and @verdict == verdict_on(db, now, code, counted(places, basis))
+}
+
+pub spec fn verdict_on(db: State, now: Moment, code: Str, places: [Counted]) -> Verdict? {
+  country = try db.countries.row(code)
+  if country.sample is not :released { return none }
+  db.survey.standard.verdict_on(places, country.is_closed(now))
 }
 
 // Rule 6. The rates are out of the eligible places, and each place fills at most one of those.

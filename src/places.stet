@@ -21,7 +21,12 @@ pub data Slot { key turn: Turn, school: School? }
 
 export query one(user: User, db: State, now: Now, code: Text, number: Int) -> PlacePage {
   claim if succeeds {
-    result.history == activity.of_place(db, user, code, number).reversed()
+    result.history == activity.shown_history(db, user, code, number).reversed()
+  }
+
+  claim if succeeds {
+    result.offered
+      == Step.all.filter(step => access.offers(db, user, code, result.progress, step, now))
   }
 
   place = access.place(db, user, code, number)

@@ -37,9 +37,8 @@ export query of_country(user: User, db: State, now: Now, code: Text, basis: Basi
       and are_strata_of(result.strata, saved, basis)
   }
 
-  numbered = access.places(db, user, code)
-  places = numbered.map(((_, place)) => place)
-  histories = numbered.map(((number, _)) => access.history(db, user, code, number))
+  places = access.places(db, user, code).map(((_, place)) => place)
+  histories = access.histories(db, user, code)
   Report {
     standing: standing(db, user, now, code, basis),
     standard: db.survey.standard,

@@ -1,0 +1,170 @@
+// Proves rules 1 and 2 of the queries themselves: what a recruiter is sent doesn't depend on
+// anything that's hidden from them, even through a count, an order or a refusal. Nothing calls this
+// code.
+part privacy_lemmas
+
+import server/backend { Now, User }
+import ../share/progress { Progress, Step, Turn }
+import ../share/tally { Basis }
+import ./access
+import ./account
+import ./activity
+import ./book
+import ./countries
+import ./participation
+import ./places
+import ./report
+import ./samples
+import ./sheets
+import ./state { State }
+import ./survey
+
+// Two states that differ only in what's hidden from a recruiter. Anything that the claim leaves out
+// may differ: other countries and their people, a draft, sealed schools, and what was logged for
+// those.
+pub type Worlds { ours: State, theirs: State, user: User }
+  claim @user.role < 1 and look_alike(@ours, @theirs, @user)
+
+spec fn look_alike(db: State, other: State, user: User) -> Bool {
+  identical(db.survey, other.survey)
+    and db.names.row(user.id) == other.names.row(user.id)
+    and db.postings.row(user.id) == other.postings.row(user.id)
+    and every code: Text {
+      if db.postings.row(user.id) == code { is_same_country(db, other, user, code) }
+    }
+}
+
+spec fn is_same_country(db: State, other: State, user: User, code: Str) -> Bool {
+  identical(db.countries.row(code), other.countries.row(code))
+    and (db.countries.row(code)?.sample != some(:released)
+      or every number: Int { is_same_place(db, other, user, code, number) })
+}
+
+spec fn is_same_place(db: State, other: State, user: User, code: Str, number: Int) -> Bool {
+  identical(db.places.row((code, number)), other.places.row((code, number)))
+    and (every turn: Turn {
+      identical(
+        access.visible_school(db, user, code, number, turn),
+        access.visible_school(other, user, code, number, turn),
+      )
+    })
+    and every index: Int { is_same_entry(db, other, user, code, number, index) }
+}
+
+// A sealed entry may say anything, but it has to be there, since a place's bookmark counts it.
+spec fn is_same_entry(
+  db: State,
+  other: State,
+  user: User,
+  code: Str,
+  number: Int,
+  index: Int,
+) -> Bool {
+  key = (code, number, index)
+  shown = access.visible_entry(db, user, code, number, index)
+  (db.entries.row(key) is none) == (other.entries.row(key) is none)
+    and identical(shown, access.visible_entry(other, user, code, number, index))
+    and (shown is not some(entry)
+      or db.names.row(entry.author_id) == other.names.row(entry.author_id))
+}
+
+// ## The queries
+// Add a function here for each new query that takes a `User`.
+
+type Outcome<T, E> = replied(T) | refused(E)
+
+fn outcome<T, E>(db: State, query: fn(State) -> T fails E) -> Outcome<T, E> {
+  :replied(query(db) catch refusal { return :refused(refusal) })
+}
+
+// Whether the query gives the same reply in both worlds, or else the same refusal.
+fn Worlds.answer_alike<T, E>(self, query: fn(State) -> T fails E) -> ProofOnly<Bool> {
+  (ours, theirs) = (outcome(@ours, query), outcome(@theirs, query))
+  proof_only(identical(ours, theirs))
+}
+
+pub fn Worlds.me(self) -> ProofOnly<Bool> fails nothing {
+  claim result
+
+  @answer_alike(db => account.me(@user, db))
+}
+
+pub fn Worlds.settings(self) -> ProofOnly<Bool> fails nothing {
+  claim result
+
+  @answer_alike(db => survey.settings(@user, db))
+}
+
+pub fn Worlds.countries(self) -> ProofOnly<Bool> fails nothing {
+  claim result
+
+  proof same_codes(@ours, @theirs, @user)
+  @answer_alike(db => countries.list(@user, db))
+}
+
+pub fn Worlds.heading(self, now: Now, code: Text) -> ProofOnly<Bool> fails nothing {
+  claim result
+
+  @answer_alike(db => countries.heading(@user, db, now, code))
+}
+
+pub fn Worlds.sample(self, code: Text) -> ProofOnly<Bool> fails nothing {
+  claim result
+
+  @answer_alike(db => samples.list(@user, db, code))
+}
+
+pub fn Worlds.book(self, now: Now, code: Text) -> ProofOnly<Bool> fails nothing {
+  claim result
+
+  proof same_places(@ours, @theirs, @user, code)
+  proof same_schools(@ours, @theirs, @user, code)
+  proof same_offers(@ours, @theirs, @user, now, code)
+  @answer_alike(db => book.rows(@user, db, now, code))
+}
+
+pub fn Worlds.place(self, now: Now, code: Text, number: Int) -> ProofOnly<Bool> fails nothing {
+  claim result
+
+  proof same_schools(@ours, @theirs, @user, code)
+  proof same_shown_history(@ours, @theirs, @user, code, number)
+  proof same_offers(@ours, @theirs, @user, now, code)
+  @answer_alike(db => places.one(@user, db, now, code, number))
+}
+
+pub fn Worlds.activity(self, code: Text) -> ProofOnly<Bool> fails nothing {
+  claim result
+
+  proof same_activity(@ours, @theirs, @user, code)
+  @answer_alike(db => activity.of_country(@user, db, code))
+}
+
+pub fn Worlds.overview(self, now: Now, basis: Basis) -> ProofOnly<Bool> fails nothing {
+  claim result
+
+  proof same_codes(@ours, @theirs, @user)
+  proof same_own_places(@ours, @theirs, @user)
+  @answer_alike(db => participation.overview(@user, db, now, basis))
+}
+
+pub fn Worlds.report(self, now: Now, code: Text, basis: Basis) -> ProofOnly<Bool> fails nothing {
+  claim result
+
+  proof same_places(@ours, @theirs, @user, code)
+  proof same_histories(@ours, @theirs, @user, code)
+  @answer_alike(db => report.of_country(@user, db, now, code, basis))
+}
+
+pub fn Worlds.sheet_of_rates(self, now: Now) -> ProofOnly<Bool> fails nothing {
+  claim result
+
+  proof same_rate_rows(@ours, @theirs, @user, now)
+  @answer_alike(db => sheets.rates(@user, db, now))
+}
+
+pub fn Worlds.sheet_of_schools(self, now: Now, code: Text) -> ProofOnly<Bool> fails nothing {
+  claim result
+
+  proof same_school_rows(@ours, @theirs, @user, now, code)
+  @answer_alike(db => sheets.schools(@user, db, now, code))
+}

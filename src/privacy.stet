@@ -4,6 +4,7 @@
 part privacy_lemmas
 
 import server/backend { Now, User }
+import server/private_rows { Private }
 import ../share/progress { Progress, Step, Turn }
 import ../share/tally { Basis }
 import ./access
@@ -13,10 +14,11 @@ import ./book
 import ./countries
 import ./participation
 import ./places
+import ./records { Country, Entry, Lineup, Place }
 import ./report
 import ./samples
 import ./sheets
-import ./state { State }
+import ./state { EntryKey, State }
 import ./survey
 
 // Two states that differ only in what's hidden from a recruiter. Anything that the claim leaves out
@@ -66,6 +68,82 @@ spec fn is_same_entry(
     and identical(shown, access.visible_entry(other, user, code, number, index))
     and (shown is not some(entry)
       or db.names.row(entry.author_id) == other.names.row(entry.author_id))
+}
+
+// ## The secrets
+// If `look_alike` asked too much, the proofs below would be about less than they seem. So these
+// make Worlds by changing the saved rows themselves.
+
+// Any two lineups that agree on the schools whose turn has come.
+pub fn with_other_substitutes(
+  db: State,
+  user: User,
+  code: Text,
+  number: Int,
+  lineup: Lineup,
+  other: Lineup,
+) -> Worlds? {
+  progress = (try db.places.get((code, number))).progress
+  if user.role >= 1 or lineup.original != other.original { return none }
+  if progress.original is :refused | :withdrawn and lineup.first != other.first { return none }
+  if progress.first is :refused | :withdrawn and lineup.second != other.second { return none }
+  var ours = copy db, theirs = copy db
+  ours.lineups.put((code, number), Private(code, lineup))
+  theirs.lineups.put((code, number), Private(code, other))
+  Worlds { ours, theirs, user }
+}
+
+// Any two entries about substitutes that are sealed.
+pub fn with_other_sealed_entry(
+  db: State,
+  user: User,
+  key: EntryKey,
+  entry: Entry,
+  other: Entry,
+) -> Worlds? {
+  progress = (try db.places.get((key.0, key.1))).progress
+  if user.role >= 1 or progress.reveals(entry.turn()) or progress.reveals(other.turn()) {
+    return none
+  }
+
+  var ours = copy db, theirs = copy db
+  ours.entries.put(key, Private(key.0, entry))
+  theirs.entries.put(key, Private(key.0, other))
+  Worlds { ours, theirs, user }
+}
+
+// Any place, with its schools and an entry, that's added or replaced in a draft or in another
+// country.
+pub fn with_other_place(
+  db: State,
+  user: User,
+  key: EntryKey,
+  place: Place,
+  lineup: Lineup,
+  entry: Entry,
+) -> Worlds? {
+  (code, number, _) = key
+  if user.role >= 1 or (db.postings.get(user.id) == code and db.is_released(code)) { return none }
+  var theirs = copy db
+  theirs.places.put((code, number), place)
+  theirs.lineups.put((code, number), Private(code, lineup))
+  theirs.entries.put(key, Private(code, entry))
+  Worlds { ours: copy db, theirs, user }
+}
+
+// Any other country that's added or changed, and anyone else who is moved to it.
+pub fn with_other_country(
+  db: State,
+  user: User,
+  code: Text,
+  country: Country,
+  recruiter_id: Text,
+) -> Worlds? {
+  if user.role >= 1 or db.postings.get(user.id) == code or recruiter_id == user.id { return none }
+  var theirs = copy db
+  theirs.countries.put(code, country)
+  theirs.postings.put(recruiter_id, code)
+  Worlds { ours: copy db, theirs, user }
 }
 
 // ## The queries

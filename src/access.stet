@@ -207,6 +207,32 @@ pub fn histories(db: State, user: User, code: Str) -> List<List<Entry>> {
 
 // ## Steps
 
+// Who may take which step, as NOTES.md has it.
+pub spec fn may_take(
+  db: State,
+  user: User,
+  code: Str,
+  progress: Progress,
+  step: Step,
+  now: Moment,
+) -> Bool {
+  country = db.countries.row(code) else return false
+  if country.sample is not :released { return false }
+  if user.role >= 1 { return step is :note | :take_back | :exclude | :restore }
+  if db.postings.row(user.id) != code { return false }
+  is_latest_a_drop_out = match (progress.original, progress.first, progress.second) {
+    (latest, :not_invited, _) | (_, latest, :not_invited) | (_, _, latest) =>
+      latest is :refused | :withdrawn
+  }
+
+  match step {
+    :note => true
+    :invite | :agree | :refuse | :withdraw => not country.is_closed(now)
+    :take_back => not country.is_closed(now) and not is_latest_a_drop_out
+    :exclude | :restore => false
+  }
+}
+
 // Whether a screen should have a button for this step.
 pub fn offers(
   db: State,
@@ -228,6 +254,8 @@ pub fn refusal_in(
   step: Step,
   now: Moment,
 ) -> Str? {
+  claim (result is none) == may_take(db, user, code, progress, step, now)
+
   if not db.is_released(code) { return "This sample hasn't been released." }
   step_refusal(db.actor(user.id, user.role, code), progress, step, db.is_closed(code, now))
 }

@@ -23,7 +23,17 @@ pub data Country { name: CountryName, last_day: time.Date? = none, sample: Sampl
 
 // A day has ended everywhere 12 hours after it has in UTC, so no country loses part of its last.
 pub fn Country.is_closed(self, now: Moment) -> Bool {
-  @last_day is some(day) and time.date(now - 12h) > day
+  // A date stops at the year 9999, so this is only about a clock between 1970 and then.
+  claim if 0 <= now.micros() <= 1000 * time.max_millis {
+    result
+      == (@last_day is some(day)
+        and now.micros() >= day.start_of_day().micros() + 36 * 3_600_000_000)
+  }
+
+  day = @last_day else return false
+  today = time.date(now - 12h)
+  proof time.epoch_day_is_monotonic(day, today)
+  today > day
 }
 
 // `id` is the school's own, from the sampling frame.

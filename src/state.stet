@@ -65,6 +65,8 @@ pub fn State.is_released(self, code: Str) -> Bool {
 }
 
 pub fn State.is_closed(self, code: Str, now: Moment) -> Bool {
+  claim result == (@countries.row(code) is some(country) and country.is_closed(now))
+
   @countries.get(code) is some(country) and country.is_closed(now)
 }
 

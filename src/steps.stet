@@ -1,6 +1,7 @@
 // Logging a step: an invitation, an answer, a note or a correction.
 import calls { Seen }
 import server/backend { Tx, User }
+import server/private_rows
 import server/private_rows { Private }
 import ../share/progress { Step }
 import ../share/reasons { Reason }
@@ -28,15 +29,38 @@ export mutation log(
   reason: Reason? = none,
   note: Note = "",
 ) {
+  spec key = (seen.value.code, seen.value.number)
+
+  // Every valid step is accepted, and none from a screen that's behind.
+  claim succeeds
+    == (can_log(old db, user, seen.value, step, tx.now) and is_explained(step, reason, note))
+
+  // The step that was asked for is the one that's saved, and no other place moves.
+  claim if succeeds {
+    is_saved(old db, db, key, step, reason, note)
+      and db.places.differs_only_at((old db).places, key)
+  }
+
   seen.check_unchanged(current(db, user, seen.value), message: moved_on)
   take_step(edit db, tx, user, (seen.value.code, seen.value.number), step, reason, note)
 }
 
 // For a batch of letters. Either every invitation is logged, or none is.
 export mutation invite_all(user: User, edit db: State, edit tx: Tx, seen: Seen<List<Bookmark>>) {
+  claim if succeeds {
+    every bookmark in seen.value {
+      can_log(old db, user, bookmark, :invite, tx.now)
+        and is_saved(old db, db, (bookmark.code, bookmark.number), :invite, none, "")
+    }
+  }
+
   seen.check_unchanged(seen.value.map(it => current(db, user, it)), message: some_moved_on)
   places_before = copy db.places
-  for bookmark in seen.value {
+  for done, bookmark in seen.value {
+    invariant every it in seen.value[..done] {
+      is_saved(old db, db, (it.code, it.number), :invite, none, "")
+    }
+
     // Each place that has moved so far has its entry.
     invariant every key: (Text, Int) {
       if places_before.row(key) is some(was) and db.places.row(key) is some(place) {
@@ -52,6 +76,37 @@ export mutation invite_all(user: User, edit db: State, edit tx: Tx, seen: Seen<L
 
     take_step(edit db, tx, user, key, :invite, none, "")
   }
+}
+
+spec fn can_log(db: State, user: User, seen: Bookmark, step: Step, now: Moment) -> Bool {
+  place = db.places.row((seen.code, seen.number)) else return false
+  place.entry_count == seen.entry_count
+    and place.progress.after(step) is not none
+    and access.may_take(db, user, seen.code, place.progress, step, now)
+}
+
+spec fn is_explained(step: Step, reason: Reason?, note: Str) -> Bool {
+  needs_note = step is :note | :take_back | :exclude | :restore or reason is some(:other)
+  (reason is not none) == (step is :refuse | :withdraw) and not (needs_note and note.is_blank())
+}
+
+// Whether the place has moved by this step, and its next entry says so.
+spec fn is_saved(
+  before: State,
+  after: State,
+  key: (Text, Int),
+  step: Step,
+  reason: Reason?,
+  note: Str,
+) -> Bool {
+  (some(was), some(place)) = (before.places.row(key), after.places.row(key)) else return false
+  stored = after.entries.row((key.0, key.1, was.entry_count)) else return false
+  entry = stored.read(private_rows.read_as(key.0)) else return false
+  was.progress.after(step) == some(place.progress)
+    and entry.step == step
+    and entry.reason == reason
+    and entry.note == note
+    and place.last_entry_at == some(entry.at)
 }
 
 fn current(db: State, user: User, seen: Bookmark) -> Bookmark {

@@ -24,14 +24,21 @@ const max_cell_size = 200
 // Returns the places in order of number. A file with any problem gives none of them, since a
 // missing place would change the rates.
 pub fn read(bytes: [u8]) -> List<SampledPlace> fails BadSample {
+  // No place is in it twice, and nor is any school, whether as an original or as a substitute.
+  claim if succeeds { result.all_distinct(place => place.number) }
+  claim if succeeds { has_each_school_once(result) }
+
   text = bytes.utf8() else fail bad("The file isn't text in UTF-8. Save it as “CSV UTF-8”.")
   rows = read_rows(text) catch csv.ParseError(e) { fail bad("The file isn't valid CSV: {e}.") }
   if rows.is_empty() { fail bad("The file has no schools.") }
 
   var problems = repeated_schools(rows) + missing_weights(rows)
-  var rows_by_place = Map<Int, List<Row>>(), places = List<SampledPlace>()
-  for row in rows { rows_by_place.get_or_insert(row.number, []).push(row) }
+  var places = List<SampledPlace>()
+  rows_by_place = rows.group_by(row => row.number)
   for _, group in rows_by_place {
+    invariant places.all_distinct(place => place.number)
+    invariant every place in places { is_from(place, rows) and not _rest.has(place.number) }
+
     places.push(place_from(group) catch BadSample(e) {
       problems.extend(e.problems)
       continue
@@ -40,6 +47,34 @@ pub fn read(bytes: [u8]) -> List<SampledPlace> fails BadSample {
 
   if not problems.is_empty() { fail BadSample { problems } }
   places.sorted_by(place => place.number)
+}
+
+spec fn has_each_school_once(places: [SampledPlace]) -> Bool {
+  every place in places {
+    every other in places {
+      every turn: Turn {
+        every other_turn: Turn {
+          if id_key(place.lineup.school(turn)) == id_key(other.lineup.school(other_turn)) {
+            place.number == other.number and turn == other_turn
+          }
+        }
+      }
+    }
+  }
+}
+
+// Two ids that differ only in case or spacing are the same school's.
+fn id_key(school: School) -> Text { unicode.name_key(school.id) }
+
+// Whether each of the place's schools is from a row that has its number and that school's turn.
+spec fn is_from(place: SampledPlace, rows: [Row]) -> Bool {
+  every turn: Turn {
+    rows.any(
+      row => row.number == place.number
+        and row.turn == turn
+        and row.school == place.lineup.school(turn)
+    )
+  }
 }
 
 fn bad(problem: Text) -> BadSample { BadSample { problems: [problem] } }
@@ -113,11 +148,21 @@ fn read_weight(text: Str, has_decimal_comma: Bool) -> Weight? {
 
 // A school that's in two places could count twice, and showing one would give the other away.
 fn repeated_schools(rows: [Row]) -> List<Text> {
+  claim result.is_empty() == rows.all_distinct(row => id_key(row.school))
+
   var first_lines = Map<Text, Int>(), problems = List<Text>()
-  for row in rows {
-    first_line = first_lines.get_or_insert(unicode.name_key(row.school.id), row.line)
-    if first_line != row.line {
+  for done, row in rows {
+    invariant every seen: Text {
+      first_lines.has(seen) == rows[..done].any(it => id_key(it.school) == seen)
+    }
+
+    invariant problems.is_empty() == rows[..done].all_distinct(it => id_key(it.school))
+
+    key = id_key(row.school)
+    if first_lines.get(key) is some(first_line) {
       problems.push("Line {row.line}: school {row.school.id} is already on line {first_line}.")
+    } else {
+      first_lines[key] = row.line
     }
   }
 
@@ -133,6 +178,10 @@ fn missing_weights(rows: [Row]) -> List<Text> {
 }
 
 fn place_from(rows: [Row]) -> SampledPlace {
+  claim if succeeds and (every row in rows { row.number == rows[0].number }) {
+    result.number == rows[0].number and is_from(result, rows)
+  }
+
   (original, first, second) = (only(rows, :original), only(rows, :first), only(rows, :second))
   if rows.first_where(it => it.stratum != "" and it.stratum != original.stratum) is some(stray) {
     fail bad("Line {stray.line}: a substitute has to be in its original school's stratum.")
@@ -148,6 +197,8 @@ fn place_from(rows: [Row]) -> SampledPlace {
 
 // `rows` are those of one place.
 fn only(rows: [Row], turn: Turn) -> Row {
+  claim if succeeds { rows.has(result) and result.turn == turn }
+
   match rows.filter(row => row.turn == turn) {
     [row] => row
     [] => fail bad("Place {rows[0].number} has no {turn.title.lower_ascii()}.")

@@ -1,3 +1,5 @@
+import random
+
 const header = "place,order,school_id,name,stratum,weight\n"
 const substitutes = "1,first,B,Birch,,\n1,second,C,Cedar,,\n"
 const one_place = "{header}1,original,A,Ash,Urban,2.5\n{substitutes}"
@@ -75,4 +77,35 @@ test "a damaged file is read or refused, and never panics" (at: u8, junk: List<u
     expect not e.problems.is_empty()
     return
   }
+}
+
+// Three ids go in each place, so a repeat may be within one place or between two.
+test "a sample is read back whole, in any order of rows, unless an id comes twice" (
+  seed: u32,
+  has_repeat: Bool,
+) {
+  var dice = random.new(Int(seed))
+  place_count = 1 + dice.below(4)
+  var ids = List.filled_by(3 * place_count, i => "S{i}")
+  if has_repeat {
+    at = dice.below(ids.size)
+    ids[(at + 1 + dice.below(ids.size - 1)) % ids.size] = ids[at].lower_ascii()
+  }
+
+  var rows =
+    List.filled_by(ids.size, i => "{i / 3 + 1},{i % 3},{ids[i]},School {i},Zone {i / 3},{i + 1}")
+  dice.shuffle(edit rows)
+  text = "{header}{rows.join(if dice.below(2) == 0 { "\n" } else { "\r\n" })}"
+  if has_repeat {
+    expect problems_in(text).map(problem => problem.contains("is already on line")) == [true]
+    return
+  }
+
+  expect read(text).map(it => {
+    names = Turn.all.map(turn => it.lineup.school(turn).name).join("/")
+    "{it.number} {it.stratum} {it.weight} {names}"
+  })
+    == List.filled_by(place_count, p => {
+      "{p + 1} Zone {p} {3 * p + 1}.0000 School {3 * p}/School {3 * p + 1}/School {3 * p + 2}"
+    })
 }

@@ -7,7 +7,7 @@ import ./access
 import ./countries
 import ./records { Country, Place, Sample, School, Weight }
 import ./roles
-import ./sample_file { BadSample }
+import ./sample_file { BadSample, SampledPlace }
 import ./state { State }
 
 pub data SampleRow {
@@ -46,11 +46,17 @@ export mutation upload(
   code: Text,
   file: calls.Upload<2_000_000>,
 ) {
+  // The draft becomes just the file's places, each with its own stratum, weight and schools.
+  claim if succeeds {
+    sample_file.read(file.bytes) returns in_file and is_sample(db, code, in_file)
+  }
+
   country = unreleased(db, code)
   sampled = sample_file.read(file.bytes) catch bad { fail calls.invalid(summary(bad)) }
   remove_places(edit db, code)
   spec places_before = db.places
-  for place in sampled {
+  for done, place in sampled {
+    invariant is_sample(db, code, sampled[..done])
     invariant every other: (Text, Int) {
       other.0 == code or db.places.row(other) == places_before.row(other)
     }
@@ -60,6 +66,17 @@ export mutation upload(
   }
 
   db.countries.put(code, Country { ..country, sample: :draft(tx.new_id()) })
+}
+
+spec fn is_sample(db: State, code: Str, sampled: [SampledPlace]) -> Bool {
+  sampled.all(place => is_saved(db, code, place)) and every number: Int {
+    db.places.row((code, number)) is none or sampled.any(place => place.number == number)
+  }
+}
+
+spec fn is_saved(db: State, code: Str, place: SampledPlace) -> Bool {
+  db.places.row((code, place.number)) == Place { stratum: place.stratum, weight: place.weight }
+    and db.lineups.row((code, place.number)) == Private(code, place.lineup)
 }
 
 export mutation release(_: Staff, edit db: State, seen: Seen<Version>) {
@@ -94,6 +111,8 @@ fn unreleased(db: State, code: Str) -> Country {
 }
 
 fn remove_places(edit db: State, code: Str) {
+  claim every number: Int { db.places.row((code, number)) is none }
+
   spec places_before = db.places
   for key in db.places.all().under(code).keys() {
     invariant every other: (Text, Int) {

@@ -1,9 +1,13 @@
 import calls { Seen }
+import random
 import test_tabs { css }
 import server/scenarios { TestClient, wait }
+import ../share/progress { Step }
 import ./book { busy_norway }
 import ./main { play }
-import ./steps { log_steps, open_norway, place_of }
+import ./people { invited }
+import ./samples { open_country, sample_text }
+import ./steps { Model, log_steps, open_norway, place_of }
 
 with scenarios, test_tabs
 
@@ -87,5 +91,88 @@ test "a country where nothing has happened, or no place is eligible, still has a
     log_steps(admin, 1, [:exclude])
     tab.reload()
     expect tab.texts(css(".stats dd"))[..2] == ["–", "0 of 0 places"]
+  })
+}
+
+// ## A plain model of a whole country
+
+// `reasons` has one for each drop-out that still stands. A place weighs as much as its number.
+data ModelPlace { number: Int, steps: Model = Model {}, reasons: List<Reason> = [] }
+
+// The amounts that are eligible, filled by an original school and filled by any school.
+fn model_figures(places: [ModelPlace], basis: Basis) -> (Int, Int, Int) {
+  var eligible = 0, originals = 0, taking_part = 0
+  for place in places {
+    if place.steps.is_ineligible { continue }
+    amount = if basis is :weighted { place.number * 10_000 } else { 1 }
+    eligible += amount
+    if place.steps.standing.last() is some(:agree) { taking_part += amount }
+    if place.steps.standing == [:invite, :agree] { originals += amount }
+  }
+
+  (eligible, originals, taking_part)
+}
+
+fn figures(tally: Tally) -> (Int, Int, Int) {
+  (tally.eligible(), tally.originals, tally.taking_part())
+}
+
+// Returns whether the step was saved, having checked that the model agrees.
+fn try_random_step(
+  edit place: ModelPlace,
+  edit dice: random.Rng,
+  agency: TestClient,
+  recruiter: TestClient,
+) -> Bool {
+  choices = Step.all[..] + [Step.invite, :invite, :refuse, :agree, :take_back, :restore]
+  step = choices[dice.below(choices.size)]
+  is_agency = step is :exclude | :restore or (step is :take_back and dice.below(2) == 0)
+  reason = if step is :refuse | :withdraw { some(Reason.all[dice.below(3)]) } else { none }
+  client = if is_agency { copy agency } else { copy recruiter }
+  seen = Seen.of(place_of(client, place.number).bookmark)
+  was_saved = client.post_call(Server.steps.log(seen, step, reason, "By phone.")).status() == 200
+  expect was_saved == place.steps.try_step(step, is_agency)
+  if was_saved and reason is some(given) { place.reasons.push(given) }
+  place.reasons.truncate(place.steps.drop_outs())
+  was_saved
+}
+
+test "after any days of steps, the chart, the strata and the reasons are a plain model's" (
+  seed: u32,
+  basis: Basis,
+) {
+  play(() => {
+    (admin, ann) = open_norway(3)
+    open_country(admin, "NO", "Nowhere", sample_text(2))
+    log_steps(invited("bo", :recruiter, "NO").0, 1, [:invite, :refuse, :invite, :agree], "NO")
+
+    var places = List.filled_by(3, i => ModelPlace { number: i + 1 }), dice = random.new(Int(seed))
+    var days = List<(Text, (Int, Int, Int))>()
+    for day in 1..=6 {
+      var was_busy = false
+      for _ in 0..dice.below(4) * 8 {
+        at = dice.below(places.size)
+        if try_random_step(edit places[at], edit dice, admin, ann) { was_busy = true }
+      }
+
+      if was_busy { days.push(("2027-03-0{day}", model_figures(places, basis))) }
+      wait(24h)
+    }
+
+    expect admin.send(Server.report.of_country("NOR", basis)).trend
+        .map(it => ("{it.day}", figures(it.tally)))
+      == days
+
+    reasons = places.filter(it => not it.steps.is_ineligible).flat_map(it => copy it.reasons)
+    for client in [admin, ann] {
+      shown = client.send(Server.report.of_country("NOR", basis))
+      expect figures(shown.standing.tally) == model_figures(places, basis)
+      expect shown.trend.last()?.tally
+        == if days.is_empty() { none } else { some(shown.standing.tally) }
+      expect shown.strata.map(it => figures(it.tally))
+        == [1, 0].map(odd => model_figures(places.filter(it => it.number % 2 == odd), basis))
+      expect shown.reasons.flat_map(it => List.filled(it.count, it.reason.name)).sorted()
+        == reasons.map(it => it.name).sorted()
+    }
   })
 }

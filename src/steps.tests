@@ -181,12 +181,12 @@ test "a refusal is saved once, even if the server crashes or its disk fails" {
 }
 
 // A plain model of one place, which shares nothing with share/progress.stet.
-type Model { standing: List<Step> = [], is_ineligible: Bool = false }
+pub data Model { standing: List<Step> = [], is_ineligible: Bool = false }
 
-fn Model.drop_outs(self) -> Int { @standing.count(step => step is :refuse | :withdraw) }
+pub fn Model.drop_outs(self) -> Int { @standing.count(step => step is :refuse | :withdraw) }
 
 // Returns whether the step is allowed.
-fn Model.try_step(edit self, step: Step, is_agency: Bool) -> Bool {
+pub fn Model.try_step(edit self, step: Step, is_agency: Bool) -> Bool {
   last = @standing.last()
   is_recruiting = not is_agency and not @is_ineligible
   is_allowed = match step {

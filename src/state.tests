@@ -58,7 +58,7 @@ test "only the agency sets up the survey" {
 }
 
 test "a sample can be changed only by the agency, and only until it's released" {
-  way = each(0..6)
+  way = each(0..7)
   expect broken_rule("mia", db => change_sample(edit db, "CHL", way)) is none
   expect broken_rule("ann", db => change_sample(edit db, "CHL", way))
     == "only the agency sets up the survey"
@@ -73,6 +73,7 @@ fn change_sample(edit db: State, code: Str, way: Int) {
     2 => db.places.remove((code, 1))
     3 => db.places.put((code, 1), Place { ..urban_place, weight: 2 })
     4 => db.places.put((code, 1), Place { ..urban_place, stratum: "Rural" })
+    5 => db.countries.remove(code)
     else => db.countries.put(code, Country { name: "Anywhere", sample: :draft("2") })
   }
 }
@@ -126,19 +127,70 @@ test "a recruiter takes no step after the last day" {
     == out_of_order
 }
 
+const unlogged = "each step is in the history, under its author's name"
+const rewritten = "the history is never rewritten"
+
 test "each step is in the history, under its author's name" {
-  unlogged = "each step is in the history, under its author's name"
   moved = Place { ..urban_place, progress: invited, entry_count: 1 }
   expect broken_rule("ann", db => db.places.put(("NOR", 1), moved)) == unlogged
   expect broken_rule("ann", db => force_step(edit db, "bo", :invite, invited)) == unlogged
   expect broken_rule("ann", db => force_step(edit db, "ann", :note, invited)) == unlogged
 }
 
+const true_entry = Entry {
+  step: :invite,
+  from: Progress {},
+  to: invited,
+  reason: none,
+  note: "",
+  author_id: "ann",
+  at: Moment.epoch(),
+}
+
+// Invites Norway's original school, and saves whatever it's given as the record of that.
+fn invite_with(edit db: State, entry: Entry, owner: Str = "NOR", entry_count: Size = 1) {
+  db.entries.put(("NOR", 1, 0), Private(owner, entry))
+  db.places.put(("NOR", 1), Place { ..urban_place, progress: invited, entry_count })
+}
+
+test "an entry tells the truth about its step and its time, and is where it will be found" {
+  expect broken_rule("ann", db => invite_with(edit db, true_entry)) is none
+
+  agreed = Progress { original: :agreed }
+  for false_entry in [
+    Entry { ..true_entry, at: Moment.epoch() + 1h },
+    Entry { ..true_entry, step: :take_back, from: agreed },
+    Entry { ..true_entry, step: :note, to: Progress {} },
+  ] {
+    expect broken_rule("ann", db => invite_with(edit db, false_entry)) == unlogged
+  }
+
+  expect broken_rule("ann", db => invite_with(edit db, true_entry, owner: "CHL")) == unlogged
+  expect broken_rule("ann", db => invite_with(edit db, true_entry, entry_count: 2)) == unlogged
+}
+
+test "no entry is slipped in beside a real step, or before a sample is released" {
+  expect broken_rule("ann", db => {
+    invite_with(edit db, true_entry)
+    db.entries.put(("NOR", 1, 5), Private("NOR", true_entry))
+  }) == rewritten
+
+  expect broken_rule("mia", db => {
+    db.entries.put(("CHL", 1, 0), Private("CHL", true_entry))
+    db.places.put(("CHL", 1), Place { ..urban_place, entry_count: 1 })
+  }) == rewritten
+}
+
+test "a step doesn't overwrite an entry, even if its place has lost count" {
+  var before = sample_state()
+  before.entries.put(("NOR", 1, 0), Private("NOR", Entry { ..true_entry, author_id: "bo" }))
+  expect broken_rule_from(before, "ann", db => invite_with(edit db, true_entry)) == rewritten
+}
+
 test "the history is never rewritten" {
   var before = sample_state()
   force_step(edit before, "ann", :invite, invited)
   first = before.entries.get(("NOR", 1, 0)) else panic("it was just added")
-  rewritten = "the history is never rewritten"
   expect broken_rule_from(before, "mia", db => db.entries.remove(("NOR", 1, 0))) == rewritten
   expect broken_rule_from(before, "mia", db => db.entries.put(("NOR", 1, 1), first)) == rewritten
 }

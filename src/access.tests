@@ -32,6 +32,8 @@ test "only the agency can tell what someone's email address is" with scenarios {
       () => admin.post_call(Server.people.invite("Ann", "ann@example.com", :recruiter, none)),
       () => admin.post_call(Server.people.invite("Ann", "amy@example.com", :recruiter, none)),
     )
+
+    expect bo.send(uploading("NOR", sample_text(1))) fails e and e.kind is :forbidden
   })
 }
 

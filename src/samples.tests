@@ -1,4 +1,5 @@
 import calls { ExportCall }
+import tasks
 import test_tabs { css }
 import server/scenarios { TestClient }
 import ./account { signed_in }
@@ -79,6 +80,22 @@ test "only the draft that was checked is released, and then it can't be replaced
       expect admin.send(call) fails e
         and e.message == "Norway's sample has been released, so it can't be changed."
     }
+  })
+}
+
+test "if a draft is replaced while it's being released, recruiters get the one that was checked, or none" {
+  play(() => {
+    (admin, (mia, _)) = (signed_in("admin"), invited("mia", :methodologist))
+    add_country(admin, "NOR", "Norway")
+    admin.send(uploading("NOR", sample_text(1)))
+    requests = [Server.samples.release(version(admin, "NOR")), uploading("NOR", sample_text(2))]
+    team = [copy admin, mia]
+    simulate(only: [], () => {
+      were_saved = tasks.map_index(team.size, i => team[i].post_call(requests[i]).status() == 200)
+      is_released = version(admin, "NOR").value.sample is :released
+      expect were_saved == [is_released, not is_released]
+      expect place_numbers(admin, "NOR").size == if is_released { 1 } else { 2 }
+    })
   })
 }
 

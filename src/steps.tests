@@ -10,6 +10,7 @@ import ./participation
 import ./people { invited }
 import ./places { PlacePage }
 import ./samples { open_country, sample_text }
+import ./book
 
 with scenarios
 
@@ -162,6 +163,26 @@ test "of three recruiters who log an answer at once, exactly one is heard" {
       replies = tasks.map_index(team.size, i => team[i].post_call(answers[i]))
       expect replies.count(reply => reply.status() == 200) == 1
       expect place_of(ann, 1).history.size == 2
+    })
+  })
+}
+
+test "a substitute is never invited in a batch while the agency is sealing it again" {
+  play(() => {
+    (admin, ann) = open_norway()
+    log_steps(ann, 2, [:invite, :refuse])
+    batch = Server.steps.invite_all(Seen.of([1, 2].map(number => place_of(ann, number).bookmark)))
+    (team, requests) = ([copy ann, copy admin], [batch, logging(admin, 2, :take_back)])
+    simulate(only: [], () => {
+      were_saved = tasks.map_index(team.size, i => team[i].post_call(requests[i]).status() == 200)
+      rows = ann.send(Server.book.rows("NOR")).map(row => "{row.school.name} {row.stage.name}")
+      expect were_saved[0] != were_saved[1]
+      expect rows.join(", ")
+        == if were_saved[0] {
+          "Ash 1 awaiting, Birch 2 awaiting"
+        } else {
+          "Ash 1 to_invite, Ash 2 awaiting"
+        }
     })
   })
 }

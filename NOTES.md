@@ -6,6 +6,7 @@
 - **What about a school that has closed, or has no students of the right age?** The brief is silent. We let the agency mark its place ineligible. That takes the place out of both rates and reveals no substitute.
 - **What counts as enough?** We start with a target of 85%, which substitutes may help to reach only if original schools alone reach 50%. The agency can change both numbers.
 - **Is there one survey, or several?** We keep one on each server.
+- **Should two people be allowed the same name?** A history shows only the name, and today they may share one. Every admin who is added by ADMIN_EMAIL is called "Admin". Each entry does save its author's account.
 - **Nothing here can tell a true refusal from an invented one.** A recruiter has to log an invitation first and give a reason, and the agency can read who logged what, and when.
 
 ## Rules that must always hold
@@ -27,7 +28,7 @@ A *place* is one slot in a country's sample. It has an original school, a first 
 6. Each place counts at most once.
 7. A substitute's agreement never raises the rate for original schools.
 8. Once a sample is released, nobody can add, remove, swap or reweight its schools.
-9. Every step is in the place's history, under the name of whoever logged it, and nobody can change or erase that history.
+9. Every step is in the place's history, under the name of whoever logged it, and nobody can change or erase that history, or a name that's in it.
 10. Only a country's recruiters log its invitations and answers, and only until its last day of recruiting has ended.
 11. Only the agency sets up the survey, its countries, their samples and who recruits where.
 
@@ -38,7 +39,7 @@ A *place* is one slot in a country's sample. It has an original school, a first 
 - A refusal or a withdrawal needs a reason. "Another reason", taking a step back and a change of eligibility each need a note.
 - A step is refused if anyone has logged anything at that place since its form was opened. A batch of invitations is logged whole or not at all.
 - An ineligible place takes only notes until it's made eligible again.
-- When a substitute is sealed again, recruiters no longer see its entries.
+- When a substitute is sealed again, recruiters no longer see its entries. Their chart leaves those out too, so its earlier days may differ from the agency's.
 - An open invitation is "To chase" once nothing has been logged at its place for ten days.
 - A drop-out that's logged within an hour of that school's invitation is flagged, for the agency and the recruiters alike.
 - Both rates are out of all eligible places, whether or not they've been invited. A substitute counts for its place's weight, and a sample with no weights gives each place 1.
@@ -48,4 +49,5 @@ A *place* is one slot in a country's sample. It has an original school, a first 
 - Recruiters see their own country's rates.
 - A country's spreadsheet of schools has no sealed substitute, even for the agency.
 - A sample with any problem is refused whole. A country can be removed only until its sample is released, which leaves its recruiters with no country.
+- A name can be corrected only by inviting that person again before they accept.
 - A recruiter has one country at a time, and loses it on joining the agency.

@@ -26,32 +26,45 @@ A sample is a CSV file in UTF-8, of up to 2 MB, with a row for each school.
 
 ## What's proved
 
-Of every change to the saved data (src/rules.stet):
+Of every change to the saved data (src/rules.stet). These are also checked as each change is saved.
 
 - A place's schools are invited and answer one at a time, in order, and no two of them are ever taking part.
-- Only a country's recruiters log its invitations and answers, and only while it's open. Working out when its last day ends is only tested.
+- Only a country's recruiters log its invitations and answers, and only until 12:00 UTC on the day after its last.
 - A recruiter can't go back to a school that has dropped out, or mark a place ineligible.
 - A released sample keeps its places, schools, strata and weights.
 - Every step goes in the history with its author and time, and no entry is changed or removed.
+- Someone who has logged a step keeps their name, and only the agency sets anyone else's. That a step's author has a name to begin with is checked on every call.
 - Only the agency changes the survey's settings, its countries, their samples and who recruits where.
 
-Of what's shown (src/access.stet and share/):
+Of logging and uploading (src/steps.stet and src/samples.stet):
 
-- The one function that gives out a school's saved details gives a recruiter exactly the schools of their own released sample whose turn has come. The one that gives out history entries gives them none but those schools'. The compiler checks that no query reads either in another way.
-- The function that counts places counts each eligible one once in each rate, and nothing that a substitute does moves the rate for original schools. Giving it the right places and weights is only tested.
-- A rate's figure is rounded down, and a country is never said to meet the standard while it's below the target or the floor.
+- A single step is accepted exactly when it's in order, this person may take it, it has the reason or note that it needs, and their screen is up to date. That step is the one that's saved, and no other place moves.
+- If a batch is accepted, each invitation in it was allowed and is saved. That a valid batch is accepted is only tested.
+- An upload replaces the draft with just the places that were read from the file, and no place number or school id comes twice among them. Reading the right cells, and leaving no row out, is only tested.
 
-The proofs take the word of Stet's libraries for storing rows and for who is signed in.
+Of who sees what (src/access.stet and src/privacy.stet):
+
+- The functions that give out countries, places, schools and history entries give each person exactly those that NOTES.md allows, each once. A recruiter gets no draft, no sealed substitute and no entry about one. The compiler checks that no query looks inside a school or an entry in another way, apart from an index of who logged each entry, which no reply to a recruiter depends on.
+- No reply or refusal that a recruiter gets from a query depends on another country, a draft's places, a sealed school or what its entries say. A recruiter can still tell how many entries a place has, and when the last was logged. This covers the twelve queries that src/privacy.stet lists, which today is all but the agency's list of people. It doesn't cover mutations, timing or panics.
+- A history shows each entry as it was saved, under its author's name.
+- The rows of a country's spreadsheet have no sealed substitute, even for the agency.
+
+Of the figures (share/, src/participation.stet, src/report.stet and src/sheets.stet):
+
+- In the overview, the report's totals and strata, and the rows of the spreadsheet of rates, each eligible place counts once in each rate, as 1 or for its own weight. Nothing that a substitute does moves the rate for original schools.
+- A rate is rounded down, and each of the four verdicts is given exactly when it's due. Once a country is "Not met" with recruiting still open, nothing that its recruiters log can save it.
+
+The proofs stop at the values that the server's queries return, and at the rows that it hands to the CSV writer. They take the word of Stet's libraries for storing rows and for who is signed in, and say nothing of a call that panics. The rules on changes don't look back at rows that an earlier release saved.
 
 ## What's only tested
 
-- That no reply tells a recruiter anything about a sealed school, a draft or another country's answers, even through a count. A place's progress, stratum and weight aren't private rows, so this is what keeps each query to the recruiter's country.
-- Reading a sample's file, including that no school is in it twice.
-- The strata, the chart, the reasons, the flags, the spreadsheets and "Still possible".
-- Screens that are out of date, people acting at once, lost replies, crashes, and the largest sample.
-- Accounts, and the whole page.
+- That a mutation's reply or refusal tells a recruiter nothing that's hidden, and that only the agency gets the list of people.
+- The chart and the count of reasons, which are compared with a plain model. The flags, each place's stage, and which of its revealed schools the book lists.
+- Writing a spreadsheet's text and its headings.
+- People acting at once, lost replies, crashes, and the largest sample.
+- Accounts, and the whole page, including how it draws the figures.
 
-Nothing stops someone from naming a sealed school in a note, or from remembering one that was sealed again.
+Nothing stops someone from naming a sealed school in a note, or from remembering one that was sealed again. A school that's in a sample under two different ids isn't noticed.
 
 ## The code
 
@@ -61,7 +74,7 @@ Nothing stops someone from naming a sealed school in a note, or from remembering
     stet accept                         # records the saved types, after they change
 
 - share/ has the rules on plain values. Start with progress.stet and tally.stet.
-- src/ is the server. state.stet has the tables, rules.stet what every change has to keep, and access.stet who may see and do what.
+- src/ is the server. state.stet has the tables, rules.stet what every change has to keep, and access.stet who may see and do what. privacy.stet is only proof.
 - site/ is the page, which starts in site/src/app.stet.
 
 The page uses Stet's look, data tables, dialogs, menus, tabs, toasts, tooltips and drop zone. It leaves two parts that might fit. A country is chosen in a plain select and not a combobox, since the list is short and fixed. A sample skips the upload queue, since it's one small file whose refusal lists several problems. Stet has no part for charts, so the bars and the chart are drawn here.

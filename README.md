@@ -44,8 +44,9 @@ Of logging and uploading (src/steps.stet and src/samples.stet):
 
 Of who sees what (src/access.stet and src/privacy.stet):
 
-- The functions that give out countries, places, schools and history entries give each person exactly those that NOTES.md allows, each once. A recruiter gets no draft, no sealed substitute and no entry about one. The compiler checks that no query looks inside a school or an entry in another way, apart from an index of who logged each entry, which no reply to a recruiter depends on.
+- The functions that give out countries, places, schools and history entries give each person exactly those that NOTES.md allows, each once. A recruiter gets no draft, no sealed substitute and no entry about one. The compiler checks that no query looks inside a school or an entry in another way, apart from an index of who logged each entry.
 - No reply or refusal that a recruiter gets from a query depends on another country, a draft's places, a sealed school or what its entries say. A recruiter can still tell how many entries a place has, and when the last was logged. This covers the twelve queries that src/privacy.stet lists, which today is all but the agency's list of people. It doesn't cover mutations, timing or panics.
+- A country's book has one row for each place, with the school whose turn it is.
 - A history shows each entry as it was saved, under its author's name.
 - The rows of a country's spreadsheet have no sealed substitute, even for the agency.
 
@@ -59,7 +60,7 @@ The proofs stop at the values that the server's queries return, and at the rows 
 ## What's only tested
 
 - That a mutation's reply or refusal tells a recruiter nothing that's hidden, and that only the agency gets the list of people.
-- The chart and the count of reasons, which are compared with a plain model. The flags, each place's stage, and which of its revealed schools the book lists.
+- The chart and the count of reasons, which are compared with a plain model. The flags, and each place's stage.
 - Writing a spreadsheet's text and its headings.
 - People acting at once, lost replies, crashes, and the largest sample.
 - Accounts, and the whole page, including how it draws the figures.

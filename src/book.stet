@@ -4,7 +4,7 @@ import server/backend { Now, User }
 import ../share/progress { Progress, Turn }
 import ../share/stages { Stage, stage_of }
 import ./access
-import ./records { School }
+import ./records { Place, School }
 import ./state { State }
 import ./steps { Bookmark }
 
@@ -24,6 +24,14 @@ pub data BookRow {
 pub BookRow is fields.Fields
 
 export query rows(user: User, db: State, now: Now, code: Text) -> List<BookRow> {
+  claim succeeds == access.may_see_country(db, user, code)
+  spec saved = access.visible_places(db, user, code)
+  claim if succeeds {
+    result.size == saved.size and every i in 0..saved.size {
+      result[i].is_right(db, user, now, code, saved[i].0, saved[i].1)
+    }
+  }
+
   _ = access.country(db, user, code)
   access.places(db, user, code).map(((number, place)) => {
     turn = place.progress.turn()
@@ -41,4 +49,25 @@ export query rows(user: User, db: State, now: Now, code: Text) -> List<BookRow> 
       may_invite: access.offers(db, user, code, place.progress, :invite, now),
     }
   })
+}
+
+// A row names the school whose turn it is, and its bookmark is for that very place.
+pub spec fn BookRow.is_right(
+  self,
+  db: State,
+  user: User,
+  now: Moment,
+  code: Str,
+  number: Int,
+  place: Place,
+) -> Bool {
+  turn = place.progress.turn()
+  ahead = Turn.all[..Int(turn)].filter_map(it => access.visible_school(db, user, code, number, it))
+  (@number, @turn, @stratum, @progress) == (number, turn, place.stratum, place.progress)
+    and access.visible_school(db, user, code, number, turn) == @school
+    and @replaces == ahead.map(school => school.name).join(" and ")
+    and @stage == stage_of(place.progress, place.last_entry_at, now)
+    and @last_entry_at == place.last_entry_at
+    and @bookmark == Bookmark { code, number, entry_count: place.entry_count }
+    and @may_invite == access.offers(db, user, code, place.progress, :invite, now)
 }

@@ -1,6 +1,7 @@
 #!/usr/bin/env python3
-"""Takes the largest sample that fits in an upload through the built server, and restarts it."""
-import http.cookiejar, json, os, re, subprocess, time, urllib.request
+"""Takes the largest sample that fits in an upload through the built server, has a recruiter write
+all the notes that they can, and restarts it."""
+import http.cookiejar, json, os, re, subprocess, time, urllib.error, urllib.request
 
 URL = os.environ["URL"]
 MAX_BYTES = 2_000_000
@@ -33,7 +34,8 @@ class Client:
         began = time.monotonic()
         with self.opener.open(urllib.request.Request(f"{URL}/_calls/{export}", body, headers), timeout=60) as reply:
             result = json.load(reply)
-        print(f"{export}: {time.monotonic() - began:.2f} s")
+        if export != "steps/log":
+            print(f"{export}: {time.monotonic() - began:.2f} s")
         return result
 
     def call(self, export, **arguments):
@@ -76,12 +78,25 @@ def recruit(admin, ann):
     return count
 
 
-def check(ann, count):
+def write_notes(ann):
+    """Adds the longest notes to place 2 until one is refused, and returns how many were saved."""
+    note = "\x01" * 2_000  # No character takes more room in a reply.
+    for saved in range(20_000):
+        try:
+            ann.call("steps/log", seen={"code": "BIG", "number": 2, "entry_count": 1 + saved}, step="note", note=note)
+        except urllib.error.HTTPError as refusal:
+            assert refusal.code == 400, refusal.read()
+            return saved
+    return 20_000
+
+
+def check(admin, ann, count, note_count):
+    assert len(admin.call("places/one", code="BIG", number=2)["history"]) == 1 + note_count
     report = ann.call("report/of_country", code="BIG", basis="weighted")
     places, weights = report["standing"]["places"], report["standing"]["tally"]
     assert (places["originals"], places["open_originals"]) == (1, count - 1), places
     assert int(weights["open_originals"]) == int(weights["originals"]) * (count - 1), weights
-    assert len(ann.call("activity/of_country", code="BIG")) == count + 1
+    assert len(ann.call("activity/of_country", code="BIG")) == count + 1 + note_count
     assert len(ann.call("sheets/schools", code="BIG").splitlines()) == count + 1
 
 
@@ -96,6 +111,6 @@ def with_server(work):
 
 
 admin, ann = Client(), Client()
-count = with_server(lambda: recruit(admin, ann))
-with_server(lambda: check(ann, count))
-print(f"{count} places")
+count, note_count = with_server(lambda: (recruit(admin, ann), write_notes(ann)))
+with_server(lambda: check(admin, ann, count, note_count))
+print(f"{count} places and {note_count} notes")

@@ -3,7 +3,7 @@ import server/private_rows { Private }
 import server/saved_state { Tx }
 import ../share/progress { Progress, Step }
 import ./access
-import ./records { Entry, Place }
+import ./records { Entry, Place, max_notes }
 import ./state { State }
 
 pub fn leaves_set_up_alone(before: State, after: State) -> Bool {
@@ -80,4 +80,9 @@ pub fn keeps_authors_names(before: State, after: State, tx: Tx) -> Bool {
   is_named and after.names.all_changes(before.names, (user_id, old_name, _) => {
     old_name is none or not after.has_logged(user_id)
   })
+}
+
+// Someone who is over the limit, as after leaving the agency, can still log a step with no note.
+pub fn keeps_to_note_limit(before: State, after: State, tx: Tx) -> Bool {
+  after.note_count(tx.user_id) <= max(max_notes, before.note_count(tx.user_id))
 }

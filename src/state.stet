@@ -29,11 +29,15 @@ pub State is store.Tables
 // A place's key, and then the entry's position in its history, from 0.
 pub type EntryKey = (Text, Int, Int)
 
-data EntryIndexes { author_id: store.Index<Text> }
+// `note_author_id` has only the entries that have a note.
+data EntryIndexes { author_id: store.Index<Text>, note_author_id: store.Index<Text> }
 
 EntryIndexes is store.Indexes<EntryKey, Private<Entry>> {
   fn add_keys(edit self, _key: EntryKey, stored: Private<Entry>) {
-    @author_id.add(stored.read_for_index(@author_id).author_id)
+    entry = stored.read_for_index(@author_id)
+    (author_id, has_note) = (copy entry.author_id, not entry.note.is_empty())
+    @author_id.add(author_id)
+    if has_note { @note_author_id.add(author_id) }
   }
 }
 
@@ -44,6 +48,10 @@ pub fn State.has_logged(self, user_id: Str) -> Bool {
   }
 
   @entries.count_by(it => it.author_id, user_id) > 0
+}
+
+pub fn State.note_count(self, user_id: Str) -> Int {
+  @entries.count_by(it => it.note_author_id, user_id)
 }
 
 // What someone is to one country.
@@ -121,5 +129,9 @@ pub State is saved_state.Stored {
     has_names = rules.keeps_authors_names(before, after, tx)
     kept_names = tx.keeps_rule("whoever logs a step has a name, and keeps it", has_names)
     proved require kept_names
+
+    has_room = is_agency or rules.keeps_to_note_limit(before, after, tx)
+    kept_limit = tx.keeps_rule("a recruiter writes only so many notes", has_room)
+    proved require kept_limit
   }
 }

@@ -215,3 +215,37 @@ test "whoever logs a step has a name, and keeps it" {
   expect broken_rule_from(before, "mia", db => force_step(edit db, "mia", :note, invited))
     == unnamed
 }
+
+// Ann and Mia have each written `count` notes, and have each logged one step with none.
+fn with_notes(count: Int) -> State {
+  var db = sample_state()
+  for number, author_id in ["ann", "mia"] {
+    for index in 0..=count {
+      entry = Entry { ..true_entry, author_id, note: if index < count { "Rang." } else { "" } }
+      db.entries.put(("NOR", 2 + number, index), Private("NOR", entry))
+    }
+  }
+
+  db
+}
+
+fn add_note(edit db: State, author_id: Str, note: records.Note) {
+  entry = Entry { ..true_entry, step: :note, to: Progress {}, author_id, note }
+  db.entries.put(("NOR", 1, 0), Private("NOR", entry))
+  db.places.put(("NOR", 1), Place { ..urban_place, entry_count: 1 })
+}
+
+test "a recruiter writes only so many notes, whichever steps they're on" {
+  too_many = "a recruiter writes only so many notes"
+  expect broken_rule_from(with_notes(4_999), "ann", db => add_note(edit db, "ann", "Rang.")) is none
+
+  full = with_notes(each(5_000, 5_001))
+  expect broken_rule_from(full, "ann", db => add_note(edit db, "ann", "Rang.")) == too_many
+  expect broken_rule_from(full, "ann", db => invite_with(edit db, Entry {
+    ..true_entry,
+    note: " ",
+  })) == too_many
+
+  expect broken_rule_from(full, "ann", db => invite_with(edit db, true_entry)) is none
+  expect broken_rule_from(full, "mia", db => add_note(edit db, "mia", "Rang.")) is none
+}

@@ -34,17 +34,18 @@ Of every change to the saved data (src/rules.stet). These are also checked as ea
 - A released sample keeps its places, schools, strata and weights.
 - Every step goes in the history with its author and time, and no entry is changed or removed.
 - Someone who has logged a step keeps their name, and only the agency sets anyone else's. That a step's author has a name to begin with is checked on every call.
+- No change takes a recruiter past 5,000 notes.
 - Only the agency changes the survey's settings, its countries, their samples and who recruits where.
 
 Of logging and uploading (src/steps.stet and src/samples.stet):
 
-- A single step is accepted exactly when it's in order, this person may take it, it has the reason or note that it needs, and their screen is up to date. That step is the one that's saved, and no other place moves.
+- A single step is accepted exactly when it's in order, this person may take it, it has the reason or note that it needs, any note is within their limit, and their screen is up to date. That step is the one that's saved, and no other place moves.
 - If a batch is accepted, each invitation in it was allowed and is saved. That a valid batch is accepted is only tested.
 - An upload replaces the draft with just the places that were read from the file, and no place number or school id comes twice among them. Reading the right cells, and leaving no row out, is only tested.
 
 Of who sees what (src/access.stet and src/privacy.stet):
 
-- The functions that give out countries, places, schools and history entries give each person exactly those that NOTES.md allows, each once. A recruiter gets no draft, no sealed substitute and no entry about one. The compiler checks that no query looks inside a school or an entry in another way, apart from an index of who logged each entry.
+- The functions that give out countries, places, schools and history entries give each person exactly those that NOTES.md allows, each once. A recruiter gets no draft, no sealed substitute and no entry about one. The compiler checks that no query looks inside a school or an entry in another way, apart from the indexes of who logged each entry and whether it has a note.
 - No reply or refusal that a recruiter gets from a query depends on another country, a draft's places, a sealed school or what its entries say. A recruiter can still tell how many entries a place has, and when the last was logged. This covers the twelve queries that src/privacy.stet lists, which today is all but the agency's list of people. It doesn't cover mutations, timing or panics.
 - A country's book has one row for each place, with the school whose turn it is.
 - A history shows each entry as it was saved, under its author's name.
@@ -62,7 +63,7 @@ The proofs stop at the values that the server's queries return, and at the rows 
 - That a mutation's reply or refusal tells a recruiter nothing that's hidden, and that only the agency gets the list of people.
 - The chart and the count of reasons, which are compared with a plain model. The flags, and each place's stage.
 - Writing a spreadsheet's text and its headings.
-- People acting at once, lost replies, crashes, and the largest sample.
+- People acting at once, lost replies, crashes, and the largest sample with all the notes that one recruiter can write. Several recruiters in one country who each wrote that much, at full length, could still make its Activity too large to open.
 - Accounts, and the whole page, including how it draws the figures.
 
 Nothing stops someone from naming a sealed school in a note, or from remembering one that was sealed again. A school that's in a sample under two different ids isn't noticed.

@@ -4,7 +4,7 @@ import calls
 import server/backend { User }
 import server/private_rows
 import ../share/progress { Progress, Step, Turn }
-import ./records { Country, Entry, Place, School }
+import ./records { Country, Entry, Place, School, max_notes }
 import ./roles
 import ./state { Actor, State }
 
@@ -231,6 +231,10 @@ pub spec fn may_take(
     :take_back => not country.is_closed(now) and not is_latest_a_drop_out
     :exclude | :restore => false
   }
+}
+
+pub fn may_write_note(db: State, user: User) -> Bool {
+  roles.is_agency(user.role) or db.note_count(user.id) < max_notes
 }
 
 // Whether a screen should have a button for this step.

@@ -90,6 +90,7 @@ pub spec fn shown_histories(db: State, user: User, code: Str) -> [ShownEntry] {
 }
 
 fn is_quick(entry: Entry, earlier: [Entry]) -> Bool {
+  if entry.step is not :refuse | :withdraw { return false }
   invitation = earlier.last_where(it => it.step is :invite and it.turn() == entry.turn())
-  entry.step is :refuse | :withdraw and invitation is some(sent) and entry.at - sent.at < 1h
+  invitation is some(sent) and entry.at - sent.at < 1h
 }

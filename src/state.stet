@@ -51,7 +51,13 @@ pub fn State.has_logged(self, user_id: Str) -> Bool {
 }
 
 pub fn State.note_count(self, user_id: Str) -> Int {
+  claim result == min(@notes_by(user_id), 1 << 50)  // An index counts no higher.
+
   @entries.count_by(it => it.note_author_id, user_id)
+}
+
+pub spec fn State.notes_by(self, user_id: Str) -> Int {
+  @entries.rows_with(it => it.note_author_id, user_id).size()
 }
 
 // What someone is to one country.

@@ -6,7 +6,7 @@ import server/private_rows { Private }
 import ../share/progress { Step }
 import ../share/reasons { Reason }
 import ./access
-import ./records { Entry, Note, Place }
+import ./records { Entry, Note, Place, max_notes }
 import ./rules
 import ./state { State }
 
@@ -19,6 +19,8 @@ const moved_on =
 
 const some_moved_on =
   "Someone has just logged something for one of those places, so none was saved. Choose them again."
+
+const no_more_notes = "An account can write {max_notes.with_commas()} notes, and you have. Leave this one out, or ask a colleague to log it."
 
 export mutation log(
   user: User,
@@ -33,7 +35,9 @@ export mutation log(
 
   // Every valid step is accepted, and none from a screen that's behind.
   claim succeeds
-    == (can_log(old db, user, seen.value, step, tx.now) and is_explained(step, reason, note))
+    == (can_log(old db, user, seen.value, step, tx.now)
+      and is_explained(step, reason, note)
+      and (note == "" or user.role >= 1 or (old db).notes_by(user.id) < 5_000))
 
   // The step that was asked for is the one that's saved, and no other place moves.
   claim if succeeds {
@@ -57,9 +61,12 @@ export mutation invite_all(user: User, edit db: State, edit tx: Tx, seen: Seen<L
   seen.check_unchanged(seen.value.map(it => current(db, user, it)), message: some_moved_on)
   places_before = copy db.places
   for done, bookmark in seen.value {
+    invariant every it in seen.value[..done] { can_log(old db, user, it, :invite, tx.now) }
     invariant every it in seen.value[..done] {
       is_saved(old db, db, (it.code, it.number), :invite, none, "")
     }
+
+    invariant db.notes_by(tx.user_id) == (old db).notes_by(tx.user_id)
 
     // Each place that has moved so far has its entry.
     invariant every key: (Text, Int) {
@@ -122,6 +129,12 @@ fn take_step(
   reason: Reason?,
   note: Note,
 ) {
+  claim if succeeds {
+    (old db).places.row(key) is some(was)
+      and db.places.row(key) is some(moved)
+      and rules.tells_of(db.entries.row((key.0, key.1, was.entry_count)), key.0, was, moved, tx)
+  }
+
   (code, number) = key
   place = access.place(db, user, code, number)
   if access.refusal_in(db, user, code, place.progress, step, tx.now) is some(refusal) {
@@ -131,6 +144,10 @@ fn take_step(
   from = place.progress
   to = from.after(step) else fail calls.invalid(out_of_order(step, from.is_ineligible))
   check_explained(step, reason, note)
+  if not note.is_empty() and not access.may_write_note(db, user) {
+    fail calls.invalid(no_more_notes, field: "note")
+  }
+
   if not db.names.has(tx.user_id) { panic("every account is added with a name") }
   entry = Entry { step, from, to, reason, note, author_id: tx.user_id, at: tx.now }
   db.entries.insert((code, number, place.entry_count), Private(code, entry))

@@ -91,6 +91,7 @@ def write_notes(ann):
 
 
 def check(admin, ann, count, note_count):
+    assert note_count == 5_000, note_count
     assert len(admin.call("places/one", code="BIG", number=2)["history"]) == 1 + note_count
     report = ann.call("report/of_country", code="BIG", basis="weighted")
     places, weights = report["standing"]["places"], report["standing"]["tally"]
@@ -98,6 +99,9 @@ def check(admin, ann, count, note_count):
     assert int(weights["open_originals"]) == int(weights["originals"]) * (count - 1), weights
     assert len(ann.call("activity/of_country", code="BIG")) == count + 1 + note_count
     assert len(ann.call("sheets/schools", code="BIG").splitlines()) == count + 1
+
+    # A recruiter who is out of notes can still recruit.
+    ann.call("steps/log", seen={"code": "BIG", "number": 3, "entry_count": 1}, step="refuse", reason="staff")
 
 
 def with_server(work):

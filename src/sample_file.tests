@@ -31,6 +31,12 @@ test "a European spreadsheet is read, with its mark, semicolons and decimal comm
     == School { id: "A", name: "Åsen skole", town: "Tromsø", contact: "post@example.com" }
 }
 
+test "a European spreadsheet's 1.234 isn't read as a little over 1" {
+  text = "place;order;school_id;name;weight\n1;0;A;Ash;1.234\n1;1;B;Birch;\n1;2;C;Cedar;\n"
+  expect problems_in(text)
+    == ["Line 2: the weight 1.234 could mean 1234 or 1,234. Write it as one of those."]
+}
+
 test "with no weights, each place has a weight of 1" {
   expect read("{header}1,0,A,Ash,,\n{substitutes}")[0].weight == 1
 }

@@ -37,6 +37,42 @@ test "a European spreadsheet's 1.234 isn't read as a little over 1" {
     == ["Line 2: the weight 1.234 could mean 1234 or 1,234. Write it as one of those."]
 }
 
+// How a spreadsheet saves a number in one part of the world.
+table Style | separator: Str | decimal_mark: Str | thousands_mark: Str {
+  english   | ","            | "."               | ","
+  tabbed    | "\t"           | "."               | ","
+  german    | ";"            | ","               | "."
+  french    | ";"            | ","               | "\u{202f}"
+  swiss     | ";"            | "."               | "'"
+}
+
+test "a weight is read as the number that was meant, or else refused, wherever it was written" (
+  seed: u32,
+) {
+  var dice = random.new(Int(seed))
+  (style, is_grouped, decimals) = (each(Style.all), each(false, true), each(0..=4))
+  whole = 1 + dice.below(Int(10).pow(1 + dice.below(7)))
+  fraction = dice.below(Int(10).pow(decimals))
+  digits = if is_grouped {
+    whole.with_commas().replace(",", style.thousands_mark)
+  } else {
+    "{whole}"
+  }
+
+  ending = if decimals == 0 { "" } else { "{style.decimal_mark}{fraction.zero_pad(decimals)}" }
+  text = "{header}1,0,A,Ash,,WEIGHT\n{substitutes}"
+    .replace(",", style.separator)
+    .replace("WEIGHT", "\"{digits}{ending}\"")
+
+  places = read(text) catch _ {
+    // A Swiss 1.234 can't be told from a German one.
+    expect whole >= 1_000 and is_grouped or (style is :swiss and whole < 1_000 and decimals == 3)
+    return
+  }
+
+  expect places[0].weight.units == whole * 10_000 + fraction * Int(10).pow(4 - decimals)
+}
+
 test "with no weights, each place has a weight of 1" {
   expect read("{header}1,0,A,Ash,,\n{substitutes}")[0].weight == 1
 }

@@ -139,11 +139,23 @@ table turn_for(order: Str) -> Turn? {
 
 fn read_weight(text: Str, has_decimal_comma: Bool) -> Weight? {
   if text.is_empty() { return none }
+  if has_decimal_comma and could_have_thousands_point(text) {
+    (whole, decimal) = (text.replace(".", ""), text.replace(".", ","))
+    fail bad("the weight {text} could mean {whole} or {decimal}. Write it as one of those.")
+  }
+
   with_point = if has_decimal_comma { text.replace(",", ".") } else { Text(text) }
   some(
     Weight.of(FourDecimals.read(with_point) else 0)
       else fail bad("the weight has to be over 0 and at most 100000000, with up to four decimals.")
   )
+}
+
+// A file with semicolons may be from Germany, where 1.234 is over a thousand, or from Switzerland,
+// where it's a little over one.
+fn could_have_thousands_point(text: Str) -> Bool {
+  (thousands, rest) = text.cut('.')
+  1 <= thousands.size <= 3 and not thousands.starts_with("0") and rest?.size == 3
 }
 
 // A school that's in two places could count twice, and showing one would give the other away.

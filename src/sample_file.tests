@@ -106,6 +106,11 @@ test "no school is in the sample twice, however its id is spelled" {
     == ["Line 5: school b is already on line 3."]
 }
 
+test "a character that can't be seen doesn't hide a repeated school, or the weights" {
+  expect problems_in("{one_place}2,0,B\u{200b},Birch,,1\n2,1,D,Elm,,\n2,2,E,Fir,,\n").size == 1
+  expect read(one_place.replace("weight", "weight\u{a0}"))[0].weight == 2.5
+}
+
 test "a substitute is from its original's stratum, and weights are given for all or none" {
   expect problems_in("{one_place}2,0,D,Elm,Rural,\n2,1,E,Fir,Urban,\n2,2,F,Gum,,\n") == [
     "Line 5: the weight is missing, though other original schools have one.",

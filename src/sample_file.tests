@@ -111,6 +111,44 @@ test "a character that can't be seen doesn't hide a repeated school, or the weig
   expect read(one_place.replace("weight", "weight\u{a0}"))[0].weight == 2.5
 }
 
+// Every way to add one unseen character to `text`, or to write its spaces differently.
+fn look_alikes(text: Str) -> List<Text> {
+  var found = List<Text>()
+  for unseen in ["\u{200b}", "\u{200d}", "\u{200e}", "\u{202c}", "\u{2060}", "\u{ad}", "\u{feff}"] {
+    for at in 0..=text.size { found.push("{text[..at]}{unseen}{text[at..]}") }
+  }
+
+  for space in [" ", "  ", "\t", "\u{a0}", "\u{202f}", "\u{3000}", " \u{200b} "] {
+    found.extend(["{space}{text}", "{text}{space}", text.replace(" ", space)])
+  }
+
+  found
+}
+
+fn with_ids(original: Str, second: Str) -> Text {
+  "{header}1,0,{original},Ash,,\n1,1,B,Birch,,\n1,2,{second},Cedar,,\n"
+}
+
+test "ids and headings that look the same are the same, and what looks blank is" {
+  for id in look_alikes("NO 12") {
+    expect problems_in(with_ids("NO 12", id)).map(it => it.contains("is already on line 2"))
+      == [true]
+    for other in ["NO 13", "NO1 2", "NO 012"] { expect read(with_ids(other, id)).size == 1 }
+  }
+
+  for heading in ["place", "school id", "stratum", "weight"] {
+    for spelling in look_alikes(heading) {
+      expect read(one_place.replace(heading.replace(" ", "_"), spelling)) == read(one_place)
+    }
+  }
+
+  for blank in look_alikes("") {
+    for text in [with_ids(blank, "C"), with_ids("A", "C").replace("Ash", blank)] {
+      expect problems_in(text) == ["Line 2: a school needs an id and a name."]
+    }
+  }
+}
+
 test "a substitute is from its original's stratum, and weights are given for all or none" {
   expect problems_in("{one_place}2,0,D,Elm,Rural,\n2,1,E,Fir,Urban,\n2,2,F,Gum,,\n") == [
     "Line 5: the weight is missing, though other original schools have one.",

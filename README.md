@@ -19,7 +19,7 @@ A sample is a CSV file in UTF-8, of up to 2 MB, with a row for each school.
 |-|-|
 | place | The place's number, which its three schools share |
 | order | original, first or second, or else 0, 1 or 2 |
-| school_id, name | No id may come twice |
+| school_id, name | No id may come twice. Its case, the width of its spaces and invisible characters make no difference |
 | town, contact | Optional |
 | stratum | Optional. A substitute's is blank, or the same as its original's |
 | weight | Optional, but then every original school needs one. A substitute's is ignored. It has up to four decimals, and no mark for thousands. In a file with semicolons a comma is a decimal mark, and a weight like 1.234 is refused, since it could mean 1234 |

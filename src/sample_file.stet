@@ -63,8 +63,19 @@ spec fn has_each_school_once(places: [SampledPlace]) -> Bool {
   }
 }
 
-// Two ids that differ only in case or spacing are the same school's.
-fn id_key(school: School) -> Text { unicode.name_key(school.id) }
+// Two ids that look the same, apart from their case, are the same school's.
+fn id_key(school: School) -> Text { unicode.name_key(as_seen(school.id)) }
+
+// The text with no invisible characters, and with one plain space between its words. Pasting into a
+// spreadsheet often brings others.
+fn as_seen(text: Str) -> Text {
+  var visible = ""
+  for character in text.chars {
+    if not unicode.is_default_ignorable(character) { visible.push_char(character) }
+  }
+
+  unicode.words(visible).join(" ")
+}
 
 // Whether each of the place's schools is from a row that has its number and that school's turn.
 spec fn is_from(place: SampledPlace, rows: [Row]) -> Bool {
@@ -82,7 +93,7 @@ fn bad(problem: Text) -> BadSample { BadSample { problems: [problem] } }
 fn read_rows(text: Str) -> List<Row> {
   separator = csv.guess_separator(text)
   var reader = csv.named_reader(text, separator)
-  reader.rename_columns(name => name.trim().lower_ascii().replace(" ", "_"))
+  reader.rename_columns(name => as_seen(name).lower_ascii().replace(" ", "_"))
   if required_columns.first_where(name => not reader.names.has(name)) is some(missing) {
     fail bad("The file needs a column called “{missing}”.")
   }
@@ -112,7 +123,9 @@ fn read_row(reader: csv.Reader, has_decimal_comma: Bool) -> Row {
     contact: cell(reader, "contact"),
   }
 
-  if school.id.is_empty() or school.name.is_empty() { fail bad("a school needs an id and a name.") }
+  if as_seen(school.id).is_empty() or as_seen(school.name).is_empty() {
+    fail bad("a school needs an id and a name.")
+  }
 
   // A substitute stands in for its place, so only the original's weight is read.
   weight_text = cell(reader, "weight")

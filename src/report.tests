@@ -1,7 +1,7 @@
 import calls { Seen }
 import random
 import test_tabs { css }
-import server/scenarios { TestClient, wait }
+import server/scenarios { TestClient, move_clock, wait }
 import ../share/progress { Step }
 import ./book { busy_norway }
 import ./main { play }
@@ -56,6 +56,19 @@ test "the chart has both rates as they stood at the end of each day" {
     expect tab.attribute(css("path.with-substitutes"), "d") == "M0 1000H0V500H2V250H3V500h1V1000Z"
     expect tab.attribute(css("path.target"), "d") == "M0 150H4"
     expect tab.texts(css("figcaption span")) == ["Mar 1", "Mar 4"]
+  })
+}
+
+test "the chart has an agreement that was logged after the server's clock was set back" {
+  play(() => {
+    (_, ann) = open_norway(1)
+    wait(2h)
+    log_steps(ann, 1, [:invite])
+    move_clock(-1h)
+    log_steps(ann, 1, [:agree])
+    expect ann.send(Server.report.of_country("NOR", :unweighted)).trend
+        .map(it => it.tally.originals)
+      == [1]
   })
 }
 

@@ -72,6 +72,26 @@ test "the chart has an agreement that was logged after the server's clock was se
   })
 }
 
+test "whatever times its entries have, the chart goes forward and ends at today's figures" (
+  logged: List<(Bool, Step, u8)>,
+) {
+  var places = List.filled(2, Place { stratum: "", weight: 1 })
+  var histories = List.filled(2, List<Entry>())
+  for (is_second, step, hour) in logged {
+    position = if is_second { 1 } else { 0 }
+    from = copy places[position].progress
+    to = from.after(step) else continue
+    at = Moment.epoch() + 1h * Int(hour)
+    histories[position].push(Entry { step, from, to, reason: none, note: "", author_id: "", at })
+    places[position].progress = to
+  }
+
+  days = trend(places, histories, :unweighted)
+  for i in 1..days.size { expect days[i - 1].day < days[i].day }
+  expect days.last()?.tally
+    == if histories.all(it => it.is_empty()) { none } else { some(tally_of(places, :unweighted)) }
+}
+
 fn refuse(client: TestClient, number: Int, reason: Reason) {
   client.send(Server.steps.log(Seen.of(place_of(client, number).bookmark), :refuse, reason))
 }

@@ -77,7 +77,12 @@ data Move { at: Moment, position: Int, to: Progress }
 fn trend(places: [Place], histories: [List<Entry>], basis: Basis) -> List<DayTally> {
   var moves = List<Move>()
   for position, history in histories {
-    moves.extend(history.map(entry => Move { at: entry.at, position, to: entry.to }))
+    // A place's steps keep their order, even if the clock was set back between two of them.
+    var latest = history.first()?.at else continue
+    for entry in history {
+      latest = max(latest, entry.at)
+      moves.push(Move { at: latest, position, to: entry.to })
+    }
   }
 
   moves.sort_by(move => move.at)

@@ -91,6 +91,23 @@ test "a refusal that's being typed isn't logged for the school that a colleague 
   })
 }
 
+test "a note that's refused because a colleague got in first doesn't have to be typed again" {
+  play(() => {
+    (admin, ann) = open_norway()
+    tab = ann.open_tab("/places/NOR/1")
+    tab.click("Add a note")
+    tab.type("Note", "A long account of the call.")
+    log_steps(admin, 1, [:note])
+    tab.click("Log it")
+    expect tab.has_text(css("dialog"), "Look at it again first.")
+    tab.click("Cancel")
+    tab.click("Add a note")
+    expect tab.value("Note") == "A long account of the call."
+    tab.click("Log it")
+    expect tab.texts(css(".history p")) == ["A long account of the call.", "By phone."]
+  })
+}
+
 test "a note is added once, whatever the network does" {
   play(() => {
     (_, ann) = open_norway()

@@ -108,6 +108,34 @@ test "a note that's refused because a colleague got in first doesn't have to be 
   })
 }
 
+test "a typed note goes only once it's saved, or canceled while it could have been" {
+  play(() => {
+    (admin, ann) = open_norway()
+    log_steps(ann, 1, [:invite])
+    tab = ann.open_tab("/places/NOR/1")
+    tab.click(each("Add a note", "Log agreement", "Take back last step"))
+    tab.type(css("textarea"), "Rang twice.")
+    (is_overtaken, way_out) = (each(false, true), each("Log it", "Cancel", "escape"))
+    if is_overtaken { log_steps(admin, 1, [:note]) }
+    wait(15s)
+    if way_out != "escape" { tab.click(way_out) }
+    if tab.count(css("dialog")) > 0 { tab.press("escape") }
+
+    is_saved = place_of(ann, 1).history.any(entry => entry.note == "Rang twice.")
+    is_canceled = way_out == "Cancel" and not is_overtaken
+    expect is_saved == (way_out == "Log it" and not is_overtaken)
+    tab.click("Add a note")
+    expect tab.value("Note") == if is_saved or is_canceled { "" } else { "Rang twice." }
+
+    // It never follows its author to another place.
+    tab.press("escape")
+    tab.click("Norway")
+    tab.click("Ash 2")
+    tab.click("Add a note")
+    expect tab.value("Note") == ""
+  })
+}
+
 test "a note is added once, whatever the network does" {
   play(() => {
     (_, ann) = open_norway()

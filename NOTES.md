@@ -38,7 +38,7 @@ A *place* is one slot in a country's sample. It has an original school, a first 
 - A step is dated when it's logged. The chart's days are in UTC.
 - A refusal or a withdrawal needs a reason. "Another reason", taking a step back and a change of eligibility each need a note.
 - A recruiter can write 5,000 notes in all, counting those that go with a step. After that they can log only steps that have none. The agency has no limit.
-- A step is refused if anyone has logged anything at that place since its form was opened. A batch of invitations is logged whole or not at all.
+- A step is refused if anyone has logged anything at that place since its form was opened. Its note is then kept for the next form at that place, as it is after Escape. A batch of invitations is logged whole or not at all.
 - An ineligible place takes only notes until it's made eligible again.
 - When a substitute is sealed again, recruiters no longer see its entries. Their chart leaves those out too, so its earlier days may differ from the agency's.
 - An open invitation is "To chase" once nothing has been logged at its place for ten days.

@@ -14,6 +14,7 @@ view PlaceScreen(code: Text, number: Int) at "/places/{code}/{number}" in Shell 
   live heading = await Server.countries.heading(code)
   live place = await Server.places.one(code, number)
   var chosen: Step? = none
+  var unsent_note = ""
 
   <title>"Place {number} in {@heading.details.name}"</title>
   <header>
@@ -50,6 +51,7 @@ view PlaceScreen(code: Text, number: Int) at "/places/{code}/{number}" in Shell 
       place={@place}
       step={step}
       is_agency={@heading.is_agency}
+      note={edit @unsent_note}
       on.close={@chosen = none}
     />
   }

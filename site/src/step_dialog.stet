@@ -9,16 +9,24 @@ import ./wording { latest_step_noun }
 
 // It keeps to the place as it was when it opened. If a colleague logs something meanwhile, the
 // server refuses the step, so that it can't land on another school than the one that's named here.
-pub view StepDialog(place: PlacePage, step: Step, is_agency: Bool, on.close) {
+// Its author then has to close the form and open another, so `note` belongs to the screen.
+pub view StepDialog(place: PlacePage, step: Step, is_agency: Bool, edit note: Text, on.close) {
   var opened = copy place
+  live is_overtaken = place.bookmark != @opened.bookmark
   live is_drop_out = step is :refuse | :withdraw
   live needs_why = step is :take_back | :exclude | :restore
+
+  fn cancel() {
+    if not @is_overtaken { @note = "" }
+    on.close()
+  }
 
   <dialog.Dialog aria-label={title_for(@opened, step)} on.close={on.close()}>
     <form
       on.submit={
         // allow(unchecked-edit): no refresh changes `opened`.
         await Server.steps.log(Seen.of(@opened.bookmark), step, form)
+        @note = ""
         await on.close()
       }
     >
@@ -37,13 +45,16 @@ pub view StepDialog(place: PlacePage, step: Step, is_agency: Bool, on.close) {
       }
       <label>
         if @needs_why { "Why?" } else if step is :note { "Note" } else { "Note (optional)" }
-        <textarea name="note" rows="3" required={@needs_why or step is :note}></textarea>
+        <textarea name="note" value={edit @note} rows="3" required={@needs_why or step is :note}></textarea>
       </label>
       if is_agency {
         <small class="muted">"Recruiters will read this, so don't name a sealed school."</small>
       }
+      if @is_overtaken {
+        <small class="muted">"This place has changed. Cancel to see how, and your note will be kept."</small>
+      }
       <footer>
-        <button type="button" on.click={on.close()}>"Cancel"</button>
+        <button type="button" on.click={cancel()}>"Cancel"</button>
         <button class={if @is_drop_out { "danger" } else { "primary" }}>
           "Log it"
         </button>

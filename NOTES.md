@@ -4,6 +4,7 @@
 
 - **May a school that dropped out come back?** We say that only the agency can bring it back, by taking back the place's steps one at a time, latest first, each with a reason. If recruiters could, they could log a refusal, look at the substitute and change their minds.
 - **What about a school that has closed, or has no students of the right age?** The brief is silent. We let the agency mark its place ineligible. That takes the place out of both rates and reveals no substitute.
+- **May a place be marked ineligible once its original school has dropped out?** Please decide this before any rates are published. Today it may, after a warning, and that removes the drop-out from both rates. With one agreement and one refusal, marking the second place because its *substitute* has closed takes original schools from 50% to 100%, and nothing in the report shows why. We could allow it only while the original school is in. An original that's found ineligible after refusing would then need its place's steps taken back first.
 - **What counts as enough?** We start with a target of 85%, which substitutes may help to reach only if original schools alone reach 50%. The agency can change both numbers.
 - **Is there one survey, or several?** We keep one on each server.
 - **Should two people be allowed the same name?** A history shows only the name, and today they may share one. Every admin who is added by ADMIN_EMAIL is called "Admin". Each entry does save its author's account.

@@ -53,7 +53,7 @@ Of who sees what (src/access.stet and src/privacy.stet):
 
 Of the figures (share/, src/participation.stet, src/report.stet and src/sheets.stet):
 
-- In the overview, the report's totals and strata, and the rows of the spreadsheet of rates, each eligible place counts once in each rate, as 1 or for its own weight. Nothing that a substitute does moves the rate for original schools.
+- In the overview, the report's totals and strata, and the rows of the spreadsheet of rates, each eligible place counts once in each rate, as 1 or for its own weight. No substitute's answer moves the rate for original schools. Marking a place ineligible does, even at a substitute's turn (see NOTES.md).
 - A rate is rounded down, and each of the four verdicts is given exactly when it's due. Once a country is "Not met" with recruiting still open, nothing that its recruiters log can save it.
 
 The proofs stop at the values that the server's queries return, and at the rows that it hands to the CSV writer. They take the word of Stet's libraries for storing rows and for who is signed in, and say nothing of a call that panics. The rules on changes don't look back at rows that an earlier release saved.

@@ -73,6 +73,22 @@ test "the agency marks a place ineligible, and only notes can be added until it'
   })
 }
 
+test "the agency is warned that marking a place ineligible removes its original school's refusal" {
+  play(() => {
+    (admin, ann) = open_norway()
+    log_steps(ann, 1, [:invite, :agree])
+    log_steps(ann, 2, [:invite, :refuse])
+    number = each(1, 2)
+    office = admin.open_tab("/places/NOR/{number}")
+    office.click("Mark ineligible")
+    expect office.has_text(css("dialog"), "which can raise them") == (number == 2)
+    office.type("Why?", "It has closed.")
+    office.click("Log it")
+    office.visit("/")
+    expect office.texts(css(".rate"))[0] == if number == 2 { "100.0%" } else { "0.0%" }
+  })
+}
+
 test "a refusal that's being typed isn't logged for the school that a colleague moved on to" {
   play(() => {
     (_, ann) = open_norway()

@@ -46,7 +46,7 @@ Of logging and uploading (src/steps.stet and src/samples.stet):
 Of who sees what (src/access.stet and src/privacy.stet):
 
 - The functions that give out countries, places, schools and history entries give each person exactly those that NOTES.md allows, each once. A recruiter gets no draft, no sealed substitute and no entry about one. The compiler checks that no query looks inside a school or an entry in another way, apart from the indexes of who logged each entry and whether it has a note.
-- No reply or refusal that a recruiter gets from a query depends on another country, a draft's places, a sealed school or what its entries say. A recruiter can still tell how many entries a place has, and when the last was logged. This covers the twelve queries that src/privacy.stet lists, which today is all but the agency's list of people. It doesn't cover mutations, timing or panics.
+- No reply or refusal that a recruiter gets from a query depends on another country, a draft's places, a sealed school or what its entries say. A recruiter can still tell how many entries a place has, and when the last was logged. This covers the queries that src/privacy.stet lists, and a script checks that it lists all but those for the agency alone. It doesn't cover mutations, timing or panics.
 - A country's book has one row for each place, with the school whose turn it is.
 - A history shows each entry as it was saved, under its author's name.
 - The rows of a country's spreadsheet have no sealed substitute, even for the agency.

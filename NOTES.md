@@ -7,7 +7,11 @@
 - **May a place be marked ineligible once its original school has dropped out?** Please decide this before any rates are published. Today it may, after a warning, and that removes the drop-out from both rates. With one agreement and one refusal, marking the second place because its *substitute* has closed takes original schools from 50% to 100%, and nothing in the report shows why. We could allow it only while the original school is in. An original that's found ineligible after refusing would then need its place's steps taken back first.
 - **What counts as enough?** We start with a target of 85%, which substitutes may help to reach only if original schools alone reach 50%. The agency can change both numbers.
 - **Is there one survey, or several?** We keep one on each server.
-- **Should two people be allowed the same name?** A history shows only the name, and today they may share one. Every admin who is added by ADMIN_EMAIL is called "Admin". Each entry does save its author's account.
+- **Should two people be allowed the same name?** A history shows only the name, and today they may share one. Every admin who is added by ADMIN_EMAIL is called "Admin". Each entry does save its author's account, but no screen shows it, so a methodologist can invite a second "Ann" whose steps look like the first's. We could refuse a name that's taken.
+- **Should a note that names a sealed school be refused?** Today the agency is only warned, and if it writes one, recruiters read it and nobody can erase it. We could refuse the exact name or id, but that would miss a misspelling, and would refuse an innocent note if a substitute had a name like "Central".
+- **Should a sample be refused if two of its schools have the same name and town?** Today only ids are compared. So a school that's there as both 007 and 7 can count twice, or be seen in one place while it's sealed in another. Real schools can share a name and a town too.
+- **Should a column that we don't know be refused?** Today it's ignored, so that a whole sampling frame can be uploaded. But under a heading like "weights" or "school_weight" every place weighs 1, which shows only in the draft's table, and can't be mended after its release.
+- **Are 5,000 notes enough for one recruiter?** Without a limit, one account could make its country's history too large for anyone to open. Someone who reaches it needs a new account to write more.
 - **Nothing here can tell a true refusal from an invented one.** A recruiter has to log an invitation first and give a reason, and the agency can read who logged what, and when.
 
 ## Rules that must always hold

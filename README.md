@@ -34,14 +34,14 @@ Of every change to the saved data (src/rules.stet). These are also checked as ea
 - A released sample keeps its places, schools, strata and weights.
 - Every step goes in the history with its author and time, and no entry is changed or removed.
 - Someone who has logged a step keeps their name, and only the agency sets anyone else's. That a step's author has a name to begin with is checked on every call.
-- No change takes a recruiter past 5,000 notes.
+- No change takes a recruiter past 5,000 notes, as an index counts them. That it counts each entry with a note is only tested.
 - Only the agency changes the survey's settings, its countries, their samples and who recruits where.
 
 Of logging and uploading (src/steps.stet and src/samples.stet):
 
 - A single step is accepted exactly when it's in order, this person may take it, it has the reason or note that it needs, any note is within their limit, and their screen is up to date. That step is the one that's saved, and no other place moves.
 - If a batch is accepted, each invitation in it was allowed and is saved. That a valid batch is accepted is only tested.
-- An upload replaces the draft with just the places that were read from the file, and no place number or school id comes twice among them. Reading the right cells, and leaving no row out, is only tested.
+- An upload replaces the draft with just the places that were read from the file, and no place number or school id comes twice among them. Reading the right cells and numbers, leaving no row out, and telling when two ids are the same are only tested.
 
 Of who sees what (src/access.stet and src/privacy.stet):
 

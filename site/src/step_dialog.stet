@@ -45,13 +45,20 @@ pub view StepDialog(place: PlacePage, step: Step, is_agency: Bool, edit note: Te
       }
       <label>
         if @needs_why { "Why?" } else if step is :note { "Note" } else { "Note (optional)" }
-        <textarea name="note" value={edit @note} rows="3" required={@needs_why or step is :note}></textarea>
+        <textarea
+          name="note"
+          value={edit @note}
+          rows="3"
+          required={@needs_why or step is :note}
+        ></textarea>
       </label>
       if is_agency {
         <small class="muted">"Recruiters will read this, so don't name a sealed school."</small>
       }
       if @is_overtaken {
-        <small class="muted">"This place has changed. Cancel to see how, and your note will be kept."</small>
+        <small class="muted">
+          "This place has changed. Cancel to see how, and your note will be kept."
+        </small>
       }
       <footer>
         <button type="button" on.click={cancel()}>"Cancel"</button>

@@ -73,6 +73,50 @@ test "only the agency takes back a refusal, which seals the substitute and its e
   })
 }
 
+fn original_rate(client: TestClient) -> Text {
+  client.send(Server.participation.overview(:unweighted))[0].tally.original_rate().text()
+}
+
+test "a place can't be marked ineligible once its original school has dropped out" {
+  play(() => {
+    (admin, ann) = open_norway()
+    histories: List<List<Step>> = [
+      [:invite, :refuse],
+      [:invite, :agree, :withdraw],
+      [:invite, :refuse, :invite, :refuse, :invite, :refuse],
+    ]
+    steps = histories[each(0..3)]
+    log_steps(ann, 1, [:invite, :agree])
+    log_steps(ann, 2, steps)
+    expect admin.send(logging(admin, 2, :exclude)) fails e
+      and e.message.contains("original school has dropped out")
+    expect not place_of(admin, 2).offered.has(:exclude)
+    expect place_of(admin, 2).history.size == steps.size
+    expect original_rate(admin) == "50.0%"
+  })
+}
+
+test "a place can be marked ineligible once its original school's refusal is taken back" {
+  play(() => {
+    (admin, ann) = open_norway()
+    log_steps(ann, 1, [:invite, :agree])
+    log_steps(ann, 2, [:invite, :refuse, :invite])
+    log_steps(admin, 2, [:take_back, :take_back, :exclude])
+    expect place_of(admin, 2).history.map(it => it.step)
+      == [:exclude, :take_back, :take_back, :invite, :refuse, :invite]
+    expect original_rate(admin) == "100.0%"
+  })
+}
+
+test "a place can be marked ineligible while its original school is still in" {
+  play(() => {
+    (admin, ann) = open_norway(1)
+    log_steps(ann, 1, [Step.invite, :agree][..each(0..=2)])
+    log_steps(admin, 1, [:exclude])
+    expect place_of(ann, 1).progress.is_ineligible
+  })
+}
+
 test "a place offers each person just the steps that the server allows them" {
   play(() => {
     (admin, ann) = open_norway(Step.all.size)

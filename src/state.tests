@@ -119,6 +119,20 @@ test "only the agency takes back a refusal" {
     == out_of_order
 }
 
+test "an original school's drop-out stays in the rates, unless its place had already left them" {
+  from = each(refused, Progress { original: :withdrawn, first: :agreed })
+  ineligible = Progress { ..from, is_ineligible: true }
+  var before = sample_state()
+  force_step(edit before, "ann", :refuse, from)
+  var after = copy before
+  force_step(edit after, "mia", :exclude, ineligible)
+  expect not rules.keeps_drop_outs_counted(before, after)
+
+  // An earlier release could save such a place.
+  expect broken_rule_from(after, "ann", db => force_step(edit db, "ann", :note, ineligible)) is none
+  expect broken_rule_from(after, "mia", db => force_step(edit db, "mia", :restore, from)) is none
+}
+
 test "a recruiter takes no step after the last day" {
   var before = sample_state()
   last_day = time.Date.parse("1969-12-30")

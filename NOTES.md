@@ -4,7 +4,6 @@
 
 - **May a school that dropped out come back?** We say that only the agency can bring it back, by taking back the place's steps one at a time, latest first, each with a reason. If recruiters could, they could log a refusal, look at the substitute and change their minds.
 - **What about a school that has closed, or has no students of the right age?** The brief is silent. We let the agency mark its place ineligible. That takes the place out of both rates and reveals no substitute.
-- **May a place be marked ineligible once its original school has dropped out?** Please decide this before any rates are published. Today it may, after a warning, and that removes the drop-out from both rates. With one agreement and one refusal, marking the second place because its *substitute* has closed takes original schools from 50% to 100%, and nothing in the report shows why. We could allow it only while the original school is in. An original that's found ineligible after refusing would then need its place's steps taken back first.
 - **What counts as enough?** We start with a target of 85%, which substitutes may help to reach only if original schools alone reach 50%. The agency can change both numbers.
 - **Is there one survey, or several?** We keep one on each server.
 - **Should two people be allowed the same name?** A history shows only the name, and today they may share one. Every admin who is added by ADMIN_EMAIL is called "Admin". Each entry does save its author's account, but no screen shows it, so a methodologist can invite a second "Ann" whose steps look like the first's. We could refuse a name that's taken.
@@ -36,6 +35,7 @@ A *place* is one slot in a country's sample. It has an original school, a first 
 9. Every step is in the place's history, under the name of whoever logged it, and nobody can change or erase that history, or a name that's in it.
 10. Only a country's recruiters log its invitations and answers, and only until its last day of recruiting has ended.
 11. Only the agency sets up the survey, its countries, their samples and who recruits where.
+12. Once an original school has dropped out, no later step takes its place out of either rate, unless that drop-out is first taken back.
 
 ## Other rules that a user would notice
 
@@ -44,6 +44,7 @@ A *place* is one slot in a country's sample. It has an original school, a first 
 - A refusal or a withdrawal needs a reason. "Another reason", taking a step back and a change of eligibility each need a note.
 - A recruiter can write 5,000 notes in all, counting those that go with a step. After that they can log only steps that have none. The agency has no limit.
 - A step is refused if anyone has logged anything at that place since its form was opened. Its note is then kept for the next form at that place, as it is after Escape. A batch of invitations is logged whole or not at all.
+- A place can be marked ineligible only while its original school hasn't dropped out. If that school proves ineligible afterwards, the agency first takes back the place's steps.
 - An ineligible place takes only notes until it's made eligible again.
 - When a substitute is sealed again, recruiters no longer see its entries. Their chart leaves those out too, so its earlier days may differ from the agency's.
 - An open invitation is "To chase" once nothing has been logged at its place for ten days.

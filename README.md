@@ -31,6 +31,7 @@ Of every change to the saved data (src/rules.stet). These are also checked as ea
 - A place's schools are invited and answer one at a time, in order, and no two of them are ever taking part.
 - Only a country's recruiters log its invitations and answers, and only until 12:00 UTC on the day after its last.
 - A recruiter can't go back to a school that has dropped out, or mark a place ineligible.
+- Once an original school has dropped out, its place can't be marked ineligible until that drop-out is taken back, so it stays in both rates. A place that an earlier release marked that way stays ineligible until the agency makes it eligible again.
 - A released sample keeps its places, schools, strata and weights.
 - Every step goes in the history with its author and time, and no entry is changed or removed.
 - Someone who has logged a step keeps their name, and only the agency sets anyone else's. That a step's author has a name to begin with is checked on every call.
@@ -53,7 +54,7 @@ Of who sees what (src/access.stet and src/privacy.stet):
 
 Of the figures (share/, src/participation.stet, src/report.stet and src/sheets.stet):
 
-- In the overview, the report's totals and strata, and the rows of the spreadsheet of rates, each eligible place counts once in each rate, as 1 or for its own weight. No substitute's answer moves the rate for original schools. Marking a place ineligible does, even at a substitute's turn (see NOTES.md).
+- In the overview, the report's totals and strata, and the rows of the spreadsheet of rates, each eligible place counts once in each rate, as 1 or for its own weight. No substitute's answer moves the rate for original schools.
 - A rate is rounded down, and each of the four verdicts is given exactly when it's due. Once a country is "Not met" with recruiting still open, nothing that its recruiters log can save it.
 
 The proofs stop at the values that the server's queries return, and at the rows that it hands to the CSV writer. They take the word of Stet's libraries for storing rows and for who is signed in, and say nothing of a call that panics. The rules on changes don't look back at rows that an earlier release saved.

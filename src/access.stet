@@ -218,7 +218,11 @@ pub spec fn may_take(
 ) -> Bool {
   country = db.countries.row(code) else return false
   if country.sample is not :released { return false }
-  if user.role >= 1 { return step is :note | :take_back | :exclude | :restore }
+  if user.role >= 1 {
+    if step is :exclude { return progress.original is not :refused | :withdrawn }
+    return step is :note | :take_back | :restore
+  }
+
   if db.postings.row(user.id) != code { return false }
   is_latest_a_drop_out = match (progress.original, progress.first, progress.second) {
     (latest, :not_invited, _) | (_, latest, :not_invited) | (_, _, latest) =>
@@ -286,6 +290,10 @@ pub fn step_refusal(actor: Actor, progress: Progress, step: Step, is_closed: Boo
     progress.could_lead_to(next)
   }
 
+  if actor is :agency and step is :exclude and progress.original.has_dropped_out() {
+    return drop_out_stays
+  }
+
   undoes_drop_out = progress.latest_turn() is some(turn) and progress.status(turn).has_dropped_out()
   step_rules(actor, step, is_closed, undoes_drop_out)
 }
@@ -304,5 +312,7 @@ table step_rules(actor: Actor, step: Step, is_closed: Bool, undoes_drop_out: Boo
 
 const only_recruiters = "Only the country's recruiters log invitations and answers."
 const only_agency_excludes = "Only the agency decides whether a place is eligible."
+const drop_out_stays = "The original school has dropped out, so this place has to stay in the rates. If that school was ineligible, take back the place's steps first."
+
 const only_agency_reopens = "Only the agency can take back a refusal or a withdrawal."
 const has_ended = "Recruiting has ended in this country. Ask the agency if you need more time."

@@ -144,7 +144,7 @@ fn set_up_users(name: Str) -> Customer {
     [:invite, :note, :agree, :take_back, :agree, :withdraw, :invite, :refuse],
     code,
   )
-  log_steps(admin, 1, [:exclude, :restore], code)
+  log_steps(admin, 3, [:exclude, :restore], code)
   user.send(Server.steps.invite_all(Seen.of([place_of(user, 2, code).bookmark])))
   Customer {
     people: [user],

@@ -47,7 +47,7 @@ test "every kind of entry about a substitute is sealed again with it, and return
   play(() => {
     (admin, ann) = open_norway(1)
     log_steps(ann, 1, [:invite, :refuse, :note, :invite, :agree, :withdraw, :note])
-    log_steps(admin, 1, [:exclude, :restore, :take_back])
+    log_steps(admin, 1, [:note, :note, :take_back])
     expect turns_listed(ann) == "0 0 1 1 1 1 1"
     log_steps(admin, 1, [:take_back, :take_back])
     expect turns_listed(ann) == "0 0 1 1 1 1 1 1 1"

@@ -73,19 +73,19 @@ test "the agency marks a place ineligible, and only notes can be added until it'
   })
 }
 
-test "the agency is warned that marking a place ineligible removes its original school's refusal" {
+test "the agency can't mark a place ineligible to remove its original school's refusal" {
   play(() => {
     (admin, ann) = open_norway()
     log_steps(ann, 1, [:invite, :agree])
     log_steps(ann, 2, [:invite, :refuse])
-    number = each(1, 2)
-    office = admin.open_tab("/places/NOR/{number}")
+    office = admin.open_tab("/places/NOR/2")
+    expect office.is_visible("Take back last step") and not office.is_visible("Mark ineligible")
+    office.visit("/places/NOR/1")
     office.click("Mark ineligible")
-    expect office.has_text(css("dialog"), "which can raise them") == (number == 2)
     office.type("Why?", "It has closed.")
     office.click("Log it")
     office.visit("/")
-    expect office.texts(css(".rate"))[0] == if number == 2 { "100.0%" } else { "0.0%" }
+    expect office.texts(css(".rate"))[0] == "0.0%"
   })
 }
 

@@ -107,12 +107,31 @@ test "the reasons leave out drop-outs that were taken back, and ineligible place
     log_steps(admin, 1, [:take_back])
     log_steps(admin, 2, [:take_back])
     refuse(ann, 2, :staff)
-    log_steps(admin, 3, [:exclude])
+    log_steps(admin, 3, [:take_back, :exclude])
     log_steps(ann, 4, [:invite])
     refuse(ann, 4, :staff)
     expect admin.open_tab(address).texts(css(".reasons li"))
       == ["Not enough staff 2", "Too many other surveys 1"]
   })
+}
+
+// An earlier release could save such a history.
+test "the reasons leave out a place that was marked ineligible after its refusal" {
+  (invited, refused) = (Progress { original: :invited }, Progress { original: :refused })
+  refusal = Entry {
+    step: :refuse,
+    from: invited,
+    to: refused,
+    reason: :staff,
+    note: "",
+    author_id: "",
+    at: Moment.epoch(),
+  }
+
+  to = Progress { ..refused, is_ineligible: true }
+  exclusion = Entry { ..refusal, step: :exclude, from: refused, to, reason: none }
+  expect standing_reasons([refusal]) == [:staff]
+  expect standing_reasons([refusal, exclusion]).is_empty()
 }
 
 test "a country where nothing has happened, or no place is eligible, still has a report" {

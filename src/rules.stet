@@ -43,13 +43,14 @@ pub fn takes_allowed_steps(before: State, after: State, tx: Tx) -> Bool {
   })
 }
 
-// Both rates are out of the eligible places. So a place that left them after its original school had
-// dropped out would take that drop-out with it.
+// Both rates are out of the eligible places. So a place that left them after its original school
+// had dropped out would take that drop-out with it.
 pub fn keeps_drop_outs_counted(before: State, after: State) -> Bool {
   after.places.all_changes(before.places, (key, old_place, new_place) => {
     from = old_place?.progress else return true
-    is_counted_drop_out =
-      before.is_released(key.0) and from.original is :refused | :withdrawn and not from.is_ineligible
+    is_counted_drop_out = before.is_released(key.0)
+      and from.original is :refused | :withdrawn
+      and not from.is_ineligible
     not is_counted_drop_out or new_place?.progress.is_ineligible == some(false)
   })
 }

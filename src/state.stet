@@ -120,13 +120,13 @@ pub State is saved_state.Stored {
     kept_samples = tx.keeps_rule("a released sample is never changed", is_fixed)
     proved require kept_samples
 
-    is_in_order = rules.takes_allowed_steps(before, after, tx)
-    kept_order = tx.keeps_rule("steps are taken in order, by those who may", is_in_order)
-    proved require kept_order
-
     still_count = rules.keeps_drop_outs_counted(before, after)
     kept_drop_outs = tx.keeps_rule("an original school's drop-out stays in the rates", still_count)
     proved require kept_drop_outs
+
+    is_in_order = rules.takes_allowed_steps(before, after, tx)
+    kept_order = tx.keeps_rule("steps are taken in order, by those who may", is_in_order)
+    proved require kept_order
 
     is_logged = rules.logs_each_step(before, after, tx)
     kept_logged = tx.keeps_rule("each step is in the history, under its author's name", is_logged)

@@ -124,13 +124,14 @@ test "an original school's drop-out stays in the rates, unless its place had alr
   ineligible = Progress { ..from, is_ineligible: true }
   var before = sample_state()
   force_step(edit before, "ann", :refuse, from)
-  var after = copy before
-  force_step(edit after, "mia", :exclude, ineligible)
-  expect not rules.keeps_drop_outs_counted(before, after)
+  expect broken_rule_from(before, "mia", db => force_step(edit db, "mia", :exclude, ineligible))
+    == "an original school's drop-out stays in the rates"
 
   // An earlier release could save such a place.
-  expect broken_rule_from(after, "ann", db => force_step(edit db, "ann", :note, ineligible)) is none
-  expect broken_rule_from(after, "mia", db => force_step(edit db, "mia", :restore, from)) is none
+  force_step(edit before, "mia", :exclude, ineligible)
+  expect broken_rule_from(before, "ann", db => force_step(edit db, "ann", :note, ineligible))
+    is none
+  expect broken_rule_from(before, "mia", db => force_step(edit db, "mia", :restore, from)) is none
 }
 
 test "a recruiter takes no step after the last day" {

@@ -260,7 +260,7 @@ pub fn Model.try_step(edit self, step: Step, is_agency: Bool) -> Bool {
     :withdraw => is_recruiting and last is some(:agree)
     :take_back if is_agency => not @is_ineligible and last is not none
     :take_back => is_recruiting and last is some(:invite | :agree)
-    :exclude => is_agency and not @is_ineligible
+    :exclude => is_agency and not @is_ineligible and @drop_outs() == 0
     :restore => is_agency and @is_ineligible
     :note => true
   }

@@ -100,9 +100,6 @@ fn effect_of(progress: Progress, step: Step) -> Text {
       "This seals the {turn.title.lower_ascii()} again, though recruiters may remember it."
     }
     :take_back => "The history will keep both the step and this correction."
-    :exclude if progress.original.has_dropped_out() => {
-      "The original school's drop-out will leave both rates too, which can raise them. If only a substitute has closed, a recruiter can log it as dropping out instead."
-    }
     :exclude => "The place will leave both rates, and no substitute will be revealed."
     :restore => "The place will count in both rates again, from where it left off."
   }

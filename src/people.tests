@@ -1,5 +1,7 @@
+import calls { ExportCall }
+import tasks
 import test_tabs { css }
-import server/scenarios { TestClient, anonymous, checkpoint }
+import server/scenarios { TestClient, anonymous, checkpoint, start, wait }
 import ./account { mailed_code, signed_in }
 import ./countries { add_country }
 import ./main { play }
@@ -138,4 +140,64 @@ test "a name can be mended or withdrawn until its owner accepts, and then stays 
 
 fn names_listed(staff: TestClient) -> List<Text> {
   staff.send(Server.people.list()).map(person => person.name).sorted()
+}
+
+fn inviting_as(name: Str, mailbox: Str) -> ExportCall<()> {
+  Server.people.invite(name, "{mailbox}@example.com", :recruiter, none)
+}
+
+test "nobody is invited under a name that an active or a disabled account has" with scenarios {
+  play(() => {
+    ((admin, _), since) = (open_norway(1), checkpoint())
+    admin.send(Server.people.invite("Ann Lee", "lee@example.com", :recruiter, "NOR"))
+    anonymous().send(Server.reset.set_password(mailed_code("lee", since), "a-password"))
+    if each(false, true) {
+      admin.send(Server.people.set_disabled(id_of(admin, "lee"), true))
+    }
+
+    for role in Role.all {
+      for country in [some("NOR"), none] {
+        expect admin.send(
+          Server.people.invite("ann  LEE", "other@example.com", role, country)
+        ) fails e and e.field == "name"
+      }
+    }
+
+    wait(1m)
+    expect since.outgoing_calls("MAIL other@example.com").is_empty()
+    admin.send(inviting_as("Ann Lee (Chile)", "other"))
+    expect names_listed(admin) == ["Admin", "Ann Lee", "Ann Lee (Chile)", "ann"]
+  })
+}
+
+test "an invitation holds its name until it's withdrawn" with scenarios {
+  play(() => {
+    admin = signed_in("admin")
+    for _ in 0..2 { admin.send(inviting_as("Bo", "bo")) }
+    expect admin.send(inviting_as("Bo", "other")) fails e and e.field == "name"
+    admin.send(Server.people.withdraw(id_of(admin, "bo")))
+    admin.send(inviting_as("Bo", "other"))
+    expect names_listed(admin) == ["Admin", "Bo"]
+  })
+}
+
+test "of two people who are invited under one name at once, exactly one gets it" with scenarios {
+  play(() => {
+    team = [signed_in("admin"), invited("mia", :methodologist).0]
+    requests = [inviting_as("Bo", "bo"), inviting_as("BO", "other")]
+    simulate(only: [], () => {
+      replies = tasks.map_index(team.size, i => team[i].post_call(requests[i]))
+      expect replies.count(reply => reply.status() == 200) == 1
+      expect names_listed(team[0]).size == 3
+    })
+  })
+}
+
+test "a new admin from ADMIN_EMAIL gets the first free name" with scenarios {
+  play(() => {
+    signed_in("admin").send(inviting_as("admin 3", "bo"))
+    for mailbox in ["second", "third", "third"] { start(["ADMIN_EMAIL={mailbox}@example.com"]) }
+    expect signed_in("second").send(Server.account.me()).name == "Admin 2"
+    expect names_listed(signed_in("third")) == ["Admin", "Admin 2", "Admin 4", "admin 3"]
+  })
 }

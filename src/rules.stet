@@ -6,6 +6,14 @@ import ./access
 import ./records { Entry, Place, max_notes }
 import ./state { State }
 
+// A history shows only its authors' names. Two that an earlier release saved may be the same, so
+// this isn't a unique index.
+pub fn gives_only_free_names(before: State, after: State) -> Bool {
+  after.names.all_changes(before.names, (user_id, _, new_name) => {
+    new_name is not some(name) or not after.is_name_taken(name, user_id)
+  })
+}
+
 pub fn leaves_set_up_alone(before: State, after: State) -> Bool {
   after.survey == before.survey
     and after.countries.all_changes(before.countries, (_, _, _) => false)

@@ -3,6 +3,8 @@ import csv
 import unicode
 import ../share/progress { Turn }
 import ./records { FourDecimals, Lineup, PlaceNumber, School, Weight }
+import ./spelling
+import ./spelling { as_seen }
 
 pub data SampledPlace { number: PlaceNumber, stratum: Text, weight: Weight, lineup: Lineup }
 
@@ -63,19 +65,7 @@ spec fn has_each_school_once(places: [SampledPlace]) -> Bool {
   }
 }
 
-// Two ids that look the same, apart from their case, are the same school's.
-fn id_key(school: School) -> Text { unicode.name_key(as_seen(school.id)) }
-
-// The text with no invisible characters, and with one plain space between its words. Pasting into a
-// spreadsheet often brings others.
-fn as_seen(text: Str) -> Text {
-  var visible = ""
-  for character in text.chars {
-    if not unicode.is_default_ignorable(character) { visible.push_char(character) }
-  }
-
-  unicode.words(visible).join(" ")
-}
+fn id_key(school: School) -> Text { spelling.key_of(school.id) }
 
 // Whether each of the place's schools is from a row that has its number and that school's turn.
 spec fn is_from(place: SampledPlace, rows: [Row]) -> Bool {

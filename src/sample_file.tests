@@ -112,7 +112,7 @@ test "a character that can't be seen doesn't hide a repeated school, or the weig
 }
 
 // Every way to add one unseen character to `text`, or to write its spaces differently.
-fn look_alikes(text: Str) -> List<Text> {
+pub fn look_alikes(text: Str) -> List<Text> {
   var found = List<Text>()
   for unseen in ["\u{200b}", "\u{200d}", "\u{200e}", "\u{202c}", "\u{2060}", "\u{ad}", "\u{feff}"] {
     for at in 0..=text.size { found.push("{text[..at]}{unseen}{text[at..]}") }

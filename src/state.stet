@@ -9,6 +9,7 @@ import ./records { Country, Entry, Lineup, Place, Survey, UserName }
 import ./roles
 import ./roles { Role }
 import ./rules
+import ./spelling
 
 pub type State {
   pub survey: Survey = Survey {},
@@ -48,6 +49,20 @@ pub fn State.has_logged(self, user_id: Str) -> Bool {
   }
 
   @entries.count_by(it => it.author_id, user_id) > 0
+}
+
+// Whether anyone but this user has the name, or one that looks like it.
+pub fn State.is_name_taken(self, name: Str, user_id: Str) -> Bool {
+  claim result == any other_id: Text {
+    other_id != user_id
+      and @names.row(other_id) is some(other)
+      and spelling.key_of(other) == spelling.key_of(name)
+  }
+
+  key = spelling.key_of(name)
+  @names.all().keys().any(id => {
+    id != user_id and @names.get(id) is some(other) and spelling.key_of(other) == key
+  })
 }
 
 pub fn State.note_count(self, user_id: Str) -> Int {
@@ -111,6 +126,10 @@ pub State is saved_state.Stored {
     kept_own_name =
       tx.keeps_rule("only the agency can set someone else's name", only_own_name or is_agency)
     proved require kept_own_name
+
+    are_free = rules.gives_only_free_names(before, after)
+    kept_apart = tx.keeps_rule("no account is given a name that another has", are_free)
+    proved require kept_apart
 
     may_set_up = is_agency or rules.leaves_set_up_alone(before, after)
     kept_set_up = tx.keeps_rule("only the agency sets up the survey", may_set_up)

@@ -3,6 +3,7 @@
 
 import time
 import ../share/progress { Progress, Step }
+import ./sample_file { look_alikes }
 
 // Norway's sample is released and Chile's is a draft. Each has one place, and Ann recruits in
 // Norway.
@@ -44,6 +45,27 @@ test "only the agency can set someone else's name" {
   expect broken_rule(each("ann", "mia"), db => db.names.put("ann", "Ann")) is none
   expect broken_rule("bo", db => db.names.put("ann", "Ann"))
     == "only the agency can set someone else's name"
+}
+
+test "no account is given a name that another has, however it's spelled" {
+  taken = "no account is given a name that another has"
+  var before = sample_state()
+  before.names.put("ann", "Ann Lee")
+  for spelled in look_alikes("Ann Lee") + ["Ann Lee", "ann  LEE"] {
+    name = UserName.of(spelled) else panic("it isn't blank")
+    expect broken_rule_from(before, "mia", db => db.names.put("ann", name)) is none
+    for other_id in ["bo", "new"] {
+      expect broken_rule_from(before, "mia", db => db.names.put(other_id, name)) == taken
+    }
+  }
+
+  expect broken_rule("mia", db => {
+    db.names.put("cy", "Cy")
+    db.names.put("new", "Cy")
+  }) == taken
+
+  // Bo and Mia were both "Someone" already.
+  expect broken_rule_from(before, "mia", db => db.names.put("bo", "Someone")) is none
 }
 
 test "only the agency sets up the survey" {

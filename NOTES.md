@@ -6,7 +6,6 @@
 - **What about a school that has closed, or has no students of the right age?** The brief is silent. We let the agency mark its place ineligible. That takes the place out of both rates and reveals no substitute.
 - **What counts as enough?** We start with a target of 85%, which substitutes may help to reach only if original schools alone reach 50%. The agency can change both numbers.
 - **Is there one survey, or several?** We keep one on each server.
-- **Should two people be allowed the same name?** A history shows only the name, and today they may share one. Every admin who is added by ADMIN_EMAIL is called "Admin". Each entry does save its author's account, but no screen shows it, so a methodologist can invite a second "Ann" whose steps look like the first's. We could refuse a name that's taken.
 - **Should a note that names a sealed school be refused?** Today the agency is only warned, and if it writes one, recruiters read it and nobody can erase it. We could refuse the exact name or id, but that would miss a misspelling, and would refuse an innocent note if a substitute had a name like "Central".
 - **Should a sample be refused if two of its schools have the same name and town?** Today only ids are compared. So a school that's there as both 007 and 7 can count twice, or be seen in one place while it's sealed in another. Real schools can share a name and a town too.
 - **Should a column that we don't know be refused?** Today it's ignored, so that a whole sampling frame can be uploaded. But under a heading like "weights" or "school_weight" every place weighs 1, which shows only in the draft's table, and can't be mended after its release.
@@ -36,6 +35,7 @@ A *place* is one slot in a country's sample. It has an original school, a first 
 10. Only a country's recruiters log its invitations and answers, and only until its last day of recruiting has ended.
 11. Only the agency sets up the survey, its countries, their samples and who recruits where.
 12. Once an original school has dropped out, no later step takes its place out of either rate, unless that drop-out is first taken back.
+13. No account is given a name that another has.
 
 ## Other rules that a user would notice
 
@@ -56,5 +56,7 @@ A *place* is one slot in a country's sample. It has an original school, a first 
 - Recruiters see their own country's rates.
 - A country's spreadsheet of schools has no sealed substitute, even for the agency.
 - A sample with any problem is refused whole. A country can be removed only until its sample is released, which leaves its recruiters with no country.
+- Names are compared as school ids are. An active, an invited and a disabled account each hold theirs, and withdrawing an invitation frees its name. Someone who is invited again may keep their name as it's saved, even if an older duplicate has it too.
+- A new admin from ADMIN_EMAIL gets the first free name of "Admin", "Admin 2", "Admin 3" and so on.
 - A name can be corrected only by inviting that person again before they accept.
 - A recruiter has one country at a time, and loses it on joining the agency.

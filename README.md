@@ -35,6 +35,7 @@ Of every change to the saved data (src/rules.stet). These are also checked as ea
 - A released sample keeps its places, schools, strata and weights.
 - Every step goes in the history with its author and time, and no entry is changed or removed.
 - Someone who has logged a step keeps their name, and only the agency sets anyone else's. That a step's author has a name to begin with is checked on every call.
+- No account is given a name that another has. Telling when two names are the same, as with school ids, is only tested.
 - No change takes a recruiter past 5,000 notes, as an index counts them. That it counts each entry with a note is only tested.
 - Only the agency changes the survey's settings, its countries, their samples and who recruits where.
 
@@ -68,6 +69,8 @@ The proofs stop at the values that the server's queries return, and at the rows 
 - Accounts, and the whole page, including how it draws the figures.
 
 Nothing stops someone from naming a sealed school in a note, or from remembering one that was sealed again. A school that's in a sample under two different ids isn't noticed.
+
+Two accounts that an earlier release gave the same name both keep it, and their steps still look the same. Different letters that look alike, such as a Latin A and a Cyrillic А, make different names and different ids.
 
 ## The code
 

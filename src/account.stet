@@ -1,5 +1,6 @@
 // Joining, signing in, and a user's own account.
 import calls
+import error
 import server/backend { Password, Session, User }
 import ../share/joining { anyone_may_join }
 import ./account_mail
@@ -11,6 +12,14 @@ import ./state { database, State }
 pub type UserName = records.UserName
 
 pub fn name_of(db: State, user_id: Str) -> Text { db.names.get(user_id) else "" }
+
+// They may keep the name that they have, even if an earlier release gave it to someone else too.
+pub fn may_have_name(db: State, user_id: Str, name: Str) -> Bool {
+  db.names.get(user_id) == name or not db.is_name_taken(name, user_id)
+}
+
+pub const name_is_taken =
+  "Another account has that name. Add something to tell them apart, such as a country."
 
 pub data Me { name: Text, is_agency: Bool, is_admin: Bool }
 
@@ -38,6 +47,7 @@ export mutation join(
   if not anyone_may_join { fail calls.forbidden("You need an invitation to join.") }
   account_mail.check_can_send()
   backend.sign_up_with_code(edit session, email, password, code, database, (draft, user) => {
+    if not may_have_name(draft.state, user.id, name) { fail error.conflict(name_is_taken) }
     draft.state.names.insert(user.id, name)
   })
 }

@@ -23,8 +23,22 @@ pub fn add_first_admin() {
     "ADMIN_PASSWORD",
     database,
     Role.admin.rank(),
-    (draft, admin) => { draft.state.names.insert(admin.id, "Admin") },
+    (draft, admin) => {
+      draft.state.names.insert(admin.id, free_admin_name(draft.state, admin.id))
+    },
   )
+}
+
+fn free_admin_name(db: State, admin_id: Str) -> UserName {
+  claim not db.is_name_taken(result, admin_id)
+
+  var name = "Admin", number = 1
+  while db.is_name_taken(name, admin_id) {
+    number += 1
+    name = "Admin {number}"
+  }
+
+  name
 }
 
 pub data Person {
@@ -74,6 +88,10 @@ Invitation is backend.Change {
     member = password_reset.invite(edit tx, @email, members.as_staff(staff), database)
     members.set_role(edit tx, member.id, @role.rank(), members.as_staff(staff), database)
     check_has_not_logged(db, member.id)
+    if not account.may_have_name(db, member.id, @name) {
+      fail calls.invalid(account.name_is_taken, field: "name")
+    }
+
     db.names.put(member.id, @name)
     post(edit db, member.id, if @role is :recruiter { @country_code } else { none })
   }

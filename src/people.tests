@@ -201,3 +201,25 @@ test "a new admin from ADMIN_EMAIL gets the first free name" with scenarios {
     expect names_listed(signed_in("third")) == ["Admin", "Admin 2", "Admin 4", "admin 3"]
   })
 }
+
+test "someone keeps a name that an earlier release gave out twice, but can't take another's" {
+  var db = State {}
+  for (id, name) in [("1", "Ann"), ("2", "Ann"), ("3", "Bo")] { db.names.put(id, name) }
+  expect account.may_have_name(db, "2", "Ann") and account.may_have_name(db, "3", "BO")
+  expect not account.may_have_name(db, each("3", "4"), "Ann")
+}
+
+test "the form for an invitation says that a name is taken, and keeps what was typed"
+    with scenarios, test_tabs {
+  play(() => {
+    office = signed_in("admin").open_tab("/people")
+    office.click("Invite someone")
+    office.type("Their name", "admin")
+    office.type("Their email", "ann@example.com")
+    office.click("Invite")
+    expect office.has_text(css("dialog"), "Another account has that name.")
+    office.type("Their name", "Ann")
+    office.click("Invite")
+    expect names_listed(signed_in("admin")) == ["Admin", "Ann"]
+  })
+}

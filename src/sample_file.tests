@@ -77,6 +77,11 @@ test "with no weights, each place has a weight of 1" {
   expect read("{header}1,0,A,Ash,,\n{substitutes}")[0].weight == 1
 }
 
+test "the weights are those under “weight”, whatever other columns there are" {
+  text = "place,order,school_id,name,student_weight,weight\n1,0,A,Ash,7,2.5\n{substitutes}"
+  expect read(text)[0].weight == 2.5
+}
+
 test "a file that isn't a sample is explained" {
   expect problems_in(header) == ["The file has no schools."]
   expect problems_in("place,order,name\n") == ["The file needs a column called “school_id”."]

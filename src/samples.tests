@@ -61,6 +61,38 @@ test "an upload replaces the whole draft, and a bad one leaves it alone" {
   })
 }
 
+test "a sample whose weights are under another heading is refused, and the draft is kept" {
+  play(() => {
+    admin = signed_in("admin")
+    add_country(admin, "NOR", "Norway")
+    admin.send(uploading("NOR", sample_text(2)))
+    heading = each("weights", "School_Weight")
+    expect admin.send(uploading("NOR", sample_text(3).replace("weight", heading))) fails e
+      and e.message.contains("“{heading}”")
+    expect admin.send(Server.samples.list("NOR")).map(row => "{row.weight}") == ["1.0000", "2.0000"]
+  })
+}
+
+test "the question before a release says so if every place weighs 1" with test_tabs {
+  play(() => {
+    admin = signed_in("admin")
+    add_country(admin, "NOR", "Norway")
+    (heading, urban, rural, is_warned) = each(
+      ("wgt", 10, 20, true),
+      ("weight", 1, 1, true),
+      ("weight", 10, 20, false),
+      ("weight", 1, 20, false),
+    )
+
+    text = sample_text(2).replace("Urban,1", "Urban,{urban}").replace("Rural,2", "Rural,{rural}")
+    admin.send(uploading("NOR", text.replace("weight", heading)))
+    tab = admin.open_tab("/countries/NOR/sample")
+    tab.click("Release to recruiters")
+    expect tab.has_text(css("dialog"), "Release 2 places in Norway?")
+    expect tab.has_text(css("dialog"), "Every place weighs 1") == is_warned
+  })
+}
+
 test "only the draft that was checked is released, and then it can't be replaced or removed" {
   play(() => {
     admin = signed_in("admin")

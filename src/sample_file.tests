@@ -154,6 +154,32 @@ test "ids and headings that look the same are the same, and what looks blank is"
   }
 }
 
+test "under any heading that mentions them, weights are read, or else refused by that heading" (
+  seed: u32,
+) {
+  var dice = random.new(Int(seed)), word = ""
+  for letter in ["w", "e", "i", "g", "h", "t"] {
+    word.add(if dice.below(2) == 0 { letter } else { letter.upper_ascii() })
+  }
+
+  spellings = look_alikes(word)
+  (prefix, suffix) = (each("", "School_", "base ", "学校"), each("", "s", " (final)", "2"))
+  heading = "{prefix}{spellings[dice.below(spellings.size)]}{suffix}"
+  text = one_place.replace("weight", heading)
+  if prefix == "" and suffix == "" {
+    expect read(text)[0].weight == 2.5
+  } else {
+    expect problems_in(text).map(it => it.contains("“{as_seen(heading)}”")) == [true]
+
+    // Beside the real weights, it's like any other unknown column.
+    expect read(one_place.replace("stratum", heading))[0].weight == 2.5
+  }
+}
+
+test "any other unknown column is ignored" {
+  expect read(one_place.replace("weight", each("wgt", "height", "weigh", "")))[0].weight == 1
+}
+
 test "a substitute is from its original's stratum, and weights are given for all or none" {
   expect problems_in("{one_place}2,0,D,Elm,Rural,\n2,1,E,Fir,Urban,\n2,2,F,Gum,,\n") == [
     "Line 5: the weight is missing, though other original schools have one.",

@@ -8,7 +8,6 @@
 - **Is there one survey, or several?** We keep one on each server.
 - **Should a note that names a sealed school be refused?** Today the agency is only warned, and if it writes one, recruiters read it and nobody can erase it. We could refuse the exact name or id, but that would miss a misspelling, and would refuse an innocent note if a substitute had a name like "Central".
 - **Should a sample be refused if two of its schools have the same name and town?** Today only ids are compared. So a school that's there as both 007 and 7 can count twice, or be seen in one place while it's sealed in another. Real schools can share a name and a town too.
-- **Should a column that we don't know be refused?** Today it's ignored, so that a whole sampling frame can be uploaded. But under a heading like "weights" or "school_weight" every place weighs 1, which shows only in the draft's table, and can't be mended after its release.
 - **Are 5,000 notes enough for one recruiter?** Without a limit, one account could make its country's history too large for anyone to open. Someone who reaches it needs a new account to write more.
 - **Nothing here can tell a true refusal from an invented one.** A recruiter has to log an invitation first and give a reason, and the agency can read who logged what, and when.
 
@@ -55,6 +54,7 @@ A *place* is one slot in a country's sample. It has an original school, a first 
 - The count of reasons leaves out drop-outs that were taken back, and ineligible places.
 - Recruiters see their own country's rates.
 - A country's spreadsheet of schools has no sealed substitute, even for the agency.
+- The question before a release says so if every place weighs 1, whether or not the sample had weights.
 - A sample with any problem is refused whole. A country can be removed only until its sample is released, which leaves its recruiters with no country.
 - Names are compared as school ids are. An active, an invited and a disabled account each hold theirs, and withdrawing an invitation frees its name. Someone who is invited again may keep their name as it's saved, even if an older duplicate has it too.
 - A new admin from ADMIN_EMAIL gets the first free name of "Admin", "Admin 2", "Admin 3" and so on.

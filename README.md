@@ -24,6 +24,8 @@ A sample is a CSV file in UTF-8, of up to 2 MB, with a row for each school.
 | stratum | Optional. A substitute's is blank, or the same as its original's |
 | weight | Optional, but then every original school needs one. A substitute's is ignored. It has up to four decimals, and no mark for thousands. In a file with semicolons a comma is a decimal mark, and a weight like 1.234 is refused, since it could mean 1234 |
 
+Other columns are ignored. But if none is headed "weight", a heading that contains that word in any case, such as "School_Weight", refuses the sample. That misses one like "wgt", so the question before a release also says when every place weighs 1.
+
 ## What's proved
 
 Of every change to the saved data (src/rules.stet). These are also checked as each change is saved.

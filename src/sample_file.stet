@@ -83,9 +83,18 @@ fn bad(problem: Text) -> BadSample { BadSample { problems: [problem] } }
 fn read_rows(text: Str) -> List<Row> {
   separator = csv.guess_separator(text)
   var reader = csv.named_reader(text, separator)
-  reader.rename_columns(name => as_seen(name).lower_ascii().replace(" ", "_"))
+  headings = copy reader.names
+  reader.rename_columns(column_for)
   if required_columns.first_where(name => not reader.names.has(name)) is some(missing) {
     fail bad("The file needs a column called “{missing}”.")
+  }
+
+  // Ignoring such a column would give every place a weight of 1.
+  if not reader.names.has("weight")
+      and headings.first_where(it => column_for(it).contains("weight")) is some(heading) {
+    fail bad(
+      "The column “{as_seen(heading)}” isn't read. If it has the places' weights, call it “weight”, and otherwise remove it."
+    )
   }
 
   var rows = List<Row>(), problems = List<Text>()
@@ -100,6 +109,8 @@ fn read_rows(text: Str) -> List<Row> {
   if not problems.is_empty() { fail BadSample { problems } }
   rows
 }
+
+fn column_for(heading: Str) -> Text { as_seen(heading).lower_ascii().replace(" ", "_") }
 
 fn read_row(reader: csv.Reader, has_decimal_comma: Bool) -> Row {
   number = PlaceNumber.of(cell(reader, "place").to_int() else 0)

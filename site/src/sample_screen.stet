@@ -27,7 +27,7 @@ view SampleScreen(code: Text) at "/countries/{code}/sample" in CountryLayout {
     <SampleUpload code={code} is_replacing={not @rows.is_empty()}/>
   }
   <div class="row">
-    <DraftButtons heading={@heading} place_count={@rows.size}/>
+    <DraftButtons heading={@heading} place_count={@rows.size} is_unweighted={@rows.all(row => row.weight == 1)}/>
     <button class="end" on.click={@is_editing = true}>
       <Icon name={icons.calendar}/>
       "Edit name and last day"
@@ -67,14 +67,18 @@ view SampleUpload(code: Text, is_replacing: Bool) {
   }
 }
 
-view DraftButtons(heading: Heading, place_count: Int) {
+const unweighted_warning =
+  "Every place weighs 1. If they should differ, upload the sample again with a column called “weight”."
+
+view DraftButtons(heading: Heading, place_count: Int, is_unweighted: Bool) {
   live decision = calls.deciding_on(Version { code: heading.code, sample: heading.sample })
 
   action release() {
     skip if running
 
     question = "Release {place_count.with_noun("place", "places")} in {heading.details.name}?"
-    detail = "Its recruiters will see the original schools, and the sample can never be changed."
+    effect = "Its recruiters will see the original schools, and the sample can never be changed."
+    detail = if is_unweighted { "{unweighted_warning} {effect}" } else { effect }
     if await dialog.confirm(question, detail: detail, accept: "Release") {
       await Server.samples.release(@decision.seen)
     }

@@ -37,6 +37,24 @@ test "a European spreadsheet's 1.234 isn't read as a little over 1" {
     == ["Line 2: the weight 1.234 could mean 1234 or 1,234. Write it as one of those."]
 }
 
+// The weight that's loaded from this cell, or none if the sample is refused.
+fn weight_from(written: Str, separator: Str = ",") -> Text? {
+  text = "{header}1,0,A,Ash,,WEIGHT\n{substitutes}"
+    .replace(",", separator)
+    .replace("WEIGHT", "\"{written}\"")
+  places = read(text) catch _ { return none }
+  "{places[0].weight}"
+}
+
+test "a weight from sampling software is rounded to four decimals" {
+  expect weight_from("12.345678") == "12.3457"
+  expect weight_from("7.12344999") == "7.1234"
+  expect weight_from("0.00005") == "0.0001"
+  expect weight_from("0.00004") is none
+  expect weight_from("12,345678", ";") == "12.3457"
+  expect weight_from("1.234", ";") is none
+}
+
 // How a spreadsheet saves a number in one part of the world.
 table Style | separator: Str | decimal_mark: Str | thousands_mark: Str {
   english   | ","            | "."               | ","

@@ -68,7 +68,7 @@ test "a weight is read as the number that was meant, or else refused, wherever i
   seed: u32,
 ) {
   var dice = random.new(Int(seed))
-  (style, is_grouped, decimals) = (each(Style.all), each(false, true), each(0..=4))
+  (style, is_grouped, decimals) = (each(Style.all), each(false, true), each(0..=9))
   whole = 1 + dice.below(Int(10).pow(1 + dice.below(7)))
   fraction = dice.below(Int(10).pow(decimals))
   digits = if is_grouped {
@@ -78,17 +78,55 @@ test "a weight is read as the number that was meant, or else refused, wherever i
   }
 
   ending = if decimals == 0 { "" } else { "{style.decimal_mark}{fraction.zero_pad(decimals)}" }
-  text = "{header}1,0,A,Ash,,WEIGHT\n{substitutes}"
-    .replace(",", style.separator)
-    .replace("WEIGHT", "\"{digits}{ending}\"")
-
-  places = read(text) catch _ {
+  loaded = weight_from("{digits}{ending}", style.separator) else {
     // A Swiss 1.234 can't be told from a German one.
     expect whole >= 1_000 and is_grouped or (style is :swiss and whole < 1_000 and decimals == 3)
     return
   }
 
-  expect places[0].weight.units == whole * 10_000 + fraction * Int(10).pow(4 - decimals)
+  scale = Int(10).pow(decimals)
+  expect loaded == in_four_decimals(whole * 10_000 + (fraction * 10_000 + scale / 2) / scale)
+}
+
+fn in_four_decimals(units: Int) -> Text { "{units / 10_000}.{(units % 10_000).zero_pad(4)}" }
+
+test "a weight is the nearest one with four decimals, however long it is, if that's in range" (
+  seed: u32,
+) {
+  var dice = random.new(Int(seed))
+  most = 1_000_000_000_000
+  units = each(0, 1, 9_999, most - 1, most, dice.below(most))
+  (rest, is_half_or_more) = each(
+    ("", false),
+    ("0".repeat(30), false),
+    ("4{"9".repeat(dice.below(300))}", false),
+    ("5", true),
+    ("5{"0".repeat(dice.below(300))}1", true),
+    ("9".repeat(30), true),
+  )
+
+  nearest = if is_half_or_more { units + 1 } else { units }
+  expected = if 1 <= nearest <= most { some(in_four_decimals(nearest)) } else { none }
+  expect weight_from("{in_four_decimals(units)}{rest}") == expected
+
+  // The same number with an exponent, as in 5e-05.
+  digits = "{units.zero_pad(13)}{rest}"
+  point = dice.below(digits.size + 1)
+  expect weight_from("{digits[..point]}.{digits[point..]}E{9 - point}") == expected
+}
+
+test "what Stet reads as a number with four decimals keeps its value, and no other text is one" (
+  seed: u32,
+) {
+  var dice = random.new(Int(seed)), written = ""
+  pieces = ["0", "1", "5", "27", ".", ".", "e", "E", "+", "-", "x", ",", "_", "٣"]
+  for _ in 0..=dice.below(6) { written.add(pieces[dice.below(pieces.size)]) }
+  if FourDecimals.read(written) is some(exact) {
+    expect weight_from(written) == Weight.of(exact).map(it => "{it}")
+  }
+
+  if written.to_float() is none { expect weight_from(written) is none }
+  expect weight_from("1.2345678{written}x") is none
 }
 
 test "with no weights, each place has a weight of 1" {

@@ -22,7 +22,7 @@ A sample is a CSV file in UTF-8, of up to 2 MB, with a row for each school.
 | school_id, name | No id may come twice. Its case, the width of its spaces and invisible characters make no difference |
 | town, contact | Optional |
 | stratum | Optional. A substitute's is blank, or the same as its original's |
-| weight | Optional, but then every original school needs one. A substitute's is ignored. It has up to four decimals, and no mark for thousands. In a file with semicolons a comma is a decimal mark, and a weight like 1.234 is refused, since it could mean 1234 |
+| weight | Optional, but then every original school needs one. A substitute's is ignored. It may have any number of decimals, and is rounded to four, with a half going up. It then has to be from 0.0001 to 100000000. It has no mark for thousands. In a file with semicolons a comma is a decimal mark, and a weight like 1.234 is refused, since it could mean 1234 |
 
 Other columns are ignored. But if none is headed "weight", a heading that contains that word in any case, such as "School_Weight", refuses the sample. That misses one like "wgt", so the question before a release also says when every place weighs 1.
 

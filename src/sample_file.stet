@@ -129,14 +129,16 @@ fn read_row(reader: csv.Reader, has_decimal_comma: Bool) -> Row {
   }
 
   // A substitute stands in for its place, so only the original's weight is read.
-  weight_text = cell(reader, "weight")
+  weight_text = whole_cell(reader, "weight")
   weight = if turn is :original { read_weight(weight_text, has_decimal_comma) } else { none }
   Row { line: reader.line, number, turn, school, stratum: cell(reader, "stratum"), weight }
 }
 
 // A column that the file leaves out counts as blank.
+fn whole_cell(reader: csv.Reader, column: Str) -> Text { unicode.trim(reader.get(column) else "") }
+
 fn cell(reader: csv.Reader, column: Str) -> Text {
-  text = unicode.trim(reader.get(column) else "")
+  text = whole_cell(reader, column)
   if text.char_count() > max_cell_size {
     fail bad("the {column} is over {max_cell_size} characters long.")
   }
@@ -160,10 +162,26 @@ fn read_weight(text: Str, has_decimal_comma: Bool) -> Weight? {
 
   with_point = if has_decimal_comma { text.replace(",", ".") } else { Text(text) }
   some(
-    Weight.of(FourDecimals.read(with_point) else 0)
-      else fail bad("the weight has to be over 0 and at most 100000000, with up to four decimals.")
+    Weight.of(read_rounded(with_point) else 0)
+      else fail bad("the weight has to be a number that rounds to between 0.0001 and 100000000.")
   )
 }
+
+// Reads a number such as 12.345678 or 5e-05, with a half going up. Only the fifth decimal decides
+// that, so the rest are cut off. A float would put a long 7.12344999… on the wrong side.
+fn read_rounded(text: Str) -> FourDecimals? {
+  unsigned = (text.strip_prefix("+") else text).lower_ascii()
+  (number, exponent) = unsigned.cut('e')
+  (whole, fraction) = number.cut('.')
+  (digits, shift) = ("{whole}{fraction else ""}", try (exponent else "0").to_int())
+  if not digits.bytes.all(it => it.is_digit()) or not -999 <= shift <= 999 { return none }
+
+  kept = max(0, whole.size + shift + 5)
+  five_decimals = FiveDecimals.units(try digits.pad_end(kept, '0')[..kept].to_int())
+  FourDecimals.from_decimal(five_decimals, :half_up)
+}
+
+type FiveDecimals = Decimal(5)
 
 // A file with semicolons may be from Germany, where 1.234 is over a thousand, or from Switzerland,
 // where it's a little over one.

@@ -151,7 +151,7 @@ test "each bad row is named by its line" {
     "Line 2: the place has to be a number from 1 to 999999.",
     "Line 3: the order has to be original, first or second, or else 0, 1 or 2.",
     "Line 4: a school needs an id and a name.",
-    "Line 5: the weight has to be over 0 and at most 100000000, with up to four decimals.",
+    "Line 5: the weight has to be a number that rounds to between 0.0001 and 100000000.",
     "Line 6: the name is over 200 characters long.",
   ]
 }

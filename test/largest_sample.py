@@ -1,51 +1,9 @@
 #!/usr/bin/env python3
 """Takes the largest sample that fits in an upload through the built server, has a recruiter write
 all the notes that they can, and restarts it."""
-import http.cookiejar, json, os, re, subprocess, time, urllib.error, urllib.request
+from served import Client, Refused, with_server
 
-URL = os.environ["URL"]
 MAX_BYTES = 2_000_000
-SETTINGS = dict(ADMIN_EMAIL="admin@example.com", ADMIN_PASSWORD="a-password", SMTP="log", DATA="data")
-
-
-def wait_for(find):
-    for _ in range(600):
-        try:
-            if found := find():
-                return found
-        except OSError:
-            pass
-        time.sleep(0.1)
-    raise SystemExit("gave up waiting for the server:\n" + open("server.log").read())
-
-
-def start():
-    log = open("server.log", "a")
-    return subprocess.Popen([os.environ["PROGRAM"]], env=os.environ | SETTINGS, stdout=log, stderr=log)
-
-
-class Client:
-    def __init__(self):
-        cookies = urllib.request.HTTPCookieProcessor(http.cookiejar.CookieJar())
-        self.opener = urllib.request.build_opener(cookies)
-
-    def post(self, export, body, content_type):
-        headers = {"Content-Type": content_type, "Origin": URL}
-        began = time.monotonic()
-        with self.opener.open(urllib.request.Request(f"{URL}/_calls/{export}", body, headers), timeout=60) as reply:
-            result = json.load(reply)
-        if export != "steps/log":
-            print(f"{export}: {time.monotonic() - began:.2f} s")
-        return result
-
-    def call(self, export, **arguments):
-        return self.post(export, json.dumps(arguments).encode(), "application/json")
-
-    def upload(self, code, text):
-        part = '--edge\r\nContent-Disposition: form-data; name="{}"{}\r\n\r\n{}\r\n'.format
-        body = part("arguments", "", json.dumps({"code": code, "file": 1}))
-        body += part("file", '; filename="sample.csv"', text) + "--edge--\r\n"
-        self.post("samples/upload", body.encode(), "multipart/form-data; boundary=edge")
 
 
 def largest_sample():
@@ -59,23 +17,16 @@ def largest_sample():
         text, count = text + rows, n
 
 
-def recruit(admin, ann):
+def recruit(admin):
     text, count = largest_sample()
-    admin.call("account/sign_in", email="admin@example.com", password="a-password")
-    admin.call("countries/add", code="BIG", details={"name": "Bigland"})
-    admin.upload("BIG", text)
+    admin.sign_in("admin").open_country("BIG", text)
     assert len(admin.call("samples/list", code="BIG")) == count
-    sample = admin.call("countries/heading", code="BIG")["sample"]
-    admin.call("samples/release", seen={"code": "BIG", "sample": sample})
 
-    admin.call("people/invite", name="Ann", email="ann@example.com", role="recruiter", country_code="BIG")
-    link = wait_for(lambda: re.search(r"/reset#([\w-]+)", open("server.log").read()))
-    ann.call("reset/set_password", code=link[1], password="a-password")
-    ann.call("account/sign_in", email="ann@example.com", password="a-password")
+    ann = admin.invite("ann", "BIG")
     rows = ann.call("book/rows", code="BIG")
     ann.call("steps/invite_all", seen=[row["bookmark"] for row in rows])
     ann.call("steps/log", seen={"code": "BIG", "number": 1, "entry_count": 1}, step="agree")
-    return count
+    return ann, count, write_notes(ann)
 
 
 def write_notes(ann):
@@ -84,8 +35,8 @@ def write_notes(ann):
     for saved in range(20_000):
         try:
             ann.call("steps/log", seen={"code": "BIG", "number": 2, "entry_count": 1 + saved}, step="note", note=note)
-        except urllib.error.HTTPError as refusal:
-            assert refusal.code == 400, refusal.read()
+        except Refused as refusal:
+            assert refusal.status == 400, refusal
             return saved
     return 20_000
 
@@ -104,17 +55,7 @@ def check(admin, ann, count, note_count):
     ann.call("steps/log", seen={"code": "BIG", "number": 3, "entry_count": 1}, step="refuse", reason="staff")
 
 
-def with_server(work):
-    server = start()
-    try:
-        wait_for(lambda: urllib.request.urlopen(f"{URL}/healthz", timeout=5))
-        return work()
-    finally:
-        server.kill()
-        server.wait()
-
-
-admin, ann = Client(), Client()
-count, note_count = with_server(lambda: (recruit(admin, ann), write_notes(ann)))
+admin = Client()
+ann, count, note_count = with_server(lambda: recruit(admin))
 with_server(lambda: check(admin, ann, count, note_count))
 print(f"{count} places and {note_count} notes")

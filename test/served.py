@@ -1,0 +1,87 @@
+"""What the scripts use to run the built server and to call it."""
+import http.client, json, os, re, select, subprocess, time, urllib.request
+
+URL = os.environ["URL"]
+SETTINGS = dict(ADMIN_EMAIL="admin@example.com", ADMIN_PASSWORD="a-password", SMTP="log", DATA="data")
+
+
+def wait_for(find):
+    for _ in range(600):
+        try:
+            if found := find():
+                return found
+        except OSError:
+            pass
+        time.sleep(0.1)
+    raise SystemExit("gave up waiting for the server:\n" + open("server.log").read())
+
+
+def start():
+    log = open("server.log", "a")
+    return subprocess.Popen([os.environ["PROGRAM"]], env=os.environ | SETTINGS, stdout=log, stderr=log)
+
+
+class Refused(Exception):
+    def __init__(self, export, status, body):
+        super().__init__(f"{export} answered {status}: {body}")
+        self.status = status
+
+
+class Client:
+    """One person. They keep their connection while a server lasts, which makes many calls quicker."""
+
+    def __init__(self):
+        self.cookie = ""
+        self.connection = http.client.HTTPConnection(URL.removeprefix("http://"), timeout=60)
+
+    def post(self, export, body, content_type):
+        if self.connection.sock and select.select([self.connection.sock], [], [], 0)[0]:
+            self.connection.close()  # The server has closed its end.
+        headers = {"Content-Type": content_type, "Origin": URL, "Cookie": self.cookie}
+        began = time.monotonic()
+        self.connection.request("POST", f"/_calls/{export}", body, headers)
+        reply = self.connection.getresponse()
+        text = reply.read()
+        if reply.status != 200:
+            raise Refused(export, reply.status, text)
+        self.cookie = reply.getheader("Set-Cookie", self.cookie).split(";")[0]
+        if export != "steps/log":
+            print(f"{export}: {time.monotonic() - began:.2f} s")
+        return json.loads(text)
+
+    def call(self, export, **arguments):
+        return self.post(export, json.dumps(arguments, ensure_ascii=False).encode(), "application/json")
+
+    def upload(self, code, text):
+        part = '--edge\r\nContent-Disposition: form-data; name="{}"{}\r\n\r\n{}\r\n'.format
+        body = part("arguments", "", json.dumps({"code": code, "file": 1}))
+        body += part("file", '; filename="sample.csv"', text) + "--edge--\r\n"
+        self.post("samples/upload", body.encode(), "multipart/form-data; boundary=edge")
+
+    def sign_in(self, name):
+        self.call("account/sign_in", email=f"{name}@example.com", password="a-password")
+        return self
+
+    def open_country(self, code, sample_text):
+        self.call("countries/add", code=code, details={"name": "Bigland"})
+        self.upload(code, sample_text)
+        sample = self.call("countries/heading", code=code)["sample"]
+        self.call("samples/release", seen={"code": code, "sample": sample})
+
+    def invite(self, name, code):
+        """Returns a new recruiter, who is signed in."""
+        earlier = os.path.getsize("server.log")
+        self.call("people/invite", name=name, email=f"{name}@example.com", role="recruiter", country_code=code)
+        link = wait_for(lambda: re.search(rb'/reset#([\w-]+)"', open("server.log", "rb").read()[earlier:]))
+        Client().call("reset/set_password", code=link[1].decode(), password="a-password")
+        return Client().sign_in(name)
+
+
+def with_server(work):
+    server = start()
+    try:
+        wait_for(lambda: urllib.request.urlopen(f"{URL}/healthz", timeout=5))
+        return work()
+    finally:
+        server.kill()
+        server.wait()

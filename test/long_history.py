@@ -1,11 +1,18 @@
 #!/usr/bin/env python3
 """Has ten recruiters each write all the notes that they can at one place, restarts the built server,
 and reads that history."""
+import json, pathlib, re
 from served import Client, with_server
 
 SAMPLE = "place,order,school_id,name\n1,0,a,Ash\n1,1,b,Birch\n1,2,c,Cedar\n"
 RECRUITERS, NOTES_EACH = 10, 5_000
 COUNT = RECRUITERS * NOTES_EACH
+
+SOURCE = pathlib.Path(__file__).resolve().parent.parent / "src"
+QUERY = re.compile(r"^export query (\w+)\(([^)]*)", re.MULTILINE)
+ARGUMENTS = {"code": "BIG", "number": 1, "basis": "weighted"}
+ONLY_FOR_THE_AGENCY = {"people/list", "samples/list"}
+MAX_REPLY = 500_000  # characters, where the notes have 100 million
 
 
 def log(recruiter, entry_count, **arguments):
@@ -20,11 +27,19 @@ def write_notes(admin):
     return team[0]
 
 
+def check_every_query(admin, recruiter):
+    """No query needs the whole history in its memory or in its reply, including one that's added later."""
+    for file in sorted(SOURCE.rglob("*.stet")):
+        for name, parameters in QUERY.findall(file.read_text()):
+            export = f"{file.stem}/{name}"
+            arguments = {key: value for key, value in ARGUMENTS.items() if f"{key}: " in parameters}
+            for reader in [admin] if export in ONLY_FOR_THE_AGENCY else [admin, recruiter]:
+                size = len(json.dumps(reader.call(export, **arguments), ensure_ascii=False))
+                assert size <= MAX_REPLY, f"{export} sent {size} characters"
+
+
 def check(admin, recruiter):
-    for reader in [admin, recruiter]:
-        reader.call("places/one", code="BIG", number=1)
-        reader.call("activity/of_country", code="BIG")
-        reader.call("report/of_country", code="BIG", basis="weighted")
+    check_every_query(admin, recruiter)
 
     log(recruiter, COUNT, step="invite")
     assert recruiter.call("places/one", code="BIG", number=1)["progress"]["original"] == "invited"

@@ -27,7 +27,11 @@ view SampleScreen(code: Text) at "/countries/{code}/sample" in CountryLayout {
     <SampleUpload code={code} is_replacing={not @rows.is_empty()}/>
   }
   <div class="row">
-    <DraftButtons heading={@heading} place_count={@rows.size} is_unweighted={@rows.all(row => row.weight == 1)}/>
+    <DraftButtons
+      heading={@heading}
+      place_count={@rows.size}
+      is_unweighted={@rows.all(row => row.weight == 1)}
+    />
     <button class="end" on.click={@is_editing = true}>
       <Icon name={icons.calendar}/>
       "Edit name and last day"
@@ -67,8 +71,7 @@ view SampleUpload(code: Text, is_replacing: Bool) {
   }
 }
 
-const unweighted_warning =
-  "Every place weighs 1. If they should differ, upload the sample again with a column called “weight”."
+const unweighted_warning = "Every place weighs 1. If they should differ, upload the sample again with a column called “weight”."
 
 view DraftButtons(heading: Heading, place_count: Int, is_unweighted: Bool) {
   live decision = calls.deciding_on(Version { code: heading.code, sample: heading.sample })

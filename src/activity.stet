@@ -5,7 +5,7 @@ import ../share/progress { Progress, Step, Turn }
 import ../share/reasons { Reason }
 import ./access
 import ./account
-import ./records { Entry }
+import ./records { Entry, Note }
 import ./state { State }
 
 // `is_quick` marks a drop-out that was logged within an hour of the school's invitation. It may be
@@ -18,7 +18,7 @@ pub data ShownEntry {
   from: Progress,
   school_name: Text,
   reason: Reason?,
-  note: Text,
+  note: Frozen<Note>,
   author: Text,
   at: Moment,
   is_quick: Bool,

@@ -137,7 +137,7 @@ test "a typed note goes only once it's saved, or canceled while it could have be
     if way_out != "escape" { tab.click(way_out) }
     if tab.count(css("dialog")) > 0 { tab.press("escape") }
 
-    is_saved = place_of(ann, 1).history.any(entry => entry.note == "Rang twice.")
+    is_saved = place_of(ann, 1).history.any(entry => entry.note.value == "Rang twice.")
     is_canceled = way_out == "Cancel" and not is_overtaken
     expect is_saved == (way_out == "Log it" and not is_overtaken)
     tab.click("Add a note")

@@ -79,7 +79,7 @@ pub data Entry {
   from: Progress,
   to: Progress,
   reason: Reason?,
-  note: Note,
+  note: Frozen<Note>,  // so that a copy of a history shares its notes with the store
   author_id: Text,
   at: Moment,
 }

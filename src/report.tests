@@ -82,7 +82,16 @@ test "whatever times its entries have, the chart goes forward and ends at today'
     from = copy places[position].progress
     to = from.after(step) else continue
     at = Moment.epoch() + 1h * Int(hour)
-    histories[position].push(Entry { step, from, to, reason: none, note: "", author_id: "", at })
+    histories[position].push(Entry {
+      step,
+      from,
+      to,
+      reason: none,
+      note: Frozen.of(""),
+      author_id: "",
+      at,
+    })
+
     places[position].progress = to
   }
 
@@ -123,7 +132,7 @@ test "the reasons leave out a place that was marked ineligible after its refusal
     from: invited,
     to: refused,
     reason: :staff,
-    note: "",
+    note: Frozen.of(""),
     author_id: "",
     at: Moment.epoch(),
   }

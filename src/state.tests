@@ -108,7 +108,7 @@ fn force_step(edit db: State, author_id: Str, step: Step, to: Progress) {
     from: place.progress,
     to,
     reason: none,
-    note: "",
+    note: Frozen.of(""),
     author_id,
     at: Moment.epoch(),
   }
@@ -179,7 +179,7 @@ const true_entry = Entry {
   from: Progress {},
   to: invited,
   reason: none,
-  note: "",
+  note: Frozen.of(""),
   author_id: "ann",
   at: Moment.epoch(),
 }
@@ -258,7 +258,12 @@ fn with_notes(count: Int) -> State {
   var db = sample_state()
   for number, author_id in ["ann", "mia"] {
     for index in 0..=count {
-      entry = Entry { ..true_entry, author_id, note: if index < count { "Rang." } else { "" } }
+      entry = Entry {
+        ..true_entry,
+        author_id,
+        note: Frozen.of(if index < count { "Rang." } else { "" }),
+      }
+
       db.entries.put(("NOR", 2 + number, index), Private("NOR", entry))
     }
   }
@@ -267,7 +272,7 @@ fn with_notes(count: Int) -> State {
 }
 
 fn add_note(edit db: State, author_id: Str, note: records.Note) {
-  entry = Entry { ..true_entry, step: :note, to: Progress {}, author_id, note }
+  entry = Entry { ..true_entry, step: :note, to: Progress {}, author_id, note: Frozen.of(note) }
   db.entries.put(("NOR", 1, 0), Private("NOR", entry))
   db.places.put(("NOR", 1), Place { ..urban_place, entry_count: 1 })
 }
@@ -280,7 +285,7 @@ test "a recruiter writes only so many notes, whichever steps they're on" {
   expect broken_rule_from(full, "ann", db => add_note(edit db, "ann", "Rang.")) == too_many
   expect broken_rule_from(full, "ann", db => invite_with(edit db, Entry {
     ..true_entry,
-    note: " ",
+    note: Frozen.of(" "),
   })) == too_many
 
   expect broken_rule_from(full, "ann", db => invite_with(edit db, true_entry)) is none

@@ -149,7 +149,7 @@ fn take_step(
   }
 
   if not db.names.has(tx.user_id) { panic("every account is added with a name") }
-  entry = Entry { step, from, to, reason, note, author_id: tx.user_id, at: tx.now }
+  entry = Entry { step, from, to, reason, note: Frozen.of(note), author_id: tx.user_id, at: tx.now }
   db.entries.insert((code, number, place.entry_count), Private(code, entry))
   db.places.put(key, Place {
     ..place,

@@ -45,6 +45,7 @@ A *place* is one slot in a country's sample. It has an original school, a first 
 - A step is refused if anyone has logged anything at that place since its form was opened. Its note is then kept for the next form at that place, as it is after Escape. A batch of invitations is logged whole or not at all.
 - A place can be marked ineligible only while its original school hasn't dropped out. If that school proves ineligible afterwards, the agency first takes back the place's steps.
 - An ineligible place takes only notes until it's made eligible again.
+- A place's history is shown 50 entries to a page, newest first. Logging a step returns to the first page.
 - When a substitute is sealed again, recruiters no longer see its entries. Their chart leaves those out too, so its earlier days may differ from the agency's.
 - An open invitation is "To chase" once nothing has been logged at its place for ten days.
 - A drop-out that's logged within an hour of that school's invitation is flagged, for the agency and the recruiters alike.

@@ -1,5 +1,6 @@
+import calls { Seen }
 import test_tabs { BrowserTab, css }
-import server/scenarios { wait }
+import server/scenarios { TestClient, wait }
 import ./main { play }
 import ./people { invited }
 import ./steps { log_steps, open_norway, place_of, set_last_day }
@@ -174,5 +175,54 @@ test "after the last day, a place says so and offers no step" {
       and not tab.is_visible("Log invitation")
     tab.click("Norway")
     expect tab.is_visible("Recruiting ended on Feb 1, 2027")
+  })
+}
+
+// Adds the notes "Call 1" to "Call {count}" at one of Norway's places.
+pub fn add_notes(client: TestClient, number: Int, count: Int) {
+  var seen = copy place_of(client, number).bookmark
+  for call in 1..=count {
+    client.send(Server.steps.log(Seen.of(seen), :note, none, "Call {call}"))
+    seen.entry_count += 1
+  }
+}
+
+fn calls_from(newest: Int, oldest: Int) -> List<Text> {
+  List.filled_by(newest - oldest + 1, i => "Call {newest - i}")
+}
+
+test "a long history is in pages, newest first, and its oldest entry is on the last" {
+  play(() => {
+    (_, ann) = open_norway(1)
+    add_notes(ann, 1, 101)
+    tab = ann.open_tab("/places/NOR/1")
+    expect tab.texts(css(".history p")) == calls_from(101, 52)
+    tab.click(css("section nav button", text: "2"))
+    expect tab.texts(css(".history p")) == calls_from(51, 2)
+    tab.click(css("section nav button", text: "3"))
+    expect tab.texts(css(".history p")) == ["Call 1"]
+
+    // A step can be logged from any page, and is then shown.
+    tab.click("Log invitation")
+    tab.click("Log it")
+    expect history_shown(tab)[0] == "Ash 1 was invited"
+
+    for (page, first) in [(0, "Call 101"), (Int.max_value(), "Call 2")] {
+      tab.visit("/places/NOR/1?page={page}")
+      expect tab.texts(css(".history p"))[0] == first
+    }
+  })
+}
+
+test "a sealed substitute's entries take up no room on a recruiter's pages" {
+  play(() => {
+    (admin, ann) = open_norway(1)
+    log_steps(ann, 1, [:invite, :refuse])
+    add_notes(ann, 1, 60)
+    log_steps(admin, 1, [:take_back])
+    expect place_of(admin, 1).page_count == 2
+    tab = ann.open_tab("/places/NOR/1?page={each(1, 2)}")
+    expect history_shown(tab).size == 3 and tab.count(css("section nav")) == 0
+    expect not tab.received_text().contains("Call")
   })
 }

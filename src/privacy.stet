@@ -201,13 +201,13 @@ pub fn Worlds.book(self, now: Now, code: Text) -> ProofOnly<Bool> fails nothing 
   @answer_alike(db => book.rows(@user, db, now, code))
 }
 
-pub fn Worlds.place(self, now: Now, code: Text, number: Int) -> ProofOnly<Bool> fails nothing {
+pub fn Worlds.place(self, now: Now, code: Text, number: Int, page: Int) -> ProofOnly<Bool> fails nothing {
   claim result
 
   proof same_schools(@ours, @theirs, @user, code)
   proof same_shown_history(@ours, @theirs, @user, code, number)
   proof same_offers(@ours, @theirs, @user, now, code)
-  @answer_alike(db => places.one(@user, db, now, code, number))
+  @answer_alike(db => places.one(@user, db, now, code, number, page))
 }
 
 pub fn Worlds.activity(self, code: Text) -> ProofOnly<Bool> fails nothing {

@@ -43,7 +43,8 @@ def write_notes(ann):
 
 def check(admin, ann, count, note_count):
     assert note_count == 5_000, note_count
-    assert len(admin.call("places/one", code="BIG", number=2)["history"]) == 1 + note_count
+    pages = [admin.call("places/one", code="BIG", number=2, page=page) for page in range(1, 102)]
+    assert sum(len(page["history"]) for page in pages) == 1 + note_count
     report = ann.call("report/of_country", code="BIG", basis="weighted")
     places, weights = report["standing"]["places"], report["standing"]["tally"]
     assert (places["originals"], places["open_originals"]) == (1, count - 1), places

@@ -40,6 +40,10 @@ def check_every_query(admin, recruiter):
 
 def check(admin, recruiter):
     check_every_query(admin, recruiter)
+    for reader in [admin, recruiter]:
+        page_count = reader.call("places/one", code="BIG", number=1)["page_count"]
+        last_page = reader.call("places/one", code="BIG", number=1, page=page_count)
+        assert last_page["history"][-1]["note"] == "oldest one"
 
     log(recruiter, COUNT, step="invite")
     assert recruiter.call("places/one", code="BIG", number=1)["progress"]["original"] == "invited"

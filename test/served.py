@@ -45,8 +45,8 @@ class Client:
         if reply.status != 200:
             raise Refused(export, reply.status, text)
         self.cookie = reply.getheader("Set-Cookie", self.cookie).split(";")[0]
-        if export != "steps/log":
-            print(f"{export}: {time.monotonic() - began:.2f} s")
+        if (seconds := time.monotonic() - began) >= 0.1:
+            print(f"{export}: {seconds:.2f} s")
         return json.loads(text)
 
     def call(self, export, **arguments):

@@ -2,6 +2,7 @@
 import icons { Icon }
 import locale
 import router
+import extra/data_table/pagination { Pagination }
 import ../../share/progress { Step, Turn }
 import ../../src/countries
 import ../../src/places { PlacePage, Slot }
@@ -10,9 +11,9 @@ import ./marks { Bead, QuickBadge, StatusBadge }
 import ./step_dialog { StepDialog }
 import ./wording { describe, id_and_town, step_button }
 
-view PlaceScreen(code: Text, number: Int) at "/places/{code}/{number}" in Shell {
+view PlaceScreen(code: Text, number: Int, edit page: Int = 1) at "/places/{code}/{number}" in Shell {
   live heading = await Server.countries.heading(code)
-  live place = await Server.places.one(code, number)
+  live place = await Server.places.one(code, number, @page)
   var chosen: Step? = none
   var unsent_note = ""
 
@@ -45,13 +46,14 @@ view PlaceScreen(code: Text, number: Int) at "/places/{code}/{number}" in Shell 
       <SlotCard place={@place} slot={slot} on.choose={@chosen = value}/>
     }
   </ol>
-  <History place={@place}/>
+  <History place={@place} on.turn={@page = value}/>
   if @chosen is some(step) {
     <StepDialog
       place={@place}
       step={step}
       is_agency={@heading.is_agency}
       note={edit @unsent_note}
+      on.save={@page = 1}
       on.close={@chosen = none}
     />
   }
@@ -93,10 +95,18 @@ view SlotCard(place: PlacePage, slot: Slot, on.choose: Step) {
   </li>
 }
 
-view History(place: PlacePage) {
+view History(place: PlacePage, on.turn: Int) {
   <section>
     <h2>"History"</h2>
     if place.history.is_empty() { <p class="empty">"Nothing has been logged here yet."</p> }
+    if place.page_count > 1 {
+      <Pagination
+        page={place.page}
+        page_count={place.page_count}
+        label="Pages of the history"
+        on.change={on.turn(value)}
+      />
+    }
     <ol class="history">
       for entry in place.history key entry.index {
         <li class={entry.step.name}>

@@ -25,6 +25,18 @@ pub data Progress {
 
 pub type Step = invite | agree | refuse | withdraw | note | take_back | exclude | restore
 
+// What the Activity's filter calls such steps, and its search finds them by.
+pub table Step.plural(self) -> Str {
+  :invite    => "Invitations"
+  :agree     => "Agreements"
+  :refuse    => "Refusals"
+  :withdraw  => "Withdrawals"
+  :note      => "Notes"
+  :take_back => "Taken back"
+  :exclude   => "Marked ineligible"
+  :restore   => "Made eligible again"
+}
+
 // Whether it's something that passed between a recruiter and a school.
 pub fn Step.is_contact(self) -> Bool { self is :invite | :agree | :refuse | :withdraw }
 

@@ -1,10 +1,12 @@
 // What has been logged, at one place or in a whole country.
 import fields
+import extra/data_table { Query, ServerPage }
 import server/backend { User }
 import ../share/progress { Progress, Step, Turn }
 import ../share/reasons { Reason }
 import ./access
 import ./account
+import ./activity_search
 import ./records { Entry, Note }
 import ./state { State }
 
@@ -26,13 +28,22 @@ pub data ShownEntry {
 
 pub ShownEntry is fields.Fields
 
-// Newest first.
-export query of_country(user: User, db: State, code: Text) -> List<ShownEntry> {
+// `authors` are those of all the entries that this user may see, for the filter to offer.
+pub data Activity { page: ServerPage<ShownEntry>, authors: List<Text> }
+
+export query of_country(user: User, db: State, code: Text, query: Query = Query {}) -> Activity {
   claim succeeds == access.may_see_country(db, user, code)
-  claim if succeeds { is_permutation(result, shown_histories(db, user, code)) }
+
+  // The search is of every entry that they may see, and the page is cut from what it finds.
+  spec shown = shown_histories(db, user, code)
+  claim if succeeds {
+    result.page == query.page_of(activity_search.matching(shown, query))
+  }
 
   _ = access.country(db, user, code)
-  by_place(db, user, code).sorted_by(entry => entry.at).reversed()
+  entries = by_place(db, user, code)
+  authors = activity_search.authors(entries)
+  Activity { page: query.page_of(activity_search.matching(entries, query)), authors }
 }
 
 fn by_place(db: State, user: User, code: Str) -> List<ShownEntry> {

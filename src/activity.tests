@@ -1,6 +1,10 @@
-import test_tabs { css }
+import test_tabs { BrowserTab, css }
 import server/scenarios { TestClient, wait }
+import ./book { busy_norway }
 import ./main { play }
+import ./people { invited }
+import ./places { add_notes }
+import ./samples { open_country, sample_text }
 import ./steps { log_steps, open_norway }
 
 with scenarios
@@ -38,7 +42,8 @@ test "a drop-out is flagged only within an hour of that school's own invitation"
     log_steps(ann, 1, [:refuse, :invite])
     wait(59m)
     log_steps(ann, 1, [:agree, :withdraw])
-    flagged = admin.send(Server.activity.of_country("NOR")).filter(entry => entry.is_quick)
+    flagged =
+      admin.send(Server.activity.of_country("NOR")).page.rows.filter(entry => entry.is_quick)
     expect flagged.map(entry => "{entry.school_name} {entry.step.name}") == ["Birch 1 withdraw"]
   })
 }
@@ -61,5 +66,84 @@ test "every kind of entry about a substitute is sealed again with it, and return
 
 // Which school each entry is about, oldest first.
 fn turns_listed(client: TestClient) -> Text {
-  client.send(Server.activity.of_country("NOR")).reversed().map(it => "{Int(it.turn)}").join(" ")
+  client.send(Server.activity.of_country("NOR")).page.rows
+    .reversed()
+    .map(it => "{Int(it.turn)}")
+    .join(" ")
+}
+
+fn rows_shown(tab: BrowserTab) -> List<Text> { tab.texts(css("tbody .row-link")) }
+
+fn rows_found(tab: BrowserTab, words: Str) -> List<Text> {
+  tab.type("Search", words)
+  wait(2s)
+  rows_shown(tab)
+}
+
+test "a search reads each entry's kind, school, note, place and author" with test_tabs {
+  play(() => {
+    tab = busy_norway().0.open_tab("/countries/NOR/activity")
+    expect rows_found(tab, "refusals").size == 6
+    expect rows_found(tab, "BÏRCH 4")
+      == ["Birch 4 refused: the dates don't suit", "Birch 4 was invited"]
+    expect rows_found(tab, "phone ann 7") == ["Ash 7 was invited"]
+    expect rows_found(tab, "admin") == ["The place was marked ineligible"]
+    expect rows_found(tab, "willow").is_empty() and tab.is_focused("Search")
+  })
+}
+
+test "the search, the filters and the order cover the entries on other pages" with test_tabs {
+  play(() => {
+    (_, ann) = open_norway()
+    log_steps(invited("bo", :recruiter, "NOR").0, 2, [:invite, :refuse])
+    add_notes(ann, 1, 30)
+    (invitation, refusal) = ("Ash 2 was invited", "Ash 2 refused: the dates don't suit")
+    tab = ann.open_tab("/countries/NOR/activity")
+    expect rows_shown(tab) == List.filled(25, "A note about Ash 1")
+
+    match each("page", "search", "step", "author", "flag", "sort") {
+      "page" => {
+        tab.click(css("nav button", text: "2"))
+        expect rows_shown(tab)[5..] == [refusal, invitation]
+      }
+      "search" => expect rows_found(tab, "phone") == [refusal, invitation]
+      "step" => expect rows_with(tab, "Step", "Invitations") == [invitation]
+      "author" => expect rows_with(tab, "Logged by", "bo") == [refusal, invitation]
+      "flag" => expect rows_with(tab, "Flag", "Quick drop-outs") == [refusal]
+      else => {
+        tab.click(css("thead button", text: "When"))
+        expect rows_shown(tab)[..2] == [invitation, refusal]
+      }
+    }
+  })
+}
+
+fn rows_with(tab: BrowserTab, filter: Str, choice: Str) -> List<Text> {
+  tab.click(css("button:not(thead *)", text: filter))
+  tab.click(choice)
+  rows_shown(tab)
+}
+
+test "no search, filter or page tells a recruiter of a sealed school or another country" {
+  play(() => {
+    (admin, ann) = open_norway(1)
+    open_country(admin, "CHL", "Chile", sample_text(1))
+    log_steps(invited("cy", :recruiter, "CHL").0, 1, [:invite], "CHL")
+    log_steps(ann, 1, [:invite, :refuse])
+    add_notes(invited("bo", :recruiter, "NOR").0, 1, 30)
+    log_steps(admin, 1, [:take_back])
+
+    for query in [
+      Query { search: "birch" },
+      Query { search: "call" },
+      Query { filter: "author:bo" },
+    ] {
+      expect admin.send(Server.activity.of_country("NOR", query)).page.total == 30
+      expect ann.send(Server.activity.of_country("NOR", query)).page.total == 0
+    }
+
+    seen = ann.send(Server.activity.of_country("NOR", Query { page: 2 }))
+    expect seen.page.rows.map(it => it.index) == [2, 1, 0] and seen.authors == ["Admin", "ann"]
+    expect ann.send(Server.activity.of_country("CHL")) fails e and e.kind is :not_found
+  })
 }

@@ -3,6 +3,7 @@
 // code.
 part privacy_lemmas
 
+import extra/data_table { Query }
 import server/backend { Now, User }
 import server/private_rows { Private }
 import ../share/progress { Progress, Step, Turn }
@@ -210,11 +211,11 @@ pub fn Worlds.place(self, now: Now, code: Text, number: Int, page: Int) -> Proof
   @answer_alike(db => places.one(@user, db, now, code, number, page))
 }
 
-pub fn Worlds.activity(self, code: Text) -> ProofOnly<Bool> fails nothing {
+pub fn Worlds.activity(self, code: Text, query: Query) -> ProofOnly<Bool> fails nothing {
   claim result
 
   proof same_activity(@ours, @theirs, @user, code)
-  @answer_alike(db => activity.of_country(@user, db, code))
+  @answer_alike(db => activity.of_country(@user, db, code, query))
 }
 
 pub fn Worlds.overview(self, now: Now, basis: Basis) -> ProofOnly<Bool> fails nothing {

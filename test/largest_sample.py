@@ -49,7 +49,7 @@ def check(admin, ann, count, note_count):
     places, weights = report["standing"]["places"], report["standing"]["tally"]
     assert (places["originals"], places["open_originals"]) == (1, count - 1), places
     assert int(weights["open_originals"]) == int(weights["originals"]) * (count - 1), weights
-    assert len(ann.call("activity/of_country", code="BIG")) == count + 1 + note_count
+    assert ann.call("activity/of_country", code="BIG")["page"]["total"] == count + 1 + note_count
     assert len(ann.call("sheets/schools", code="BIG").splitlines()) == count + 1
 
     # A recruiter who is out of notes can still recruit.

@@ -38,12 +38,19 @@ def check_every_query(admin, recruiter):
                 assert size <= MAX_REPLY, f"{export} sent {size} characters"
 
 
+def activity(reader, **query):
+    return reader.call("activity/of_country", code="BIG", query=query)["page"]
+
+
 def check(admin, recruiter):
     check_every_query(admin, recruiter)
     for reader in [admin, recruiter]:
         page_count = reader.call("places/one", code="BIG", number=1)["page_count"]
         last_page = reader.call("places/one", code="BIG", number=1, page=page_count)
         assert last_page["history"][-1]["note"] == "oldest one"
+        assert [row["note"] for row in activity(reader, search="oldest one")["rows"]] == ["oldest one"]
+        assert activity(reader, search="学学", filter="author:r9", sort="-author,at")["total"] == NOTES_EACH
+        assert len(activity(reader, page_size=COUNT)["rows"]) == 1_000
 
     log(recruiter, COUNT, step="invite")
     assert recruiter.call("places/one", code="BIG", number=1)["progress"]["original"] == "invited"

@@ -1,16 +1,41 @@
 // Everything that has been logged in a country, newest first.
 import locale
-import extra/data_table { FilterOption }
+import extra/data_table { FilterOption, Query }
 import ../../share/progress { Step }
 import ../../src/activity { ShownEntry }
 import ./country_layout { CountryLayout }
 import ./marks { QuickBadge }
 import ./wording { describe }
 
-view ActivityScreen(code: Text) at "/countries/{code}/activity" in CountryLayout {
-  live entries = await Server.activity.of_country(code)
-  live columns = activity_columns()
-  live table = data_table.table(@entries, entry => "{entry.number} {entry.index}", @columns)
+// The server does the searching and the paging, since a history can be too long to send.
+view ActivityScreen(
+  code: Text,
+  edit search: Text = "",
+  edit filter: Text = "",
+  edit sort: Text = "",
+  edit page: Int = 1,
+  edit page_size: Int = 25,
+) at "/countries/{code}/activity" in CountryLayout {
+  live query = Query {
+    search: @search,
+    filter: @filter,
+    sort: @sort,
+    page: @page,
+    page_size: @page_size,
+  }
+
+  live found = await Server.activity.of_country(code, Query { search: @search, filter: @filter, sort: @sort, page: @page, page_size: @page_size })
+  live columns = activity_columns(@found.authors)
+  live table = data_table.table(
+    @found.page.rows,
+    entry => "{entry.number} {entry.index}",
+    @columns,
+    @query,
+    server_total: @found.page.total,
+    is_loading: @found.page.query != @query,
+    server_sorts: @columns.size,
+    on.query: (@search, @filter, @sort, @page, @page_size) = value.parts(),
+  )
 
   <title>"Activity"</title>
   <data_table.DataTable table={@table} label="Activity" empty="Nothing has been logged yet.">
@@ -25,29 +50,17 @@ view ActivityScreen(code: Text) at "/countries/{code}/activity" in CountryLayout
   </data_table.DataTable>
 }
 
-fn activity_columns() -> List<data_table.Column> {
-  steps = Step.all.map(step => FilterOption { value: step.name, label: plural(step) })
+fn activity_columns(authors: [Text]) -> List<data_table.Column> {
+  steps = Step.all.map(step => FilterOption { value: step.name, label: step.plural() })
+  names = authors.map(name => FilterOption { value: name, label: name })
   quick = FilterOption { value: "true", label: "Quick drop-outs" }
   [
-    data_table.column("step", "Step", options: steps, cell_class: "wrap", also_shows: [
-      "school_name", "note",
-    ]),
+    data_table.column("step", "Step", options: steps, cell_class: "wrap"),
     data_table.column("number", "Place"),
-    data_table.column("author", "Logged by", filter: true),
-    data_table.column("is_quick", "Flag", options: [quick], searchable: false),
-    data_table.column("at", "When", searchable: false),
+    data_table.column("author", "Logged by", options: names),
+    data_table.column("is_quick", "Flag", options: [quick]),
+    data_table.column("at", "When"),
   ]
-}
-
-table plural(step: Step) -> Str {
-  :invite    => "Invitations"
-  :agree     => "Agreements"
-  :refuse    => "Refusals"
-  :withdraw  => "Withdrawals"
-  :note      => "Notes"
-  :take_back => "Taken back"
-  :exclude   => "Marked ineligible"
-  :restore   => "Made eligible again"
 }
 
 view EntryLink(code: Str, entry: ShownEntry) {

@@ -50,9 +50,10 @@ Of logging and uploading (src/steps.stet and src/samples.stet):
 Of who sees what (src/access.stet and src/privacy.stet):
 
 - The functions that give out countries, places, schools and history entries give each person exactly those that NOTES.md allows, each once. A recruiter gets no draft, no sealed substitute and no entry about one. The compiler checks that no query looks inside a school or an entry in another way, apart from the indexes of who logged each entry and whether it has a note.
-- No reply or refusal that a recruiter gets from a query depends on another country, a draft's places, a sealed school or what its entries say. A recruiter can still tell how many entries a place has, and when the last was logged. This covers the queries that src/privacy.stet lists, and a script checks that it lists all but those for the agency alone. It doesn't cover mutations, timing or panics.
+- No reply or refusal that a recruiter gets from a query depends on another country, a draft's places, a sealed school or what its entries say, whatever search or page they ask for. A recruiter can still tell how many entries a place has, and when the last was logged. This covers the queries that src/privacy.stet lists, and a script checks that it lists all but those for the agency alone. It doesn't cover mutations, timing or panics.
 - A country's book has one row for each place, with the school whose turn it is.
-- A history shows each entry as it was saved, under its author's name.
+- A history shows each entry as it was saved, under its author's name. A place's pages have every entry that the reader may see, newest first.
+- The Activity's search is run on every entry that the reader may see, and gives each one that it finds once. Which entries a search or a filter finds, their order and cutting them into pages are only tested.
 - The rows of a country's spreadsheet have no sealed substitute, even for the agency.
 
 Of the figures (share/, src/participation.stet, src/report.stet and src/sheets.stet):
@@ -67,12 +68,20 @@ The proofs stop at the values that the server's queries return, and at the rows 
 - That a mutation's reply or refusal tells a recruiter nothing that's hidden, and that only the agency gets the list of people.
 - The chart and the count of reasons, which are compared with a plain model. The flags, and each place's stage.
 - Writing a spreadsheet's text and its headings.
-- People acting at once, lost replies, crashes, and the largest sample with all the notes that one recruiter can write. Several recruiters in one country who each wrote that much, at full length, could still make its Activity too large to open.
-- Accounts, and the whole page, including how it draws the figures.
+- People acting at once, lost replies, crashes, and the largest sample with all the notes that one recruiter can write.
+- That every query answers once ten recruiters have each written 5,000 of the longest notes at one place.
+- Accounts, the name that a new admin gets, and the whole page, including how it draws the figures.
 
-Nothing stops someone from naming a sealed school in a note, or from remembering one that was sealed again. A school that's in a sample under two different ids isn't noticed.
+## Its limits
 
-Two accounts that an earlier release gave the same name both keep it, and their steps still look the same. Different letters that look alike, such as a Latin A and a Cyrillic А, make different names and different ids.
+- A server has one survey.
+- Nothing can tell a true refusal from an invented one. A quick one is flagged, and the agency can read who logged what, and when.
+- Nothing stops someone from remembering a school that was sealed again. If the agency names a sealed school in a note, despite the warning, recruiters read it and nobody can erase it.
+- A school that's in a sample under two ids, such as 007 and 7, isn't noticed. It can count twice, or be seen in one place while it's sealed in another.
+- Two accounts that an earlier release gave the same name both keep it, and their steps still look the same.
+- Different letters that look alike, such as a Latin A and a Cyrillic А, make different names and different ids.
+- A recruiter who has written 5,000 notes needs a new account to write more.
+- A history is sent a page at a time, but the server goes through all of it for each page. A country's Activity has opened with 900,000 entries, in 2 seconds. With the longest possible names for schools and authors, it opened with 120,000 and ran out of memory with 180,000. A search of 50,000 full-length notes takes about 2 seconds, so one of about 250,000 would pass a request's limit of 10.
 
 ## The code
 

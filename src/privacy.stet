@@ -202,7 +202,8 @@ pub fn Worlds.book(self, now: Now, code: Text) -> ProofOnly<Bool> fails nothing 
   @answer_alike(db => book.rows(@user, db, now, code))
 }
 
-pub fn Worlds.place(self, now: Now, code: Text, number: Int, page: Int) -> ProofOnly<Bool> fails nothing {
+pub fn Worlds.place(self, now: Now, code: Text, number: Int, page: Int) -> ProofOnly<Bool>
+    fails nothing {
   claim result
 
   proof same_schools(@ours, @theirs, @user, code)

@@ -68,9 +68,9 @@ pub data Place {
 
 pub type Note = Text where it.char_count() <= 2_000, "Keep the note to 2,000 characters."
 
-// How many of one recruiter's entries may have a note. A history is never erased and is read whole,
-// so without a limit one account could make it too large to read. This bounds their other entries
-// too, since a place has room for nine steps, and taking one back needs a note.
+// How many of one recruiter's entries may have a note. A history is never erased, so without a
+// limit one account could fill the server. This bounds their other entries too, since a place has
+// room for nine steps, and taking one back needs a note.
 pub const max_notes = 5_000
 
 // One step in a place's history.

@@ -24,7 +24,14 @@ view ActivityScreen(
     page_size: @page_size,
   }
 
-  live found = await Server.activity.of_country(code, Query { search: @search, filter: @filter, sort: @sort, page: @page, page_size: @page_size })
+  live found = await Server.activity.of_country(code, Query {
+    search: @search,
+    filter: @filter,
+    sort: @sort,
+    page: @page,
+    page_size: @page_size,
+  })
+
   live columns = activity_columns(@found.authors)
   live table = data_table.table(
     @found.page.rows,

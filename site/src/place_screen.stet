@@ -11,7 +11,11 @@ import ./marks { Bead, QuickBadge, StatusBadge }
 import ./step_dialog { StepDialog }
 import ./wording { describe, id_and_town, step_button }
 
-view PlaceScreen(code: Text, number: Int, edit page: Int = 1) at "/places/{code}/{number}" in Shell {
+view PlaceScreen(
+  code: Text,
+  number: Int,
+  edit page: Int = 1,
+) at "/places/{code}/{number}" in Shell {
   live heading = await Server.countries.heading(code)
   live place = await Server.places.one(code, number, @page)
   var chosen: Step? = none

@@ -10,7 +10,14 @@ import ./wording { latest_step_noun }
 // It keeps to the place as it was when it opened. If a colleague logs something meanwhile, the
 // server refuses the step, so that it can't land on another school than the one that's named here.
 // Its author then has to close the form and open another, so `note` belongs to the screen.
-pub view StepDialog(place: PlacePage, step: Step, is_agency: Bool, edit note: Text, on.save, on.close) {
+pub view StepDialog(
+  place: PlacePage,
+  step: Step,
+  is_agency: Bool,
+  edit note: Text,
+  on.save,
+  on.close,
+) {
   var opened = copy place
   live is_overtaken = place.bookmark != @opened.bookmark
   live is_drop_out = step is :refuse | :withdraw

@@ -1,14 +1,19 @@
 import calls { Edit, Seen }
+import extra/data_table { Query }
 import server/access_test { Customer }
-import server/scenarios { anonymous }
+import server/scenarios { TestClient, anonymous }
 import server/two_worlds
 import ../share/progress { Step }
+import ../share/tally { Basis }
 import ./account { joined, signed_in }
 import ./countries { add_country }
 import ./main { play }
 import ./people { invited }
 import ./samples { open_country, sample_text, uploading, version }
 import ./steps { log_steps, logging, open_norway, place_of }
+import ./places
+import ./report
+import ./activity
 
 // This fails if a user can see or change what's another's, or use what's only for staff. It finds
 // each export by itself.
@@ -35,6 +40,23 @@ test "only the agency can tell what someone's email address is" with scenarios {
 
     expect bo.send(uploading("NOR", sample_text(1))) fails e and e.kind is :forbidden
   })
+}
+
+// These have too many combinations of arguments for `two_worlds` to try them all.
+fn ask_about_norway(outsider: TestClient) {
+  for number in 1..=2 {
+    for page in 1..=2 {
+      _ = outsider.post_call(Server.places.one("NOR", number, page))
+    }
+  }
+
+  for basis in Basis.all {
+    _ = outsider.post_call(Server.report.of_country("NOR", basis))
+  }
+
+  for search in ["", "birch", "cedar", "willow", "refusals"] {
+    _ = outsider.post_call(Server.activity.of_country("NOR", Query { search }))
+  }
 }
 
 // Place 1's original school has refused, and place 2's has agreed. Logging a drop-out is meant to
@@ -64,6 +86,7 @@ test "a recruiter can't tell which schools their sealed substitutes are" with sc
       }
 
       log_steps(ann, 2, [:agree])
+      ask_about_norway(ann)
       expect ann.send(uploading("NOR", sample_text(2))) fails e and e.kind is :forbidden
     },
     except: ["POST /_calls/steps/log"],
@@ -104,6 +127,7 @@ test "a recruiter can't tell how another country's schools have answered" with s
       () => ann.post_call(refusal),
     )
 
+    ask_about_norway(bo)
     expect bo.send(agreement) fails e and e.kind is :not_found
   })
 }

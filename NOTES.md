@@ -6,52 +6,62 @@ There are none.
 
 ## Rules that must always hold
 
-A *place* is one slot in a country's sample. It has an original school, a first substitute and a second. A school has *dropped out* once it has refused or withdrawn.
+A *place* is one slot in a country's sample. It has an original school, a first substitute and a second. A school has *dropped out* once it has refused or withdrawn, and until it comes back. A *request* asks the agency to let a school come back, or to mark a place ineligible.
 
 | Who | Sees | Does |
 |-|-|-|
 | A visitor | The sign-in form | Nothing. Everyone joins by invitation |
-| A recruiter | Their own country, once its sample is released, and there only the schools whose turn has come | Logs invitations, agreements, refusals, withdrawals and notes. Takes back an invitation or an agreement |
-| A methodologist | Every country and every school | Sets up the survey, its countries and their samples. Invites recruiters and gives each a country. Adds notes, takes back any step and marks a place ineligible |
+| A recruiter | Their own country, once its sample is released, and there only the schools that rule 2 allows | Logs invitations, agreements, refusals, withdrawals and notes. Takes back an invitation or an agreement. Makes requests, and cancels any in their country |
+| A methodologist | Every country, every school and the list of waiting requests | Sets up the survey, its countries and their samples. Invites recruiters and gives each a country. Adds notes, takes back any step, marks a place ineligible, and grants or declines requests |
 | An admin | The same | The same, and gives out roles |
 
 1. A recruiter sees nothing of another country, and can change nothing there.
-2. A recruiter can't see a substitute until every school ahead of it has dropped out.
-3. Schools are approached one at a time, in order. Nobody skips a school.
+2. A recruiter sees a substitute only if every school ahead of it has dropped out, or it was invited in its turn and that invitation hasn't been taken back.
+3. Schools are approached one at a time, in order. Nobody skips a school. However often schools come back, at most one school at a place is invited or taking part, and every school ahead of it has dropped out.
 4. A school is invited before it agrees or refuses, and agrees before it withdraws.
-5. A recruiter can't take back a refusal or a withdrawal.
+5. A recruiter can't take back a refusal, a withdrawal or a comeback.
 6. Each place counts at most once.
 7. A substitute's agreement never raises the rate for original schools.
 8. Once a sample is released, nobody can add, remove, swap or reweight its schools.
 9. Every step is in the place's history, under the name of whoever logged it, and nobody can change or erase that history, or a name that's in it.
-10. Only a country's recruiters log its invitations and answers, and only until its last day of recruiting has ended.
+10. Only a country's recruiters log its invitations and answers and make or cancel its requests, and only until its last day of recruiting has ended.
 11. Only the agency sets up the survey, its countries, their samples and who recruits where.
-12. Once an original school has dropped out, no later step takes its place out of either rate, unless that drop-out is first taken back.
+12. Once an original school has dropped out, no later step takes its place out of either rate, unless that drop-out is first taken back or the school has come back.
 13. No account is given a name that another has.
 14. However a long history is shown, its pages, searches and totals tell a recruiter nothing of a sealed school or another country.
+15. A request moves no rate and no school unless the agency grants it, and is settled at most once.
 
 ## Other rules that a user would notice
 
 - The standard starts as a target of 85%, which substitutes may help to reach only if original schools alone reach 50%. The agency can change both numbers.
-- A last day ends once it has ended everywhere, at 12:00 UTC on the next. After that recruiters can still add notes, and the agency can still correct a place or move the day.
+- A last day ends once it has ended everywhere, at 12:00 UTC on the next. After that recruiters can still add notes, and the agency can still correct a place, decide a request or move the day.
 - A step is dated when it's logged. The chart's days are in UTC.
-- A refusal or a withdrawal needs a reason. "Another reason", taking a step back and a change of eligibility each need a note.
+- A refusal or a withdrawal needs a reason. "Another reason", taking a step back, a change of eligibility, a request and declining one each need a note. Cancelling or granting a request needs none, even for ineligibility.
 - A recruiter can write 5,000 notes in all, counting those that go with a step. After that they can log only steps that have none. The agency has no limit.
 - A step is refused if anyone has logged anything at that place since its form was opened. Its note is then kept for the next form at that place, as it is after Escape. A batch of invitations is logged whole or not at all.
-- Only the agency brings back a school that has dropped out, by taking back the place's steps one at a time, latest first.
+- Taking back undoes the latest standing step that moved a school, and leaves all three as they were just before it. Taking back a comeback doesn't reopen its request.
+- At an eligible place, a recruiter can ask that a school come back if it and every school ahead of it have dropped out, or that the place be marked ineligible if its original hasn't.
+- While a request waits, its place is "With the agency" and takes only notes, and a batch of invitations that includes it is refused. Rates and verdicts ignore the request.
+- The agency's list has every country's waiting requests, oldest first, in pages. Each leads to its place, where it's granted or declined. The overview says how many wait.
+- A request, its cancellation and its decision are entries about the school in question, which for ineligibility is the original. A note is about the school whose turn it is, even while a request waits.
+- A comeback makes its school agreed, and can happen more than once. Behind it, a school that's invited or agreed is "Stood down", one that isn't invited is sealed again, and any other stays as it is.
+- A school that's stood down counts for nothing, and isn't a drop-out. The question before the grant names it, and so does its place's row in the book for as long as it's stood down. If its turn comes again, it has to be invited afresh.
+- After a drop-out, the turn passes to the first school that hasn't dropped out. A place has "No school left" only while all three have.
+- The rates count a comeback like that school's own agreement, and the chart does so from the day of the grant.
 - Only the agency changes a place's eligibility, as for a school that has closed. An ineligible place leaves both rates, and reveals no substitute.
-- A place can be marked ineligible only while its original school hasn't dropped out. If that school proves ineligible afterwards, the agency first takes back the place's steps.
+- A place can be marked ineligible only while its original school hasn't dropped out. If that school proves ineligible afterwards, the agency first takes back the place's steps. An original that has come back is no longer a drop-out.
 - An ineligible place takes only notes until it's made eligible again.
 - A place's history is shown 50 entries to a page, newest first. Logging a step returns to the first page.
-- The Activity's search and filters cover every entry that the reader may see, on whichever page. The search reads an entry's kind, school, note, place and author.
+- The Activity's search and filters cover every entry that the reader may see, on whichever page. The search reads an entry's kind, school, note, place and author. A grant of ineligibility is of two kinds, "Requests granted" and "Marked ineligible".
 - The agency is warned not to name a sealed school in a note, and isn't refused if it does.
-- When a substitute is sealed again, recruiters no longer see its entries. Their chart leaves those out too, so its earlier days may differ from the agency's.
+- When a substitute is sealed again, recruiters no longer see its entries, or what it had answered. Their chart leaves those out too, so its earlier days may differ from the agency's.
 - An open invitation is "To chase" once nothing has been logged at its place for ten days.
 - A drop-out that's logged within an hour of that school's invitation is flagged, for the agency and the recruiters alike. It's never refused for that.
 - Both rates are out of all eligible places, whether or not they've been invited. A substitute counts for its place's weight, and a sample with no weights gives each place 1.
 - Rates are shown to one decimal, rounded down. The verdict follows whichever of the unweighted and weighted rates is shown.
 - A country is "Not met" before its last day only if it would fall short even if every open place agreed.
-- The count of reasons leaves out drop-outs that were taken back, and ineligible places.
+- On the Participation tab, "Not met" says whether the floor, the target or both are out of reach. Open places count as agreeing until the last day has ended, and no comeback is counted on. The bars and the chart show both the floor and the target.
+- The count of reasons leaves out drop-outs that were taken back or that the school came back from, and ineligible places.
 - Recruiters see their own country's rates.
 - A country's spreadsheet of schools has no sealed substitute, even for the agency.
 - Schools are told apart by id alone, so two may share a name and a town.

@@ -40,6 +40,41 @@ pub fn Standard.verdict(self, tally: Tally, is_closed: Bool) -> Verdict {
   if not is_closed and @is_met_by(at_best(tally)) { :within_reach } else { :not_met }
 }
 
+// What a country that's "Not met" can't reach.
+pub table Shortfall | title: Str {
+  floor             | "The floor alone is out of reach."
+  target            | "The target alone is out of reach."
+  both              | "Both the floor and the target are out of reach."
+}
+
+pub fn Standard.shortfall(self, tally: Tally, is_closed: Bool) -> Shortfall? {
+  claim (result is not none) == (@verdict(tally, is_closed) is :not_met)
+
+  best = if is_closed { tally } else { at_best(tally) }
+  match (best.original_rate().reaches(@floor), best.rate_with_substitutes().reaches(@target)) {
+    (true, true) => none
+    (false, true) => :floor
+    (true, false) => :target
+    (false, false) => :both
+  }
+}
+
+// The shortfall again, from the places themselves.
+pub spec fn Standard.shortfall_on(self, places: [Counted], is_closed: Bool) -> Shortfall? {
+  eligible = places.sum(tally.if_eligible)
+  (originals, taking_part) = if is_closed {
+    (places.sum(tally.if_original_agreed), places.sum(tally.if_any_school_agreed))
+  } else {
+    (places.sum(tally.if_original_is_still_in), eligible - places.sum(tally.if_all_dropped_out))
+  }
+
+  misses_floor = eligible == 0 or 100 * originals < @floor * eligible
+  misses_target = eligible == 0 or 100 * taking_part < @target * eligible
+  if misses_floor and misses_target { return :both }
+  if misses_floor { return :floor }
+  if misses_target { :target } else { none }
+}
+
 // The standard as NOTES.md gives it, with no rounding. A country with no eligible place meets
 // nothing.
 spec fn Standard.is_met_with(self, originals: Int, taking_part: Int, eligible: Int) -> Bool {

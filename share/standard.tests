@@ -24,3 +24,17 @@ test "the target is still possible while enough of the right schools could agree
 test "a country with no eligible place meets nothing" {
   expect Standard { target: 0, floor: 0 }.verdict(Tally {}, is_closed: false) is :not_met
 }
+
+test "a country falls short of the floor, the target or both, even if every open place agrees" {
+  expect usual.shortfall(Tally { originals: 4, first: 6 }, is_closed: false) == some(:floor)
+  expect usual.shortfall(Tally { originals: 8, unfilled: 2 }, is_closed: false) == some(:target)
+  expect usual.shortfall(Tally { originals: 4, unfilled: 6 }, is_closed: false) == some(:both)
+  expect usual.shortfall(Tally { originals: 5, first: 5 }, is_closed: false) is none
+  expect usual.shortfall(Tally {}, is_closed: false) == some(:both)
+}
+
+test "an open place can still help, until the last day has ended" {
+  hopeful = Tally { originals: 4, open_originals: 1, open_substitutes: 3, unfilled: 2 }
+  expect usual.shortfall(hopeful, is_closed: false) == some(:target)
+  expect usual.shortfall(hopeful, is_closed: true) == some(:both)
+}

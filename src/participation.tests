@@ -37,6 +37,7 @@ test "the overview has each country's two rates, unweighted and weighted" with t
     expect bar_widths(tab) == ["10.7%", "25%", "46.4%", "17.8%"]
     expect tab.texts(css("tr:has(a[href*=NOR]) td"))[..4] == ["Norway", "7", "10.7%", "35.7%"]
     expect tab.attribute(css("tr:has(a[href*=NOR]) .mark"), "style")?.contains("85%") == true
+    expect tab.attribute(css("tr:has(a[href*=NOR]) .floor"), "style")?.contains("50%") == true
   })
 }
 

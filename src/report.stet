@@ -3,7 +3,7 @@ import time
 import server/backend { Now, User }
 import ../share/progress { Progress, Turn }
 import ../share/reasons { Reason }
-import ../share/standard { Standard }
+import ../share/standard { Shortfall, Standard }
 import ../share/tally
 import ../share/tally { Basis, Tally }
 import ./access
@@ -14,6 +14,7 @@ import ./state { State }
 pub data Report {
   standing: Standing,
   standard: Standard,
+  shortfall: Shortfall?,
   ineligible: Int,
   strata: List<Stratum>,
   trend: List<DayTally>,
@@ -33,15 +34,19 @@ export query of_country(user: User, db: State, now: Now, code: Text, basis: Basi
   claim if succeeds {
     result.standing.is_right(db, user, now, code, basis)
       and result.standard == db.survey.standard
+      and result.shortfall
+        == db.survey.standard.shortfall_on(counted(saved, basis), db.is_closed(code, now))
       and result.ineligible == saved.count(place => place.progress.is_ineligible)
       and are_strata_of(result.strata, saved, basis)
   }
 
   places = access.places(db, user, code).map(((_, place)) => place)
   histories = access.histories(db, user, code)
+  overall = standing(db, user, now, code, basis)
   Report {
-    standing: standing(db, user, now, code, basis),
+    standing: overall,
     standard: db.survey.standard,
+    shortfall: db.survey.standard.shortfall(overall.tally, db.is_closed(code, now)),
     ineligible: places.count(place => place.progress.is_ineligible),
     strata: strata(places, basis),
     trend: trend(places, histories, basis),

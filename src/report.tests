@@ -1,13 +1,13 @@
 import calls { Seen }
 import random
-import test_tabs { css }
+import test_tabs { BrowserTab, css }
 import server/scenarios { TestClient, move_clock, wait }
 import ../share/progress { Step }
 import ./book { busy_norway }
 import ./main { play }
 import ./people { invited }
 import ./samples { open_country, sample_text }
-import ./steps { Model, log_steps, open_norway, place_of }
+import ./steps { Model, log_steps, open_norway, place_of, set_last_day }
 
 with scenarios, test_tabs
 
@@ -29,6 +29,49 @@ test "a recruiter sees their country's figures, in all and by stratum" {
     tab.click("Weighted")
     expect tab.texts(css(".stats dd"))[..4] == ["10.7%", "2 of 7 places", "35.7%", "4 of 7 places"]
     expect tab.texts(css(".rate")) == ["16.6%", "50.0%", "6.2%", "25.0%"]
+  })
+}
+
+fn verdict_shown(tab: BrowserTab) -> List<Text> { tab.texts(css(".row > .badge, .shortfall")) }
+
+test "a country whose substitutes fill every place is told that only the floor is out of reach" {
+  play(() => {
+    (_, ann) = open_norway(10)
+    for number in 1..=4 { log_steps(ann, number, [:invite, :agree]) }
+    for number in 5..=10 { log_steps(ann, number, [:invite, :refuse, :invite, :agree]) }
+    tab = ann.open_tab(address)
+    expect tab.texts(css(".stats dd"))[..3] == ["40.0%", "4 of 10 places", "100.0%"]
+    expect verdict_shown(tab) == ["Not met", "The floor alone is out of reach."]
+    expect tab.attribute(css(".large .floor"), "style")?.contains("50%") == true
+    expect tab.count(css("tbody .floor")) == 2
+  })
+}
+
+test "a country with two of its ten places unfilled is told that only the target is out of reach" {
+  play(() => {
+    (_, ann) = open_norway(10)
+    for number in 1..=2 {
+      log_steps(ann, number, [:invite, :refuse, :invite, :refuse, :invite, :refuse])
+    }
+
+    for number in 3..=10 { log_steps(ann, number, [:invite, :agree]) }
+    tab = ann.open_tab(address)
+    expect verdict_shown(tab) == ["Not met", "The target alone is out of reach."]
+
+    // Those two weigh 3 out of 55.
+    tab.click("Weighted")
+    expect verdict_shown(tab) == ["Met by originals"]
+  })
+}
+
+test "after the last day, whatever wasn't reached is out of reach" {
+  play(() => {
+    (admin, ann) = open_norway()
+    tab = ann.open_tab(address)
+    expect verdict_shown(tab) == ["Still possible"]
+    set_last_day(admin, "2027-02-01")
+    tab.reload()
+    expect verdict_shown(tab) == ["Not met", "Both the floor and the target are out of reach."]
   })
 }
 
@@ -55,6 +98,7 @@ test "the chart has both rates as they stood at the end of each day" {
     expect tab.attribute(css("path.originals"), "d") == "M0 1000H0V500H2V500H3V750h1V1000Z"
     expect tab.attribute(css("path.with-substitutes"), "d") == "M0 1000H0V500H2V250H3V500h1V1000Z"
     expect tab.attribute(css("path.target"), "d") == "M0 150H4"
+    expect tab.attribute(css("path.floor"), "d") == "M0 500H4"
     expect tab.texts(css("figcaption span")) == ["Mar 1", "Mar 4"]
   })
 }

@@ -1,7 +1,7 @@
 .bar { position: relative; display: flex; width: 100%; min-width: 9rem; height: .875rem; background: var(--muted) }
 .bar.large { height: 2rem }
 .bar, .part, .swatch { print-color-adjust: exact }
-.mark { position: absolute; inset-block: -.25rem; width: 2px; margin-inline-start: -1px; background: var(--foreground) }
+.mark, .floor { position: absolute; inset-block: -.25rem; width: 2px; margin-inline-start: -1px; background: var(--foreground) }
 
 .originals { background: var(--agreed) }
 .substitutes { background: var(--substitute) }
@@ -13,3 +13,4 @@
 .legend b { color: var(--foreground) }
 .swatch { width: .875rem; height: .875rem; border-radius: 2px }
 .swatch.line { width: 2px; background: var(--foreground) }
+.floor, .swatch.dotted { width: 2px; background: repeating-linear-gradient(var(--foreground) 0 3px, transparent 0 6px) }

@@ -19,7 +19,7 @@ pub fn Part.of(self, tally: Tally) -> Int {
   }
 }
 
-// Every eligible place in one bar, with a line at the target.
+// Every eligible place in one bar, with a line at the floor and one at the target.
 pub view RateBar(tally: Tally, standard: Standard, is_large: Bool = false) {
   live label = "{tally.original_rate().text()} original schools, {tally.rate_with_substitutes().text()} with substitutes"
 
@@ -28,6 +28,7 @@ pub view RateBar(tally: Tally, standard: Standard, is_large: Bool = false) {
       share = Rate { part: part.of(tally), whole: tally.eligible() }
       <span class="part {part.name}" style.width="{F64(share.tenths() else 0) / 10.0}%"></span>
     }
+    <span class="floor" style.inset-inline-start="{standard.floor}%"></span>
     <span class="mark" style.inset-inline-start="{standard.target}%"></span>
   </div>
 }
@@ -42,6 +43,7 @@ pub view Legend(standard: Standard, places: Tally? = none) {
         if places is some(counts) { " " <b>"{part.of(counts)}"</b> }
       </li>
     }
+    <li><span class="swatch dotted"></span>"Floor of {standard.floor}% for original schools"</li>
     <li><span class="swatch line"></span>"Target of {standard.target}%"</li>
   </ul>
 }

@@ -23,6 +23,7 @@ view ReportScreen(
   }
   <div class="row">
     <VerdictBadge verdict={@standing.verdict}/>
+    if @country.shortfall is some(shortfall) { <b class="shortfall">{shortfall.title}</b> }
     <span class="muted">{in_words(@country.standard)}</span>
     <div class="end">
       <BasisSwitch
@@ -37,7 +38,7 @@ view ReportScreen(
   <div class="columns">
     <section class="wide">
       <h2>"Over time"</h2>
-      <TrendChart days={@country.trend} target={@country.standard.target}/>
+      <TrendChart days={@country.trend} standard={@country.standard}/>
     </section>
     <section><h2>"Why schools dropped out"</h2><Reasons counts={@country.reasons}/></section>
   </div>

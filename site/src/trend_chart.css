@@ -9,4 +9,5 @@ path { vector-effect: non-scaling-stroke }
 .grid { stroke: var(--border) }
 .with-substitutes { fill: var(--substitute) }
 .originals { fill: var(--agreed) }
-.target { stroke: var(--foreground); stroke-width: 2 }
+.target, .floor { stroke: var(--foreground); stroke-width: 2 }
+.floor { stroke-dasharray: 4 4 }

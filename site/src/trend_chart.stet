@@ -1,12 +1,13 @@
 // A country's two rates, day by day.
 import locale
 import time
+import ../../share/standard { Standard }
 import ../../share/tally { Rate }
 import ../../src/report { DayTally }
 
 // The plot is one unit wide for each day and one high for each tenth of a percent. It's stretched
 // to fit, so its labels are outside it.
-pub view TrendChart(days: List<DayTally>, target: Int) {
+pub view TrendChart(days: List<DayTally>, standard: Standard) {
   if days.is_empty() {
     <p class="empty">"The chart begins with the first invitation."</p>
   }
@@ -23,7 +24,8 @@ pub view TrendChart(days: List<DayTally>, target: Int) {
       <path class="grid" d="M0 0H{width}M0 500H{width}"/>
       <path class="with-substitutes" d={area(days, it => it.tally.rate_with_substitutes())}/>
       <path class="originals" d={area(days, it => it.tally.original_rate())}/>
-      <path class="target" d="M0 {1000 - 10 * target}H{width}"/>
+      <path class="floor" d="M0 {1000 - 10 * standard.floor}H{width}"/>
+      <path class="target" d="M0 {1000 - 10 * standard.target}H{width}"/>
     </svg>
     <figcaption>
       <span>{locale.date(first.day, :month_and_day)}</span>

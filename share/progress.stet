@@ -12,6 +12,11 @@ pub type Status = not_invited | invited | agreed | refused | withdrawn
 
 pub fn Status.has_dropped_out(self) -> Bool { self is :refused | :withdrawn }
 
+// What a recruiter has asked of the agency.
+pub table Request | title: Str {
+  exclusion       | "Mark ineligible"
+}
+
 // A substitute can't even be invited while a school ahead of it is still in, so no value of this
 // type has two schools that are taking part.
 pub data Progress {
@@ -19,22 +24,52 @@ pub data Progress {
   first: Status = :not_invited,
   second: Status = :not_invited,
   is_ineligible: Bool = false,
+  request: Request? = none,  // while it waits
 }
   where (first is :not_invited or original is :refused | :withdrawn)
     and (second is :not_invited or first is :refused | :withdrawn)
+    and (request is none or (not is_ineligible and original is not :refused | :withdrawn))
 
-pub type Step = invite | agree | refuse | withdraw | note | take_back | exclude | restore
+pub type Step =
+  | invite
+  | agree
+  | refuse
+  | withdraw
+  | note
+  | take_back
+  | exclude
+  | restore
+  | ask_exclusion
+  | cancel
+  | grant
+  | decline
 
 // What the Activity's filter calls such steps, and its search finds them by.
 pub table Step.plural(self) -> Str {
-  :invite    => "Invitations"
-  :agree     => "Agreements"
-  :refuse    => "Refusals"
-  :withdraw  => "Withdrawals"
-  :note      => "Notes"
-  :take_back => "Taken back"
-  :exclude   => "Marked ineligible"
-  :restore   => "Made eligible again"
+  :invite        => "Invitations"
+  :agree         => "Agreements"
+  :refuse        => "Refusals"
+  :withdraw      => "Withdrawals"
+  :note          => "Notes"
+  :take_back     => "Taken back"
+  :exclude       => "Marked ineligible"
+  :restore       => "Made eligible again"
+  :ask_exclusion => "Requests to mark ineligible"
+  :cancel        => "Requests cancelled"
+  :grant         => "Requests granted"
+  :decline       => "Requests declined"
+}
+
+// The request that it makes.
+pub table Step.request(self) -> Request? {
+  :ask_exclusion => :exclusion
+  else           => none
+}
+
+pub fn Step.settles_request(self) -> Bool { self is :cancel | :grant | :decline }
+
+pub fn Step.needs_note(self) -> Bool {
+  self is :note | :take_back | :exclude | :restore | :decline or @request() is not none
 }
 
 // Whether it's something that passed between a recruiter and a school.
@@ -102,13 +137,23 @@ pub fn Progress.after(self, step: Step) -> Progress? {
     }
   }
 
+  if step is :note { return self }
+  if @request is not none {
+    settled = Progress { ..self, request: none }
+    return match step {
+      :cancel | :decline => settled
+      :grant => Progress { ..settled, is_ineligible: true }
+      else => none
+    }
+  }
+
   match step {
-    :note => self
     :exclude | :restore => {
       is_ineligible = step is :exclude
       if @is_ineligible == is_ineligible { none } else { Progress { ..self, is_ineligible } }
     }
     _ if @is_ineligible => none
+    :ask_exclusion if not @original.has_dropped_out() => Progress { ..self, request: :exclusion }
     :take_back => {
       turn = try @latest_turn()
       @with_status(turn, status_before(@status(turn)))
@@ -138,7 +183,7 @@ fn Progress.with_status(self, turn: Turn, status: Status) -> Progress? {
   second = if turn is :second { status } else { @second }
   if first != :not_invited and not original.has_dropped_out() { return none }
   if second != :not_invited and not first.has_dropped_out() { return none }
-  Progress { original, first, second, is_ineligible: @is_ineligible }
+  Progress { original, first, second, is_ineligible: @is_ineligible, request: none }
 }
 
 pub proof fn at_most_one_school_takes_part(progress: Progress) {
@@ -155,6 +200,7 @@ pub proof fn schools_answer_in_order(progress: Progress, step: Step) {
   spec status = progress.status(progress.turn())
   claim (progress.after(step) is not none)
     == (not progress.is_ineligible
+      and progress.request is none
       and (status, step) is (:not_invited, :invite)
         | (:invited, :agree)
         | (:invited, :refuse)
@@ -184,7 +230,7 @@ pub proof fn taking_back_undoes_one_step(progress: Progress, step: Step) {
 pub proof fn other_steps_move_no_school(progress: Progress, step: Step) {
   claim progress.after(:note) == some(progress)
   claim progress.after(:exclude)
-    == if progress.is_ineligible {
+    == if progress.is_ineligible or progress.request is not none {
       none
     } else {
       some(Progress { ..progress, is_ineligible: true })
@@ -198,6 +244,34 @@ pub proof fn other_steps_move_no_school(progress: Progress, step: Step) {
     }
 
   claim if progress.is_ineligible and step is not :note | :restore { progress.after(step) is none }
+}
+
+// Rule 15. Only a grant does more than make a request wait, or end its wait.
+pub proof fn a_request_waits_until_it_is_settled(progress: Progress, step: Step) {
+  claim if progress.request is not none {
+    (progress.after(step) is not none) == (step is :note | :cancel | :grant | :decline)
+  }
+
+  claim if progress.after(step) is some(next) {
+    match step {
+      :note => next == progress
+      :cancel | :decline => progress.request is not none
+        and next == Progress { ..progress, request: none }
+      :grant => progress.request is not none and next.request is none
+      _ if step.request() is some(request) => next == Progress { ..progress, request }
+      else => next.request is none
+    }
+  }
+}
+
+pub proof fn granting_ineligibility_marks_the_place(progress: Progress) {
+  claim (progress.after(:ask_exclusion) is not none)
+    == (not progress.is_ineligible
+      and progress.request is none
+      and progress.original is not :refused | :withdrawn)
+  claim if progress.after(:ask_exclusion) is some(waiting) {
+    waiting.after(:grant) == progress.after(:exclude)
+  }
 }
 
 // Taking back can't be used to reach anything new, since it only returns to where a step came from.

@@ -5,6 +5,7 @@ pub table Stage | title: Str {
   to_invite     | "To invite"
   to_chase      | "To chase"
   awaiting      | "Awaiting answer"
+  with_agency   | "With the agency"
   taking_part   | "Taking part"
   exhausted     | "No school left"
   ineligible    | "Ineligible"
@@ -15,6 +16,7 @@ pub const patience_days = 10
 
 pub fn stage_of(progress: Progress, last_entry_at: Moment?, now: Moment) -> Stage {
   if progress.is_ineligible { return :ineligible }
+  if progress.request is not none { return :with_agency }
   is_quiet = last_entry_at is some(at) and now - at >= 24h * patience_days
   match progress.status(progress.turn()) {
     :not_invited => :to_invite

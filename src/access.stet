@@ -220,7 +220,7 @@ pub spec fn may_take(
   if country.sample is not :released { return false }
   if user.role >= 1 {
     if step is :exclude { return progress.original is not :refused | :withdrawn }
-    return step is :note | :take_back | :restore
+    return step is :note | :take_back | :restore | :grant | :decline
   }
 
   if db.postings.row(user.id) != code { return false }
@@ -232,8 +232,9 @@ pub spec fn may_take(
   match step {
     :note => true
     :invite | :agree | :refuse | :withdraw => not country.is_closed(now)
+    :ask_exclusion | :cancel => not country.is_closed(now)
     :take_back => not country.is_closed(now) and not is_latest_a_drop_out
-    :exclude | :restore => false
+    :exclude | :restore | :grant | :decline => false
   }
 }
 
@@ -270,9 +271,11 @@ pub fn refusal_in(
 
 pub fn step_refusal(actor: Actor, progress: Progress, step: Step, is_closed: Bool) -> Str? {
   claim if actor is :outsider { result is not none }
-  claim if step is :invite | :agree | :refuse | :withdraw {
+  claim if step is :invite | :agree | :refuse | :withdraw | :cancel or step.request() is not none {
     (result is none) == (actor is :recruiter and not is_closed)
   }
+
+  claim if step is :grant | :decline { (result is none) == (actor is :agency) }
 
   claim if actor is :recruiter and result is none and progress.after(step) is some(next) {
     // A recruiter can never undo a drop-out, so can't look at a substitute and then go back.
@@ -303,14 +306,19 @@ table step_rules(actor: Actor, step: Step, is_closed: Bool, undoes_drop_out: Boo
   :outsider  | _                                  | _    | _    => "That place isn't in your book."
   _          | :note                              | _    | _    => none
   :agency    | :take_back or :exclude or :restore | _    | _    => none
+  :agency    | :grant or :decline                 | _    | _    => none
   :agency    | _                                  | _    | _    => only_recruiters
+  :recruiter | :grant or :decline                 | _    | _    => only_agency_decides
   :recruiter | :exclude or :restore               | _    | _    => only_agency_excludes
   :recruiter | _                                  | true | _    => has_ended
   :recruiter | :take_back                         | _    | true => only_agency_reopens
   :recruiter | _                                  | _    | _    => none
 }
 
-const only_recruiters = "Only the country's recruiters log invitations and answers."
+const only_recruiters =
+  "Only the country's recruiters log invitations and answers, or make and cancel requests."
+
+const only_agency_decides = "Only the agency grants or declines a request."
 const only_agency_excludes = "Only the agency decides whether a place is eligible."
 const drop_out_stays = "The original school has dropped out, so this place has to stay in the rates. If that school was ineligible, take back the place's steps first."
 

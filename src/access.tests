@@ -169,6 +169,12 @@ fn set_up_users(name: Str) -> Customer {
     code,
   )
   log_steps(admin, 3, [:exclude, :restore], code)
+  log_steps(user, 3, [:ask_exclusion, :cancel], code)
+  for decision in [Step.decline, :grant] {
+    log_steps(user, 3, [:ask_exclusion], code)
+    log_steps(admin, 3, [decision], code)
+  }
+
   user.send(Server.steps.invite_all(Seen.of([place_of(user, 2, code).bookmark])))
   Customer {
     people: [user],

@@ -124,6 +124,19 @@ fn rows_with(tab: BrowserTab, filter: Str, choice: Str) -> List<Text> {
   rows_shown(tab)
 }
 
+test "a grant of ineligibility is found among the places that were marked ineligible"
+    with test_tabs {
+  play(() => {
+    (admin, ann) = open_norway()
+    log_steps(ann, 1, [:ask_exclusion])
+    log_steps(admin, 1, [:grant])
+    tab = ann.open_tab("/countries/NOR/activity")
+    kind = each("Marked ineligible", "Requests granted")
+    found = if each(true, false) { rows_with(tab, "Step", kind) } else { rows_found(tab, kind) }
+    expect found == ["The request about Ash 1 was granted, and the place marked ineligible"]
+  })
+}
+
 test "no search, filter or page tells a recruiter of a sealed school or another country" {
   play(() => {
     (admin, ann) = open_norway(1)

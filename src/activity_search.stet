@@ -2,6 +2,7 @@
 import text_search
 import extra/data_table { Query }
 import extra/text_order
+import ../share/progress { Step }
 import ./activity { ShownEntry }
 
 // The Activity's columns, by their names in a query.
@@ -20,18 +21,24 @@ pub fn Search.new(query: Query) -> Search {
 }
 
 pub fn Search.finds(self, entry: ShownEntry) -> Bool {
-  passes(@steps, entry.step.name)
+  (passes(@steps, entry.step.name) or (grants_exclusion(entry) and @steps.has(Step.exclude.name)))
     and passes(@authors, entry.author)
     and passes(@flags, "{entry.is_quick}")
     and has_words(entry, @words)
+}
+
+// Whoever looks for the places that were marked ineligible has to find these too.
+fn grants_exclusion(entry: ShownEntry) -> Bool {
+  entry.step is :grant and entry.from.request == some(:exclusion)
 }
 
 fn passes(ticked: [Text], value: Str) -> Bool { ticked.is_empty() or ticked.has(value) }
 
 fn has_words(entry: ShownEntry, words: [Text]) -> Bool {
   if words.is_empty() { return true }
+  other_kind = if grants_exclusion(entry) { Step.exclude.plural() } else { "" }
   text = text_search.fold(
-    "{entry.step.plural()} {entry.school_name} {entry.note.value} {entry.number} {entry.author}"
+    "{entry.step.plural()} {other_kind} {entry.school_name} {entry.note.value} {entry.number} {entry.author}"
   )
 
   words.all(word => text.contains(word))

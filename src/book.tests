@@ -95,7 +95,7 @@ test "a recruiter is told why their book is empty" with test_tabs {
   })
 }
 
-fn stages(client: TestClient) -> List<Stage> {
+pub fn stages(client: TestClient) -> List<Stage> {
   client.send(Server.book.rows("NOR")).map(row => row.stage)
 }
 
@@ -139,5 +139,19 @@ test "a batch is refused whole if it repeats a place, or comes from anyone but i
     expect admin.send(batch) fails e and e.kind is :forbidden
     expect invited("bo").0.send(batch) fails e and e.kind is :not_found
     expect stages(ann) == [:to_invite, :to_invite]
+  })
+}
+
+test "a batch is refused whole if a request waits at one of its places" with test_tabs {
+  play(() => {
+    (_, ann) = open_norway(2)
+    log_steps(ann, 2, [:ask_exclusion])
+    bookmarks = ann.send(Server.book.rows("NOR")).map(row => row.bookmark)
+    expect ann.send(Server.steps.invite_all(Seen.of(bookmarks))) fails e
+      and e.message.contains("with the agency")
+    expect stages(ann) == [:to_invite, :with_agency]
+    tab = ann.open_tab("/countries/NOR")
+    tab.click("With the agency 1")
+    expect schools_listed(tab) == ["Ash 2"]
   })
 }

@@ -1,7 +1,9 @@
 import calls { Seen }
 import test_tabs { BrowserTab, css }
 import server/scenarios { TestClient, wait }
+import ./book { stages }
 import ./main { play }
+import ./participation
 import ./people { invited }
 import ./steps { log_steps, open_norway, place_of, set_last_day }
 
@@ -70,7 +72,7 @@ test "the agency marks a place ineligible, and only notes can be added until it'
     office.click("Make eligible again")
     office.type("Why?", "That was another school.")
     office.click("Log it")
-    expect place_of(ann, 1).offered == [:invite, :note]
+    expect place_of(ann, 1).offered == [:invite, :note, :ask_exclusion]
   })
 }
 
@@ -224,5 +226,53 @@ test "a sealed substitute's entries take up no room on a recruiter's pages" {
     tab = ann.open_tab("/places/NOR/1?page={each(1, 2)}")
     expect history_shown(tab).size == 3 and tab.count(css("section nav")) == 0
     expect not tab.received_text().contains("Call")
+  })
+}
+
+fn log_with_note(tab: BrowserTab, button: Str, note: Str) {
+  tab.click(button)
+  tab.type(css("textarea"), note)
+  tab.click("Log it")
+}
+
+test "a request to mark a place ineligible is declined, then cancelled, and then granted" {
+  play(() => {
+    (admin, ann) = open_norway()
+    log_steps(ann, 1, [:invite])
+    (field, office) = (ann.open_tab("/places/NOR/1"), admin.open_tab("/places/NOR/1"))
+    log_with_note(field, "Ask to mark ineligible", "It has closed.")
+    expect field.has_text(css(".alert"), "With the agency: a request to mark the place ineligible.")
+    expect stages(ann)[0] is :with_agency and place_of(ann, 1).offered == [:note, :cancel]
+
+    seen = Seen.of(place_of(admin, 1).bookmark)
+    expect admin.send(Server.steps.log(seen, :decline, none, " ")) fails e and e.field == "note"
+    wait(15s)
+    log_with_note(office, "Decline the request", "It has only moved.")
+    expect stages(ann)[0] is :awaiting
+
+    log_steps(ann, 1, [:ask_exclusion])
+    log_with_note(
+      invited("bo", :recruiter, "NOR").0.open_tab("/places/NOR/1"),
+      "Cancel the request",
+      "",
+    )
+    log_steps(ann, 1, [:ask_exclusion])
+    wait(15s)
+    log_with_note(office, "Grant the request", "")
+    wait(15s)
+    expect stages(ann)[0] is :ineligible and schools_shown(field) == ["Ash 1"]
+    expect admin.send(Server.participation.overview(:unweighted))[0].tally.eligible() == 1
+
+    asked = "A request about Ash 1, to mark the place ineligible"
+    expect history_shown(field).reversed()[1..] == [
+      asked,
+      "The request about Ash 1 was declined",
+      asked,
+      "The request about Ash 1 was cancelled",
+      asked,
+      "The request about Ash 1 was granted, and the place marked ineligible",
+    ]
+    expect place_of(ann, 1).history.reversed()[1..].map(it => it.author)
+      == ["ann", "Admin", "ann", "bo", "ann", "Admin"]
   })
 }

@@ -231,7 +231,8 @@ fn try_random_step(
 ) -> Bool {
   choices = Step.all[..] + [Step.invite, :invite, :refuse, :agree, :take_back, :restore]
   step = choices[dice.below(choices.size)]
-  is_agency = step is :exclude | :restore or (step is :take_back and dice.below(2) == 0)
+  is_agency =
+    step is :exclude | :restore | :grant | :decline or (step is :take_back and dice.below(2) == 0)
   reason = if step is :refuse | :withdraw { some(Reason.all[dice.below(3)]) } else { none }
   client = if is_agency { copy agency } else { copy recruiter }
   seen = Seen.of(place_of(client, place.number).bookmark)

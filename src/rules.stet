@@ -63,6 +63,19 @@ pub fn keeps_drop_outs_counted(before: State, after: State) -> Bool {
   })
 }
 
+// Only the agency's decision on a request can move a school or a rate, and it ends that request.
+pub fn leaves_requests_to_the_agency(before: State, after: State, is_agency: Bool) -> Bool {
+  after.places.all_changes(before.places, (key, old_place, new_place) => {
+    (some(from), some(to)) = (old_place?.progress, new_place?.progress) else return true
+    if not before.is_released(key.0) or (from.request is none and to.request is none) {
+      return true
+    }
+
+    is_unmoved = Progress { ..from, request: none } == Progress { ..to, request: none }
+    is_unmoved or (is_agency and to.request is none)
+  })
+}
+
 // Each change to a released place adds the next entry of its history, which tells the truth.
 pub fn logs_each_step(before: State, after: State, tx: Tx) -> Bool {
   after.places.all_changes(before.places, (key, old_place, new_place) => {

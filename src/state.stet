@@ -143,6 +143,10 @@ pub State is saved_state.Stored {
     kept_drop_outs = tx.keeps_rule("an original school's drop-out stays in the rates", still_count)
     proved require kept_drop_outs
 
+    only_waits = rules.leaves_requests_to_the_agency(before, after, is_agency)
+    kept_waiting = tx.keeps_rule("a request moves nothing until the agency grants it", only_waits)
+    proved require kept_waiting
+
     is_in_order = rules.takes_allowed_steps(before, after, tx)
     kept_order = tx.keeps_rule("steps are taken in order, by those who may", is_in_order)
     proved require kept_order

@@ -156,6 +156,22 @@ test "an original school's drop-out stays in the rates, unless its place had alr
   expect broken_rule_from(before, "mia", db => force_step(edit db, "mia", :restore, from)) is none
 }
 
+test "a request moves nothing until the agency grants it" {
+  moved = "a request moves nothing until the agency grants it"
+  waiting = Progress { ..invited, request: :exclusion }
+  expect broken_rule("ann", db => force_step(edit db, "ann", :ask_exclusion, waiting)) == moved
+
+  var before = sample_state()
+  force_step(edit before, "ann", :ask_exclusion, waiting)
+  ineligible = Progress { ..invited, is_ineligible: true }
+  expect broken_rule_from(before, "mia", db => force_step(edit db, "mia", :grant, ineligible))
+    is none
+  expect broken_rule_from(before, "ann", db => force_step(edit db, "ann", :grant, ineligible))
+    == moved
+  agreed = Progress { ..waiting, original: :agreed }
+  expect broken_rule_from(before, "mia", db => force_step(edit db, "mia", :agree, agreed)) == moved
+}
+
 test "a recruiter takes no step after the last day" {
   var before = sample_state()
   last_day = time.Date.parse("1969-12-30")

@@ -1,9 +1,9 @@
-// Logging a step: an invitation, an answer, a note or a correction.
+// Logging a step: an invitation, an answer, a note, a request, a decision or a correction.
 import calls { Seen }
 import server/backend { Tx, User }
 import server/private_rows
 import server/private_rows { Private }
-import ../share/progress { Step }
+import ../share/progress { Progress, Step }
 import ../share/reasons { Reason }
 import ./access
 import ./records { Entry, Note, Place, max_notes }
@@ -93,7 +93,8 @@ spec fn can_log(db: State, user: User, seen: Bookmark, step: Step, now: Moment) 
 }
 
 spec fn is_explained(step: Step, reason: Reason?, note: Str) -> Bool {
-  needs_note = step is :note | :take_back | :exclude | :restore or reason is some(:other)
+  needs_note =
+    step is not :invite | :agree | :refuse | :withdraw | :cancel | :grant or reason is some(:other)
   (reason is not none) == (step is :refuse | :withdraw) and not (needs_note and note.is_blank())
 }
 
@@ -142,7 +143,7 @@ fn take_step(
   }
 
   from = place.progress
-  to = from.after(step) else fail calls.invalid(out_of_order(step, from.is_ineligible))
+  to = from.after(step) else fail calls.invalid(why_not(step, from))
   check_explained(step, reason, note)
   if not note.is_empty() and not access.may_write_note(db, user) {
     fail calls.invalid(no_more_notes, field: "note")
@@ -159,13 +160,23 @@ fn take_step(
   })
 }
 
-table out_of_order(step: Step, is_ineligible: Bool) -> Str {
-  _                 | true  => "This place is marked ineligible."
-  :invite           | false => "No school at this place is waiting to be invited."
-  :agree or :refuse | false => "Only a school that has an open invitation can answer."
-  :withdraw         | false => "Only a school that has agreed can withdraw."
-  :take_back        | false => "There's no step to take back."
-  _                 | false => "This place isn't marked ineligible."
+fn why_not(step: Step, from: Progress) -> Str {
+  if from.is_ineligible { return "This place is marked ineligible." }
+  if from.request is not none {
+    return "This place is with the agency, so it takes only notes."
+  }
+
+  out_of_order(step)
+}
+
+table out_of_order(step: Step) -> Str {
+  :invite                       => "No school at this place is waiting to be invited."
+  :agree or :refuse             => "Only a school that has an open invitation can answer."
+  :withdraw                     => "Only a school that has agreed can withdraw."
+  :take_back                    => "There's no step to take back."
+  :ask_exclusion                => "The original school has dropped out, so this place has to stay in the rates."
+  :cancel or :grant or :decline => "No request is waiting at this place."
+  else                          => "This place isn't marked ineligible."
 }
 
 fn check_explained(step: Step, reason: Reason?, note: Str) {
@@ -177,7 +188,7 @@ fn check_explained(step: Step, reason: Reason?, note: Str) {
 
   if note.is_blank() {
     if step is :note { fail calls.invalid("Write the note.", field: "note") }
-    if step is :take_back | :exclude | :restore or reason is some(:other) {
+    if step.needs_note() or reason is some(:other) {
       fail calls.invalid("Say why, for the record.", field: "note")
     }
   }

@@ -117,6 +117,15 @@ test "a place can be marked ineligible while its original school is still in" {
   })
 }
 
+test "nobody can ask to mark a place ineligible once its original school has dropped out" {
+  play(() => {
+    (_, ann) = open_norway(1)
+    log_steps(ann, 1, [:invite, :refuse])
+    expect ann.send(logging(ann, 1, :ask_exclusion)) fails e
+      and e.message.contains("original school has dropped out")
+  })
+}
+
 test "a place offers each person just the steps that the server allows them" {
   play(() => {
     (admin, ann) = open_norway(Step.all.size)
@@ -246,7 +255,7 @@ test "a refusal is saved once, even if the server crashes or its disk fails" {
 }
 
 // A plain model of one place, which shares nothing with share/progress.stet.
-pub data Model { standing: List<Step> = [], is_ineligible: Bool = false }
+pub data Model { standing: List<Step> = [], is_ineligible: Bool = false, is_asked: Bool = false }
 
 pub fn Model.drop_outs(self) -> Int { @standing.count(step => step is :refuse | :withdraw) }
 
@@ -255,6 +264,11 @@ pub fn Model.try_step(edit self, step: Step, is_agency: Bool) -> Bool {
   last = @standing.last()
   is_recruiting = not is_agency and not @is_ineligible
   is_allowed = match step {
+    :note => true
+    :cancel => @is_asked and not is_agency
+    :grant | :decline => @is_asked and is_agency
+    _ if @is_asked => false
+    :ask_exclusion => is_recruiting and @drop_outs() == 0
     :invite => is_recruiting and last is none | some(:refuse | :withdraw) and @drop_outs() < 3
     :agree | :refuse => is_recruiting and last is some(:invite)
     :withdraw => is_recruiting and last is some(:agree)
@@ -262,7 +276,6 @@ pub fn Model.try_step(edit self, step: Step, is_agency: Bool) -> Bool {
     :take_back => is_recruiting and last is some(:invite | :agree)
     :exclude => is_agency and not @is_ineligible and @drop_outs() == 0
     :restore => is_agency and @is_ineligible
-    :note => true
   }
 
   if not is_allowed { return false }
@@ -270,6 +283,9 @@ pub fn Model.try_step(edit self, step: Step, is_agency: Bool) -> Bool {
     :note => {}
     :take_back => _ = @standing.pop()
     :exclude | :restore => @is_ineligible = step is :exclude
+    :ask_exclusion => @is_asked = true
+    :cancel | :decline => @is_asked = false
+    :grant => (@is_asked, @is_ineligible) = (false, true)
     else => @standing.push(step)
   }
 

@@ -135,7 +135,7 @@ view StageTiles(rows: List<BookRow>, query: Query, on.query: Query) {
   <div class="tiles" role="group" aria-label="Places at each stage">
     for stage in Stage.all key stage {
       count = rows.count(row => row.stage == stage)
-      if stage is :ineligible and count == 0 { continue }
+      if stage is :with_agency | :ineligible and count == 0 { continue }
       is_chosen = query.filter_values("stage") == [stage.name]
       <button
         class="plain tile {stage.name}"

@@ -6,11 +6,11 @@ import ./wording { status_at }
 pub view StageBadge(stage: Stage) { <span class="badge {tone_of(stage)}">{stage.title}</span> }
 
 table tone_of(stage: Stage) -> Literal {
-  :to_invite               => "primary"
-  :to_chase                => "warning"
-  :taking_part             => "success"
-  :exhausted               => "danger"
-  :awaiting or :ineligible => "neutral"
+  :to_invite                               => "primary"
+  :to_chase                                => "warning"
+  :taking_part                             => "success"
+  :exhausted                               => "danger"
+  :awaiting or :with_agency or :ineligible => "neutral"
 }
 
 pub view StatusBadge(progress: Progress, turn: Turn) {

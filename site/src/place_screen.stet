@@ -9,7 +9,7 @@ import ../../src/places { PlacePage, Slot }
 import ./layout { Shell }
 import ./marks { Bead, QuickBadge, StatusBadge }
 import ./step_dialog { StepDialog }
-import ./wording { describe, id_and_town, step_button }
+import ./wording { describe, id_and_town, purpose_of, step_button }
 
 view PlaceScreen(
   code: Text,
@@ -38,6 +38,12 @@ view PlaceScreen(
       }
     </div>
   </header>
+  if @place.progress.request is not none {
+    <p class="alert">
+      "With the agency: a request {purpose_of(@place.progress.request)}. "
+      "Until it's cancelled or decided, this place takes only notes."
+    </p>
+  }
   if @place.progress.is_ineligible {
     <p class="alert">"This place is ineligible, so it counts in neither rate."</p>
   } else if @heading.is_closed {

@@ -5,7 +5,7 @@ import ../../share/progress { Progress, Step }
 import ../../share/reasons { Reason }
 import ../../src/places { PlacePage }
 import ../../src/steps
-import ./wording { latest_step_noun }
+import ./wording { latest_step_noun, purpose_of, step_button }
 
 // It keeps to the place as it was when it opened. If a colleague logs something meanwhile, the
 // server refuses the step, so that it can't land on another school than the one that's named here.
@@ -21,7 +21,7 @@ pub view StepDialog(
   var opened = copy place
   live is_overtaken = place.bookmark != @opened.bookmark
   live is_drop_out = step is :refuse | :withdraw
-  live needs_why = step is :take_back | :exclude | :restore
+  live needs_why = step.needs_note() and step != :note
 
   fn cancel() {
     if not @is_overtaken { @note = "" }
@@ -91,6 +91,8 @@ fn title_for(place: PlacePage, step: Step) -> Text {
     :take_back => "Take back the {latest_step_noun(progress)} for {name}"
     :exclude => "Mark place {place.bookmark.number} ineligible"
     :restore => "Make place {place.bookmark.number} eligible again"
+    :ask_exclusion => "Ask the agency {purpose_of(step.request())}"
+    :cancel | :grant | :decline => "{step_button(step)} {purpose_of(progress.request)}"
   }
 }
 
@@ -108,7 +110,9 @@ fn effect_of(progress: Progress, step: Step) -> Text {
       "This seals the {turn.title.lower_ascii()} again, though recruiters may remember it."
     }
     :take_back => "The history will keep both the step and this correction."
-    :exclude => "The place will leave both rates, and no substitute will be revealed."
+    :ask_exclusion => "Until the request is cancelled or decided, this place will take only notes."
+    :cancel | :decline => "The place will go on from where it left off."
+    :exclude | :grant => "The place will leave both rates, and no substitute will be revealed."
     :restore => "The place will count in both rates again, from where it left off."
   }
 }

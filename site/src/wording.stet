@@ -1,5 +1,5 @@
 // The words that several screens use.
-import ../../share/progress { Progress, Status, Step, Turn }
+import ../../share/progress { Progress, Request, Status, Step, Turn }
 import ../../src/activity { ShownEntry }
 import ../../src/records { School }
 
@@ -20,14 +20,26 @@ table status_title(status: Status) -> Str {
 }
 
 pub table step_button(step: Step) -> Str {
-  :invite    => "Log invitation"
-  :agree     => "Log agreement"
-  :refuse    => "Log refusal"
-  :withdraw  => "Log withdrawal"
-  :note      => "Add a note"
-  :take_back => "Take back last step"
-  :exclude   => "Mark ineligible"
-  :restore   => "Make eligible again"
+  :invite        => "Log invitation"
+  :agree         => "Log agreement"
+  :refuse        => "Log refusal"
+  :withdraw      => "Log withdrawal"
+  :note          => "Add a note"
+  :take_back     => "Take back last step"
+  :exclude       => "Mark ineligible"
+  :restore       => "Make eligible again"
+  :ask_exclusion => "Ask to mark ineligible"
+  :cancel        => "Cancel the request"
+  :grant         => "Grant the request"
+  :decline       => "Decline the request"
+}
+
+// What follows "a request".
+pub fn purpose_of(request: Request?) -> Text {
+  match request {
+    some(:exclusion) => "to mark the place ineligible"
+    none => panic("only a step that makes or settles a request has a purpose")
+  }
 }
 
 // What taking back a step from here would undo.
@@ -52,5 +64,9 @@ pub fn describe(entry: ShownEntry) -> Text {
     :take_back => "The {latest_step_noun(entry.from)} for {name} was taken back"
     :exclude => "The place was marked ineligible"
     :restore => "The place was made eligible again"
+    :ask_exclusion => "A request about {name}, {purpose_of(entry.step.request())}"
+    :cancel => "The request about {name} was cancelled"
+    :grant => "The request about {name} was granted, and the place marked ineligible"
+    :decline => "The request about {name} was declined"
   }
 }

@@ -141,6 +141,7 @@ const only_for_admins = """
 const only_for_the_agency: List<Text> = [
   "/_calls/people/*",
   "/_calls/samples/*",
+  "/_calls/requests/*",
   "/_calls/countries/add",
   "/_calls/countries/update",
   "/_calls/survey/update",
@@ -176,6 +177,7 @@ fn set_up_users(name: Str) -> Customer {
   }
 
   user.send(Server.steps.invite_all(Seen.of([place_of(user, 2, code).bookmark])))
+  log_steps(user, 2, [:ask_exclusion], code)
   Customer {
     people: [user],
     staff: [copy admin, copy clerk],  // They may see every country.

@@ -10,7 +10,14 @@ import ./state { State }
 
 // `places` counts each place as 1, and `tally` is on the basis that was asked for. There's no
 // verdict until the sample is released.
-pub data Standing { key code: Text, name: Text, places: Tally, tally: Tally, verdict: Verdict? }
+pub data Standing {
+  key code: Text,
+  name: Text,
+  places: Tally,
+  tally: Tally,
+  verdict: Verdict?,
+  waiting_requests: Int,
+}
 
 export query overview(user: User, db: State, now: Now, basis: Basis) -> List<Standing> {
   spec codes = access.visible_codes(db, user)
@@ -34,6 +41,7 @@ pub fn standing(db: State, user: User, now: Moment, code: Str, basis: Basis) -> 
     places: tally_of(places, :unweighted),
     tally: total,
     verdict: if country.sample is :released { verdict } else { none },
+    waiting_requests: places.count(place => place.progress.request is not none),
   }
 }
 
@@ -80,6 +88,7 @@ pub spec fn Standing.is_right(
     and @places.counts(counted(places, :unweighted))
     and @tally.counts(counted(places, basis))
     and @verdict == verdict_on(db, now, code, counted(places, basis))
+    and @waiting_requests == places.count(place => place.progress.request is not none)
 }
 
 pub spec fn verdict_on(db: State, now: Moment, code: Str, places: [Counted]) -> Verdict? {

@@ -64,7 +64,12 @@ pub data Place {
   progress: Progress = Progress {},
   entry_count: Size = 0,
   last_entry_at: Moment? = none,
+  asked: Asked? = none,
 }
+
+// A place's latest request. `serial` puts the whole survey's requests in order, which their times
+// can't, since two may be made in one millisecond.
+pub data Asked { serial: Int, entry_index: Size }
 
 pub type Note = Text where it.char_count() <= 2_000, "Keep the note to 2,000 characters."
 

@@ -10,6 +10,7 @@ import ./participation
 import ./people
 import ./places
 import ./report
+import ./requests
 import ./reset
 import ./samples
 import ./sheets
@@ -34,6 +35,7 @@ pub fn add(edit router: backend.Router) {
   people.add_routes(edit router)
   places.add_routes(edit router)
   report.add_routes(edit router)
+  requests.add_routes(edit router)
   reset.add_routes(edit router)
   samples.add_routes(edit router)
   sheets.add_routes(edit router)

@@ -3,7 +3,7 @@ import server/private_rows { Private }
 import server/saved_state { Tx }
 import ../share/progress { Progress, Step }
 import ./access
-import ./records { Entry, Place, max_notes }
+import ./records { Asked, Entry, Place, max_notes }
 import ./state { State }
 
 // A history shows only its authors' names. Two that an earlier release saved may be the same, so
@@ -93,6 +93,21 @@ pub fn tells_of(stored: Private<Entry>?, code: Str, was: Place, place: Place, tx
     and (entry.from, entry.to) == (was.progress, place.progress)
     and entry.from.after(entry.step) == some(entry.to)
     and (entry.author_id, entry.at) == (tx.user_id, tx.now)
+}
+
+// A new request gets the next serial and points to its own entry. No other step changes those.
+pub fn queues_each_request(before: State, after: State) -> Bool {
+  after.request_count >= before.request_count
+    and after.places.all_changes(before.places, (key, old_place, new_place) => {
+      (some(was), some(place)) = (old_place, new_place) else return true
+      if not before.is_released(key.0) { return true }
+      if was.progress.request is not none or place.progress.request is none {
+        return place.asked == was.asked
+      }
+
+      place.asked == Asked { serial: before.request_count, entry_index: was.entry_count }
+        and after.request_count > before.request_count
+    })
 }
 
 // An entry is only ever added, and only as the next one of a place that has just moved.

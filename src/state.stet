@@ -13,6 +13,7 @@ import ./spelling
 
 pub type State {
   pub survey: Survey = Survey {},
+  pub request_count: Int = 0,  // how many have ever been made
 
   // By user id. Show these to others, and not email addresses.
   pub names: store.Table<Text, UserName> = store.Table(),
@@ -119,7 +120,17 @@ pub State is saved_state.Stored {
   // nothing is saved.
   fn rules(before: State, after: State, edit tx: saved_state.Tx) {
     // A new table won't compile until it's listed here, and given a rule.
-    State { survey: _, names, countries: _, postings: _, places: _, lineups: _, entries: _ } = after
+    State {
+      survey: _,
+      request_count: _,
+      names,
+      countries: _,
+      postings: _,
+      places: _,
+      lineups: _,
+      entries: _,
+    } = after
+
     is_agency = roles.is_agency(tx.role)
 
     only_own_name = names.all_changes(before.names, (member_id, _, _) => member_id == tx.user_id)
@@ -154,6 +165,10 @@ pub State is saved_state.Stored {
     is_logged = rules.logs_each_step(before, after, tx)
     kept_logged = tx.keeps_rule("each step is in the history, under its author's name", is_logged)
     proved require kept_logged
+
+    is_queued = rules.queues_each_request(before, after)
+    kept_queue = tx.keeps_rule("each request joins the end of the agency's list", is_queued)
+    proved require kept_queue
 
     only_grows = rules.only_adds_to_history(before, after)
     kept_history = tx.keeps_rule("the history is never rewritten", only_grows)

@@ -180,6 +180,28 @@ test "a recruiter takes no step after the last day" {
     == out_of_order
 }
 
+// Ann asks to mark Norway's place ineligible, after seven requests elsewhere.
+fn ask_with(asked: records.Asked?, request_count: Int) -> Text? {
+  var before = sample_state()
+  before.request_count = 7
+  broken_rule_from(before, "ann", db => {
+    force_step(edit db, "ann", :ask_exclusion, Progress { request: :exclusion })
+    _ = db.places.update(("NOR", 1), place => { place.asked = asked })
+    db.request_count = request_count
+  })
+}
+
+test "each request joins the end of the agency's list" {
+  unqueued = "each request joins the end of the agency's list"
+  next = records.Asked { serial: 7, entry_index: 0 }
+  expect ask_with(next, request_count: 8) is none
+  expect ask_with(next, request_count: 7) == unqueued
+  expect ask_with(none, request_count: 8) == unqueued
+  expect ask_with(records.Asked { ..next, serial: 6 }, request_count: 8) == unqueued
+  expect ask_with(records.Asked { ..next, entry_index: 1 }, request_count: 8) == unqueued
+  expect broken_rule("mia", db => { db.request_count = -1 }) == unqueued
+}
+
 const unlogged = "each step is in the history, under its author's name"
 const rewritten = "the history is never rewritten"
 

@@ -6,7 +6,7 @@ import server/private_rows { Private }
 import ../share/progress { Progress, Step }
 import ../share/reasons { Reason }
 import ./access
-import ./records { Entry, Note, Place, max_notes }
+import ./records { Asked, Entry, Note, Place, max_notes }
 import ./rules
 import ./state { State }
 
@@ -152,11 +152,18 @@ fn take_step(
   if not db.names.has(tx.user_id) { panic("every account is added with a name") }
   entry = Entry { step, from, to, reason, note: Frozen.of(note), author_id: tx.user_id, at: tx.now }
   db.entries.insert((code, number, place.entry_count), Private(code, entry))
+  var asked = copy place.asked
+  if step.request() is not none {
+    asked = Asked { serial: db.request_count, entry_index: place.entry_count }
+    db.request_count += 1
+  }
+
   db.places.put(key, Place {
     ..place,
     progress: to,
     entry_count: place.entry_count + 1,
     last_entry_at: tx.now,
+    asked,
   })
 }
 

@@ -11,7 +11,7 @@ COUNT = RECRUITERS * NOTES_EACH
 SOURCE = pathlib.Path(__file__).resolve().parent.parent / "src"
 QUERY = re.compile(r"^export query (\w+)\(([^)]*)", re.MULTILINE)
 ARGUMENTS = {"code": "BIG", "number": 1, "basis": "weighted"}
-ONLY_FOR_THE_AGENCY = {"people/list", "samples/list"}
+ONLY_FOR_THE_AGENCY = {"people/list", "requests/waiting", "samples/list"}
 MAX_REPLY = 500_000  # characters, where the notes have 100 million
 
 

@@ -10,6 +10,7 @@ import ./home_screen
 import ./people_screen
 import ./place_screen
 import ./report_screen
+import ./requests_screen
 import ./reset_screens
 import ./sample_screen
 import ./sign_in { Welcome }

@@ -42,6 +42,10 @@ pub view Shell(children: view()) in Layout {
             <Icon name={icons.globe}/>
             "Countries"
           </a>
+          <a href="/requests" aria-current={if @section == "requests" { "page" }}>
+            <Icon name={icons.inbox}/>
+            "Requests"
+          </a>
           <a href="/people" aria-current={if @section == "people" { "page" }}>
             <Icon name={icons.users}/>
             "People"

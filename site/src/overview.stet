@@ -30,6 +30,7 @@ pub view Overview(settings: Settings, standings: List<Standing>, basis: Basis, o
   if standings.is_empty() {
     <p class="empty">"Add a country, upload its sample, and then invite its recruiters."</p>
   } else {
+    <WaitingRequests count={standings.sum(standing => standing.waiting_requests)}/>
     <Totals standings={standings}/>
     <CountryTable standings={standings} standard={settings.standard}>
       <BasisSwitch basis={basis} on.change={on.basis(value)}/>
@@ -44,6 +45,16 @@ pub view Overview(settings: Settings, standings: List<Standing>, basis: Basis, o
   if @is_editing {
     <SurveyDialog saved={settings} on.close={@is_editing = false}/>
   }
+}
+
+view WaitingRequests(count: Int) {
+  <p class="waiting">
+    if count == 0 {
+      <span class="muted">"No request is waiting."</span>
+    } else {
+      <a href="/requests">"{count.with_noun("request is", "requests are")} waiting."</a>
+    }
+  </p>
 }
 
 view Totals(standings: List<Standing>) {

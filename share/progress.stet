@@ -8,7 +8,8 @@ pub table Turn | title: Str {
   second       | "Second substitute"
 }
 
-pub type Status = not_invited | invited | agreed | refused | withdrawn
+// A school is stood down if it was invited or had agreed when one ahead of it came back.
+pub type Status = not_invited | invited | agreed | refused | withdrawn | stood_down
 
 pub fn Status.has_dropped_out(self) -> Bool { self is :refused | :withdrawn }
 
@@ -17,8 +18,8 @@ pub table Request | title: Str {
   exclusion       | "Mark ineligible"
 }
 
-// A substitute can't even be invited while a school ahead of it is still in, so no value of this
-// type has two schools that are taking part.
+// A substitute can't be invited or taking part while a school ahead of it is still in, so no value
+// of this type has two schools that are.
 pub data Progress {
   original: Status = :not_invited,
   first: Status = :not_invited,
@@ -26,9 +27,17 @@ pub data Progress {
   is_ineligible: Bool = false,
   request: Request? = none,  // while it waits
 }
-  where (first is :not_invited or original is :refused | :withdrawn)
-    and (second is :not_invited or first is :refused | :withdrawn)
+  where are_in_order(original, first, second)
     and (request is none or (not is_ineligible and original is not :refused | :withdrawn))
+
+fn are_in_order(original: Status, first: Status, second: Status) -> Bool {
+  original != :stood_down
+    and (first is :not_invited or original != :not_invited)
+    and (second is :not_invited or first != :not_invited)
+    and (first is not :invited | :agreed or original.has_dropped_out())
+    and (second is not :invited | :agreed
+      or (original.has_dropped_out() and first.has_dropped_out()))
+}
 
 pub type Step =
   | invite
@@ -86,24 +95,29 @@ pub fn Progress.status(self, turn: Turn) -> Status {
 // The school whose turn it is. Once all three have dropped out, that's still the last.
 pub fn Progress.turn(self) -> Turn {
   claim (result is :original) == (@original is not :refused | :withdrawn)
-  claim (result is :second) == (@first is :refused | :withdrawn)
+  claim (result is :second)
+    == (@original is :refused | :withdrawn and @first is :refused | :withdrawn)
 
   if not @original.has_dropped_out() { return :original }
   if not @first.has_dropped_out() { :first } else { :second }
 }
 
-// Whether recruiters may know which school this is.
+pub fn Progress.has_no_school_left(self) -> Bool { @status(@turn()).has_dropped_out() }
+
+// Whether recruiters may know which school this is. One that they've invited stays known after a
+// school ahead of it has come back.
 pub fn Progress.reveals(self, turn: Turn) -> Bool {
   claim result == match turn {
     :original => true
-    :first => @original is :refused | :withdrawn
-    :second => @original is :refused | :withdrawn and @first is :refused | :withdrawn
+    :first => @original is :refused | :withdrawn or @first != :not_invited
+    :second => (@original is :refused | :withdrawn and @first is :refused | :withdrawn)
+      or @second != :not_invited
   }
 
-  Int(turn) <= Int(@turn())
+  Int(turn) <= Int(@turn()) or @status(turn) != :not_invited
 }
 
-// The school that has the latest step which still stands, or none if nobody has been invited.
+// The last school that has been invited, or none if nobody has.
 pub fn Progress.latest_turn(self) -> Turn? {
   if @second != :not_invited { return :second }
   if @first != :not_invited { return :first }
@@ -128,11 +142,12 @@ pub fn Progress.after(self, step: Step) -> Progress? {
     }
   }
 
-  // A school is revealed only by the refusal or the withdrawal of the one just ahead of it.
+  // A school is revealed only by the refusal or the withdrawal of the last one ahead of it that was
+  // still in.
   claim if result is some(next) {
     every turn: Turn {
       if next.reveals(turn) and not @reveals(turn) {
-        step is :refuse | :withdraw and Int(turn) == Int(@turn()) + 1
+        step is :refuse | :withdraw and turn == next.turn()
       }
     }
   }
@@ -163,17 +178,17 @@ pub fn Progress.after(self, step: Step) -> Progress? {
 }
 
 table status_after(status: Status, step: Step) -> Status? {
-  :not_invited | :invite   => :invited
-  :invited     | :agree    => :agreed
-  :invited     | :refuse   => :refused
-  :agreed      | :withdraw => :withdrawn
-  _            | _         => none
+  :not_invited or :stood_down | :invite   => :invited
+  :invited                    | :agree    => :agreed
+  :invited                    | :refuse   => :refused
+  :agreed                     | :withdraw => :withdrawn
+  _                           | _         => none
 }
 
 table status_before(status: Status) -> Status {
-  :not_invited or :invited => :not_invited
-  :agreed or :refused      => :invited
-  :withdrawn               => :agreed
+  :not_invited or :invited or :stood_down => :not_invited
+  :agreed or :refused                     => :invited
+  :withdrawn                              => :agreed
 }
 
 // Returns none if that would put the schools out of order.
@@ -181,8 +196,7 @@ fn Progress.with_status(self, turn: Turn, status: Status) -> Progress? {
   original = if turn is :original { status } else { @original }
   first = if turn is :first { status } else { @first }
   second = if turn is :second { status } else { @second }
-  if first != :not_invited and not original.has_dropped_out() { return none }
-  if second != :not_invited and not first.has_dropped_out() { return none }
+  if not are_in_order(original, first, second) { return none }
   Progress { original, first, second, is_ineligible: @is_ineligible, request: none }
 }
 
@@ -190,6 +204,15 @@ pub proof fn at_most_one_school_takes_part(progress: Progress) {
   claim not (progress.original is :agreed and progress.first is :agreed)
   claim not (progress.original is :agreed and progress.second is :agreed)
   claim not (progress.first is :agreed and progress.second is :agreed)
+
+  // Rule 3. Nor are two invited, and every school ahead of the one that is has dropped out.
+  claim every turn: Turn {
+    every ahead: Turn {
+      if progress.status(turn) is :invited | :agreed and Int(ahead) < Int(turn) {
+        progress.status(ahead) is :refused | :withdrawn
+      }
+    }
+  }
 }
 
 // The school whose turn it is can always be invited, answer and withdraw, in that order and in no
@@ -201,7 +224,7 @@ pub proof fn schools_answer_in_order(progress: Progress, step: Step) {
   claim (progress.after(step) is not none)
     == (not progress.is_ineligible
       and progress.request is none
-      and (status, step) is (:not_invited, :invite)
+      and (status, step) is (:not_invited | :stood_down, :invite)
         | (:invited, :agree)
         | (:invited, :refuse)
         | (:agreed, :withdraw))

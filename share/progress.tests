@@ -43,3 +43,16 @@ test "an ineligible place reveals no substitute, and waits until it's restored" 
   expect progress_after([:invite, :exclude, each(Step.refuse, :take_back, :exclude)]) is none
   expect progress_after([:invite, :exclude, :note, :restore]) == Progress { original: :invited }
 }
+
+test "a school that has been invited stays known once one ahead of it is back, and no other does" {
+  behind = each(Status.refused, :stood_down)
+  back = Progress { original: :agreed, first: behind }
+  expect Turn.all.filter(turn => back.reveals(turn)) == [:original, :first]
+}
+
+test "the turn passes to the first school that hasn't dropped out, which is invited afresh" {
+  back = Progress { original: :agreed, first: :refused, second: :stood_down }
+  left = back.after(:withdraw) else panic("it had agreed")
+  expect left.turn() is :second and left.after(:agree) is none
+  expect left.after(:invite)?.second == some(:invited)
+}

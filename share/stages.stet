@@ -19,7 +19,7 @@ pub fn stage_of(progress: Progress, last_entry_at: Moment?, now: Moment) -> Stag
   if progress.request is not none { return :with_agency }
   is_quiet = last_entry_at is some(at) and now - at >= 24h * patience_days
   match progress.status(progress.turn()) {
-    :not_invited => :to_invite
+    :not_invited | :stood_down => :to_invite
     :invited => if is_quiet { :to_chase } else { :awaiting }
     :agreed => :taking_part
     :refused | :withdrawn => :exhausted

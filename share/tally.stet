@@ -93,7 +93,11 @@ pub spec fn if_original_is_still_in(place: Counted) -> Int {
 }
 
 pub spec fn if_all_dropped_out(place: Counted) -> Int {
-  if place.progress.second is :refused | :withdrawn { if_eligible(place) } else { 0 }
+  Progress { original, first, second, .. } = place.progress
+  have_all = original is :refused | :withdrawn
+    and first is :refused | :withdrawn
+    and second is :refused | :withdrawn
+  if have_all { if_eligible(place) } else { 0 }
 }
 
 // Whatever the substitutes have said, at however many places, the two sums that make up the

@@ -29,6 +29,22 @@ test "each eligible place goes in one part of the tally" {
   expect total.rate_with_substitutes() == Rate { part: 7, whole: 127 }
 }
 
+test "a school that's stood down counts for nothing, and isn't a drop-out" {
+  total = tally([
+    Counted { progress: Progress { original: :agreed, first: :stood_down }, amount: 1 },
+    Counted {
+      progress: Progress { original: :refused, first: :agreed, second: :refused },
+      amount: 2,
+    },
+    Counted {
+      progress: Progress { original: :withdrawn, first: :stood_down, second: :refused },
+      amount: 4,
+    },
+  ])
+
+  expect total == Tally { originals: 1, first: 2, open_substitutes: 4 }
+}
+
 test "a rate is rounded down, and there's none of no places" {
   expect Rate { part: 8_496, whole: 10_000 }.text() == "84.9%"
   expect Rate { part: 2, whole: 3 }.text() == "66.6%"

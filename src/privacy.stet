@@ -75,7 +75,7 @@ spec fn is_same_entry(
 // If `look_alike` asked too much, the proofs below would be about less than they seem. So these
 // make Worlds by changing the saved rows themselves.
 
-// Any two lineups that agree on the schools whose turn has come.
+// Any two lineups that agree on the schools whose turn has come, or that have been invited.
 pub fn with_other_substitutes(
   db: State,
   user: User,
@@ -86,8 +86,11 @@ pub fn with_other_substitutes(
 ) -> Worlds? {
   progress = (try db.places.get((code, number))).progress
   if user.role >= 1 or lineup.original != other.original { return none }
-  if progress.original is :refused | :withdrawn and lineup.first != other.first { return none }
-  if progress.first is :refused | :withdrawn and lineup.second != other.second { return none }
+  is_first_known = progress.original is :refused | :withdrawn or progress.first != :not_invited
+  is_second_known = progress.second != :not_invited
+    or (progress.original is :refused | :withdrawn and progress.first is :refused | :withdrawn)
+  if is_first_known and lineup.first != other.first { return none }
+  if is_second_known and lineup.second != other.second { return none }
   var ours = copy db, theirs = copy db
   ours.lineups.put((code, number), Private(code, lineup))
   theirs.lineups.put((code, number), Private(code, other))

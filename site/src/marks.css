@@ -26,4 +26,5 @@
   font-size: 1rem;
   line-height: 1;
 }
+.bead.stood_down { border-color: var(--chase); color: var(--foreground); text-decoration: line-through }
 .bead.sealed { border: 1px dashed var(--muted-foreground); color: var(--muted-foreground); font-weight: 400 }

@@ -48,7 +48,7 @@ view PlaceScreen(
     <p class="alert">"This place is ineligible, so it counts in neither rate."</p>
   } else if @heading.is_closed {
     <p class="alert">"Recruiting has ended in {@heading.details.name}."</p>
-  } else if @place.progress.second.has_dropped_out() {
+  } else if @place.progress.has_no_school_left() {
     <p class="alert">"All three schools have dropped out, so this place stays unfilled."</p>
   }
   <ol class="slots">
@@ -71,7 +71,7 @@ view PlaceScreen(
 
 view SlotCard(place: PlacePage, slot: Slot, on.choose: Step) {
   live progress = place.progress
-  live is_current = slot.turn == @progress.turn() and not @progress.second.has_dropped_out()
+  live is_current = slot.turn == @progress.turn() and not @progress.has_no_school_left()
 
   <li class="slot" class.current={@is_current} class.sealed={not @progress.reveals(slot.turn)}>
     <div class="row">
@@ -87,7 +87,11 @@ view SlotCard(place: PlacePage, slot: Slot, on.choose: Step) {
       </div>
     }
     if not @progress.reveals(slot.turn) {
-      ahead = if slot.turn is :first { Turn.original } else { Turn.first }
+      ahead = if slot.turn is :first or @progress.first.has_dropped_out() {
+        Turn.original
+      } else {
+        Turn.first
+      }
       <p class="seal">
         <Icon name={icons.lock}/>
         "Recruiters see this school only if the {ahead.title.lower_ascii()} drops out."

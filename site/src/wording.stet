@@ -17,6 +17,7 @@ table status_title(status: Status) -> Str {
   :agreed      => "Agreed"
   :refused     => "Refused"
   :withdrawn   => "Withdrew"
+  :stood_down  => "Stood down"
 }
 
 pub table step_button(step: Step) -> Str {
@@ -45,7 +46,7 @@ pub fn purpose_of(request: Request?) -> Text {
 // What taking back a step from here would undo.
 pub fn latest_step_noun(progress: Progress) -> Str {
   match progress.status(progress.latest_turn() else :original) {
-    :not_invited | :invited => "invitation"
+    :not_invited | :invited | :stood_down => "invitation"
     :agreed => "agreement"
     :refused => "refusal"
     :withdrawn => "withdrawal"

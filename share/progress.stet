@@ -133,10 +133,11 @@ pub spec fn Progress.could_lead_to(self, later: Progress) -> Bool {
     and (@second is not :refused | :withdrawn or later.second == @second)
 }
 
-// Returns none if the step can't be taken from here.
+// Returns none if the step can't be taken from here. Taking one back needs more than the statuses,
+// so that's left to `Course.after`.
 pub fn Progress.after(self, step: Step) -> Progress? {
-  // Only taking a step back can seal a substitute again.
-  claim if result is some(next) and step != :take_back {
+  // None of these steps seals a substitute again.
+  claim if result is some(next) {
     every turn: Turn {
       if @reveals(turn) { next.reveals(turn) }
     }
@@ -169,10 +170,6 @@ pub fn Progress.after(self, step: Step) -> Progress? {
     }
     _ if @is_ineligible => none
     :ask_exclusion if not @original.has_dropped_out() => Progress { ..self, request: :exclusion }
-    :take_back => {
-      turn = try @latest_turn()
-      @with_status(turn, status_before(@status(turn)))
-    }
     else => @with_status(@turn(), try status_after(@status(@turn()), step))
   }
 }
@@ -185,19 +182,20 @@ table status_after(status: Status, step: Step) -> Status? {
   _                           | _         => none
 }
 
-table status_before(status: Status) -> Status {
-  :not_invited or :invited or :stood_down => :not_invited
-  :agreed or :refused                     => :invited
-  :withdrawn                              => :agreed
+// The three statuses, with nothing else.
+pub type Schools = Progress where not it.is_ineligible and it.request is none
+
+pub fn Progress.schools(self) -> Schools {
+  Progress { ..self, is_ineligible: false, request: none }
 }
 
 // Returns none if that would put the schools out of order.
-fn Progress.with_status(self, turn: Turn, status: Status) -> Progress? {
+pub fn Progress.with_status(self, turn: Turn, status: Status) -> Schools? {
   original = if turn is :original { status } else { @original }
   first = if turn is :first { status } else { @first }
   second = if turn is :second { status } else { @second }
   if not are_in_order(original, first, second) { return none }
-  Progress { original, first, second, is_ineligible: @is_ineligible, request: none }
+  Progress { original, first, second, is_ineligible: false, request: none }
 }
 
 pub proof fn at_most_one_school_takes_part(progress: Progress) {
@@ -241,11 +239,6 @@ pub proof fn schools_answer_in_order(progress: Progress, step: Step) {
       (next.status(turn) != progress.status(turn)) == (turn == progress.turn())
     }
   }
-}
-
-pub proof fn taking_back_undoes_one_step(progress: Progress, step: Step) {
-  require step.is_contact()
-  claim if progress.after(step) is some(next) { next.after(:take_back) == some(progress) }
 }
 
 // A note and a change of eligibility leave all three schools as they were. An ineligible place
@@ -297,9 +290,7 @@ pub proof fn granting_ineligibility_marks_the_place(progress: Progress) {
   }
 }
 
-// Taking back can't be used to reach anything new, since it only returns to where a step came from.
-pub proof fn taking_back_does_nothing_else(progress: Progress) {
-  claim if progress.after(:take_back) is some(earlier) {
-    [Step.invite, :agree, :refuse, :withdraw].any(step => earlier.after(step) == some(progress))
-  }
+// Whether one step that moves a school leads from here to `later`.
+pub spec fn Progress.moves_to(self, later: Progress) -> Bool {
+  [Step.invite, :agree, :refuse, :withdraw].any(step => @after(step) == some(later))
 }

@@ -1,9 +1,7 @@
+import ./course { course_after }
+
 // Returns where these steps lead from a new place, or none if one of them can't be taken.
-pub fn progress_after(steps: [Step]) -> Progress? {
-  var progress = Progress {}
-  for step in steps { progress = try progress.after(step) }
-  progress
-}
+pub fn progress_after(steps: [Step]) -> Progress? { course_after(steps)?.progress }
 
 fn revealed_after(steps: [Step]) -> List<Turn> {
   progress = progress_after(steps) else panic("those steps are in order")

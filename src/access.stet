@@ -3,6 +3,7 @@
 import calls
 import server/backend { User }
 import server/private_rows
+import ../share/course { Course }
 import ../share/progress { Progress, Step, Turn }
 import ./records { Country, Entry, Place, School, max_notes }
 import ./roles
@@ -163,9 +164,7 @@ pub fn entry(db: State, user: User, code: Str, number: Int, index: Int) -> Entry
 
   // The harm, without `Entry.turn`: a recruiter reads what was logged for a substitute that's
   // sealed.
-  claim if user.role < 1
-      and result is some(shown)
-      and shown.from.after(shown.step) == some(shown.to) {
+  claim if user.role < 1 and result is some(shown) and shown.is_a_step() {
     every turn: Turn {
       if shown.is_about(turn) { is_shown_to_recruiter(db, user.id, code, number, turn) }
     }
@@ -212,28 +211,28 @@ pub spec fn may_take(
   db: State,
   user: User,
   code: Str,
-  progress: Progress,
+  course: Course,
   step: Step,
   now: Moment,
 ) -> Bool {
   country = db.countries.row(code) else return false
   if country.sample is not :released { return false }
   if user.role >= 1 {
-    if step is :exclude { return progress.original is not :refused | :withdrawn }
+    if step is :exclude { return course.progress.original is not :refused | :withdrawn }
     return step is :note | :take_back | :restore | :grant | :decline
   }
 
   if db.postings.row(user.id) != code { return false }
-  is_latest_a_drop_out = match (progress.original, progress.first, progress.second) {
-    (latest, :not_invited, _) | (_, latest, :not_invited) | (_, _, latest) =>
-      latest is :refused | :withdrawn
-  }
+  changes_a_drop_out = course.before_last_move() is some(before) and Turn.all.any(turn => {
+    (was, now_is) = (before.status(turn), course.progress.status(turn))
+    was != now_is and (was is :refused | :withdrawn or now_is is :refused | :withdrawn)
+  })
 
   match step {
     :note => true
     :invite | :agree | :refuse | :withdraw => not country.is_closed(now)
     :ask_exclusion | :cancel => not country.is_closed(now)
-    :take_back => not country.is_closed(now) and not is_latest_a_drop_out
+    :take_back => not country.is_closed(now) and not changes_a_drop_out
     :exclude | :restore | :grant | :decline => false
   }
 }
@@ -243,15 +242,8 @@ pub fn may_write_note(db: State, user: User) -> Bool {
 }
 
 // Whether a screen should have a button for this step.
-pub fn offers(
-  db: State,
-  user: User,
-  code: Str,
-  progress: Progress,
-  step: Step,
-  now: Moment,
-) -> Bool {
-  progress.after(step) is not none and refusal_in(db, user, code, progress, step, now) is none
+pub fn offers(db: State, user: User, code: Str, course: Course, step: Step, now: Moment) -> Bool {
+  course.after(step) is not none and refusal_in(db, user, code, course, step, now) is none
 }
 
 // Returns why `user` may not take this step, or none if they may.
@@ -259,17 +251,18 @@ pub fn refusal_in(
   db: State,
   user: User,
   code: Str,
-  progress: Progress,
+  course: Course,
   step: Step,
   now: Moment,
 ) -> Str? {
-  claim (result is none) == may_take(db, user, code, progress, step, now)
+  claim (result is none) == may_take(db, user, code, course, step, now)
 
   if not db.is_released(code) { return "This sample hasn't been released." }
-  step_refusal(db.actor(user.id, user.role, code), progress, step, db.is_closed(code, now))
+  step_refusal(db.actor(user.id, user.role, code), course, step, db.is_closed(code, now))
 }
 
-pub fn step_refusal(actor: Actor, progress: Progress, step: Step, is_closed: Bool) -> Str? {
+pub fn step_refusal(actor: Actor, course: Course, step: Step, is_closed: Bool) -> Str? {
+  spec from = course.progress
   claim if actor is :outsider { result is not none }
   claim if step is :invite | :agree | :refuse | :withdraw | :cancel or step.request() is not none {
     (result is none) == (actor is :recruiter and not is_closed)
@@ -277,28 +270,33 @@ pub fn step_refusal(actor: Actor, progress: Progress, step: Step, is_closed: Boo
 
   claim if step is :grant | :decline { (result is none) == (actor is :agency) }
 
-  claim if actor is :recruiter and result is none and progress.after(step) is some(next) {
+  claim if actor is :recruiter and result is none and course.after(step)?.progress is some(next) {
     // A recruiter can never undo a drop-out, so can't look at a substitute and then go back.
     Turn.all.all(
-      turn => not progress.status(turn).has_dropped_out()
-        or next.status(turn) == progress.status(turn)
+      turn => not from.status(turn).has_dropped_out() or next.status(turn) == from.status(turn)
     )
       // Nor can they lift a rate by removing a hard place, or move one after the last day.
-      and next.is_ineligible == progress.is_ineligible
-      and (not is_closed or next == progress)
+      and next.is_ineligible == from.is_ineligible
+      and (not is_closed or next == from)
   }
 
   // The same in the terms that `not_met_is_beyond_saving` takes as given.
-  claim if actor is :recruiter and result is none and progress.after(step) is some(next) {
-    progress.could_lead_to(next)
+  claim if actor is :recruiter and result is none and course.after(step)?.progress is some(next) {
+    from.could_lead_to(next)
   }
 
+  progress = course.progress
   if actor is :agency and step is :exclude and progress.original.has_dropped_out() {
     return drop_out_stays
   }
 
-  undoes_drop_out = progress.latest_turn() is some(turn) and progress.status(turn).has_dropped_out()
+  before = course.before_last_move() else progress
+  undoes_drop_out = loses_a_drop_out(progress, before) or loses_a_drop_out(before, progress)
   step_rules(actor, step, is_closed, undoes_drop_out)
+}
+
+fn loses_a_drop_out(from: Progress, to: Progress) -> Bool {
+  Turn.all.any(turn => from.status(turn).has_dropped_out() and to.status(turn) != from.status(turn))
 }
 
 // The first row that matches wins.

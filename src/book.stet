@@ -46,7 +46,7 @@ export query rows(user: User, db: State, now: Now, code: Text) -> List<BookRow> 
       stage: stage_of(place.progress, place.last_entry_at, now),
       last_entry_at: place.last_entry_at,
       bookmark: Bookmark { code, number, entry_count: place.entry_count },
-      may_invite: access.offers(db, user, code, place.progress, :invite, now),
+      may_invite: access.offers(db, user, code, place.course(), :invite, now),
     }
   })
 }
@@ -69,5 +69,5 @@ pub spec fn BookRow.is_right(
     and @stage == stage_of(place.progress, place.last_entry_at, now)
     and @last_entry_at == place.last_entry_at
     and @bookmark == Bookmark { code, number, entry_count: place.entry_count }
-    and @may_invite == access.offers(db, user, code, place.progress, :invite, now)
+    and @may_invite == access.offers(db, user, code, place.course(), :invite, now)
 }

@@ -11,6 +11,7 @@ pub data PlacePage {
   bookmark: Bookmark,
   stratum: Text,
   progress: Progress,
+  before_last_move: Progress?,  // what taking back would return to
   slots: List<Slot>,
   history: List<ShownEntry>,  // one page of it, newest first
   page: Size,
@@ -51,8 +52,10 @@ export query one(
   }
 
   claim if succeeds {
-    result.offered
-      == Step.all.filter(step => access.offers(db, user, code, result.progress, step, now))
+    db.places.row((code, number)) is some(saved)
+      and result.progress == saved.progress
+      and result.offered
+        == Step.all.filter(step => access.offers(db, user, code, saved.course(), step, now))
   }
 
   place = access.place(db, user, code, number)
@@ -64,10 +67,11 @@ export query one(
     bookmark: Bookmark { code, number, entry_count: place.entry_count },
     stratum: place.stratum,
     progress: place.progress,
+    before_last_move: place.course().before_last_move(),
     slots: Turn.all.map(turn => Slot { turn, school: access.school(db, user, code, number, turn) }),
     history: history[(shown_page - 1) * page_size..min(shown_page * page_size, history.size)],
     page: shown_page,
     page_count,
-    offered: Step.all.filter(step => access.offers(db, user, code, place.progress, step, now)),
+    offered: Step.all.filter(step => access.offers(db, user, code, place.course(), step, now)),
   }
 }

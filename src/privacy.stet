@@ -6,7 +6,8 @@ part privacy_lemmas
 import extra/data_table { Query }
 import server/backend { Now, User }
 import server/private_rows { Private }
-import ../share/progress { Progress, Step, Turn }
+import ../share/course { Course }
+import ../share/progress { Step, Turn }
 import ../share/tally { Basis }
 import ./access
 import ./account

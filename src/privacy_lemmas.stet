@@ -122,10 +122,10 @@ proof fn same_activity(db: State, other: State, user: User, code: Str) {
 proof fn same_offers(db: State, other: State, user: User, now: Moment, code: Str) {
   require user.role < 1 and look_alike(db, other, user)
   claim if db.postings.row(user.id) == code {
-    every progress: Progress {
+    every course: Course {
       every step: Step {
-        access.offers(db, user, code, progress, step, now)
-          == access.offers(other, user, code, progress, step, now)
+        access.offers(db, user, code, course, step, now)
+          == access.offers(other, user, code, course, step, now)
       }
     }
   }

@@ -1,6 +1,7 @@
 // The rows that the server saves. A form shows the message that follows each `where`.
 import time
-import ../share/progress { Progress, Step, Turn }
+import ../share/course { Course }
+import ../share/progress { Progress, Schools, Step, Turn }
 import ../share/reasons { Reason }
 import ../share/standard { Standard }
 
@@ -65,7 +66,10 @@ pub data Place {
   entry_count: Size = 0,
   last_entry_at: Moment? = none,
   asked: Asked? = none,
+  earlier: Frozen<List<Schools>> = Frozen.of([]),  // as in Course
 }
+
+pub fn Place.course(self) -> Course { Course { progress: @progress, earlier: @earlier } }
 
 // A place's latest request. `serial` puts the whole survey's requests in order, which their times
 // can't, since two may be made in one millisecond.
@@ -93,9 +97,13 @@ pub data Entry {
 // it, so either is about the earlier of two schools.
 pub fn Entry.turn(self) -> Turn {
   // `State.rules` only saves an entry whose step leads from `from` to `to`.
-  claim if @from.after(@step) == some(@to) { @is_about(result) }
+  claim if @is_a_step() { @is_about(result) }
 
   if @step is :take_back { @to.turn() } else { @from.turn() }
+}
+
+pub spec fn Entry.is_a_step(self) -> Bool {
+  if @step is :take_back { @to.moves_to(@from) } else { @from.after(@step) == some(@to) }
 }
 
 // An entry is about the school whose status it changed. If it changed none, as with a note, it's

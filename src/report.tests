@@ -124,7 +124,8 @@ test "whatever times its entries have, the chart goes forward and ends at today'
   for (is_second, step, hour) in logged {
     position = if is_second { 1 } else { 0 }
     from = copy places[position].progress
-    to = from.after(step) else continue
+    next = places[position].course().after(step) else continue
+    to = next.progress
     at = Moment.epoch() + 1h * Int(hour)
     histories[position].push(Entry {
       step,
@@ -136,7 +137,7 @@ test "whatever times its entries have, the chart goes forward and ends at today'
       at,
     })
 
-    places[position].progress = to
+    places[position] = Place { ..places[position], progress: to, earlier: next.earlier }
   }
 
   days = trend(places, histories, :unweighted)

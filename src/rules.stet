@@ -1,6 +1,7 @@
 // What `State.rules` asks of every change. Each function compares the State before and after it.
 import server/private_rows { Private }
 import server/saved_state { Tx }
+import ../share/course { Course }
 import ../share/progress { Progress, Step }
 import ./access
 import ./records { Asked, Entry, Place, max_notes }
@@ -40,9 +41,9 @@ pub fn keeps_released_samples(before: State, after: State) -> Bool {
 // A place starts with nobody invited, and then moves only by a step that this user may take.
 pub fn takes_allowed_steps(before: State, after: State, tx: Tx) -> Bool {
   after.places.all_changes(before.places, (key, old_place, new_place) => {
-    to = new_place?.progress else return true
-    if not before.is_released(key.0) { return to == Progress {} }
-    from = old_place?.progress else return false
+    to = new_place?.course() else return true
+    if not before.is_released(key.0) { return to == Course {} }
+    from = old_place?.course() else return false
     actor = before.actor(tx.user_id, tx.role, key.0)
     is_closed = before.is_closed(key.0, tx.now)
     Step.all.any(step => {
@@ -91,7 +92,7 @@ pub fn tells_of(stored: Private<Entry>?, code: Str, was: Place, place: Place, tx
   entry = row.read(private_rows.read_as(code)) else return false
   place.entry_count == was.entry_count + 1
     and (entry.from, entry.to) == (was.progress, place.progress)
-    and entry.from.after(entry.step) == some(entry.to)
+    and was.course().after(entry.step) == some(place.course())
     and (entry.author_id, entry.at) == (tx.user_id, tx.now)
 }
 

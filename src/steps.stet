@@ -88,8 +88,8 @@ export mutation invite_all(user: User, edit db: State, edit tx: Tx, seen: Seen<L
 spec fn can_log(db: State, user: User, seen: Bookmark, step: Step, now: Moment) -> Bool {
   place = db.places.row((seen.code, seen.number)) else return false
   place.entry_count == seen.entry_count
-    and place.progress.after(step) is not none
-    and access.may_take(db, user, seen.code, place.progress, step, now)
+    and place.course().after(step) is not none
+    and access.may_take(db, user, seen.code, place.course(), step, now)
 }
 
 spec fn is_explained(step: Step, reason: Reason?, note: Str) -> Bool {
@@ -110,7 +110,7 @@ spec fn is_saved(
   (some(was), some(place)) = (before.places.row(key), after.places.row(key)) else return false
   stored = after.entries.row((key.0, key.1, was.entry_count)) else return false
   entry = stored.read(private_rows.read_as(key.0)) else return false
-  was.progress.after(step) == some(place.progress)
+  was.course().after(step) == some(place.course())
     and entry.step == step
     and entry.reason == reason
     and entry.note == note
@@ -138,12 +138,13 @@ fn take_step(
 
   (code, number) = key
   place = access.place(db, user, code, number)
-  if access.refusal_in(db, user, code, place.progress, step, tx.now) is some(refusal) {
+  if access.refusal_in(db, user, code, place.course(), step, tx.now) is some(refusal) {
     fail calls.forbidden(refusal)
   }
 
   from = place.progress
-  to = from.after(step) else fail calls.invalid(why_not(step, from))
+  next = place.course().after(step) else fail calls.invalid(why_not(step, from))
+  to = next.progress
   check_explained(step, reason, note)
   if not note.is_empty() and not access.may_write_note(db, user) {
     fail calls.invalid(no_more_notes, field: "note")
@@ -161,6 +162,7 @@ fn take_step(
   db.places.put(key, Place {
     ..place,
     progress: to,
+    earlier: next.earlier,
     entry_count: place.entry_count + 1,
     last_entry_at: tx.now,
     asked,

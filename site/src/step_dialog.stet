@@ -1,7 +1,7 @@
 // The form for one step, which says what the step will do before it's logged.
 import calls { Seen }
 import widgets/dialog
-import ../../share/progress { Progress, Step }
+import ../../share/progress { Step }
 import ../../share/reasons { Reason }
 import ../../src/places { PlacePage }
 import ../../src/steps
@@ -40,7 +40,7 @@ pub view StepDialog(
     >
       <hgroup>
         <h2>{title_for(@opened, step)}</h2>
-        <p>{effect_of(@opened.progress, step)}</p>
+        <p>{effect_of(@opened, step)}</p>
       </hgroup>
       if @is_drop_out {
         <label>
@@ -96,9 +96,10 @@ fn title_for(place: PlacePage, step: Step) -> Text {
   }
 }
 
-fn effect_of(progress: Progress, step: Step) -> Text {
-  turn = progress.turn()
-  next_turn = progress.after(step)?.turn() else turn
+fn effect_of(place: PlacePage, step: Step) -> Text {
+  turn = place.progress.turn()
+  next = if step is :take_back { place.before_last_move } else { place.progress.after(step) }
+  next_turn = next?.turn() else turn
   match step {
     :invite => "Log this once the invitation has gone out."
     :agree if turn is :original => "The place will count in both rates."

@@ -1,0 +1,80 @@
+// A place's progress and how it came about, which is what taking a step back needs.
+import ./progress { Progress, Schools, Status, Step }
+
+// `earlier` has the schools as they were before each standing step, oldest first. It leaves out the
+// first steps, for as long as the statuses themselves tell what those were. So it's empty unless a
+// school has come back.
+pub data Course { progress: Progress = Progress {}, earlier: Frozen<List<Schools>> = Frozen.of([]) }
+
+// Returns none if the step can't be taken from here.
+pub fn Course.after(self, step: Step) -> Course? {
+  claim if step != :take_back { result?.progress == @progress.after(step) }
+
+  if step is :take_back {
+    if @progress.is_ineligible or @progress.request is not none { return none }
+    var earlier = copy @earlier.value
+    _ = earlier.pop()
+    return Course { progress: try @before_last_move(), earlier: Frozen.of(earlier) }
+  }
+
+  (progress, was) = (try @progress.after(step), @progress.schools())
+  is_evident = @earlier.is_empty() and evident_before(progress) == some(was)
+  if progress.schools() == was or is_evident { return Course { ..self, progress } }
+  var earlier = copy @earlier.value
+  earlier.push(was)
+  Course { progress, earlier: Frozen.of(earlier) }
+}
+
+// The schools just before the latest standing step that moved one, or none if there's no such step.
+pub fn Course.before_last_move(self) -> Schools? {
+  if @earlier.last() is some(schools) { schools } else { evident_before(@progress) }
+}
+
+// Until a school comes back, the latest step is that of the last school that was invited.
+fn evident_before(progress: Progress) -> Schools? {
+  turn = try progress.latest_turn()
+  progress.with_status(turn, try status_before(progress.status(turn)))
+}
+
+table status_before(status: Status) -> Status? {
+  :invited                    => :not_invited
+  :agreed or :refused         => :invited
+  :withdrawn                  => :agreed
+  :not_invited or :stood_down => none
+}
+
+// A step that moves a school can always be taken back, which leaves no trace of it here. Any other
+// step changes nothing about what taking back will do.
+pub proof fn taking_back_undoes_one_step(course: Course, step: Step) {
+  require step != :take_back
+
+  spec schools = course.progress.schools()
+  claim if course.after(step) is some(next) {
+    if next.progress.schools() == schools {
+      next.earlier == course.earlier
+    } else {
+      next.after(:take_back) == some(Course { ..course, progress: schools })
+    }
+  }
+}
+
+// Whether each remembered state leads to the next by one step. That's true if there are none, as at
+// a new place or one that an earlier release saved.
+pub spec fn Course.is_sound(self) -> Bool {
+  (every i in 1..@earlier.size { @earlier[i - 1].moves_to(@earlier[i]) })
+    and (@earlier.last() is not some(last) or last.moves_to(@progress.schools()))
+}
+
+pub proof fn every_step_keeps_a_course_sound(course: Course, step: Step) {
+  require course.is_sound()
+  claim if course.after(step) is some(next) { next.is_sound() }
+}
+
+// Taking back can't be used to reach anything new, since it only returns to where a step came from.
+// Nor does it reopen a request.
+pub proof fn taking_back_does_nothing_else(course: Course) {
+  require course.is_sound()
+  claim if course.after(:take_back) is some(back) {
+    back.progress.moves_to(course.progress) and back.progress.request is none
+  }
+}

@@ -1,5 +1,5 @@
 // A place's progress and how it came about, which is what taking a step back needs.
-import ./progress { Progress, Schools, Status, Step }
+import ./progress { Progress, Schools, Status, Step, Turn }
 
 // `earlier` has the schools as they were before each standing step, oldest first. It leaves out the
 // first steps, for as long as the statuses themselves tell what those were. So it's empty unless a
@@ -76,5 +76,20 @@ pub proof fn taking_back_does_nothing_else(course: Course) {
   require course.is_sound()
   claim if course.after(:take_back) is some(back) {
     back.progress.moves_to(course.progress) and back.progress.request is none
+  }
+}
+
+// Rule 2. Out of its turn, a substitute is known only while its status isn't `not_invited`. It gets
+// another only by an invitation in its turn, and loses it only by a take-back.
+pub proof fn a_school_is_first_invited_in_its_turn(course: Course, step: Step, turn: Turn) {
+  require course.is_sound()
+
+  spec from = course.progress
+  claim if course.after(step)?.progress is some(to) {
+    match (from.status(turn) is :not_invited, to.status(turn) is :not_invited) {
+      (true, false) => step is :invite and turn == from.turn()
+      (false, true) => step is :take_back and from.status(turn) is :invited
+      else => true
+    }
   }
 }

@@ -16,3 +16,17 @@ test "a school whose fresh invitation is taken back is stood down again" {
   expect course_after([:invite, :agree, :note, :take_back, :take_back], start: start)
     == Course { progress: start }
 }
+
+test "a comeback stands down the school that was in, and taking it back restores that one" {
+  behind = each(Status.not_invited, :invited, :agreed, :refused, :withdrawn)
+  start = Progress { original: :refused, first: :withdrawn, second: behind }
+  second = if behind is :invited | :agreed { Status.stood_down } else { behind }
+  expect course_after([:ask_original_back, :grant], start: start)?.progress
+    == Progress { original: :agreed, first: :withdrawn, second }
+  expect course_after([:ask_first_back, :grant], start: start)?.progress
+    == Progress { original: :refused, first: :agreed, second }
+  expect course_after(
+    [each(Step.ask_original_back, :ask_first_back), :grant, :take_back],
+    start: start,
+  ) == Course { progress: start }
+}

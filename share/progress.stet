@@ -14,8 +14,11 @@ pub type Status = not_invited | invited | agreed | refused | withdrawn | stood_d
 pub fn Status.has_dropped_out(self) -> Bool { self is :refused | :withdrawn }
 
 // What a recruiter has asked of the agency.
-pub table Request | title: Str {
-  exclusion       | "Mark ineligible"
+pub type Request = exclusion | comeback(Turn)
+
+// The school in question.
+pub fn Request.turn(self) -> Turn {
+  if self is :comeback(turn) { turn } else { :original }
 }
 
 // A substitute can't be invited or taking part while a school ahead of it is still in, so no value
@@ -28,7 +31,8 @@ pub data Progress {
   request: Request? = none,  // while it waits
 }
   where are_in_order(original, first, second)
-    and (request is none or (not is_ineligible and original is not :refused | :withdrawn))
+    and (request is not some(asked)
+      or (not is_ineligible and may_be_asked(asked, original, first, second)))
 
 fn are_in_order(original: Status, first: Status, second: Status) -> Bool {
   original != :stood_down
@@ -37,6 +41,16 @@ fn are_in_order(original: Status, first: Status, second: Status) -> Bool {
     and (first is not :invited | :agreed or original.has_dropped_out())
     and (second is not :invited | :agreed
       or (original.has_dropped_out() and first.has_dropped_out()))
+}
+
+fn may_be_asked(request: Request, original: Status, first: Status, second: Status) -> Bool {
+  match request {
+    :exclusion => not original.has_dropped_out()
+    :comeback(:original) => original.has_dropped_out()
+    :comeback(:first) => original.has_dropped_out() and first.has_dropped_out()
+    :comeback(:second) =>
+      original.has_dropped_out() and first.has_dropped_out() and second.has_dropped_out()
+  }
 }
 
 pub type Step =
@@ -49,6 +63,9 @@ pub type Step =
   | exclude
   | restore
   | ask_exclusion
+  | ask_original_back
+  | ask_first_back
+  | ask_second_back
   | cancel
   | grant
   | decline
@@ -64,15 +81,24 @@ pub table Step.plural(self) -> Str {
   :exclude       => "Marked ineligible"
   :restore       => "Made eligible again"
   :ask_exclusion => "Requests to mark ineligible"
+  :ask_original_back or :ask_first_back or :ask_second_back => "Requests to come back"
   :cancel        => "Requests cancelled"
   :grant         => "Requests granted"
   :decline       => "Requests declined"
 }
 
+// Its name in the Activity's filter, where asking for any of the three schools is one choice.
+pub fn Step.kind(self) -> Str {
+  if @request() is some(:comeback(_)) { "ask_back" } else { @name }
+}
+
 // The request that it makes.
 pub table Step.request(self) -> Request? {
-  :ask_exclusion => :exclusion
-  else           => none
+  :ask_exclusion     => :exclusion
+  :ask_original_back => :comeback(:original)
+  :ask_first_back    => :comeback(:first)
+  :ask_second_back   => :comeback(:second)
+  else               => none
 }
 
 pub fn Step.settles_request(self) -> Bool { self is :cancel | :grant | :decline }
@@ -136,8 +162,8 @@ pub spec fn Progress.could_lead_to(self, later: Progress) -> Bool {
 // Returns none if the step can't be taken from here. Taking one back needs more than the statuses,
 // so that's left to `Course.after`.
 pub fn Progress.after(self, step: Step) -> Progress? {
-  // None of these steps seals a substitute again.
-  claim if result is some(next) {
+  // Of these steps, only granting a comeback can seal a substitute again.
+  claim if result is some(next) and not (step is :grant and @request is some(:comeback(_))) {
     every turn: Turn {
       if @reveals(turn) { next.reveals(turn) }
     }
@@ -154,11 +180,11 @@ pub fn Progress.after(self, step: Step) -> Progress? {
   }
 
   if step is :note { return self }
-  if @request is not none {
-    settled = Progress { ..self, request: none }
-    return match step {
-      :cancel | :decline => settled
-      :grant => Progress { ..settled, is_ineligible: true }
+  if @request is some(request) {
+    return match (step, request) {
+      (:cancel | :decline, _) => Progress { ..self, request: none }
+      (:grant, :exclusion) => Progress { ..self, is_ineligible: true, request: none }
+      (:grant, :comeback(turn)) => @with_comeback(turn)
       else => none
     }
   }
@@ -169,9 +195,22 @@ pub fn Progress.after(self, step: Step) -> Progress? {
       if @is_ineligible == is_ineligible { none } else { Progress { ..self, is_ineligible } }
     }
     _ if @is_ineligible => none
-    :ask_exclusion if not @original.has_dropped_out() => Progress { ..self, request: :exclusion }
+    _ if step.request() is some(request) => {
+      if may_be_asked(request, @original, @first, @second) {
+        Progress { ..self, request }
+      } else {
+        none
+      }
+    }
     else => @with_status(@turn(), try status_after(@status(@turn()), step))
   }
+}
+
+// Every school ahead of it has dropped out, so one that's invited or agreed is behind it.
+fn Progress.with_comeback(self, turn: Turn) -> Schools? {
+  var others = @schools()
+  if @status(@turn()) is :invited | :agreed { others = try @with_status(@turn(), :stood_down) }
+  others.with_status(turn, :agreed)
 }
 
 table status_after(status: Status, step: Step) -> Status? {
@@ -290,7 +329,33 @@ pub proof fn granting_ineligibility_marks_the_place(progress: Progress) {
   }
 }
 
+// A school can be asked back just when it and every school ahead of it have dropped out. The grant
+// makes it agreed, stands down a school behind it that's invited or agreed, and moves no other.
+pub proof fn a_school_comes_back_in_one_step(progress: Progress, step: Step, turn: Turn) {
+  require (step, turn) is (:ask_original_back, :original)
+    | (:ask_first_back, :first)
+    | (:ask_second_back, :second)
+
+  claim (progress.after(step) is not none)
+    == (not progress.is_ineligible and progress.request is none and every other: Turn {
+      Int(other) > Int(turn) or progress.status(other) is :refused | :withdrawn
+    })
+
+  claim if progress.after(step) is some(waiting) {
+    waiting.after(:grant) is some(next) and not next.is_ineligible and every other: Turn {
+      next.status(other) == match progress.status(other) {
+        _ if other == turn => :agreed
+        :invited | :agreed => :stood_down
+        else => progress.status(other)
+      }
+    }
+  }
+}
+
 // Whether one step that moves a school leads from here to `later`.
 pub spec fn Progress.moves_to(self, later: Progress) -> Bool {
   [Step.invite, :agree, :refuse, :withdraw].any(step => @after(step) == some(later))
+    or [Step.ask_original_back, :ask_first_back, :ask_second_back].any(step => {
+      @after(step) is some(waiting) and waiting.after(:grant) == some(later)
+    })
 }

@@ -231,7 +231,8 @@ pub spec fn may_take(
   match step {
     :note => true
     :invite | :agree | :refuse | :withdraw => not country.is_closed(now)
-    :ask_exclusion | :cancel => not country.is_closed(now)
+    :ask_exclusion | :ask_original_back | :ask_first_back | :ask_second_back | :cancel =>
+      not country.is_closed(now)
     :take_back => not country.is_closed(now) and not changes_a_drop_out
     :exclude | :restore | :grant | :decline => false
   }
@@ -280,7 +281,12 @@ pub fn step_refusal(actor: Actor, course: Course, step: Step, is_closed: Bool) -
       and (not is_closed or next == from)
   }
 
-  // The same in the terms that `not_met_is_beyond_saving` takes as given.
+  // Nor can they take back a comeback, which would make its school a drop-out again.
+  claim if actor is :recruiter and result is none and step is :take_back {
+    course.after(step)?.progress is not some(next) or next.could_lead_to(from)
+  }
+
+  // The first of those in the terms that `not_met_is_beyond_saving` takes as given.
   claim if actor is :recruiter and result is none and course.after(step)?.progress is some(next) {
     from.could_lead_to(next)
   }
@@ -291,8 +297,9 @@ pub fn step_refusal(actor: Actor, course: Course, step: Step, is_closed: Bool) -
   }
 
   before = course.before_last_move() else progress
-  undoes_drop_out = loses_a_drop_out(progress, before) or loses_a_drop_out(before, progress)
-  step_rules(actor, step, is_closed, undoes_drop_out)
+  (undoes_drop_out, undoes_comeback) =
+    (loses_a_drop_out(progress, before), loses_a_drop_out(before, progress))
+  step_rules(actor, step, is_closed, undoes_drop_out, undoes_comeback)
 }
 
 fn loses_a_drop_out(from: Progress, to: Progress) -> Bool {
@@ -300,17 +307,24 @@ fn loses_a_drop_out(from: Progress, to: Progress) -> Bool {
 }
 
 // The first row that matches wins.
-table step_rules(actor: Actor, step: Step, is_closed: Bool, undoes_drop_out: Bool) -> Str? {
-  :outsider  | _                                  | _    | _    => "That place isn't in your book."
-  _          | :note                              | _    | _    => none
-  :agency    | :take_back or :exclude or :restore | _    | _    => none
-  :agency    | :grant or :decline                 | _    | _    => none
-  :agency    | _                                  | _    | _    => only_recruiters
-  :recruiter | :grant or :decline                 | _    | _    => only_agency_decides
-  :recruiter | :exclude or :restore               | _    | _    => only_agency_excludes
-  :recruiter | _                                  | true | _    => has_ended
-  :recruiter | :take_back                         | _    | true => only_agency_reopens
-  :recruiter | _                                  | _    | _    => none
+table step_rules(
+  actor: Actor,
+  step: Step,
+  is_closed: Bool,
+  undoes_drop_out: Bool,
+  undoes_comeback: Bool,
+) -> Str? {
+  :outsider  | _                                  | _    | _    | _    => "That place isn't in your book."
+  _          | :note                              | _    | _    | _    => none
+  :agency    | :take_back or :exclude or :restore | _    | _    | _    => none
+  :agency    | :grant or :decline                 | _    | _    | _    => none
+  :agency    | _                                  | _    | _    | _    => only_recruiters
+  :recruiter | :grant or :decline                 | _    | _    | _    => only_agency_decides
+  :recruiter | :exclude or :restore               | _    | _    | _    => only_agency_excludes
+  :recruiter | _                                  | true | _    | _    => has_ended
+  :recruiter | :take_back                         | _    | true | _    => only_agency_reopens
+  :recruiter | :take_back                         | _    | _    | true => only_agency_undoes_comebacks
+  :recruiter | _                                  | _    | _    | _    => none
 }
 
 const only_recruiters =
@@ -321,4 +335,5 @@ const only_agency_excludes = "Only the agency decides whether a place is eligibl
 const drop_out_stays = "The original school has dropped out, so this place has to stay in the rates. If that school was ineligible, take back the place's steps first."
 
 const only_agency_reopens = "Only the agency can take back a refusal or a withdrawal."
+const only_agency_undoes_comebacks = "Only the agency can take back a comeback."
 const has_ended = "Recruiting has ended in this country. Ask the agency if you need more time."

@@ -169,6 +169,12 @@ fn set_up_users(name: Str) -> Customer {
     [:invite, :note, :agree, :take_back, :agree, :withdraw, :invite, :refuse],
     code,
   )
+  log_steps(user, 1, [:invite, :refuse], code)
+  for request in [Step.ask_second_back, :ask_first_back, :ask_original_back] {
+    log_steps(user, 1, [request], code)
+    log_steps(admin, 1, [:grant], code)
+  }
+
   log_steps(admin, 3, [:exclude, :restore], code)
   log_steps(user, 3, [:ask_exclusion, :cancel], code)
   for decision in [Step.decline, :grant] {

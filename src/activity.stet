@@ -18,6 +18,7 @@ pub data ShownEntry {
   step: Step,
   turn: Turn,
   from: Progress,
+  to: Progress,
   school_name: Text,
   reason: Reason?,
   note: Frozen<Note>,
@@ -66,6 +67,7 @@ pub fn of_place(db: State, user: User, code: Str, number: Int) -> List<ShownEntr
       step: entry.step,
       turn: entry.turn(),
       from: entry.from,
+      to: entry.to,
       school_name: school.name,
       reason: entry.reason,
       note: entry.note,
@@ -86,6 +88,7 @@ pub spec fn shown_history(db: State, user: User, code: Str, number: Int) -> [Sho
     step: saved[index].step,
     turn: saved[index].turn(),
     from: saved[index].from,
+    to: saved[index].to,
     school_name: access.visible_school(db, user, code, number, saved[index].turn())?.name else "",
     reason: saved[index].reason,
     note: saved[index].note,

@@ -133,7 +133,7 @@ test "a grant of ineligibility is found among the places that were marked inelig
     tab = ann.open_tab("/countries/NOR/activity")
     kind = each("Marked ineligible", "Requests granted")
     found = if each(true, false) { rows_with(tab, "Step", kind) } else { rows_found(tab, kind) }
-    expect found == ["The request about Ash 1 was granted, and the place marked ineligible"]
+    expect found == ["The request to mark the place of Ash 1 ineligible was granted"]
   })
 }
 

@@ -21,7 +21,8 @@ pub fn Search.new(query: Query) -> Search {
 }
 
 pub fn Search.finds(self, entry: ShownEntry) -> Bool {
-  (passes(@steps, entry.step.name) or (grants_exclusion(entry) and @steps.has(Step.exclude.name)))
+  (passes(@steps, entry.step.kind())
+      or (grants_exclusion(entry) and @steps.has(Step.exclude.kind())))
     and passes(@authors, entry.author)
     and passes(@flags, "{entry.is_quick}")
     and has_words(entry, @words)

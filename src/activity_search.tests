@@ -14,6 +14,7 @@ fn random_entries(edit dice: random.Rng) -> List<ShownEntry> {
       step: [Step.invite, :refuse, :note][dice.below(3)],
       turn: :original,
       from: Progress {},
+      to: Progress {},
       school_name: "Ash",
       reason: none,
       note: Frozen.of(["", "Rang twice.", "RANG 学校"][dice.below(3)]),

@@ -241,7 +241,7 @@ test "a request to mark a place ineligible is declined, then cancelled, and then
     log_steps(ann, 1, [:invite])
     (field, office) = (ann.open_tab("/places/NOR/1"), admin.open_tab("/places/NOR/1"))
     log_with_note(field, "Ask to mark ineligible", "It has closed.")
-    expect field.has_text(css(".alert"), "With the agency: a request to mark the place ineligible.")
+    expect field.has_text(css(".alert"), "With the agency: a request to mark the place of Ash 1")
     expect stages(ann)[0] is :with_agency and place_of(ann, 1).offered == [:note, :cancel]
 
     seen = Seen.of(place_of(admin, 1).bookmark)
@@ -263,14 +263,15 @@ test "a request to mark a place ineligible is declined, then cancelled, and then
     expect stages(ann)[0] is :ineligible and schools_shown(field) == ["Ash 1"]
     expect admin.send(Server.participation.overview(:unweighted))[0].tally.eligible() == 1
 
-    asked = "A request about Ash 1, to mark the place ineligible"
+    request = "request to mark the place of Ash 1 ineligible"
+    asked = "A {request}"
     expect history_shown(field).reversed()[1..] == [
       asked,
-      "The request about Ash 1 was declined",
+      "The {request} was declined",
       asked,
-      "The request about Ash 1 was cancelled",
+      "The {request} was cancelled",
       asked,
-      "The request about Ash 1 was granted, and the place marked ineligible",
+      "The {request} was granted",
     ]
     expect place_of(ann, 1).history.reversed()[1..].map(it => it.author)
       == ["ann", "Admin", "ann", "bo", "ann", "Admin"]

@@ -1,7 +1,7 @@
 // The rows that the server saves. A form shows the message that follows each `where`.
 import time
 import ../share/course { Course }
-import ../share/progress { Progress, Schools, Step, Turn }
+import ../share/progress { Progress, Request, Schools, Step, Turn }
 import ../share/reasons { Reason }
 import ../share/standard { Standard }
 
@@ -79,7 +79,7 @@ pub type Note = Text where it.char_count() <= 2_000, "Keep the note to 2,000 cha
 
 // How many of one recruiter's entries may have a note. A history is never erased, so without a
 // limit one account could fill the server. This bounds their other entries too, since a place has
-// room for nine steps, and taking one back needs a note.
+// room for nine steps at a time, and making more room, by a take-back or a request, needs a note.
 pub const max_notes = 5_000
 
 // One step in a place's history.
@@ -93,24 +93,37 @@ pub data Entry {
   at: Moment,
 }
 
-// The school that the entry is about. A drop-out passes the turn on, and taking one back returns
-// it, so either is about the earlier of two schools.
+// The school that the entry is about. A drop-out passes the turn on, and a comeback returns it, so
+// taking either back is about the earlier of two schools.
 pub fn Entry.turn(self) -> Turn {
   // `State.rules` only saves an entry whose step leads from `from` to `to`.
   claim if @is_a_step() { @is_about(result) }
 
-  if @step is :take_back { @to.turn() } else { @from.turn() }
+  if @request() is some(request) { return request.turn() }
+  if @step is :take_back and Int(@to.turn()) < Int(@from.turn()) {
+    @to.turn()
+  } else {
+    @from.turn()
+  }
+}
+
+// The request that the entry makes or settles.
+pub fn Entry.request(self) -> Request? {
+  if @step.settles_request() { @from.request } else { @step.request() }
 }
 
 pub spec fn Entry.is_a_step(self) -> Bool {
   if @step is :take_back { @to.moves_to(@from) } else { @from.after(@step) == some(@to) }
 }
 
-// An entry is about the school whose status it changed. If it changed none, as with a note, it's
-// about the school whose turn it was.
+// An entry is about the first school whose status it changed, or else the one whose request it made
+// or settled. If there's neither, as with a note, it's about the school whose turn it was.
 pub spec fn Entry.is_about(self, turn: Turn) -> Bool {
   if @from.original != @to.original { return turn is :original }
   if @from.first != @to.first { return turn is :first }
   if @from.second != @to.second { return turn is :second }
-  turn == @from.turn()
+  match (@from.request, @to.request) {
+    (none, some(:comeback(asked))) | (some(:comeback(asked)), none) => turn == asked
+    else => turn == @from.turn()
+  }
 }

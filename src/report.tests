@@ -202,8 +202,8 @@ test "a country where nothing has happened, or no place is eligible, still has a
 
 // ## A plain model of a whole country
 
-// `reasons` has one for each drop-out that still stands. A place weighs as much as its number.
-data ModelPlace { number: Int, steps: Model = Model {}, reasons: List<Reason> = [] }
+// A place weighs as much as its number.
+data ModelPlace { number: Int, steps: Model = Model {} }
 
 // The amounts that are eligible, filled by an original school and filled by any school.
 fn model_figures(places: [ModelPlace], basis: Basis) -> (Int, Int, Int) {
@@ -212,8 +212,8 @@ fn model_figures(places: [ModelPlace], basis: Basis) -> (Int, Int, Int) {
     if place.steps.is_ineligible { continue }
     amount = if basis is :weighted { place.number * 10_000 } else { 1 }
     eligible += amount
-    if place.steps.standing.last() is some(:agree) { taking_part += amount }
-    if place.steps.standing == [:invite, :agree] { originals += amount }
+    if place.steps.agreed_school() is not none { taking_part += amount }
+    if place.steps.agreed_school() == 0 { originals += amount }
   }
 
   (eligible, originals, taking_part)
@@ -230,17 +230,12 @@ fn try_random_step(
   agency: TestClient,
   recruiter: TestClient,
 ) -> Bool {
-  choices = Step.all[..] + [Step.invite, :invite, :refuse, :agree, :take_back, :restore]
-  step = choices[dice.below(choices.size)]
-  is_agency =
-    step is :exclude | :restore | :grant | :decline or (step is :take_back and dice.below(2) == 0)
+  (step, is_agency) = place.steps.random_step(edit dice)
   reason = if step is :refuse | :withdraw { some(Reason.all[dice.below(3)]) } else { none }
   client = if is_agency { copy agency } else { copy recruiter }
   seen = Seen.of(place_of(client, place.number).bookmark)
   was_saved = client.post_call(Server.steps.log(seen, step, reason, "By phone.")).status() == 200
-  expect was_saved == place.steps.try_step(step, is_agency)
-  if was_saved and reason is some(given) { place.reasons.push(given) }
-  place.reasons.truncate(place.steps.drop_outs())
+  expect was_saved == place.steps.try_step(step, is_agency, reason: reason)
   was_saved
 }
 
@@ -270,7 +265,9 @@ test "after any days of steps, the chart, the strata and the reasons are a plain
         .map(it => ("{it.day}", figures(it.tally)))
       == days
 
-    reasons = places.filter(it => not it.steps.is_ineligible).flat_map(it => copy it.reasons)
+    reasons = places
+      .filter(it => not it.steps.is_ineligible)
+      .flat_map(it => [0, 1, 2].filter_map(school => it.steps.latest(school)?.reason))
     for client in [admin, ann] {
       shown = client.send(Server.report.of_country("NOR", basis))
       expect figures(shown.standing.tally) == model_figures(places, basis)

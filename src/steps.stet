@@ -184,9 +184,13 @@ table out_of_order(step: Step) -> Str {
   :withdraw                     => "Only a school that has agreed can withdraw."
   :take_back                    => "There's no step to take back."
   :ask_exclusion                => "The original school has dropped out, so this place has to stay in the rates."
+  :ask_original_back or :ask_first_back or :ask_second_back => not_dropped_out
   :cancel or :grant or :decline => "No request is waiting at this place."
   else                          => "This place isn't marked ineligible."
 }
+
+const not_dropped_out =
+  "A school can come back only if it has dropped out, and so has every school ahead of it."
 
 fn check_explained(step: Step, reason: Reason?, note: Str) {
   is_drop_out = step is :refuse | :withdraw

@@ -254,61 +254,120 @@ test "a refusal is saved once, even if the server crashes or its disk fails" {
   })
 }
 
-// A plain model of one place, which shares nothing with share/progress.stet.
-pub data Model { standing: List<Step> = [], is_ineligible: Bool = false, is_asked: Bool = false }
+// A plain model of one place, which shares nothing with share/progress.stet. `standing` has the
+// steps that moved a school and haven't been taken back, where a grant is a comeback.
+pub data Model { standing: List<Move> = [], is_ineligible: Bool = false, asked: Step? = none }
 
-pub fn Model.drop_outs(self) -> Int { @standing.count(step => step is :refuse | :withdraw) }
+pub data Move { school: Int, step: Step, reason: Reason? }
 
-// Returns whether the step is allowed.
-pub fn Model.try_step(edit self, step: Step, is_agency: Bool) -> Bool {
-  last = @standing.last()
-  is_recruiting = not is_agency and not @is_ineligible
-  is_allowed = match step {
-    :note => true
-    :cancel => @is_asked and not is_agency
-    :grant | :decline => @is_asked and is_agency
-    _ if @is_asked => false
-    :ask_exclusion => is_recruiting and @drop_outs() == 0
-    :invite => is_recruiting and last is none | some(:refuse | :withdraw) and @drop_outs() < 3
-    :agree | :refuse => is_recruiting and last is some(:invite)
-    :withdraw => is_recruiting and last is some(:agree)
-    :take_back if is_agency => not @is_ineligible and last is not none
-    :take_back => is_recruiting and last is some(:invite | :agree)
-    :exclude => is_agency and not @is_ineligible and @drop_outs() == 0
-    :restore => is_agency and @is_ineligible
+// The latest standing step that was about this school.
+pub fn Model.latest(self, school: Int) -> Move? { @standing.last_where(it => it.school == school) }
+
+fn Model.status(self, school: Int) -> Text {
+  var status = "not_invited"
+  for move in @standing {
+    if move.school == school {
+      status = match move.step {
+        :invite => "invited"
+        :refuse => "refused"
+        :withdraw => "withdrawn"
+        else => "agreed"
+      }
+    } else if move.step is :grant and status is "invited" | "agreed" {
+      status = "stood_down"
+    }
   }
 
-  if not is_allowed { return false }
+  status
+}
+
+fn Model.has_dropped_out(self, school: Int) -> Bool { @status(school) is "refused" | "withdrawn" }
+
+// The first school that hasn't dropped out, or 3.
+fn Model.turn(self) -> Int { [0, 1, 2].find_where(it => not @has_dropped_out(it)) else 3 }
+
+pub fn Model.agreed_school(self) -> Int? { [0, 1, 2].find_where(it => @status(it) == "agreed") }
+
+const comebacks: List<Step> = [:ask_original_back, :ask_first_back, :ask_second_back]
+
+fn Model.allows(self, step: Step, is_agency: Bool) -> Bool {
+  (last, status) = (@standing.last()?.step, if @turn() < 3 { @status(@turn()) } else { "" })
+  is_recruiting = not is_agency and not @is_ineligible
+  match step {
+    :note => true
+    :cancel => @asked is not none and not is_agency
+    :grant | :decline => @asked is not none and is_agency
+    _ if @asked is not none => false
+    :ask_exclusion => is_recruiting and @turn() == 0
+    :invite => is_recruiting and status is "not_invited" | "stood_down"
+    :agree | :refuse => is_recruiting and status == "invited"
+    :withdraw => is_recruiting and status == "agreed"
+    :take_back if is_agency => not @is_ineligible and last is not none
+    :take_back => is_recruiting and last is some(:invite | :agree)
+    :exclude => is_agency and not @is_ineligible and @turn() == 0
+    :restore => is_agency and @is_ineligible
+    else => is_recruiting and comebacks.find(step) is some(school) and school < @turn()
+  }
+}
+
+// Returns whether the step is allowed.
+pub fn Model.try_step(edit self, step: Step, is_agency: Bool, reason: Reason? = none) -> Bool {
+  if not @allows(step, is_agency) { return false }
   match step {
     :note => {}
     :take_back => _ = @standing.pop()
     :exclude | :restore => @is_ineligible = step is :exclude
-    :ask_exclusion => @is_asked = true
-    :cancel | :decline => @is_asked = false
-    :grant => (@is_asked, @is_ineligible) = (false, true)
-    else => @standing.push(step)
+    :invite | :agree | :refuse | :withdraw => @standing.push(Move { school: @turn(), step, reason })
+    :cancel | :decline => @asked = none
+    :grant => match comebacks.find(@asked.take() else panic("it was allowed")) {
+      some(school) => @standing.push(Move { school, step, reason })
+      none => @is_ineligible = true
+    }
+    else => @asked = step
   }
 
   true
 }
 
+// A step, and whether the agency tries it. Most are allowed, so that a run gets to its comebacks.
+pub fn Model.random_step(self, edit dice: random.Rng) -> (Step, Bool) {
+  if dice.below(4) == 0 {
+    return (Step.all[dice.below(Step.all.size)], dice.below(2) == 0)
+  }
+
+  often = [Step.invite, :invite, :agree, :refuse, :refuse, :withdraw, :withdraw, :grant, :restore]
+  allowed = (Step.all[..] + often + often)
+    .flat_map(step => [(step, false), (step, true)])
+    .filter(((step, is_agency)) => @allows(step, is_agency))
+  allowed[dice.below(allowed.size)]
+}
+
 test "any run of steps is allowed, revealed and counted as in a plain model" (seed: u32) {
+  set_time_limit(2m)
   play(() => {
     (admin, ann) = open_norway(1)
     var model = Model {}, dice = random.new(Int(seed))
-    choices = Step.all[..] + [Step.invite, :invite, :refuse, :agree, :restore]
     for _ in 0..60 {
-      (step, is_agency) = (choices[dice.below(choices.size)], dice.below(4) == 0)
+      (step, is_agency) = model.random_step(edit dice)
       client = if is_agency { copy admin } else { copy ann }
       was_saved = client.post_call(logging(client, 1, step)).status() == 200
       expect was_saved == model.try_step(step, is_agency)
-      expect schools_seen(ann, 1).size == min(3, 1 + model.drop_outs())
 
-      tally = admin.send(Server.participation.overview(:unweighted))[0].tally
-      is_filled = not model.is_ineligible and model.standing.last() is some(:agree)
+      page = place_of(ann, 1)
+      for school, slot in page.slots {
+        expect page.progress.status(slot.turn).name == model.status(school)
+        was_invited = model.standing.any(it => it.school == school and it.step is :invite)
+        expect (slot.school is not none) == (school <= model.turn() or was_invited)
+      }
+
+      standing = admin.send(Server.participation.overview(:unweighted))[0]
+      (tally, agreed) =
+        (standing.tally, if model.is_ineligible { none } else { model.agreed_school() })
       expect tally.eligible() == if model.is_ineligible { 0 } else { 1 }
-      expect tally.taking_part() == if is_filled { 1 } else { 0 }
-      expect tally.originals == if is_filled and model.drop_outs() == 0 { 1 } else { 0 }
+      expect [tally.originals, tally.first, tally.second].find(1) == agreed
+      expect tally.taking_part() == if agreed is none { 0 } else { 1 }
+      expect tally.unfilled == if model.turn() == 3 { 1 } else { 0 }
+      expect standing.waiting_requests == if model.asked is none { 0 } else { 1 }
     }
   })
 }

@@ -58,7 +58,8 @@ view ActivityScreen(
 }
 
 fn activity_columns(authors: [Text]) -> List<data_table.Column> {
-  steps = Step.all.map(step => FilterOption { value: step.name, label: step.plural() })
+  kinds = Map.of(Step.all, step => (Text(step.kind()), step))
+  steps = kinds.map((kind, step) => FilterOption { value: kind, label: step.plural() })
   names = authors.map(name => FilterOption { value: name, label: name })
   quick = FilterOption { value: "true", label: "Quick drop-outs" }
   [

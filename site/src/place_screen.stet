@@ -3,13 +3,13 @@ import icons { Icon }
 import locale
 import router
 import extra/data_table/pagination { Pagination }
-import ../../share/progress { Step, Turn }
+import ../../share/progress { Progress, Step, Turn }
 import ../../src/countries
 import ../../src/places { PlacePage, Slot }
 import ./layout { Shell }
 import ./marks { Bead, QuickBadge, StatusBadge }
 import ./step_dialog { StepDialog }
-import ./wording { describe, id_and_town, purpose_of, step_button }
+import ./wording { describe, id_and_town, name_at, purpose_of, step_button }
 
 view PlaceScreen(
   code: Text,
@@ -33,14 +33,14 @@ view PlaceScreen(
       </p>
     </hgroup>
     <div class="row">
-      for step in @place.offered.filter(it => not it.is_contact()) key step {
+      for step in @place.offered.filter(it => card_for(@place.progress, it) is none) key step {
         <button on.click={@chosen = step}>{step_button(step)}</button>
       }
     </div>
   </header>
-  if @place.progress.request is not none {
+  if @place.progress.request is some(request) {
     <p class="alert">
-      "With the agency: a request {purpose_of(@place.progress.request)}. "
+      "With the agency: a request {purpose_of(request, name_at(@place, request.turn()))}. "
       "Until it's cancelled or decided, this place takes only notes."
     </p>
   }
@@ -67,6 +67,12 @@ view PlaceScreen(
       on.close={@chosen = none}
     />
   }
+}
+
+// The school whose card has this step's button, or none if it's at the top.
+fn card_for(progress: Progress, step: Step) -> Turn? {
+  if step.request() is some(:comeback(turn)) { return turn }
+  if step.is_contact() { progress.turn() } else { none }
 }
 
 view SlotCard(place: PlacePage, slot: Slot, on.choose: Step) {
@@ -97,15 +103,14 @@ view SlotCard(place: PlacePage, slot: Slot, on.choose: Step) {
         "Recruiters see this school only if the {ahead.title.lower_ascii()} drops out."
       </p>
     }
-    if @is_current {
-      <div class="row steps">
-        for step in place.offered.filter(it => it.is_contact()) key step {
-          <button class.primary={step is :invite | :agree} on.click={on.choose(step)}>
-            {step_button(step)}
-          </button>
-        }
-      </div>
-    }
+    <div class="row steps">
+      for step in place.offered.filter(it => card_for(@progress, it) == some(slot.turn)) key step {
+        <button class.primary={step is :invite | :agree} on.click={on.choose(step)}>
+          {step_button(step)}
+          if not step.is_contact() { <span class="sr-only">" {name_at(place, slot.turn)}"</span> }
+        </button>
+      }
+    </div>
   </li>
 }
 

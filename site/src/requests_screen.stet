@@ -35,7 +35,7 @@ view RequestsScreen(edit page: Int = 1, edit page_size: Int = 25) at "/requests"
     view cell(row, field) {
       match field {
         "school_name" => <RequestLink row={row}/>
-        "request" => "{row.request.title}"
+        "request" => if row.request is :exclusion { "Mark ineligible" } else { "Come back" }
         "at" => "{locale.date_time(row.at)}"
         else => "{@table.cell_text(row, field)}"
       }

@@ -1,11 +1,11 @@
 // The form for one step, which says what the step will do before it's logged.
 import calls { Seen }
 import widgets/dialog
-import ../../share/progress { Step }
+import ../../share/progress { Progress, Step, Turn }
 import ../../share/reasons { Reason }
 import ../../src/places { PlacePage }
 import ../../src/steps
-import ./wording { latest_step_noun, purpose_of, step_button }
+import ./wording { name_at, purpose_of, step_button, undone_noun }
 
 // It keeps to the place as it was when it opened. If a colleague logs something meanwhile, the
 // server refuses the step, so that it can't land on another school than the one that's named here.
@@ -78,28 +78,42 @@ pub view StepDialog(
   </dialog.Dialog>
 }
 
+fn outcome_of(place: PlacePage, step: Step) -> Progress {
+  next: Progress? = if step is :take_back {
+    place.before_last_move
+  } else {
+    place.progress.after(step)
+  }
+
+  next else place.progress
+}
+
 fn title_for(place: PlacePage, step: Step) -> Text {
   progress = place.progress
-  turn = if step is :take_back { progress.latest_turn() else :original } else { progress.turn() }
-  name = place.slots[Int(turn)].school?.name else turn.title
+  next = outcome_of(place, step)
+  request = if step.settles_request() { progress.request } else { step.request() }
+  moved = Turn.all.first_where(turn => next.status(turn) != progress.status(turn))
+  turn = request?.turn() else (moved else progress.turn())
+  name = name_at(place, turn)
   match step {
     :invite => "{name} has been invited"
     :agree => "{name} has agreed"
     :refuse => "{name} has refused"
     :withdraw => "{name} has withdrawn"
     :note => "A note about {name}"
-    :take_back => "Take back the {latest_step_noun(progress)} for {name}"
+    :take_back => "Take back the {undone_noun(progress, next, turn)} for {name}"
     :exclude => "Mark place {place.bookmark.number} ineligible"
     :restore => "Make place {place.bookmark.number} eligible again"
-    :ask_exclusion => "Ask the agency {purpose_of(step.request())}"
-    :cancel | :grant | :decline => "{step_button(step)} {purpose_of(progress.request)}"
+    :ask_exclusion | :ask_original_back | :ask_first_back | :ask_second_back =>
+      "Ask the agency {purpose_of(request, name)}"
+    :cancel | :grant | :decline => "{step_button(step)} {purpose_of(request, name)}"
   }
 }
 
 fn effect_of(place: PlacePage, step: Step) -> Text {
   turn = place.progress.turn()
-  next = if step is :take_back { place.before_last_move } else { place.progress.after(step) }
-  next_turn = next?.turn() else turn
+  next = outcome_of(place, step)
+  next_turn = next.turn()
   match step {
     :invite => "Log this once the invitation has gone out."
     :agree if turn is :original => "The place will count in both rates."
@@ -111,8 +125,11 @@ fn effect_of(place: PlacePage, step: Step) -> Text {
       "This seals the {turn.title.lower_ascii()} again, though recruiters may remember it."
     }
     :take_back => "The history will keep both the step and this correction."
-    :ask_exclusion => "Until the request is cancelled or decided, this place will take only notes."
+    :ask_exclusion | :ask_original_back | :ask_first_back | :ask_second_back => {
+      "Until the request is cancelled or decided, this place will take only notes."
+    }
     :cancel | :decline => "The place will go on from where it left off."
+    :grant if not next.is_ineligible => "The school will be agreed."
     :exclude | :grant => "The place will leave both rates, and no substitute will be revealed."
     :restore => "The place will count in both rates again, from where it left off."
   }

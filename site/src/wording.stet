@@ -1,10 +1,15 @@
 // The words that several screens use.
 import ../../share/progress { Progress, Request, Status, Step, Turn }
 import ../../src/activity { ShownEntry }
+import ../../src/places { PlacePage }
 import ../../src/records { School }
 
 pub fn id_and_town(school: School) -> Text {
   if school.town.is_empty() { school.id } else { "{school.id} · {school.town}" }
+}
+
+pub fn name_at(place: PlacePage, turn: Turn) -> Text {
+  place.slots[Int(turn)].school?.name else turn.title
 }
 
 pub fn status_at(progress: Progress, turn: Turn) -> Str {
@@ -30,24 +35,26 @@ pub table step_button(step: Step) -> Str {
   :exclude       => "Mark ineligible"
   :restore       => "Make eligible again"
   :ask_exclusion => "Ask to mark ineligible"
+  :ask_original_back or :ask_first_back or :ask_second_back => "Ask to bring back"
   :cancel        => "Cancel the request"
   :grant         => "Grant the request"
   :decline       => "Decline the request"
 }
 
-// What follows "a request".
-pub fn purpose_of(request: Request?) -> Text {
+// What follows "a request". `name` is that of the school in question.
+pub fn purpose_of(request: Request?, name: Str) -> Text {
   match request {
-    some(:exclusion) => "to mark the place ineligible"
+    some(:exclusion) => "to mark the place of {name} ineligible"
+    some(:comeback(_)) => "to bring back {name}"
     none => panic("only a step that makes or settles a request has a purpose")
   }
 }
 
-// What taking back a step from here would undo.
-pub fn latest_step_noun(progress: Progress) -> Str {
-  match progress.status(progress.latest_turn() else :original) {
+// The step that's undone by going back from `from` to `to`, for the school that it moved.
+pub fn undone_noun(from: Progress, to: Progress, turn: Turn) -> Str {
+  match from.status(turn) {
     :not_invited | :invited | :stood_down => "invitation"
-    :agreed => "agreement"
+    :agreed => if to.status(turn).has_dropped_out() { "comeback" } else { "agreement" }
     :refused => "refusal"
     :withdrawn => "withdrawal"
   }
@@ -62,12 +69,14 @@ pub fn describe(entry: ShownEntry) -> Text {
     :refuse => "{name} refused{because}"
     :withdraw => "{name} withdrew{because}"
     :note => "A note about {name}"
-    :take_back => "The {latest_step_noun(entry.from)} for {name} was taken back"
+    :take_back => "The {undone_noun(entry.from, entry.to, entry.turn)} for {name} was taken back"
     :exclude => "The place was marked ineligible"
     :restore => "The place was made eligible again"
-    :ask_exclusion => "A request about {name}, {purpose_of(entry.step.request())}"
-    :cancel => "The request about {name} was cancelled"
-    :grant => "The request about {name} was granted, and the place marked ineligible"
-    :decline => "The request about {name} was declined"
+    :cancel => "The request {purpose_of(entry.from.request, name)} was cancelled"
+    :grant => "The request {purpose_of(entry.from.request, name)} was granted"
+    :decline => "The request {purpose_of(entry.from.request, name)} was declined"
+    :ask_exclusion | :ask_original_back | :ask_first_back | :ask_second_back => {
+      "A request {purpose_of(entry.to.request, name)}"
+    }
   }
 }

@@ -111,9 +111,20 @@ fn standing_reasons(history: [Entry]) -> List<Reason> {
   if progress.is_ineligible { return [] }
   Turn.all
     .filter(turn => progress.status(turn).has_dropped_out())
-    .filter_map(
-      turn => history.last_where(it => it.turn() == turn and it.reason is not none)?.reason
-    )
+    .filter_map(turn => standing_reason(history, turn))
+}
+
+// A school that comes back can drop out again, so its latest drop-out may not be the one that
+// stands.
+fn standing_reason(history: [Entry], turn: Turn) -> Reason? {
+  var given = List<Reason>()
+  for entry in history {
+    if entry.turn() != turn { continue }
+    if entry.reason is some(reason) { given.push(reason) }
+    if entry.step is :take_back and entry.from.status(turn).has_dropped_out() { _ = given.pop() }
+  }
+
+  given.pop()
 }
 
 fn reason_counts(given: [Reason]) -> List<ReasonCount> {

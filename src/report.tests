@@ -2,6 +2,7 @@ import calls { Seen }
 import random
 import test_tabs { BrowserTab, css }
 import server/scenarios { TestClient, move_clock, wait }
+import ../share/course { Course }
 import ../share/progress { Step }
 import ./book { busy_norway }
 import ./main { play }
@@ -103,6 +104,19 @@ test "the chart has both rates as they stood at the end of each day" {
   })
 }
 
+test "the chart counts a comeback from the day of its grant" {
+  play(() => {
+    (admin, ann) = open_norway(1)
+    log_steps(ann, 1, [:invite, :refuse, :invite, :agree])
+    wait(24h)
+    log_steps(ann, 1, [:ask_original_back])
+    wait(24h)
+    log_steps(admin, 1, [:grant])
+    days = ann.send(Server.report.of_country("NOR", :unweighted)).trend
+    expect days.map(it => (it.tally.originals, it.tally.first)) == [(0, 1), (0, 1), (1, 0)]
+  })
+}
+
 test "the chart has an agreement that was logged after the server's clock was set back" {
   play(() => {
     (_, ann) = open_norway(1)
@@ -150,6 +164,11 @@ fn refuse(client: TestClient, number: Int, reason: Reason) {
   client.send(Server.steps.log(Seen.of(place_of(client, number).bookmark), :refuse, reason))
 }
 
+pub fn reasons_counted(client: TestClient) -> List<Text> {
+  client.send(Server.report.of_country("NOR", :unweighted)).reasons
+    .map(it => "{it.reason.title} {it.count}")
+}
+
 test "the reasons leave out drop-outs that were taken back, and ineligible places" {
   play(() => {
     (admin, ann) = open_norway(4)
@@ -166,6 +185,24 @@ test "the reasons leave out drop-outs that were taken back, and ineligible place
     refuse(ann, 4, :staff)
     expect admin.open_tab(address).texts(css(".reasons li"))
       == ["Not enough staff 2", "Too many other surveys 1"]
+  })
+}
+
+test "the reasons leave out a school that came back, and count its first again if that's undone" {
+  play(() => {
+    (admin, ann) = open_norway(1)
+    for reason in [Reason.overloaded, :staff] {
+      log_steps(ann, 1, [:invite])
+      refuse(ann, 1, reason)
+    }
+
+    log_steps(ann, 1, [:ask_original_back])
+    log_steps(admin, 1, [:grant])
+    expect reasons_counted(ann) == ["Not enough staff 1"]
+    log_steps(ann, 1, [:withdraw])
+    expect reasons_counted(ann) == ["The dates don't suit 1", "Not enough staff 1"]
+    log_steps(admin, 1, [:take_back, :take_back])
+    expect reasons_counted(ann) == ["Too many other surveys 1", "Not enough staff 1"]
   })
 }
 
@@ -279,4 +316,33 @@ test "after any days of steps, the chart, the strata and the reasons are a plain
         == reasons.map(it => it.name).sorted()
     }
   })
+}
+
+// These runs are longer than a scene's, so they often take back a school's second drop-out.
+test "however often schools come back, a place's reasons are a plain model's" (seed: u32) {
+  var model = Model {}, course = Course {}, history = List<Entry>(), dice = random.new(Int(seed))
+  for _ in 0..200 {
+    (step, is_agency) = if dice.below(4) == 0 {
+      (Step.take_back, true)
+    } else {
+      model.random_step(edit dice)
+    }
+
+    reason = if step is :refuse | :withdraw { some(Reason.all[dice.below(6)]) } else { none }
+    if not model.try_step(step, is_agency, reason: reason) { continue }
+    from = copy course.progress
+    course = course.after(step) else panic("the model allows it")
+    history.push(Entry {
+      step,
+      from,
+      to: course.progress,
+      reason,
+      note: Frozen.of(""),
+      author_id: "",
+      at: Moment.epoch(),
+    })
+
+    expected = [0, 1, 2].filter_map(school => model.latest(school)?.reason)
+    expect standing_reasons(history) == if model.is_ineligible { [] } else { expected }
+  }
 }

@@ -118,7 +118,7 @@ test "the search, the filters and the order cover the entries on other pages" wi
   })
 }
 
-fn rows_with(tab: BrowserTab, filter: Str, choice: Str) -> List<Text> {
+pub fn rows_with(tab: BrowserTab, filter: Str, choice: Str) -> List<Text> {
   tab.click(css("button:not(thead *)", text: filter))
   tab.click(choice)
   rows_shown(tab)

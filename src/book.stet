@@ -11,7 +11,8 @@ import ./steps { Bookmark }
 pub data BookRow {
   key number: Int,
   school: School,
-  replaces: Text,  // the names of the schools that dropped out ahead of it
+  replaces: Text,    // the names of the schools that dropped out ahead of it
+  stood_down: Text,  // and of those that are stood down, which someone has to tell
   turn: Turn,
   stratum: Text,
   progress: Progress,
@@ -36,10 +37,14 @@ export query rows(user: User, db: State, now: Now, code: Text) -> List<BookRow> 
   access.places(db, user, code).map(((number, place)) => {
     turn = place.progress.turn()
     ahead = Turn.all[..Int(turn)].filter_map(it => access.school(db, user, code, number, it))
+    stood_down = Turn.all
+      .filter(it => place.progress.status(it) is :stood_down)
+      .filter_map(it => access.school(db, user, code, number, it))
     BookRow {
       number,
       school: access.school(db, user, code, number, turn) else panic("its turn has come"),
       replaces: ahead.map(school => school.name).join(" and "),
+      stood_down: stood_down.map(school => school.name).join(" and "),
       turn,
       stratum: place.stratum,
       progress: place.progress,
@@ -63,9 +68,13 @@ pub spec fn BookRow.is_right(
 ) -> Bool {
   turn = place.progress.turn()
   ahead = Turn.all[..Int(turn)].filter_map(it => access.visible_school(db, user, code, number, it))
+  stood_down = Turn.all
+    .filter(it => place.progress.status(it) is :stood_down)
+    .filter_map(it => access.visible_school(db, user, code, number, it))
   (@number, @turn, @stratum, @progress) == (number, turn, place.stratum, place.progress)
     and access.visible_school(db, user, code, number, turn) == @school
     and @replaces == ahead.map(school => school.name).join(" and ")
+    and @stood_down == stood_down.map(school => school.name).join(" and ")
     and @stage == stage_of(place.progress, place.last_entry_at, now)
     and @last_entry_at == place.last_entry_at
     and @bookmark == Bookmark { code, number, entry_count: place.entry_count }

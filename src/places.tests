@@ -9,9 +9,9 @@ import ./steps { log_steps, open_norway, place_of, set_last_day }
 
 with scenarios, test_tabs
 
-fn schools_shown(tab: BrowserTab) -> List<Text> { tab.texts(css(".slot h2")) }
-fn statuses(tab: BrowserTab) -> List<Text> { tab.texts(css(".slot .badge")) }
-fn history_shown(tab: BrowserTab) -> List<Text> { tab.texts(css(".history b")) }
+pub fn schools_shown(tab: BrowserTab) -> List<Text> { tab.texts(css(".slot h2")) }
+pub fn statuses(tab: BrowserTab) -> List<Text> { tab.texts(css(".slot .badge")) }
+pub fn history_shown(tab: BrowserTab) -> List<Text> { tab.texts(css(".history b")) }
 
 test "a recruiter logs a refusal, meets the first substitute and logs its agreement" {
   play(() => {
@@ -229,7 +229,7 @@ test "a sealed substitute's entries take up no room on a recruiter's pages" {
   })
 }
 
-fn log_with_note(tab: BrowserTab, button: Str, note: Str) {
+pub fn log_with_note(tab: BrowserTab, button: Str, note: Str) {
   tab.click(button)
   tab.type(css("textarea"), note)
   tab.click("Log it")

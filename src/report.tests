@@ -37,7 +37,7 @@ fn verdict_shown(tab: BrowserTab) -> List<Text> { tab.texts(css(".row > .badge, 
 
 test "a country whose substitutes fill every place is told that only the floor is out of reach" {
   play(() => {
-    (_, ann) = open_norway(10)
+    (admin, ann) = open_norway(10)
     for number in 1..=4 { log_steps(ann, number, [:invite, :agree]) }
     for number in 5..=10 { log_steps(ann, number, [:invite, :refuse, :invite, :agree]) }
     tab = ann.open_tab(address)
@@ -45,6 +45,12 @@ test "a country whose substitutes fill every place is told that only the floor i
     expect verdict_shown(tab) == ["Not met", "The floor alone is out of reach."]
     expect tab.attribute(css(".large .floor"), "style")?.contains("50%") == true
     expect tab.count(css("tbody .floor")) == 2
+
+    log_steps(ann, 5, [:ask_original_back])
+    log_steps(admin, 5, [:grant])
+    tab.reload()
+    expect tab.texts(css(".stats dd"))[..3] == ["50.0%", "5 of 10 places", "100.0%"]
+    expect verdict_shown(tab) == ["Met with substitutes"]
   })
 }
 
@@ -160,7 +166,7 @@ test "whatever times its entries have, the chart goes forward and ends at today'
     == if histories.all(it => it.is_empty()) { none } else { some(tally_of(places, :unweighted)) }
 }
 
-fn refuse(client: TestClient, number: Int, reason: Reason) {
+pub fn refuse(client: TestClient, number: Int, reason: Reason) {
   client.send(Server.steps.log(Seen.of(place_of(client, number).bookmark), :refuse, reason))
 }
 

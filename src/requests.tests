@@ -1,16 +1,26 @@
 import calls { Seen }
+import csv
 import tasks
 import test_tabs { css }
 import server/scenarios { TestClient, kill, move_clock, start, wait }
 import ../share/progress { Step }
+import ../share/reasons { Reason }
+import ../share/tally { Basis, Tally }
+import ./account { signed_in }
+import ./activity { rows_with }
+import ./book { stages }
 import ./main { play }
+import ./participation
+import ./places { history_shown, log_with_note, schools_shown, statuses }
+import ./report { reasons_counted, refuse }
+import ./sheets
 import ./people { invited }
 import ./samples { open_country, sample_text }
 import ./steps { log_steps, logging, open_norway, place_of, set_last_day }
 
 with scenarios
 
-pub fn waiting_at(agency: TestClient) -> List<Text> {
+fn waiting_at(agency: TestClient) -> List<Text> {
   agency.send(Server.requests.waiting()).rows.map(row => "{row.country} {row.number}")
 }
 
@@ -113,5 +123,217 @@ test "of a grant, a decline and a cancellation at once, exactly one settles the 
       expect place_of(ann, 2).progress.is_ineligible == were_saved[0]
       expect waiting_at(admin) == ["Chile 1"]
     })
+  })
+}
+
+// ## Coming back
+
+// Returns the admin and Ann. Norway's places weigh 10, 20, 30 and 40. At place 1, Ash has agreed.
+// At place 2, Ash and Birch have refused, and Cedar has agreed.
+fn norway_with_cedar() -> (TestClient, TestClient) {
+  admin = signed_in("admin")
+  open_country(
+    admin,
+    "NOR",
+    "Norway",
+    sample_text(4).replace("\n", "0\n").replace("weight0", "weight"),
+  )
+  (ann, _) = invited("ann", :recruiter, "NOR")
+  log_steps(ann, 1, [:invite, :agree])
+  for reason in [Reason.timing, :staff] {
+    log_steps(ann, 2, [:invite])
+    refuse(ann, 2, reason)
+  }
+
+  log_steps(ann, 2, [:invite, :agree])
+  (admin, ann)
+}
+
+// For original schools and with substitutes, unweighted and then weighted.
+fn rates(client: TestClient) -> Text {
+  Basis.all
+    .map(basis => client.send(Server.participation.overview(basis))[0].tally)
+    .map(tally => "{tally.original_rate().text()} {tally.rate_with_substitutes().text()}")
+    .join(", ")
+}
+
+const rates_with_cedar = "25.0% 50.0%, 10.0% 30.0%"
+
+fn statuses_at(client: TestClient, number: Int) -> List<Text> {
+  statuses(client.open_tab("/places/NOR/{number}"))
+}
+
+// Each of the place's rows, as its school's name and status.
+fn in_sheet(client: TestClient, number: Int) -> List<Text> {
+  csv.rows(client.send(Server.sheets.schools("NOR")), ',')
+    .filter(row => row[0] == "{number}")
+    .map(row => "{row[3]} {row[7]}")
+}
+
+fn bring_back(agency: TestClient, recruiter: TestClient, number: Int, request: Step) {
+  log_steps(recruiter, number, [request])
+  log_steps(agency, number, [:grant])
+}
+
+test "a request that a school come back needs a note, moves no rate and holds its place"
+    with test_tabs {
+  play(() => {
+    (admin, ann) = norway_with_cedar()
+    expect rates(ann) == rates_with_cedar
+    seen = Seen.of(place_of(ann, 2).bookmark)
+    expect ann.send(Server.steps.log(seen, :ask_original_back)) fails e and e.field == "note"
+    tab = ann.open_tab("/places/NOR/2")
+    log_with_note(tab, "Ask to bring back Ash 2", "The head has changed her mind.")
+    expect history_shown(tab)[0] == "A request to bring back Ash 2"
+    expect rates(ann) == rates_with_cedar and stages(ann)[1] is :with_agency
+
+    office = admin.open_tab("/")
+    office.click("1 request is waiting.")
+    expect office.texts(css("tbody .row-link")) == ["Ash 2"]
+    expect office.texts(css("tbody td"))[1..5] == ["Come back", "Norway", "2", "ann"]
+
+    for (client, step) in [
+      (copy ann, Step.ask_first_back),
+      (copy ann, Step.withdraw),
+      (copy admin, Step.take_back),
+    ] {
+      expect client.send(logging(client, 2, step)) fails e
+        and e.message.contains("takes only notes")
+    }
+
+    for client in [ann, admin] { log_steps(client, 2, [:note]) }
+  })
+}
+
+test "a grant makes the school agreed, and names the one that's stood down" with test_tabs {
+  play(() => {
+    (admin, ann) = norway_with_cedar()
+    log_steps(ann, 2, [:ask_original_back])
+    other = invited("mia", :methodologist).0.open_tab("/places/NOR/2")
+    other.click("Decline the request")
+    other.type("Why?", "It's too late.")
+
+    office = admin.open_tab("/places/NOR/2")
+    office.click("Grant the request")
+    expect office.has_text(css("dialog"), "Ash 2 will be taking part. Cedar 2 will be stood down")
+    office.click("Log it")
+    expect rates(ann) == "50.0% 50.0%, 30.0% 30.0%"
+
+    tab = ann.open_tab("/places/NOR/2")
+    expect schools_shown(tab) == ["Ash 2", "Birch 2", "Cedar 2"]
+    expect statuses(tab) == ["Agreed", "Refused", "Stood down"]
+    expect history_shown(tab)[0] == "The request to bring back Ash 2 was granted"
+    expect in_sheet(ann, 2) == ["Ash 2 agreed", "Birch 2 refused", "Cedar 2 stood_down"]
+    tab.click("Norway")
+    expect tab.texts(css("tr:has(a[href$='/2']) :is(a, small)"))
+      == ["Ash 2", "Ash-2 · Ashton", "Stood down: Cedar 2"]
+    expect reasons_counted(ann) == ["Not enough staff 1"] and waiting_at(admin).is_empty()
+
+    other.click("Log it")
+    expect other.has_text(css("dialog"), "Someone has just logged something for this place")
+    expect place_of(ann, 2).history[0].step is :grant
+  })
+}
+
+test "a school that was stood down is invited afresh, and each take-back restores all three"
+    with test_tabs {
+  play(() => {
+    (admin, ann) = norway_with_cedar()
+    bring_back(admin, ann, 2, :ask_original_back)
+    expect ann.send(logging(ann, 2, :take_back)) fails e
+      and e.message == "Only the agency can take back a comeback."
+    expect ann.send(logging(ann, 2, :ask_first_back)) fails e and e.message.contains("ahead of it")
+
+    tab = ann.open_tab("/places/NOR/2")
+    tab.click("Log withdrawal")
+    expect tab.has_text(
+      css("dialog"),
+      "The turn passes to Cedar 2, which has to be invited afresh.",
+    )
+    tab.type("Reason", "Never answered")
+    tab.click("Log it")
+    expect rates(ann).starts_with("25.0% 25.0%")
+    row = copy ann.send(Server.book.rows("NOR"))[1]
+    expect row.school.name == "Cedar 2" and row.stage is :to_invite
+    expect ann.send(logging(ann, 2, :agree)) fails e and e.kind is :invalid
+    log_steps(ann, 2, [:invite, :take_back])
+    expect statuses_at(ann, 2) == ["Withdrew", "Refused", "Stood down"]
+
+    office = admin.open_tab("/places/NOR/2")
+    log_with_note(office, "Take back last step", "It was a mistake.")
+    office.click("Take back last step")
+    expect office.has_text(css("dialog"), "Take back the comeback for Ash 2")
+    expect office.has_text(css("dialog"), "The request won't be reopened.")
+    office.type("Why?", "So was this.")
+    office.click("Log it")
+    expect history_shown(office)[..3] == [
+      "The comeback for Ash 2 was taken back",
+      "The withdrawal for Ash 2 was taken back",
+      "The invitation for Cedar 2 was taken back",
+    ]
+    expect statuses(office) == ["Refused", "Refused", "Agreed"]
+    expect rates(ann) == rates_with_cedar and waiting_at(admin).is_empty()
+    expect reasons_counted(ann) == ["The dates don't suit 1", "Not enough staff 1"]
+    log_steps(admin, 2, [:take_back])
+    expect statuses_at(ann, 2) == ["Refused", "Refused", "Invited"]
+  })
+}
+
+test "a substitute that wasn't invited is sealed again by a comeback, with its entries"
+    with test_tabs {
+  play(() => {
+    (admin, ann) = norway_with_cedar()
+    log_steps(ann, 3, [:invite, :refuse])
+    ann.send(Server.steps.log(Seen.of(place_of(ann, 3).bookmark), :note, none, "Try on Friday."))
+    log_steps(ann, 3, [:ask_original_back])
+    office = admin.open_tab("/places/NOR/3")
+    office.click("Grant the request")
+    expect office.has_text(css("dialog"), "This seals the first substitute again")
+    office.click("Log it")
+
+    tab = ann.open_tab("/places/NOR/3")
+    asked_and_granted: List<Text> = [
+      "The request to bring back Ash 3 was granted",
+      "A request to bring back Ash 3",
+    ]
+    expect statuses(tab) == ["Agreed", "Sealed", "Sealed"]
+    expect history_shown(tab)[..2] == asked_and_granted
+    tab.visit("/countries/NOR/activity")
+    expect rows_with(tab, "Step", "Requests to come back") == asked_and_granted[1..]
+    expect not tab.received_text().contains("Birch 3")
+      and not tab.received_text().contains("Friday")
+    expect in_sheet(ann, 3) == ["Ash 3 agreed"]
+
+    log_steps(admin, 3, [:exclude])
+    expect stages(ann)[2] is :ineligible
+  })
+}
+
+test "schools come back to a place that had none left, and it still counts once" with test_tabs {
+  play(() => {
+    (admin, ann) = norway_with_cedar()
+    log_steps(ann, 4, [:invite, :refuse, :invite, :refuse, :invite, :refuse])
+    bring_back(admin, ann, 4, :ask_first_back)
+    expect ann.send(Server.participation.overview(:unweighted))[0].places
+      == Tally { originals: 1, first: 1, second: 1, open_originals: 1 }
+    tab = ann.open_tab("/places/NOR/4")
+    expect statuses(tab) == ["Refused", "Agreed", "Refused"] and tab.count(css(".alert")) == 0
+
+    tab.click("Log withdrawal")
+    expect tab.has_text(css("dialog"), "No school is left after this one.")
+    log_steps(ann, 4, [:withdraw])
+    expect stages(ann)[3] is :exhausted
+    office = admin.open_tab("/places/NOR/4")
+    office.click("Take back last step")
+    expect office.texts(css("dialog hgroup > *")) == [
+      "Take back the withdrawal for Birch 4",
+      "The history will keep both the step and this correction.",
+    ]
+
+    bring_back(admin, ann, 4, :ask_first_back)
+    bring_back(admin, ann, 4, :ask_original_back)
+    expect ann.send(Server.participation.overview(:unweighted))[0].places
+      == Tally { originals: 2, second: 1, open_originals: 1 }
+    expect statuses_at(ann, 4) == ["Agreed", "Stood down", "Refused"]
   })
 }

@@ -80,7 +80,7 @@ fn book_columns() -> List<data_table.Column> {
   stages = Stage.all.map(stage => FilterOption { value: stage.name, label: stage.title })
   [
     data_table.column("school.name", "School", cell_class: "wrap", also_shows: [
-      "school.id", "school.town", "replaces",
+      "school.id", "school.town", "replaces", "stood_down",
     ]),
     data_table.column("number", "Place"),
     data_table.column("stratum", "Stratum", filter: true, cell_class: "wide-only"),
@@ -127,6 +127,7 @@ view SchoolLink(code: Str, row: BookRow) {
       {id_and_town(row.school)}
       if not row.replaces.is_empty() { " · in place of {row.replaces}" }
     </small>
+    if not row.stood_down.is_empty() { <small class="warning">"Stood down: {row.stood_down}"</small> }
   </div>
 }
 

@@ -114,25 +114,42 @@ fn effect_of(place: PlacePage, step: Step) -> Text {
   turn = place.progress.turn()
   next = outcome_of(place, step)
   next_turn = next.turn()
+  sealed = Turn.all.first_where(it => place.progress.reveals(it) and not next.reveals(it))
   match step {
     :invite => "Log this once the invitation has gone out."
     :agree if turn is :original => "The place will count in both rates."
     :agree => "The place will count only in the rate with substitutes."
-    :refuse | :withdraw if next_turn == turn => "No school is left after this one. {is_final}"
+    :refuse | :withdraw if next.has_no_school_left() => "No school is left after this one. {is_final}"
+    :refuse | :withdraw if place.progress.reveals(next_turn) => {
+      "The turn passes to {name_at(place, next_turn)}, which has to be invited afresh. {is_final}"
+    }
     :refuse | :withdraw => "This reveals the {next_turn.title.lower_ascii()}. {is_final}"
     :note => "The agency and the country's recruiters can read it. It can't be edited later."
-    :take_back if next_turn != turn => {
-      "This seals the {turn.title.lower_ascii()} again, though recruiters may remember it."
+    :take_back if sealed is some(substitute) => seals_again(substitute)
+    :take_back if place.progress.status(turn) is :agreed and next.status(turn).has_dropped_out() => {
+      "All three schools will be as they were before the grant. The request won't be reopened."
     }
     :take_back => "The history will keep both the step and this correction."
     :ask_exclusion | :ask_original_back | :ask_first_back | :ask_second_back => {
       "Until the request is cancelled or decided, this place will take only notes."
     }
     :cancel | :decline => "The place will go on from where it left off."
-    :grant if not next.is_ineligible => "The school will be agreed."
+    :grant if not next.is_ineligible => effect_of_comeback(place, next, sealed)
     :exclude | :grant => "The place will leave both rates, and no substitute will be revealed."
     :restore => "The place will count in both rates again, from where it left off."
   }
+}
+
+fn effect_of_comeback(place: PlacePage, next: Progress, sealed: Turn?) -> Text {
+  agreed = "{name_at(place, next.turn())} will be taking part."
+  if sealed is some(substitute) { return "{agreed} {seals_again(substitute)}" }
+  turn = place.progress.turn()
+  if place.progress.status(turn) is not :invited | :agreed { return agreed }
+  "{agreed} {name_at(place, turn)} will be stood down, so someone has to tell it."
+}
+
+fn seals_again(substitute: Turn) -> Text {
+  "This seals the {substitute.title.lower_ascii()} again, though recruiters may remember it."
 }
 
 const is_final = "Only the agency can take it back."

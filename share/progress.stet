@@ -140,7 +140,29 @@ pub fn Progress.reveals(self, turn: Turn) -> Bool {
       or @second != :not_invited
   }
 
-  Int(turn) <= Int(@turn()) or @status(turn) != :not_invited
+  Int(turn) <= Int(@last_revealed())
+}
+
+pub fn Progress.last_revealed(self) -> Turn {
+  if @latest_turn() is some(invited) and Int(invited) > Int(@turn()) { invited } else { @turn() }
+}
+
+// As if no school behind `last` had ever been approached.
+pub fn Progress.up_to(self, last: Turn) -> Progress {
+  claim every turn: Turn {
+    result.status(turn) == if Int(turn) <= Int(last) { @status(turn) } else { :not_invited }
+  }
+
+  claim result.is_ineligible == @is_ineligible
+  claim if last is :second { result == self }
+
+  is_about_later = @request is some(request) and Int(request.turn()) > Int(last)
+  Progress {
+    ..self,
+    first: if last is :original { :not_invited } else { @first },
+    second: if last is :second { @second } else { :not_invited },
+    request: if is_about_later { none } else { @request },
+  }
 }
 
 // The last school that has been invited, or none if nobody has.

@@ -133,16 +133,18 @@ pub spec fn visible_school(db: State, user: User, code: Str, number: Int, turn: 
   }
 }
 
-fn sees_turn(db: State, user: User, code: Str, number: Int, turn: Turn) -> Bool {
-  progress = db.places.get((code, number))?.progress else return false
-  sees_places(db, user, code) and (roles.is_agency(user.role) or progress.reveals(turn))
+// `user` sees this school and those ahead of it. It's none if they don't see the place.
+fn last_seen(db: State, user: User, code: Str, number: Int) -> Turn? {
+  progress = try db.places.get((code, number))?.progress
+  if not sees_places(db, user, code) { return none }
+  if roles.is_agency(user.role) { :second } else { progress.last_revealed() }
 }
 
 // Returns none while the school is sealed. There's no other way to a school's details.
 pub fn school(db: State, user: User, code: Str, number: Int, turn: Turn) -> School? {
   claim result == visible_school(db, user, code, number, turn)
 
-  if not sees_turn(db, user, code, number, turn) { return none }
+  if Int(turn) > Int(try last_seen(db, user, code, number)) { return none }
   stored = try db.lineups.get((code, number))
   (try stored.read(private_rows.read_as(code))).school(turn)
 }
@@ -150,10 +152,13 @@ pub fn school(db: State, user: User, code: Str, number: Int, turn: Turn) -> Scho
 pub spec fn visible_entry(db: State, user: User, code: Str, number: Int, index: Int) -> Entry? {
   stored = try db.entries.row((code, number, index))
   saved = try stored.read(private_rows.read_as(code))
-  if may_see_school(db, user, code, number, saved.turn()) { saved } else { none }
+  if not may_see_school(db, user, code, number, saved.turn()) { return none }
+  if may_see_school(db, user, code, number, :second) { return saved }
+  saved.up_to(if may_see_school(db, user, code, number, :first) { :first } else { :original })
 }
 
-// A note may name its school. So if a substitute is sealed again, its entries are too.
+// A note may name its school. So if a substitute is sealed again, its entries are too, and so is
+// its status in the entries about other schools.
 pub fn entry(db: State, user: User, code: Str, number: Int, index: Int) -> Entry? {
   claim if result is some(shown) {
     user.role >= 1 or is_shown_to_recruiter(db, user.id, code, number, shown.turn())
@@ -170,9 +175,18 @@ pub fn entry(db: State, user: User, code: Str, number: Int, index: Int) -> Entry
     }
   }
 
+  // Or learns from another school's entry how such a substitute had answered.
+  claim if user.role < 1 and result is some(shown) {
+    every turn: Turn {
+      is_shown_to_recruiter(db, user.id, code, number, turn)
+        or (shown.from.status(turn) is :not_invited and shown.to.status(turn) is :not_invited)
+    }
+  }
+
   stored = try db.entries.get((code, number, index))
   found = try stored.read(private_rows.read_as(code))
-  if sees_turn(db, user, code, number, found.turn()) { found } else { none }
+  last = try last_seen(db, user, code, number)
+  if Int(found.turn()) <= Int(last) { found.up_to(last) } else { none }
 }
 
 // The keys of one place's entries, in order.

@@ -107,6 +107,12 @@ pub fn Entry.turn(self) -> Turn {
   }
 }
 
+// A request or a comeback also records how the schools behind its own had answered. This leaves out
+// those behind `last`.
+pub fn Entry.up_to(take self, last: Turn) -> Entry {
+  Entry { ..self, from: @from.up_to(last), to: @to.up_to(last) }
+}
+
 // The request that the entry makes or settles.
 pub fn Entry.request(self) -> Request? {
   if @step.settles_request() { @from.request } else { @step.request() }

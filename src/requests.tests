@@ -337,3 +337,23 @@ test "schools come back to a place that had none left, and it still counts once"
     expect statuses_at(ann, 4) == ["Agreed", "Stood down", "Refused"]
   })
 }
+
+test "once a substitute is sealed again, no entry about another school tells how it had answered" {
+  play(() => {
+    (admin, ann) = open_norway(1)
+    log_steps(ann, 1, [:invite, :refuse, :invite, :agree, :ask_original_back])
+    wait(24h)
+    log_steps(admin, 1, if each(true, false) { [:decline, :note] } else { [:grant, :take_back] })
+    wait(24h)
+    log_steps(admin, 1, [:take_back, :take_back, :take_back])
+
+    history = copy place_of(ann, 1).history
+    expect history.any(entry => entry.step is :ask_original_back)
+    expect history.all(entry => entry.from.first is :not_invited and entry.to.first is :not_invited)
+    expect substitutes_charted(ann) == [0, 0, 0] and substitutes_charted(admin) == [1, 1, 0]
+  })
+}
+
+fn substitutes_charted(client: TestClient) -> List<Int> {
+  client.send(Server.report.of_country("NOR", :unweighted)).trend.map(day => Int(day.tally.first))
+}

@@ -127,7 +127,9 @@ view SchoolLink(code: Str, row: BookRow) {
       {id_and_town(row.school)}
       if not row.replaces.is_empty() { " · in place of {row.replaces}" }
     </small>
-    if not row.stood_down.is_empty() { <small class="warning">"Stood down: {row.stood_down}"</small> }
+    if not row.stood_down.is_empty() {
+      <small class="warning">"Stood down: {row.stood_down}"</small>
+    }
   </div>
 }
 

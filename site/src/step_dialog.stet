@@ -119,14 +119,16 @@ fn effect_of(place: PlacePage, step: Step) -> Text {
     :invite => "Log this once the invitation has gone out."
     :agree if turn is :original => "The place will count in both rates."
     :agree => "The place will count only in the rate with substitutes."
-    :refuse | :withdraw if next.has_no_school_left() => "No school is left after this one. {is_final}"
+    :refuse | :withdraw if next.has_no_school_left() =>
+      "No school is left after this one. {is_final}"
     :refuse | :withdraw if place.progress.reveals(next_turn) => {
       "The turn passes to {name_at(place, next_turn)}, which has to be invited afresh. {is_final}"
     }
     :refuse | :withdraw => "This reveals the {next_turn.title.lower_ascii()}. {is_final}"
     :note => "The agency and the country's recruiters can read it. It can't be edited later."
     :take_back if sealed is some(substitute) => seals_again(substitute)
-    :take_back if place.progress.status(turn) is :agreed and next.status(turn).has_dropped_out() => {
+    :take_back
+        if place.progress.status(turn) is :agreed and next.status(turn).has_dropped_out() => {
       "All three schools will be as they were before the grant. The request won't be reopened."
     }
     :take_back => "The history will keep both the step and this correction."

@@ -4,7 +4,7 @@ import ./progress { Progress, Schools, Status, Step, Turn }
 // `earlier` has the schools as they were before each standing step, oldest first. It leaves out the
 // first steps, for as long as the statuses themselves tell what those were. So it's empty unless a
 // school has come back.
-pub data Course { progress: Progress = Progress {}, earlier: Frozen<List<Schools>> = Frozen.of([]) }
+pub data Course { progress: Progress = Progress {}, earlier: List<Schools> = [] }
 
 // Returns none if the step can't be taken from here.
 pub fn Course.after(self, step: Step) -> Course? {
@@ -12,17 +12,16 @@ pub fn Course.after(self, step: Step) -> Course? {
 
   if step is :take_back {
     if @progress.is_ineligible or @progress.request is not none { return none }
-    var earlier = copy @earlier.value
-    _ = earlier.pop()
-    return Course { progress: try @before_last_move(), earlier: Frozen.of(earlier) }
+    return Course {
+      progress: try @before_last_move(),
+      earlier: @earlier[..max(0, @earlier.size - 1)],
+    }
   }
 
   (progress, was) = (try @progress.after(step), @progress.schools())
   is_evident = @earlier.is_empty() and evident_before(progress) == some(was)
   if progress.schools() == was or is_evident { return Course { ..self, progress } }
-  var earlier = copy @earlier.value
-  earlier.push(was)
-  Course { progress, earlier: Frozen.of(earlier) }
+  Course { progress, earlier: @earlier + [was] }
 }
 
 // The schools just before the latest standing step that moved one, or none if there's no such step.

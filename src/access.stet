@@ -135,7 +135,7 @@ pub spec fn visible_school(db: State, user: User, code: Str, number: Int, turn: 
 
 // `user` sees this school and those ahead of it. It's none if they don't see the place.
 fn last_seen(db: State, user: User, code: Str, number: Int) -> Turn? {
-  progress = try db.places.get((code, number))?.progress
+  progress = try db.places.read((code, number), found => found.progress)
   if not sees_places(db, user, code) { return none }
   if roles.is_agency(user.role) { :second } else { progress.last_revealed() }
 }

@@ -66,7 +66,7 @@ pub data Place {
   entry_count: Size = 0,
   last_entry_at: Moment? = none,
   asked: Asked? = none,
-  earlier: Frozen<List<Schools>> = Frozen.of([]),  // as in Course
+  earlier: List<Schools> = [],  // as in Course
 }
 
 pub fn Place.course(self) -> Course { Course { progress: @progress, earlier: @earlier } }

@@ -50,6 +50,13 @@ pub table Shortfall | title: Str {
 pub fn Standard.shortfall(self, tally: Tally, is_closed: Bool) -> Shortfall? {
   claim (result is not none) == (@verdict(tally, is_closed) is :not_met)
 
+  spec eligible = tally.eligible()
+  spec originals = tally.originals + if is_closed { 0 } else { tally.open_originals }
+  spec taking_part = tally.taking_part() + if is_closed { 0 } else { tally.open() }
+  claim (result is some(:floor | :both)) == (eligible == 0 or 100 * originals < @floor * eligible)
+  claim (result is some(:target | :both))
+    == (eligible == 0 or 100 * taking_part < @target * eligible)
+
   best = if is_closed { tally } else { at_best(tally) }
   match (best.original_rate().reaches(@floor), best.rate_with_substitutes().reaches(@target)) {
     (true, true) => none

@@ -37,14 +37,11 @@ export query rows(user: User, db: State, now: Now, code: Text) -> List<BookRow> 
   access.places(db, user, code).map(((number, place)) => {
     turn = place.progress.turn()
     ahead = Turn.all[..Int(turn)].filter_map(it => access.school(db, user, code, number, it))
-    stood_down = Turn.all
-      .filter(it => place.progress.status(it) is :stood_down)
-      .filter_map(it => access.school(db, user, code, number, it))
     BookRow {
       number,
       school: access.school(db, user, code, number, turn) else panic("its turn has come"),
       replaces: ahead.map(school => school.name).join(" and "),
-      stood_down: stood_down.map(school => school.name).join(" and "),
+      stood_down: stood_down_names(db, user, code, number, place.progress),
       turn,
       stratum: place.stratum,
       progress: place.progress,
@@ -54,6 +51,32 @@ export query rows(user: User, db: State, now: Now, code: Text) -> List<BookRow> 
       may_invite: access.offers(db, user, code, place.course(), :invite, now),
     }
   })
+}
+
+fn stood_down_names(db: State, user: User, code: Str, number: Int, progress: Progress) -> Text {
+  claim result == names_stood_down(db, user, code, number, progress)
+
+  Turn.all
+    .filter(turn => progress.status(turn) is :stood_down)
+    .map(turn => (access.school(db, user, code, number, turn) else panic("it was invited")).name)
+    .join(" and ")
+}
+
+spec fn names_stood_down(
+  db: State,
+  user: User,
+  code: Str,
+  number: Int,
+  progress: Progress,
+) -> Text {
+  first = access.visible_school(db, user, code, number, :first)?.name else ""
+  second = access.visible_school(db, user, code, number, :second)?.name else ""
+  match (progress.first, progress.second) {
+    (:stood_down, :stood_down) => "{first} and {second}"
+    (:stood_down, _) => first
+    (_, :stood_down) => second
+    else => ""
+  }
 }
 
 // A row names the school whose turn it is, and its bookmark is for that very place.
@@ -68,13 +91,10 @@ pub spec fn BookRow.is_right(
 ) -> Bool {
   turn = place.progress.turn()
   ahead = Turn.all[..Int(turn)].filter_map(it => access.visible_school(db, user, code, number, it))
-  stood_down = Turn.all
-    .filter(it => place.progress.status(it) is :stood_down)
-    .filter_map(it => access.visible_school(db, user, code, number, it))
   (@number, @turn, @stratum, @progress) == (number, turn, place.stratum, place.progress)
     and access.visible_school(db, user, code, number, turn) == @school
     and @replaces == ahead.map(school => school.name).join(" and ")
-    and @stood_down == stood_down.map(school => school.name).join(" and ")
+    and @stood_down == names_stood_down(db, user, code, number, place.progress)
     and @stage == stage_of(place.progress, place.last_entry_at, now)
     and @last_entry_at == place.last_entry_at
     and @bookmark == Bookmark { code, number, entry_count: place.entry_count }

@@ -41,14 +41,18 @@ pub fn keeps_released_samples(before: State, after: State) -> Bool {
 // A place starts with nobody invited, and then moves only by a step that this user may take.
 pub fn takes_allowed_steps(before: State, after: State, tx: Tx) -> Bool {
   after.places.all_changes(before.places, (key, old_place, new_place) => {
-    to = new_place?.course() else return true
-    if not before.is_released(key.0) { return to == Course {} }
-    from = old_place?.course() else return false
-    actor = before.actor(tx.user_id, tx.role, key.0)
-    is_closed = before.is_closed(key.0, tx.now)
-    Step.all.any(step => {
-      from.after(step) == some(to) and access.step_refusal(actor, from, step, is_closed) is none
-    })
+    place = new_place else return true
+    if not before.is_released(key.0) { return place.course() == Course {} }
+    old_place is some(was) and is_allowed_move(before, tx, key.0, was, place)
+  })
+}
+
+pub fn is_allowed_move(before: State, tx: Tx, code: Str, was: Place, place: Place) -> Bool {
+  (from, to) = (was.course(), place.course())
+  actor = before.actor(tx.user_id, tx.role, code)
+  is_closed = before.is_closed(code, tx.now)
+  before.is_released(code) and Step.all.any(step => {
+    from.after(step) == some(to) and access.step_refusal(actor, from, step, is_closed) is none
   })
 }
 

@@ -76,6 +76,15 @@ export mutation invite_all(user: User, edit db: State, edit tx: Tx, seen: Seen<L
       }
     }
 
+    // And it has moved by a step that this user may take. The server gives `tx` the same user.
+    invariant (tx.user_id, tx.role) != (user.id, user.role) or every key: (Text, Int) {
+      match (places_before.row(key), db.places.row(key)) {
+        (some(was), some(place)) =>
+          place == was or rules.is_allowed_move(old db, tx, key.0, was, place)
+        (was, place) => was is none and place is none
+      }
+    }
+
     key = (bookmark.code, bookmark.number)
     if db.places.get(key) != places_before.get(key) {
       fail calls.invalid("Place {bookmark.number} is in that batch twice.")
@@ -135,6 +144,8 @@ fn take_step(
       and db.places.row(key) is some(moved)
       and rules.tells_of(db.entries.row((key.0, key.1, was.entry_count)), key.0, was, moved, tx)
   }
+
+  claim if note == "" { db.notes_by(tx.user_id) == (old db).notes_by(tx.user_id) }
 
   (code, number) = key
   place = access.place(db, user, code, number)

@@ -277,3 +277,15 @@ test "a request to mark a place ineligible is declined, then cancelled, and then
       == ["ann", "Admin", "ann", "bo", "ann", "Admin"]
   })
 }
+
+test "the form that cancels a request has no Cancel button that would leave it waiting" {
+  play(() => {
+    (_, ann) = open_norway(1)
+    log_steps(ann, 1, [:ask_exclusion])
+    tab = ann.open_tab("/places/NOR/1")
+    tab.click("Cancel the request")
+    expect tab.texts(css("dialog footer button")) == ["Close", "Log it"]
+    tab.click("Close")
+    expect tab.count(css("dialog")) == 0 and stages(ann) == [:with_agency]
+  })
+}

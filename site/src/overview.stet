@@ -48,7 +48,7 @@ pub view Overview(settings: Settings, standings: List<Standing>, basis: Basis, o
 }
 
 view WaitingRequests(count: Int) {
-  <p class="waiting">
+  <p>
     if count == 0 {
       <span class="muted">"No request is waiting."</span>
     } else {

@@ -23,6 +23,9 @@ pub view StepDialog(
   live is_drop_out = step is :refuse | :withdraw
   live needs_why = step.needs_note() and step != :note
 
+  // "Cancel" would read as cancelling the request.
+  live way_out = if step is :cancel { "Close" } else { "Cancel" }
+
   fn cancel() {
     if not @is_overtaken { @note = "" }
     on.close()
@@ -65,11 +68,11 @@ pub view StepDialog(
       }
       if @is_overtaken {
         <small class="muted">
-          "This place has changed. Cancel to see how, and your note will be kept."
+          "This place has changed. {@way_out} to see how, and your note will be kept."
         </small>
       }
       <footer>
-        <button type="button" on.click={cancel()}>"Cancel"</button>
+        <button type="button" on.click={cancel()}>{@way_out}</button>
         <button class={if @is_drop_out { "danger" } else { "primary" }}>
           "Log it"
         </button>

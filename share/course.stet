@@ -57,6 +57,20 @@ pub proof fn taking_back_undoes_one_step(course: Course, step: Step) {
   }
 }
 
+// An earlier release remembered nothing, and its places can still take their steps back.
+pub proof fn steps_in_order_need_no_remembering(progress: Progress, step: Step) {
+  require step.is_contact() and is_untouched_by_comebacks(progress)
+  claim if Course { progress }.after(step) is some(next) {
+    next.earlier.is_empty() and is_untouched_by_comebacks(next.progress)
+  }
+}
+
+spec fn is_untouched_by_comebacks(progress: Progress) -> Bool {
+  Progress { original, first, second, .. } = progress
+  (first is :not_invited or (first != :stood_down and original is :refused | :withdrawn))
+    and (second is :not_invited or (second != :stood_down and first is :refused | :withdrawn))
+}
+
 // Whether each remembered state leads to the next by one step. That's true if there are none, as at
 // a new place or one that an earlier release saved.
 pub spec fn Course.is_sound(self) -> Bool {

@@ -247,6 +247,8 @@ table status_after(status: Status, step: Step) -> Status? {
 pub type Schools = Progress where not it.is_ineligible and it.request is none
 
 pub fn Progress.schools(self) -> Schools {
+  claim every turn: Turn { result.status(turn) == @status(turn) }
+
   Progress { ..self, is_ineligible: false, request: none }
 }
 

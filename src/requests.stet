@@ -55,6 +55,11 @@ fn queue(db: State, user: User) -> List<Queued> {
 
 fn queued_at(code: Str, number: Int, place: Place) -> Queued? {
   claim (result is none) == (place.progress.request is none)
+  claim if result is some(queued) {
+    (queued.code, queued.number) == (code, number)
+      and place.progress.request == queued.request
+      and place.asked == queued.asked
+  }
 
   request = try place.progress.request
   Queued { code, number, request, asked: place.asked else panic("each request is queued") }

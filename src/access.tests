@@ -13,6 +13,7 @@ import ./samples { open_country, sample_text, uploading, version }
 import ./steps { log_steps, logging, open_norway, place_of }
 import ./places
 import ./report
+import ./requests
 import ./activity
 
 // This fails if a user can see or change what's another's, or use what's only for staff. It finds
@@ -129,6 +130,29 @@ test "a recruiter can't tell how another country's schools have answered" with s
 
     ask_about_norway(bo)
     expect bo.send(agreement) fails e and e.kind is :not_found
+  })
+}
+
+// Bo's request gets a serial that depends on Ann's. The proof of privacy takes each of a country's
+// own places as given, so it wouldn't notice if that were sent.
+test "a recruiter can't tell whether another country has made a request" with scenarios {
+  set_time_limit(5m)
+  two_worlds.run(play, worlds => {
+    (admin, ann) = open_norway()
+    open_country(admin, "CHL", "Chile", sample_text(2))
+    (bo, _) = invited("bo", :recruiter, "CHL")
+    (request, note) = (logging(ann, 1, :ask_exclusion), logging(ann, 1, :note))
+    _ = worlds.secretly_either(
+      owner: ann,
+      outsiders: [copy bo],
+      () => ann.post_call(request),
+      () => ann.post_call(note),
+    )
+
+    log_steps(bo, 1, [:ask_exclusion], "CHL")
+    _ = place_of(bo, 1, "CHL")
+    bo.send(Server.steps.invite_all(Seen.of([place_of(bo, 2, "CHL").bookmark])))
+    expect bo.send(Server.requests.waiting()) fails e and e.kind is :forbidden
   })
 }
 

@@ -1,6 +1,6 @@
 # The School and Its Substitutes
 
-A recruiting book for an international school survey. The agency uploads each country's sample, in which every place has an original school and two substitutes. National recruiters log invitations, agreements, refusals and withdrawals, and see a substitute only once the school ahead of it has dropped out. The methodologist sees each country's participation among original schools and with substitutes, weighted or not, by stratum and over time. NOTES.md has the rules, and the questions that the brief left open.
+A recruiting book for an international school survey. The agency uploads each country's sample, in which every place has an original school and two substitutes. National recruiters log invitations, agreements, refusals and withdrawals, and see a substitute only once the school ahead of it has dropped out. They can ask the agency to let a school come back, or to mark a place ineligible, and the agency decides those from its list under Requests. The methodologist sees each country's participation among original schools and with substitutes, weighted or not, by stratum and over time. NOTES.md has the rules, and the questions that the brief left open.
 
 ## Starting it
 
@@ -30,10 +30,13 @@ Other columns are ignored. But if none is headed "weight", a heading that contai
 
 Of every change to the saved data (src/rules.stet). These are also checked as each change is saved.
 
-- A place's schools are invited and answer one at a time, in order, and no two of them are ever taking part.
-- Only a country's recruiters log its invitations and answers, and only until 12:00 UTC on the day after its last.
-- A recruiter can't go back to a school that has dropped out, or mark a place ineligible.
-- Once an original school has dropped out, its place can't be marked ineligible until that drop-out is taken back, so it stays in both rates. A place that an earlier release marked that way stays ineligible until the agency makes it eligible again.
+- A place's schools are invited and answer one at a time, in order. However often they come back, at most one is invited or taking part, and every school ahead of it has dropped out.
+- Only a country's recruiters log its invitations and answers and make its requests, and only until 12:00 UTC on the day after its last.
+- A recruiter can't go back to a school that has dropped out, take back a comeback, or mark a place ineligible.
+- A request moves no school and no rate unless the agency grants it, and is settled at most once. While it waits, its place takes only notes.
+- A comeback makes its school agreed, stands down one behind it that's invited or agreed, and moves no other.
+- Taking back leaves all three schools as they were just before the latest standing step that moved one, and reopens no request.
+- Once an original school has dropped out, its place can't be marked ineligible until that drop-out is taken back or the school comes back, so it stays in both rates. A place that an earlier release marked that way stays ineligible until the agency makes it eligible again.
 - A released sample keeps its places, schools, strata and weights.
 - Every step goes in the history with its author and time, and no entry is changed or removed.
 - Someone who has logged a step keeps their name, and only the agency sets anyone else's. That a step's author has a name to begin with is checked on every call.
@@ -43,40 +46,43 @@ Of every change to the saved data (src/rules.stet). These are also checked as ea
 
 Of logging and uploading (src/steps.stet and src/samples.stet):
 
-- A single step is accepted exactly when it's in order, this person may take it, it has the reason or note that it needs, any note is within their limit, and their screen is up to date. That step is the one that's saved, and no other place moves.
+- A single step, such as a request, a cancellation or a decision, is accepted exactly when it's in order, this person may take it, it has the reason or note that it needs, any note is within their limit, and their screen is up to date. That step is the one that's saved, and no other place moves.
 - If a batch is accepted, each invitation in it was allowed and is saved. That a valid batch is accepted is only tested.
 - An upload replaces the draft with just the places that were read from the file, and no place number or school id comes twice among them. Reading the right cells and numbers, leaving no row out, and telling when two ids are the same are only tested.
 
 Of who sees what (src/access.stet and src/privacy.stet):
 
-- The functions that give out countries, places, schools and history entries give each person exactly those that NOTES.md allows, each once. A recruiter gets no draft, no sealed substitute and no entry about one. The compiler checks that no query looks inside a school or an entry in another way, apart from the indexes of who logged each entry and whether it has a note.
-- No reply or refusal that a recruiter gets from a query depends on another country, a draft's places, a sealed school or what its entries say, whatever search or page they ask for. A recruiter can still tell how many entries a place has, and when the last was logged. This covers the queries that src/privacy.stet lists, and a script checks that it lists all but those for the agency alone. It doesn't cover mutations, timing or panics.
-- A country's book has one row for each place, with the school whose turn it is.
-- A history shows each entry as it was saved, under its author's name. A place's pages have every entry that the reader may see, newest first.
+- The functions that give out countries, places, schools and history entries give each person exactly those that NOTES.md allows, each once. A recruiter gets no draft, no sealed substitute, no entry about one and none of its answers. A substitute is sealed unless every school ahead of it has dropped out, or it was invited in its turn and that invitation stands. The compiler checks that no query looks inside a school or an entry in another way, apart from the indexes of who logged each entry and whether it has a note.
+- No reply or refusal that a recruiter gets from a query depends on another country, a draft's places, a sealed school or what its entries say, whatever search or page they ask for. A recruiter can still tell how many entries a place has, and when the last was logged. This covers the queries that src/privacy.stet lists, and a script checks that it lists all but those for the agency alone. It doesn't cover mutations, timing or panics, or the serial that's saved with a request, which counts other countries' requests too.
+- A country's book has one row for each place, with the school whose turn it is and the names of any that are stood down.
+- The agency's list is cut from all the waiting requests, each once, in the order that they were made. The overview has each country's number of them. Cutting the list into pages, and each row's details, are only tested.
+- A history shows each entry as it was saved, under its author's name, apart from a sealed school's answers. A place's pages have every entry that the reader may see, newest first.
 - The Activity's search is run on every entry that the reader may see, and gives each one that it finds once. Which entries a search or a filter finds, their order and cutting them into pages are only tested.
 - The rows of a country's spreadsheet have no sealed substitute, even for the agency.
 
 Of the figures (share/, src/participation.stet, src/report.stet and src/sheets.stet):
 
 - In the overview, the report's totals and strata, and the rows of the spreadsheet of rates, each eligible place counts once in each rate, as 1 or for its own weight. No substitute's answer moves the rate for original schools.
-- A rate is rounded down, and each of the four verdicts is given exactly when it's due. Once a country is "Not met" with recruiting still open, nothing that its recruiters log can save it.
+- A rate is rounded down, and each of the four verdicts is given exactly when it's due, as is what "Not met" says is out of reach. Once a country is "Not met" with recruiting still open, nothing that its recruiters log can save it without the agency.
 
 The proofs stop at the values that the server's queries return, and at the rows that it hands to the CSV writer. They take the word of Stet's libraries for storing rows and for who is signed in, and say nothing of a call that panics. The rules on changes don't look back at rows that an earlier release saved.
 
 ## What's only tested
 
-- That a mutation's reply or refusal tells a recruiter nothing that's hidden, and that only the agency gets the list of people.
+- That a mutation's reply or refusal tells a recruiter nothing that's hidden, that no reply has a request's serial, and that only the agency gets the lists of people and of requests.
 - The chart and the count of reasons, which are compared with a plain model. The flags, and each place's stage.
 - Writing a spreadsheet's text and its headings.
 - People acting at once, lost replies, crashes, and the largest sample with all the notes that one recruiter can write.
-- That every query answers once ten recruiters have each written 5,000 of the longest notes at one place.
+- That every query answers once ten recruiters have each written 5,000 of the longest notes at one place, and that the agency's list opens with 50,000 such requests waiting.
 - Accounts, the name that a new admin gets, and the whole page, including how it draws the figures.
 
 ## Its limits
 
 - A server has one survey.
 - Nothing can tell a true refusal from an invented one. A quick one is flagged, and the agency can read who logged what, and when.
-- Nothing stops someone from remembering a school that was sealed again. If the agency names a sealed school in a note, despite the warning, recruiters read it and nobody can erase it.
+- Nothing stops someone from remembering a school that was sealed again. If the agency names a sealed school in a note, despite the warning, recruiters read it and nobody can erase it. The same goes for a request's note that names a substitute which its grant then seals.
+- The app doesn't record whether a school that's stood down has been told. Someone can say so in a note.
+- Once a request has been made, an earlier release won't start on the data.
 - A school that's in a sample under two ids, such as 007 and 7, isn't noticed. It can count twice, or be seen in one place while it's sealed in another.
 - Two accounts that an earlier release gave the same name both keep it, and their steps still look the same.
 - Different letters that look alike, such as a Latin A and a Cyrillic А, make different names and different ids.
@@ -90,7 +96,7 @@ The proofs stop at the values that the server's queries return, and at the rows 
     stet test --thorough --scripts      # also runs the built server, with Python and Chromium
     stet accept                         # records the saved types, after they change
 
-- share/ has the rules on plain values. Start with progress.stet and tally.stet.
+- share/ has the rules on plain values. Start with progress.stet, course.stet and tally.stet.
 - src/ is the server. state.stet has the tables, rules.stet what every change has to keep, and access.stet who may see and do what. privacy.stet is only proof.
 - site/ is the page, which starts in site/src/app.stet.
 

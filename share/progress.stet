@@ -69,6 +69,7 @@ pub type Step =
   | cancel
   | grant
   | decline
+  | correct
 
 // What the Activity's filter calls such steps, and its search finds them by.
 pub table Step.plural(self) -> Str {
@@ -85,6 +86,7 @@ pub table Step.plural(self) -> Str {
   :cancel        => "Requests cancelled"
   :grant         => "Requests granted"
   :decline       => "Requests declined"
+  :correct       => "Details corrected"
 }
 
 // Its name in the Activity's filter, where asking for any of the three schools is one choice.
@@ -104,7 +106,7 @@ pub table Step.request(self) -> Request? {
 pub fn Step.settles_request(self) -> Bool { self is :cancel | :grant | :decline }
 
 pub fn Step.needs_note(self) -> Bool {
-  self is :note | :take_back | :exclude | :restore | :decline or @request() is not none
+  self is :note | :take_back | :exclude | :restore | :decline | :correct or @request() is not none
 }
 
 // Whether it's something that passed between a recruiter and a school.
@@ -201,7 +203,7 @@ pub fn Progress.after(self, step: Step) -> Progress? {
     }
   }
 
-  if step is :note { return self }
+  if step is :note | :correct { return self }
   if @request is some(request) {
     return match (step, request) {
       (:cancel | :decline, _) => Progress { ..self, request: none }
@@ -304,10 +306,11 @@ pub proof fn schools_answer_in_order(progress: Progress, step: Step) {
   }
 }
 
-// A note and a change of eligibility leave all three schools as they were. An ineligible place
-// takes no step but a note, until it's restored.
+// A note, a correction and a change of eligibility leave all three statuses as they were. An
+// ineligible place takes no step but a note or a correction, until it's restored.
 pub proof fn other_steps_move_no_school(progress: Progress, step: Step) {
   claim progress.after(:note) == some(progress)
+  claim progress.after(:correct) == some(progress)
   claim progress.after(:exclude)
     == if progress.is_ineligible or progress.request is not none {
       none
@@ -322,18 +325,20 @@ pub proof fn other_steps_move_no_school(progress: Progress, step: Step) {
       none
     }
 
-  claim if progress.is_ineligible and step is not :note | :restore { progress.after(step) is none }
+  claim if progress.is_ineligible and step is not :note | :correct | :restore {
+    progress.after(step) is none
+  }
 }
 
 // Rule 15. Only a grant does more than make a request wait, or end its wait.
 pub proof fn a_request_waits_until_it_is_settled(progress: Progress, step: Step) {
   claim if progress.request is not none {
-    (progress.after(step) is not none) == (step is :note | :cancel | :grant | :decline)
+    (progress.after(step) is not none) == (step is :note | :correct | :cancel | :grant | :decline)
   }
 
   claim if progress.after(step) is some(next) {
     match step {
-      :note => next == progress
+      :note | :correct => next == progress
       :cancel | :decline => progress.request is not none
         and next == Progress { ..progress, request: none }
       :grant => progress.request is not none and next.request is none

@@ -5,7 +5,7 @@ import server/backend { User }
 import server/private_rows
 import ../share/course { Course }
 import ../share/progress { Progress, Step, Turn }
-import ./records { Country, Entry, Place, School, max_notes }
+import ./records { Correction, Country, Entry, Place, School, max_notes }
 import ./roles
 import ./state { Actor, State }
 
@@ -124,13 +124,25 @@ spec fn may_see_school(db: State, user: User, code: Str, number: Int, turn: Turn
 
 pub spec fn visible_school(db: State, user: User, code: Str, number: Int, turn: Turn) -> School? {
   if not may_see_school(db, user, code, number, turn) { return none }
+  saved_school(db, code, number, turn)
+}
+
+// The school that was uploaded, with the details from its latest correction if it has one.
+pub spec fn saved_school(db: State, code: Str, number: Int, turn: Turn) -> School? {
   stored = try db.lineups.row((code, number))
   lineup = try stored.read(private_rows.read_as(code))
-  match turn {
+  uploaded = match turn {
     :original => lineup.original
     :first => lineup.first
     :second => lineup.second
   }
+
+  index = db.latest_corrections.row((code, number, Int(turn))) else return uploaded
+  latest = try (try db.entries.row((code, number, index))).read(private_rows.read_as(code))
+  correction = try latest.correction
+  if correction.turn != turn { return none }
+  details = correction.to
+  School { ..uploaded, name: details.name, town: details.town, contact: details.contact }
 }
 
 // `user` sees this school and those ahead of it. It's none if they don't see the place.
@@ -145,8 +157,7 @@ pub fn school(db: State, user: User, code: Str, number: Int, turn: Turn) -> Scho
   claim result == visible_school(db, user, code, number, turn)
 
   if Int(turn) > Int(try last_seen(db, user, code, number)) { return none }
-  stored = try db.lineups.get((code, number))
-  (try stored.read(private_rows.read_as(code))).school(turn)
+  db.school(code, number, turn)
 }
 
 pub spec fn visible_entry(db: State, user: User, code: Str, number: Int, index: Int) -> Entry? {
@@ -233,7 +244,7 @@ pub spec fn may_take(
   if country.sample is not :released { return false }
   if user.role >= 1 {
     if step is :exclude { return course.progress.original is not :refused | :withdrawn }
-    return step is :note | :take_back | :restore | :grant | :decline
+    return step is :note | :correct | :take_back | :restore | :grant | :decline
   }
 
   if db.postings.row(user.id) != code { return false }
@@ -243,7 +254,7 @@ pub spec fn may_take(
   })
 
   match step {
-    :note => true
+    :note | :correct => true
     :invite | :agree | :refuse | :withdraw => not country.is_closed(now)
     :ask_exclusion | :ask_original_back | :ask_first_back | :ask_second_back | :cancel =>
       not country.is_closed(now)
@@ -254,6 +265,12 @@ pub spec fn may_take(
 
 pub fn may_write_note(db: State, user: User) -> Bool {
   roles.is_agency(user.role) or db.note_count(user.id) < max_notes
+}
+
+// This is only about which details change. Whoever may add a note may correct a school they see.
+pub fn may_correct(user: User, correction: Correction) -> Bool {
+  Correction { from, to, .. } = correction
+  roles.is_agency(user.role) or (to.name == from.name and to.town == from.town)
 }
 
 // Whether a screen should have a button for this step.
@@ -329,7 +346,7 @@ table step_rules(
   undoes_comeback: Bool,
 ) -> Str? {
   :outsider  | _                                  | _    | _    | _    => "That place isn't in your book."
-  _          | :note                              | _    | _    | _    => none
+  _          | :note or :correct                  | _    | _    | _    => none
   :agency    | :take_back or :exclude or :restore | _    | _    | _    => none
   :agency    | :grant or :decline                 | _    | _    | _    => none
   :agency    | _                                  | _    | _    | _    => only_recruiters

@@ -200,7 +200,7 @@ fn set_up_users(name: Str) -> Customer {
   }
 
   log_steps(admin, 3, [:exclude, :restore], code)
-  log_steps(user, 3, [:ask_exclusion, :cancel], code)
+  log_steps(user, 3, [:ask_exclusion, :cancel, :correct], code)
   for decision in [Step.decline, :grant] {
     log_steps(user, 3, [:ask_exclusion], code)
     log_steps(admin, 3, [decision], code)

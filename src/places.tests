@@ -68,11 +68,11 @@ test "the agency marks a place ineligible, and only notes can be added until it'
     office.type("Why?", "The school closed in June.")
     office.click("Log it")
     expect office.is_visible("This place is ineligible, so it counts in neither rate.")
-    expect place_of(ann, 1).offered == [:note]
+    expect place_of(ann, 1).offered == [:note, :correct]
     office.click("Make eligible again")
     office.type("Why?", "That was another school.")
     office.click("Log it")
-    expect place_of(ann, 1).offered == [:invite, :note, :ask_exclusion]
+    expect place_of(ann, 1).offered == [:invite, :note, :ask_exclusion, :correct]
   })
 }
 
@@ -242,7 +242,7 @@ test "a request to mark a place ineligible is declined, then cancelled, and then
     (field, office) = (ann.open_tab("/places/NOR/1"), admin.open_tab("/places/NOR/1"))
     log_with_note(field, "Ask to mark ineligible", "It has closed.")
     expect field.has_text(css(".alert"), "With the agency: a request to mark the place of Ash 1")
-    expect stages(ann)[0] is :with_agency and place_of(ann, 1).offered == [:note, :cancel]
+    expect stages(ann)[0] is :with_agency and place_of(ann, 1).offered == [:note, :cancel, :correct]
 
     seen = Seen.of(place_of(admin, 1).bookmark)
     expect admin.send(Server.steps.log(seen, :decline, none, " ")) fails e and e.field == "note"

@@ -40,7 +40,19 @@ pub fn Country.is_closed(self, now: Moment) -> Bool {
 // `id` is the school's own, from the sampling frame.
 pub data School { id: Text, name: Text, town: Text, contact: Text }
 
-// A place's three schools. This is the secret that the app keeps.
+// All of a school that can be corrected.
+pub data SchoolDetails { name: Text, town: Text, contact: Text }
+
+// In characters, for each cell of an upload and each value of a correction.
+pub const max_detail_size = 200
+
+pub fn School.details(self) -> SchoolDetails {
+  SchoolDetails { name: @name, town: @town, contact: @contact }
+}
+
+pub data Correction { turn: Turn, from: SchoolDetails, to: SchoolDetails }
+
+// A place's three schools, as they were uploaded. This is the secret that the app keeps.
 pub data Lineup { original: School, first: School, second: School }
 
 pub fn Lineup.school(self, turn: Turn) -> School {
@@ -91,6 +103,7 @@ pub data Entry {
   note: Frozen<Note>,  // so that a copy of a history shares its notes with the store
   author_id: Text,
   at: Moment,
+  correction: Frozen<Correction>? = none,
 }
 
 // The school that the entry is about. A drop-out passes the turn on, and a comeback returns it, so
@@ -99,6 +112,7 @@ pub fn Entry.turn(self) -> Turn {
   // `State.rules` only saves an entry whose step leads from `from` to `to`.
   claim if @is_a_step() { @is_about(result) }
 
+  if @correction is some(correction) { return correction.turn }
   if @request() is some(request) { return request.turn() }
   if @step is :take_back and Int(@to.turn()) < Int(@from.turn()) {
     @to.turn()
@@ -119,15 +133,18 @@ pub fn Entry.request(self) -> Request? {
 }
 
 pub spec fn Entry.is_a_step(self) -> Bool {
+  if (@step is :correct) == (@correction is none) { return false }
   if @step is :take_back { @to.moves_to(@from) } else { @from.after(@step) == some(@to) }
 }
 
-// An entry is about the first school whose status it changed, or else the one whose request it made
-// or settled. If there's neither, as with a note, it's about the school whose turn it was.
+// An entry is about the first school whose status or details it changed, or else the one whose
+// request it made or settled. If there's neither, as with a note, it's about the school whose turn
+// it was.
 pub spec fn Entry.is_about(self, turn: Turn) -> Bool {
   if @from.original != @to.original { return turn is :original }
   if @from.first != @to.first { return turn is :first }
   if @from.second != @to.second { return turn is :second }
+  if @correction is some(correction) { return turn == correction.turn }
   match (@from.request, @to.request) {
     (none, some(:comeback(asked))) | (some(:comeback(asked)), none) => turn == asked
     else => turn == @from.turn()

@@ -8,7 +8,7 @@ import ./book { busy_norway }
 import ./main { play }
 import ./people { invited }
 import ./samples { open_country, sample_text }
-import ./steps { Model, log_steps, open_norway, place_of, set_last_day }
+import ./steps { Model, log_steps, logging, open_norway, place_of, set_last_day }
 
 with scenarios, test_tabs
 
@@ -277,7 +277,13 @@ fn try_random_step(
   reason = if step is :refuse | :withdraw { some(Reason.all[dice.below(3)]) } else { none }
   client = if is_agency { copy agency } else { copy recruiter }
   seen = Seen.of(place_of(client, place.number).bookmark)
-  was_saved = client.post_call(Server.steps.log(seen, step, reason, "By phone.")).status() == 200
+  call = if step is :correct {
+    logging(client, place.number, step)
+  } else {
+    Server.steps.log(seen, step, reason, "By phone.")
+  }
+
+  was_saved = client.post_call(call).status() == 200
   expect was_saved == place.steps.try_step(step, is_agency, reason: reason)
   was_saved
 }

@@ -5,6 +5,7 @@ import ./account
 import ./account_mail
 import ./activity
 import ./book
+import ./corrections
 import ./countries
 import ./participation
 import ./people
@@ -30,6 +31,7 @@ pub fn add(edit router: backend.Router) {
   account.add_routes(edit router)
   activity.add_routes(edit router)
   book.add_routes(edit router)
+  corrections.add_routes(edit router)
   countries.add_routes(edit router)
   participation.add_routes(edit router)
   people.add_routes(edit router)

@@ -2,7 +2,7 @@
 import csv
 import unicode
 import ../share/progress { Turn }
-import ./records { FourDecimals, Lineup, PlaceNumber, School, Weight }
+import ./records { FourDecimals, Lineup, PlaceNumber, School, Weight, max_detail_size }
 import ./spelling
 import ./spelling { as_seen }
 
@@ -21,7 +21,6 @@ data Row {
 }
 
 const required_columns: List<Text> = ["place", "order", "school_id", "name"]
-const max_cell_size = 200
 
 // Returns the places in order of number. A file with any problem gives none of them, since a
 // missing place would change the rates.
@@ -139,8 +138,8 @@ fn whole_cell(reader: csv.Reader, column: Str) -> Text { unicode.trim(reader.get
 
 fn cell(reader: csv.Reader, column: Str) -> Text {
   text = whole_cell(reader, column)
-  if text.char_count() > max_cell_size {
-    fail bad("the {column} is over {max_cell_size} characters long.")
+  if text.char_count() > max_detail_size {
+    fail bad("the {column} is over {max_detail_size} characters long.")
   }
 
   text

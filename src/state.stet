@@ -5,7 +5,8 @@ import server/private_rows
 import server/private_rows { Private }
 import server/saved_state
 import server/store
-import ./records { Country, Entry, Lineup, Place, Survey, UserName }
+import ../share/progress { Turn }
+import ./records { Country, Entry, Lineup, Place, School, SchoolDetails, Survey, UserName }
 import ./roles
 import ./roles { Role }
 import ./rules
@@ -24,6 +25,10 @@ pub type State {
   pub places: store.Table<(Text, Int), Place> = store.Table(),
   pub lineups: store.Table<(Text, Int), Private<Lineup>> = store.Table(),
   pub entries: store.Table<EntryKey, Private<Entry>, store.InMemory, EntryIndexes> = store.Table(),
+
+  // By a place's key and a school's turn, the position of the entry that has its present details.
+  // They stay there, so that a recruiter's change never opens the row that has sealed substitutes.
+  pub latest_corrections: store.Table<(Text, Int, Int), Int> = store.Table(),
 }
 
 pub State is store.Tables
@@ -74,6 +79,19 @@ pub fn State.note_count(self, user_id: Str) -> Int {
 
 pub spec fn State.notes_by(self, user_id: Str) -> Int {
   @entries.rows_with(it => it.note_author_id, user_id).size()
+}
+
+// A school with its present details, even if it's sealed. The compiler lets only `access.school`
+// and the rules call this.
+pub fn State.school(self, code: Str, number: Int, turn: Turn) -> School? {
+  stored = try @lineups.get((code, number))
+  uploaded = (try stored.read(private_rows.read_as(code))).school(turn)
+  index = @latest_corrections.get((code, number, Int(turn))) else return uploaded
+  entry = try @entries.get((code, number, index))
+  correction = try (try entry.read(private_rows.read_as(code))).correction
+  if correction.turn != turn { return none }
+  SchoolDetails { name, town, contact } = correction.to
+  School { id: uploaded.id, name, town, contact }
 }
 
 // What someone is to one country.
@@ -129,6 +147,7 @@ pub State is saved_state.Stored {
       places: _,
       lineups: _,
       entries: _,
+      latest_corrections: _,
     } = after
 
     is_agency = roles.is_agency(tx.role)

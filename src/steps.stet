@@ -1,4 +1,4 @@
-// Logging a step: an invitation, an answer, a note, a request, a decision or a correction.
+// Logging a step: an invitation, an answer, a note, a request, a decision or a take-back.
 import calls { Seen }
 import server/backend { Tx, User }
 import server/private_rows
@@ -6,7 +6,7 @@ import server/private_rows { Private }
 import ../share/progress { Progress, Step }
 import ../share/reasons { Reason }
 import ./access
-import ./records { Asked, Entry, Note, Place, max_notes }
+import ./records { Asked, Correction, Entry, Note, Place, max_notes }
 import ./rules
 import ./state { State }
 
@@ -33,9 +33,11 @@ export mutation log(
 ) {
   spec key = (seen.value.code, seen.value.number)
 
-  // Every valid step is accepted, and none from a screen that's behind.
+  // Every valid step is accepted, and none from a screen that's behind. A correction has a mutation
+  // of its own.
   claim succeeds
-    == (can_log(old db, user, seen.value, step, tx.now)
+    == (step != :correct
+      and can_log(old db, user, seen.value, step, tx.now)
       and is_explained(step, reason, note)
       and (note == "" or user.role >= 1 or (old db).notes_by(user.id) < 5_000))
 
@@ -45,7 +47,11 @@ export mutation log(
       and db.places.differs_only_at((old db).places, key)
   }
 
-  seen.check_unchanged(current(db, user, seen.value), message: moved_on)
+  check_up_to_date(db, user, seen)
+  if step is :correct {
+    fail calls.invalid("A correction needs the school's details.")
+  }
+
   take_step(edit db, tx, user, (seen.value.code, seen.value.number), step, reason, note)
 }
 
@@ -126,11 +132,15 @@ spec fn is_saved(
     and place.last_entry_at == some(entry.at)
 }
 
+pub fn check_up_to_date(db: State, user: User, seen: Seen<Bookmark>) {
+  seen.check_unchanged(current(db, user, seen.value), message: moved_on)
+}
+
 fn current(db: State, user: User, seen: Bookmark) -> Bookmark {
   Bookmark { ..seen, entry_count: access.place(db, user, seen.code, seen.number).entry_count }
 }
 
-fn take_step(
+pub fn take_step(
   edit db: State,
   tx: Tx,
   user: User,
@@ -138,6 +148,7 @@ fn take_step(
   step: Step,
   reason: Reason?,
   note: Note,
+  correction: Frozen<Correction>? = none,
 ) {
   claim if succeeds {
     (old db).places.row(key) is some(was)
@@ -162,7 +173,17 @@ fn take_step(
   }
 
   if not db.names.has(tx.user_id) { panic("every account is added with a name") }
-  entry = Entry { step, from, to, reason, note: Frozen.of(note), author_id: tx.user_id, at: tx.now }
+  entry = Entry {
+    step,
+    from,
+    to,
+    reason,
+    note: Frozen.of(note),
+    author_id: tx.user_id,
+    at: tx.now,
+    correction,
+  }
+
   db.entries.insert((code, number, place.entry_count), Private(code, entry))
   var asked = copy place.asked
   if step.request() is not none {
@@ -183,7 +204,7 @@ fn take_step(
 fn why_not(step: Step, from: Progress) -> Str {
   if from.is_ineligible { return "This place is marked ineligible." }
   if from.request is not none {
-    return "This place is with the agency, so it takes only notes."
+    return "This place is with the agency, so it takes only notes and corrections."
   }
 
   out_of_order(step)
@@ -212,6 +233,10 @@ fn check_explained(step: Step, reason: Reason?, note: Str) {
 
   if note.is_blank() {
     if step is :note { fail calls.invalid("Write the note.", field: "note") }
+    if step is :correct {
+      fail calls.invalid("Say where the new details came from.", field: "note")
+    }
+
     if step.needs_note() or reason is some(:other) {
       fail calls.invalid("Say why, for the record.", field: "note")
     }

@@ -4,6 +4,7 @@ import tasks
 import time
 import server/scenarios { TestClient, anonymous, kill, start, wait }
 import ./account { signed_in }
+import ./corrections { correcting }
 import ./countries { Details }
 import ./main { play }
 import ./participation
@@ -25,8 +26,14 @@ pub fn place_of(client: TestClient, number: Int, code: Str = "NOR") -> PlacePage
   client.send(Server.places.one(code, number))
 }
 
-// The call that takes a step from the place as `client` sees it now.
+// The call that takes a step from the place as `client` sees it now. A correction gives the
+// original school a new contact.
 pub fn logging(client: TestClient, number: Int, step: Step, code: Str = "NOR") -> ExportCall<()> {
+  if step is :correct {
+    contact = "Line {place_of(client, number, code).bookmark.entry_count}"
+    return correcting(client, number, :original, contact: contact, code: code)
+  }
+
   reason = if step is :refuse | :withdraw { some(Reason.timing) } else { none }
   Server.steps.log(Seen.of(place_of(client, number, code).bookmark), step, reason, "By phone.")
 }
@@ -187,7 +194,7 @@ test "steps stop once the last day has ended everywhere, until the agency gives 
     wait(26h + 50m)  // That's 11:50 UTC on March 2.
     log_steps(ann, 1, [:invite])
     wait(20m)
-    expect place_of(ann, 1).offered == [:note]
+    expect place_of(ann, 1).offered == [:note, :correct]
     expect ann.send(logging(ann, 1, :agree)) fails e
       and e.message.starts_with("Recruiting has ended")
     set_last_day(admin, "2027-03-02")
@@ -294,7 +301,7 @@ fn Model.allows(self, step: Step, is_agency: Bool) -> Bool {
   (last, status) = (@standing.last()?.step, if @turn() < 3 { @status(@turn()) } else { "" })
   is_recruiting = not is_agency and not @is_ineligible
   match step {
-    :note => true
+    :note | :correct => true
     :cancel => @asked is not none and not is_agency
     :grant | :decline => @asked is not none and is_agency
     _ if @asked is not none => false
@@ -314,7 +321,7 @@ fn Model.allows(self, step: Step, is_agency: Bool) -> Bool {
 pub fn Model.try_step(edit self, step: Step, is_agency: Bool, reason: Reason? = none) -> Bool {
   if not @allows(step, is_agency) { return false }
   match step {
-    :note => {}
+    :note | :correct => {}
     :take_back => _ = @standing.pop()
     :exclude | :restore => @is_ineligible = step is :exclude
     :invite | :agree | :refuse | :withdraw => @standing.push(Move { school: @turn(), step, reason })

@@ -33,7 +33,10 @@ view PlaceScreen(
       </p>
     </hgroup>
     <div class="row">
-      for step in @place.offered.filter(it => card_for(@place.progress, it) is none) key step {
+      for step in @place.offered.filter(
+        it => it != :correct and card_for(@place.progress, it) is none
+      )
+          key step {
         <button on.click={@chosen = step}>{step_button(step)}</button>
       }
     </div>
@@ -41,7 +44,7 @@ view PlaceScreen(
   if @place.progress.request is some(request) {
     <p class="alert">
       "With the agency: a request {purpose_of(request, name_at(@place, request.turn()))}. "
-      "Until it's cancelled or decided, this place takes only notes."
+      "Until it's cancelled or decided, this place takes only notes and corrections."
     </p>
   }
   if @place.progress.is_ineligible {

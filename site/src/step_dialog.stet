@@ -104,6 +104,7 @@ fn title_for(place: PlacePage, step: Step) -> Text {
     :refuse => "{name} has refused"
     :withdraw => "{name} has withdrawn"
     :note => "A note about {name}"
+    :correct => "Correct the details of {name}"
     :take_back => "Take back the {undone_noun(progress, next, turn)} for {name}"
     :exclude => "Mark place {place.bookmark.number} ineligible"
     :restore => "Make place {place.bookmark.number} eligible again"
@@ -129,6 +130,7 @@ fn effect_of(place: PlacePage, step: Step) -> Text {
     }
     :refuse | :withdraw => "This reveals the {next_turn.title.lower_ascii()}. {is_final}"
     :note => "The agency and the country's recruiters can read it. It can't be edited later."
+    :correct => "The history will keep the old details beside the new."
     :take_back if sealed is some(substitute) => seals_again(substitute)
     :take_back
         if place.progress.status(turn) is :agreed and next.status(turn).has_dropped_out() => {
@@ -136,7 +138,7 @@ fn effect_of(place: PlacePage, step: Step) -> Text {
     }
     :take_back => "The history will keep both the step and this correction."
     :ask_exclusion | :ask_original_back | :ask_first_back | :ask_second_back => {
-      "Until the request is cancelled or decided, this place will take only notes."
+      "Until the request is cancelled or decided, this place will take only notes and corrections."
     }
     :cancel | :decline => "The place will go on from where it left off."
     :grant if not next.is_ineligible => effect_of_comeback(place, next, sealed)

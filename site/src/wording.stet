@@ -39,6 +39,7 @@ pub table step_button(step: Step) -> Str {
   :cancel        => "Cancel the request"
   :grant         => "Grant the request"
   :decline       => "Decline the request"
+  :correct       => "Correct details"
 }
 
 // What follows "a request". `name` is that of the school in question.
@@ -69,6 +70,7 @@ pub fn describe(entry: ShownEntry) -> Text {
     :refuse => "{name} refused{because}"
     :withdraw => "{name} withdrew{because}"
     :note => "A note about {name}"
+    :correct => "The details of {name} were corrected"
     :take_back => "The {undone_noun(entry.from, entry.to, entry.turn)} for {name} was taken back"
     :exclude => "The place was marked ineligible"
     :restore => "The place was made eligible again"

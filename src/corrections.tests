@@ -1,0 +1,172 @@
+import calls { ExportCall }
+import csv
+import tasks
+import server/scenarios { TestClient, anonymous, kill, start }
+import ./account { signed_in }
+import ./countries { add_country }
+import ./main { play }
+import ./people { invited }
+import ./records { School }
+import ./sample_file { look_alikes }
+import ./samples { open_country, sample_text, uploading }
+import ./sheets
+import ./steps { log_steps, open_norway, place_of }
+
+with scenarios
+
+// Returns the admin and Ann. Place 1's Ash is invited, and is the only school with a contact.
+fn four_places() -> (TestClient, TestClient) {
+  admin = signed_in("admin")
+  sample = sample_text(4).replace("Ash 1,Ashton,", `Ash 1,Ashton,"Office, 555 0100"`)
+  open_country(admin, "NOR", "Norway", sample)
+  (ann, _) = invited("ann", :recruiter, "NOR")
+  log_steps(ann, 1, [:invite])
+  (admin, ann)
+}
+
+const first_ash = School { id: "Ash-1", name: "Ash 1", town: "Ashton", contact: "Office, 555 0100" }
+
+fn school_at(client: TestClient, number: Int, turn: Turn, code: Str = "NOR") -> School {
+  place_of(client, number, code).slots[Int(turn)].school else panic("they can see it")
+}
+
+// The call that corrects a school as `client` sees it now. What's left out stays as it is.
+pub fn correcting(
+  client: TestClient,
+  number: Int,
+  turn: Turn,
+  name: Str? = none,
+  town: Str? = none,
+  contact: Str? = none,
+  note: Note = "From its website.",
+  code: Str = "NOR",
+) -> ExportCall<()> {
+  school = school_at(client, number, turn, code)
+  typed = SchoolDetails {
+    name: name else school.name,
+    town: town else school.town,
+    contact: contact else school.contact,
+  }
+
+  Server.corrections.correct(Seen.of(place_of(client, number, code).bookmark), turn, typed, note)
+}
+
+// The id, name, town and contact in each of the place's rows.
+fn in_sheet(client: TestClient, number: Int) -> List<Text> {
+  csv.rows(client.send(Server.sheets.schools("NOR")), ',')
+    .filter(row => row[0] == "{number}")
+    .map(row => row[2..6].join("|"))
+}
+
+test "a correction needs a note, lasts through a restart, and is passed over by taking back" {
+  play(() => {
+    (_, ann) = four_places()
+    expect ann.send(
+      correcting(ann, 1, :original, contact: "Head, 555 0199", note: each("", " "))
+    ) fails e and e.field == "note"
+    ann.send(correcting(ann, 1, :original, contact: "Head, 555 0199"))
+    kill()
+    start([])
+    expect in_sheet(ann, 1) == ["Ash-1|Ash 1|Ashton|Head, 555 0199"]
+    expect place_of(ann, 1).history.map(it => it.step) == [:correct, :invite]
+
+    log_steps(ann, 1, [:take_back])
+    expect place_of(ann, 1).progress.original is :not_invited
+    expect school_at(ann, 1, :original) == School { ..first_ash, contact: "Head, 555 0199" }
+  })
+}
+
+test "a recruiter corrects only a contact, and only in their own country" {
+  play(() => {
+    (admin, ann) = four_places()
+    expect ann.send(correcting(ann, 1, :original, name: "Elm")) fails e and e.kind is :forbidden
+    expect ann.send(correcting(ann, 1, :original, town: "Newtown", contact: "Head")) fails e
+      and e.kind is :forbidden
+
+    open_country(admin, "CHL", "Chile", sample_text(1))
+    call = correcting(ann, 1, :original, contact: "Head")
+    expect invited("bo", :recruiter, "CHL").0.send(call) fails e and e.kind is :not_found
+    expect anonymous().send(call) fails e and e.kind is :signed_out
+    expect school_at(admin, 1, :original) == first_ash and place_of(admin, 1).history.size == 1
+  })
+}
+
+test "not even the agency corrects a school in a draft" {
+  play(() => {
+    admin = signed_in("admin")
+    add_country(admin, "NOR", "Norway")
+    admin.send(uploading("NOR", sample_text(1)))
+    expect admin.send(correcting(admin, 1, :original, name: "Elm")) fails e
+      and e.message == "This sample hasn't been released."
+    expect place_of(admin, 1).offered.is_empty()
+  })
+}
+
+test "a correction's values are read as an upload's are, and one of them has to change" {
+  play(() => {
+    (admin, _) = four_places()
+    for blank in look_alikes("") + [""] {
+      expect admin.send(correcting(admin, 1, :original, name: blank)) fails e and e.field == "name"
+    }
+
+    too_long = "x".repeat(201)
+    for (call, field) in [
+      (correcting(admin, 1, :original, name: too_long), "name"),
+      (correcting(admin, 1, :original, town: too_long), "town"),
+      (correcting(admin, 1, :original, contact: too_long), "contact"),
+    ] {
+      expect admin.send(call) fails e and e.field == field
+    }
+
+    for town in ["Ashton", "Ashton ", "\u{a0}Ashton\n"] {
+      expect admin.send(correcting(admin, 1, :original, town: town)) fails e
+        and e.message == "None of the details has changed."
+    }
+
+    longest = "学".repeat(200)
+    admin.send(correcting(admin, 1, :original, contact: " {longest} "))
+    expect school_at(admin, 1, :original).contact == longest
+    admin.send(correcting(admin, 1, :original, contact: " "))
+    expect school_at(admin, 1, :original) == School { ..first_ash, contact: "" }
+    expect place_of(admin, 1).history.map(it => it.step) == [:correct, :correct, :invite]
+  })
+}
+
+test "a recruiter gets one refusal for a sealed school, whatever they guess its details to be" {
+  play(() => {
+    (admin, ann) = four_places()
+    seen = Seen.of(place_of(ann, 1).bookmark)
+    birch = school_at(admin, 1, :first).details()
+    for guess in [birch, SchoolDetails { ..birch, contact: "Head" }, first_ash.details()] {
+      expect ann.send(Server.corrections.correct(seen, :first, guess, "A guess.")) fails e
+        and e.message == "That school isn't in your book."
+    }
+  })
+}
+
+test "a correction can't be logged as a step with no details" {
+  play(() => {
+    (_, ann) = open_norway(1)
+    seen = Seen.of(place_of(ann, 1).bookmark)
+    expect ann.send(Server.steps.log(seen, :correct, none, "By phone.")) fails e
+      and e.kind is :invalid
+  })
+}
+
+test "of three people who correct a place's schools at once, exactly one is heard" {
+  play(() => {
+    (admin, ann) = four_places()
+    team = [copy ann, copy admin, copy admin]
+    sent = [
+      correcting(ann, 1, :original, contact: "Head"),
+      correcting(admin, 1, :original, town: "Newtown"),
+      correcting(admin, 1, :first, name: "Elm"),
+    ]
+    simulate(only: [], () => {
+      were_saved = tasks.map_index(team.size, i => team[i].post_call(sent[i]).status() == 200)
+      (ash, birch) = (school_at(admin, 1, :original), school_at(admin, 1, :first))
+      expect were_saved.count(it => it) == 1 and place_of(admin, 1).history.size == 2
+      expect were_saved == [ash.contact == "Head", ash.town == "Newtown", birch.name == "Elm"]
+    })
+  })
+}

@@ -5,7 +5,8 @@ import server/backend { User }
 import server/private_rows
 import ../share/course { Course }
 import ../share/progress { Progress, Step, Turn }
-import ./records { Correction, Country, Entry, Place, School, max_notes }
+import ../share/school_details { Correction }
+import ./records { Country, Entry, Place, School, max_notes }
 import ./roles
 import ./state { Actor, State }
 

@@ -4,6 +4,7 @@ import extra/data_table { Query, ServerPage }
 import server/backend { User }
 import ../share/progress { Progress, Step, Turn }
 import ../share/reasons { Reason }
+import ../share/school_details { Correction }
 import ./access
 import ./account
 import ./activity_search
@@ -19,7 +20,9 @@ pub data ShownEntry {
   turn: Turn,
   from: Progress,
   to: Progress,
-  school_name: Text,
+  school_name: Text,    // as it was until this was logged
+  present_name: Text?,  // if that's different
+  correction: Frozen<Correction>?,
   reason: Reason?,
   note: Frozen<Note>,
   author: Text,
@@ -58,9 +61,11 @@ pub fn of_place(db: State, user: User, code: Str, number: Int) -> List<ShownEntr
   claim result == shown_history(db, user, code, number)
 
   history = access.history(db, user, code, number)
+  corrections = next_corrections(history)
   List.filled_by(history.size, index => {
     entry = history[index]
     school = access.school(db, user, code, number, entry.turn()) else panic("its entry is shown")
+    name = corrections[index]?.from.name else school.name
     ShownEntry {
       number,
       index,
@@ -68,7 +73,9 @@ pub fn of_place(db: State, user: User, code: Str, number: Int) -> List<ShownEntr
       turn: entry.turn(),
       from: entry.from,
       to: entry.to,
-      school_name: school.name,
+      present_name: if name != school.name { school.name } else { none },
+      school_name: name,
+      correction: entry.correction,
       reason: entry.reason,
       note: entry.note,
       author: account.name_of(db, entry.author_id),
@@ -78,23 +85,58 @@ pub fn of_place(db: State, user: User, code: Str, number: Int) -> List<ShownEntr
   })
 }
 
-// Rule 9. An entry is shown as it was saved, under its own author's name and its own school's.
+// For each entry, the first correction of its school from there on. That has the school's details
+// as they were when the entry was logged.
+fn next_corrections(history: [Entry]) -> List<Frozen<Correction>?> {
+  claim result.size == history.size
+  claim every index in 0..history.size {
+    result[index] == first_correction(history[index..], history[index].turn())
+  }
+
+  var found = List.filled(history.size, no_correction), next = [no_correction; 3]
+  for index, entry in reverse history {
+    if entry.correction is not none { next[Int(entry.turn())] = entry.correction }
+    found[index] = next[Int(entry.turn())]
+  }
+
+  found
+}
+
+const no_correction: Frozen<Correction>? = none
+
+spec fn first_correction(entries: [Entry], turn: Turn) -> Frozen<Correction>? {
+  entries.first_where(entry => entry.correction?.turn == some(turn))?.correction
+}
+
+// The name that an entry's school had until that entry was logged.
+spec fn name_at(history: [Entry], index: Int, present_name: Text) -> Text {
+  first_correction(history[index..], history[index].turn())?.from.name else present_name
+}
+
+// Rule 9. An entry is shown as it was saved, under its own author's name and the one that its own
+// school had then.
 pub spec fn shown_history(db: State, user: User, code: Str, number: Int) -> [ShownEntry] {
   saved = access.visible_history(db, user, code, number)
   if saved.size > Size.max_items() { return [] }  // No real history is that long.
-  range_list(0, saved.size).map(index => ShownEntry {
-    number,
-    index,
-    step: saved[index].step,
-    turn: saved[index].turn(),
-    from: saved[index].from,
-    to: saved[index].to,
-    school_name: access.visible_school(db, user, code, number, saved[index].turn())?.name else "",
-    reason: saved[index].reason,
-    note: saved[index].note,
-    author: db.names.row(saved[index].author_id) else "",
-    at: saved[index].at,
-    is_quick: is_quick(saved[index], saved[..index]),
+  range_list(0, saved.size).map(index => {
+    present_name = access.visible_school(db, user, code, number, saved[index].turn())?.name else ""
+    name = name_at(saved, index, present_name)
+    ShownEntry {
+      number,
+      index,
+      step: saved[index].step,
+      turn: saved[index].turn(),
+      from: saved[index].from,
+      to: saved[index].to,
+      school_name: name,
+      present_name: if name != present_name { present_name } else { none },
+      correction: saved[index].correction,
+      reason: saved[index].reason,
+      note: saved[index].note,
+      author: db.names.row(saved[index].author_id) else "",
+      at: saved[index].at,
+      is_quick: is_quick(saved[index], saved[..index]),
+    }
   })
 }
 

@@ -38,11 +38,14 @@ fn passes(ticked: [Text], value: Str) -> Bool { ticked.is_empty() or ticked.has(
 fn has_words(entry: ShownEntry, words: [Text]) -> Bool {
   if words.is_empty() { return true }
   other_kind = if grants_exclusion(entry) { Step.exclude.plural() } else { "" }
-  text = text_search.fold(
-    "{entry.step.plural()} {other_kind} {entry.school_name} {entry.note.value} {entry.number} {entry.author}"
-  )
+  var text = "{entry.step.plural()} {other_kind} {entry.school_name} {entry.note.value} {entry.number} {entry.author}"
+  if entry.present_name is some(name) { text.add(" {name}") }
+  if entry.correction is some(correction) {
+    for change in correction.changes() { text.add(" {change.from} {change.to}") }
+  }
 
-  words.all(word => text.contains(word))
+  folded = text_search.fold(text)
+  words.all(word => folded.contains(word))
 }
 
 // The entries that the query finds, in its order. Those that tie are newest first.

@@ -16,6 +16,8 @@ fn random_entries(edit dice: random.Rng) -> List<ShownEntry> {
       from: Progress {},
       to: Progress {},
       school_name: "Ash",
+      present_name: none,
+      correction: none,
       reason: none,
       note: Frozen.of(["", "Rang twice.", "RANG 学校"][dice.below(3)]),
       author: people[dice.below(3)],

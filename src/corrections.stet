@@ -3,8 +3,9 @@ import calls { Seen }
 import unicode
 import server/backend { Tx, User }
 import ../share/progress { Turn }
+import ../share/school_details { Correction, SchoolDetails }
 import ./access
-import ./records { Correction, Note, SchoolDetails, max_detail_size }
+import ./records { Note, max_detail_size }
 import ./spelling { as_seen }
 import ./state { State }
 import ./steps { Bookmark }

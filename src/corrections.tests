@@ -1,8 +1,11 @@
 import calls { ExportCall }
 import csv
+import random
 import tasks
+import extra/data_table { Query }
 import server/scenarios { TestClient, anonymous, kill, start }
 import ./account { signed_in }
+import ./activity
 import ./countries { add_country }
 import ./main { play }
 import ./people { invited }
@@ -10,7 +13,7 @@ import ./records { School }
 import ./sample_file { look_alikes }
 import ./samples { open_country, sample_text, uploading }
 import ./sheets
-import ./steps { log_steps, open_norway, place_of }
+import ./steps { Model, log_steps, open_norway, place_of }
 
 with scenarios
 
@@ -168,5 +171,87 @@ test "of three people who correct a place's schools at once, exactly one is hear
       expect were_saved.count(it => it) == 1 and place_of(admin, 1).history.size == 2
       expect were_saved == [ash.contact == "Head", ash.town == "Newtown", birch.name == "Elm"]
     })
+  })
+}
+
+// ## The history
+
+// Each entry's school, oldest first.
+fn names_in_history(client: TestClient, number: Int) -> List<Text> {
+  place_of(client, number).history.reversed().map(entry => entry.school_name)
+}
+
+test "renaming a school changes no name that's already in the history" {
+  play(() => {
+    (admin, ann) = four_places()
+    admin.send(correcting(admin, 1, :original, name: "Elm"))
+    log_steps(ann, 1, [:refuse, :invite])
+    admin.send(correcting(admin, 1, :original, name: "Fir"))
+    admin.send(correcting(admin, 1, :first, name: "Oak"))
+    log_steps(ann, 1, [:agree, :ask_original_back])
+    expect names_in_history(if each(true, false) { admin } else { ann }, 1)
+      == ["Ash 1", "Ash 1", "Elm", "Birch 1", "Elm", "Birch 1", "Oak", "Fir"]
+  })
+}
+
+// The steps of the entries that the search finds, oldest first.
+fn found(client: TestClient, search: Str) -> List<Text> {
+  page = client.send(Server.activity.of_country("NOR", Query { search })).page
+  page.rows.reversed().map(entry => Text(entry.step.name))
+}
+
+test "the Activity finds an entry by its school's name then or now, and by what it changed" {
+  play(() => {
+    (admin, ann) = four_places()
+    admin.send(correcting(admin, 1, :original, name: "Hillside", town: "Newtown"))
+    log_steps(ann, 1, [:agree])
+    expect found(ann, "Hillside") == ["invite", "correct", "agree"]
+    expect found(ann, "Ash") == ["invite", "correct"]
+    expect found(ann, each("Ashton", "Newtown", "details corrected")) == ["correct"]
+    expect found(ann, "0100").is_empty()
+  })
+}
+
+test "after any corrections and steps, the schools and the history's names are a plain model's" (
+  seed: u32,
+) {
+  set_time_limit(2m)
+  play(() => {
+    (admin, ann) = open_norway(1)
+    var schools = Turn.all.map(turn => school_at(admin, 1, turn)), names = List<Text>()
+    var model = Model {}, dice = random.new(Int(seed))
+    for _ in 0..40 {
+      (step, is_agency) = model.random_step(edit dice)
+      client = if is_agency { copy admin } else { copy ann }
+      if step != :correct and dice.below(2) == 0 {
+        if not model.try_step(step, is_agency) { continue }
+        log_steps(client, 1, [step])
+        names.push(schools[Int(place_of(admin, 1).history[0].turn)].name)
+        continue
+      }
+
+      (turn, detail, value) = (Turn.all[dice.below(3)], dice.below(3), "No. {dice.below(3)}")
+      was = copy schools[Int(turn)]
+      wanted = match detail {
+        0 => School { ..was, name: value }
+        1 => School { ..was, town: value }
+        else => School { ..was, contact: value }
+      }
+
+      page = place_of(ann, 1)
+      is_allowed = is_agency or (detail == 2 and page.slots[Int(turn)].school is not none)
+      call = Server.corrections.correct(Seen.of(page.bookmark), turn, wanted.details(), "By phone.")
+      was_saved = client.post_call(call).status() == 200
+      expect was_saved == (is_allowed and wanted != was)
+      if was_saved {
+        names.push(was.name)
+        schools[Int(turn)] = wanted
+      }
+
+      expect Turn.all.map(it => school_at(admin, 1, it)) == schools
+      expect place_of(ann, 1).progress == page.progress
+    }
+
+    expect names_in_history(admin, 1) == names
   })
 }

@@ -3,6 +3,7 @@ import time
 import ../share/course { Course }
 import ../share/progress { Progress, Request, Schools, Step, Turn }
 import ../share/reasons { Reason }
+import ../share/school_details { Correction, SchoolDetails }
 import ../share/standard { Standard }
 
 pub type UserName = Text
@@ -40,17 +41,12 @@ pub fn Country.is_closed(self, now: Moment) -> Bool {
 // `id` is the school's own, from the sampling frame.
 pub data School { id: Text, name: Text, town: Text, contact: Text }
 
-// All of a school that can be corrected.
-pub data SchoolDetails { name: Text, town: Text, contact: Text }
-
 // In characters, for each cell of an upload and each value of a correction.
 pub const max_detail_size = 200
 
 pub fn School.details(self) -> SchoolDetails {
   SchoolDetails { name: @name, town: @town, contact: @contact }
 }
-
-pub data Correction { turn: Turn, from: SchoolDetails, to: SchoolDetails }
 
 // A place's three schools, as they were uploaded. This is the secret that the app keeps.
 pub data Lineup { original: School, first: School, second: School }

@@ -6,7 +6,8 @@ import server/private_rows { Private }
 import server/saved_state
 import server/store
 import ../share/progress { Turn }
-import ./records { Country, Entry, Lineup, Place, School, SchoolDetails, Survey, UserName }
+import ../share/school_details { SchoolDetails }
+import ./records { Country, Entry, Lineup, Place, School, Survey, UserName }
 import ./roles
 import ./roles { Role }
 import ./rules

@@ -5,8 +5,9 @@ import server/private_rows
 import server/private_rows { Private }
 import ../share/progress { Progress, Step }
 import ../share/reasons { Reason }
+import ../share/school_details { Correction }
 import ./access
-import ./records { Asked, Correction, Entry, Note, Place, max_notes }
+import ./records { Asked, Entry, Note, Place, max_notes }
 import ./rules
 import ./state { State }
 

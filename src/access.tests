@@ -6,6 +6,7 @@ import server/two_worlds
 import ../share/progress { Step }
 import ../share/tally { Basis }
 import ./account { joined, signed_in }
+import ./corrections { correcting }
 import ./countries { add_country }
 import ./main { play }
 import ./people { invited }
@@ -87,6 +88,30 @@ test "a recruiter can't tell which schools their sealed substitutes are" with sc
       }
 
       log_steps(ann, 2, [:agree])
+      ask_about_norway(ann)
+      expect ann.send(uploading("NOR", sample_text(2))) fails e and e.kind is :forbidden
+    },
+    except: ["POST /_calls/steps/log"],
+  )
+}
+
+test "a recruiter can't tell which sealed substitute was corrected, or how" with scenarios {
+  set_time_limit(5m)
+  two_worlds.run(
+    play,
+    worlds => {
+      (admin, ann) = open_norway()
+      (renaming, moving) =
+        (correcting(admin, 1, :first, name: "Willow"), correcting(admin, 1, :second, town: "Oslo"))
+      _ = worlds.secretly_either(
+        owner: admin,
+        outsiders: [copy ann],
+        () => admin.post_call(renaming),
+        () => admin.post_call(moving),
+      )
+
+      ann.send(Server.steps.invite_all(Seen.of([place_of(ann, 1).bookmark])))
+      log_steps(ann, 1, [:agree, :correct])
       ask_about_norway(ann)
       expect ann.send(uploading("NOR", sample_text(2))) fails e and e.kind is :forbidden
     },

@@ -3,13 +3,15 @@ import csv
 import random
 import tasks
 import extra/data_table { Query }
-import server/scenarios { TestClient, anonymous, kill, start }
+import server/scenarios { TestClient, anonymous, kill, start, wait }
 import ./account { signed_in }
 import ./activity
+import ./book { stages }
 import ./countries { add_country }
 import ./main { play }
 import ./people { invited }
 import ./records { School }
+import ./report
 import ./sample_file { look_alikes }
 import ./samples { open_country, sample_text, uploading }
 import ./sheets
@@ -144,6 +146,37 @@ test "a recruiter gets one refusal for a sealed school, whatever they guess its 
       expect ann.send(Server.corrections.correct(seen, :first, guess, "A guess.")) fails e
         and e.message == "That school isn't in your book."
     }
+  })
+}
+
+test "a sealed school's correction shows nowhere in a recruiter's book until its turn comes" {
+  play(() => {
+    (admin, ann) = four_places()
+    wait(240h)
+    before = copy ann.send(Server.book.rows("NOR"))[0]
+    admin.send(correcting(admin, 1, :first, name: "Willow"))
+    after = copy ann.send(Server.book.rows("NOR"))[0]
+    expect after.stage is :to_chase and after.last_entry_at == before.last_entry_at
+    expect names_in_history(ann, 1) == ["Ash 1"] and found(ann, each("Willow", "Admin")).is_empty()
+    expect ann.send(Server.report.of_country("NOR", :unweighted)).trend.size == 1
+
+    // Any other correction puts off the chasing, as a note does.
+    ann.send(correcting(ann, 1, :original, contact: "Head"))
+    expect stages(ann)[0] is :awaiting
+
+    log_steps(ann, 1, [:refuse])
+    expect school_at(ann, 1, :first).name == "Willow" and found(ann, "Willow") == ["correct"]
+  })
+}
+
+test "a substitute's corrections are sealed again with it" {
+  play(() => {
+    (admin, ann) = four_places()
+    log_steps(ann, 1, [:refuse])
+    ann.send(correcting(ann, 1, :first, contact: "Head"))
+    log_steps(admin, 1, [:take_back])
+    expect place_of(ann, 1).history.map(it => it.step) == [:take_back, :refuse, :invite]
+    expect school_at(admin, 1, :first).contact == "Head"
   })
 }
 

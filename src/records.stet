@@ -72,7 +72,7 @@ pub data Place {
   weight: Weight,
   progress: Progress = Progress {},
   entry_count: Size = 0,
-  last_entry_at: Moment? = none,
+  last_entry_at: Moment? = none,  // leaving out corrections of a school that was sealed
   asked: Asked? = none,
   earlier: List<Schools> = [],  // as in Course
 }

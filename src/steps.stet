@@ -192,12 +192,14 @@ pub fn take_step(
     db.request_count += 1
   }
 
+  // A recruiter's book shows this time, and counts the places to chase by it.
+  is_sealed = correction is some(made) and not from.reveals(made.turn)
   db.places.put(key, Place {
     ..place,
     progress: to,
     earlier: next.earlier,
     entry_count: place.entry_count + 1,
-    last_entry_at: tx.now,
+    last_entry_at: if is_sealed { place.last_entry_at } else { tx.now },
     asked,
   })
 }

@@ -2,20 +2,24 @@ import calls { ExportCall }
 import csv
 import random
 import tasks
+import test_tabs { BrowserTab, css }
 import extra/data_table { Query }
 import server/scenarios { TestClient, anonymous, kill, start, wait }
 import ./account { signed_in }
-import ./activity
+import ./activity { rows_with }
 import ./book { stages }
 import ./countries { add_country }
 import ./main { play }
 import ./people { invited }
+import ./places { history_shown, log_with_note, statuses }
 import ./records { School }
-import ./report
+import ./report { reasons_counted }
+import ./requests
+import ./participation
 import ./sample_file { look_alikes }
 import ./samples { open_country, sample_text, uploading }
 import ./sheets
-import ./steps { Model, log_steps, open_norway, place_of }
+import ./steps { Model, log_steps, open_norway, place_of, set_last_day }
 
 with scenarios
 
@@ -286,5 +290,159 @@ test "after any corrections and steps, the schools and the history's names are a
     }
 
     expect names_in_history(admin, 1) == names
+  })
+}
+
+// ## The page
+
+const source = "Where did the new details come from?"
+
+// Fills in the form that's open, by its labels, and sends it with a note.
+fn send_form(tab: BrowserTab, typed: [(Str, Str)]) {
+  for (label, text) in typed { tab.type(label, text) }
+  tab.type(source, "From its website.")
+  tab.click("Log it")
+}
+
+fn cards(tab: BrowserTab) -> List<Text> { tab.texts(css(".school > *")) }
+fn changes_shown(tab: BrowserTab) -> List<Text> { tab.texts(css(".change")) }
+
+test "a recruiter corrects a contact, and the card, the history and the Activity show it"
+    with test_tabs {
+  play(() => {
+    (_, ann) = four_places()
+    tab = ann.open_tab("/places/NOR/1")
+    expect tab.count(css("button", showing: "Correct details")) == 1
+    tab.click("Correct details Ash 1")
+    expect tab.value("Contact") == "Office, 555 0100" and tab.count(css("dialog input")) == 1
+    tab.type("Contact", "Head, 555 0199")
+    tab.click("Log it")
+    expect history_shown(tab).size == 1
+    send_form(tab, [])
+
+    (entry, change) = (
+      "The details of Ash 1 were corrected",
+      "Contact: from “Office, 555 0100” to “Head, 555 0199”",
+    )
+    expect cards(tab) == ["Ash 1", "Ash-1 · Ashton", "Head, 555 0199"]
+    expect history_shown(tab) == [entry, "Ash 1 was invited"] and changes_shown(tab) == [change]
+    expect tab.texts(css(".history p"))[0] == "From its website."
+    expect tab.texts(css(".history small"))[0].starts_with("ann · ") and stages(ann)[0] is :awaiting
+    tab.visit("/countries/NOR/activity")
+    expect rows_with(tab, "Step", "Details corrected") == [entry] and changes_shown(tab) == [change]
+  })
+}
+
+test "the agency corrects a name and a town in one entry, and the book finds the new name"
+    with test_tabs {
+  play(() => {
+    (admin, ann) = four_places()
+    office = admin.open_tab("/places/NOR/2")
+    expect office.count(css("button", showing: "Correct details")) == 3
+    office.click("Correct details Ash 2")
+    send_form(office, [("Name", "Hillside Academy"), ("Town", "Newtown")])
+    expect history_shown(office).size == 1
+    expect changes_shown(office)
+      == ["Name: from “Ash 2” to “Hillside Academy”", "Town: from “Ashton” to “Newtown”"]
+    expect in_sheet(ann, 2) == ["Ash-2|Hillside Academy|Newtown|"]
+
+    tab = ann.open_tab("/countries/NOR")
+    tab.type("Search", "Hillside")
+    wait(2s)
+    expect tab.texts(css("tbody :is(.row-link, small)")) == ["Hillside Academy", "Ash-2 · Newtown"]
+    tab.click("Hillside Academy")
+    log_with_note(tab, "Log invitation", "")
+    expect history_shown(tab)[0] == "Hillside Academy was invited"
+  })
+}
+
+fn rates(client: TestClient) -> Text {
+  tally = client.send(Server.participation.overview(:unweighted))[0].tally
+  "{tally.original_rate().text()} {tally.rate_with_substitutes().text()}"
+}
+
+test "corrections move no rate, reason or request, and outlast a comeback that's taken back"
+    with test_tabs {
+  play(() => {
+    (admin, ann) = four_places()
+    log_steps(ann, 3, [:invite, :refuse, :invite, :agree])
+    tab = ann.open_tab("/places/NOR/3")
+    tab.click("Correct details Ash 3")
+    send_form(tab, [("Contact", "Head")])
+    expect history_shown(tab)[0] == "The details of Ash 3 were corrected"
+    expect changes_shown(tab) == ["Contact: from blank to “Head”"]
+    expect in_sheet(ann, 3) == ["Ash-3|Ash 3|Ashton|Head", "Birch-3|Birch 3|Birchton|"]
+    expect rates(ann) == "0.0% 25.0%" and reasons_counted(ann) == ["The dates don't suit 1"]
+
+    log_with_note(tab, "Ask to bring back Ash 3", "The new head is keen.")
+    tab.click("Correct details Birch 3")
+    send_form(tab, [("Contact", "Deputy")])
+    expect stages(ann)[2] is :with_agency
+    expect admin.send(Server.requests.waiting()).rows.map(it => "{it.author}: {it.note.value}")
+      == ["ann: The new head is keen."]
+
+    log_steps(admin, 3, [:grant])
+    expect rates(ann) == "25.0% 25.0%"
+    log_steps(admin, 3, [:take_back])
+    tab.reload()
+    expect statuses(tab) == ["Refused", "Agreed", "Sealed"]
+    expect cards(tab)
+      == ["Ash 3", "Ash-3 · Ashton", "Head", "Birch 3", "Birch-3 · Birchton", "Deputy"]
+  })
+}
+
+test "a form that's out of date undoes no correction, at an ineligible place after the last day"
+    with test_tabs {
+  play(() => {
+    (admin, ann) = four_places()
+    log_steps(admin, 4, [:exclude])
+    set_last_day(admin, "2027-02-01")
+    field = ann.open_tab("/places/NOR/4")
+    office = invited("mia", :methodologist).0.open_tab("/places/NOR/4")
+    for tab in [field, office] { tab.click("Correct details Ash 4") }
+    send_form(field, [("Contact", "Head")])
+    wait(each(0s, 15s))
+    send_form(office, [("Town", "Newtown")])
+    expect office.has_text(css("dialog"), "Someone has just logged something for this place")
+    expect in_sheet(ann, 4) == ["Ash-4|Ash 4|Ashton|Head"]
+
+    office.click("Cancel")
+    office.click("Correct details Ash 4")
+    expect ["Town", "Contact", source].map(label => office.value(label))
+      == ["Ashton", "Head", "From its website."]
+    send_form(office, [("Town", "Newtown")])
+    expect in_sheet(ann, 4) == ["Ash-4|Ash 4|Newtown|Head"] and stages(ann)[3] is :ineligible
+  })
+}
+
+test "each form starts with its own school's details, and says what's wrong with them"
+    with test_tabs {
+  play(() => {
+    office = four_places().0.open_tab("/places/NOR/1")
+    office.click("Correct details Ash 1")
+    send_form(office, [])
+    expect office.has_text(css("dialog"), "None of the details has changed.")
+    send_form(office, [("Contact", "x".repeat(201))])
+    expect office.has_text(css("dialog"), "Keep the contact to 200 characters.")
+    if each(true, false) { office.press("escape") } else { office.reload() }
+
+    office.click("Correct details Cedar 1")
+    expect office.has_text(css("dialog h2"), "Correct the details of Cedar 1")
+    expect ["Name", "Town", "Contact"].map(it => office.value(it)) == ["Cedar 1", "Cedarton", ""]
+  })
+}
+
+test "a line break from an upload stays through the form, and isn't taken for a change"
+    with test_tabs {
+  play(() => {
+    admin = signed_in("admin")
+    sample = sample_text(1).replace("Ash 1,Ashton,", "Ash 1,\"Old\r\nAshton\",\"Office\n555 0100\"")
+    open_country(admin, "NOR", "Norway", sample)
+    client = if each(true, false) { copy admin } else { invited("ann", :recruiter, "NOR").0 }
+    was = school_at(admin, 1, :original)
+    tab = client.open_tab("/places/NOR/1")
+    tab.click("Correct details Ash 1")
+    send_form(tab, [("Contact", "{tab.value("Contact")}1")])
+    expect school_at(admin, 1, :original) == School { ..was, contact: "Office\n555 01001" }
   })
 }

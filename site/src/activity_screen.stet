@@ -4,7 +4,7 @@ import extra/data_table { FilterOption, Query }
 import ../../share/progress { Step }
 import ../../src/activity { ShownEntry }
 import ./country_layout { CountryLayout }
-import ./marks { QuickBadge }
+import ./marks { Changes, QuickBadge }
 import ./wording { describe }
 
 // The server does the searching and the paging, since a history can be too long to send.
@@ -74,6 +74,7 @@ fn activity_columns(authors: [Text]) -> List<data_table.Column> {
 view EntryLink(code: Str, entry: ShownEntry) {
   <div class="two-lines">
     <a class="row-link" href="/places/{code}/{entry.number}">{describe(entry)}</a>
+    <Changes entry={entry}/>
     if not entry.note.is_blank() { <small class="muted keeps-lines">{entry.note}</small> }
   </div>
 }

@@ -1,7 +1,8 @@
 // The small marks that show where a place stands.
 import ../../share/progress { Progress, Turn }
 import ../../share/stages { Stage }
-import ./wording { status_at }
+import ../../src/activity { ShownEntry }
+import ./wording { describe_change, status_at }
 
 pub view StageBadge(stage: Stage) { <span class="badge {tone_of(stage)}">{stage.title}</span> }
 
@@ -23,6 +24,14 @@ pub view StatusBadge(progress: Progress, turn: Turn) {
 
 pub view QuickBadge() {
   <span class="badge warning">"Within an hour of invitation"</span>
+}
+
+// What a correction changed. Any other entry draws nothing.
+pub view Changes(entry: ShownEntry) {
+  correction = entry.correction else return
+  for change in correction.changes() {
+    <span class="change keeps-lines">{describe_change(change)}</span>
+  }
 }
 
 // A place's three schools as beads on a string.

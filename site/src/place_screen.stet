@@ -7,7 +7,7 @@ import ../../share/progress { Progress, Step, Turn }
 import ../../src/countries
 import ../../src/places { PlacePage, Slot }
 import ./layout { Shell }
-import ./marks { Bead, QuickBadge, StatusBadge }
+import ./marks { Bead, Changes, QuickBadge, StatusBadge }
 import ./step_dialog { StepDialog }
 import ./wording { describe, id_and_town, name_at, purpose_of, step_button }
 
@@ -18,7 +18,7 @@ view PlaceScreen(
 ) at "/places/{code}/{number}" in Shell {
   live heading = await Server.countries.heading(code)
   live place = await Server.places.one(code, number, @page)
-  var chosen: Step? = none
+  var chosen: (Step, Turn)? = none  // with the school whose card has its button
   var unsent_note = ""
 
   <title>"Place {number} in {@heading.details.name}"</title>
@@ -33,11 +33,8 @@ view PlaceScreen(
       </p>
     </hgroup>
     <div class="row">
-      for step in @place.offered.filter(
-        it => it != :correct and card_for(@place.progress, it) is none
-      )
-          key step {
-        <button on.click={@chosen = step}>{step_button(step)}</button>
+      for step in @place.offered.filter(it => is_at_top(@place.progress, it)) key step {
+        <button on.click={@chosen = (step, @place.progress.turn())}>{step_button(step)}</button>
       }
     </div>
   </header>
@@ -56,14 +53,15 @@ view PlaceScreen(
   }
   <ol class="slots">
     for slot in @place.slots {
-      <SlotCard place={@place} slot={slot} on.choose={@chosen = value}/>
+      <SlotCard place={@place} slot={slot} on.choose={@chosen = (value, slot.turn)}/>
     }
   </ol>
   <History place={@place} on.turn={@page = value}/>
-  if @chosen is some(step) {
+  if @chosen is some((step, card)) {
     <StepDialog
       place={@place}
       step={step}
+      card={card}
       is_agency={@heading.is_agency}
       note={edit @unsent_note}
       on.save={@page = 1}
@@ -72,15 +70,20 @@ view PlaceScreen(
   }
 }
 
-// The school whose card has this step's button, or none if it's at the top.
-fn card_for(progress: Progress, step: Step) -> Turn? {
-  if step.request() is some(:comeback(turn)) { return turn }
-  if step.is_contact() { progress.turn() } else { none }
+// Whether this school's card has the step's button.
+fn is_on_card(progress: Progress, step: Step, turn: Turn) -> Bool {
+  if step.request() is some(:comeback(asked)) { return turn == asked }
+  step is :correct or (step.is_contact() and turn == progress.turn())
+}
+
+fn is_at_top(progress: Progress, step: Step) -> Bool {
+  not Turn.all.any(turn => is_on_card(progress, step, turn))
 }
 
 view SlotCard(place: PlacePage, slot: Slot, on.choose: Step) {
   live progress = place.progress
   live is_current = slot.turn == @progress.turn() and not @progress.has_no_school_left()
+  live steps = place.offered.filter(it => slot.school is not none and is_on_card(@progress, it, slot.turn))
 
   <li class="slot" class.current={@is_current} class.sealed={not @progress.reveals(slot.turn)}>
     <div class="row">
@@ -107,7 +110,7 @@ view SlotCard(place: PlacePage, slot: Slot, on.choose: Step) {
       </p>
     }
     <div class="row steps">
-      for step in place.offered.filter(it => card_for(@progress, it) == some(slot.turn)) key step {
+      for step in @steps key step {
         <button class.primary={step is :invite | :agree} on.click={on.choose(step)}>
           {step_button(step)}
           if not step.is_contact() { <span class="sr-only">" {name_at(place, slot.turn)}"</span> }
@@ -133,6 +136,7 @@ view History(place: PlacePage, on.turn: Int) {
       for entry in place.history key entry.index {
         <li class={entry.step.name}>
           <b>{describe(entry)}</b>
+          <Changes entry={entry}/>
           if not entry.note.is_blank() { <p class="keeps-lines">{entry.note}</p> }
           <small class="muted">"{entry.author} · {locale.date_time(entry.at)}"</small>
           if entry.is_quick { <div><QuickBadge/></div> }

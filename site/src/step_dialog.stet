@@ -3,25 +3,30 @@ import calls { Seen }
 import widgets/dialog
 import ../../share/progress { Progress, Step, Turn }
 import ../../share/reasons { Reason }
+import ../../share/school_details { SchoolDetails }
+import ../../src/corrections
 import ../../src/places { PlacePage }
 import ../../src/steps
+import ./layout { Field }
 import ./wording { name_at, purpose_of, step_button, undone_noun }
 
 // It keeps to the place as it was when it opened. If a colleague logs something meanwhile, the
 // server refuses the step, so that it can't land on another school than the one that's named here.
 // Its author then has to close the form and open another, so `note` belongs to the screen.
+// `card` is the school whose card had the button.
 pub view StepDialog(
   place: PlacePage,
   step: Step,
+  card: Turn,
   is_agency: Bool,
   edit note: Text,
   on.save,
   on.close,
 ) {
   var opened = copy place
+  var details = details_at(place, card)
   live is_overtaken = place.bookmark != @opened.bookmark
   live is_drop_out = step is :refuse | :withdraw
-  live needs_why = step.needs_note() and step != :note
 
   // "Cancel" would read as cancelling the request.
   live way_out = if step is :cancel { "Close" } else { "Cancel" }
@@ -31,18 +36,24 @@ pub view StepDialog(
     on.close()
   }
 
-  <dialog.Dialog aria-label={title_for(@opened, step)} on.close={on.close()}>
+  <dialog.Dialog aria-label={title_for(@opened, step, card)} on.close={on.close()}>
     <form
       on.submit={
-        // allow(unchecked-edit): no refresh changes `opened`.
-        await Server.steps.log(Seen.of(@opened.bookmark), step, form)
+        if step is :correct {
+          // allow(unchecked-edit): no refresh changes `opened`.
+          await Server.corrections.correct(Seen.of(@opened.bookmark), card, @details, @note)
+        } else {
+          // allow(unchecked-edit): no refresh changes `opened`.
+          await Server.steps.log(Seen.of(@opened.bookmark), step, form)
+        }
+
         @note = ""
         await on.save()
         await on.close()
       }
     >
       <hgroup>
-        <h2>{title_for(@opened, step)}</h2>
+        <h2>{title_for(@opened, step, card)}</h2>
         <p>{effect_of(@opened, step)}</p>
       </hgroup>
       if @is_drop_out {
@@ -54,13 +65,14 @@ pub view StepDialog(
           </select>
         </label>
       }
+      if step is :correct { <DetailFields details={edit @details} is_agency={is_agency}/> }
       <label>
-        if @needs_why { "Why?" } else if step is :note { "Note" } else { "Note (optional)" }
+        {note_label(step)}
         <textarea
           name="note"
           value={edit @note}
           rows="3"
-          required={@needs_why or step is :note}
+          required={step.needs_note()}
         ></textarea>
       </label>
       if is_agency {
@@ -81,6 +93,45 @@ pub view StepDialog(
   </dialog.Dialog>
 }
 
+fn note_label(step: Step) -> Str {
+  match step {
+    :note => "Note"
+    :correct => "Where did the new details come from?"
+    _ if step.needs_note() => "Why?"
+    else => "Note (optional)"
+  }
+}
+
+fn details_at(place: PlacePage, turn: Turn) -> SchoolDetails {
+  school = place.slots[Int(turn)].school else panic("a sealed school's card has no button")
+  SchoolDetails { name: school.name, town: school.town, contact: school.contact }
+}
+
+// Typing that came back after a reload could undo a colleague's correction, so none is stored.
+view DetailFields(edit details: SchoolDetails, is_agency: Bool) {
+  // An upload's contact may be an address of several lines, which an input would run together.
+  var has_lines = @details.contact.has('\n')
+
+  <div class="stack" data-never-store="">
+    if is_agency {
+      <Field label="Name" name="name" value={edit @details.name} required autocomplete="off"/>
+      <Field label="Town" name="town" value={edit @details.town} autocomplete="off"/>
+    } else {
+      <p>
+        {@details.name}
+        if not @details.town.is_empty() { " · {@details.town}" }
+        <br/>
+        <small class="muted">"Only the agency changes a school's name or town."</small>
+      </p>
+    }
+    if @has_lines {
+      <label>"Contact" <textarea name="contact" value={edit @details.contact} rows="3"></textarea></label>
+    } else {
+      <Field label="Contact" name="contact" value={edit @details.contact} autocomplete="off"/>
+    }
+  </div>
+}
+
 fn outcome_of(place: PlacePage, step: Step) -> Progress {
   next: Progress? = if step is :take_back {
     place.before_last_move
@@ -91,7 +142,7 @@ fn outcome_of(place: PlacePage, step: Step) -> Progress {
   next else place.progress
 }
 
-fn title_for(place: PlacePage, step: Step) -> Text {
+fn title_for(place: PlacePage, step: Step, card: Turn) -> Text {
   progress = place.progress
   next = outcome_of(place, step)
   request = if step.settles_request() { progress.request } else { step.request() }
@@ -104,7 +155,7 @@ fn title_for(place: PlacePage, step: Step) -> Text {
     :refuse => "{name} has refused"
     :withdraw => "{name} has withdrawn"
     :note => "A note about {name}"
-    :correct => "Correct the details of {name}"
+    :correct => "Correct the details of {name_at(place, card)}"
     :take_back => "Take back the {undone_noun(progress, next, turn)} for {name}"
     :exclude => "Mark place {place.bookmark.number} ineligible"
     :restore => "Make place {place.bookmark.number} eligible again"

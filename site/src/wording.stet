@@ -1,5 +1,6 @@
 // The words that several screens use.
 import ../../share/progress { Progress, Request, Status, Step, Turn }
+import ../../share/school_details { Change }
 import ../../src/activity { ShownEntry }
 import ../../src/places { PlacePage }
 import ../../src/records { School }
@@ -82,3 +83,9 @@ pub fn describe(entry: ShownEntry) -> Text {
     }
   }
 }
+
+pub fn describe_change(change: Change) -> Text {
+  "{change.label}: from {quoted(change.from)} to {quoted(change.to)}"
+}
+
+fn quoted(value: Str) -> Text { if value.is_empty() { "blank" } else { "“{value}”" } }

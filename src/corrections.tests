@@ -211,6 +211,19 @@ test "of three people who correct a place's schools at once, exactly one is hear
   })
 }
 
+test "a correction is saved once, even if the server crashes or its disk fails" {
+  play(() => {
+    (_, ann) = four_places()
+    same_call = ann.with_header("idempotency-key", "k1")
+    correction = correcting(ann, 1, :original, contact: "Head")
+    _ = simulate(() => same_call.post_call(correction))
+    same_call.send(correction)
+    kill()
+    start([])
+    expect place_of(ann, 1).history.size == 2 and school_at(ann, 1, :original).contact == "Head"
+  })
+}
+
 // ## The history
 
 // Each entry's school, oldest first.

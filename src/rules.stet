@@ -2,10 +2,10 @@
 import server/private_rows { Private }
 import server/saved_state { Tx }
 import ../share/course { Course }
-import ../share/progress { Progress, Step }
+import ../share/progress { Progress, Step, Turn }
 import ./access
 import ./records { Asked, Entry, Place, max_notes }
-import ./state { State }
+import ./state { EntryKey, State }
 
 // A history shows only its authors' names. Two that an earlier release saved may be the same, so
 // this isn't a unique index.
@@ -138,4 +138,57 @@ pub fn keeps_authors_names(before: State, after: State, tx: Tx) -> Bool {
 // Someone who is over the limit, as after leaving the agency, can still log a step with no note.
 pub fn keeps_to_note_limit(before: State, after: State, tx: Tx) -> Bool {
   after.note_count(tx.user_id) <= max(max_notes, before.note_count(tx.user_id))
+}
+
+// A released lineup is fixed, and so is each entry. So a school's details can change only with its
+// row in `latest_corrections`, and that moves only to a new entry about it.
+pub fn logs_each_correction(before: State, after: State) -> Bool {
+  are_logged = after.latest_corrections.all_changes(before.latest_corrections, (key, _, latest) => {
+    (code, number, turn) = key
+    index = latest else return false
+    not before.entries.has((code, number, index))
+      and entry_at(after, (code, number, index))?.correction is some(correction)
+      and Int(correction.turn) == turn
+  })
+
+  // The history works out a school's earlier names from its corrections, so they have to be true.
+  are_logged and after.entries.all_changes(before.entries, (key, _, _) => {
+    entry = entry_at(after, key) else return true
+    correction = entry.correction else return entry.step != :correct
+    entry.step is :correct
+      and before.school(key.0, key.1, correction.turn)?.details() == correction.from
+      and after.school(key.0, key.1, correction.turn)?.details() == correction.to
+  })
+}
+
+fn entry_at(db: State, key: EntryKey) -> Entry? {
+  stored = try db.entries.get(key)
+  try stored.read(private_rows.read_as(key.0))
+}
+
+// The rates come from the places' progress and weights, and another rule fixes the weights.
+pub fn corrects_one_school(before: State, after: State) -> Bool {
+  after.latest_corrections.all_changes(before.latest_corrections, (key, _, _) => {
+    (code, number, corrected) = key
+    before.places.get((code, number))?.course() == after.places.get((code, number))?.course()
+      and Turn.all.all(turn => {
+        Int(turn) == corrected or before.school(code, number, turn) == after.school(code, number, turn)
+      })
+  })
+}
+
+// A recruiter changes only the contact, and only of a school that they can see.
+pub fn corrects_only_what_they_may(before: State, after: State, tx: Tx) -> Bool {
+  after.latest_corrections.all_changes(before.latest_corrections, (key, _, _) => {
+    (code, number, corrected) = key
+    turn = Turn.all.get(corrected) else return false
+    was = before.school(code, number, turn) else return false
+    school = after.school(code, number, turn) else return false
+    school.id == was.id and match before.actor(tx.user_id, tx.role, code) {
+      :agency => true
+      :recruiter => (school.name, school.town) == (was.name, was.town)
+        and before.places.get((code, number))?.progress.reveals(turn) == some(true)
+      :outsider => false
+    }
+  })
 }

@@ -201,5 +201,17 @@ pub State is saved_state.Stored {
     has_room = is_agency or rules.keeps_to_note_limit(before, after, tx)
     kept_limit = tx.keeps_rule("a recruiter writes only so many notes", has_room)
     proved require kept_limit
+
+    are_true = rules.logs_each_correction(before, after)
+    kept_true = tx.keeps_rule("a school's details change just as its history says", are_true)
+    proved require kept_true
+
+    is_alone = rules.corrects_one_school(before, after)
+    kept_alone = tx.keeps_rule("a correction changes nothing but one school's details", is_alone)
+    proved require kept_alone
+
+    may_correct = rules.corrects_only_what_they_may(before, after, tx)
+    kept_rights = tx.keeps_rule("a recruiter corrects only a contact that they see", may_correct)
+    proved require kept_rights
   }
 }

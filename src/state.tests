@@ -3,6 +3,7 @@
 
 import time
 import ../share/progress { Progress, Step }
+import ../share/school_details { Correction }
 import ./sample_file { look_alikes }
 
 // Norway's sample is released and Chile's is a draft. Each has one place, and Ann recruits in
@@ -328,4 +329,79 @@ test "a recruiter writes only so many notes, whichever steps they're on" {
 
   expect broken_rule_from(full, "ann", db => invite_with(edit db, true_entry)) is none
   expect broken_rule_from(full, "mia", db => add_note(edit db, "mia", "Rang.")) is none
+}
+
+const ash = SchoolDetails { name: "Ash", town: "", contact: "" }
+
+const new_contact = Correction {
+  turn: :original,
+  from: ash,
+  to: SchoolDetails { ..ash, contact: "Head" },
+}
+
+// Corrects a school at Norway's place, with none of the mutation's checks.
+fn force_correction(
+  edit db: State,
+  author_id: Str,
+  correction: Correction,
+  step: Step = :correct,
+  to: Progress = Progress {},
+) {
+  place = db.places.get(("NOR", 1)) else panic("the sample has it")
+  entry = Entry { ..true_entry, step, to, author_id, correction: Frozen.of(correction) }
+  db.entries.put(("NOR", 1, place.entry_count), Private("NOR", entry))
+  db.places.put(("NOR", 1), Place { ..place, progress: to, entry_count: place.entry_count + 1 })
+  db.latest_corrections.put(("NOR", 1, Int(correction.turn)), place.entry_count)
+}
+
+test "a school's details change just as its history says" {
+  untrue = "a school's details change just as its history says"
+  expect broken_rule("ann", db => force_correction(edit db, "ann", new_contact)) is none
+  expect broken_rule("ann", db => force_step(edit db, "ann", :correct, Progress {})) == untrue
+  expect broken_rule("ann", db => force_correction(edit db, "ann", new_contact, step: :note))
+    == untrue
+  misquoted = Correction { ..new_contact, from: SchoolDetails { ..ash, name: "Elm" } }
+  expect broken_rule("mia", db => force_correction(edit db, "mia", misquoted)) == untrue
+  expect broken_rule("ann", db => {
+    force_correction(edit db, "ann", new_contact)
+    db.latest_corrections.remove(("NOR", 1, 0))
+  }) == untrue
+
+  // Nor is a correction undone, or used for another school, without an entry of its own.
+  var before = sample_state()
+  force_correction(edit before, "ann", new_contact)
+  force_correction(edit before, "ann", Correction {
+    turn: :original,
+    from: new_contact.to,
+    to: ash,
+  })
+
+  expect broken_rule_from(before, "mia", db => db.latest_corrections.remove(("NOR", 1, 0)))
+    == untrue
+  expect broken_rule_from(before, "mia", db => db.latest_corrections.put(("NOR", 1, each(0, 1)), 0))
+    == untrue
+}
+
+// The earlier rules refuse these changes too, so this asks the rule itself.
+test "a correction changes nothing but one school's details" {
+  before = sample_state()
+  var alone = copy before, with_step = copy before
+  force_correction(edit alone, "ann", new_contact)
+  force_correction(edit with_step, "ann", new_contact, step: :invite, to: invited)
+  var with_other = copy alone
+  force_correction(edit with_other, "mia", Correction { ..new_contact, turn: :first })
+  expect [alone, with_step, with_other].map(after => rules.corrects_one_school(before, after))
+    == [true, false, false]
+}
+
+test "a recruiter corrects only a contact that they see" {
+  correction = each(
+    Correction { ..new_contact, to: SchoolDetails { ..ash, name: "Elm" } },
+    Correction { ..new_contact, to: SchoolDetails { ..ash, town: "Newtown", contact: "Head" } },
+    Correction { ..new_contact, turn: :first },
+  )
+  expect broken_rule("mia", db => force_correction(edit db, "mia", correction)) is none
+  expect broken_rule("ann", db => force_correction(edit db, "ann", correction))
+    == "a recruiter corrects only a contact that they see"
+  expect broken_rule("bo", db => force_correction(edit db, "bo", new_contact)) == out_of_order
 }

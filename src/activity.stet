@@ -95,6 +95,13 @@ fn next_corrections(history: [Entry]) -> List<Frozen<Correction>?> {
 
   var found = List.filled(history.size, no_correction), next = [no_correction; 3]
   for index, entry in reverse history {
+    invariant found.size == history.size
+    invariant every turn: Turn { next[Int(turn)] == first_correction(history[index..], turn) }
+
+    invariant every later in index..history.size {
+      found[later] == first_correction(history[later..], history[later].turn())
+    }
+
     if entry.correction is not none { next[Int(entry.turn())] = entry.correction }
     found[index] = next[Int(entry.turn())]
   }
@@ -111,6 +118,24 @@ spec fn first_correction(entries: [Entry], turn: Turn) -> Frozen<Correction>? {
 // The name that an entry's school had until that entry was logged.
 spec fn name_at(history: [Entry], index: Int, present_name: Text) -> Text {
   first_correction(history[index..], history[index].turn())?.from.name else present_name
+}
+
+// Rule 9's harm: a new entry changes the name in an old one. `State.rules` has each correction
+// start from its school's present details.
+pub proof fn a_new_entry_renames_no_old_one(
+  history: [Entry],
+  added: Entry,
+  index: Int,
+  name: Text,
+) {
+  require 0 <= index < history.size
+
+  spec correction = if added.turn() == history[index].turn() { added.correction } else { none }
+
+  require correction is not some(made) or made.from.name == name
+
+  claim name_at(history + [added], index, correction?.to.name else name)
+    == name_at(history, index, name)
 }
 
 // Rule 9. An entry is shown as it was saved, under its own author's name and the one that its own

@@ -114,6 +114,25 @@ pub fn with_other_sealed_entry(
   var ours = copy db, theirs = copy db
   ours.entries.put(key, Private(key.0, entry))
   theirs.entries.put(key, Private(key.0, other))
+
+  // A school's details may come from an entry, but only from one that's about that school.
+  prove every place: (Text, Int) {
+    every turn: Turn {
+      access.visible_school(ours, user, place.0, place.1, turn)
+        == access.visible_school(theirs, user, place.0, place.1, turn)
+    }
+  }
+
+  Worlds { ours, theirs, user }
+}
+
+// A sealed substitute that has been corrected in any of its place's entries, or never.
+pub fn with_other_sealed_correction(db: State, user: User, key: EntryKey, turn: Turn) -> Worlds? {
+  (code, number, index) = key
+  if user.role >= 1 or (try db.places.get((code, number))).progress.reveals(turn) { return none }
+  var ours = copy db, theirs = copy db
+  ours.latest_corrections.remove((code, number, Int(turn)))
+  theirs.latest_corrections.put((code, number, Int(turn)), index)
   Worlds { ours, theirs, user }
 }
 

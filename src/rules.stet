@@ -172,7 +172,8 @@ pub fn corrects_one_school(before: State, after: State) -> Bool {
     (code, number, corrected) = key
     before.places.get((code, number))?.course() == after.places.get((code, number))?.course()
       and Turn.all.all(turn => {
-        Int(turn) == corrected or before.school(code, number, turn) == after.school(code, number, turn)
+        Int(turn) == corrected
+          or before.school(code, number, turn) == after.school(code, number, turn)
       })
   })
 }

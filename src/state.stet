@@ -7,6 +7,7 @@ import server/saved_state
 import server/store
 import ../share/progress { Turn }
 import ../share/school_details { SchoolDetails }
+import ./access
 import ./records { Country, Entry, Lineup, Place, School, Survey, UserName }
 import ./roles
 import ./roles { Role }
@@ -85,6 +86,8 @@ pub spec fn State.notes_by(self, user_id: Str) -> Int {
 // A school with its present details, even if it's sealed. The compiler lets only `access.school`
 // and the rules call this.
 pub fn State.school(self, code: Str, number: Int, turn: Turn) -> School? {
+  claim result == access.saved_school(self, code, number, turn)
+
   stored = try @lineups.get((code, number))
   uploaded = (try stored.read(private_rows.read_as(code))).school(turn)
   index = @latest_corrections.get((code, number, Int(turn))) else return uploaded

@@ -9,7 +9,7 @@ import ../share/school_details { Correction }
 import ./access
 import ./records { Asked, Entry, Note, Place, max_notes }
 import ./rules
-import ./state { State }
+import ./state { EntryKey, State }
 
 // A place as someone saw it when they chose a step. Their screen may be out of date, and a refusal
 // that was meant for one school must never be logged for the next.
@@ -83,6 +83,15 @@ export mutation invite_all(user: User, edit db: State, edit tx: Tx, seen: Seen<L
       }
     }
 
+    // No new entry is a correction.
+    invariant every key: EntryKey {
+      db.entries.row(key) == (old db).entries.row(key)
+        or (db.entries.row(key) is some(stored)
+          and stored.read(private_rows.read_as(key.0)) is some(entry)
+          and entry.step is :invite
+          and entry.correction is none)
+    }
+
     // And it has moved by a step that this user may take. The server gives `tx` the same user.
     invariant (tx.user_id, tx.role) != (user.id, user.role) or every key: (Text, Int) {
       match (places_before.row(key), db.places.row(key)) {
@@ -101,7 +110,7 @@ export mutation invite_all(user: User, edit db: State, edit tx: Tx, seen: Seen<L
   }
 }
 
-spec fn can_log(db: State, user: User, seen: Bookmark, step: Step, now: Moment) -> Bool {
+pub spec fn can_log(db: State, user: User, seen: Bookmark, step: Step, now: Moment) -> Bool {
   place = db.places.row((seen.code, seen.number)) else return false
   place.entry_count == seen.entry_count
     and place.course().after(step) is not none
@@ -115,7 +124,7 @@ spec fn is_explained(step: Step, reason: Reason?, note: Str) -> Bool {
 }
 
 // Whether the place has moved by this step, and its next entry says so.
-spec fn is_saved(
+pub spec fn is_saved(
   before: State,
   after: State,
   key: (Text, Int),
@@ -130,7 +139,8 @@ spec fn is_saved(
     and entry.step == step
     and entry.reason == reason
     and entry.note == note
-    and place.last_entry_at == some(entry.at)
+    and (place.last_entry_at == some(entry.at)
+      or (entry.correction is some(made) and not was.progress.reveals(made.turn)))
 }
 
 pub fn check_up_to_date(db: State, user: User, seen: Seen<Bookmark>) {

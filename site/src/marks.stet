@@ -29,6 +29,7 @@ pub view QuickBadge() {
 // What a correction changed. Any other entry draws nothing.
 pub view Changes(entry: ShownEntry) {
   correction = entry.correction else return
+
   for change in correction.changes() {
     <span class="change keeps-lines">{describe_change(change)}</span>
   }

@@ -83,7 +83,8 @@ fn is_at_top(progress: Progress, step: Step) -> Bool {
 view SlotCard(place: PlacePage, slot: Slot, on.choose: Step) {
   live progress = place.progress
   live is_current = slot.turn == @progress.turn() and not @progress.has_no_school_left()
-  live steps = place.offered.filter(it => slot.school is not none and is_on_card(@progress, it, slot.turn))
+  live steps =
+    place.offered.filter(it => slot.school is not none and is_on_card(@progress, it, slot.turn))
 
   <li class="slot" class.current={@is_current} class.sealed={not @progress.reveals(slot.turn)}>
     <div class="row">

@@ -65,15 +65,12 @@ pub view StepDialog(
           </select>
         </label>
       }
-      if step is :correct { <DetailFields details={edit @details} is_agency={is_agency}/> }
+      if step is :correct {
+        <DetailFields details={edit @details} is_agency={is_agency}/>
+      }
       <label>
         {note_label(step)}
-        <textarea
-          name="note"
-          value={edit @note}
-          rows="3"
-          required={step.needs_note()}
-        ></textarea>
+        <textarea name="note" value={edit @note} rows="3" required={step.needs_note()}></textarea>
       </label>
       if is_agency {
         <small class="muted">"Recruiters will read this, so don't name a sealed school."</small>
@@ -125,7 +122,9 @@ view DetailFields(edit details: SchoolDetails, is_agency: Bool) {
       </p>
     }
     if @has_lines {
-      <label>"Contact" <textarea name="contact" value={edit @details.contact} rows="3"></textarea></label>
+      <label>
+        "Contact" <textarea name="contact" value={edit @details.contact} rows="3"></textarea>
+      </label>
     } else {
       <Field label="Contact" name="contact" value={edit @details.contact} autocomplete="off"/>
     }

@@ -88,4 +88,6 @@ pub fn describe_change(change: Change) -> Text {
   "{change.label}: from {quoted(change.from)} to {quoted(change.to)}"
 }
 
-fn quoted(value: Str) -> Text { if value.is_empty() { "blank" } else { "“{value}”" } }
+fn quoted(value: Str) -> Text {
+  if value.is_empty() { "blank" } else { "“{value}”" }
+}

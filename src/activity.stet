@@ -20,8 +20,8 @@ pub data ShownEntry {
   turn: Turn,
   from: Progress,
   to: Progress,
-  school_name: Text,    // as it was until this was logged
-  present_name: Text?,  // if that's different
+  school_name: Text,            // as it was until this was logged
+  present_name: Frozen<Text>?,  // if that's different
   correction: Frozen<Correction>?,
   reason: Reason?,
   note: Frozen<Note>,
@@ -62,10 +62,17 @@ pub fn of_place(db: State, user: User, code: Str, number: Int) -> List<ShownEntr
 
   history = access.history(db, user, code, number)
   corrections = next_corrections(history)
+
+  // A renamed school's entries share its present name, or a long history would take twice the room.
+  present_names = Turn.all.map(turn => {
+    if not history.any(entry => entry.turn() == turn) { return none }
+    some(Frozen.of((try access.school(db, user, code, number, turn)).name))
+  })
+
   List.filled_by(history.size, index => {
     entry = history[index]
-    school = access.school(db, user, code, number, entry.turn()) else panic("its entry is shown")
-    name = corrections[index]?.from.name else school.name
+    present_name = present_names[Int(entry.turn())] else panic("its entry is shown")
+    name = corrections[index]?.from.name else present_name.value
     ShownEntry {
       number,
       index,
@@ -73,7 +80,7 @@ pub fn of_place(db: State, user: User, code: Str, number: Int) -> List<ShownEntr
       turn: entry.turn(),
       from: entry.from,
       to: entry.to,
-      present_name: if name != school.name { school.name } else { none },
+      present_name: if name != present_name.value { present_name } else { none },
       school_name: name,
       correction: entry.correction,
       reason: entry.reason,
@@ -154,7 +161,7 @@ pub spec fn shown_history(db: State, user: User, code: Str, number: Int) -> [Sho
       from: saved[index].from,
       to: saved[index].to,
       school_name: name,
-      present_name: if name != present_name { present_name } else { none },
+      present_name: if name != present_name { Frozen.of(present_name) } else { none },
       correction: saved[index].correction,
       reason: saved[index].reason,
       note: saved[index].note,

@@ -39,7 +39,7 @@ fn has_words(entry: ShownEntry, words: [Text]) -> Bool {
   if words.is_empty() { return true }
   other_kind = if grants_exclusion(entry) { Step.exclude.plural() } else { "" }
   var text = "{entry.step.plural()} {other_kind} {entry.school_name} {entry.note.value} {entry.number} {entry.author}"
-  if entry.present_name is some(name) { text.add(" {name}") }
+  if entry.present_name is some(name) { text.add(" {name.value}") }
   if entry.correction is some(correction) {
     for change in correction.changes() { text.add(" {change.from} {change.to}") }
   }

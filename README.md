@@ -28,57 +28,66 @@ Other columns are ignored. But if none is headed "weight", a heading that contai
 
 ## What's proved
 
+A school has *dropped out* once it has refused or withdrawn, until it comes back. A substitute is *sealed*, or hidden from recruiters, unless every school ahead of it has dropped out, or it was invited in its turn and that invitation hasn't been taken back.
+
 Of every change to the saved data (src/rules.stet). These are also checked as each change is saved.
 
 - A place's schools are invited and answer one at a time, in order. However often they come back, at most one is invited or taking part, and every school ahead of it has dropped out.
-- Only a country's recruiters log its invitations and answers and make its requests, and only until 12:00 UTC on the day after its last.
-- A recruiter can't go back to a school that has dropped out, take back a comeback, or mark a place ineligible.
+- Only a country's recruiters log its invitations and answers and make its requests, and only until 12:00 UTC on the day after its last day of recruiting.
+- Only the agency can undo a drop-out, take back a comeback, or mark a place ineligible.
 - A request moves no school and no rate unless the agency grants it, and is settled at most once. While it waits, its place takes only notes and corrections.
-- A comeback makes its school agreed, stands down one behind it that's invited or agreed, and moves no other.
-- Taking back leaves all three schools as they were just before the latest standing step that moved one, and reopens no request.
-- Once an original school has dropped out, its place can't be marked ineligible until that drop-out is taken back or the school comes back, so it stays in both rates. A place that an earlier release marked that way stays ineligible until the agency makes it eligible again.
+- A school that comes back has agreed. A substitute behind it that's invited or agreed is stood down, and no other school moves.
+- Taking back undoes the latest step that moved a school and hasn't been taken back. All three schools are then as they were just before that step, and no request is reopened.
+- Once an original school has dropped out, its place can't be marked ineligible until that drop-out is taken back or the school comes back, so it stays in both rates.
 - A released sample keeps its places, schools, strata and weights, and each school keeps its id.
 - A released school's name, town and contact change only by a correction, whose entry has the true old and new values. It changes no status, request or rate, and no other school's details.
 - Only the agency changes a school's name or town. A recruiter changes a contact only in their own country, and never a sealed school's.
 - Every step goes in the history with its author and time, and no entry is changed or removed.
 - Someone who has logged a step keeps their name, and only the agency sets anyone else's. That a step's author has a name to begin with is checked on every call.
-- No account is given a name that another has. Telling when two names are the same, as with school ids, is only tested.
-- No change takes a recruiter past 5,000 notes, as an index counts them. That it counts each entry with a note is only tested.
+- No account is given a name that another has.
+- No change takes a recruiter past 5,000 notes. Counting their notes is only tested.
 - Only the agency changes the survey's settings, its countries, their samples and who recruits where.
 
 Of logging, correcting and uploading (src/steps.stet, src/corrections.stet and src/samples.stet):
 
-- A single step, such as a request, a cancellation or a decision, is accepted exactly when it's in order, this person may take it, it has the reason or note that it needs, any note is within their limit, and their screen is up to date. That step is the one that's saved, and no other place moves.
-- A correction is accepted exactly when this person could add its note at that place, sees the school, changes something and only what they may, and gives a name and no value over 200 characters. The school then has those values, without the spaces around them. Telling that a name of invisible characters is blank is only tested.
-- If a batch is accepted, each invitation in it was allowed and is saved. That a valid batch is accepted is only tested.
-- An upload replaces the draft with just the places that were read from the file, and no place number or school id comes twice among them. Reading the right cells and numbers, leaving no row out, and telling when two ids are the same are only tested.
+- A step is accepted exactly when it's in order, this person may take it, it has the reason or note that it needs, any note is within their limit, and nothing has been logged at that place since they looked. That step is the one that's saved, and no other place moves. Requests, cancellations and decisions are steps too.
+- A correction is accepted exactly when this person could add its note at that place, sees the school, changes something and only what they may, and gives a name and no value over 200 characters. The school then has the values that the server was sent, without the spaces around them. Any other difference counts as a change, even one that can't be seen.
+- If a batch of invitations is accepted, each one was allowed and is saved.
+- If an upload is accepted, it replaces the draft with just the places that were read from the file, and no place number or school id comes twice among them. Reading the right cells and numbers, and leaving no row out, are only tested.
 
 Of who sees what (src/access.stet and src/privacy.stet):
 
-- The functions that give out countries, places, schools and history entries give each person exactly those that NOTES.md allows, each once. A recruiter gets no draft, no sealed substitute, no entry about one and none of its answers. A substitute is sealed unless every school ahead of it has dropped out, or it was invited in its turn and that invitation stands. The compiler checks that no query looks inside a school or an entry in another way, apart from the indexes of who logged each entry and whether it has a note.
-- No reply or refusal that a recruiter gets from a query depends on another country, a draft's places, a sealed school or what its entries say, whatever search or page they ask for. A recruiter can still tell how many entries a place has, and the time of its "Last entry", which a sealed school's correction doesn't move. This covers the queries that src/privacy.stet lists, and a script checks that it lists all but those for the agency alone. It doesn't cover mutations, timing or panics, or the serial that's saved with a request, which counts other countries' requests too.
+- Each person can get just the countries, places, schools and history entries that NOTES.md allows. A recruiter gets no draft, no sealed substitute, no entry about one and none of its answers. The compiler checks that the server reads schools and entries in no other way, except to count each person's entries and notes.
+- Whatever screen, search or page a recruiter asks for, the reply or refusal doesn't depend on another country, a draft's places, a sealed school or what its entries say. There are two exceptions. They can tell how many entries a place has, including hidden ones, and the time of its "Last entry", which a sealed school's correction doesn't move. The proof doesn't cover how long a reply takes, or what someone writes in a note. A script checks that it leaves out no query that a recruiter can call.
 - A country's book has one row for each place, with the school whose turn it is and the names of any that are stood down.
-- The agency's list is cut from all the waiting requests, each once, in the order that they were made. The overview has each country's number of them. Cutting the list into pages, and each row's details, are only tested.
-- A history shows each entry as it was saved, under its author's name, apart from a sealed school's answers. Its school has the name that it had until then, so renaming one changes no earlier entry's. A place's pages have every entry that the reader may see, newest first.
-- The Activity's search is run on every entry that the reader may see, and gives each one that it finds once. Which entries a search or a filter finds, their order and cutting them into pages are only tested.
-- The rows of a country's spreadsheet have no sealed substitute, even for the agency.
+- The agency's list of requests is made from all that are waiting, each once, oldest first. The overview has each country's number of them.
+- A history shows each entry as it was saved, under its author's name, apart from a sealed school's answers. Its school has the name that it had until then, so renaming one changes no earlier entry's.
+- If a page of a place's history opens, it has the right entries. Together the pages have every entry that the reader may see, newest first.
+- The Activity's search is run on every entry that the reader may see, and gives each one that it finds once.
+- The rows that are made for a country's spreadsheet have each school's present details and no sealed substitute, even for the agency.
 
 Of the figures (share/, src/participation.stet, src/report.stet and src/sheets.stet):
 
 - In the overview, the report's totals and strata, and the rows of the spreadsheet of rates, each eligible place counts once in each rate, as 1 or for its own weight. No substitute's answer moves the rate for original schools.
-- A rate is rounded down, and each of the four verdicts is given exactly when it's due, as is what "Not met" says is out of reach. Once a country is "Not met" with recruiting still open, nothing that its recruiters log can save it without the agency.
+- A rate is rounded down. Each of the four verdicts is given exactly when it's due, and "Not met" is right about what's out of reach.
+- Once a country is "Not met" with recruiting still open, nothing that its recruiters log can save it without the agency.
 
-The proofs stop at the values that the server's queries return, and at the rows that it hands to the CSV writer. They take the word of Stet's libraries for storing rows and for who is signed in, and say nothing of a call that panics. The rules on changes don't look back at rows that an earlier release saved.
+The proofs are about the server, and stop before the page and before a spreadsheet's rows become a file. They take the word of Stet's libraries for storing rows and for who is signed in, and say nothing of a call that panics. The rules on changes don't look back at what an earlier release saved. So a place that it marked ineligible after a drop-out stays that way until the agency makes it eligible again.
 
 ## What's only tested
 
-- That a mutation's reply or refusal tells a recruiter nothing that's hidden, that no reply has a request's serial, and that only the agency gets the lists of people and of requests.
+- That a valid sample or batch of invitations is accepted, and that a place's page opens for those who may see it.
+- That a place's three cards, and the agency's Sample tab, have each school in its right position.
+- Telling when two names or two school ids are the same, and when a school's name is blank.
+- That the reply or refusal to a change tells a recruiter nothing that's hidden, and that no reply tells them how many requests other countries have made.
+- Who may invite people and give out roles, and that only the agency gets the lists of people and of requests.
+- Which entries the Activity's search and filters find, and their order. Cutting the Activity and the list of requests into pages, and each request's details in that list.
 - That a correction's entry shows just the values that changed.
 - The chart and the count of reasons, which are compared with a plain model. The flags, and each place's stage.
-- Writing a spreadsheet's text and its headings.
+- Turning a spreadsheet's rows into a file, with its headings and nothing else.
 - People acting at once, lost replies, crashes, and the largest sample with all the notes that one recruiter can write.
 - That every query answers once ten recruiters have each written 5,000 of the longest notes at one place, that the agency's list opens with 50,000 such requests waiting, and that a history opens with 50,000 of the longest corrections.
-- Accounts, the name that a new admin gets, and the whole page, including how it draws the figures.
+- Accounts, the name that a new admin gets, and the whole page, including what its forms send and how it draws the figures.
 
 ## Its limits
 
@@ -87,7 +96,7 @@ The proofs stop at the values that the server's queries return, and at the rows 
 - Nothing stops someone from remembering a school that was sealed again. If the agency names a sealed school in a note, despite the warning, recruiters read it and nobody can erase it. The same goes for a request's note that names a substitute which its grant then seals.
 - The app doesn't record whether a school that's stood down has been told. Someone can say so in a note.
 - Once a request or a correction has been made, a release from before those existed won't start on the data.
-- When the agency corrects a sealed substitute, any form that's open at that place goes out of date. A recruiter can tell from that, or from the place's number of entries, that something hidden was logged, though not what or for which substitute.
+- When the agency corrects a sealed substitute, any form that's open at that place goes out of date. A recruiter can tell from that, or from the place's number of entries, that something hidden was logged, though not what. They can tell which substitute it was about only if just one is sealed.
 - Nothing can tell a renamed school from another one that's given its id. The history has both names, and who changed it.
 - A school that's in a sample under two ids, such as 007 and 7, isn't noticed. It can count twice, or be seen in one place while it's sealed in another.
 - Two accounts that an earlier release gave the same name both keep it, and their steps still look the same.

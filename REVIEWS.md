@@ -53,3 +53,57 @@ These aren't named anywhere, and could be what you want.
 - **Should the book find a school by its contact?** The ticket says that new details show "in the book and its search". The book neither shows nor searches contacts, which are all that a recruiter can correct. After a correction to "Head Zebedee 555 0199", "Zebedee" finds nothing.
 - **Should the spreadsheet have apostrophes?** The contacts `+47 22 55 01 00` and `555-0100` and the id `007` are each written with a ' in front, so that Excel leaves them alone. A mail merge, or a match on ids, gets the ' too.
 - **Should what can't be seen count as text?** A left-to-right mark (U+200E) alone is accepted as a correction's note and as an account's name. Adding a zero-width space to a name or a contact is accepted as a change.
+
+## 2027-01-09, of 2dba7d7
+
+The code is the same as in the review above, so I looked where that didn't. I found four more small bugs. None moves a country's rates, or shows a recruiter another country or a sealed school.
+
+### What I tried
+
+All on the built server, with its page in Chromium, but for the lost replies and the passing of days, which were in scenes.
+
+- Random steps on three earlier releases (c0292ca, ad96b6a and c8e1e63), each started on the data of the one before, and then on this one. Each upgrade kept the cards, histories, strata, chart and spreadsheets, and every step could still be taken back.
+- Each data file cut short, with a bit changed, or missing, and a second server on the same folder. The server either had all its data or refused to start.
+- Two admins demoting each other at once, 200 times. Replaced, withdrawn and disabled invitations, a methodologist acting above their rank, and a recruiter who is moved or disabled with a page open. A mail relay that's down, hangs or refuses some addresses.
+- Ticked rows, a grant and a release that someone else overtakes. A slow or offline upload, and lost replies to a batch and to an invitation.
+- Tabs left open over the last day and the tenth quiet day, impossible dates, time zones, a phone's width, plain HTTP on a local name, right-to-left text, and 12,001 places of nearly the largest weight.
+
+### Bugs, worst first
+
+**1. One stratum is reported as two, if its name is spaced in two ways.**
+- Input: upload and release two places, with the strata `Urban North` and `Urban␣␣North`, where ␣␣ is two spaces. Place 1's original agrees. A no-break space splits a stratum too.
+- Right: one stratum of 2 places at 50.0%, or else a refused sample. The names look the same on the page, and a school's id is already compared without regard to such spaces (README.md).
+- Seen: no warning. "By stratum" has two rows that both read "Urban North", at 100.0% and 0.0%, and the book's filter offers that name once for each spelling. A stratum can't be corrected after the release.
+
+**2. Searching the overview for "Still possible" finds no country.**
+- Input: Norway and Italy are "Still possible", Chile is "Not met", and another country is "Not released". The agency types each of those in the overview's search.
+- Right: each finds the countries whose row says so, as "Not met" and "Met with substitutes" do.
+- Seen: "Still possible" and "Not released" give "No results". "within reach", which no row says, finds Norway and Italy.
+
+**3. A sample is refused if two columns that aren't read have the same heading.**
+- Input: a valid sample with the headings `place,order,school_id,name,Phone,Phone`. `Phone,phone` does the same.
+- Right: it's loaded, as it is with `Phone,Mobile`. README.md says "Other columns are ignored".
+- Seen: "The file isn't valid CSV: two columns have the same name, on line 1." It doesn't say which columns.
+
+**4. An author's name in Arabic splits the date of each of their entries.**
+- Input: a recruiter called ليلى حسن logs a step on 9 January. Open that place in a browser that's set to British English.
+- Right: the name, and then "9 Jan 2027, 10:55".
+- Seen, from left to right: "9", a dot, the name, and "Jan 2027, 10:55". The entry seems to have no day.
+
+### For the owner to decide
+
+README.md or NOTES.md names these gaps. I saw each one happen.
+
+- **Should a recruiter lose a note that they wrote while a comeback waited?** Ash has refused, and Ann asks that it come back. She adds the note "Ash can only do 3 May". The form files it under Birch, with no choice, and says that recruiters can read it. The grant seals Birch, and her note is gone from her history. Only the agency still has it.
+- **Should the Activity's search find the words that its rows show?** With "Ash refused: the dates don't suit" listed, "refused" and "dates" find nothing. Nor do "invited", "agreed" or "withdrew" find their entries. The search knows the kinds only by names such as "Refusals", and doesn't read reasons.
+- **Should a weight like 1.234 be refused in a file with tabs too?** It's refused with semicolons, since it could mean 1234. With tabs, weights of `1.234` and `950` load as 1.234 and 950, with no warning. So do `1,234` and `950` with semicolons.
+- **Should the agency be told of a place that an early release marked ineligible after its original dropped out?** One came through all three upgrades, and stayed out of both rates.
+- **May two recruiters have names that look the same?** "аnn", with a Cyrillic а, was invited beside "ann".
+- **Is the Activity's limit on memory acceptable?** With 184,000 notes, and the longest names for the schools and the author, it was refused with "ask for less at a time", though only its first page was asked for. The places, the book, the report and other countries still opened.
+
+These aren't named anywhere, and could be what you want.
+
+- **May two countries have the same name?** BFL and BFR were both added as "Belgium". The invitation form then offers "Belgium" twice with no code, so a recruiter can be given the wrong one's schools.
+- **Should the agency be told when an invitation can't be delivered?** The relay refused one address for good. The server had taken that invitation like any other, and only the server's log says that it failed.
+- **Should ticks last through a search?** Ann finds and ticks Ash 17, and then Ash 23. The first tick is dropped without a word, and the button says "Log 1 invitation".
+- **Should "Weighted" carry over from the overview?** A country that's opened from the weighted overview shows its unweighted rates and verdict.

@@ -2,6 +2,7 @@ import calls { Seen }
 import csv
 import tasks
 import test_tabs { css }
+import extra/data_table { Query }
 import server/scenarios { TestClient, kill, move_clock, start, wait }
 import ../share/progress { Step }
 import ../share/reasons { Reason }
@@ -356,4 +357,46 @@ test "once a substitute is sealed again, no entry about another school tells how
 
 fn substitutes_charted(client: TestClient) -> List<Int> {
   client.send(Server.report.of_country("NOR", :unweighted)).trend.map(day => Int(day.tally.first))
+}
+
+// ## Notes while a request waits
+
+test "a note that's added while a comeback waits is about that school, and outlasts the grant"
+    with test_tabs {
+  play(() => {
+    (admin, ann) = open_norway(4)
+    log_steps(ann, 1, [:invite, :refuse, :ask_original_back])
+    tab = ann.open_tab("/places/NOR/1")
+    tab.click("Add a note")
+    expect tab.texts(css("dialog h2")) == ["A note about Ash 1"]
+    tab.type("Note", "Ash can only do 3 May")
+    tab.click("Log it")
+    log_steps(admin, 1, [:note, :grant])
+    if each(false, true) {
+      kill()
+      start([])
+    }
+
+    tab.reload()
+    expect statuses(tab) == ["Agreed", "Sealed", "Sealed"]
+    expect history_shown(tab)[1..3] == ["A note about Ash 1", "A note about Ash 1"]
+    expect tab.texts(css(".history .note p")) == ["By phone.", "Ash can only do 3 May"]
+    found = ann.send(Server.activity.of_country("NOR", Query { search: "only do" })).page.rows
+    expect found.map(entry => entry.note.value) == ["Ash can only do 3 May"]
+  })
+}
+
+test "once a request is declined, a note is about the school whose turn it is again"
+    with test_tabs {
+  play(() => {
+    (admin, ann) = open_norway(4)
+    log_steps(ann, 2, [:invite, :refuse, :invite, :refuse, :ask_first_back, :note])
+    log_steps(admin, 2, [:decline])
+    tab = ann.open_tab("/places/NOR/2")
+    tab.click("Add a note")
+    expect tab.texts(css("dialog h2")) == ["A note about Cedar 2"]
+    tab.type("Note", "Try on Friday.")
+    tab.click("Log it")
+    expect tab.texts(css(".history .note b")) == ["A note about Cedar 2", "A note about Birch 2"]
+  })
 }

@@ -126,6 +126,16 @@ pub fn only_adds_to_history(before: State, after: State) -> Bool {
   })
 }
 
+// Recruiters lose a school's entries when it's sealed. While a request waits, its place doesn't move,
+// so the grant that would follow a note at once is the one that follows it later.
+pub fn keeps_notes_through_grants(before: State, after: State) -> Bool {
+  after.entries.all_changes(before.entries, (key, _, _) => {
+    entry = entry_at(after, key) else return true
+    granted = entry.to.after(:grant) else return true
+    entry.step != :note or granted.reveals(entry.turn())
+  })
+}
+
 // An entry has its author's id, and is shown under the name that's saved for that id. So changing
 // or removing that name would rewrite the history as surely as changing the entry.
 pub fn keeps_authors_names(before: State, after: State, tx: Tx) -> Bool {

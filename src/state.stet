@@ -197,6 +197,10 @@ pub State is saved_state.Stored {
     kept_history = tx.keeps_rule("the history is never rewritten", only_grows)
     proved require kept_history
 
+    notes_stay = rules.keeps_notes_through_grants(before, after)
+    kept_notes = tx.keeps_rule("a grant hides no note from while its request waited", notes_stay)
+    proved require kept_notes
+
     has_names = rules.keeps_authors_names(before, after, tx)
     kept_names = tx.keeps_rule("whoever logs a step has a name, and keeps it", has_names)
     proved require kept_names

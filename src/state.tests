@@ -271,6 +271,19 @@ test "the history is never rewritten" {
   expect broken_rule_from(before, "mia", db => db.entries.put(("NOR", 1, 1), first)) == rewritten
 }
 
+test "a grant hides no note from while its request waited" {
+  // Each note is about the first substitute, which the grant seals unless it has been invited.
+  (first, broken) = each<(progress.Status, Text?)>(
+    (:not_invited, "a grant hides no note from while its request waited"),
+    (:invited, none),
+  )
+
+  waiting = Progress { ..refused, first, request: :comeback(:original) }
+  var before = sample_state()
+  force_step(edit before, "ann", :ask_original_back, waiting)
+  expect broken_rule_from(before, "ann", db => force_step(edit db, "ann", :note, waiting)) == broken
+}
+
 test "whoever logs a step has a name, and keeps it" {
   unnamed = "whoever logs a step has a name, and keeps it"
   var before = sample_state()

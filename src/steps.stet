@@ -48,6 +48,18 @@ export mutation log(
       and db.places.differs_only_at((old db).places, key)
   }
 
+  // A note is about the school in question while a request waits, and otherwise about the one whose
+  // turn it is.
+  claim if succeeds and step is :note {
+    (old db).places.row(key)?.progress is some(from)
+      and db.entries.row((key.0, key.1, seen.value.entry_count)) is some(stored)
+      and stored.read(private_rows.read_as(key.0))?.turn() == match from.request {
+        some(:comeback(asked)) => asked
+        some(:exclusion) => :original
+        none => from.turn()
+      }
+  }
+
   check_up_to_date(db, user, seen)
   if step is :correct {
     fail calls.invalid("A correction needs the school's details.")

@@ -32,6 +32,8 @@ A *place* is one slot in a country's sample. It has an original school, a first 
 15. A request moves no rate and no school unless the agency grants it, and is settled at most once.
 16. A correction changes no status, request or rate, and no other school's details.
 17. Only the agency changes a school's name or town, and nobody changes its id.
+18. A grant hides nothing that was logged by "Add a note" while its request waited, unless an earlier release saved it.
+19. No saved entry changes its school, and no released sample changes its strata.
 
 ## Other rules that a user would notice
 
@@ -45,7 +47,7 @@ A *place* is one slot in a country's sample. It has an original school, a first 
 - At an eligible place, a recruiter can ask that a school come back if it and every school ahead of it have dropped out, or that the place be marked ineligible if its original hasn't.
 - While a request waits, its place is "With the agency" and takes only notes and corrections, and a batch of invitations that includes it is refused. Rates and verdicts ignore the request.
 - The agency's list has every country's waiting requests, oldest first, in pages. Each leads to its place, where it's granted or declined. The overview says how many wait.
-- A request, its cancellation and its decision are entries about the school in question, which for ineligibility is the original. A note is about the school whose turn it is, even while a request waits.
+- A request, its cancellation and its decision are entries about the school in question, which for ineligibility is the original. So is a note that's added while the request waits, and its form names that school. Any other note is about the school whose turn it is, as is every note that an earlier release saved.
 - A comeback makes its school agreed, and can happen more than once. Behind it, a school that's invited or agreed is "Stood down", one that isn't invited is sealed again, and any other stays as it is.
 - A school that's stood down counts for nothing, and isn't a drop-out. The question before the grant names it, and so does its place's row in the book for as long as it's stood down. If its turn comes again, it has to be invited afresh.
 - After a drop-out, the turn passes to the first school that hasn't dropped out. A place has "No school left" only while all three have.

@@ -36,6 +36,7 @@ Of every change to the saved data (src/rules.stet). These are also checked as ea
 - Only a country's recruiters log its invitations and answers and make its requests, and only until 12:00 UTC on the day after its last day of recruiting.
 - Only the agency can undo a drop-out, take back a comeback, or mark a place ineligible.
 - A request moves no school and no rate unless the agency grants it, and is settled at most once. While it waits, its place takes only notes and corrections.
+- A note that's added while a request waits is about a school that the grant leaves unsealed.
 - A school that comes back has agreed. A substitute behind it that's invited or agreed is stood down, and no other school moves.
 - Taking back undoes the latest step that moved a school and hasn't been taken back. All three schools are then as they were just before that step, and no request is reopened.
 - Once an original school has dropped out, its place can't be marked ineligible until that drop-out is taken back or the school comes back, so it stays in both rates.
@@ -51,6 +52,7 @@ Of every change to the saved data (src/rules.stet). These are also checked as ea
 Of logging, correcting and uploading (src/steps.stet, src/corrections.stet and src/samples.stet):
 
 - A step is accepted exactly when it's in order, this person may take it, it has the reason or note that it needs, any note is within their limit, and nothing has been logged at that place since they looked. That step is the one that's saved, and no other place moves. Requests, cancellations and decisions are steps too.
+- A new note is about the school in question while a request waits, and otherwise about the one whose turn it is.
 - A correction is accepted exactly when this person could add its note at that place, sees the school, changes something and only what they may, and gives a name and no value over 200 characters. The school then has the values that the server was sent, without the spaces around them. Any other difference counts as a change, even one that can't be seen.
 - If a batch of invitations is accepted, each one was allowed and is saved.
 - If an upload is accepted, it replaces the draft with just the places that were read from the file, and no place number or school id comes twice among them. Reading the right cells and numbers, and leaving no row out, are only tested.
@@ -85,6 +87,7 @@ The proofs are about the server, and stop before the page and before a spreadshe
 - That a correction's entry shows just the values that changed.
 - The chart and the count of reasons, which are compared with a plain model. The flags, and each place's stage.
 - Turning a spreadsheet's rows into a file, with its headings and nothing else.
+- That data from an earlier release opens, with each note about the same school and the same strata.
 - People acting at once, lost replies, crashes, and the largest sample with all the notes that one recruiter can write.
 - That every query answers once ten recruiters have each written 5,000 of the longest notes at one place, that the agency's list opens with 50,000 such requests waiting, and that a history opens with 50,000 of the longest corrections.
 - Accounts, the name that a new admin gets, and the whole page, including what its forms send and how it draws the figures.
@@ -93,9 +96,9 @@ The proofs are about the server, and stop before the page and before a spreadshe
 
 - A server has one survey.
 - Nothing can tell a true refusal from an invented one. A quick one is flagged, and the agency can read who logged what, and when.
-- Nothing stops someone from remembering a school that was sealed again. If the agency names a sealed school in a note, despite the warning, recruiters read it and nobody can erase it. The same goes for a request's note that names a substitute which its grant then seals.
+- Nothing stops someone from remembering a school that was sealed again. If the agency names a sealed school in a note, despite the warning, recruiters read it and nobody can erase it. The same goes for a request's note, and for a note that's added while the request waits. Each is about the school in question, so it stays readable even if it names a substitute that the grant seals.
 - The app doesn't record whether a school that's stood down has been told. Someone can say so in a note.
-- Once a request or a correction has been made, a release from before those existed won't start on the data.
+- Once a request or a correction has been made, a release from before those existed won't start on the data. Nor will one that filed every note under the school whose turn it was, once a note has been added while a request waits.
 - When the agency corrects a sealed substitute, any form that's open at that place goes out of date. A recruiter can tell from that, or from the place's number of entries, that something hidden was logged, though not what. They can tell which substitute it was about only if just one is sealed.
 - Nothing can tell a renamed school from another one that's given its id. The history has both names, and who changed it.
 - A school that's in a sample under two ids, such as 007 and 7, isn't noticed. It can count twice, or be seen in one place while it's sealed in another.

@@ -90,7 +90,8 @@ pub type Note = Text where it.char_count() <= 2_000, "Keep the note to 2,000 cha
 // room for nine steps at a time, and making more room, by a take-back or a request, needs a note.
 pub const max_notes = 5_000
 
-// One step in a place's history.
+// One step in a place's history. `in_question` is the school that a note is about, if a request was
+// waiting. An earlier release's notes don't have it, so it can't be worked out from `from`.
 pub data Entry {
   step: Step,
   from: Progress,
@@ -100,6 +101,7 @@ pub data Entry {
   author_id: Text,
   at: Moment,
   correction: Frozen<Correction>? = none,
+  in_question: Turn? = none,
 }
 
 // The school that the entry is about. A drop-out passes the turn on, and a comeback returns it, so
@@ -109,6 +111,7 @@ pub fn Entry.turn(self) -> Turn {
   claim if @is_a_step() { @is_about(result) }
 
   if @correction is some(correction) { return correction.turn }
+  if @step is :note and @in_question is some(turn) { return turn }
   if @request() is some(request) { return request.turn() }
   if @step is :take_back and Int(@to.turn()) < Int(@from.turn()) {
     @to.turn()
@@ -134,13 +137,13 @@ pub spec fn Entry.is_a_step(self) -> Bool {
 }
 
 // An entry is about the first school whose status or details it changed, or else the one whose
-// request it made or settled. If there's neither, as with a note, it's about the school whose turn
-// it was.
+// request it made, settled or was a note on. Any other is about the school whose turn it was.
 pub spec fn Entry.is_about(self, turn: Turn) -> Bool {
   if @from.original != @to.original { return turn is :original }
   if @from.first != @to.first { return turn is :first }
   if @from.second != @to.second { return turn is :second }
   if @correction is some(correction) { return turn == correction.turn }
+  if @step is :note and @in_question is some(asked) { return turn == asked }
   match (@from.request, @to.request) {
     (none, some(:comeback(asked))) | (some(:comeback(asked)), none) => turn == asked
     else => turn == @from.turn()

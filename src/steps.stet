@@ -205,6 +205,7 @@ pub fn take_step(
     author_id: tx.user_id,
     at: tx.now,
     correction,
+    in_question: if step is :note { from.request?.turn() } else { none },
   }
 
   db.entries.insert((code, number, place.entry_count), Private(code, entry))

@@ -144,7 +144,7 @@ fn outcome_of(place: PlacePage, step: Step) -> Progress {
 fn title_for(place: PlacePage, step: Step, card: Turn) -> Text {
   progress = place.progress
   next = outcome_of(place, step)
-  request = if step.settles_request() { progress.request } else { step.request() }
+  request = if step.settles_request() or step is :note { progress.request } else { step.request() }
   moved = Turn.all.first_where(turn => next.status(turn) != progress.status(turn))
   turn = request?.turn() else (moved else progress.turn())
   name = name_at(place, turn)

@@ -1,13 +1,16 @@
 import calls { Seen }
+import csv
 import random
 import test_tabs { BrowserTab, css }
 import server/scenarios { TestClient, move_clock, wait }
 import ../share/course { Course }
 import ../share/progress { Step }
+import ./account { signed_in }
 import ./book { busy_norway }
 import ./main { play }
 import ./people { invited }
 import ./samples { open_country, sample_text }
+import ./sheets
 import ./steps { Model, log_steps, logging, open_norway, place_of, set_last_day }
 
 with scenarios, test_tabs
@@ -30,6 +33,39 @@ test "a recruiter sees their country's figures, in all and by stratum" {
     tab.click("Weighted")
     expect tab.texts(css(".stats dd"))[..4] == ["10.7%", "2 of 7 places", "35.7%", "4 of 7 places"]
     expect tab.texts(css(".rate")) == ["16.6%", "50.0%", "6.2%", "25.0%"]
+  })
+}
+
+test "a stratum that's spelled in several ways is one stratum everywhere" {
+  play(() => {
+    admin = signed_in("admin")
+    sample = """
+      place,order,school_id,name,stratum
+      3,0,A3,Ash,urban\u{a0}north
+      3,1,B3,Birch,
+      3,2,C3,Cedar,
+      1,0,A1,Ash,Urban North
+      1,1,B1,Birch,URBAN NORTH
+      1,2,C1,Cedar,
+      2,0,A2,Ash,Urban  North
+      2,1,B2,Birch,
+      2,2,C2,Cedar,
+      4,0,A4,Ash,Rural
+      4,1,B4,Birch,
+      4,2,C4,Cedar,
+      """
+    open_country(admin, "NOR", "Norway", sample)
+    (ann, _) = invited("ann", :recruiter, "NOR")
+    log_steps(ann, 1, [:invite, :agree])
+    expect csv.rows(ann.send(Server.sheets.schools("NOR")), ',')[1..].map(row => row[6])
+      == ["Urban North", "Urban North", "Urban North", "Rural"]
+
+    tab = ann.open_tab(address)
+    expect tab.texts(css("tbody td")).filter(text => not text.is_blank())
+      == ["Rural", "1", "0.0%", "0.0%", "Urban North", "3", "33.3%", "33.3%"]
+    tab.click("Schools")
+    tab.click(css("button:not(thead *)", text: "Stratum"))
+    expect tab.texts(css("[role=menuitemcheckbox]")) == ["Rural 1", "Urban North 3"]
   })
 }
 

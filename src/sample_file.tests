@@ -243,6 +243,22 @@ test "a substitute is from its original's stratum, and weights are given for all
   ]
 }
 
+fn with_strata(original: Str, first: Str) -> Text {
+  "{header}1,0,A,Ash,{original},\n1,1,B,Birch,{first},\n1,2,C,Cedar,,\n"
+}
+
+test "a substitute's stratum may be spelled in another way, but can't be another" {
+  expect read(with_strata("Urban North", "URBAN NORTH"))[0].stratum == "Urban North"
+  expect problems_in(with_strata("Urban North", "Urban South"))
+    == ["Line 3: a substitute has to be in its original school's stratum."]
+}
+
+test "two places whose strata differ only in their spaces are in one stratum" {
+  other = "2,0,D,Elm,Urban{each("  ", "\u{a0}")}North,\n2,1,E,Fir,,\n2,2,F,Gum,,\n"
+  expect read(with_strata("Urban North", "") + other).map(it => it.stratum)
+    == ["Urban North", "Urban North"]
+}
+
 test "a damaged file is read or refused, and never panics" (at: u8, junk: List<u8>) {
   cut = min(Int(at), one_place.size)
   _ = read(concat([one_place.bytes[..cut], junk, one_place.bytes[cut..]])) catch e {

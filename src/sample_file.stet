@@ -29,6 +29,9 @@ pub fn read(bytes: [u8]) -> List<SampledPlace> fails BadSample {
   claim if succeeds { result.all_distinct(place => place.number) }
   claim if succeeds { has_each_school_once(result) }
 
+  // Everything else tells strata apart by their text, so two that look the same have to be.
+  claim if succeeds { spells_each_stratum_once(result) }
+
   text = bytes.utf8() else fail bad("The file isn't text in UTF-8. Save it as “CSV UTF-8”.")
   rows = read_rows(text) catch csv.ParseError(e) { fail bad("The file isn't valid CSV: {e}.") }
   if rows.is_empty() { fail bad("The file has no schools.") }
@@ -59,6 +62,16 @@ spec fn has_each_school_once(places: [SampledPlace]) -> Bool {
             place.number == other.number and turn == other_turn
           }
         }
+      }
+    }
+  }
+}
+
+spec fn spells_each_stratum_once(places: [SampledPlace]) -> Bool {
+  every place in places {
+    every other in places {
+      if spelling.key_of(place.stratum) == spelling.key_of(other.stratum) {
+        place.stratum == other.stratum
       }
     }
   }

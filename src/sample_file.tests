@@ -259,6 +259,34 @@ test "two places whose strata differ only in their spaces are in one stratum" {
     == ["Urban North", "Urban North"]
 }
 
+// The name in any case, and with any spaces or a character that can't be seen.
+fn respelled(name: Str, edit dice: random.Rng) -> Text {
+  spellings = look_alikes([Text(name), name.upper_ascii(), name.lower_ascii()][dice.below(3)])
+  spellings[dice.below(spellings.size)]
+}
+
+test "each place is in the stratum that was meant, as its lowest-numbered place spells it" (
+  seed: u32,
+) {
+  var dice = random.new(Int(seed)), rows = List<Text>(), expected = List<Text>()
+  var spelled = Map<Text, Text>()
+  for number in 8..=13 {
+    meant = ["Urban North", "UrbanNorth", "Urban South", ""][dice.below(4)]
+    written = respelled(meant, edit dice)
+    rows.push("{number},0,A{number},Ash,\"{written}\",")
+    for order in 1..=2 {
+      its_stratum = respelled(if dice.below(2) == 0 { meant } else { "" }, edit dice)
+      rows.push("{number},{order},S{number}-{order},Birch,\"{its_stratum}\",")
+    }
+
+    first_spelling = spelled.get_or_insert(meant, unicode.trim(written))
+    expected.push(if meant == "" { "" } else { first_spelling })
+  }
+
+  dice.shuffle(edit rows)
+  expect read("{header}{rows.join("\n")}").map(it => it.stratum) == expected
+}
+
 test "a damaged file is read or refused, and never panics" (at: u8, junk: List<u8>) {
   cut = min(Int(at), one_place.size)
   _ = read(concat([one_place.bytes[..cut], junk, one_place.bytes[cut..]])) catch e {

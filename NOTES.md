@@ -73,6 +73,7 @@ A *place* is one slot in a country's sample. It has an original school, a first 
 - Recruiters see their own country's rates.
 - A country's spreadsheet of schools has no sealed substitute, even for the agency.
 - Schools are told apart by id alone, so two may share a name and a town.
+- A stratum that has only invisible characters is blank.
 - The question before a release says so if every place weighs 1, whether or not the sample had weights.
 - A sample with any problem is refused whole. A country can be removed only until its sample is released, which leaves its recruiters with no country.
 - Names are compared as school ids are. An active, an invited and a disabled account each hold theirs, and withdrawing an invitation frees its name. Someone who is invited again may keep their name as it's saved, even if an older duplicate has it too.

@@ -21,7 +21,7 @@ A sample is a CSV file in UTF-8, of up to 2 MB, with a row for each school.
 | order | original, first or second, or else 0, 1 or 2 |
 | school_id, name | No id may come twice. Its case, the width of its spaces and invisible characters make no difference |
 | town, contact | Optional |
-| stratum | Optional. A substitute's is blank, or the same as its original's |
+| stratum | Optional. Strata are compared as ids are, and each is spelled everywhere as the original school of its lowest-numbered place has it. A substitute's is blank, or the same as its original's |
 | weight | Optional, but then every original school needs one. A substitute's is ignored. It may have any number of decimals, and is rounded to four, with a half going up. It then has to be from 0.0001 to 100000000. It has no mark for thousands. In a file with semicolons a comma is a decimal mark, and a weight like 1.234 is refused, since it could mean 1234 |
 
 Other columns are ignored. But if none is headed "weight", a heading that contains that word in any case, such as "School_Weight", refuses the sample. That misses one like "wgt", so the question before a release also says when every place weighs 1.
@@ -55,7 +55,7 @@ Of logging, correcting and uploading (src/steps.stet, src/corrections.stet and s
 - A new note is about the school in question while a request waits, and otherwise about the one whose turn it is.
 - A correction is accepted exactly when this person could add its note at that place, sees the school, changes something and only what they may, and gives a name and no value over 200 characters. The school then has the values that the server was sent, without the spaces around them. Any other difference counts as a change, even one that can't be seen.
 - If a batch of invitations is accepted, each one was allowed and is saved.
-- If an upload is accepted, it replaces the draft with just the places that were read from the file, and no place number or school id comes twice among them. Reading the right cells and numbers, and leaving no row out, are only tested.
+- If an upload is accepted, it replaces the draft with just the places that were read from the file, and no place number or school id comes twice among them. Nor is any stratum spelled in two ways. Reading the right cells and numbers, leaving no row out, and which spelling a stratum gets are only tested.
 
 Of who sees what (src/access.stet and src/privacy.stet):
 
@@ -80,7 +80,7 @@ The proofs are about the server, and stop before the page and before a spreadshe
 
 - That a valid sample or batch of invitations is accepted, and that a place's page opens for those who may see it.
 - That a place's three cards, and the agency's Sample tab, have each school in its right position.
-- Telling when two names or two school ids are the same, and when a school's name is blank.
+- Telling when two names, two school ids or two strata are the same, and when a school's name is blank.
 - That the reply or refusal to a change tells a recruiter nothing that's hidden, and that no reply tells them how many requests other countries have made.
 - Who may invite people and give out roles, and that only the agency gets the lists of people and of requests.
 - Which entries the Activity's search and filters find, and their order. Cutting the Activity and the list of requests into pages, and each request's details in that list.
@@ -103,7 +103,8 @@ The proofs are about the server, and stop before the page and before a spreadshe
 - Nothing can tell a renamed school from another one that's given its id. The history has both names, and who changed it.
 - A school that's in a sample under two ids, such as 007 and 7, isn't noticed. It can count twice, or be seen in one place while it's sealed in another.
 - Two accounts that an earlier release gave the same name both keep it, and their steps still look the same.
-- Different letters that look alike, such as a Latin A and a Cyrillic А, make different names and different ids.
+- Different letters that look alike, such as a Latin A and a Cyrillic А, make different names, ids and strata.
+- A sample that an earlier release saved keeps its strata, even two that look the same. Uploading a draft again joins them.
 - A recruiter who has written 5,000 notes needs a new account to write more.
 - A history is sent a page at a time, but the server goes through all of it for each page. A country's Activity has opened with 900,000 entries, in 2 seconds. With the longest possible names for schools and authors, it opened with 120,000 and ran out of memory with 180,000. A search of 50,000 full-length notes takes about 2 seconds, so one of about 250,000 would pass a request's limit of 10.
 

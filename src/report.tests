@@ -65,7 +65,7 @@ test "a stratum that's spelled in several ways is one stratum everywhere" {
       == ["Rural", "1", "0.0%", "0.0%", "Urban North", "3", "33.3%", "33.3%"]
     tab.click("Schools")
     tab.click(css("button:not(thead *)", text: "Stratum"))
-    expect tab.texts(css("[role=menuitemcheckbox]")) == ["Rural 1", "Urban North 3"]
+    expect tab.texts(css("[popover] label")) == ["Rural 1", "Urban North 3"]
   })
 }
 

@@ -126,8 +126,8 @@ pub fn only_adds_to_history(before: State, after: State) -> Bool {
   })
 }
 
-// Recruiters lose a school's entries when it's sealed. While a request waits, its place doesn't move,
-// so the grant that would follow a note at once is the one that follows it later.
+// Recruiters lose a school's entries when it's sealed. While a request waits, its place doesn't
+// move, so the grant that would follow a note at once is the one that follows it later.
 pub fn keeps_notes_through_grants(before: State, after: State) -> Bool {
   after.entries.all_changes(before.entries, (key, _, _) => {
     entry = entry_at(after, key) else return true

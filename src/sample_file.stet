@@ -50,7 +50,25 @@ pub fn read(bytes: [u8]) -> List<SampledPlace> fails BadSample {
   }
 
   if not problems.is_empty() { fail BadSample { problems } }
-  places.sorted_by(place => place.number)
+  sorted = places.sorted_by(place => place.number)
+  prove has_each_school_once(sorted)
+  with_first_spellings(sorted)
+}
+
+// Gives each place its stratum as the first place in that stratum spells it.
+fn with_first_spellings(places: [SampledPlace]) -> List<SampledPlace> {
+  claim spells_each_stratum_once(result)
+  claim if has_each_school_once(places) { has_each_school_once(result) }
+  claim result.size == places.size and every i in 0..places.size {
+    result[i] == SampledPlace { ..places[i], stratum: result[i].stratum }
+      and spelling.key_of(result[i].stratum) == spelling.key_of(places[i].stratum)
+  }
+
+  strata = places.group_by(place => spelling.key_of(place.stratum))
+  places.map(place => {
+    peers = strata.get(spelling.key_of(place.stratum)) else panic("each place is in a group")
+    SampledPlace { ..place, stratum: peers[0].stratum }
+  })
 }
 
 spec fn has_each_school_once(places: [SampledPlace]) -> Bool {
@@ -143,7 +161,9 @@ fn read_row(reader: csv.Reader, has_decimal_comma: Bool) -> Row {
   // A substitute stands in for its place, so only the original's weight is read.
   weight_text = whole_cell(reader, "weight")
   weight = if turn is :original { read_weight(weight_text, has_decimal_comma) } else { none }
-  Row { line: reader.line, number, turn, school, stratum: cell(reader, "stratum"), weight }
+  written = cell(reader, "stratum")
+  stratum = if as_seen(written).is_empty() { "" } else { written }
+  Row { line: reader.line, number, turn, school, stratum, weight }
 }
 
 // A column that the file leaves out counts as blank.
@@ -239,7 +259,9 @@ fn place_from(rows: [Row]) -> SampledPlace {
   }
 
   (original, first, second) = (only(rows, :original), only(rows, :first), only(rows, :second))
-  if rows.first_where(it => it.stratum != "" and it.stratum != original.stratum) is some(stray) {
+  key = spelling.key_of(original.stratum)
+  if rows.first_where(it => it.stratum != "" and spelling.key_of(it.stratum) != key)
+      is some(stray) {
     fail bad("Line {stray.line}: a substitute has to be in its original school's stratum.")
   }
 

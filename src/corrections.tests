@@ -459,3 +459,41 @@ test "a line break from an upload stays through the form, and isn't taken for a 
     expect school_at(admin, 1, :original) == School { ..was, contact: "Office\n555 01001" }
   })
 }
+
+// Returns the admin. Place 3's Ash is uploaded with these cells.
+fn with_third_ash(name: Str, town: Str, contact: Str) -> TestClient {
+  admin = signed_in("admin")
+  sample = sample_text(4).replace("Ash 3,Ashton,", "\"{name}\",\"{town}\",\"{contact}\"")
+  open_country(admin, "NOR", "Norway", sample)
+  admin
+}
+
+// Opens the form for place 3's Ash. Asking for its size moves the test to Chromium, so that the
+// fields treat line breaks as real ones do.
+fn open_third_ash(tab: BrowserTab) {
+  tab.click(css(".slot:first-child button", showing: "Correct details"))
+  expect tab.bounding_box(css("dialog")).width > 0.0
+}
+
+test "correcting a name that has a line break keeps its words apart, and the town as it was"
+    with test_tabs {
+  play(() => {
+    admin = with_third_ash("Ash Upper\nSecondary Scool", "Old\nAshton", "")
+    tab = admin.open_tab("/places/NOR/3")
+    open_third_ash(tab)
+    tab.press_in("Town", "ctrl+end")
+    tab.press("space")
+    send_form(tab, [])
+    expect tab.has_text(css("dialog"), "None of the details has changed.")
+    tab.click("Cancel")
+
+    open_third_ash(tab)
+    tab.press_in("Name", "ctrl+end")
+    for key in ["left", "left", "left", "h"] { tab.press(key) }
+    send_form(tab, [])
+    expect cards(tab)[..2] == ["Ash Upper Secondary School", "Ash-3 · Old Ashton"]
+    expect changes_shown(tab)
+      == ["Name: from “Ash Upper Secondary Scool” to “Ash Upper Secondary School”"]
+    expect in_sheet(admin, 3) == ["Ash-3|Ash Upper\nSecondary School|Old\nAshton|"]
+  })
+}

@@ -497,3 +497,34 @@ test "correcting a name that has a line break keeps its words apart, and the tow
     expect in_sheet(admin, 3) == ["Ash-3|Ash Upper\nSecondary School|Old\nAshton|"]
   })
 }
+
+test "whatever parts a detail's words, the form saves what was typed and no other change"
+    with test_tabs {
+  set_time_limit(2m)
+  play(() => {
+    uploaded = "Old{each("\n", "\r\n", "\r", " \n\n", "\t", "\u{2028}")}Ash"
+    admin = with_third_ash(uploaded, uploaded, uploaded)
+    tab = admin.open_tab("/places/NOR/3")
+    for index, label in ["Name", "Town", "Contact"] {
+      before = details_of_third_ash(admin)
+      open_third_ash(tab)
+      tab.press_in(label, "ctrl+end")
+      tab.press("space")
+      send_form(tab, [])
+      expect details_of_third_ash(admin) == before
+      expect tab.has_text(css("dialog"), "None of the details has changed.")
+
+      tab.press_in(label, "ctrl+end")
+      tab.press("x")
+      tab.click("Log it")
+      after = details_of_third_ash(admin)
+      expect unicode.words(after[index]) == ["Old", "Ash", "x"]
+      expect after[..index] == before[..index] and after[index + 1..] == before[index + 1..]
+    }
+  })
+}
+
+fn details_of_third_ash(client: TestClient) -> List<Text> {
+  School { name, town, contact, .. } = school_at(client, 3, :original)
+  [name, town, contact]
+}

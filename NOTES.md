@@ -57,6 +57,7 @@ A *place* is one slot in a country's sample. It has an original school, a first 
 - An ineligible place takes only notes and corrections until it's made eligible again.
 - A school in a released sample can be corrected whenever its place takes a note, and the agency can correct a sealed one. A draft is corrected by uploading it again.
 - As in an upload, a correction drops the spaces around each value, each may have up to 200 characters, and only the name can't be blank. One that changes nothing is refused.
+- A correction's form shows a value's line breaks, and an untouched field keeps its value. Typing only spaces around a value changes nothing, however the upload wrote its line breaks.
 - A correction is one entry about its own school, whoever's turn it is, and gives the old and the new value of whatever changed. Its kind is "Details corrected".
 - An entry keeps the name that its school had until it was logged (rule 9), so the one that renames a school is the last under the old name. Everything else shows a school's present details.
 - A place's history is shown 50 entries to a page, newest first. Logging a step returns to the first page.

@@ -1,5 +1,6 @@
 // The form for one step, which says what the step will do before it's logged.
 import calls { Seen }
+import unicode
 import widgets/dialog
 import ../../share/progress { Progress, Step, Turn }
 import ../../share/reasons { Reason }
@@ -40,8 +41,10 @@ pub view StepDialog(
     <form
       on.submit={
         if step is :correct {
+          typed = as_meant(@details, details_at(@opened, card))
+
           // allow(unchecked-edit): no refresh changes `opened`.
-          await Server.corrections.correct(Seen.of(@opened.bookmark), card, @details, @note)
+          await Server.corrections.correct(Seen.of(@opened.bookmark), card, typed, @note)
         } else {
           // allow(unchecked-edit): no refresh changes `opened`.
           await Server.steps.log(Seen.of(@opened.bookmark), step, form)
@@ -104,15 +107,27 @@ fn details_at(place: PlacePage, turn: Turn) -> SchoolDetails {
   SchoolDetails { name: school.name, town: school.town, contact: school.contact }
 }
 
+// Once a field is touched, the browser gives each of its line breaks as LF, where an upload may have
+// CR LF or CR. That alone isn't a change.
+fn as_meant(typed: SchoolDetails, saved: SchoolDetails) -> SchoolDetails {
+  SchoolDetails {
+    name: saved_if_same(typed.name, saved.name),
+    town: saved_if_same(typed.town, saved.town),
+    contact: saved_if_same(typed.contact, saved.contact),
+  }
+}
+
+fn saved_if_same(typed: Str, saved: Str) -> Text {
+  in_field = saved.replace("\r\n", "\n").replace("\r", "\n")
+  if unicode.trim(typed) == in_field { saved } else { typed }
+}
+
 // Typing that came back after a reload could undo a colleague's correction, so none is stored.
 view DetailFields(edit details: SchoolDetails, is_agency: Bool) {
-  // An upload's contact may be an address of several lines, which an input would run together.
-  var has_lines = @details.contact.has('\n')
-
   <div class="stack" data-never-store="">
     if is_agency {
-      <Field label="Name" name="name" value={edit @details.name} required autocomplete="off"/>
-      <Field label="Town" name="town" value={edit @details.town} autocomplete="off"/>
+      <DetailField label="Name" name="name" text={edit @details.name} is_required={true}/>
+      <DetailField label="Town" name="town" text={edit @details.town}/>
     } else {
       <p>
         {@details.name}
@@ -121,14 +136,22 @@ view DetailFields(edit details: SchoolDetails, is_agency: Bool) {
         <small class="muted">"Only the agency changes a school's name or town."</small>
       </p>
     }
-    if @has_lines {
-      <label>
-        "Contact" <textarea name="contact" value={edit @details.contact} rows="3"></textarea>
-      </label>
-    } else {
-      <Field label="Contact" name="contact" value={edit @details.contact} autocomplete="off"/>
-    }
+    <DetailField label="Contact" name="contact" text={edit @details.contact}/>
   </div>
+}
+
+view DetailField(label: Str, name: Literal, edit text: Text, is_required: Bool = false) {
+  // An uploaded cell may have several lines, which an input would run together.
+  var has_lines = @text.has('\n') or @text.has('\r')
+
+  if @has_lines {
+    <label>
+      {label}
+      <textarea name={name} value={edit @text} rows="3" required={is_required}></textarea>
+    </label>
+  } else {
+    <Field label={label} name={name} value={edit @text} required={is_required} autocomplete="off"/>
+  }
 }
 
 fn outcome_of(place: PlacePage, step: Step) -> Progress {

@@ -1,6 +1,7 @@
 import calls { Seen }
 import test_tabs { BrowserTab, css }
 import server/scenarios { TestClient, wait }
+import ./account { sign_in_by_form }
 import ./book { stages }
 import ./main { play }
 import ./participation
@@ -152,6 +153,42 @@ test "a typed note goes only once it's saved, or canceled while it could have be
     tab.click("Ash 2")
     tab.click("Add a note")
     expect tab.value("Note") == ""
+  })
+}
+
+// Opens the form for a note, and returns what it starts with.
+fn note_in_form(tab: BrowserTab) -> Text {
+  tab.click("Add a note")
+  tab.value("Note")
+}
+
+test "a refused note lasts through other pages and a reload, at its own place and for its author" {
+  play(() => {
+    (admin, ann) = open_norway(4)
+    _ = invited("bo", :recruiter, "NOR")
+    tab = ann.open_tab("/places/NOR/1")
+    tab.click("Add a note")
+    tab.type("Note", "Long call")
+    log_steps(admin, 1, [:note])
+    tab.click("Log it")
+    expect tab.has_text(css("dialog"), "your note will be kept")
+    for button in ["Cancel", "Norway", "Ash 2"] { tab.click(button) }
+    expect note_in_form(tab) == ""
+
+    for button in ["Cancel", "Norway", "Ash 1"] { tab.click(button) }
+    tab.reload()
+    expect note_in_form(tab) == "Long call"
+    tab.click("Log it")
+    expect tab.texts(css(".history p")) == ["Long call", "By phone."]
+    tab.reload()
+    expect note_in_form(tab) == ""
+
+    tab.type("Note", "Private")
+    tab.press("escape")
+    tab.click("Sign out")
+    sign_in_by_form(tab, "bo", "a-password")
+    tab.click("Ash 1")
+    expect note_in_form(tab) == "" and not tab.screen().contains("Private")
   })
 }
 

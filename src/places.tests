@@ -1,4 +1,5 @@
 import calls { Seen }
+import random
 import test_tabs { BrowserTab, css }
 import server/scenarios { TestClient, wait }
 import ./account { sign_in_by_form }
@@ -189,6 +190,89 @@ test "a refused note lasts through other pages and a reload, at its own place an
     sign_in_by_form(tab, "bo", "a-password")
     tab.click("Ash 1")
     expect note_in_form(tab) == "" and not tab.screen().contains("Private")
+  })
+}
+
+// The same few texts come again, and the agency logs them too, so that a kept note can't be told
+// from a saved one by its text.
+test "wherever its author goes, each form starts with the note that's kept for its place and tab" (
+  seed: u32,
+) {
+  set_time_limit(2m)
+  play(() => {
+    (admin, ann) = open_norway()
+    tabs = [ann.open_tab("/"), ann.open_tab("/")]
+    var kept = Map<(Int, Int), Text>(), dice = random.new(Int(seed))
+    for _ in 0..20 {
+      (which, number) = (dice.below(4) / 3, 1 + dice.below(2))
+      tab = tabs[which]
+      if dice.below(2) == 0 { tab.reload() }
+      for link in ["Recruiting book", "Ash {number}"] { tab.click(link) }
+      is_correction = dice.below(3) == 0
+      tab.click(if is_correction { "Correct details Ash {number}" } else { "Add a note" })
+      edit note = kept.get_or_insert((which, number), "")
+      expect tab.value(css("textarea")) == note
+
+      if is_correction {
+        contact = place_of(ann, number).slots[0].school?.contact else panic("Ash is shown")
+        expect tab.value("Contact") == contact
+        tab.type("Contact", "{contact}5")
+      }
+
+      if note == "" or dice.below(2) == 0 {
+        note = ["By phone.", "Rang.\nNo answer."][dice.below(2)]
+        tab.type(css("textarea"), note)
+      }
+
+      is_overtaken = dice.below(3) == 0
+      if is_overtaken {
+        log_steps(admin, number, [:note])
+        wait(15s)
+      }
+
+      way_out = ["Log it", "Cancel", "escape", "reload", "back"][dice.below(5)]
+      match way_out {
+        "escape" => tab.press("escape")
+        "reload" => tab.reload()
+        "back" => tab.back()
+        else => {
+          tab.click(way_out)
+          if not is_overtaken { note = "" } else if way_out == "Log it" { tab.click("Cancel") }
+        }
+      }
+    }
+  })
+}
+
+test "a note whose reply never came is kept just if it wasn't logged" {
+  play(() => {
+    (_, ann) = open_norway(1)
+    add_notes(ann, 1, 1)
+    tab = ann.open_tab("/places/NOR/1")
+    tab.click("Add a note")
+    tab.type("Note", "Call 1")
+    is_logged = each(false, true)
+    tab.set_network(if is_logged { :lost_reply(100) } else { :lost_request(100) }, only: "log")
+    tab.click("Log it")
+    tab.reload()
+    tab.set_network(:ok)
+    expect history_shown(tab).size == if is_logged { 2 } else { 1 }
+    expect note_in_form(tab) == if is_logged { "" } else { "Call 1" }
+  })
+}
+
+test "a note goes once it's logged, even if its author has left the place by then" {
+  play(() => {
+    tab = open_norway(1).1.open_tab("/places/NOR/1")
+    tab.click("Add a note")
+    tab.type("Note", "Long call")
+    tab.set_network(:late_reply(5s), only: "log")
+    tab.click("Log it")
+    tab.press("escape")
+    tab.click("Norway")
+    wait(15s)
+    tab.click("Ash 1")
+    expect tab.texts(css(".history p")) == ["Long call"] and note_in_form(tab) == ""
   })
 }
 

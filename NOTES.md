@@ -42,7 +42,8 @@ A *place* is one slot in a country's sample. It has an original school, a first 
 - A step is dated when it's logged. The chart's days are in UTC.
 - A refusal or a withdrawal needs a reason. "Another reason", taking a step back, a change of eligibility, a request, declining one and a correction each need a note. Cancelling or granting a request needs none, even for ineligibility.
 - A recruiter can write 5,000 notes in all, counting those that go with a step or a correction. After that they can log only steps that have none. The agency has no limit.
-- A step or a correction is refused if anyone has logged anything at that place since its form was opened, even about a sealed school. Its note is then kept for the next form at that place, as it is after Escape. A batch of invitations is logged whole or not at all.
+- A step or a correction is refused if anyone has logged anything at that place since its form was opened, even about a sealed school. A batch of invitations is logged whole or not at all.
+- A note that has been typed and not logged, as after such a refusal or Escape, is in the next form at that place in that tab, even after a reload or a visit to other pages. It goes once it's logged, a form that's up to date is cancelled, its author signs out or the tab is closed. It's never in a form at another place, or shown to someone else who signs in. A correction's form still starts with the school's present details.
 - Taking back undoes the latest standing step that moved a school, and leaves all three as they were just before it. Taking back a comeback doesn't reopen its request. It passes over a correction, so a wrong one is mended by another.
 - At an eligible place, a recruiter can ask that a school come back if it and every school ahead of it have dropped out, or that the place be marked ineligible if its original hasn't.
 - While a request waits, its place is "With the agency" and takes only notes and corrections, and a batch of invitations that includes it is refused. Rates and verdicts ignore the request.

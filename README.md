@@ -90,13 +90,14 @@ The proofs are about the server, and stop before the page and before a spreadshe
 - That data from an earlier release opens, with each note about the same school and the same strata.
 - People acting at once, lost replies, crashes, and the largest sample with all the notes that one recruiter can write.
 - That every query answers once ten recruiters have each written 5,000 of the longest notes at one place, that the agency's list opens with 50,000 such requests waiting, and that a history opens with 50,000 of the longest corrections.
-- Accounts, the name that a new admin gets, and the whole page, including what its forms send and how it draws the figures.
+- Accounts, the name that a new admin gets, and the whole page, including what its forms send, the notes that it keeps and how it draws the figures.
 
 ## Its limits
 
 - A server has one survey.
 - Nothing can tell a true refusal from an invented one. A quick one is flagged, and the agency can read who logged what, and when.
 - Nothing stops someone from remembering a school that was sealed again. If the agency names a sealed school in a note, despite the warning, recruiters read it and nobody can erase it. The same goes for a request's note, and for a note that's added while the request waits. Each is about the school in question, so it stays readable even if it names a substitute that the grant seals.
+- If a page is reloaded or left with a form open, Stet also quotes what was typed in a notice, which stays until it's dismissed. And if that happens while a note is being sent from a later page of the history, the next form has the note even if it was logged.
 - The app doesn't record whether a school that's stood down has been told. Someone can say so in a note.
 - Once a request or a correction has been made, a release from before those existed won't start on the data. Nor will one that filed every note under the school whose turn it was, once a note has been added while a request waits.
 - When the agency corrects a sealed substitute, any form that's open at that place goes out of date. A recruiter can tell from that, or from the place's number of entries, that something hidden was logged, though not what. They can tell which substitute it was about only if just one is sealed.
@@ -119,7 +120,7 @@ The proofs are about the server, and stop before the page and before a spreadshe
 - src/ is the server. state.stet has the tables, rules.stet what every change has to keep, and access.stet who may see and do what. privacy.stet is only proof.
 - site/ is the page, which starts in site/src/app.stet.
 
-The page uses Stet's look, data tables, dialogs, menus, tabs, toasts, tooltips and drop zone. It leaves two parts that might fit. A country is chosen in a plain select and not a combobox, since the list is short and fixed. A sample skips the upload queue, since it's one small file whose refusal lists several problems. Stet has no part for charts, so the bars and the chart are drawn here.
+The page uses Stet's look, data tables, dialogs, menus, tabs, toasts, tooltips and drop zone. It leaves three parts that might fit. A country is chosen in a plain select and not a combobox, since the list is short and fixed. A sample skips the upload queue, since it's one small file whose refusal lists several problems. An unsent note is in the tab's session storage and not a draft, which would stay on the device after a sign-out. Stet has no part for charts, so the bars and the chart are drawn here.
 
 ## Putting it online
 Stet's pages are experimental.

@@ -195,14 +195,12 @@ test "a refused note lasts through other pages and a reload, at its own place an
 
 // The same few texts come again, and the agency logs them too, so that a kept note can't be told
 // from a saved one by its text.
-test "wherever its author goes, each form starts with the note that's kept for its place and tab" (
-  seed: u32,
-) {
+test "wherever its author goes, each form starts with the note that's kept for its place and tab" {
   set_time_limit(2m)
   play(() => {
     (admin, ann) = open_norway()
     tabs = [ann.open_tab("/"), ann.open_tab("/")]
-    var kept = Map<(Int, Int), Text>(), dice = random.new(Int(seed))
+    var kept = Map<(Int, Int), Text>(), dice = random.new(each(0..8))
     for _ in 0..20 {
       (which, number) = (dice.below(4) / 3, 1 + dice.below(2))
       tab = tabs[which]
@@ -273,6 +271,23 @@ test "a note goes once it's logged, even if its author has left the place by the
     wait(15s)
     tab.click("Ash 1")
     expect tab.texts(css(".history p")) == ["Long call"] and note_in_form(tab) == ""
+  })
+}
+
+test "a kept note waits for its author if their session ends, and not for anyone else" {
+  play(() => {
+    (admin, _) = open_norway(1)
+    (bo, bo_id) = invited("bo", :recruiter, "NOR")
+    tab = bo.open_tab("/places/NOR/1")
+    tab.click("Add a note")
+    tab.type("Note", "Private")
+    tab.press("escape")
+    for is_disabled in [true, false] { admin.send(Server.people.set_disabled(bo_id, is_disabled)) }
+    wait(15s)
+    if each(false, true) { tab.reload() }
+    name = each("bo", "ann")
+    sign_in_by_form(tab, name, "a-password")
+    expect note_in_form(tab) == if name == "bo" { "Private" } else { "" }
   })
 }
 

@@ -4,6 +4,7 @@ import locale
 import router
 import extra/data_table/pagination { Pagination }
 import ../../share/progress { Progress, Step, Turn }
+import ../../src/account
 import ../../src/countries
 import ../../src/places { PlacePage, Slot }
 import ./layout { Shell }
@@ -16,10 +17,10 @@ view PlaceScreen(
   number: Int,
   edit page: Int = 1,
 ) at "/places/{code}/{number}" in Shell {
+  live me = await Server.account.me()
   live heading = await Server.countries.heading(code)
   live place = await Server.places.one(code, number, @page)
   var chosen: (Step, Turn)? = none  // with the school whose card has its button
-  var unsent_note = ""
 
   <title>"Place {number} in {@heading.details.name}"</title>
   <header>
@@ -62,8 +63,7 @@ view PlaceScreen(
       place={@place}
       step={step}
       card={card}
-      is_agency={@heading.is_agency}
-      note={edit @unsent_note}
+      me={@me}
       on.save={@page = 1}
       on.close={@chosen = none}
     />

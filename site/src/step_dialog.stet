@@ -5,27 +5,22 @@ import widgets/dialog
 import ../../share/progress { Progress, Step, Turn }
 import ../../share/reasons { Reason }
 import ../../share/school_details { SchoolDetails }
+import ../../src/account { Me }
 import ../../src/corrections
 import ../../src/places { PlacePage }
 import ../../src/steps
+import ./kept_notes
 import ./layout { Field }
 import ./wording { name_at, purpose_of, step_button, undone_noun }
 
 // It keeps to the place as it was when it opened. If a colleague logs something meanwhile, the
 // server refuses the step, so that it can't land on another school than the one that's named here.
-// Its author then has to close the form and open another, so `note` belongs to the screen.
+// Its author then has to close the form and open another, so the note is kept as it's typed.
 // `card` is the school whose card had the button.
-pub view StepDialog(
-  place: PlacePage,
-  step: Step,
-  card: Turn,
-  is_agency: Bool,
-  edit note: Text,
-  on.save,
-  on.close,
-) {
+pub view StepDialog(place: PlacePage, step: Step, card: Turn, me: Me, on.save, on.close) {
   var opened = copy place
   var details = details_at(place, card)
+  var note = kept_notes.note_at(place, me.name)
   live is_overtaken = place.bookmark != @opened.bookmark
   live is_drop_out = step is :refuse | :withdraw
 
@@ -33,24 +28,26 @@ pub view StepDialog(
   live way_out = if step is :cancel { "Close" } else { "Cancel" }
 
   fn cancel() {
-    if not @is_overtaken { @note = "" }
+    if not @is_overtaken { kept_notes.forget(@opened, @note) }
     on.close()
   }
 
   <dialog.Dialog aria-label={title_for(@opened, step, card)} on.close={on.close()}>
     <form
       on.submit={
+        sent_note = copy @note
+        kept_notes.keep(@opened, sent_note, is_sent: true)
         if step is :correct {
           typed = as_meant(@details, details_at(@opened, card))
 
           // allow(unchecked-edit): no refresh changes `opened`.
-          await Server.corrections.correct(Seen.of(@opened.bookmark), card, typed, @note)
+          await Server.corrections.correct(Seen.of(@opened.bookmark), card, typed, sent_note)
         } else {
           // allow(unchecked-edit): no refresh changes `opened`.
           await Server.steps.log(Seen.of(@opened.bookmark), step, form)
         }
 
-        @note = ""
+        kept_notes.forget(@opened, sent_note)
         await on.save()
         await on.close()
       }
@@ -69,13 +66,19 @@ pub view StepDialog(
         </label>
       }
       if step is :correct {
-        <DetailFields details={edit @details} is_agency={is_agency}/>
+        <DetailFields details={edit @details} is_agency={me.is_agency}/>
       }
       <label>
         {note_label(step)}
-        <textarea name="note" value={edit @note} rows="3" required={step.needs_note()}></textarea>
+        <textarea
+          name="note"
+          value={edit @note}
+          on.input={kept_notes.keep(@opened, value)}
+          rows="3"
+          required={step.needs_note()}
+        ></textarea>
       </label>
-      if is_agency {
+      if me.is_agency {
         <small class="muted">"Recruiters will read this, so don't name a sealed school."</small>
       }
       if @is_overtaken {

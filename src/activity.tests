@@ -1,11 +1,13 @@
+import calls { Seen }
 import test_tabs { BrowserTab, css }
 import server/scenarios { TestClient, wait }
 import ./book { busy_norway }
 import ./main { play }
 import ./people { invited }
 import ./places { add_notes }
+import ./report { refuse }
 import ./samples { open_country, sample_text }
-import ./steps { log_steps, open_norway }
+import ./steps { log_steps, open_norway, place_of }
 
 with scenarios
 
@@ -89,6 +91,39 @@ test "a search reads each entry's kind, school, note, place and author" with tes
     expect rows_found(tab, "phone ann 7") == ["Ash 7 was invited"]
     expect rows_found(tab, "admin") == ["The place was marked ineligible"]
     expect rows_found(tab, "willow").is_empty() and tab.is_focused("Search")
+  })
+}
+
+test "a search finds an entry by the words of its sentence and its reason" with test_tabs {
+  play(() => {
+    (_, ann) = open_norway(4)
+    log_steps(ann, 1, [:invite, :refuse])
+    log_steps(ann, 2, [:invite, :agree])
+    ann.send(Server.steps.log(Seen.of(place_of(ann, 2).bookmark), :withdraw, :staff))
+    tab = ann.open_tab("/countries/NOR/activity")
+    expect rows_found(tab, "invited") == ["Ash 2 was invited", "Ash 1 was invited"]
+    for word in ["refused", "dates", "Refusals"] {
+      expect rows_found(tab, word) == ["Ash 1 refused: the dates don't suit"]
+    }
+
+    expect rows_found(tab, "agreed") == ["Ash 2 agreed"]
+    for word in ["withdrew", "staff"] {
+      expect rows_found(tab, word) == ["Ash 2 withdrew: not enough staff"]
+    }
+  })
+}
+
+test "a recruiter's search doesn't find why a sealed school refused" with test_tabs {
+  play(() => {
+    (admin, ann) = open_norway(4)
+    log_steps(ann, 4, [:invite, :refuse, :invite])
+    refuse(ann, 4, :staff)
+    log_steps(admin, 4, [:take_back, :take_back, :take_back])
+    office = admin.open_tab("/countries/NOR/activity")
+    expect rows_found(office, "staff") == ["Birch 4 refused: not enough staff"]
+    field = ann.open_tab("/countries/NOR/activity")
+    expect rows_found(field, "staff").is_empty()
+    expect rows_found(field, "refused") == ["Ash 4 refused: the dates don't suit"]
   })
 }
 

@@ -76,7 +76,7 @@ fn turns_listed(client: TestClient) -> Text {
 
 fn rows_shown(tab: BrowserTab) -> List<Text> { tab.texts(css("tbody .row-link")) }
 
-fn rows_found(tab: BrowserTab, words: Str) -> List<Text> {
+pub fn rows_found(tab: BrowserTab, words: Str) -> List<Text> {
   tab.type("Search", words)
   wait(2s)
   rows_shown(tab)
@@ -109,6 +109,42 @@ test "a search finds an entry by the words of its sentence and its reason" with 
     expect rows_found(tab, "agreed") == ["Ash 2 agreed"]
     for word in ["withdrew", "staff"] {
       expect rows_found(tab, word) == ["Ash 2 withdrew: not enough staff"]
+    }
+  })
+}
+
+test "every kind of entry is found by all that its row says" with test_tabs {
+  set_time_limit(2m)
+  play(() => {
+    (admin, ann) = open_norway()
+    log_steps(admin, 1, [:exclude, :restore, :note, :correct])
+    log_steps(ann, 1, [:ask_exclusion, :cancel, :invite, :agree, :take_back, :agree, :withdraw])
+    for reason in Reason.all {
+      log_steps(ann, 2, [:invite])
+      ann.send(Server.steps.log(Seen.of(place_of(ann, 2).bookmark), :refuse, reason, "By phone."))
+      log_steps(admin, 2, [:take_back, :take_back])
+    }
+
+    log_steps(ann, 1, [:invite, :refuse, :invite, :refuse])
+    for (request, decision) in [
+      (Step.ask_second_back, Step.decline),
+      (Step.ask_first_back, Step.grant),
+      (Step.ask_original_back, Step.grant),
+    ] {
+      log_steps(ann, 1, [request])
+      log_steps(admin, 1, [decision])
+    }
+
+    log_steps(admin, 1, [:take_back])
+    expect Step.all.all(step => place_of(admin, 1).history.any(entry => entry.step == step))
+
+    tab = (if each(true, false) { admin } else { ann }).open_tab(
+      "/countries/NOR/activity?page_size=100"
+    )
+    listed = rows_shown(tab)
+    for sentence in Set.of(listed) {
+      expect rows_found(tab, sentence).count(it => it == sentence)
+        == listed.count(it => it == sentence)
     }
   })
 }

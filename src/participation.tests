@@ -1,8 +1,9 @@
 import calls { Edit }
 import test_tabs { BrowserTab, css }
 import server/scenarios { wait }
-import ../share/standard { Standard }
+import ../share/standard { Standard, Verdict }
 import ./account { signed_in }
+import ./activity { rows_found }
 import ./book { busy_norway }
 import ./countries { add_country }
 import ./main { play }
@@ -38,6 +39,26 @@ test "the overview has each country's two rates, unweighted and weighted" with t
     expect tab.texts(css("tr:has(a[href*=NOR]) td"))[..4] == ["Norway", "7", "10.7%", "35.7%"]
     expect tab.attribute(css("tr:has(a[href*=NOR]) .mark"), "style")?.contains("85%") == true
     expect tab.attribute(css("tr:has(a[href*=NOR]) .floor"), "style")?.contains("50%") == true
+  })
+}
+
+test "the overview's search finds each country by the verdict that its row shows" with test_tabs {
+  play(() => {
+    (admin, _) = busy_norway()
+    open_country(admin, "ITA", "Italy", sample_text(1))
+    for (code, name) in [("CHL", "Chile"), ("FIJ", "Fiji")] {
+      open_country(admin, code, name, sample_text(2))
+      (recruiter, _) = invited(code.lower_ascii(), :recruiter, code)
+      log_steps(recruiter, 1, [:invite, :agree], code)
+      if code == "FIJ" { log_steps(recruiter, 2, [:invite, :refuse], code) }
+      log_steps(recruiter, 2, [:invite, :agree], code)
+    }
+
+    add_country(admin, "PER", "Peru")
+    tab = admin.open_tab("/")
+    (countries, shown) = (tab.texts(css("tbody .row-link")), verdicts(tab))
+    expect Set.of(shown).size == Verdict.all.size + 1
+    for index, verdict in shown { expect rows_found(tab, verdict) == [countries[index]] }
   })
 }
 

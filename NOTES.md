@@ -62,7 +62,7 @@ A *place* is one slot in a country's sample. It has an original school, a first 
 - A correction is one entry about its own school, whoever's turn it is, and gives the old and the new value of whatever changed. Its kind is "Details corrected".
 - An entry keeps the name that its school had until it was logged (rule 9), so the one that renames a school is the last under the old name. Everything else shows a school's present details.
 - A place's history is shown 50 entries to a page, newest first. Logging a step returns to the first page.
-- The Activity's search and filters cover every entry that the reader may see, on whichever page. The search reads an entry's kind, school, note, place and author, and the values that a correction changed. It knows the school by its name in that entry and by its present one. A grant of ineligibility is of two kinds, "Requests granted" and "Marked ineligible".
+- The Activity's search and filters cover every entry that the reader may see, on whichever page. The search reads the sentence that an entry's row shows, with its reason, and its kind, school, note, place and author, and the values that a correction changed. It knows the school by its name in that entry and by its present one. A grant of ineligibility is of two kinds, "Requests granted" and "Marked ineligible".
 - The agency is warned not to name a sealed school in a note, and isn't refused if it does.
 - When a substitute is sealed again, recruiters no longer see its entries, or what it had answered. Their chart leaves those out too, so its earlier days may differ from the agency's.
 - An open invitation is "To chase" once nothing has been logged at its place for ten days. A correction counts, as a note does. But that of a sealed school moves neither this nor the book's "Last entry", where a recruiter would see it (rule 14).

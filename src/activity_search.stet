@@ -3,6 +3,7 @@ import text_search
 import extra/data_table { Query }
 import extra/text_order
 import ../share/progress { Step }
+import ../share/sentences { sentence }
 import ./activity { ShownEntry }
 
 // The Activity's columns, by their names in a query.
@@ -38,7 +39,8 @@ fn passes(ticked: [Text], value: Str) -> Bool { ticked.is_empty() or ticked.has(
 fn has_words(entry: ShownEntry, words: [Text]) -> Bool {
   if words.is_empty() { return true }
   other_kind = if grants_exclusion(entry) { Step.exclude.plural() } else { "" }
-  var text = "{entry.step.plural()} {other_kind} {entry.school_name} {entry.note.value} {entry.number} {entry.author}"
+  shown = sentence(entry.step, entry.from, entry.to, entry.reason, entry.turn, entry.school_name)
+  var text = "{shown} {entry.step.plural()} {other_kind} {entry.school_name} {entry.note.value} {entry.number} {entry.author}"
   if entry.present_name is some(name) { text.add(" {name.value}") }
   if entry.correction is some(correction) {
     for change in correction.changes() { text.add(" {change.from} {change.to}") }

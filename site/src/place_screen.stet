@@ -4,13 +4,14 @@ import locale
 import router
 import extra/data_table/pagination { Pagination }
 import ../../share/progress { Progress, Step, Turn }
+import ../../share/sentences { purpose_of }
 import ../../src/account
 import ../../src/countries
 import ../../src/places { PlacePage, Slot }
 import ./layout { Shell }
 import ./marks { Bead, Changes, QuickBadge, StatusBadge }
 import ./step_dialog { StepDialog }
-import ./wording { describe, id_and_town, name_at, purpose_of, step_button }
+import ./wording { describe, id_and_town, name_at, step_button }
 
 view PlaceScreen(
   code: Text,

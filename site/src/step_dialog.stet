@@ -5,13 +5,14 @@ import widgets/dialog
 import ../../share/progress { Progress, Step, Turn }
 import ../../share/reasons { Reason }
 import ../../share/school_details { SchoolDetails }
+import ../../share/sentences { purpose_of, undone_noun }
 import ../../src/account { Me }
 import ../../src/corrections
 import ../../src/places { PlacePage }
 import ../../src/steps
 import ./kept_notes
 import ./layout { Field }
-import ./wording { name_at, purpose_of, step_button, undone_noun }
+import ./wording { name_at, step_button }
 
 // It keeps to the place as it was when it opened. If a colleague logs something meanwhile, the
 // server refuses the step, so that it can't land on another school than the one that's named here.
@@ -110,8 +111,8 @@ fn details_at(place: PlacePage, turn: Turn) -> SchoolDetails {
   SchoolDetails { name: school.name, town: school.town, contact: school.contact }
 }
 
-// Once a field is touched, the browser gives each of its line breaks as LF, where an upload may have
-// CR LF or CR. That alone isn't a change.
+// Once a field is touched, the browser gives each of its line breaks as LF, where an upload may
+// have CR LF or CR. That alone isn't a change.
 fn as_meant(typed: SchoolDetails, saved: SchoolDetails) -> SchoolDetails {
   SchoolDetails {
     name: saved_if_same(typed.name, saved.name),

@@ -1,6 +1,7 @@
 // The words that several screens use.
-import ../../share/progress { Progress, Request, Status, Step, Turn }
+import ../../share/progress { Progress, Status, Step, Turn }
 import ../../share/school_details { Change }
+import ../../share/sentences { sentence }
 import ../../src/activity { ShownEntry }
 import ../../src/places { PlacePage }
 import ../../src/records { School }
@@ -43,45 +44,8 @@ pub table step_button(step: Step) -> Str {
   :correct       => "Correct details"
 }
 
-// What follows "a request". `name` is that of the school in question.
-pub fn purpose_of(request: Request?, name: Str) -> Text {
-  match request {
-    some(:exclusion) => "to mark the place of {name} ineligible"
-    some(:comeback(_)) => "to bring back {name}"
-    none => panic("only a step that makes or settles a request has a purpose")
-  }
-}
-
-// The step that's undone by going back from `from` to `to`, for the school that it moved.
-pub fn undone_noun(from: Progress, to: Progress, turn: Turn) -> Str {
-  match from.status(turn) {
-    :not_invited | :invited | :stood_down => "invitation"
-    :agreed => if to.status(turn).has_dropped_out() { "comeback" } else { "agreement" }
-    :refused => "refusal"
-    :withdrawn => "withdrawal"
-  }
-}
-
 pub fn describe(entry: ShownEntry) -> Text {
-  name = entry.school_name
-  because = if entry.reason is some(reason) { ": {reason.title.lower_ascii()}" } else { "" }
-  match entry.step {
-    :invite => "{name} was invited"
-    :agree => "{name} agreed"
-    :refuse => "{name} refused{because}"
-    :withdraw => "{name} withdrew{because}"
-    :note => "A note about {name}"
-    :correct => "The details of {name} were corrected"
-    :take_back => "The {undone_noun(entry.from, entry.to, entry.turn)} for {name} was taken back"
-    :exclude => "The place was marked ineligible"
-    :restore => "The place was made eligible again"
-    :cancel => "The request {purpose_of(entry.from.request, name)} was cancelled"
-    :grant => "The request {purpose_of(entry.from.request, name)} was granted"
-    :decline => "The request {purpose_of(entry.from.request, name)} was declined"
-    :ask_exclusion | :ask_original_back | :ask_first_back | :ask_second_back => {
-      "A request {purpose_of(entry.to.request, name)}"
-    }
-  }
+  sentence(entry.step, entry.from, entry.to, entry.reason, entry.turn, entry.school_name)
 }
 
 pub fn describe_change(change: Change) -> Text {

@@ -72,6 +72,7 @@ A *place* is one slot in a country's sample. It has an original school, a first 
 - A country is "Not met" before its last day only if it would fall short even if every open place agreed.
 - On the Participation tab, "Not met" says whether the floor, the target or both are out of reach. Open places count as agreeing until the last day has ended, and no comeback is counted on. The bars and the chart show both the floor and the target.
 - The count of reasons leaves out drop-outs that were taken back or that the school came back from, and ineligible places.
+- The overview's search finds a country by the verdict in its row, or by "Not released".
 - Recruiters see their own country's rates.
 - A country's spreadsheet of schools has no sealed substitute, even for the agency.
 - Schools are told apart by id alone, so two may share a name and a town.

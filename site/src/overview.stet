@@ -9,7 +9,7 @@ import ../../src/participation { Standing }
 import ../../src/sheets
 import ../../src/survey { Settings }
 import ./country_forms { NewCountryDialog }
-import ./rate_parts { BasisSwitch, Legend, RateBar, VerdictBadge, in_words }
+import ./rate_parts { BasisSwitch, Legend, RateBar, VerdictBadge, in_words, verdict_title }
 import ./survey_dialog { SurveyDialog }
 
 pub view Overview(settings: Settings, standings: List<Standing>, basis: Basis, on.basis: Basis) {
@@ -66,13 +66,14 @@ view Totals(standings: List<Standing>) {
   </dl>
 }
 
-// The table sorts by these fields, and its cells are drawn from `standing`.
+// The table sorts and searches by these fields, and its cells are drawn from `standing`.
 data CountryRow {
   name: Text,
   eligible: Int,
   original_rate: Int?,
   rate_with_substitutes: Int?,
   verdict: Verdict?,
+  verdict_title: Text,
   standing: Standing,
 }
 
@@ -90,6 +91,7 @@ fn CountryRow.new(standing: Standing) -> CountryRow {
       none
     },
     verdict: standing.verdict,
+    verdict_title: verdict_title(standing.verdict),
     standing,
   }
 }
@@ -103,7 +105,7 @@ view CountryTable(standings: List<Standing>, standard: Standard, children: view(
     data_table.column("original_rate", "Original schools", searchable: false),
     data_table.column("rate_with_substitutes", "With substitutes", searchable: false),
     data_table.column("bar", "Participation", cell_class: "bar-cell", has_data: false),
-    data_table.column("verdict", "Standard"),
+    data_table.column("verdict", "Standard", also_shows: ["verdict_title"]),
   ]
   live table = data_table.table(
     @rows,

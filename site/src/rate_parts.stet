@@ -49,8 +49,10 @@ pub view Legend(standard: Standard, places: Tally? = none) {
 }
 
 pub view VerdictBadge(verdict: Verdict?) {
-  <span class="badge {tone_of(verdict)}">{verdict?.title else "Not released"}</span>
+  <span class="badge {tone_of(verdict)}">{verdict_title(verdict)}</span>
 }
+
+pub fn verdict_title(verdict: Verdict?) -> Str { verdict?.title else "Not released" }
 
 table tone_of(verdict: Verdict?) -> Literal {
   some(:met_by_originals) or some(:met_with_substitutes) => "success"

@@ -48,11 +48,20 @@ export mutation log(
       and db.places.differs_only_at((old db).places, key)
   }
 
+  // It adds that one entry, which corrects no school.
+  spec entry_key = (key.0, key.1, seen.value.entry_count)
+  claim if succeeds {
+    db.entries.differs_only_at((old db).entries, entry_key)
+      and db.entries.row(entry_key) is some(stored)
+      and stored.read(private_rows.read_as(key.0)) is some(entry)
+      and entry.correction is none
+  }
+
   // A note is about the school in question while a request waits, and otherwise about the one whose
   // turn it is.
   claim if succeeds and step is :note {
     (old db).places.row(key)?.progress is some(from)
-      and db.entries.row((key.0, key.1, seen.value.entry_count)) is some(stored)
+      and db.entries.row(entry_key) is some(stored)
       and stored.read(private_rows.read_as(key.0))?.turn() == match from.request {
         some(:comeback(asked)) => asked
         some(:exclusion) => :original

@@ -195,6 +195,26 @@ pub fn rows_with(tab: BrowserTab, filter: Str, choice: Str) -> List<Text> {
   rows_shown(tab)
 }
 
+test "the requests for all three schools are one choice in the filter, and sort in their turn"
+    with test_tabs {
+  play(() => {
+    (_, ann) = open_norway(4)
+    log_steps(ann, 1, [:invite, :refuse, :invite, :refuse, :invite, :refuse])
+    log_steps(ann, 1, [:ask_first_back, :cancel, :ask_second_back, :cancel, :ask_original_back])
+    [ash, birch, cedar] = ["Ash", "Birch", "Cedar"].map(it => "A request to bring back {it} 1")
+      else panic("there are three")
+    tab = ann.open_tab("/countries/NOR/activity")
+    expect rows_with(tab, "Step", "Requests to come back") == [ash, cedar, birch]
+    expect tab.address() == "/countries/NOR/activity?filter=step%3Aask_back"
+    choices = tab.texts(css("[popover] label"))
+    expect choices.size == 14 and choices.count(it => it == "Requests to come back") == 1
+
+    tab.press("escape")
+    tab.click(css("thead button", text: "Step"))
+    expect rows_shown(tab) == [ash, birch, cedar]
+  })
+}
+
 test "a grant of ineligibility is found among the places that were marked ineligible"
     with test_tabs {
   play(() => {

@@ -7,6 +7,7 @@ import ./book { stages }
 import ./main { play }
 import ./participation
 import ./people { invited }
+import ./samples { open_country, sample_text }
 import ./steps { log_steps, open_norway, place_of, set_last_day }
 
 with scenarios, test_tabs
@@ -190,6 +191,23 @@ test "a refused note lasts through other pages and a reload, at its own place an
     sign_in_by_form(tab, "bo", "a-password")
     tab.click("Ash 1")
     expect note_in_form(tab) == "" and not tab.screen().contains("Private")
+  })
+}
+
+test "a kept note isn't in another country's form, and is in any step's at its own place" {
+  play(() => {
+    (admin, _) = open_norway(4)
+    open_country(admin, "CHL", "Chile", sample_text(1))
+    tab = admin.open_tab("/places/NOR/1")
+    tab.click("Add a note")
+    tab.type("Note", "Cedar next")
+    tab.press("escape")
+    tab.visit("/places/CHL/1")
+    expect note_in_form(tab) == ""
+    tab.press("escape")
+    tab.visit("/places/NOR/1")
+    tab.click("Mark ineligible")
+    expect tab.value("Why?") == "Cedar next"
   })
 }
 
@@ -423,5 +441,53 @@ test "the form that cancels a request has no Cancel button that would leave it w
     expect tab.texts(css("dialog footer button")) == ["Close", "Log it"]
     tab.click("Close")
     expect tab.count(css("dialog")) == 0 and stages(ann) == [:with_agency]
+  })
+}
+
+// ## What the forms say
+
+// The heading of the form that this button opens, and what it says will happen.
+fn form_behind(tab: BrowserTab, button: Str) -> List<Text> {
+  tab.reload()
+  tab.click(button)
+  said = tab.texts(css("dialog hgroup > *"))
+  tab.press("escape")
+  said
+}
+
+test "a recruiter's forms name the school that each step is about, and say what it will do" {
+  play(() => {
+    (_, ann) = open_norway(4)
+    tab = ann.open_tab("/places/NOR/1")
+    expect form_behind(tab, "Log invitation")
+      == ["Ash 1 has been invited", "Log this once the invitation has gone out."]
+    log_steps(ann, 1, [:invite])
+    expect form_behind(tab, "Log agreement")
+      == ["Ash 1 has agreed", "The place will count in both rates."]
+
+    log_steps(ann, 1, [:refuse, :invite])
+    expect form_behind(tab, "Log agreement")
+      == ["Birch 1 has agreed", "The place will count only in the rate with substitutes."]
+    expect form_behind(tab, "Take back last step")[0] == "Take back the invitation for Birch 1"
+    expect form_behind(tab, "Ask to bring back Ash 1")[0] == "Ask the agency to bring back Ash 1"
+  })
+}
+
+test "the agency's forms say what a decision will do, and a sealed card says whom it waits for" {
+  play(() => {
+    (admin, ann) = open_norway(4)
+    log_steps(ann, 1, [:invite, :refuse, :invite, :refuse, :ask_original_back])
+    office = admin.open_tab("/places/NOR/1")
+    expect form_behind(office, "Decline the request")
+      == ["Decline the request to bring back Ash 1", "The place will go on from where it left off."]
+    expect form_behind(office, "Correct details Cedar 1")[0] == "Correct the details of Cedar 1"
+    expect form_behind(office, "Grant the request")[1]
+      == "Ash 1 will be taking part. This seals the second substitute again, though recruiters may remember it."
+
+    log_steps(admin, 1, [:grant])
+    for (number, ahead) in [(1, "original school"), (2, "first substitute")] {
+      expect ann.open_tab("/places/NOR/{number}").texts(css(".slot:last-child .seal"))
+        == ["Recruiters see this school only if the {ahead} drops out."]
+    }
   })
 }

@@ -36,6 +36,21 @@ test "a recruiter sees their country's figures, in all and by stratum" {
   })
 }
 
+test "the places that have no stratum are listed together, after the others" {
+  play(() => {
+    admin = signed_in("admin")
+    open_country(admin, "NOR", "Norway", sample_text(4).replace("Rural", ""))
+    (ann, _) = invited("ann", :recruiter, "NOR")
+    log_steps(ann, 1, [:invite, :agree])
+    log_steps(ann, 2, [:invite, :refuse, :invite, :agree])
+    tab = ann.open_tab(address)
+    expect tab.texts(css("tbody td")).filter(text => not text.is_blank())
+      == ["Urban", "2", "50.0%", "50.0%", "No stratum", "2", "0.0%", "50.0%"]
+    tab.click("Weighted")
+    expect tab.texts(css(".rate")) == ["25.0%", "25.0%", "0.0%", "33.3%"]
+  })
+}
+
 test "a stratum that's spelled in several ways is one stratum everywhere" {
   play(() => {
     admin = signed_in("admin")

@@ -159,6 +159,27 @@ test "a drop-out needs a reason, and a correction needs an explanation" {
   })
 }
 
+test "where nothing is logged, each call that's out of order or unexplained is told why" {
+  play(() => {
+    (admin, ann) = open_norway(4)
+    blank_note = Server.steps.log(Seen.of(place_of(ann, 1).bookmark), :note, none, " ")
+    new_contact = correcting(ann, 1, :original, contact: "Head", note: " ")
+    for (client, call, refusal) in [
+      (copy ann, logging(ann, 1, :take_back), "There's no step to take back."),
+      (copy ann, logging(ann, 1, :agree), "Only a school that has an open invitation can answer."),
+      (copy ann, logging(ann, 1, :cancel), "No request is waiting at this place."),
+      (copy admin, logging(admin, 1, :grant), "No request is waiting at this place."),
+      (copy admin, logging(admin, 1, :restore), "This place isn't marked ineligible."),
+      (copy ann, blank_note, "Write the note."),
+      (copy ann, new_contact, "Say where the new details came from."),
+    ] {
+      expect client.send(call) fails e and e.message == refusal
+    }
+
+    expect place_of(admin, 1).history.is_empty()
+  })
+}
+
 test "another country's recruiter, one with no country and a visitor get nowhere" {
   play(() => {
     (admin, ann) = open_norway()

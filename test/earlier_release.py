@@ -3,33 +3,20 @@
 
 Norway has four places, and "Urban North" has one space at place 1 and two at place 2. At place 1,
 Ash refused, and Ann asked that it come back and then added a note, which was filed under Birch."""
-import gzip, pathlib
-from served import Client, with_server
+from served import Client, unpack_data, with_server
 
-SAVED = pathlib.Path(__file__).resolve().parent / "earlier_data"
 OLD_NOTE, NEW_NOTE = "Saved before the upgrade.", "Ash can only do 3 May"
 
 
-def unpack():
-    data = pathlib.Path("data")
-    data.mkdir(mode=0o700)
-    for file in SAVED.glob("*.gz"):
-        (data / file.stem).write_bytes(gzip.decompress(file.read_bytes()))
-
-
 def notes(reader):
-    history = reader.call("places/one", code="NOR", number=1)["history"]
+    history = reader.place("NOR", 1)["history"]
     return [(entry["school_name"], entry["note"]) for entry in history if entry["step"] == "note"]
-
-
-def log(client, **arguments):
-    client.call("steps/log", seen=client.call("places/one", code="NOR", number=1)["bookmark"], **arguments)
 
 
 def grant(admin, ann):
     assert notes(ann) == [("Birch 1", OLD_NOTE)], notes(ann)
-    log(ann, step="note", note=NEW_NOTE)
-    log(admin, step="grant")
+    ann.log("NOR", 1, step="note", note=NEW_NOTE)
+    admin.log("NOR", 1, step="grant")
 
 
 def check(admin, ann):
@@ -39,7 +26,7 @@ def check(admin, ann):
     assert {it["name"]: it["eligible"] for it in strata} == {"Urban North": 1, "Urban  North": 1, "Rural": 2}, strata
 
 
-unpack()
+unpack_data("2267e7b")
 admin, ann = Client(), Client()
 with_server(lambda: grant(admin.sign_in("admin"), ann.sign_in("ann")))
 with_server(lambda: check(admin, ann))

@@ -1,8 +1,17 @@
 """What the scripts use to run the built server and to call it."""
-import http.client, json, os, re, select, subprocess, time, urllib.request
+import gzip, http.client, json, os, pathlib, re, select, subprocess, time, urllib.request
 
 URL = os.environ["URL"]
 SETTINGS = dict(ADMIN_EMAIL="admin@example.com", ADMIN_PASSWORD="a-password", SMTP="log", DATA="data")
+EARLIER_DATA = pathlib.Path(__file__).resolve().parent / "earlier_data"
+
+
+def unpack_data(commit):
+    """Has the next server start on the data that this commit saved."""
+    data = pathlib.Path(SETTINGS["DATA"])
+    data.mkdir(mode=0o700)
+    for file in (EARLIER_DATA / commit).glob("state.*.gz"):
+        (data / file.stem).write_bytes(gzip.decompress(file.read_bytes()))
 
 
 def wait_for(find):
@@ -67,6 +76,13 @@ class Client:
         self.upload(code, sample_text)
         sample = self.call("countries/heading", code=code)["sample"]
         self.call("samples/release", seen={"code": code, "sample": sample})
+
+    def place(self, code, number):
+        return self.call("places/one", code=code, number=number)
+
+    def log(self, code, number, **arguments):
+        """Takes a step from the place as it is now."""
+        self.call("steps/log", seen=self.place(code, number)["bookmark"], **arguments)
 
     def invite(self, name, code):
         """Returns a new recruiter, who is signed in."""

@@ -1,7 +1,15 @@
-// All of a school that can be corrected, which leaves out its id.
+// A school, and the corrections to its details.
 import ./progress { Turn }
 
+// `id` is the school's own, from the sampling frame.
+pub data School { id: Text, name: Text, town: Text, contact: Text }
+
+// All of a school that can be corrected, which leaves out its id.
 pub data SchoolDetails { name: Text, town: Text, contact: Text }
+
+pub fn School.details(self) -> SchoolDetails {
+  SchoolDetails { name: @name, town: @town, contact: @contact }
+}
 
 pub data Correction { turn: Turn, from: SchoolDetails, to: SchoolDetails }
 

@@ -5,8 +5,8 @@ import server/backend { User }
 import server/private_rows
 import ../share/course { Course }
 import ../share/progress { Progress, Step, Turn }
-import ../share/school_details { Correction }
-import ./records { Country, Entry, Place, School, max_notes }
+import ../share/school_details { Correction, School }
+import ./records { Country, Entry, Place, max_notes }
 import ./roles
 import ./state { Actor, State }
 

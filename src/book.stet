@@ -2,9 +2,10 @@
 import fields
 import server/backend { Now, User }
 import ../share/progress { Progress, Turn }
+import ../share/school_details { School }
 import ../share/stages { Stage, stage_of }
 import ./access
-import ./records { Place, School }
+import ./records { Place }
 import ./state { State }
 import ./steps { Bookmark }
 

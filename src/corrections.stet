@@ -4,9 +4,9 @@ import unicode
 import server/backend { Tx, User }
 import server/private_rows
 import ../share/progress { Turn }
-import ../share/school_details { Correction, SchoolDetails }
+import ../share/school_details { Correction, School, SchoolDetails }
 import ./access
-import ./records { Note, Place, School, max_detail_size }
+import ./records { Note, Place, max_detail_size }
 import ./spelling { as_seen }
 import ./state { State }
 import ./steps { Bookmark }

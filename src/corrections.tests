@@ -12,7 +12,6 @@ import ./countries { add_country }
 import ./main { play }
 import ./people { invited }
 import ./places { history_shown, log_with_note, statuses }
-import ./records { School }
 import ./report { reasons_counted }
 import ./requests
 import ./participation
@@ -442,6 +441,16 @@ test "each form starts with its own school's details, and says what's wrong with
     office.click("Correct details Cedar 1")
     expect office.has_text(css("dialog h2"), "Correct the details of Cedar 1")
     expect ["Name", "Town", "Contact"].map(it => office.value(it)) == ["Cedar 1", "Cedarton", ""]
+  })
+}
+
+test "a form says that its note is too long, whether it's a step's or a correction's"
+    with test_tabs {
+  play(() => {
+    tab = four_places().1.open_tab("/places/NOR/1")
+    log_with_note(tab, each("Add a note", "Correct details Ash 1"), "x".repeat(2_001))
+    expect tab.texts(css(".field-error")) == ["Keep the note to 2,000 characters."]
+    expect history_shown(tab).size == 1
   })
 }
 

@@ -1,9 +1,9 @@
 // One place, as its page shows it.
 import server/backend { Now, User }
 import ../share/progress { Progress, Step, Turn }
+import ../share/school_details { School }
 import ./access
 import ./activity { ShownEntry }
-import ./records { School }
 import ./state { State }
 import ./steps { Bookmark }
 

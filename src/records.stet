@@ -3,7 +3,7 @@ import time
 import ../share/course { Course }
 import ../share/progress { Progress, Request, Schools, Step, Turn }
 import ../share/reasons { Reason }
-import ../share/school_details { Correction, SchoolDetails }
+import ../share/school_details { Correction, School }
 import ../share/standard { Standard }
 
 pub type UserName = Text
@@ -38,15 +38,8 @@ pub fn Country.is_closed(self, now: Moment) -> Bool {
   today > day
 }
 
-// `id` is the school's own, from the sampling frame.
-pub data School { id: Text, name: Text, town: Text, contact: Text }
-
 // In characters, for each cell of an upload and each value of a correction.
 pub const max_detail_size = 200
-
-pub fn School.details(self) -> SchoolDetails {
-  SchoolDetails { name: @name, town: @town, contact: @contact }
-}
 
 // A place's three schools, as they were uploaded. This is the secret that the app keeps.
 pub data Lineup { original: School, first: School, second: School }

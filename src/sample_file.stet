@@ -2,7 +2,8 @@
 import csv
 import unicode
 import ../share/progress { Turn }
-import ./records { FourDecimals, Lineup, PlaceNumber, School, Weight, max_detail_size }
+import ../share/school_details { School }
+import ./records { FourDecimals, Lineup, PlaceNumber, Weight, max_detail_size }
 import ./spelling
 import ./spelling { as_seen }
 

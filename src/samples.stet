@@ -3,9 +3,10 @@ import calls { Seen }
 import fields
 import server/backend { Staff, Tx, User }
 import server/private_rows { Private }
+import ../share/school_details { School }
 import ./access
 import ./countries
-import ./records { Country, Place, Sample, School, Weight }
+import ./records { Country, Place, Sample, Weight }
 import ./roles
 import ./sample_file { BadSample, SampledPlace }
 import ./state { State }

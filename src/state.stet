@@ -6,9 +6,9 @@ import server/private_rows { Private }
 import server/saved_state
 import server/store
 import ../share/progress { Turn }
-import ../share/school_details { SchoolDetails }
+import ../share/school_details { School, SchoolDetails }
 import ./access
-import ./records { Country, Entry, Lineup, Place, School, Survey, UserName }
+import ./records { Country, Entry, Lineup, Place, Survey, UserName }
 import ./roles
 import ./roles { Role }
 import ./rules

@@ -25,7 +25,7 @@ fn sample_state() -> State {
 const urban_place = Place { stratum: "Urban", weight: 1 }
 
 fn lineup_of(code: Str, name: Str) -> Private<Lineup> {
-  school = records.School { id: name, name, town: "", contact: "" }
+  school = School { id: name, name, town: "", contact: "" }
   Private(code, Lineup { original: school, first: school, second: school })
 }
 

@@ -8,10 +8,13 @@ import ../../share/sentences { purpose_of }
 import ../../src/account
 import ../../src/countries
 import ../../src/places { PlacePage, Slot }
+import ./correction_dialog { CorrectionDialog }
 import ./layout { Shell }
 import ./marks { Bead, Changes, QuickBadge, StatusBadge }
 import ./step_dialog { StepDialog }
 import ./wording { describe, id_and_town, name_at, step_button }
+
+type OpenForm = step(Step) | correction(Turn)
 
 view PlaceScreen(
   code: Text,
@@ -21,7 +24,7 @@ view PlaceScreen(
   live me = await Server.account.me()
   live heading = await Server.countries.heading(code)
   live place = await Server.places.one(code, number, @page)
-  var chosen: (Step, Turn)? = none  // with the school whose card has its button
+  var chosen: OpenForm? = none
 
   <title>"Place {number} in {@heading.details.name}"</title>
   <header>
@@ -36,7 +39,7 @@ view PlaceScreen(
     </hgroup>
     <div class="row">
       for step in @place.offered.filter(it => is_at_top(@place.progress, it)) key step {
-        <button on.click={@chosen = (step, @place.progress.turn())}>{step_button(step)}</button>
+        <button on.click={@chosen = :step(step)}>{step_button(step)}</button>
       }
     </div>
   </header>
@@ -55,15 +58,21 @@ view PlaceScreen(
   }
   <ol class="slots">
     for slot in @place.slots {
-      <SlotCard place={@place} slot={slot} on.choose={@chosen = (value, slot.turn)}/>
+      <SlotCard
+        place={@place}
+        slot={slot}
+        on.choose={@chosen = if value is :correct { :correction(slot.turn) } else { :step(value) }}
+      />
     }
   </ol>
   <History place={@place} on.turn={@page = value}/>
-  if @chosen is some((step, card)) {
-    <StepDialog
+  if @chosen is some(:step(step)) {
+    <StepDialog place={@place} step={step} me={@me} on.save={@page = 1} on.close={@chosen = none}/>
+  }
+  if @chosen is some(:correction(turn)) {
+    <CorrectionDialog
       place={@place}
-      step={step}
-      card={card}
+      turn={turn}
       me={@me}
       on.save={@page = 1}
       on.close={@chosen = none}

@@ -6,8 +6,8 @@ import router
 import uploads
 import extra/data_table
 import widgets/dialog
+import ../../share/school_details { School }
 import ../../src/countries { Heading }
-import ../../src/records { School }
 import ../../src/samples { SampleRow, Version }
 import ./country_forms { DetailsDialog }
 import ./country_layout { CountryLayout }

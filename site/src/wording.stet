@@ -1,10 +1,9 @@
 // The words that several screens use.
 import ../../share/progress { Progress, Status, Step, Turn }
-import ../../share/school_details { Change }
+import ../../share/school_details { Change, School }
 import ../../share/sentences { sentence }
 import ../../src/activity { ShownEntry }
 import ../../src/places { PlacePage }
-import ../../src/records { School }
 
 pub fn id_and_town(school: School) -> Text {
   if school.town.is_empty() { school.id } else { "{school.id} · {school.town}" }

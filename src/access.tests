@@ -5,17 +5,20 @@ import server/scenarios { TestClient, anonymous }
 import server/two_worlds
 import ../share/progress { Step }
 import ../share/tally { Basis }
-import ./account { joined, signed_in }
-import ./corrections { correcting }
-import ./countries { add_country }
+import ./account { joined }
+import ./activity
 import ./main { play }
-import ./people { invited }
-import ./samples { open_country, sample_text, uploading, version }
-import ./steps { log_steps, logging, open_norway, place_of }
+import ./people
 import ./places
 import ./report
 import ./requests
-import ./activity
+import ./samples
+import ./steps
+import ./testing/accounts { invited, signed_in }
+import ./testing/actions { correcting, log_steps, logging }
+import ./testing/readings { place_of }
+import ./testing/set_ups { add_country, open_country, open_norway, uploading, version }
+import ./testing/values { sample_text }
 
 // This fails if a user can see or change what's another's, or use what's only for staff. It finds
 // each export by itself.

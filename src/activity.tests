@@ -1,13 +1,14 @@
 import calls { Seen }
-import test_tabs { BrowserTab, css }
+import test_tabs { css }
 import server/scenarios { TestClient, wait }
-import ./book { busy_norway }
 import ./main { play }
-import ./people { invited }
-import ./places { add_notes }
-import ./report { refuse }
-import ./samples { open_country, sample_text }
-import ./steps { log_steps, open_norway, place_of }
+import ./steps
+import ./testing/accounts { invited }
+import ./testing/actions { add_notes, log_steps, refuse }
+import ./testing/readings { place_of }
+import ./testing/screens { rows_found, rows_shown, rows_with }
+import ./testing/set_ups { busy_norway, open_country, open_norway }
+import ./testing/values { sample_text }
 
 with scenarios
 
@@ -72,14 +73,6 @@ fn turns_listed(client: TestClient) -> Text {
     .reversed()
     .map(it => "{Int(it.turn)}")
     .join(" ")
-}
-
-fn rows_shown(tab: BrowserTab) -> List<Text> { tab.texts(css("tbody .row-link")) }
-
-pub fn rows_found(tab: BrowserTab, words: Str) -> List<Text> {
-  tab.type("Search", words)
-  wait(2s)
-  rows_shown(tab)
 }
 
 test "a search reads each entry's kind, school, note, place and author" with test_tabs {
@@ -187,12 +180,6 @@ test "the search, the filters and the order cover the entries on other pages" wi
       }
     }
   })
-}
-
-pub fn rows_with(tab: BrowserTab, filter: Str, choice: Str) -> List<Text> {
-  tab.click(css("button:not(thead *)", text: filter))
-  tab.click(choice)
-  rows_shown(tab)
 }
 
 test "the requests for all three schools are one choice in the filter, and sort in their turn"

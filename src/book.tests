@@ -1,30 +1,14 @@
 import calls { Seen }
 import test_tabs { BrowserTab, css }
-import server/scenarios { TestClient, wait }
-import ./account { signed_in }
-import ./countries { add_country }
+import server/scenarios { wait }
 import ./main { play }
-import ./people { invited }
-import ./samples { sample_text, uploading }
-import ./steps { log_steps, open_norway }
+import ./testing/accounts { invited, signed_in }
+import ./testing/actions { log_steps }
+import ./testing/readings { stages }
+import ./testing/set_ups { add_country, busy_norway, open_norway, uploading }
+import ./testing/values { sample_text }
 
 with scenarios
-
-// Returns the admin and Ann. Norway's eight places have these histories, so that each figure on
-// its screens comes out differently.
-pub fn busy_norway() -> (TestClient, TestClient) {
-  (admin, ann) = open_norway(8)
-  log_steps(ann, 1, [:invite, :agree])
-  log_steps(ann, 2, [:invite, :agree])
-  log_steps(ann, 3, [:invite, :refuse, :invite, :agree])
-  log_steps(ann, 4, [:invite, :agree, :withdraw, :invite, :refuse, :invite, :agree])
-  log_steps(ann, 5, [:invite, :refuse, :invite, :refuse, :invite, :refuse])
-  log_steps(ann, 6, [:invite, :refuse])
-  log_steps(ann, 7, [:invite])
-  log_steps(ann, 8, [:invite, :agree])
-  log_steps(admin, 8, [:exclude])
-  (admin, ann)
-}
 
 fn schools_listed(tab: BrowserTab) -> List<Text> { tab.texts(css("tbody .row-link")) }
 
@@ -93,10 +77,6 @@ test "a recruiter is told why their book is empty" with test_tabs {
     tab.visit("/countries/NOR")
     expect tab.is_visible("That country isn't in your book.")
   })
-}
-
-pub fn stages(client: TestClient) -> List<Stage> {
-  client.send(Server.book.rows("NOR")).map(row => row.stage)
 }
 
 test "a recruiter ticks every row, and logs invitations for those that need one" with test_tabs {

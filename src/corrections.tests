@@ -1,24 +1,23 @@
-import calls { ExportCall }
 import csv
 import random
 import tasks
 import test_tabs { BrowserTab, css }
 import extra/data_table { Query }
 import server/scenarios { TestClient, anonymous, kill, start, wait }
-import ./account { signed_in }
-import ./activity { rows_with }
-import ./book { stages }
-import ./countries { add_country }
+import ./activity
+import ./book
 import ./main { play }
-import ./people { invited }
-import ./places { history_shown, log_with_note, statuses }
-import ./report { reasons_counted }
-import ./requests
 import ./participation
-import ./sample_file { look_alikes }
-import ./samples { open_country, sample_text, uploading }
+import ./report
+import ./requests
 import ./sheets
-import ./steps { Model, log_steps, open_norway, place_of, set_last_day }
+import ./testing/accounts { invited, signed_in }
+import ./testing/actions { correcting, log_steps }
+import ./testing/model { Model }
+import ./testing/readings { place_of, reasons_counted, school_at, stages }
+import ./testing/screens { history_shown, log_with_note, rows_with, statuses }
+import ./testing/set_ups { add_country, open_country, open_norway, set_last_day, uploading }
+import ./testing/values { look_alikes, sample_text }
 
 with scenarios
 
@@ -33,31 +32,6 @@ fn four_places() -> (TestClient, TestClient) {
 }
 
 const first_ash = School { id: "Ash-1", name: "Ash 1", town: "Ashton", contact: "Office, 555 0100" }
-
-fn school_at(client: TestClient, number: Int, turn: Turn, code: Str = "NOR") -> School {
-  place_of(client, number, code).slots[Int(turn)].school else panic("they can see it")
-}
-
-// The call that corrects a school as `client` sees it now. What's left out stays as it is.
-pub fn correcting(
-  client: TestClient,
-  number: Int,
-  turn: Turn,
-  name: Str? = none,
-  town: Str? = none,
-  contact: Str? = none,
-  note: Note = "From its website.",
-  code: Str = "NOR",
-) -> ExportCall<()> {
-  school = school_at(client, number, turn, code)
-  typed = SchoolDetails {
-    name: name else school.name,
-    town: town else school.town,
-    contact: contact else school.contact,
-  }
-
-  Server.corrections.correct(Seen.of(place_of(client, number, code).bookmark), turn, typed, note)
-}
 
 // The id, name, town and contact in each of the place's rows.
 fn in_sheet(client: TestClient, number: Int) -> List<Text> {

@@ -1,14 +1,10 @@
 import test_tabs { css }
-import server/scenarios { TestClient, anonymous }
-import ./account { signed_in }
+import server/scenarios { anonymous }
 import ./main { play }
-import ./people { invited }
+import ./testing/accounts { invited, signed_in }
+import ./testing/set_ups { add_country }
 
 with scenarios
-
-pub fn add_country(agency: TestClient, code: Str, name: Str) {
-  _ = agency.send(Server.countries.add(code, Details { name: Text(name) }))
-}
 
 test "a methodologist adds and renames a country, and is told what's wrong with a code"
     with test_tabs {

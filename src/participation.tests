@@ -2,15 +2,13 @@ import calls { Edit }
 import test_tabs { BrowserTab, css }
 import server/scenarios { wait }
 import ../share/standard { Standard, Verdict }
-import ./account { signed_in }
-import ./activity { rows_found }
-import ./book { busy_norway }
-import ./countries { add_country }
 import ./main { play }
-import ./people { invited }
-import ./samples { open_country, sample_text }
-import ./steps { log_steps, open_norway, set_last_day }
 import ./survey { Settings }
+import ./testing/accounts { invited, signed_in }
+import ./testing/actions { log_steps }
+import ./testing/screens { rows_found }
+import ./testing/set_ups { add_country, busy_norway, open_country, open_norway, set_last_day }
+import ./testing/values { sample_text }
 
 with scenarios
 

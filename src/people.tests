@@ -2,26 +2,15 @@ import calls { ExportCall }
 import tasks
 import test_tabs { css }
 import server/scenarios { TestClient, anonymous, checkpoint, start, wait }
-import ./account { mailed_code, signed_in }
-import ./countries { add_country }
+import ./countries
 import ./main { play }
 import ./people
 import ./reset
 import ./roles { Role }
-import ./steps { log_steps, open_norway, place_of }
-
-// Returns someone whom the admin has invited, and their account's id.
-pub fn invited(name: Str, role: Role = :recruiter, country: Text? = none) -> (TestClient, Text) {
-  (admin, since) = (signed_in("admin"), checkpoint())
-  admin.send(Server.people.invite(name, "{name}@example.com", role, country))
-  anonymous().send(Server.reset.set_password(mailed_code(name, since), "a-password"))
-  (signed_in(name), id_of(admin, name))
-}
-
-fn id_of(staff: TestClient, name: Str) -> Text {
-  everyone = staff.send(Server.people.list())
-  copy (everyone.first_where(it => it.email == "{name}@example.com") else panic("not listed")).id
-}
+import ./testing/accounts { id_of, invited, mailed_code, signed_in }
+import ./testing/actions { log_steps }
+import ./testing/readings { place_of }
+import ./testing/set_ups { add_country, open_norway }
 
 test "an admin invites someone as a methodologist, demotes them, and disables them"
     with scenarios, test_tabs {

@@ -1,20 +1,18 @@
 import calls { Seen }
 import random
 import test_tabs { BrowserTab, css }
-import server/scenarios { TestClient, wait }
-import ./account { sign_in_by_form }
-import ./book { stages }
+import server/scenarios { wait }
 import ./main { play }
 import ./participation
-import ./people { invited }
-import ./samples { open_country, sample_text }
-import ./steps { log_steps, open_norway, place_of, set_last_day }
+import ./people
+import ./testing/accounts { invited }
+import ./testing/actions { add_notes, log_steps }
+import ./testing/readings { place_of, stages }
+import ./testing/screens { history_shown, log_with_note, schools_shown, sign_in_by_form, statuses }
+import ./testing/set_ups { open_country, open_norway, set_last_day }
+import ./testing/values { sample_text }
 
 with scenarios, test_tabs
-
-pub fn schools_shown(tab: BrowserTab) -> List<Text> { tab.texts(css(".slot h2")) }
-pub fn statuses(tab: BrowserTab) -> List<Text> { tab.texts(css(".slot .badge")) }
-pub fn history_shown(tab: BrowserTab) -> List<Text> { tab.texts(css(".history b")) }
 
 test "a recruiter logs a refusal, meets the first substitute and logs its agreement" {
   play(() => {
@@ -334,15 +332,6 @@ test "after the last day, a place says so and offers no step" {
   })
 }
 
-// Adds the notes "Call 1" to "Call {count}" at one of Norway's places.
-pub fn add_notes(client: TestClient, number: Int, count: Int) {
-  var seen = copy place_of(client, number).bookmark
-  for call in 1..=count {
-    client.send(Server.steps.log(Seen.of(seen), :note, none, "Call {call}"))
-    seen.entry_count += 1
-  }
-}
-
 fn calls_from(newest: Int, oldest: Int) -> List<Text> {
   List.filled_by(newest - oldest + 1, i => "Call {newest - i}")
 }
@@ -381,12 +370,6 @@ test "a sealed substitute's entries take up no room on a recruiter's pages" {
     expect history_shown(tab).size == 3 and tab.count(css("section nav")) == 0
     expect not tab.received_text().contains("Call")
   })
-}
-
-pub fn log_with_note(tab: BrowserTab, button: Str, note: Str) {
-  tab.click(button)
-  tab.type(css("textarea"), note)
-  tab.click("Log it")
 }
 
 test "a request to mark a place ineligible is declined, then cancelled, and then granted" {

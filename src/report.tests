@@ -5,13 +5,15 @@ import test_tabs { BrowserTab, css }
 import server/scenarios { TestClient, move_clock, wait }
 import ../share/course { Course }
 import ../share/progress { Step }
-import ./account { signed_in }
-import ./book { busy_norway }
 import ./main { play }
-import ./people { invited }
-import ./samples { open_country, sample_text }
 import ./sheets
-import ./steps { Model, log_steps, logging, open_norway, place_of, set_last_day }
+import ./steps
+import ./testing/accounts { invited, signed_in }
+import ./testing/actions { log_steps, logging, refuse }
+import ./testing/model { Model }
+import ./testing/readings { place_of, reasons_counted }
+import ./testing/set_ups { busy_norway, open_country, open_norway, set_last_day }
+import ./testing/values { sample_text }
 
 with scenarios, test_tabs
 
@@ -215,15 +217,6 @@ test "whatever times its entries have, the chart goes forward and ends at today'
   for i in 1..days.size { expect days[i - 1].day < days[i].day }
   expect days.last()?.tally
     == if histories.all(it => it.is_empty()) { none } else { some(tally_of(places, :unweighted)) }
-}
-
-pub fn refuse(client: TestClient, number: Int, reason: Reason) {
-  client.send(Server.steps.log(Seen.of(place_of(client, number).bookmark), :refuse, reason))
-}
-
-pub fn reasons_counted(client: TestClient) -> List<Text> {
-  client.send(Server.report.of_country("NOR", :unweighted)).reasons
-    .map(it => "{it.reason.title} {it.count}")
 }
 
 test "the reasons leave out drop-outs that were taken back, and ineligible places" {

@@ -7,17 +7,19 @@ import server/scenarios { TestClient, kill, move_clock, start, wait }
 import ../share/progress { Step }
 import ../share/reasons { Reason }
 import ../share/tally { Basis, Tally }
-import ./account { signed_in }
-import ./activity { rows_with }
-import ./book { stages }
+import ./activity
+import ./book
 import ./main { play }
 import ./participation
-import ./places { history_shown, log_with_note, schools_shown, statuses }
-import ./report { reasons_counted, refuse }
+import ./report
 import ./sheets
-import ./people { invited }
-import ./samples { open_country, sample_text }
-import ./steps { log_steps, logging, open_norway, place_of, set_last_day }
+import ./steps
+import ./testing/accounts { invited, signed_in }
+import ./testing/actions { log_steps, logging, refuse }
+import ./testing/readings { place_of, reasons_counted, stages }
+import ./testing/screens { history_shown, log_with_note, rows_with, schools_shown, statuses }
+import ./testing/set_ups { open_country, open_norway, set_last_day }
+import ./testing/values { sample_text }
 
 with scenarios
 

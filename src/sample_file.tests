@@ -1,4 +1,5 @@
 import random
+import ./testing/values { look_alikes }
 
 const header = "place,order,school_id,name,stratum,weight\n"
 const substitutes = "1,first,B,Birch,,\n1,second,C,Cedar,,\n"
@@ -170,20 +171,6 @@ test "no school is in the sample twice, however its id is spelled" {
 test "a character that can't be seen doesn't hide a repeated school, or the weights" {
   expect problems_in("{one_place}2,0,B\u{200b},Birch,,1\n2,1,D,Elm,,\n2,2,E,Fir,,\n").size == 1
   expect read(one_place.replace("weight", "weight\u{a0}"))[0].weight == 2.5
-}
-
-// Every way to add one unseen character to `text`, or to write its spaces differently.
-pub fn look_alikes(text: Str) -> List<Text> {
-  var found = List<Text>()
-  for unseen in ["\u{200b}", "\u{200d}", "\u{200e}", "\u{202c}", "\u{2060}", "\u{ad}", "\u{feff}"] {
-    for at in 0..=text.size { found.push("{text[..at]}{unseen}{text[at..]}") }
-  }
-
-  for space in [" ", "  ", "\t", "\u{a0}", "\u{202f}", "\u{3000}", " \u{200b} "] {
-    found.extend(["{space}{text}", "{text}{space}", text.replace(" ", space)])
-  }
-
-  found
 }
 
 fn with_ids(original: Str, second: Str) -> Text {

@@ -1,46 +1,12 @@
-import calls { ExportCall }
 import tasks
 import test_tabs { css }
 import server/scenarios { TestClient }
-import ./account { signed_in }
-import ./countries { add_country }
 import ./main { play }
-import ./people { invited }
+import ./testing/accounts { invited, signed_in }
+import ./testing/set_ups { add_country, open_country, uploading, version }
+import ./testing/values { sample_text }
 
 with scenarios
-
-// Place 2's schools are called "Ash 2", "Birch 2" and "Cedar 2". Each place weighs as much as its
-// number, and the odd ones are urban.
-pub fn sample_text(place_count: Int) -> Text {
-  var text = "place,order,school_id,name,town,contact,stratum,weight\n"
-  for number in 1..=place_count {
-    stratum = if number % 2 == 1 { "Urban" } else { "Rural" }
-    for order, tree in ["Ash", "Birch", "Cedar"] {
-      text.add("{number},{order},{tree}-{number},{tree} {number},{tree}ton,,{stratum},{number}\n")
-    }
-  }
-
-  text
-}
-
-pub fn uploading(code: Str, text: Str) -> ExportCall<()> {
-  Server.samples.upload(code, calls.Upload {
-    client_file_name: "sample.csv",
-    client_content_type: "text/csv",
-    bytes: text.bytes,
-  })
-}
-
-pub fn version(agency: TestClient, code: Str) -> Seen<Version> {
-  Seen.of(Version { code, sample: agency.send(Server.countries.heading(code)).sample })
-}
-
-// Adds a country and releases its sample.
-pub fn open_country(agency: TestClient, code: Str, name: Str, sample: Str) {
-  add_country(agency, code, name)
-  agency.send(uploading(code, sample))
-  agency.send(Server.samples.release(version(agency, code)))
-}
 
 fn place_numbers(agency: TestClient, code: Str) -> List<Int> {
   agency.send(Server.samples.list(code)).map(row => row.number)

@@ -1,11 +1,10 @@
 import test_tabs { BrowserTab }
 import server/scenarios
-import ./account { signed_in }
-import ./book { busy_norway }
-import ./countries { add_country }
 import ./main { play }
-import ./samples { open_country, sample_text }
-import ./steps { log_steps, open_norway }
+import ./testing/accounts { signed_in }
+import ./testing/actions { log_steps }
+import ./testing/set_ups { add_country, busy_norway, open_country, open_norway }
+import ./testing/values { sample_text }
 
 with scenarios
 

@@ -4,7 +4,7 @@
 import time
 import ../share/progress { Progress, Step }
 import ../share/school_details { Correction }
-import ./sample_file { look_alikes }
+import ./testing/values { look_alikes }
 
 // Norway's sample is released and Chile's is a draft. Each has one place, and Ann recruits in
 // Norway.

@@ -1,52 +1,19 @@
-import calls { Edit, ExportCall }
+import calls { Edit }
 import random
 import tasks
-import time
 import server/scenarios { TestClient, anonymous, kill, start, wait }
-import ./account { signed_in }
-import ./corrections { correcting }
-import ./countries { Details }
+import ./book
 import ./main { play }
 import ./participation
-import ./people { invited }
-import ./places { PlacePage }
-import ./samples { open_country, sample_text }
-import ./book
+import ./people
+import ./testing/accounts { invited }
+import ./testing/actions { correcting, log_steps, logging }
+import ./testing/model { Model }
+import ./testing/readings { place_of }
+import ./testing/set_ups { open_country, open_norway, set_last_day }
+import ./testing/values { sample_text }
 
 with scenarios
-
-// Returns the admin, and Ann, who recruits in Norway.
-pub fn open_norway(place_count: Int = 2) -> (TestClient, TestClient) {
-  admin = signed_in("admin")
-  open_country(admin, "NOR", "Norway", sample_text(place_count))
-  (admin, invited("ann", :recruiter, "NOR").0)
-}
-
-pub fn place_of(client: TestClient, number: Int, code: Str = "NOR") -> PlacePage {
-  client.send(Server.places.one(code, number))
-}
-
-// The call that takes a step from the place as `client` sees it now. A correction gives the
-// original school a new contact.
-pub fn logging(client: TestClient, number: Int, step: Step, code: Str = "NOR") -> ExportCall<()> {
-  if step is :correct {
-    contact = "Line {place_of(client, number, code).bookmark.entry_count}"
-    return correcting(client, number, :original, contact: contact, code: code)
-  }
-
-  reason = if step is :refuse | :withdraw { some(Reason.timing) } else { none }
-  Server.steps.log(Seen.of(place_of(client, number, code).bookmark), step, reason, "By phone.")
-}
-
-pub fn log_steps(client: TestClient, number: Int, steps: [Step], code: Str = "NOR") {
-  for step in steps { client.send(logging(client, number, step, code)) }
-}
-
-pub fn set_last_day(agency: TestClient, day: Str) {
-  was = agency.send(Server.countries.heading("NOR")).details
-  details = Details { ..was, last_day: time.Date.parse(day) }
-  _ = agency.send(Server.countries.update("NOR", Edit.of(was, details)))
-}
 
 fn schools_seen(client: TestClient, number: Int) -> List<Text> {
   place_of(client, number).slots.filter_map(slot => slot.school?.name)
@@ -280,94 +247,6 @@ test "a refusal is saved once, even if the server crashes or its disk fails" {
     expect place_of(ann, 1).history.map(it => it.step) == [:refuse, :invite]
     expect schools_seen(ann, 1) == ["Ash 1", "Birch 1"]
   })
-}
-
-// A plain model of one place, which shares nothing with share/progress.stet. `standing` has the
-// steps that moved a school and haven't been taken back, where a grant is a comeback.
-pub data Model { standing: List<Move> = [], is_ineligible: Bool = false, asked: Step? = none }
-
-pub data Move { school: Int, step: Step, reason: Reason? }
-
-// The latest standing step that was about this school.
-pub fn Model.latest(self, school: Int) -> Move? { @standing.last_where(it => it.school == school) }
-
-fn Model.status(self, school: Int) -> Text {
-  var status = "not_invited"
-  for move in @standing {
-    if move.school == school {
-      status = match move.step {
-        :invite => "invited"
-        :refuse => "refused"
-        :withdraw => "withdrawn"
-        else => "agreed"
-      }
-    } else if move.step is :grant and status is "invited" | "agreed" {
-      status = "stood_down"
-    }
-  }
-
-  status
-}
-
-fn Model.has_dropped_out(self, school: Int) -> Bool { @status(school) is "refused" | "withdrawn" }
-
-// The first school that hasn't dropped out, or 3.
-fn Model.turn(self) -> Int { [0, 1, 2].find_where(it => not @has_dropped_out(it)) else 3 }
-
-pub fn Model.agreed_school(self) -> Int? { [0, 1, 2].find_where(it => @status(it) == "agreed") }
-
-const comebacks: List<Step> = [:ask_original_back, :ask_first_back, :ask_second_back]
-
-fn Model.allows(self, step: Step, is_agency: Bool) -> Bool {
-  (last, status) = (@standing.last()?.step, if @turn() < 3 { @status(@turn()) } else { "" })
-  is_recruiting = not is_agency and not @is_ineligible
-  match step {
-    :note | :correct => true
-    :cancel => @asked is not none and not is_agency
-    :grant | :decline => @asked is not none and is_agency
-    _ if @asked is not none => false
-    :ask_exclusion => is_recruiting and @turn() == 0
-    :invite => is_recruiting and status is "not_invited" | "stood_down"
-    :agree | :refuse => is_recruiting and status == "invited"
-    :withdraw => is_recruiting and status == "agreed"
-    :take_back if is_agency => not @is_ineligible and last is not none
-    :take_back => is_recruiting and last is some(:invite | :agree)
-    :exclude => is_agency and not @is_ineligible and @turn() == 0
-    :restore => is_agency and @is_ineligible
-    else => is_recruiting and comebacks.find(step) is some(school) and school < @turn()
-  }
-}
-
-// Returns whether the step is allowed.
-pub fn Model.try_step(edit self, step: Step, is_agency: Bool, reason: Reason? = none) -> Bool {
-  if not @allows(step, is_agency) { return false }
-  match step {
-    :note | :correct => {}
-    :take_back => _ = @standing.pop()
-    :exclude | :restore => @is_ineligible = step is :exclude
-    :invite | :agree | :refuse | :withdraw => @standing.push(Move { school: @turn(), step, reason })
-    :cancel | :decline => @asked = none
-    :grant => match comebacks.find(@asked.take() else panic("it was allowed")) {
-      some(school) => @standing.push(Move { school, step, reason })
-      none => @is_ineligible = true
-    }
-    else => @asked = step
-  }
-
-  true
-}
-
-// A step, and whether the agency tries it. Most are allowed, so that a run gets to its comebacks.
-pub fn Model.random_step(self, edit dice: random.Rng) -> (Step, Bool) {
-  if dice.below(4) == 0 {
-    return (Step.all[dice.below(Step.all.size)], dice.below(2) == 0)
-  }
-
-  often = [Step.invite, :invite, :agree, :refuse, :refuse, :withdraw, :withdraw, :grant, :restore]
-  allowed = (Step.all[..] + often + often)
-    .flat_map(step => [(step, false), (step, true)])
-    .filter(((step, is_agency)) => @allows(step, is_agency))
-  allowed[dice.below(allowed.size)]
 }
 
 test "any run of steps is allowed, revealed and counted as in a plain model" (seed: u32) {

@@ -23,7 +23,7 @@ test "a country's activity is listed newest first, and leads to each place" with
 
     tab = admin.open_tab("/countries/NOR")
     tab.click("Activity")
-    expect tab.texts(css("tbody .row-link")) == [
+    expect rows_shown(tab) == [
       "The refusal for Ash 1 was taken back",
       "Ash 2 refused: the dates don't suit",
       "Ash 1 refused: the dates don't suit",

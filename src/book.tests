@@ -1,22 +1,21 @@
 import calls { Seen }
-import test_tabs { BrowserTab, css }
+import test_tabs { css }
 import server/scenarios { wait }
 import ./main { play }
 import ./testing/accounts { invited, signed_in }
 import ./testing/actions { log_steps }
 import ./testing/readings { stages }
+import ./testing/screens { rows_shown }
 import ./testing/set_ups { add_country, busy_norway, open_norway, uploading }
 import ./testing/values { sample_text }
 
 with scenarios
 
-fn schools_listed(tab: BrowserTab) -> List<Text> { tab.texts(css("tbody .row-link")) }
-
 test "a recruiter lands in their book, which lists the school whose turn it is" with test_tabs {
   play(() => {
     tab = busy_norway().1.open_tab("/")
     expect tab.address() == "/countries/NOR"
-    expect schools_listed(tab)
+    expect rows_shown(tab)
       == ["Ash 1", "Ash 2", "Birch 3", "Cedar 4", "Cedar 5", "Birch 6", "Ash 7", "Ash 8"]
     expect tab.texts(css("tbody .badge"))[3..]
       == ["Taking part", "No school left", "To invite", "Awaiting answer", "Ineligible"]
@@ -31,9 +30,9 @@ test "the tiles count the places at each stage, and narrow the list" with test_t
     tab = busy_norway().1.open_tab("/countries/NOR")
     expect tab.texts(css(".tile b")) == ["1", "0", "1", "4", "1", "1"]
     tab.click("Taking part 4")
-    expect schools_listed(tab) == ["Ash 1", "Ash 2", "Birch 3", "Cedar 4"]
+    expect rows_shown(tab) == ["Ash 1", "Ash 2", "Birch 3", "Cedar 4"]
     tab.click("Taking part 4")
-    expect schools_listed(tab).size == 8
+    expect rows_shown(tab).size == 8
   })
 }
 
@@ -46,7 +45,7 @@ test "a search finds a place by a school that dropped out, and lasts through a v
     expect tab.texts(css("tbody small")) == ["Cedar-4 · Cedarton · in place of Ash 4 and Birch 4"]
     tab.click("Cedar 4")
     tab.click("Norway")
-    expect schools_listed(tab) == ["Cedar 4"]
+    expect rows_shown(tab) == ["Cedar 4"]
   })
 }
 
@@ -132,6 +131,6 @@ test "a batch is refused whole if a request waits at one of its places" with tes
     expect stages(ann) == [:to_invite, :with_agency]
     tab = ann.open_tab("/countries/NOR")
     tab.click("With the agency 1")
-    expect schools_listed(tab) == ["Ash 2"]
+    expect rows_shown(tab) == ["Ash 2"]
   })
 }

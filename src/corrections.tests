@@ -1,4 +1,3 @@
-import csv
 import random
 import tasks
 import test_tabs { BrowserTab, css }
@@ -7,14 +6,12 @@ import server/scenarios { TestClient, anonymous, kill, start, wait }
 import ./activity
 import ./book
 import ./main { play }
-import ./participation
 import ./report
 import ./requests
-import ./sheets
 import ./testing/accounts { invited, signed_in }
 import ./testing/actions { correcting, log_steps }
 import ./testing/model { Model }
-import ./testing/readings { place_of, reasons_counted, school_at, stages }
+import ./testing/readings { in_sheet, place_of, rates, reasons_counted, school_at, stages }
 import ./testing/screens { history_shown, log_with_note, rows_with, statuses }
 import ./testing/set_ups { add_country, open_country, open_norway, set_last_day, uploading }
 import ./testing/values { look_alikes, sample_text }
@@ -33,13 +30,6 @@ fn four_places() -> (TestClient, TestClient) {
 
 const first_ash = School { id: "Ash-1", name: "Ash 1", town: "Ashton", contact: "Office, 555 0100" }
 
-// The id, name, town and contact in each of the place's rows.
-fn in_sheet(client: TestClient, number: Int) -> List<Text> {
-  csv.rows(client.send(Server.sheets.schools("NOR")), ',')
-    .filter(row => row[0] == "{number}")
-    .map(row => row[2..6].join("|"))
-}
-
 test "a correction needs a note, lasts through a restart, and is passed over by taking back" {
   play(() => {
     (_, ann) = four_places()
@@ -49,7 +39,7 @@ test "a correction needs a note, lasts through a restart, and is passed over by 
     ann.send(correcting(ann, 1, :original, contact: "Head, 555 0199"))
     kill()
     start([])
-    expect in_sheet(ann, 1) == ["Ash-1|Ash 1|Ashton|Head, 555 0199"]
+    expect in_sheet(ann, 1) == ["Ash-1|Ash 1|Ashton|Head, 555 0199|invited"]
     expect place_of(ann, 1).history.map(it => it.step) == [:correct, :invite]
 
     log_steps(ann, 1, [:take_back])
@@ -330,7 +320,7 @@ test "the agency corrects a name and a town in one entry, and the book finds the
     expect history_shown(office).size == 1
     expect changes_shown(office)
       == ["Name: from “Ash 2” to “Hillside Academy”", "Town: from “Ashton” to “Newtown”"]
-    expect in_sheet(ann, 2) == ["Ash-2|Hillside Academy|Newtown|"]
+    expect in_sheet(ann, 2) == ["Ash-2|Hillside Academy|Newtown||not_invited"]
 
     tab = ann.open_tab("/countries/NOR")
     tab.type("Search", "Hillside")
@@ -340,11 +330,6 @@ test "the agency corrects a name and a town in one entry, and the book finds the
     log_with_note(tab, "Log invitation", "")
     expect history_shown(tab)[0] == "Hillside Academy was invited"
   })
-}
-
-fn rates(client: TestClient) -> Text {
-  tally = client.send(Server.participation.overview(:unweighted))[0].tally
-  "{tally.original_rate().text()} {tally.rate_with_substitutes().text()}"
 }
 
 test "corrections move no rate, reason or request, and outlast a comeback that's taken back"
@@ -357,8 +342,10 @@ test "corrections move no rate, reason or request, and outlast a comeback that's
     send_form(tab, [("Contact", "Head")])
     expect history_shown(tab)[0] == "The details of Ash 3 were corrected"
     expect changes_shown(tab) == ["Contact: from blank to “Head”"]
-    expect in_sheet(ann, 3) == ["Ash-3|Ash 3|Ashton|Head", "Birch-3|Birch 3|Birchton|"]
-    expect rates(ann) == "0.0% 25.0%" and reasons_counted(ann) == ["The dates don't suit 1"]
+    expect in_sheet(ann, 3)
+      == ["Ash-3|Ash 3|Ashton|Head|refused", "Birch-3|Birch 3|Birchton||agreed"]
+    expect rates(ann) == "0.0% 25.0%, 0.0% 30.0%"
+      and reasons_counted(ann) == ["The dates don't suit 1"]
 
     log_with_note(tab, "Ask to bring back Ash 3", "The new head is keen.")
     tab.click("Correct details Birch 3")
@@ -368,7 +355,7 @@ test "corrections move no rate, reason or request, and outlast a comeback that's
       == ["ann: The new head is keen."]
 
     log_steps(admin, 3, [:grant])
-    expect rates(ann) == "25.0% 25.0%"
+    expect rates(ann) == "25.0% 25.0%, 30.0% 30.0%"
     log_steps(admin, 3, [:take_back])
     tab.reload()
     expect statuses(tab) == ["Refused", "Agreed", "Sealed"]
@@ -390,14 +377,15 @@ test "a form that's out of date undoes no correction, at an ineligible place aft
     wait(each(0s, 15s))
     send_form(office, [("Town", "Newtown")])
     expect office.has_text(css("dialog"), "Someone has just logged something for this place")
-    expect in_sheet(ann, 4) == ["Ash-4|Ash 4|Ashton|Head"]
+    expect in_sheet(ann, 4) == ["Ash-4|Ash 4|Ashton|Head|not_invited"]
 
     office.click("Cancel")
     office.click("Correct details Ash 4")
     expect ["Town", "Contact", source].map(label => office.value(label))
       == ["Ashton", "Head", "From its website."]
     send_form(office, [("Town", "Newtown")])
-    expect in_sheet(ann, 4) == ["Ash-4|Ash 4|Newtown|Head"] and stages(ann)[3] is :ineligible
+    expect in_sheet(ann, 4) == ["Ash-4|Ash 4|Newtown|Head|not_invited"]
+      and stages(ann)[3] is :ineligible
   })
 }
 
@@ -477,7 +465,7 @@ test "correcting a name that has a line break keeps its words apart, and the tow
     expect cards(tab)[..2] == ["Ash Upper Secondary School", "Ash-3 · Old Ashton"]
     expect changes_shown(tab)
       == ["Name: from “Ash Upper Secondary Scool” to “Ash Upper Secondary School”"]
-    expect in_sheet(admin, 3) == ["Ash-3|Ash Upper\nSecondary School|Old\nAshton|"]
+    expect in_sheet(admin, 3) == ["Ash-3|Ash Upper\nSecondary School|Old\nAshton||not_invited"]
   })
 }
 

@@ -6,13 +6,12 @@ import ./main { play }
 import ./survey { Settings }
 import ./testing/accounts { invited, signed_in }
 import ./testing/actions { log_steps }
-import ./testing/screens { rows_found }
+import ./testing/screens { rates_shown, rows_found, rows_shown }
 import ./testing/set_ups { add_country, busy_norway, open_country, open_norway, set_last_day }
 import ./testing/values { sample_text }
 
 with scenarios
 
-fn rates(tab: BrowserTab) -> List<Text> { tab.texts(css(".rate")) }
 fn verdicts(tab: BrowserTab) -> List<Text> { tab.texts(css("tbody .badge")) }
 
 // Of Norway's seven eligible places, originals fill 1 and 2, substitutes fill 3 and 4, and 6 and 7
@@ -25,14 +24,14 @@ test "the overview has each country's two rates, unweighted and weighted" with t
     add_country(admin, "PER", "Peru")
 
     tab = admin.open_tab("/")
-    expect tab.texts(css("tbody .row-link")) == ["Chile", "Norway", "Peru"]
-    expect rates(tab) == ["100.0%", "100.0%", "28.5%", "57.1%"]
+    expect rows_shown(tab) == ["Chile", "Norway", "Peru"]
+    expect rates_shown(tab) == ["100.0%", "100.0%", "28.5%", "57.1%"]
     expect verdicts(tab) == ["Met by originals", "Not met", "Not released"]
     expect tab.texts(css(".stats dd")) == ["1 country", "0 countries", "0 countries", "1 country"]
     expect bar_widths(tab) == ["28.5%", "28.5%", "28.5%", "14.2%"]
 
     tab.click("Weighted")
-    expect rates(tab) == ["100.0%", "100.0%", "10.7%", "35.7%"]
+    expect rates_shown(tab) == ["100.0%", "100.0%", "10.7%", "35.7%"]
     expect bar_widths(tab) == ["10.7%", "25%", "46.4%", "17.8%"]
     expect tab.texts(css("tr:has(a[href*=NOR]) td"))[..4] == ["Norway", "7", "10.7%", "35.7%"]
     expect tab.attribute(css("tr:has(a[href*=NOR]) .mark"), "style")?.contains("85%") == true
@@ -54,7 +53,7 @@ test "the overview's search finds each country by the verdict that its row shows
 
     add_country(admin, "PER", "Peru")
     tab = admin.open_tab("/")
-    (countries, shown) = (tab.texts(css("tbody .row-link")), verdicts(tab))
+    (countries, shown) = (rows_shown(tab), verdicts(tab))
     expect Set.of(shown).size == Verdict.all.size + 1
     for index, verdict in shown { expect rows_found(tab, verdict) == [countries[index]] }
   })
@@ -68,9 +67,9 @@ test "the overview sorts by either rate" with test_tabs {
     log_steps(invited("bo", :recruiter, "CHL").0, 1, [:invite, :refuse, :invite, :agree], "CHL")
     tab = admin.open_tab("/")
     tab.click(css("th button", showing: "With substitutes"))
-    by_second_rate = tab.texts(css("tbody .row-link"))
+    by_second_rate = rows_shown(tab)
     tab.click(css("th button", showing: "Original schools"))
-    expect tab.texts(css("tbody .row-link")) == by_second_rate.reversed()
+    expect rows_shown(tab) == by_second_rate.reversed()
   })
 }
 
@@ -88,13 +87,13 @@ test "a substitute's agreement raises only the rate with substitutes, as the age
     log_steps(ann, 1, [:invite, :agree])
     log_steps(ann, 2, [:invite, :agree])
     tab = admin.open_tab("/")
-    expect rates(tab) == ["100.0%", "100.0%"]
+    expect rates_shown(tab) == ["100.0%", "100.0%"]
     log_steps(ann, 2, [:withdraw, :invite])
     wait(15s)
-    expect rates(tab) == ["50.0%", "50.0%"] and verdicts(tab) == ["Still possible"]
+    expect rates_shown(tab) == ["50.0%", "50.0%"] and verdicts(tab) == ["Still possible"]
     log_steps(ann, 2, [:agree])
     wait(15s)
-    expect rates(tab) == ["50.0%", "100.0%"] and verdicts(tab) == ["Met with substitutes"]
+    expect rates_shown(tab) == ["50.0%", "100.0%"] and verdicts(tab) == ["Met with substitutes"]
   })
 }
 

@@ -8,7 +8,9 @@ import ./people
 import ./testing/accounts { invited }
 import ./testing/actions { add_notes, log_steps }
 import ./testing/readings { place_of, stages }
-import ./testing/screens { history_shown, log_with_note, schools_shown, sign_in_by_form, statuses }
+import ./testing/screens {
+  history_shown, log_with_note, rates_shown, schools_shown, sign_in_by_form, statuses,
+}
 import ./testing/set_ups { open_country, open_norway, set_last_day }
 import ./testing/values { sample_text }
 
@@ -89,7 +91,7 @@ test "the agency can't mark a place ineligible to remove its original school's r
     office.type("Why?", "It has closed.")
     office.click("Log it")
     office.visit("/")
-    expect office.texts(css(".rate"))[0] == "0.0%"
+    expect rates_shown(office)[0] == "0.0%"
   })
 }
 

@@ -12,12 +12,17 @@ import ./testing/accounts { invited, signed_in }
 import ./testing/actions { log_steps, logging, refuse }
 import ./testing/model { Model }
 import ./testing/readings { place_of, reasons_counted }
+import ./testing/screens { rates_shown }
 import ./testing/set_ups { busy_norway, open_country, open_norway, set_last_day }
-import ./testing/values { sample_text }
+import ./testing/values { blank_entry, sample_text }
 
 with scenarios, test_tabs
 
 const address = "/countries/NOR/participation"
+
+fn strata_shown(tab: BrowserTab) -> List<Text> {
+  tab.texts(css("tbody td")).filter(text => not text.is_blank())
+}
 
 // The urban places are 1, 3, 5 and 7. The rural ones are 2, 4 and 6, since 8 is ineligible.
 test "a recruiter sees their country's figures, in all and by stratum" {
@@ -29,12 +34,11 @@ test "a recruiter sees their country's figures, in all and by stratum" {
       "2", "1 first, 1 second", "1", "Left out of both rates",
     ]
     expect tab.texts(css(".legend b")) == ["2", "2", "2", "1"]
-    expect tab.texts(css("tbody td")).filter(text => not text.is_blank())
-      == ["Rural", "3", "33.3%", "66.6%", "Urban", "4", "25.0%", "50.0%"]
+    expect strata_shown(tab) == ["Rural", "3", "33.3%", "66.6%", "Urban", "4", "25.0%", "50.0%"]
 
     tab.click("Weighted")
     expect tab.texts(css(".stats dd"))[..4] == ["10.7%", "2 of 7 places", "35.7%", "4 of 7 places"]
-    expect tab.texts(css(".rate")) == ["16.6%", "50.0%", "6.2%", "25.0%"]
+    expect rates_shown(tab) == ["16.6%", "50.0%", "6.2%", "25.0%"]
   })
 }
 
@@ -46,10 +50,9 @@ test "the places that have no stratum are listed together, after the others" {
     log_steps(ann, 1, [:invite, :agree])
     log_steps(ann, 2, [:invite, :refuse, :invite, :agree])
     tab = ann.open_tab(address)
-    expect tab.texts(css("tbody td")).filter(text => not text.is_blank())
-      == ["Urban", "2", "50.0%", "50.0%", "No stratum", "2", "0.0%", "50.0%"]
+    expect strata_shown(tab) == ["Urban", "2", "50.0%", "50.0%", "No stratum", "2", "0.0%", "50.0%"]
     tab.click("Weighted")
-    expect tab.texts(css(".rate")) == ["25.0%", "25.0%", "0.0%", "33.3%"]
+    expect rates_shown(tab) == ["25.0%", "25.0%", "0.0%", "33.3%"]
   })
 }
 
@@ -78,8 +81,7 @@ test "a stratum that's spelled in several ways is one stratum everywhere" {
       == ["Urban North", "Urban North", "Urban North", "Rural"]
 
     tab = ann.open_tab(address)
-    expect tab.texts(css("tbody td")).filter(text => not text.is_blank())
-      == ["Rural", "1", "0.0%", "0.0%", "Urban North", "3", "33.3%", "33.3%"]
+    expect strata_shown(tab) == ["Rural", "1", "0.0%", "0.0%", "Urban North", "3", "33.3%", "33.3%"]
     tab.click("Schools")
     tab.click(css("button:not(thead *)", text: "Stratum"))
     expect tab.texts(css("[popover] label")) == ["Rural 1", "Urban North 3"]
@@ -200,15 +202,7 @@ test "whatever times its entries have, the chart goes forward and ends at today'
     next = places[position].course().after(step) else continue
     to = next.progress
     at = Moment.epoch() + 1h * Int(hour)
-    histories[position].push(Entry {
-      step,
-      from,
-      to,
-      reason: none,
-      note: Frozen.of(""),
-      author_id: "",
-      at,
-    })
+    histories[position].push(Entry { ..blank_entry, step, from, to, at })
 
     places[position] = Place { ..places[position], progress: to, earlier: next.earlier }
   }
@@ -259,15 +253,7 @@ test "the reasons leave out a school that came back, and count its first again i
 // An earlier release could save such a history.
 test "the reasons leave out a place that was marked ineligible after its refusal" {
   (invited, refused) = (Progress { original: :invited }, Progress { original: :refused })
-  refusal = Entry {
-    step: :refuse,
-    from: invited,
-    to: refused,
-    reason: :staff,
-    note: Frozen.of(""),
-    author_id: "",
-    at: Moment.epoch(),
-  }
+  refusal = Entry { ..blank_entry, step: :refuse, from: invited, to: refused, reason: :staff }
 
   to = Progress { ..refused, is_ineligible: true }
   exclusion = Entry { ..refusal, step: :exclude, from: refused, to, reason: none }
@@ -388,15 +374,7 @@ test "however often schools come back, a place's reasons are a plain model's" (s
     if not model.try_step(step, is_agency, reason: reason) { continue }
     from = copy course.progress
     course = course.after(step) else panic("the model allows it")
-    history.push(Entry {
-      step,
-      from,
-      to: course.progress,
-      reason,
-      note: Frozen.of(""),
-      author_id: "",
-      at: Moment.epoch(),
-    })
+    history.push(Entry { ..blank_entry, step, from, to: course.progress, reason })
 
     expected = [0, 1, 2].filter_map(school => model.latest(school)?.reason)
     expect standing_reasons(history) == if model.is_ineligible { [] } else { expected }

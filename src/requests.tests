@@ -1,23 +1,23 @@
 import calls { Seen }
-import csv
 import tasks
 import test_tabs { css }
 import extra/data_table { Query }
 import server/scenarios { TestClient, kill, move_clock, start, wait }
 import ../share/progress { Step }
 import ../share/reasons { Reason }
-import ../share/tally { Basis, Tally }
+import ../share/tally { Tally }
 import ./activity
 import ./book
 import ./main { play }
 import ./participation
 import ./report
-import ./sheets
 import ./steps
 import ./testing/accounts { invited, signed_in }
 import ./testing/actions { log_steps, logging, refuse }
-import ./testing/readings { place_of, reasons_counted, stages }
-import ./testing/screens { history_shown, log_with_note, rows_with, schools_shown, statuses }
+import ./testing/readings { in_sheet, place_of, rates, reasons_counted, stages }
+import ./testing/screens {
+  history_shown, log_with_note, rows_shown, rows_with, schools_shown, statuses,
+}
 import ./testing/set_ups { open_country, open_norway, set_last_day }
 import ./testing/values { sample_text }
 
@@ -44,7 +44,7 @@ test "the overview says how many requests wait, and leads to the list and on to 
     log_steps(admin, 2, [:note])
     tab = admin.open_tab("/")
     tab.click("2 requests are waiting.")
-    expect tab.texts(css("tbody .row-link")) == ["Ash 2", "Ash 1"]
+    expect rows_shown(tab) == ["Ash 2", "Ash 1"]
     expect tab.texts(css("tbody small")) == ["It closed.", "By phone."]
     cells = tab.texts(css("tbody td"))
     expect cells[1..5] == ["Mark ineligible", "Norway", "2", "ann"]
@@ -79,9 +79,9 @@ test "a long list is in pages" with test_tabs {
     (admin, ann) = open_norway(27)
     for number in reverse 1..=27 { log_steps(ann, number, [:ask_exclusion]) }
     tab = admin.open_tab("/requests")
-    expect tab.texts(css("tbody .row-link")) == List.filled_by(25, i => "Ash {27 - i}")
+    expect rows_shown(tab) == List.filled_by(25, i => "Ash {27 - i}")
     tab.click(css("main nav button", text: "2"))
-    expect tab.texts(css("tbody .row-link")) == ["Ash 2", "Ash 1"]
+    expect rows_shown(tab) == ["Ash 2", "Ash 1"]
   })
 }
 
@@ -152,25 +152,10 @@ fn norway_with_cedar() -> (TestClient, TestClient) {
   (admin, ann)
 }
 
-// For original schools and with substitutes, unweighted and then weighted.
-fn rates(client: TestClient) -> Text {
-  Basis.all
-    .map(basis => client.send(Server.participation.overview(basis))[0].tally)
-    .map(tally => "{tally.original_rate().text()} {tally.rate_with_substitutes().text()}")
-    .join(", ")
-}
-
 const rates_with_cedar = "25.0% 50.0%, 10.0% 30.0%"
 
 fn statuses_at(client: TestClient, number: Int) -> List<Text> {
   statuses(client.open_tab("/places/NOR/{number}"))
-}
-
-// Each of the place's rows, as its school's name and status.
-fn in_sheet(client: TestClient, number: Int) -> List<Text> {
-  csv.rows(client.send(Server.sheets.schools("NOR")), ',')
-    .filter(row => row[0] == "{number}")
-    .map(row => "{row[3]} {row[7]}")
 }
 
 fn bring_back(agency: TestClient, recruiter: TestClient, number: Int, request: Step) {
@@ -192,7 +177,7 @@ test "a request that a school come back needs a note, moves no rate and holds it
 
     office = admin.open_tab("/")
     office.click("1 request is waiting.")
-    expect office.texts(css("tbody .row-link")) == ["Ash 2"]
+    expect rows_shown(office) == ["Ash 2"]
     expect office.texts(css("tbody td"))[1..5] == ["Come back", "Norway", "2", "ann"]
 
     for (client, step) in [
@@ -226,7 +211,11 @@ test "a grant makes the school agreed, and names the one that's stood down" with
     expect schools_shown(tab) == ["Ash 2", "Birch 2", "Cedar 2"]
     expect statuses(tab) == ["Agreed", "Refused", "Stood down"]
     expect history_shown(tab)[0] == "The request to bring back Ash 2 was granted"
-    expect in_sheet(ann, 2) == ["Ash 2 agreed", "Birch 2 refused", "Cedar 2 stood_down"]
+    expect in_sheet(ann, 2) == [
+      "Ash-2|Ash 2|Ashton||agreed",
+      "Birch-2|Birch 2|Birchton||refused",
+      "Cedar-2|Cedar 2|Cedarton||stood_down",
+    ]
     tab.click("Norway")
     expect tab.texts(css("tr:has(a[href$='/2']) :is(a, small)"))
       == ["Ash 2", "Ash-2 · Ashton", "Stood down: Cedar 2"]
@@ -305,7 +294,7 @@ test "a substitute that wasn't invited is sealed again by a comeback, with its e
     expect rows_with(tab, "Step", "Requests to come back") == asked_and_granted[1..]
     expect not tab.received_text().contains("Birch 3")
       and not tab.received_text().contains("Friday")
-    expect in_sheet(ann, 3) == ["Ash 3 agreed"]
+    expect in_sheet(ann, 3) == ["Ash-3|Ash 3|Ashton||agreed"]
 
     log_steps(admin, 3, [:exclude])
     expect stages(ann)[2] is :ineligible

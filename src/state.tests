@@ -4,7 +4,7 @@
 import time
 import ../share/progress { Progress, Step }
 import ../share/school_details { Correction }
-import ./testing/values { look_alikes }
+import ./testing/values { blank_entry, look_alikes }
 
 // Norway's sample is released and Chile's is a draft. Each has one place, and Ann recruits in
 // Norway.
@@ -104,15 +104,7 @@ fn change_sample(edit db: State, code: Str, way: Int) {
 // Moves Norway's place and adds an entry, with none of the mutation's checks.
 fn force_step(edit db: State, author_id: Str, step: Step, to: Progress) {
   place = db.places.get(("NOR", 1)) else panic("the sample has it")
-  entry = Entry {
-    step,
-    from: place.progress,
-    to,
-    reason: none,
-    note: Frozen.of(""),
-    author_id,
-    at: Moment.epoch(),
-  }
+  entry = Entry { ..blank_entry, step, from: place.progress, to, author_id }
 
   db.entries.put(("NOR", 1, place.entry_count), Private("NOR", entry))
   db.places.put(("NOR", 1), Place { ..place, progress: to, entry_count: place.entry_count + 1 })
@@ -213,15 +205,7 @@ test "each step is in the history, under its author's name" {
   expect broken_rule("ann", db => force_step(edit db, "ann", :note, invited)) == unlogged
 }
 
-const true_entry = Entry {
-  step: :invite,
-  from: Progress {},
-  to: invited,
-  reason: none,
-  note: Frozen.of(""),
-  author_id: "ann",
-  at: Moment.epoch(),
-}
+const true_entry = Entry { ..blank_entry, step: :invite, to: invited, author_id: "ann" }
 
 // Invites Norway's original school, and saves whatever it's given as the record of that.
 fn invite_with(edit db: State, entry: Entry, owner: Str = "NOR", entry_count: Size = 1) {

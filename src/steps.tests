@@ -9,7 +9,7 @@ import ./people
 import ./testing/accounts { invited }
 import ./testing/actions { correcting, log_steps, logging }
 import ./testing/model { Model }
-import ./testing/readings { place_of }
+import ./testing/readings { place_of, rates }
 import ./testing/set_ups { open_country, open_norway, set_last_day }
 import ./testing/values { sample_text }
 
@@ -47,10 +47,6 @@ test "only the agency takes back a refusal, which seals the substitute and its e
   })
 }
 
-fn original_rate(client: TestClient) -> Text {
-  client.send(Server.participation.overview(:unweighted))[0].tally.original_rate().text()
-}
-
 test "a place can't be marked ineligible once its original school has dropped out" {
   play(() => {
     (admin, ann) = open_norway()
@@ -66,7 +62,7 @@ test "a place can't be marked ineligible once its original school has dropped ou
       and e.message.contains("original school has dropped out")
     expect not place_of(admin, 2).offered.has(:exclude)
     expect place_of(admin, 2).history.size == steps.size
-    expect original_rate(admin) == "50.0%"
+    expect rates(admin) == "50.0% 50.0%, 33.3% 33.3%"
   })
 }
 
@@ -78,7 +74,7 @@ test "a place can be marked ineligible once its original school's refusal is tak
     log_steps(admin, 2, [:take_back, :take_back, :exclude])
     expect place_of(admin, 2).history.map(it => it.step)
       == [:exclude, :take_back, :take_back, :invite, :refuse, :invite]
-    expect original_rate(admin) == "100.0%"
+    expect rates(admin) == "100.0% 100.0%, 100.0% 100.0%"
   })
 }
 

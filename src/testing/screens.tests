@@ -25,6 +25,7 @@ pub fn log_with_note(tab: BrowserTab, button: Str, note: Str) {
 // ## Tables
 
 pub fn rows_shown(tab: BrowserTab) -> List<Text> { tab.texts(css("tbody .row-link")) }
+pub fn rates_shown(tab: BrowserTab) -> List<Text> { tab.texts(css(".rate")) }
 
 pub fn rows_found(tab: BrowserTab, words: Str) -> List<Text> {
   tab.type("Search", words)

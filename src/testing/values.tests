@@ -1,4 +1,6 @@
 // Plain values for tests to start from.
+import ../../share/progress { Progress }
+import ../records { Entry }
 
 // Place 2's schools are called "Ash 2", "Birch 2" and "Cedar 2". Each place weighs as much as its
 // number, and the odd ones are urban.
@@ -26,4 +28,15 @@ pub fn look_alikes(text: Str) -> List<Text> {
   }
 
   found
+}
+
+// A note with no text and no author, at a new place.
+pub const blank_entry = Entry {
+  step: :note,
+  from: Progress {},
+  to: Progress {},
+  reason: none,
+  note: Frozen.of(""),
+  author_id: "",
+  at: Moment.epoch(),
 }

@@ -13,17 +13,18 @@ import ./testing/actions { correcting, log_steps }
 import ./testing/model { Model }
 import ./testing/readings { in_sheet, place_of, rates, reasons_counted, school_at, stages }
 import ./testing/screens { history_shown, log_with_note, rows_with, statuses }
-import ./testing/set_ups { add_country, open_country, open_norway, set_last_day, uploading }
-import ./testing/values { look_alikes, sample_text }
+import ./testing/set_ups {
+  add_country, open_country, open_norway, open_norway_with, set_last_day, uploading,
+}
+import ./testing/values { look_alikes, sample_text, usual_places }
 
 with scenarios
 
 // Returns the admin and Ann. Place 1's Ash is invited, and is the only school with a contact.
 fn four_places() -> (TestClient, TestClient) {
-  admin = signed_in("admin")
-  sample = sample_text(4).replace("Ash 1,Ashton,", `Ash 1,Ashton,"Office, 555 0100"`)
-  open_country(admin, "NOR", "Norway", sample)
-  (ann, _) = invited("ann", :recruiter, "NOR")
+  var places = usual_places(4)
+  places[0].original.contact = "Office, 555 0100"
+  (admin, ann) = open_norway_with(places)
   log_steps(ann, 1, [:invite])
   (admin, ann)
 }
@@ -419,10 +420,11 @@ test "a form says that its note is too long, whether it's a step's or a correcti
 test "a line break from an upload stays through the form, and isn't taken for a change"
     with test_tabs {
   play(() => {
-    admin = signed_in("admin")
-    sample = sample_text(1).replace("Ash 1,Ashton,", "Ash 1,\"Old\r\nAshton\",\"Office\n555 0100\"")
-    open_country(admin, "NOR", "Norway", sample)
-    client = if each(true, false) { copy admin } else { invited("ann", :recruiter, "NOR").0 }
+    var places = usual_places(1)
+    places[0].original.town = "Old\r\nAshton"
+    places[0].original.contact = "Office\n555 0100"
+    (admin, ann) = open_norway_with(places)
+    client = if each(true, false) { copy admin } else { ann }
     was = school_at(admin, 1, :original)
     tab = client.open_tab("/places/NOR/1")
     tab.click("Correct details Ash 1")
@@ -433,10 +435,9 @@ test "a line break from an upload stays through the form, and isn't taken for a 
 
 // Returns the admin. Place 3's Ash is uploaded with these cells.
 fn with_third_ash(name: Str, town: Str, contact: Str) -> TestClient {
-  admin = signed_in("admin")
-  sample = sample_text(4).replace("Ash 3,Ashton,", "\"{name}\",\"{town}\",\"{contact}\"")
-  open_country(admin, "NOR", "Norway", sample)
-  admin
+  var places = usual_places(4)
+  places[2].original = SchoolDetails { name, town, contact }
+  open_norway_with(places).0
 }
 
 // Opens the form for place 3's Ash. Asking for its size moves the test to Chromium, so that the

@@ -13,8 +13,8 @@ import ./testing/actions { log_steps, logging, refuse }
 import ./testing/model { Model }
 import ./testing/readings { place_of, reasons_counted }
 import ./testing/screens { rates_shown }
-import ./testing/set_ups { busy_norway, open_country, open_norway, set_last_day }
-import ./testing/values { blank_entry, sample_text }
+import ./testing/set_ups { busy_norway, open_country, open_norway, open_norway_with, set_last_day }
+import ./testing/values { blank_entry, sample_text, usual_places }
 
 with scenarios, test_tabs
 
@@ -44,9 +44,9 @@ test "a recruiter sees their country's figures, in all and by stratum" {
 
 test "the places that have no stratum are listed together, after the others" {
   play(() => {
-    admin = signed_in("admin")
-    open_country(admin, "NOR", "Norway", sample_text(4).replace("Rural", ""))
-    (ann, _) = invited("ann", :recruiter, "NOR")
+    var places = usual_places(4)
+    for index in [1, 3] { places[index].stratum = "" }
+    (_, ann) = open_norway_with(places)
     log_steps(ann, 1, [:invite, :agree])
     log_steps(ann, 2, [:invite, :refuse, :invite, :agree])
     tab = ann.open_tab(address)

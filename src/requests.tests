@@ -12,14 +12,14 @@ import ./main { play }
 import ./participation
 import ./report
 import ./steps
-import ./testing/accounts { invited, signed_in }
+import ./testing/accounts { invited }
 import ./testing/actions { log_steps, logging, refuse }
 import ./testing/readings { in_sheet, place_of, rates, reasons_counted, stages }
 import ./testing/screens {
   history_shown, log_with_note, rows_shown, rows_with, schools_shown, statuses,
 }
-import ./testing/set_ups { open_country, open_norway, set_last_day }
-import ./testing/values { sample_text }
+import ./testing/set_ups { open_country, open_norway, open_norway_with, set_last_day }
+import ./testing/values { sample_text, usual_places }
 
 with scenarios
 
@@ -134,14 +134,9 @@ test "of a grant, a decline and a cancellation at once, exactly one settles the 
 // Returns the admin and Ann. Norway's places weigh 10, 20, 30 and 40. At place 1, Ash has agreed.
 // At place 2, Ash and Birch have refused, and Cedar has agreed.
 fn norway_with_cedar() -> (TestClient, TestClient) {
-  admin = signed_in("admin")
-  open_country(
-    admin,
-    "NOR",
-    "Norway",
-    sample_text(4).replace("\n", "0\n").replace("weight0", "weight"),
-  )
-  (ann, _) = invited("ann", :recruiter, "NOR")
+  var places = usual_places(4)
+  for edit place in places { place.weight *= 10 }
+  (admin, ann) = open_norway_with(places)
   log_steps(ann, 1, [:invite, :agree])
   for reason in [Reason.timing, :staff] {
     log_steps(ann, 2, [:invite])

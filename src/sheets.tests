@@ -1,10 +1,9 @@
 import test_tabs { BrowserTab }
 import server/scenarios
 import ./main { play }
-import ./testing/accounts { signed_in }
 import ./testing/actions { log_steps }
-import ./testing/set_ups { add_country, busy_norway, open_country, open_norway }
-import ./testing/values { sample_text }
+import ./testing/set_ups { add_country, busy_norway, open_norway, open_norway_with }
+import ./testing/values { usual_places }
 
 with scenarios
 
@@ -67,8 +66,9 @@ test "a country's sheet has no sealed substitute, whoever downloads it" with tes
 
 test "a spreadsheet can't run a school's name as a formula" {
   play(() => {
-    admin = signed_in("admin")
-    open_country(admin, "NOR", "Norway", sample_text(1).replace("Ash 1", "=1+1"))
+    var places = usual_places(1)
+    places[0].original.name = "=1+1"
+    (admin, _) = open_norway_with(places)
     expect csv.rows(admin.send(Server.sheets.schools("NOR")), ',')[1][3] == "'=1+1"
   })
 }

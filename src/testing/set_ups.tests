@@ -6,7 +6,7 @@ import ../countries { Details }
 import ../samples { Version }
 import ./accounts { invited, signed_in }
 import ./actions { log_steps }
-import ./values { sample_text }
+import ./values { SampledPlace, sample_of, usual_places }
 
 pub fn add_country(agency: TestClient, code: Str, name: Str) {
   _ = agency.send(Server.countries.add(code, Details { name: Text(name) }))
@@ -39,8 +39,12 @@ pub fn set_last_day(agency: TestClient, day: Str) {
 
 // Returns the admin, and Ann, who recruits in Norway.
 pub fn open_norway(place_count: Int = 2) -> (TestClient, TestClient) {
+  open_norway_with(usual_places(place_count))
+}
+
+pub fn open_norway_with(places: [SampledPlace]) -> (TestClient, TestClient) {
   admin = signed_in("admin")
-  open_country(admin, "NOR", "Norway", sample_text(place_count))
+  open_country(admin, "NOR", "Norway", sample_of(places))
   (admin, invited("ann", :recruiter, "NOR").0)
 }
 

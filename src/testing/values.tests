@@ -1,20 +1,58 @@
 // Plain values for tests to start from.
+import csv
 import ../../share/progress { Progress }
+import ../../share/school_details { SchoolDetails }
 import ../records { Entry }
+
+// One place of a sample. Its number is its position, and its substitutes are always the usual ones.
+pub data SampledPlace { original: SchoolDetails, stratum: Text, weight: Int }
 
 // Place 2's schools are called "Ash 2", "Birch 2" and "Cedar 2". Each place weighs as much as its
 // number, and the odd ones are urban.
-pub fn sample_text(place_count: Int) -> Text {
-  var text = "place,order,school_id,name,town,contact,stratum,weight\n"
-  for number in 1..=place_count {
+pub fn usual_places(count: Int) -> List<SampledPlace> {
+  var places = List<SampledPlace>()
+  for number in 1..=count {
     stratum = if number % 2 == 1 { "Urban" } else { "Rural" }
+    places.push(SampledPlace { original: usual_school("Ash", number), stratum, weight: number })
+  }
+
+  places
+}
+
+fn usual_school(tree: Str, number: Int) -> SchoolDetails {
+  SchoolDetails { name: "{tree} {number}", town: "{tree}ton", contact: "" }
+}
+
+// The file to upload.
+pub fn sample_of(places: [SampledPlace]) -> Text {
+  var file = csv.Writer.for_programs(',', line_ending: :lf)
+  file.write_row(["place", "order", "school_id", "name", "town", "contact", "stratum", "weight"])
+  for index, place in places {
+    number = index + 1
     for order, tree in ["Ash", "Birch", "Cedar"] {
-      text.add("{number},{order},{tree}-{number},{tree} {number},{tree}ton,,{stratum},{number}\n")
+      SchoolDetails { name, town, contact } = if order == 0 {
+        place.original
+      } else {
+        usual_school(tree, number)
+      }
+
+      file.write_row([
+        "{number}",
+        "{order}",
+        "{tree}-{number}",
+        name,
+        town,
+        contact,
+        place.stratum,
+        "{place.weight}",
+      ])
     }
   }
 
-  text
+  file.take_text()
 }
+
+pub fn sample_text(place_count: Int) -> Text { sample_of(usual_places(place_count)) }
 
 // Every way to add one unseen character to `text`, or to write its spaces differently.
 pub fn look_alikes(text: Str) -> List<Text> {

@@ -1,15 +1,13 @@
 #!/usr/bin/env python3
 """Has ten recruiters each write all the notes that they can at one place, restarts the built server,
 and reads that history."""
-import json, pathlib, re
-from served import Client, with_server
+import json
+from queries import all_queries
+from served import Client, sample_of, with_server
 
-SAMPLE = "place,order,school_id,name\n1,0,a,Ash\n1,1,b,Birch\n1,2,c,Cedar\n"
 RECRUITERS, NOTES_EACH = 10, 5_000
 COUNT = RECRUITERS * NOTES_EACH
 
-SOURCE = pathlib.Path(__file__).resolve().parent.parent / "src"
-QUERY = re.compile(r"^export query (\w+)\(([^)]*)", re.MULTILINE)
 ARGUMENTS = {"code": "BIG", "number": 1, "basis": "weighted"}
 ONLY_FOR_THE_AGENCY = {"people/list", "requests/waiting", "samples/list"}
 MAX_REPLY = 500_000  # characters, where the notes have 100 million
@@ -20,7 +18,7 @@ def log(recruiter, entry_count, **arguments):
 
 
 def write_notes(admin):
-    admin.sign_in("admin").open_country("BIG", SAMPLE)
+    admin.sign_in("admin").open_country("BIG", sample_of(1))
     team = [admin.invite(f"r{n}", "BIG") for n in range(RECRUITERS)]
     for index in range(COUNT):
         log(team[index // NOTES_EACH], index, step="note", note="学" * 2_000 if index else "oldest one")
@@ -29,13 +27,12 @@ def write_notes(admin):
 
 def check_every_query(admin, recruiter):
     """No query needs the whole history in its memory or in its reply, including one that's added later."""
-    for file in sorted(SOURCE.rglob("*.stet")):
-        for name, parameters in QUERY.findall(file.read_text()):
-            export = f"{file.stem}/{name}"
-            arguments = {key: value for key, value in ARGUMENTS.items() if f"{key}: " in parameters}
-            for reader in [admin] if export in ONLY_FOR_THE_AGENCY else [admin, recruiter]:
-                size = len(json.dumps(reader.call(export, **arguments), ensure_ascii=False))
-                assert size <= MAX_REPLY, f"{export} sent {size} characters"
+    for module, name, parameters in all_queries():
+        export = f"{module}/{name}"
+        arguments = {key: value for key, value in ARGUMENTS.items() if f"{key}: " in parameters}
+        for reader in [admin] if export in ONLY_FOR_THE_AGENCY else [admin, recruiter]:
+            size = len(json.dumps(reader.call(export, **arguments), ensure_ascii=False))
+            assert size <= MAX_REPLY, f"{export} sent {size} characters"
 
 
 def activity(reader, **query):

@@ -1,9 +1,8 @@
 #!/usr/bin/env python3
 """Has the agency correct one school 50,000 times, with the longest details and notes, restarts the
 built server, and reads that history."""
-from served import Client, with_server
+from served import Client, sample_of, with_server
 
-SAMPLE = "place,order,school_id,name\n1,0,a,Ash\n1,1,b,Birch\n1,2,c,Cedar\n"
 COUNT = 50_000
 
 
@@ -12,7 +11,7 @@ def value(index):
 
 
 def correct(admin):
-    admin.sign_in("admin").open_country("BIG", SAMPLE)
+    admin.sign_in("admin").open_country("BIG", sample_of(1))
     for index in range(COUNT):
         seen = {"code": "BIG", "number": 1, "entry_count": index}
         typed = dict.fromkeys(["name", "town", "contact"], value(index))

@@ -1,14 +1,11 @@
 #!/usr/bin/env python3
 """Has ten recruiters each make all the requests that they can, with the longest notes, restarts the
 built server, and reads the agency's list."""
-from served import Client, with_server
+from served import Client, sample_of, with_server
 
 CODES, RECRUITERS, REQUESTS_EACH = ["NOR", "CHL"], 10, 5_000
 COUNT = RECRUITERS * REQUESTS_EACH
 PLACES = COUNT // len(CODES)
-SAMPLE = "place,order,school_id,name\n" + "".join(
-    f"{n},0,a{n},Ash\n{n},1,b{n},Birch\n{n},2,c{n},Cedar\n" for n in range(1, PLACES + 1)
-)
 
 # The countries take turns and the places count down, so the list is in no key's order.
 ASKED = [(CODES[index % len(CODES)], PLACES - index // len(CODES)) for index in range(COUNT)]
@@ -17,7 +14,7 @@ ASKED = [(CODES[index % len(CODES)], PLACES - index // len(CODES)) for index in 
 def ask(admin):
     admin.sign_in("admin")
     for code in CODES:
-        admin.open_country(code, SAMPLE)
+        admin.open_country(code, sample_of(PLACES))
     team = [admin.invite(f"r{n}", CODES[n % len(CODES)]) for n in range(RECRUITERS)]
     for index, (code, number) in enumerate(ASKED):
         seen = {"code": code, "number": number, "entry_count": 0}

@@ -14,6 +14,12 @@ def unpack_data(commit):
         (data / file.stem).write_bytes(gzip.decompress(file.read_bytes()))
 
 
+def sample_of(place_count):
+    """Returns a sample's file, in which each place's schools are called Ash, Birch and Cedar."""
+    rows = (f"{n},0,a{n},Ash\n{n},1,b{n},Birch\n{n},2,c{n},Cedar\n" for n in range(1, place_count + 1))
+    return "place,order,school_id,name\n" + "".join(rows)
+
+
 def wait_for(find):
     for _ in range(600):
         try:

@@ -93,8 +93,29 @@ export mutation correct(
 
   check_details(correction.to)
   if correction.to == correction.from { fail calls.invalid("None of the details has changed.") }
-  steps.take_step(edit db, tx, user, (code, number), :correct, none, note, Frozen.of(correction))
+  log_correction(edit db, tx, user, (code, number), correction, note)
   db.latest_corrections.put((code, number, Int(turn)), entry_count)
+}
+
+fn log_correction(
+  edit db: State,
+  tx: Tx,
+  user: User,
+  key: (Text, Int),
+  correction: Correction,
+  note: Note,
+) {
+  claim if succeeds { steps.is_logged(old db, db, key, tx) }
+
+  var pending = steps.prepare(db, tx, user, key, :correct, none, note)
+  pending.entry.correction = Frozen.of(correction)
+
+  // A recruiter's book shows this time, and counts the places to chase by it.
+  if not pending.entry.from.reveals(correction.turn) {
+    pending.place.last_entry_at = access.place(db, user, key.0, key.1).last_entry_at
+  }
+
+  steps.save(edit db, key, pending)
 }
 
 fn trimmed(typed: SchoolDetails) -> SchoolDetails {

@@ -5,7 +5,6 @@ import server/private_rows
 import server/private_rows { Private }
 import ../share/progress { Progress, Step }
 import ../share/reasons { Reason }
-import ../share/school_details { Correction }
 import ./access
 import ./records { Asked, Entry, Note, Place, max_notes }
 import ./rules
@@ -164,6 +163,13 @@ pub spec fn is_saved(
       or (entry.correction is some(made) and not was.progress.reveals(made.turn)))
 }
 
+// Whether the place's next entry says how it moved, who moved it and when.
+pub spec fn is_logged(before: State, after: State, key: (Text, Int), tx: Tx) -> Bool {
+  before.places.row(key) is some(was)
+    and after.places.row(key) is some(moved)
+    and rules.tells_of(after.entries.row((key.0, key.1, was.entry_count)), key.0, was, moved, tx)
+}
+
 pub fn check_up_to_date(db: State, user: User, seen: Seen<Bookmark>) {
   seen.check_unchanged(current(db, user, seen.value), message: moved_on)
 }
@@ -172,7 +178,9 @@ fn current(db: State, user: User, seen: Bookmark) -> Bookmark {
   Bookmark { ..seen, entry_count: access.place(db, user, seen.code, seen.number).entry_count }
 }
 
-pub fn take_step(
+// Between `prepare` and `save` is what only one kind of step does. A correction does the same in
+// corrections.stet.
+fn take_step(
   edit db: State,
   tx: Tx,
   user: User,
@@ -180,16 +188,41 @@ pub fn take_step(
   step: Step,
   reason: Reason?,
   note: Note,
-  correction: Frozen<Correction>? = none,
 ) {
-  claim if succeeds {
-    (old db).places.row(key) is some(was)
-      and db.places.row(key) is some(moved)
-      and rules.tells_of(db.entries.row((key.0, key.1, was.entry_count)), key.0, was, moved, tx)
-  }
-
+  claim if succeeds { is_logged(old db, db, key, tx) }
   claim if note == "" { db.notes_by(tx.user_id) == (old db).notes_by(tx.user_id) }
 
+  var pending = prepare(db, tx, user, key, step, reason, note)
+
+  // A note on a waiting request is about the school in question, which a grant can't seal.
+  if step is :note {
+    pending.entry.in_question = pending.entry.from.request?.turn()
+  }
+
+  // A request joins the end of the agency's list.
+  if step.request() is not none {
+    pending.place.asked = Asked { serial: db.request_count, entry_index: pending.index }
+    db.request_count += 1
+  }
+
+  save(edit db, key, pending)
+}
+
+// A step that has been checked and isn't saved yet: its entry, that entry's position in the
+// history, and its place as it will be.
+pub data Pending { entry: Entry, index: Size, place: Place }
+
+// What every step does, whatever its kind. It fails unless this user may take the step, it's in
+// order, and it has the reason and the note that it needs.
+pub fn prepare(
+  db: State,
+  tx: Tx,
+  user: User,
+  key: (Text, Int),
+  step: Step,
+  reason: Reason?,
+  note: Note,
+) -> Pending {
   (code, number) = key
   place = access.place(db, user, code, number)
   if access.refusal_in(db, user, code, place.course(), step, tx.now) is some(refusal) {
@@ -198,42 +231,38 @@ pub fn take_step(
 
   from = place.progress
   next = place.course().after(step) else fail calls.invalid(why_not(step, from))
-  to = next.progress
   check_explained(step, reason, note)
   if not note.is_empty() and not access.may_write_note(db, user) {
     fail calls.invalid(no_more_notes, field: "note")
   }
 
   if not db.names.has(tx.user_id) { panic("every account is added with a name") }
-  entry = Entry {
-    step,
-    from,
-    to,
-    reason,
-    note: Frozen.of(note),
-    author_id: tx.user_id,
-    at: tx.now,
-    correction,
-    in_question: if step is :note { from.request?.turn() } else { none },
+  to = next.progress
+  Pending {
+    entry: Entry {
+      step,
+      from,
+      to,
+      reason,
+      note: Frozen.of(note),
+      author_id: tx.user_id,
+      at: tx.now,
+    },
+    index: place.entry_count,
+    place: Place {
+      ..place,
+      progress: to,
+      earlier: next.earlier,
+      entry_count: place.entry_count + 1,
+      last_entry_at: tx.now,
+    },
   }
+}
 
-  db.entries.insert((code, number, place.entry_count), Private(code, entry))
-  var asked = copy place.asked
-  if step.request() is not none {
-    asked = Asked { serial: db.request_count, entry_index: place.entry_count }
-    db.request_count += 1
-  }
-
-  // A recruiter's book shows this time, and counts the places to chase by it.
-  is_sealed = correction is some(made) and not from.reveals(made.turn)
-  db.places.put(key, Place {
-    ..place,
-    progress: to,
-    earlier: next.earlier,
-    entry_count: place.entry_count + 1,
-    last_entry_at: if is_sealed { place.last_entry_at } else { tx.now },
-    asked,
-  })
+pub fn save(edit db: State, key: (Text, Int), take pending: Pending) {
+  Pending { entry, index, place } = take pending
+  db.entries.insert((key.0, key.1, index), Private(key.0, entry))
+  db.places.put(key, place)
 }
 
 fn why_not(step: Step, from: Progress) -> Str {

@@ -53,6 +53,9 @@ fn may_be_asked(request: Request, original: Status, first: Status, second: Statu
   }
 }
 
+// A request to come back is three steps here, because each is saved in histories and sent in calls
+// by its name. Other code asks for a step's `kind`, or for its `request` if it needs the school.
+// Claims and spec functions may still spell out the three, so as not to share a table's mistakes.
 pub type Step =
   | invite
   | agree
@@ -71,27 +74,40 @@ pub type Step =
   | decline
   | correct
 
-// What the Activity's filter calls such steps, and its search finds them by.
-pub table Step.plural(self) -> Str {
-  :invite        => "Invitations"
-  :agree         => "Agreements"
-  :refuse        => "Refusals"
-  :withdraw      => "Withdrawals"
-  :note          => "Notes"
-  :take_back     => "Taken back"
-  :exclude       => "Marked ineligible"
-  :restore       => "Made eligible again"
-  :ask_exclusion => "Requests to mark ineligible"
-  :ask_original_back or :ask_first_back or :ask_second_back => "Requests to come back"
-  :cancel        => "Requests cancelled"
-  :grant         => "Requests granted"
-  :decline       => "Requests declined"
-  :correct       => "Details corrected"
+// The steps as people tell them apart, where a request to come back is one kind for any school. The
+// Activity's filter sends a kind's name and shows its `plural`, which the search reads too.
+pub table StepKind | plural: Str {
+  invite           | "Invitations"
+  agree            | "Agreements"
+  refuse           | "Refusals"
+  withdraw         | "Withdrawals"
+  note             | "Notes"
+  take_back        | "Taken back"
+  exclude          | "Marked ineligible"
+  restore          | "Made eligible again"
+  ask_exclusion    | "Requests to mark ineligible"
+  ask_back         | "Requests to come back"
+  cancel           | "Requests cancelled"
+  grant            | "Requests granted"
+  decline          | "Requests declined"
+  correct          | "Details corrected"
 }
 
-// Its name in the Activity's filter, where asking for any of the three schools is one choice.
-pub fn Step.kind(self) -> Str {
-  if @request() is some(:comeback(_)) { "ask_back" } else { @name }
+pub table Step.kind(self) -> StepKind {
+  :invite        => :invite
+  :agree         => :agree
+  :refuse        => :refuse
+  :withdraw      => :withdraw
+  :note          => :note
+  :take_back     => :take_back
+  :exclude       => :exclude
+  :restore       => :restore
+  :ask_exclusion => :ask_exclusion
+  :ask_original_back or :ask_first_back or :ask_second_back => :ask_back
+  :cancel        => :cancel
+  :grant         => :grant
+  :decline       => :decline
+  :correct       => :correct
 }
 
 // The request that it makes.

@@ -54,3 +54,11 @@ test "the turn passes to the first school that hasn't dropped out, which is invi
   expect left.turn() is :second and left.after(:agree) is none
   expect left.after(:invite)?.second == some(:invited)
 }
+
+// The Activity's addresses have these names, so a saved link depends on them.
+test "a step's kind has the step's own name, unless it's a request to come back" {
+  for step in Step.all {
+    expect step.kind().name
+      == if step.request() is some(:comeback(_)) { "ask_back" } else { step.name }
+  }
+}

@@ -31,7 +31,7 @@ pub fn sentence(
   name: Str,
 ) -> Text {
   because = if reason is some(given) { ": {given.title.lower_ascii()}" } else { "" }
-  match step {
+  match step.kind() {
     :invite => "{name} was invited"
     :agree => "{name} agreed"
     :refuse => "{name} refused{because}"
@@ -44,8 +44,6 @@ pub fn sentence(
     :cancel => "The request {purpose_of(from.request, name)} was cancelled"
     :grant => "The request {purpose_of(from.request, name)} was granted"
     :decline => "The request {purpose_of(from.request, name)} was declined"
-    :ask_exclusion | :ask_original_back | :ask_first_back | :ask_second_back => {
-      "A request {purpose_of(to.request, name)}"
-    }
+    :ask_exclusion | :ask_back => "A request {purpose_of(to.request, name)}"
   }
 }

@@ -2,7 +2,7 @@
 import text_search
 import extra/data_table { Query }
 import extra/text_order
-import ../share/progress { Step }
+import ../share/progress { StepKind }
 import ../share/sentences { sentence }
 import ./activity { ShownEntry }
 
@@ -22,8 +22,8 @@ pub fn Search.new(query: Query) -> Search {
 }
 
 pub fn Search.finds(self, entry: ShownEntry) -> Bool {
-  (passes(@steps, entry.step.kind())
-      or (grants_exclusion(entry) and @steps.has(Step.exclude.kind())))
+  (passes(@steps, entry.step.kind().name)
+      or (grants_exclusion(entry) and @steps.has(StepKind.exclude.name)))
     and passes(@authors, entry.author)
     and passes(@flags, "{entry.is_quick}")
     and has_words(entry, @words)
@@ -38,9 +38,9 @@ fn passes(ticked: [Text], value: Str) -> Bool { ticked.is_empty() or ticked.has(
 
 fn has_words(entry: ShownEntry, words: [Text]) -> Bool {
   if words.is_empty() { return true }
-  other_kind = if grants_exclusion(entry) { Step.exclude.plural() } else { "" }
+  other_kind = if grants_exclusion(entry) { StepKind.exclude.plural } else { "" }
   shown = sentence(entry.step, entry.from, entry.to, entry.reason, entry.turn, entry.school_name)
-  var text = "{shown} {entry.step.plural()} {other_kind} {entry.school_name} {entry.note.value} {entry.number} {entry.author}"
+  var text = "{shown} {entry.step.kind().plural} {other_kind} {entry.school_name} {entry.note.value} {entry.number} {entry.author}"
   if entry.present_name is some(name) { text.add(" {name.value}") }
   if entry.correction is some(correction) {
     for change in correction.changes() { text.add(" {change.from} {change.to}") }

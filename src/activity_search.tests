@@ -1,5 +1,5 @@
 import random
-import ../share/progress { Progress }
+import ../share/progress { Progress, Step }
 
 // In alphabetical order. A comma or a colon has a meaning in a query's filter.
 const people: List<Text> = ["ann", "Åse: 50%", "Lee, Bo"]

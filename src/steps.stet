@@ -3,7 +3,7 @@ import calls { Seen }
 import server/backend { Tx, User }
 import server/private_rows
 import server/private_rows { Private }
-import ../share/progress { Progress, Step }
+import ../share/progress { Progress, Step, StepKind }
 import ../share/reasons { Reason }
 import ./access
 import ./records { Asked, Entry, Note, Place, max_notes }
@@ -271,16 +271,16 @@ fn why_not(step: Step, from: Progress) -> Str {
     return "This place is with the agency, so it takes only notes and corrections."
   }
 
-  out_of_order(step)
+  out_of_order(step.kind())
 }
 
-table out_of_order(step: Step) -> Str {
+table out_of_order(kind: StepKind) -> Str {
   :invite                       => "No school at this place is waiting to be invited."
   :agree or :refuse             => "Only a school that has an open invitation can answer."
   :withdraw                     => "Only a school that has agreed can withdraw."
   :take_back                    => "There's no step to take back."
   :ask_exclusion                => "The original school has dropped out, so this place has to stay in the rates."
-  :ask_original_back or :ask_first_back or :ask_second_back => not_dropped_out
+  :ask_back                     => not_dropped_out
   :cancel or :grant or :decline => "No request is waiting at this place."
   else                          => "This place isn't marked ineligible."
 }

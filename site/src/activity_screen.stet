@@ -1,7 +1,7 @@
 // Everything that has been logged in a country, newest first.
 import locale
 import extra/data_table { FilterOption, Query }
-import ../../share/progress { Step }
+import ../../share/progress { StepKind }
 import ../../src/activity { ShownEntry }
 import ./country_layout { CountryLayout }
 import ./marks { Changes, QuickBadge }
@@ -58,8 +58,7 @@ view ActivityScreen(
 }
 
 fn activity_columns(authors: [Text]) -> List<data_table.Column> {
-  kinds = Map.of(Step.all, step => (Text(step.kind()), step))
-  steps = kinds.map((kind, step) => FilterOption { value: kind, label: step.plural() })
+  steps = StepKind.all.map(kind => FilterOption { value: kind.name, label: kind.plural })
   names = authors.map(name => FilterOption { value: name, label: name })
   quick = FilterOption { value: "true", label: "Quick drop-outs" }
   [

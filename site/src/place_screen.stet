@@ -39,7 +39,7 @@ view PlaceScreen(
     </hgroup>
     <div class="row">
       for step in @place.offered.filter(it => is_at_top(@place.progress, it)) key step {
-        <button on.click={@chosen = :step(step)}>{step_button(step)}</button>
+        <button on.click={@chosen = :step(step)}>{step_button(step.kind())}</button>
       }
     </div>
   </header>
@@ -123,7 +123,7 @@ view SlotCard(place: PlacePage, slot: Slot, on.choose: Step) {
     <div class="row steps">
       for step in @steps key step {
         <button class.primary={step is :invite | :agree} on.click={on.choose(step)}>
-          {step_button(step)}
+          {step_button(step.kind())}
           if not step.is_contact() { <span class="sr-only">" {name_at(place, slot.turn)}"</span> }
         </button>
       }

@@ -7,7 +7,7 @@ import ./wording { name_at, step_button }
 pub fn title_for(place: PlacePage, step: Step) -> Text {
   progress = place.progress
   name = name_at(place, progress.turn())
-  match step {
+  match step.kind() {
     :invite => "{name} has been invited"
     :agree => "{name} has agreed"
     :refuse => "{name} has refused"
@@ -19,9 +19,9 @@ pub fn title_for(place: PlacePage, step: Step) -> Text {
     :take_back => title_for_taking_back(place)
     :exclude => "Mark place {place.bookmark.number} ineligible"
     :restore => "Make place {place.bookmark.number} eligible again"
-    :ask_exclusion | :ask_original_back | :ask_first_back | :ask_second_back =>
-      "Ask the agency {purpose_at(place, step.request())}"
-    :cancel | :grant | :decline => "{step_button(step)} {purpose_at(place, progress.request)}"
+    :ask_exclusion | :ask_back => "Ask the agency {purpose_at(place, step.request())}"
+    :cancel | :grant | :decline =>
+      "{step_button(step.kind())} {purpose_at(place, progress.request)}"
     :correct => panic("a correction has a form of its own")
   }
 }
@@ -54,7 +54,7 @@ pub fn effect_of(place: PlacePage, step: Step) -> Text {
   next = outcome_of(place, step)
   next_turn = next.turn()
   sealed = Turn.all.first_where(it => place.progress.reveals(it) and not next.reveals(it))
-  match step {
+  match step.kind() {
     :invite => "Log this once the invitation has gone out."
     :agree if turn is :original => "The place will count in both rates."
     :agree => "The place will count only in the rate with substitutes."
@@ -71,7 +71,7 @@ pub fn effect_of(place: PlacePage, step: Step) -> Text {
       "All three schools will be as they were before the grant. The request won't be reopened."
     }
     :take_back => "The history will keep both the step and this correction."
-    :ask_exclusion | :ask_original_back | :ask_first_back | :ask_second_back => {
+    :ask_exclusion | :ask_back => {
       "Until the request is cancelled or decided, this place will take only notes and corrections."
     }
     :cancel | :decline => "The place will go on from where it left off."

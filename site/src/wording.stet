@@ -1,5 +1,5 @@
 // The words that several screens use.
-import ../../share/progress { Progress, Status, Step, Turn }
+import ../../share/progress { Progress, Status, StepKind, Turn }
 import ../../share/school_details { Change, School }
 import ../../share/sentences { sentence }
 import ../../src/activity { ShownEntry }
@@ -26,7 +26,7 @@ table status_title(status: Status) -> Str {
   :stood_down  => "Stood down"
 }
 
-pub table step_button(step: Step) -> Str {
+pub table step_button(kind: StepKind) -> Str {
   :invite        => "Log invitation"
   :agree         => "Log agreement"
   :refuse        => "Log refusal"
@@ -36,7 +36,7 @@ pub table step_button(step: Step) -> Str {
   :exclude       => "Mark ineligible"
   :restore       => "Make eligible again"
   :ask_exclusion => "Ask to mark ineligible"
-  :ask_original_back or :ask_first_back or :ask_second_back => "Ask to bring back"
+  :ask_back      => "Ask to bring back"
   :cancel        => "Cancel the request"
   :grant         => "Grant the request"
   :decline       => "Decline the request"

@@ -5,7 +5,6 @@ import server/scenarios { TestClient, anonymous }
 import server/two_worlds
 import ../share/progress { Step }
 import ../share/tally { Basis }
-import ./account { joined }
 import ./activity
 import ./main { play }
 import ./people
@@ -205,7 +204,7 @@ fn set_up_users(name: Str) -> Customer {
   (admin, code) = (signed_in("admin"), name.upper_ascii())
   (clerk, _) = invited("clerk-{name}", :methodologist)
   add_country(admin, code, "Land of {name}")
-  ((user, _), signed_out) = (invited(name, :recruiter, code), joined("old-{name}"))
+  ((user, _), (signed_out, _)) = (invited(name, :recruiter, code), invited("old-{name}"))
   expect signed_out.post("/_calls/sign_out", "").status() == 204
   (leaver, leaver_id) = invited("left-{name}", :recruiter, code)
   (mover, mover_id) = invited("moved-{name}", :recruiter, code)

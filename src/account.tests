@@ -1,39 +1,12 @@
-import test_tabs { BrowserTab, open_tab }
-import server/scenarios { Reply, TestClient, anonymous, as_user, checkpoint }
+import test_tabs { open_tab }
+import server/scenarios { anonymous, checkpoint, wait }
 import ./main { play }
-import ./testing/accounts { invited, mailed_code }
+import ./testing/accounts { invited }
 import ./testing/screens { sign_in_by_form }
-
-pub fn joined(name: Str) -> TestClient {
-  if not anyone_may_join { return invited(name).0 }
-  since = checkpoint()
-  _ = post_join(name, none)
-  as_user(name).with_login(post_join(name, mailed_code(name, since)))
-}
-
-fn post_join(name: Str, code: Text?) -> Reply {
-  anonymous().post_call(Server.account.join(name, "{name}@example.com", "a-password", code))
-}
-
-pub fn join_by_form(tab: BrowserTab, name: Str) {
-  if not anyone_may_join {
-    _ = invited(name)
-    return sign_in_by_form(tab, name, "a-password")
-  }
-
-  tab.click("Create an account")
-  tab.type("Email", "{name}@example.com")
-  tab.type("Name", name)
-  tab.type("Password", "a-password")
-  since = checkpoint()
-  tab.click("Join")
-  tab.type("Code", mailed_code(name, since))
-  tab.click("Join")
-}
 
 test "signing in takes the right password, which its owner can change" with scenarios, test_tabs {
   play(() => {
-    (_, tab) = (joined("ann"), open_tab("/"))
+    (_, tab) = (invited("ann"), open_tab("/"))
     sign_in_by_form(tab, "ann", "a-wrong-one")
     expect tab.is_visible("Those details don't match an account.")
     sign_in_by_form(tab, "ann", "a-password")
@@ -45,13 +18,22 @@ test "signing in takes the right password, which its owner can change" with scen
   })
 }
 
-test "nobody joins without the code that was mailed to their address" with scenarios {
+test "a call to join is refused, with a code or without, and makes no account or mail"
+    with scenarios {
   play(() => {
     since = checkpoint()
-    _ = post_join("ann", none)
-    code = if anyone_may_join { mailed_code("ann", since) } else { "" }
-    refusal = if anyone_may_join { "That code is wrong" } else { "You need an invitation" }
-    expect post_join("bo", code).contains(refusal)
+
+    // These are written out, so that the fields' names are tested too.
+    for body in [
+      `{"name":"bo","email":"bo@example.com","password":"a-password"}`,
+      `{"name":"bo","email":"bo@example.com","password":"a-password","code":"k7qm-2x9d-ht4b"}`,
+    ] {
+      reply = anonymous().post("/_calls/account/join", body)
+      expect reply.status() == 403 and reply.text_at("message") == "You need an invitation to join."
+    }
+
+    wait(1m)
+    expect since.outgoing_calls("MAIL bo@example.com").is_empty()
     expect anonymous().send(Server.account.sign_in("bo@example.com", "a-password")) fails _
   })
 }

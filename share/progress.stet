@@ -279,12 +279,9 @@ pub fn Progress.with_status(self, turn: Turn, status: Status) -> Schools? {
   Progress { original, first, second, is_ineligible: false, request: none }
 }
 
+// Rule 3. Every school ahead of one that's invited or taking part has dropped out, so no two are
+// invited or taking part at once.
 pub proof fn at_most_one_school_takes_part(progress: Progress) {
-  claim not (progress.original is :agreed and progress.first is :agreed)
-  claim not (progress.original is :agreed and progress.second is :agreed)
-  claim not (progress.first is :agreed and progress.second is :agreed)
-
-  // Rule 3. Nor are two invited, and every school ahead of the one that is has dropped out.
   claim every turn: Turn {
     every ahead: Turn {
       if progress.status(turn) is :invited | :agreed and Int(ahead) < Int(turn) {

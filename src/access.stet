@@ -303,24 +303,16 @@ pub fn step_refusal(actor: Actor, course: Course, step: Step, is_closed: Bool) -
 
   claim if step is :grant | :decline { (result is none) == (actor is :agency) }
 
+  // A recruiter can never undo a drop-out, so can't look at a substitute and then go back. Nor can
+  // they lift a rate by removing a hard place, or move one after the last day. That's what
+  // `not_met_is_beyond_saving` takes as given.
   claim if actor is :recruiter and result is none and course.after(step)?.progress is some(next) {
-    // A recruiter can never undo a drop-out, so can't look at a substitute and then go back.
-    Turn.all.all(
-      turn => not from.status(turn).has_dropped_out() or next.status(turn) == from.status(turn)
-    )
-      // Nor can they lift a rate by removing a hard place, or move one after the last day.
-      and next.is_ineligible == from.is_ineligible
-      and (not is_closed or next == from)
+    from.could_lead_to(next) and (not is_closed or next == from)
   }
 
   // Nor can they take back a comeback, which would make its school a drop-out again.
   claim if actor is :recruiter and result is none and step is :take_back {
     course.after(step)?.progress is not some(next) or next.could_lead_to(from)
-  }
-
-  // The first of those in the terms that `not_met_is_beyond_saving` takes as given.
-  claim if actor is :recruiter and result is none and course.after(step)?.progress is some(next) {
-    from.could_lead_to(next)
   }
 
   progress = course.progress

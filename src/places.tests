@@ -63,7 +63,7 @@ test "the agency takes back a refusal, and the substitute leaves the recruiter's
   })
 }
 
-test "the agency marks a place ineligible, and only notes can be added until it's restored" {
+test "an ineligible place takes only notes and corrections until the agency restores it" {
   play(() => {
     (admin, ann) = open_norway()
     office = admin.open_tab("/places/NOR/1")

@@ -109,8 +109,8 @@ const school_columns: List<Text> = [
   "place", "order", "school_id", "name", "town", "contact", "stratum", "status", "stage",
 ]
 
-// A row for each school whose turn has come. Sealed substitutes are left out even for the agency,
-// so that the file is safe to pass on to a recruiter.
+// A row for each school that isn't sealed, including one that's stood down. Sealed substitutes are
+// left out even for the agency, so that the file is safe to pass on to a recruiter.
 export query schools(user: User, db: State, now: Now, code: Text) -> Text {
   _ = access.country(db, user, code)
   if not db.is_released(code) { fail calls.invalid("This sample hasn't been released.") }
@@ -138,7 +138,7 @@ fn rows_of_place(
   progress = place.progress
   stage = stage_of(progress, place.last_entry_at, now)
   Turn.all.filter(turn => progress.reveals(turn)).map(turn => {
-    school = access.school(db, user, code, number, turn) else panic("its turn has come")
+    school = access.school(db, user, code, number, turn) else panic("it isn't sealed")
     cells: List<Text> = [
       "{number}",
       turn.name,

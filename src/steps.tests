@@ -110,7 +110,7 @@ test "a place offers each person just the steps that the server allows them" {
   })
 }
 
-test "a drop-out needs a reason, and a correction needs an explanation" {
+test "a drop-out needs a reason and no other step has one, and taking back needs a note" {
   play(() => {
     (_, ann) = open_norway()
     log_steps(ann, 1, [:invite])

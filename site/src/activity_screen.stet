@@ -24,6 +24,7 @@ view ActivityScreen(
     page_size: @page_size,
   }
 
+  // This can't use `@query`, since an awaited call runs before the view's live values exist.
   live found = await Server.activity.of_country(code, Query {
     search: @search,
     filter: @filter,

@@ -6,6 +6,8 @@ import ./layout { Shell }
 
 view RequestsScreen(edit page: Int = 1, edit page_size: Int = 25) at "/requests" in Shell {
   live query = Query { page: @page, page_size: @page_size }
+
+  // This can't use `@query`, since an awaited call runs before the view's live values exist.
   live found = await Server.requests.waiting(Query { page: @page, page_size: @page_size })
   live columns = [
     data_table.column("school_name", "School", sortable: false, cell_class: "wrap"),

@@ -92,7 +92,7 @@ pub proof fn taking_back_does_nothing_else(course: Course) {
   }
 }
 
-// Rule 2. Out of its turn, a substitute is known only while its status isn't `not_invited`. It gets
+// Rule 1. Out of its turn, a substitute is known only while its status isn't `not_invited`. It gets
 // another only by an invitation in its turn, and loses it only by a take-back.
 pub proof fn a_school_is_first_invited_in_its_turn(course: Course, step: Step, turn: Turn) {
   require course.is_sound()

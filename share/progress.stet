@@ -279,7 +279,7 @@ pub fn Progress.with_status(self, turn: Turn, status: Status) -> Schools? {
   Progress { original, first, second, is_ineligible: false, request: none }
 }
 
-// Rule 3. Every school ahead of one that's invited or taking part has dropped out, so no two are
+// Rule 2. Every school ahead of one that's invited or taking part has dropped out, so no two are
 // invited or taking part at once.
 pub proof fn at_most_one_school_takes_part(progress: Progress) {
   claim every turn: Turn {
@@ -343,7 +343,7 @@ pub proof fn other_steps_move_no_school(progress: Progress, step: Step) {
   }
 }
 
-// Rule 15. Only a grant does more than make a request wait, or end its wait.
+// Rule 10. Only a grant does more than make a request wait, or end its wait.
 pub proof fn a_request_waits_until_it_is_settled(progress: Progress, step: Step) {
   claim if progress.request is not none {
     (progress.after(step) is not none) == (step is :note | :correct | :cancel | :grant | :decline)

@@ -127,7 +127,7 @@ spec fn name_at(history: [Entry], index: Int, present_name: Text) -> Text {
   first_correction(history[index..], history[index].turn())?.from.name else present_name
 }
 
-// Rule 9's harm: a new entry changes the name in an old one. `State.rules` has each correction
+// Rule 8's harm: a new entry changes the name in an old one. `State.rules` has each correction
 // start from its school's present details.
 pub proof fn a_new_entry_renames_no_old_one(
   history: [Entry],
@@ -145,7 +145,7 @@ pub proof fn a_new_entry_renames_no_old_one(
     == name_at(history, index, name)
 }
 
-// Rule 9. An entry is shown as it was saved, under its own author's name and the one that its own
+// Rule 8. An entry is shown as it was saved, under its own author's name and the one that its own
 // school had then.
 pub spec fn shown_history(db: State, user: User, code: Str, number: Int) -> [ShownEntry] {
   saved = access.visible_history(db, user, code, number)

@@ -60,7 +60,7 @@ export mutation correct(
       and db.entries.differs_only_at((old db).entries, (key.0, key.1, seen.value.entry_count))
   }
 
-  // Rule 16. The rates and the agency's list come from the places.
+  // Rule 11. The rates and the agency's list come from the places.
   claim if succeeds {
     db.places.differs_only_at((old db).places, key)
       and (old db).places.row(key) is some(before)

@@ -97,7 +97,7 @@ pub spec fn verdict_on(db: State, now: Moment, code: Str, places: [Counted]) -> 
   db.survey.standard.verdict_on(places, country.is_closed(now))
 }
 
-// Rule 6. The rates are out of the eligible places, and each place fills at most one of those.
+// Rule 3. The rates are out of the eligible places, and each place fills at most one of those.
 pub proof fn each_place_counts_at_most_once(
   shown: Standing,
   db: State,
@@ -133,7 +133,7 @@ spec fn without_substitutes(place: Place) -> (Status, Bool, Weight) {
   (place.progress.original, place.progress.is_ineligible, place.weight)
 }
 
-// Rule 7. Whatever the substitutes have said, and whatever else differs between two states, the
+// Rule 3. Whatever the substitutes have said, and whatever else differs between two states, the
 // rate that's shown for original schools is the same.
 pub proof fn substitutes_never_move_the_shown_rate(
   shown: Standing,

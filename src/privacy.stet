@@ -1,4 +1,4 @@
-// Proves rules 1 and 2 of the queries themselves: what a recruiter is sent doesn't depend on
+// Proves rule 1 of the queries themselves: what a recruiter is sent doesn't depend on
 // anything that's hidden from them, even through a count, an order or a refusal. Nothing calls this
 // code.
 part privacy_lemmas

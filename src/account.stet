@@ -30,11 +30,17 @@ export query me(user: User, db: State) -> Me {
 
 // Everyone joins by invitation, in people.stet. The page never calls this, and it's here only so
 // that a call to join is refused with the reason.
-export mutation join(name: UserName, email: Text, password: Password, code: Text?) by anyone {
+export mutation join(
+  edit session: Session,
+  name: UserName,
+  email: Text,
+  password: Password,
+  code: Text?,
+) by anyone {
   safe to repeat
 
-  // A call names these, so without them it would be refused as malformed instead.
-  _ = (name, email, password, code)
+  // Without these, a call would be refused for its fields or for a session that has ended instead.
+  _ = (session, name, email, password, code)
   fail calls.forbidden("You need an invitation to join.")
 }
 

@@ -1,7 +1,8 @@
 import test_tabs { open_tab }
 import server/scenarios { anonymous, checkpoint, wait }
 import ./main { play }
-import ./testing/accounts { invited }
+import ./people
+import ./testing/accounts { invited, signed_in }
 import ./testing/screens { sign_in_by_form }
 
 test "signing in takes the right password, which its owner can change" with scenarios, test_tabs {
@@ -21,6 +22,9 @@ test "signing in takes the right password, which its owner can change" with scen
 test "a call to join is refused, with a code or without, and makes no account or mail"
     with scenarios {
   play(() => {
+    (leaver, id) = invited("ann")  // whose cookie outlasts their session
+    signed_in("admin").send(Server.people.set_disabled(id, true))
+    caller = if each(true, false) { anonymous() } else { leaver }
     since = checkpoint()
 
     // These are written out, so that the fields' names are tested too.
@@ -28,7 +32,7 @@ test "a call to join is refused, with a code or without, and makes no account or
       `{"name":"bo","email":"bo@example.com","password":"a-password"}`,
       `{"name":"bo","email":"bo@example.com","password":"a-password","code":"k7qm-2x9d-ht4b"}`,
     ] {
-      reply = anonymous().post("/_calls/account/join", body)
+      reply = caller.post("/_calls/account/join", body)
       expect reply.status() == 403 and reply.text_at("message") == "You need an invitation to join."
     }
 
